@@ -1,0 +1,82 @@
+import random
+
+// The plain scan looks at one sample at a time, and counts the quiet ones in a row.
+fn plain_scan(samples: [i16], quiet_level: Int, min_quiet: Int) -> List<Sound> {
+  var sounds = List<Sound>(), quiet_count = min_quiet
+  for at, sample in samples {
+    level = u16(Int(sample).abs())
+    if level <= quiet_level {
+      quiet_count += 1
+      continue
+    }
+
+    if quiet_count >= min_quiet {
+      sounds.push(Sound { start: at, end: at, peak: 0, peak_at: at })
+    }
+
+    edit sound = sounds[sounds.size - 1]
+    sound.end = at + 1
+    if level > sound.peak { (sound.peak, sound.peak_at) = (level, at) }
+    quiet_count = 0
+  }
+
+  sounds
+}
+
+// Gives the scanner pieces of these sizes, and then the rest.
+fn fast_scan(
+  samples: [i16],
+  quiet_level: Level,
+  min_quiet: MinQuiet,
+  pieces: [u8] = [],
+) -> List<Sound> {
+  var bytes = List<u8>()
+  for sample in samples { bytes.put_le16(u16.wrap(sample)) }
+
+  var scanner = Scanner(quiet_level, min_quiet), at = 0
+  for piece in pieces {
+    end = min(at + 2 * Int(piece), bytes.size)
+    scanner.add(bytes[at..end])
+    at = end
+  }
+
+  scanner.add(bytes[at..])
+  expect scanner.sample_count == samples.size
+  scanner.sounds
+}
+
+test "the runs match a plain scan, on any samples" (
+  samples: List<i16>,
+  level: Level,
+  pieces: List<u8>,
+) {
+  expect fast_scan(samples, level, 64, pieces) == plain_scan(samples, level, 64)
+}
+
+test "the runs match a plain scan, near both limits" (seed: u32, extra: u8, pieces: List<u8>) {
+  min_quiet = 64 + Int(extra)
+  var rng = random.new(seed), samples = List<i16>()
+  for _ in 0..8 {
+    for _ in 0..rng.below(100) { samples.push(i16(rng.below(801) - 400)) }
+    for _ in 0..min_quiet - 2 + rng.below(4) { samples.push(i16(rng.below(201) - 100)) }
+  }
+
+  expect fast_scan(samples, 100, min_quiet, pieces) == plain_scan(samples, 100, min_quiet)
+}
+
+test "a quiet run of just the minimum ends a sound, wherever it falls in a block" {
+  first = each(0..64)
+  quiet_count = each(63, 64)
+  var samples = List.filled(200, i16(0))
+  samples[first] = 101
+  samples[first + quiet_count + 1] = -101
+  expect fast_scan(samples, 100, 64).size == if quiet_count == 64 { 2 } else { 1 }
+}
+
+test "the most negative sample is the loudest" {
+  expect fast_scan([0, 32_767, -32_768], 100, 64)
+    == [Sound { start: 1, end: 3, peak: 32_768, peak_at: 2 }]
+}
+
+expect fast_scan([], 100, 64).is_empty()
+expect fast_scan([100, -100], 100, 64).is_empty()
