@@ -1,0 +1,47 @@
+// Lets a test sketch a recording as a list of what's heard in it.
+import ./runs { Sound }
+
+pub const rate = 8_000
+pub const quiet_level = 328
+pub const click_level = 8_231
+
+pub type Event =
+  | quiet(Duration)
+  | speech(Duration)
+  | shout(Duration)
+  | breath(Duration)
+  | click
+  | soft_click
+  | tick
+
+pub const double_click: List<Event> = [:click, :quiet(150ms), :click]
+
+pub fn samples(length: Duration) -> Int { length.ms() * 8 }
+
+fn Event.shape(self) -> (Duration, u16, Duration) {
+  // The length, the peak and the time that it takes to reach it
+  match self {
+    :quiet(length) => (length, 0, 0ms)
+    :speech(length) => (length, 7_000, length / 2)
+    :shout(length) => (length, 30_000, length / 2)
+    :breath(length) => (length, 600, length / 2)
+    :click => (30ms, 25_000, 1ms)
+    :soft_click => (30ms, 5_000, 1ms)
+    :tick => (5ms, 1_500, 1ms)
+  }
+}
+
+pub fn sounds(events: [Event]) -> List<Sound> {
+  var found = List<Sound>(), at = 0
+  for event in events {
+    (length, peak, attack) = event.shape()
+    end = at + samples(length)
+    if peak > 0 {
+      found.push(Sound { start: at, end, peak, peak_at: at + samples(attack) })
+    }
+
+    at = end
+  }
+
+  found
+}
