@@ -1,0 +1,236 @@
+// Chooses which pauses separate the script's lines.
+//
+// A *reading* goes through the phrases and the lines in order, and accounts for each of them. Every
+// move in it has a cost, which is roughly the negative logarithm of how likely that move is.
+// Dynamic programming finds the cheapest reading of the whole session, so one odd line doesn't put
+// all the later ones out of step.
+
+// Leaving the script costs more than staying off it, so a skipped page is found in one piece
+// instead of being scattered over the lines that fit worst.
+const leave_script_cost = 6.0
+const extra_phrase_cost = 2.0
+const missing_line_cost = 1.0
+const no_retake_cost = 3.0
+
+// A speaker who stumbles may stop for a long time, and mutter, before clicking.
+const max_cost_of_pause_in_discard = 3.0
+
+// How quickly a pause comes to look like a gap between lines as it grows.
+const pause_weight = 4.0
+
+// Phrases are never joined into a take that's more than this many times its line's length.
+const max_stretch = 3.0
+const log_max_stretch = max_stretch.ln()
+
+// When a phrase is heard, in seconds.
+pub data Timing { start: F64, end: F64, is_marked: Bool }
+
+// The phrases `first..end`.
+pub data Span { first: Size, end: Size }
+
+pub data Take { line: Size, span: Span }
+
+pub data Reading {
+  cost: F64,
+  takes: List<Take> = [],
+  discards: List<Span> = [],
+  extras: List<Span> = [],  // speech that's neither a line nor marked
+}
+
+// The next phrase and line to account for.
+data State { phrase: Size, line: Size, is_off_script: Bool = false }
+
+type Action = keep | discard | skip_phrase | skip_line | leave_script
+data Move { action: Action, to: State, cost: F64 }
+
+// A way to end a take that starts at some phrase.
+data Ending { end: Size, log_length: F64, pause_cost: F64 }
+data Discard { end: Size, cost: F64 }
+data Target { log_length: F64, precision: F64 }
+
+type Costs {
+  targets: List<Target>,        // for each line
+  cuts: List<F64>,              // for the pause before each phrase, and the one after the last
+  endings: List<List<Ending>>,  // for each phrase, shortest first. A marked one has none.
+  discards: List<Discard?>,     // for each phrase, from there through the next marked one
+}
+
+// `expected` has each line's length in seconds. A pause of `boundary` seconds is as likely to be
+// within a line as between two.
+pub fn best_reading(phrases: [Timing], expected: [F64], boundary: F64) -> Reading {
+  costs = Costs(phrases, expected, boundary)
+  costs.cheapest_reading(costs.to_finish())
+}
+
+fn Costs.new(phrases: [Timing], expected: [F64], boundary: F64) -> Costs {
+  var cuts = List.filled(phrases.size + 1, 0.0), joins = List.filled(phrases.size + 1, 0.0)
+  for at in 1..phrases.size {
+    if phrases[at - 1].is_marked { continue }
+    gap_odds = ((phrases[at].start - phrases[at - 1].end) / boundary).pow(pause_weight)
+    cuts[at] = (1.0 + 1.0 / gap_odds).ln()
+    joins[at] = (1.0 + gap_odds).ln()
+  }
+
+  var longest = 0.0
+  for length in expected { longest = max(longest, length * max_stretch) }
+
+  endings =
+    List.filled_by(phrases.size, first => endings_from(first, phrases, cuts, joins, longest))
+  discards = find_discards(phrases, cuts, joins)
+  Costs { targets: expected.map(Target.new), cuts, endings, discards }
+}
+
+fn endings_from(
+  first: Size,
+  phrases: [Timing],
+  cuts: [F64],
+  joins: [F64],
+  longest: F64,
+) -> List<Ending> {
+  var endings = List<Ending>(), join_cost = 0.0
+  for last in first..phrases.size {
+    length = phrases[last].end - phrases[first].start
+    if phrases[last].is_marked or (last > first and length > longest) { break }
+    end = last + 1
+    endings.push(Ending { end, log_length: length.ln(), pause_cost: join_cost + cuts[end] })
+    join_cost += joins[end]
+  }
+
+  endings
+}
+
+fn find_discards(phrases: [Timing], cuts: [F64], joins: [F64]) -> List<Discard?> {
+  var discards: List<Discard?> = List.filled(phrases.size, none)
+  var next_end: Size? = none, join_cost = 0.0
+  for at, phrase in reverse phrases {
+    if phrase.is_marked {
+      next_end = at + 1
+      join_cost = 0.0
+    }
+
+    // The take before has already paid for this cut. Paying twice leans toward discarding more,
+    // since half of a bad take is the worst thing that a clip can hold.
+    discards[at] = next_end.map(end => Discard { end, cost: join_cost + cuts[at] })
+    join_cost += min(joins[at], max_cost_of_pause_in_discard)
+  }
+
+  discards
+}
+
+// A long line is usually within a fifth of its expected length. A single word varies more.
+fn Target.new(length: F64) -> Target {
+  spread = 0.16 + 0.15 / (length + 0.5)
+  Target { log_length: length.ln(), precision: 1.0 / spread }
+}
+
+// Beyond two deviations the cost grows only linearly, so a line that's drawn out can still match.
+fn Target.misfit(self, log_length: F64) -> F64 {
+  deviations = (log_length - @log_length).abs() * @precision
+  if deviations < 2.0 { deviations * deviations / 2.0 } else { 2.0 * deviations - 2.0 }
+}
+
+inline fn Costs.each_move(self, from: State, visit: fn(Move)) {
+  State { phrase, line, is_off_script } = from
+  has_phrase = phrase < @endings.size
+  has_line = line < @targets.size
+
+  if has_phrase and @discards[phrase] is some(Discard { end, cost }) {
+    visit(Move { action: :discard, to: State { ..from, phrase: end }, cost })
+    if has_line {
+      visit(Move {
+        action: :discard,
+        to: State { phrase: end, line: line + 1 },
+        cost: cost + no_retake_cost,
+      })
+    }
+  }
+
+  if is_off_script {
+    if has_phrase and not @is_marked(phrase) {
+      to = State { phrase: phrase + 1, line }
+      visit(Move { action: :skip_phrase, to, cost: extra_phrase_cost + @cuts[phrase + 1] })
+      visit(Move { action: :skip_phrase, to: to.off_script(), cost: extra_phrase_cost })
+    }
+
+    if has_line {
+      to = State { phrase, line: line + 1 }
+      visit(Move { action: :skip_line, to, cost: missing_line_cost })
+      visit(Move { action: :skip_line, to: to.off_script(), cost: missing_line_cost })
+    }
+
+    return
+  }
+
+  visit(Move { action: :leave_script, to: from.off_script(), cost: leave_script_cost })
+  if not (has_phrase and has_line) { return }
+
+  target = @targets[line]
+  for index, ending in @endings[phrase] {
+    if index > 0 and ending.log_length > target.log_length + log_max_stretch { break }
+    cost = ending.pause_cost + target.misfit(ending.log_length)
+    visit(Move { action: :keep, to: State { phrase: ending.end, line: line + 1 }, cost })
+  }
+}
+
+fn State.off_script(self) -> State { State { ..self, is_off_script: true } }
+
+fn Costs.is_marked(self, phrase: Size) -> Bool { @endings[phrase].is_empty() }
+
+fn Costs.finish(self) -> State { State { phrase: @endings.size, line: @targets.size } }
+
+fn Costs.state_count(self) -> Int { (@endings.size + 1) * (@targets.size + 1) * 2 }
+
+// Every move leads to a state with a higher index.
+fn Costs.index(self, state: State) -> Int {
+  (state.phrase * (@targets.size + 1) + state.line) * 2 + Int(state.is_off_script)
+}
+
+// Returns the cost of the cheapest way to finish from each state.
+fn Costs.to_finish(self) -> List<F64> {
+  var to_finish = List.filled(@state_count(), 0.0)
+  for phrase in reverse 0..@endings.size + 1 {
+    for line in reverse 0..@targets.size + 1 {
+      for is_off_script in [true, false] {
+        state = State { phrase, line, is_off_script }
+        var cheapest = if state == @finish() { 0.0 } else { F64.infinity() }
+        @each_move(state, move => {
+          cheapest = min(cheapest, move.cost + to_finish[@index(move.to)])
+        })
+
+        to_finish[@index(state)] = cheapest
+      }
+    }
+  }
+
+  to_finish
+}
+
+fn Costs.cheapest_reading(self, to_finish: [F64]) -> Reading {
+  var reading = Reading { cost: to_finish[0] }, state = State { phrase: 0, line: 0 }
+  while state != @finish() {
+    var moves = List<Move>()
+    @each_move(state, move => moves.push(move))
+    best = moves.min_by(move => move.cost + to_finish[@index(move.to)])
+      else panic("whatever is left can always be skipped or discarded")
+
+    span = Span { first: state.phrase, end: best.to.phrase }
+    match best.action {
+      :keep => reading.takes.push(Take { line: state.line, span })
+      :discard => reading.discards.push(span)
+      :skip_phrase => reading.add_extra(span)
+      :skip_line | :leave_script => {}
+    }
+
+    state = best.to
+  }
+
+  reading
+}
+
+fn Reading.add_extra(edit self, span: Span) {
+  if edit @extras.last() is some(last) and last.end == span.first {
+    last.end = span.end
+  } else {
+    @extras.push(span)
+  }
+}

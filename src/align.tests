@@ -1,0 +1,88 @@
+// Reads a session such as "2 _0.5 1x _1 3". A number is a phrase's length in seconds, a number
+// after an underscore is a pause, and an x marks a phrase.
+fn timings(session: Str) -> List<Timing> {
+  var phrases = List<Timing>(), at = 0.0
+  for word in session.words() {
+    length = word.trim_prefix("_").trim_suffix("x").to_float() else panic("expected a number")
+    if not word.starts_with("_") {
+      phrases.push(Timing { start: at, end: at + length, is_marked: word.ends_with("x") })
+    }
+
+    at += length
+  }
+
+  phrases
+}
+
+// Returns a character for each phrase: its line's letter, x if it's discarded, or ? if it's extra.
+fn labels(session: Str, expected: [F64]) -> Text {
+  phrases = timings(session)
+  reading = best_reading(phrases, expected, 0.6)
+  var found = List.filled(phrases.size, u8('.'))
+  for kept in reading.takes {
+    found[kept.span.first..kept.span.end].fill('a' + u8(kept.line))
+  }
+
+  for span in reading.discards { found[span.first..span.end].fill('x') }
+  for span in reading.extras { found[span.first..span.end].fill('?') }
+  found.utf8_lossy()
+}
+
+test "the expected lengths decide between equal pauses" {
+  expect labels("1 _0.6 1 _0.6 1", [2.6, 1.0]) == "aab"
+  expect labels("1 _0.6 1 _0.6 1", [1.0, 2.6]) == "abb"
+}
+
+test "a pause within a line can be longer than the gap after it" {
+  expect labels("1 _0.9 1 _0.6 1", [2.9, 1.0]) == "aab"
+}
+
+test "a marked take isn't used, even if it fits better or there's no other" {
+  expect labels("2x _1 3", [2.0]) == "xa"
+  expect labels("1 _1 2x _1 4", [1.0, 2.0, 4.0]) == "axc"
+}
+
+test "a discarded take includes its earlier phrases" {
+  expect labels("1 _1 2 _0.4 1x _1 2 _0.4 1", [1.0, 3.4]) == "axxbb"
+  expect labels("1 _1 3 _0.4 0.5x _1 1", [1.0, 3.5, 1.0]) == "axxc"
+}
+
+test "muttering before the click doesn't save the bad take" {
+  expect labels("1 _1 2 _3 0.3x _1 2.4", [1.0, 2.0]) == "axxb"
+}
+
+test "several bad takes in a row are all discarded" {
+  expect labels("1 _1 0.5x _1 2x _1 2", [1.0, 2.0]) == "axxb"
+}
+
+test "a skipped line or a remark doesn't put the later lines out of step" {
+  expect labels("1 _1 2 _1 1", [1.0, 5.0, 2.0, 1.0]) == "acd"
+  expect labels("1 _2 9 _0.3 7 _2 2", [1.0, 2.0]) == "a??b"
+}
+
+expect labels("", [1.0]) == ""
+
+type Tenths = Int where 1 <= it <= 50
+
+test "any session's phrases are each accounted for once, and no marked one is kept" (
+  heard: List<(Tenths, Bool, Tenths)>,
+  lengths: List<Tenths>,
+) {
+  var phrases = List<Timing>(), at = 0.0
+  for (length, is_marked, pause) in heard {
+    phrases.push(Timing { start: at, end: at + F64(length) / 10.0, is_marked })
+    at += F64(length + pause) / 10.0
+  }
+
+  reading = best_reading(phrases, lengths.map(length => F64(length) / 10.0), 0.6)
+  spans = reading.takes.map(kept => kept.span) + reading.discards + reading.extras
+  for index, phrase in phrases {
+    expect spans.count(span => span.first <= index < span.end) == 1
+    expect phrase.is_marked == reading.discards.any(span => span.end == index + 1)
+  }
+
+  for index in 1..reading.takes.size {
+    (earlier, later) = (reading.takes[index - 1], reading.takes[index])
+    expect earlier.line < later.line and earlier.span.end <= later.span.first
+  }
+}
