@@ -7,7 +7,7 @@
 
 // Leaving the script costs more than staying off it, so a skipped page is found in one piece
 // instead of being scattered over the lines that fit worst.
-const leave_script_cost = 6.0
+const leave_script_cost = 4.5
 const extra_phrase_cost = 2.0
 const missing_line_cost = 1.0
 const no_retake_cost = 3.0
@@ -25,8 +25,14 @@ const log_max_stretch = max_stretch.ln()
 // When a phrase is heard, in seconds.
 pub data Timing { start: F64, end: F64, is_marked: Bool }
 
+pub fn pause_before(phrases: [Timing], at: Int) -> F64 { phrases[at].start - phrases[at - 1].end }
+
 // The phrases `first..end`.
 pub data Span { first: Size, end: Size }
+
+pub fn Span.seconds(self, phrases: [Timing]) -> F64 {
+  phrases[@end - 1].end - phrases[@first].start
+}
 
 pub data Take { line: Size, span: Span }
 
@@ -66,7 +72,7 @@ fn Costs.new(phrases: [Timing], expected: [F64], boundary: F64) -> Costs {
   var cuts = List.filled(phrases.size + 1, 0.0), joins = List.filled(phrases.size + 1, 0.0)
   for at in 1..phrases.size {
     if phrases[at - 1].is_marked { continue }
-    gap_odds = ((phrases[at].start - phrases[at - 1].end) / boundary).pow(pause_weight)
+    gap_odds = (pause_before(phrases, at) / boundary).pow(pause_weight)
     cuts[at] = (1.0 + 1.0 / gap_odds).ln()
     joins[at] = (1.0 + gap_odds).ln()
   }

@@ -1,0 +1,85 @@
+// Matches phrases to lines for a speaker whose habits aren't known. It guesses how fast they talk
+// and how long they wait between lines, finds the best reading, and then improves the guess from
+// that reading.
+import parallel
+import ./align { Reading, Take, Timing }
+import ./script { Line }
+
+// These stand in where a session gives nothing to measure.
+const usual_pace = 1.0
+const usual_gap = 1.2
+
+const first_paces = [0.65, 0.85, 1.1, 1.45]
+const refinements = 2
+
+// Pauses shorter than this share of a typical gap between lines are more likely within a line.
+const boundary_share = 0.6
+
+// Fewer takes than this say too little about the speaker, and would just be fitted.
+const min_takes_to_measure = 5
+
+data Speaker {
+  pace: F64,  // how many times longer than its estimate a line takes
+  gap: F64,   // the typical pause between lines, in seconds
+}
+
+pub data Match {
+  reading: Reading,
+  expected: List<F64>,  // each line's length at this speaker's pace, in seconds
+  boundary: F64,        // the pause that's as likely within a line as between two, in seconds
+}
+
+pub fn match_lines(phrases: [Timing], lines: [Line]) -> Match {
+  gap = first_gap(phrases, lines.size)
+  if min(phrases.size, lines.size) < min_takes_to_measure {
+    return match_for(Speaker { pace: usual_pace, gap }, phrases, lines)
+  }
+
+  guesses = parallel.map(first_paces, pace => match_for(Speaker { pace, gap }, phrases, lines))
+  var best = guesses.min_by(guess => guess.reading.cost) else panic("there are several paces")
+  for _ in 0..refinements {
+    speaker = measure(best.reading.takes, phrases, lines) else break
+    best = match_for(speaker, phrases, lines)
+  }
+
+  best
+}
+
+fn match_for(speaker: Speaker, phrases: [Timing], lines: [Line]) -> Match {
+  expected = lines.map(line => match line.length {
+    :given(length) => length.float_seconds()
+    :estimated(length) => length.float_seconds() * speaker.pace
+  })
+
+  boundary = speaker.gap * boundary_share
+  Match { reading: align.best_reading(phrases, expected, boundary), expected, boundary }
+}
+
+// Supposes that the longest pauses are the gaps between lines.
+fn first_gap(phrases: [Timing], line_count: Size) -> F64 {
+  var pauses = List<F64>()
+  for at in 1..phrases.size {
+    if not phrases[at - 1].is_marked { pauses.push(align.pause_before(phrases, at)) }
+  }
+
+  pauses.sort_by(pause => -pause)
+  median(pauses.first_items(max(line_count - 1, 0))) else usual_gap
+}
+
+// Returns none if there are too few takes.
+fn measure(takes: [Take], phrases: [Timing], lines: [Line]) -> Speaker? {
+  if takes.size < min_takes_to_measure { return none }
+
+  var paces = List<F64>(), gaps = List<F64>()
+  for Take { line, span } in takes {
+    if lines[line].length is :estimated(length) {
+      paces.push(span.seconds(phrases) / length.float_seconds())
+    }
+
+    if span.end < phrases.size { gaps.push(align.pause_before(phrases, span.end)) }
+  }
+
+  Speaker { pace: median(paces) else usual_pace, gap: try median(gaps) }
+}
+
+fn median(values: [F64]) -> F64? { values.sorted_by(value => value).get(values.size / 2) }
