@@ -19,6 +19,27 @@ pub data Phrase {
   is_marked: Bool,  // A double click comes after it, before any other phrase does.
 }
 
+// The phrases are in order among the first `count` sounds, and none holds part of a double click.
+spec fn are_clear_of_markers(phrases: [Phrase], roles: [Role], count: Int) -> Bool {
+  every index, phrase in phrases {
+    phrase.first < phrase.end <= count
+      and (index == 0 or phrases[index - 1].end <= phrase.first)
+      and not has_marker(roles, phrase.first, phrase.end)
+  }
+}
+
+// A phrase is marked just when a double click comes between it and the next.
+spec fn are_marked_rightly(phrases: [Phrase], roles: [Role], count: Int) -> Bool {
+  every index, phrase in phrases {
+    next = if index + 1 < phrases.size { phrases[index + 1].first } else { count }
+    phrase.is_marked == has_marker(roles, phrase.end, next)
+  }
+}
+
+spec fn has_marker(roles: [Role], first: Int, end: Int) -> Bool {
+  any at, role in roles { first <= at < end and role is :marker }
+}
+
 // `min_gap` is the shortest pause that may separate two lines.
 pub fn group(
   sounds: [Sound],
@@ -28,11 +49,17 @@ pub fn group(
   rate: Rate,
 ) -> List<Phrase> {
   require roles.size == sounds.size
+  claim are_clear_of_markers(result, roles, sounds.size)
+  claim are_marked_rightly(result, roles, sounds.size)
 
   word_pause = samples_in(min(max_pause_in_word, min_gap), rate)
   gap = samples_in(min_gap, rate)
   var phrases = List<Phrase>(), at: Size = 0
   while at < sounds.size {
+    invariant at <= sounds.size
+    invariant are_clear_of_markers(phrases, roles, at)
+    invariant are_marked_rightly(phrases, roles, at)
+
     if roles[at] is :marker {
       if edit phrases.last() is some(last) { last.is_marked = true }
       at += 1
@@ -59,11 +86,14 @@ pub fn group(
 // Returns the first sound after `first` that is a marker or follows a pause.
 fn end_of_burst(sounds: [Sound], roles: [Role], first: Size, pause: Int) -> Size {
   require first < sounds.size, roles.size == sounds.size
+  claim first < result <= sounds.size and not has_marker(roles, first + 1, result)
 
   var end: Size = first + 1
   while end < sounds.size
       and roles[end] is not :marker
       and sounds[end].start - sounds[end - 1].end < pause {
+    invariant first < end <= sounds.size and not has_marker(roles, first + 1, end)
+
     end += 1
   }
 
