@@ -1,4 +1,5 @@
 // Lets a test sketch a recording as a list of what's heard in it.
+import random
 import ./runs { Sound }
 
 pub const rate = 8_000
@@ -44,4 +45,19 @@ pub fn sounds(events: [Event]) -> List<Sound> {
   }
 
   found
+}
+
+// Returns raw samples. Even the quiet is noisy, so that a slice can only match in one place.
+pub fn render(events: [Event]) -> List<u8> {
+  var bytes = List<u8>(), rng = random.new(1)
+  for event in events {
+    (length, peak, attack) = event.shape()
+    (low, high) = if peak == 0 { (0, 50) } else { (quiet_level + 1, Int(peak)) }
+    for at in 0..samples(length) {
+      level = if at == samples(attack) { Int(peak) } else { low + rng.below(high - low) }
+      bytes.put_le16(u16.wrap(if at % 2 == 0 { level } else { -level }))
+    }
+  }
+
+  bytes
 }

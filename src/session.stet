@@ -1,0 +1,37 @@
+// Takes a scanned recording and its script through each stage, from sounds to clips.
+import ./align { Timing }
+import ./audio { Rate }
+import ./clicks { Role }
+import ./cuts { Clip }
+import ./matching { Match }
+import ./phrases
+import ./runs { Level, Sound }
+import ./script { Line }
+
+pub data Settings { rate: Rate, quiet_level: Level, click_level: Level, min_gap: Duration }
+
+pub data Session {
+  lines: [Line],
+  sounds: [Sound],
+  sample_count: Size,
+  rate: Rate,
+  roles: List<Role>,      // for each sound
+  timings: List<Timing>,  // for each phrase
+  matched: Match,
+  clips: List<Clip>,  // for each take
+}
+
+pub fn split(lines: [Line], sounds: [Sound], sample_count: Size, settings: Settings) -> Session {
+  Settings { rate, quiet_level, click_level, min_gap } = settings
+  roles = clicks.classify(sounds, click_level, rate)
+  heard = phrases.group(sounds, roles, quiet_level, min_gap, rate)
+  timings = heard.map(phrase => Timing {
+    start: F64(sounds[phrase.first].start) / F64(rate),
+    end: F64(sounds[phrase.end - 1].end) / F64(rate),
+    is_marked: phrase.is_marked,
+  })
+
+  matched = matching.match_lines(timings, lines)
+  clips = cuts.place(matched.reading.takes, heard, sounds, sample_count, rate)
+  Session { lines, sounds, sample_count, rate, roles, timings, matched, clips }
+}
