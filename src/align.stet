@@ -8,7 +8,7 @@
 // Leaving the script costs more than staying off it, so a skipped page is found in one piece
 // instead of being scattered over the lines that fit worst.
 const leave_script_cost = 4.5
-const extra_phrase_cost = 2.0
+const extra_phrase_cost = 2.5
 const missing_line_cost = 1.0
 const no_retake_cost = 3.0
 
@@ -21,6 +21,9 @@ const pause_weight = 4.0
 // Phrases are never joined into a take that's more than this many times its line's length.
 const max_stretch = 3.0
 const log_max_stretch = max_stretch.ln()
+
+// A reading that costs at most this much more than the best is about a twentieth as likely.
+const close_call_cost = 3.0
 
 // When a phrase is heard, in seconds.
 pub data Timing { start: F64, end: F64, is_marked: Bool }
@@ -66,6 +69,30 @@ type Costs {
 pub fn best_reading(phrases: [Timing], expected: [F64], boundary: F64) -> Reading {
   costs = Costs(phrases, expected, boundary)
   costs.cheapest_reading(costs.to_finish())
+}
+
+// Returns the lines that get another take, or none, in some reading that's nearly as good as
+// `best`.
+pub fn close_calls(phrases: [Timing], expected: [F64], boundary: F64, best: Reading) -> Set<Size> {
+  costs = Costs(phrases, expected, boundary)
+  chosen = Map.of(best.takes, kept => (kept.line, kept.span))
+  var lines = Set<Size>()
+  costs.each_move_within(best.cost + close_call_cost, (from, move) => {
+    rival: Span? = if move.action is :keep {
+      Span { first: from.phrase, end: move.to.phrase }
+    } else {
+      none
+    }
+
+    if move.to.line > from.line and rival != chosen.get(from.line) { lines.add(from.line) }
+  })
+
+  lines
+}
+
+// Whether a take's length is surprising for its line. Both are in seconds.
+pub fn is_odd_length(length: F64, expected: F64) -> Bool {
+  Target(expected).misfit(length.ln()) > close_call_cost
 }
 
 fn Costs.new(phrases: [Timing], expected: [F64], boundary: F64) -> Costs {
@@ -231,6 +258,29 @@ fn Costs.cheapest_reading(self, to_finish: [F64]) -> Reading {
   }
 
   reading
+}
+
+// Visits each move that's part of some whole reading that costs at most `limit`.
+fn Costs.each_move_within(self, limit: F64, visit: fn(State, Move)) {
+  to_finish = @to_finish()
+  var to_reach = List.filled(@state_count(), F64.infinity())
+  to_reach[0] = 0.0
+  for phrase in 0..=@endings.size {
+    for line in 0..=@targets.size {
+      for is_off_script in [false, true] {
+        from = State { phrase, line, is_off_script }
+        so_far = to_reach[@index(from)]
+        if so_far > limit { continue }
+
+        @each_move(from, move => {
+          to = @index(move.to)
+          if so_far + move.cost + to_finish[to] > limit { return }
+          to_reach[to] = min(to_reach[to], so_far + move.cost)
+          visit(from, move)
+        })
+      }
+    }
+  }
 }
 
 fn Reading.add_extra(edit self, span: Span) {

@@ -62,6 +62,20 @@ test "a skipped line or a remark doesn't put the later lines out of step" {
 
 expect labels("", [1.0]) == ""
 
+fn close_calls_in(session: Str, expected: [F64]) -> List<Size> {
+  phrases = timings(session)
+  close_calls(phrases, expected, 0.6, best_reading(phrases, expected, 0.6)).keys().sorted()
+}
+
+test "a phrase that suits two lines makes a close call of just those two" {
+  expect close_calls_in("2 _0.6 0.5 _0.6 2 _2 1", [2.5, 2.5, 1.0]) == [0, 1]
+  expect close_calls_in("2 _0.3 0.5 _1.5 2 _2 1", [2.5, 2.5, 1.0]).is_empty()
+}
+
+test "a line that's read twice with no click is a close call" {
+  expect close_calls_in("1 _2 3 _2 3 _2 1", [1.0, 3.0, 1.0]) == [1]
+}
+
 type Tenths = Int where 1 <= it <= 50
 
 test "any session's phrases are each accounted for once, and no marked one is kept" (

@@ -13,10 +13,8 @@ pub fn level_at(decibels: Decibels) -> u16 {
 
 pub fn samples_in(length: Duration, rate: Rate) -> Int { length.ms() * rate / 1_000 }
 
-pub fn duration_of(samples: Int, rate: Rate) -> Duration {
-  Duration.from_ms(samples * 1_000 / rate)
-}
+pub fn seconds_in(samples: Int, rate: Rate) -> F64 { F64(samples) / F64(rate) }
 
 expect samples_in(20ms, 44_100) == 882
-expect duration_of(72_000, 48_000) == 1.5s
+expect seconds_in(72_000, 48_000) == 1.5
 expect level_at(-40) == 328 and level_at(-12) == 8_231 and level_at(-90) == 1

@@ -29,6 +29,10 @@ pub data Match {
   boundary: F64,        // the pause that's as likely within a line as between two, in seconds
 }
 
+pub fn Match.close_calls(self, phrases: [Timing]) -> Set<Size> {
+  align.close_calls(phrases, @expected, @boundary, @reading)
+}
+
 pub fn match_lines(phrases: [Timing], lines: [Line]) -> Match {
   gap = first_gap(phrases, lines.size)
   if min(phrases.size, lines.size) < min_takes_to_measure {

@@ -86,12 +86,15 @@ const speakers = [
   Habits { skipped: (30, 50) },   // turns two pages
 ]
 
-test "at least 95 in 100 lines get exactly the right take, whatever the speaker's habits" {
+test "at least 95 in 100 lines get exactly the right take, and each wrong one is a close call" {
   set_time_limit(120s)
   session = record(100, each(speakers), each(0..3))
   found = match_lines(session.phrases, session.lines)
   right = found.reading.takes.size - session.wrong_takes(found).size
   expect right * 100 >= session.takes.size * 95
+
+  close_calls = found.close_calls(session.phrases)
+  expect session.wrong_takes(found).all(kept => close_calls.has(kept.line))
 }
 
 test "a length that the script gives isn't scaled by the speaker's pace" {

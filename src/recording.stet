@@ -8,7 +8,7 @@ import ./wav
 const piece_bytes = 256 * 1024  // This fits in a core's cache.
 
 // This is longer than a cycle of the deepest voice, and shorter than the quiet in a double click.
-const min_quiet = 20ms
+pub const min_quiet = 20ms
 
 pub table Problem | message: Str {
   is_wav          | "the recording is a WAV file. Export it as raw 16-bit mono samples, with no header"

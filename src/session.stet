@@ -1,6 +1,6 @@
 // Takes a scanned recording and its script through each stage, from sounds to clips.
 import ./align { Timing }
-import ./audio { Rate }
+import ./audio { Rate, seconds_in }
 import ./clicks { Role }
 import ./cuts { Clip }
 import ./matching { Match }
@@ -26,8 +26,8 @@ pub fn split(lines: [Line], sounds: [Sound], sample_count: Size, settings: Setti
   roles = clicks.classify(sounds, click_level, rate)
   heard = phrases.group(sounds, roles, quiet_level, min_gap, rate)
   timings = heard.map(phrase => Timing {
-    start: F64(sounds[phrase.first].start) / F64(rate),
-    end: F64(sounds[phrase.end - 1].end) / F64(rate),
+    start: seconds_in(sounds[phrase.first].start, rate),
+    end: seconds_in(sounds[phrase.end - 1].end, rate),
     is_marked: phrase.is_marked,
   })
 

@@ -32,6 +32,8 @@ fn Event.shape(self) -> (Duration, u16, Duration) {
   }
 }
 
+pub fn sample_count(events: [Event]) -> Int { events.sum(event => samples(event.shape().0)) }
+
 pub fn sounds(events: [Event]) -> List<Sound> {
   var found = List<Sound>(), at = 0
   for event in events {

@@ -1,0 +1,60 @@
+// Finds the reasons that someone should listen to a clip.
+import ./align { Span }
+import ./audio { seconds_in }
+import ./recording { min_quiet }
+import ./session { Session }
+
+pub table Doubt   | sentence: Str {
+  possible_marker | "There is a click in it or just after it, so you may have meant to discard it."
+  near_discard    | "A discarded take follows closely, so it may end with the start of that take."
+  too_short       | "It is much shorter than expected."
+  too_long        | "It is much longer than expected."
+  close_call      | "A different choice of pauses fits nearly as well."
+  cut_off         | "The recording starts or stops in the middle of it."
+}
+
+// Returns the doubts about each clip, the most serious first.
+pub fn find(split: Session) -> List<List<Doubt>> {
+  close_calls = split.matched.close_calls(split.timings)
+  List.filled_by(
+    split.clips.size,
+    index => Doubt.all.filter(doubt => applies(doubt, split, index, close_calls)),
+  )
+}
+
+fn applies(doubt: Doubt, split: Session, index: Size, close_calls: Set<Size>) -> Bool {
+  clip = split.clips[index]
+  span = split.matched.reading.takes[index].span
+  length = span.seconds(split.timings)
+  expected = split.matched.expected[clip.line]
+  match doubt {
+    :possible_marker => has_suspect_click(split, index)
+    :near_discard => split.matched.reading.discards.any(discard => discard.first == span.end)
+      and align.pause_before(split.timings, span.end) < split.matched.boundary
+    :too_short => length < expected and align.is_odd_length(length, expected)
+    :too_long => length > expected and align.is_odd_length(length, expected)
+    :close_call => close_calls.has(clip.line)
+    :cut_off => is_cut_off(split, span)
+  }
+}
+
+fn has_suspect_click(split: Session, index: Size) -> Bool {
+  clip = split.clips[index]
+  next_phrase = split.timings.get(split.matched.reading.takes[index].span.end)
+  for at in split.sounds.partition_point(sound => sound.start < clip.start)..split.sounds.size {
+    if next_phrase is some(next) and seconds_in(split.sounds[at].start, split.rate) > next.start {
+      break
+    }
+
+    if split.roles[at] is :suspect { return true }
+  }
+
+  false
+}
+
+// Speech may pass through zero just as the recording ends, so it needn't touch the end exactly.
+fn is_cut_off(split: Session, span: Span) -> Bool {
+  before = split.timings[span.first].start
+  after = seconds_in(split.sample_count, split.rate) - split.timings[span.end - 1].end
+  min(before, after) < min_quiet.float_seconds()
+}

@@ -1,0 +1,63 @@
+import ./script
+import ./session { Settings }
+import ./sketch { Event, double_click }
+
+fn doubts_in(events: [Event], text: Str) -> List<List<Doubt>> {
+  settings = Settings {
+    rate: sketch.rate,
+    quiet_level: sketch.quiet_level,
+    click_level: sketch.click_level,
+    min_gap: 250ms,
+  }
+
+  lines = script.parse(text)
+  sounds = sketch.sounds(events)
+  find(session.split(lines, sounds, sketch.sample_count(events), settings))
+}
+
+// Records one line that's expected to take a second, with quiet around it.
+fn doubts_about(middle: [Event]) -> List<Doubt> {
+  var events: List<Event> = [:quiet(1s)]
+  events.extend(middle)
+  events.push(:quiet(1s))
+  doubts_in(events, "a (1s): A")[0]
+}
+
+expect doubts_about([:speech(1.2s)]).is_empty()
+expect doubts_about([:speech(500ms)]) == [:too_short]
+expect doubts_about([:speech(400ms)]) == [:too_short, :close_call]
+expect doubts_about([:speech(2s)]) == [:too_long]
+expect doubts_about([:speech(2.5s)]) == [:too_long, :close_call]
+
+test "a single click or a soft pair casts doubt on the take before it" {
+  expect doubts_about([:speech(1s), :quiet(each(30ms, 5s)), :click]) == [:possible_marker]
+  expect doubts_about([:speech(1s), :quiet(1s), :soft_click, :quiet(150ms), :soft_click])
+    == [:possible_marker]
+  expect doubts_about([:click, :quiet(1s), :speech(1s)]).is_empty()
+}
+
+test "a take that runs straight into a discarded one is doubtful, or is discarded with it" {
+  pause = each(800ms, 600ms)
+  events: List<Event> = [:quiet(1s), :speech(1s), :quiet(pause), :speech(1s), :quiet(300ms)]
+  retake: List<Event> = [
+    :quiet(1s),
+    :speech(2s),
+    :quiet(1.5s),
+    :speech(3s),
+    :quiet(1.5s),
+    :speech(1s),
+    :quiet(1s),
+  ]
+  found = doubts_in(events + double_click + retake, "a (1s): A\nb (2s): B\nc (3s): C\nd (1s): D")
+  expect found
+    == if pause == 800ms { [[:near_discard, :close_call], [], [], []] } else { [[], [], []] }
+}
+
+test "speech at either end of the recording may be cut off" {
+  expect doubts_in([:speech(1s), :quiet(1s)], "a (1s): A") == [[:cut_off]]
+  expect doubts_in([:quiet(1s), :speech(1s), :quiet(1ms)], "a (1s): A") == [[:cut_off]]
+}
+
+test "a line that's read twice with no click is doubtful" {
+  expect doubts_about([:speech(1s), :quiet(2s), :speech(1s)]) == [:close_call]
+}
