@@ -8,6 +8,7 @@
 // Leaving the script costs more than staying off it, so a skipped page is found in one piece
 // instead of being scattered over the lines that fit worst.
 const leave_script_cost = 4.5
+const stop_early_cost = 2.5
 const extra_phrase_cost = 2.5
 const missing_line_cost = 1.0
 const no_retake_cost = 3.0
@@ -194,7 +195,8 @@ inline fn Costs.each_move(self, from: State, visit: fn(Move)) {
     return
   }
 
-  visit(Move { action: :leave_script, to: from.off_script(), cost: leave_script_cost })
+  cost_to_leave = if has_phrase { leave_script_cost } else { stop_early_cost }
+  visit(Move { action: :leave_script, to: from.off_script(), cost: cost_to_leave })
   if not (has_phrase and has_line) { return }
 
   target = @targets[line]

@@ -1,18 +1,10 @@
 import ./script
-import ./session { Settings }
 import ./sketch { Event, double_click }
 
 fn doubts_in(events: [Event], text: Str) -> List<List<Doubt>> {
-  settings = Settings {
-    rate: sketch.rate,
-    quiet_level: sketch.quiet_level,
-    click_level: sketch.click_level,
-    min_gap: 250ms,
-  }
-
   lines = script.parse(text)
   sounds = sketch.sounds(events)
-  find(session.split(lines, sounds, sketch.sample_count(events), settings))
+  find(session.split(lines, sounds, sketch.sample_count(events), sketch.settings))
 }
 
 // Records one line that's expected to take a second, with quiet around it.

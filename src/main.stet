@@ -6,6 +6,7 @@ import io
 import system
 import ./audio { Decibels, Rate }
 import ./recording { Recording }
+import ./report
 import ./script
 import ./session { Session, Settings }
 import ./wav
@@ -14,9 +15,9 @@ const some_lines_missing: u8 = 1
 const bad_input: u8 = 2
 const not_saved: u8 = 3
 
-// Splits a recording of raw 16-bit little-endian mono samples into a WAV clip for each line of a
-// script, in a new folder. A script's lines look like "door_locked: The door is locked."
-// A loud double click discards the take before it.
+// Splits a recording of raw 16-bit little-endian mono samples into a new folder of WAV clips, one
+// for each line of a script, and lists the doubtful matches. A script's lines look like
+// "door_locked: The door is locked." A loud double click discards the take before it.
 data Options {
   recording: cli.File,
   script: cli.File,
@@ -41,7 +42,7 @@ fn Options.settings(self) -> Settings {
 }
 
 // The folder appears whole or not at all, and never holds a stale clip from an earlier run.
-fn save(folder: Path, source: Recording, split: Session) {
+fn save(folder: Path, source: Recording, split: Session, listed: Str) {
   options = system.TreeOptions {
     max_total_bytes: system.no_limit,
     mode: 0o666,
@@ -59,6 +60,7 @@ fn save(folder: Path, source: Recording, split: Session) {
       })
     }
 
+    tree.add_file("doubts.txt", add => add(listed))
     source.fail_if_changed()
   })
 }
@@ -69,7 +71,9 @@ fn run(options: Options) -> u8 {
   source = recording.open(options.recording.path())
   scanned = source.scan(settings.quiet_level, settings.rate)
   split = session.split(lines, scanned.sounds, scanned.sample_count, settings)
-  save(options.folder.path(), source, split)
+  listed = report.text(split)
+  save(options.folder.path(), source, split, listed)
+  Console.print(listed.trim_end())
   if split.clips.size < lines.size { some_lines_missing } else { 0 }
 }
 

@@ -41,7 +41,9 @@ fn refusal(exit_code: u8, message: Str) -> CommandResult {
 
 test "each line's clip is an exact slice, and the marked take is left out" with scenarios {
   with_session(one_retake, two_lines, () => {
-    expect run_command(command).exit_code == 0
+    listed = "Wrote 2 clips for 2 lines. Discarded 1 take.\nNothing to check.\n"
+    expect run_command(command) == CommandResult { stdout: listed }
+    expect read_file("clips/doubts.txt") == listed
     expect_clip("start", 400ms, 1.4s)
     expect_clip("locked", 3.9s, 5.9s)
   })

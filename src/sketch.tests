@@ -1,10 +1,12 @@
 // Lets a test sketch a recording as a list of what's heard in it.
 import random
 import ./runs { Sound }
+import ./session { Settings }
 
 pub const rate = 8_000
 pub const quiet_level = 328
 pub const click_level = 8_231
+pub const settings = Settings { rate, quiet_level, click_level, min_gap: 250ms }
 
 pub type Event =
   | quiet(Duration)

@@ -1,0 +1,48 @@
+import ./sketch { Event }
+
+fn report_on(events: [Event], script_text: Str) -> List<Text> {
+  lines = script.parse(script_text)
+  sounds = sketch.sounds(events)
+  listed = text(session.split(lines, sounds, sketch.sample_count(events), sketch.settings))
+  listed.lines().map(row => "{row}")
+}
+
+// Says phrases of these lengths, with two seconds around each.
+fn spaced(lengths: [Duration]) -> List<Event> {
+  var events: List<Event> = [:quiet(2s)]
+  for length in lengths { events += [:speech(length), :quiet(2s)] }
+  events
+}
+
+test "lists a line that's missing, and shares one item among several" {
+  expect report_on(spaced([1s]), "a (9s): Ay\nb (1s): Bee\n\nc (9s): Sea\nd (9s): Dee") == [
+    "Wrote 1 clip for 4 lines. Discarded 0 takes.",
+    "Few pauses were found. If you read the whole script, raise the quiet level.",
+    "3 items to check.",
+    "Item 1. No clip for a, script line 1. The words are: Ay",
+    "Item 2. No clips for 2 lines, from c, script line 4, to d, script line 5.",
+    "Item 3. Check b, script line 2, at 2 seconds."
+      + " A different choice of pauses fits nearly as well. The words are: Bee",
+    "End of list.",
+  ]
+}
+
+test "lists doubtful clips, and then speech that wasn't used" {
+  expect report_on(spaced([1s, 60s, 8s, 2s]), "a (1s): Ay\nb (8s): Bee\nc (1s): Sea\tside") == [
+    "Wrote 3 clips for 3 lines. Discarded 0 takes.",
+    "2 items to check.",
+    "Item 1. Check c, script line 3, at 1 minute 17 seconds. It is much longer than expected."
+      + " The words are: Sea side",
+    "Item 2. Unused sound at 5 seconds, after a. It lasts 60.0 seconds.",
+    "End of list.",
+  ]
+}
+
+test "says so if there's no speech" {
+  expect report_on([], "a: Ay")[1]
+    == "No speech was found. If the recording is soft, lower the quiet level."
+}
+
+expect spoken_time(0.9) == "the start"
+expect spoken_time(120.0) == "2 minutes"
+expect spoken_time(3_723.9) == "1 hour 2 minutes 3 seconds"
