@@ -19,6 +19,11 @@ const max_cost_of_pause_in_discard = 3.0
 // How quickly a pause comes to look like a gap between lines as it grows.
 const pause_weight = 4.0
 
+// A take's length typically differs from its line's by this share. Both are padded by some seconds
+// first, since a single word can easily take half or twice the time that's expected.
+const length_spread = 0.17
+const length_padding = 0.6
+
 // Phrases are never joined into a take that's more than this many times its line's length.
 const max_stretch = 3.0
 const log_max_stretch = max_stretch.ln()
@@ -56,10 +61,9 @@ data Move { action: Action, to: State, cost: F64 }
 // A way to end a take that starts at some phrase.
 data Ending { end: Size, log_length: F64, pause_cost: F64 }
 data Discard { end: Size, cost: F64 }
-data Target { log_length: F64, precision: F64 }
 
 type Costs {
-  targets: List<Target>,        // for each line
+  targets: List<F64>,           // each line's log length
   cuts: List<F64>,              // for the pause before each phrase, and the one after the last
   endings: List<List<Ending>>,  // for each phrase, shortest first. A marked one has none.
   discards: List<Discard?>,     // for each phrase, from there through the next marked one
@@ -93,7 +97,7 @@ pub fn close_calls(phrases: [Timing], expected: [F64], boundary: F64, best: Read
 
 // Whether a take's length is surprising for its line. Both are in seconds.
 pub fn is_odd_length(length: F64, expected: F64) -> Bool {
-  Target(expected).misfit(length.ln()) > close_call_cost
+  misfit(log_length(length) - log_length(expected)) > close_call_cost
 }
 
 fn Costs.new(phrases: [Timing], expected: [F64], boundary: F64) -> Costs {
@@ -106,12 +110,14 @@ fn Costs.new(phrases: [Timing], expected: [F64], boundary: F64) -> Costs {
   }
 
   var longest = 0.0
-  for length in expected { longest = max(longest, length * max_stretch) }
+  for length in expected {
+    longest = max(longest, (length + length_padding) * max_stretch)
+  }
 
   endings =
     List.filled_by(phrases.size, first => endings_from(first, phrases, cuts, joins, longest))
   discards = find_discards(phrases, cuts, joins)
-  Costs { targets: expected.map(Target.new), cuts, endings, discards }
+  Costs { targets: expected.map(log_length), cuts, endings, discards }
 }
 
 fn endings_from(
@@ -126,7 +132,7 @@ fn endings_from(
     length = phrases[last].end - phrases[first].start
     if phrases[last].is_marked or (last > first and length > longest) { break }
     end = last + 1
-    endings.push(Ending { end, log_length: length.ln(), pause_cost: join_cost + cuts[end] })
+    endings.push(Ending { end, log_length: log_length(length), pause_cost: join_cost + cuts[end] })
     join_cost += joins[end]
   }
 
@@ -151,15 +157,11 @@ fn find_discards(phrases: [Timing], cuts: [F64], joins: [F64]) -> List<Discard?>
   discards
 }
 
-// A long line is usually within a fifth of its expected length. A single word varies more.
-fn Target.new(length: F64) -> Target {
-  spread = 0.16 + 0.15 / (length + 0.5)
-  Target { log_length: length.ln(), precision: 1.0 / spread }
-}
+fn log_length(seconds: F64) -> F64 { (seconds + length_padding).ln() }
 
 // Beyond two deviations the cost grows only linearly, so a line that's drawn out can still match.
-fn Target.misfit(self, log_length: F64) -> F64 {
-  deviations = (log_length - @log_length).abs() * @precision
+fn misfit(log_ratio: F64) -> F64 {
+  deviations = log_ratio.abs() * (1.0 / length_spread)
   if deviations < 2.0 { deviations * deviations / 2.0 } else { 2.0 * deviations - 2.0 }
 }
 
@@ -199,10 +201,10 @@ inline fn Costs.each_move(self, from: State, visit: fn(Move)) {
   visit(Move { action: :leave_script, to: from.off_script(), cost: cost_to_leave })
   if not (has_phrase and has_line) { return }
 
-  target = @targets[line]
   for index, ending in @endings[phrase] {
-    if index > 0 and ending.log_length > target.log_length + log_max_stretch { break }
-    cost = ending.pause_cost + target.misfit(ending.log_length)
+    log_ratio = ending.log_length - @targets[line]
+    if index > 0 and log_ratio > log_max_stretch { break }
+    cost = ending.pause_cost + misfit(log_ratio)
     visit(Move { action: :keep, to: State { phrase: ending.end, line: line + 1 }, cost })
   }
 }

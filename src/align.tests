@@ -60,6 +60,10 @@ test "a skipped line or a remark doesn't put the later lines out of step" {
   expect labels("1 _2 9 _0.3 7 _2 2", [1.0, 2.0]) == "a??b"
 }
 
+test "a word that's snapped out isn't swept into the discarded take after it" {
+  expect labels("2 _1.2 0.2 _1.2 1x _1 1", [2.0, 0.55, 1.0]) == "abxc"
+}
+
 expect labels("", [1.0]) == ""
 
 fn close_calls_in(session: Str, expected: [F64]) -> List<Size> {

@@ -16,8 +16,9 @@ fn doubts_about(middle: [Event]) -> List<Doubt> {
 }
 
 expect doubts_about([:speech(1.2s)]).is_empty()
-expect doubts_about([:speech(500ms)]) == [:too_short]
-expect doubts_about([:speech(400ms)]) == [:too_short, :close_call]
+expect doubts_about([:speech(500ms)]).is_empty()
+expect doubts_about([:speech(400ms)]) == [:too_short]
+expect doubts_about([:speech(250ms)]) == [:too_short, :close_call]
 expect doubts_about([:speech(2s)]) == [:too_long]
 expect doubts_about([:speech(2.5s)]) == [:too_long, :close_call]
 
