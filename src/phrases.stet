@@ -1,7 +1,7 @@
 // Groups sounds into phrases. A *phrase* is speech with no pause long enough to separate two lines,
 // so it's used or left out as a whole. Breaths and ticks that stand alone belong to no phrase, so
 // that they don't make one long gap look like two short pauses.
-import ./audio { Rate, samples_in }
+import ./audio { Rate, samples_in, seconds_in }
 import ./clicks { Role }
 import ./runs { Level, Sound }
 
@@ -53,7 +53,7 @@ pub fn group(
   claim are_marked_rightly(result, roles, sounds.size)
 
   word_pause = samples_in(min(max_pause_in_word, min_gap), rate)
-  gap = samples_in(min_gap, rate)
+  gap = min_gap.float_seconds()
   var phrases = List<Phrase>(), at: Size = 0
   while at < sounds.size {
     invariant at <= sounds.size
@@ -70,7 +70,7 @@ pub fn group(
     if is_speech(sounds[at..end], roles[at..end], quiet_level, rate) {
       if edit phrases.last() is some(last)
           and not last.is_marked
-          and sounds[at].start - sounds[last.end - 1].end < gap {
+          and seconds_in(sounds[at].start - sounds[last.end - 1].end, rate) < gap {
         last.end = end
       } else {
         phrases.push(Phrase { first: at, end, is_marked: false })

@@ -43,3 +43,7 @@ test "a breath doesn't shield a phrase from a double click" {
 test "a double click before any speech marks nothing" {
   expect phrases_of(double_click + [:quiet(1s), :speech(1s)]) == [(2, 3, false)]
 }
+
+test "the minimum gap can be as long as the user likes" {
+  expect phrases_of(between_speech(1h, []), Duration.from_ms(Int.max_value())) == [(0, 2, false)]
+}
