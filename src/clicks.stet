@@ -2,11 +2,15 @@
 //
 // Loudness alone won't do, since a shouted syllable is as loud as a click and nearly as short. But
 // a click peaks as it begins, while a voice takes time to swell.
+//
+// A room's echo can join two clicks into one long sound. So the recording is also scanned at a
+// level above the echo, where the loud runs are called *spikes*.
 import ./audio { Rate, samples_in }
 import ./runs { Level, Sound }
 
 const max_attack = 10ms
 const max_click_length = 200ms  // This leaves room for an echo.
+const max_spike_length = 50ms
 const max_click_spacing = 600ms
 
 // A pair of clicks that's within 12 dB of the click level may have been meant as a marker.
@@ -18,13 +22,16 @@ pub type Role =
   | suspect  // a loud click with no partner, or part of a pair that's a little too soft
   | marker   // part of a loud double click
 
+pub fn spike_level(click_level: Level) -> Level { click_level / 2 }
+
 // Returns the role of each sound.
-pub fn classify(sounds: [Sound], click_level: Level, rate: Rate) -> List<Role> {
+pub fn classify(sounds: [Sound], spikes: [Sound], click_level: Level, rate: Rate) -> List<Role> {
   claim result.size == sounds.size
 
   var roles = sounds.map(sound => role_alone(sound, click_level, rate))
   mark_pairs(sounds, click_level / soft_click_ratio, rate, :suspect, edit roles)
   mark_pairs(sounds, click_level, rate, :marker, edit roles)
+  mark_echoing_pairs(sounds, spikes.filter(spike => spike.peak >= click_level), rate, edit roles)
   roles
 }
 
@@ -48,11 +55,39 @@ fn mark_pairs(sounds: [Sound], level: Level, rate: Rate, role: Role, edit roles:
     if sound.length() > samples_in(max_click_length, rate) { last_click = none }
     if sound.peak < level or not is_click(sound, rate) { continue }
 
-    if last_click is some(first)
-        and sound.start - sounds[first].start <= samples_in(max_click_spacing, rate) {
+    if last_click is some(first) and are_close(sounds[first], sound, rate) {
       roles[first..at + 1].fill(role)
     }
 
     last_click = at
   }
+}
+
+// The first spike of a pair has to begin its sound, which a syllable's loudest part doesn't. The
+// second has to be in that sound or the next.
+fn mark_echoing_pairs(sounds: [Sound], spikes: [Sound], rate: Rate, edit roles: [Role]) {
+  for at in 1..spikes.size {
+    (first, second) = (spikes[at - 1], spikes[at])
+    if not (is_sharp(first, rate) and is_sharp(second, rate) and are_close(first, second, rate)) {
+      continue
+    }
+
+    (from, to) = (sound_around(first, sounds), sound_around(second, sounds))
+    if to <= from + 1 and first.start - sounds[from].start <= samples_in(max_attack, rate) {
+      roles[from..to + 1].fill(:marker)
+    }
+  }
+}
+
+fn is_sharp(spike: Sound, rate: Rate) -> Bool {
+  is_click(spike, rate) and spike.length() <= samples_in(max_spike_length, rate)
+}
+
+fn are_close(first: Sound, second: Sound, rate: Rate) -> Bool {
+  second.start - first.start <= samples_in(max_click_spacing, rate)
+}
+
+// The click level is above the quiet level, so the peak of a loud spike is always in some sound.
+fn sound_around(spike: Sound, sounds: [Sound]) -> Size {
+  sounds.partition_point(sound => sound.end <= spike.peak_at)
 }

@@ -1,7 +1,8 @@
 import ./sketch { Event }
 
 fn roles_of(events: [Event]) -> List<Role> {
-  classify(sketch.sounds(events), sketch.click_level, sketch.rate)
+  scan = sketch.scan(events)
+  classify(scan.sounds, scan.spikes, sketch.click_level, sketch.rate)
 }
 
 test "two loud clicks are a marker, up to 600 ms apart" {
@@ -27,4 +28,20 @@ test "a pair that's a little too soft is suspect, but one soft click isn't" {
   expect roles_of([each(Event.click, Event.soft_click), :quiet(150ms), :soft_click])
     == [:suspect, :suspect]
   expect roles_of([:soft_click, :quiet(150ms), :tick]) == [:tick, :tick]
+}
+
+// Returns the role of one long sound that has these spikes in it.
+fn role_with_spikes(spikes: [Event]) -> Role {
+  classify(
+    sketch.sounds([:shout(600ms)]),
+    sketch.sounds(spikes),
+    sketch.click_level,
+    sketch.rate,
+  )[0]
+}
+
+test "two spikes make a long sound a marker only if they're sharp, and begin it" {
+  expect role_with_spikes([:click, :quiet(150ms), :click]) == :marker
+  expect role_with_spikes([:click, :quiet(150ms), :shout(40ms)]) == :voice
+  expect role_with_spikes([:quiet(40ms), :click, :quiet(150ms), :click]) == :voice
 }

@@ -3,8 +3,8 @@ import ./sketch { Event, double_click }
 
 fn doubts_in(events: [Event], text: Str) -> List<List<Doubt>> {
   lines = script.parse(text)
-  sounds = sketch.sounds(events)
-  find(session.split(lines, sounds, sketch.sample_count(events), sketch.settings))
+  scan = sketch.scan(events)
+  find(session.split(lines, scan, sketch.settings))
 }
 
 // Records one line that's expected to take a second, with quiet around it.

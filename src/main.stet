@@ -4,7 +4,7 @@ import error
 import file_trees
 import io
 import system
-import ./audio { Decibels, Rate }
+import ./audio { Decibels, Rate, level_at }
 import ./recording { Recording }
 import ./report
 import ./script
@@ -26,7 +26,7 @@ data Options {
   quiet_db: Decibels = -40,   // samples up to this level are quiet
   click_db: Decibels = -12,   // both clicks of a double click reach this level
   min_gap: Duration = 250ms,  // a shorter pause never separates two takes
-} where quiet_db < click_db, "--click-db has to be above --quiet-db"
+} where level_at(quiet_db) < level_at(click_db), "--click-db has to be above --quiet-db"
 
 Options is cli.Cli {
   recording as "RECORDING", script as "SCRIPT", folder as "FOLDER", rate as "--rate HZ"
@@ -35,8 +35,8 @@ Options is cli.Cli {
 fn Options.settings(self) -> Settings {
   Settings {
     rate: @rate,
-    quiet_level: audio.level_at(@quiet_db),
-    click_level: audio.level_at(@click_db),
+    quiet_level: level_at(@quiet_db),
+    click_level: level_at(@click_db),
     min_gap: @min_gap,
   }
 }
@@ -69,8 +69,8 @@ fn run(options: Options) -> u8 {
   settings = options.settings()
   lines = script.parse(io.read_text(options.script.path()))
   source = recording.open(options.recording.path())
-  scanned = source.scan(settings.quiet_level, settings.rate)
-  split = session.split(lines, scanned.sounds, scanned.sample_count, settings)
+  scanned = source.scan(settings.quiet_level, settings.click_level, settings.rate)
+  split = session.split(lines, scanned, settings)
   listed = report.text(split)
   save(options.folder.path(), source, split, listed)
   Console.print(listed.trim_end())

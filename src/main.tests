@@ -64,6 +64,14 @@ test "a line whose only take is marked gets no clip" with scenarios {
   })
 }
 
+test "a double click counts even if its echo fills the time between the clicks" with scenarios {
+  echo = Event.breath(250ms)
+  events: List<Event> = [:quiet(1s), :speech(700ms), :quiet(300ms), :click, echo, :click, echo]
+  with_session(events, "start: New game", () => {
+    expect run_command(command).stdout.lines()[0] == "Wrote 0 clips for 1 line. Discarded 1 take."
+  })
+}
+
 test "bad input is refused" with scenarios {
   with_session([], two_lines, () => {
     expect run_command("x script clips --rate 8000") == refusal(2, "\"x\": no such file or folder")

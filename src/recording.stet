@@ -2,7 +2,8 @@
 import io
 import system
 import ./audio { Rate, samples_in }
-import ./runs { Level, Scanner, sample_bytes }
+import ./clicks
+import ./runs { Level, Scanner, Sound, sample_bytes }
 import ./wav
 
 const piece_bytes = 256 * 1024  // This fits in a core's cache.
@@ -35,10 +36,17 @@ pub fn Recording.fail_if_changed(self) {
   if stat.size != @size or stat.modified != @modified { fail @file.error(:changed) }
 }
 
-pub fn Recording.scan(self, quiet_level: Level, rate: Rate) -> Scanner {
-  var scanner = Scanner(quiet_level, samples_in(min_quiet, rate))
-  @read_samples(0, @size / sample_bytes, piece => scanner.add(piece))
-  scanner
+pub data Scan { sounds: List<Sound>, spikes: List<Sound>, sample_count: Size }
+
+pub fn Recording.scan(self, quiet_level: Level, click_level: Level, rate: Rate) -> Scan {
+  var low = Scanner(quiet_level, samples_in(min_quiet, rate))
+  var high = Scanner(clicks.spike_level(click_level), samples_in(min_quiet, rate))
+  @read_samples(0, @size / sample_bytes, piece => {
+    low.add(piece)
+    high.add(piece)
+  })
+
+  Scan { sounds: low.sounds, spikes: high.sounds, sample_count: low.sample_count }
 }
 
 // Passes the bytes of the samples `start..end` to `add`, in order.

@@ -2,8 +2,8 @@ import ./sketch { Event }
 
 fn report_on(events: [Event], script_text: Str) -> List<Text> {
   lines = script.parse(script_text)
-  sounds = sketch.sounds(events)
-  listed = text(session.split(lines, sounds, sketch.sample_count(events), sketch.settings))
+  scan = sketch.scan(events)
+  listed = text(session.split(lines, scan, sketch.settings))
   listed.lines().map(row => "{row}")
 }
 

@@ -5,6 +5,7 @@ import ./clicks { Role }
 import ./cuts { Clip }
 import ./matching { Match }
 import ./phrases
+import ./recording { Scan }
 import ./runs { Level, Sound }
 import ./script { Line }
 
@@ -21,9 +22,10 @@ pub data Session {
   clips: List<Clip>,  // for each take
 }
 
-pub fn split(lines: [Line], sounds: [Sound], sample_count: Size, settings: Settings) -> Session {
+pub fn split(lines: [Line], scan: Scan, settings: Settings) -> Session {
+  Scan { sounds, spikes, sample_count } = scan
   Settings { rate, quiet_level, click_level, min_gap } = settings
-  roles = clicks.classify(sounds, click_level, rate)
+  roles = clicks.classify(sounds, spikes, click_level, rate)
   heard = phrases.group(sounds, roles, quiet_level, min_gap, rate)
   timings = heard.map(phrase => Timing {
     start: seconds_in(sounds[phrase.first].start, rate),

@@ -1,5 +1,6 @@
 // Lets a test sketch a recording as a list of what's heard in it.
 import random
+import ./recording { Scan }
 import ./runs { Sound }
 import ./session { Settings }
 
@@ -34,7 +35,13 @@ fn Event.shape(self) -> (Duration, u16, Duration) {
   }
 }
 
-pub fn sample_count(events: [Event]) -> Int { events.sum(event => samples(event.shape().0)) }
+pub fn scan(events: [Event]) -> Scan {
+  Scan {
+    sounds: sounds(events),
+    spikes: sounds(events).filter(sound => sound.peak > click_level / 2),
+    sample_count: events.sum(event => samples(event.shape().0)),
+  }
+}
 
 pub fn sounds(events: [Event]) -> List<Sound> {
   var found = List<Sound>(), at = 0
