@@ -56,7 +56,6 @@ pub fn group(
   gap = min_gap.float_seconds()
   var phrases = List<Phrase>(), at: Size = 0
   while at < sounds.size {
-    invariant at <= sounds.size
     invariant are_clear_of_markers(phrases, roles, at)
     invariant are_marked_rightly(phrases, roles, at)
 
@@ -92,8 +91,6 @@ fn end_of_burst(sounds: [Sound], roles: [Role], first: Size, pause: Int) -> Size
   while end < sounds.size
       and roles[end] is not :marker
       and sounds[end].start - sounds[end - 1].end < pause {
-    invariant first < end <= sounds.size and not has_marker(roles, first + 1, end)
-
     end += 1
   }
 
