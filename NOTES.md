@@ -14,3 +14,17 @@
 5. The fast scan finds the same quiet and loud runs as a plain one.
 6. Every line of my script either gets a clip or is listed as having none.
 7. None of my files is overwritten, and I never get half a folder of clips.
+
+## Other rules
+- A quiet stretch is at least 20 ms of quiet samples, or the quiet at either end of the recording.
+- A clip keeps up to 100 ms of quiet before its speech and 200 ms after, but never more than half the way to the next sound.
+- If the recording starts or stops in speech, the clip runs to that end, and is listed as doubtful.
+- A click peaks within 10 ms, and lasts at most 200 ms unless the rest is a softer echo. Clicks that start within 600 ms of each other make one marker, however many there are.
+- A second double click with no speech since the first discards nothing more.
+- A single loud click, or a pair that's up to 12 dB too soft, discards nothing, but makes the clip before it doubtful.
+- A sound that stands alone is ignored if it's shorter than 60 ms, or less than about 10 dB above the quiet level.
+- A good take that runs into a bad one with an unusually short gap may be discarded with it. Its line is then listed as having no clip.
+- If a line is read twice with no click, the take that fits better is normally used, and the other is listed as unused sound.
+- With fewer than five lines or takes, the speaker's pace isn't measured.
+- Names may have letters, digits, hyphens and underscores, and have to differ by more than case.
+- A recording is refused if it's a WAV file or a pipe, has an odd number of bytes, or changes during the run.
