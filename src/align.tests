@@ -1,3 +1,6 @@
+import random
+import ./plain_align
+
 // Reads a session such as "2 _0.5 1x _1 3". A number is a phrase's length in seconds, a number
 // after an underscore is a pause, and an x marks a phrase.
 fn timings(session: Str) -> List<Timing> {
@@ -82,17 +85,25 @@ test "a line that's read twice with no click is a close call" {
 
 type Tenths = Int where 1 <= it <= 50
 
+fn in_seconds(tenths: Int) -> F64 { F64(tenths) / 10.0 }
+
+// Each phrase has a length, whether it's marked, and the pause after it.
+fn timings_of(heard: [(Tenths, Bool, Tenths)]) -> List<Timing> {
+  var phrases = List<Timing>(), at = 0.0
+  for (length, is_marked, pause) in heard {
+    phrases.push(Timing { start: at, end: at + in_seconds(length), is_marked })
+    at += in_seconds(length + pause)
+  }
+
+  phrases
+}
+
 test "any session's phrases are each accounted for once, and no marked one is kept" (
   heard: List<(Tenths, Bool, Tenths)>,
   lengths: List<Tenths>,
 ) {
-  var phrases = List<Timing>(), at = 0.0
-  for (length, is_marked, pause) in heard {
-    phrases.push(Timing { start: at, end: at + F64(length) / 10.0, is_marked })
-    at += F64(length + pause) / 10.0
-  }
-
-  reading = best_reading(phrases, lengths.map(length => F64(length) / 10.0), 0.6)
+  phrases = timings_of(heard)
+  reading = best_reading(phrases, lengths.map(in_seconds), 0.6)
   spans = reading.takes.map(kept => kept.span) + reading.discards + reading.extras
   for index, phrase in phrases {
     expect spans.count(span => span.first <= index < span.end) == 1
@@ -103,4 +114,60 @@ test "any session's phrases are each accounted for once, and no marked one is ke
     (earlier, later) = (reading.takes[index - 1], reading.takes[index])
     expect earlier.line < later.line and earlier.span.end <= later.span.first
   }
+}
+
+data Sitting { phrases: List<Timing>, expected: List<F64> }
+
+// Makes up a sitting that may go badly wrong, with pages skipped and long remarks. In some, lengths
+// come in so few sizes that many readings tie.
+fn any_sitting(line_count: Int, seed: Int) -> Sitting {
+  var rng = random.new(seed), phrases = List<Timing>(), expected = List<F64>(), now = 0.0
+  spread = [0.0, 0.1, 0.2, 0.6][rng.below(4)]
+  pace = [0.6, 1.0, 1.0, 1.3][rng.below(4)]
+  stumbles = [0.0, 0.02, 0.125, 0.5][rng.below(4)]
+  lapses = [0.0, 0.0, 0.03, 0.2][rng.below(4)]
+  sizes = [1, 2, 9][rng.below(3)]
+  while expected.size < line_count {
+    if rng.chance(lapses) {
+      for _ in 0..rng.below(30) { expected.push(0.5 + F64(rng.below(sizes))) }
+    }
+
+    parts = List.filled_by(1 + rng.below(min(sizes, 3)), _ => 0.5 + F64(rng.below(sizes)) / 4.0)
+    expected.push(if rng.chance(lapses / 8.0) { 60.0 } else { parts.sum(part => part + 0.4) })
+    loop {
+      is_marked = rng.chance(stumbles)
+      for index, part in parts {
+        start = now + (if index == 0 { 1.25 } else { 0.375 }) * (spread * rng.normal()).exp()
+        now = start + part * pace * (spread * rng.normal()).exp()
+        phrases.push(Timing { start, end: now, is_marked: is_marked and index == parts.size - 1 })
+      }
+
+      if not is_marked and not rng.chance(lapses * 4.0) { break }
+    }
+  }
+
+  Sitting { phrases, expected }
+}
+
+fn expect_plain_answers(phrases: [Timing], expected: [F64], boundary: F64) {
+  best = plain_align.best_reading(phrases, expected, boundary)
+  expect best_reading(phrases, expected, boundary) == best
+  expect close_calls(phrases, expected, boundary, best)
+    == plain_align.close_calls(phrases, expected, boundary, best)
+}
+
+test "the answers are the plain matcher's, on any phrases" (
+  heard: List<(Tenths, Bool, Tenths)>,
+  lengths: List<Tenths>,
+  boundary: Tenths,
+) {
+  expect_plain_answers(timings_of(heard), lengths.map(in_seconds), in_seconds(boundary))
+}
+
+type LineCount = Int where 0 <= it <= 80
+
+test "the answers are the plain matcher's, on made-up sittings" (count: LineCount, seed: u32) {
+  set_time_limit(120s)
+  sitting = any_sitting(count, seed)
+  expect_plain_answers(sitting.phrases, sitting.expected, 0.7)
 }

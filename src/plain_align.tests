@@ -1,0 +1,254 @@
+// The plain matcher, which fills in the whole table of phrases and lines. align.stet explains its
+// terms, and has to give exactly the same answers, down to how a tie is broken.
+import ./align { Reading, Span, Take, Timing, pause_before }
+
+const leave_script_cost = 4.5
+const stop_early_cost = 2.5
+const extra_phrase_cost = 2.5
+const missing_line_cost = 1.0
+const no_retake_cost = 3.0
+const max_cost_of_pause_in_discard = 3.0
+const pause_weight = 4.0
+const length_spread = 0.17
+const length_padding = 0.6
+const max_stretch = 3.0
+const log_max_stretch = max_stretch.ln()
+const close_call_cost = 3.0
+
+// The next phrase and line to account for.
+data State { phrase: Size, line: Size, is_off_script: Bool = false }
+
+type Action = keep | discard | skip_phrase | skip_line | leave_script
+data Move { action: Action, to: State, cost: F64 }
+
+// A way to end a take that starts at some phrase.
+data Ending { end: Size, log_length: F64, pause_cost: F64 }
+data Discard { end: Size, cost: F64 }
+
+type Costs {
+  targets: List<F64>,           // each line's log length
+  cuts: List<F64>,              // for the pause before each phrase, and the one after the last
+  endings: List<List<Ending>>,  // for each phrase, shortest first. A marked one has none.
+  discards: List<Discard?>,     // for each phrase, from there through the next marked one
+}
+
+// `expected` has each line's length in seconds. A pause of `boundary` seconds is as likely to be
+// within a line as between two.
+pub fn best_reading(phrases: [Timing], expected: [F64], boundary: F64) -> Reading {
+  costs = Costs(phrases, expected, boundary)
+  costs.cheapest_reading(costs.to_finish())
+}
+
+// Returns the lines that get another take, or none, in some reading that's nearly as good as
+// `best`.
+pub fn close_calls(phrases: [Timing], expected: [F64], boundary: F64, best: Reading) -> Set<Size> {
+  costs = Costs(phrases, expected, boundary)
+  chosen = Map.of(best.takes, kept => (kept.line, kept.span))
+  var lines = Set<Size>()
+  costs.each_move_within(best.cost + close_call_cost, (from, move) => {
+    rival: Span? = if move.action is :keep {
+      Span { first: from.phrase, end: move.to.phrase }
+    } else {
+      none
+    }
+
+    if move.to.line > from.line and rival != chosen.get(from.line) { lines.add(from.line) }
+  })
+
+  lines
+}
+
+fn Costs.new(phrases: [Timing], expected: [F64], boundary: F64) -> Costs {
+  var cuts = List.filled(phrases.size + 1, 0.0), joins = List.filled(phrases.size + 1, 0.0)
+  for at in 1..phrases.size {
+    if phrases[at - 1].is_marked { continue }
+    gap_odds = (pause_before(phrases, at) / boundary).pow(pause_weight)
+    cuts[at] = (1.0 + 1.0 / gap_odds).ln()
+    joins[at] = (1.0 + gap_odds).ln()
+  }
+
+  var longest = 0.0
+  for length in expected {
+    longest = max(longest, (length + length_padding) * max_stretch)
+  }
+
+  endings =
+    List.filled_by(phrases.size, first => endings_from(first, phrases, cuts, joins, longest))
+  discards = find_discards(phrases, cuts, joins)
+  Costs { targets: expected.map(log_length), cuts, endings, discards }
+}
+
+fn endings_from(
+  first: Size,
+  phrases: [Timing],
+  cuts: [F64],
+  joins: [F64],
+  longest: F64,
+) -> List<Ending> {
+  var endings = List<Ending>(), join_cost = 0.0
+  for last in first..phrases.size {
+    length = phrases[last].end - phrases[first].start
+    if phrases[last].is_marked or (last > first and length > longest) { break }
+    end = last + 1
+    endings.push(Ending { end, log_length: log_length(length), pause_cost: join_cost + cuts[end] })
+    join_cost += joins[end]
+  }
+
+  endings
+}
+
+fn find_discards(phrases: [Timing], cuts: [F64], joins: [F64]) -> List<Discard?> {
+  var discards: List<Discard?> = List.filled(phrases.size, none)
+  var next_end: Size? = none, join_cost = 0.0
+  for at, phrase in reverse phrases {
+    if phrase.is_marked {
+      next_end = at + 1
+      join_cost = 0.0
+    }
+
+    // The take before has already paid for this cut. Paying twice leans toward discarding more,
+    // since half of a bad take is the worst thing that a clip can hold.
+    discards[at] = next_end.map(end => Discard { end, cost: join_cost + cuts[at] })
+    join_cost += min(joins[at], max_cost_of_pause_in_discard)
+  }
+
+  discards
+}
+
+fn log_length(seconds: F64) -> F64 { (seconds + length_padding).ln() }
+
+// Beyond two deviations the cost grows only linearly, so a line that's drawn out can still match.
+fn misfit(log_ratio: F64) -> F64 {
+  deviations = log_ratio.abs() * (1.0 / length_spread)
+  if deviations < 2.0 { deviations * deviations / 2.0 } else { 2.0 * deviations - 2.0 }
+}
+
+inline fn Costs.each_move(self, from: State, visit: fn(Move)) {
+  State { phrase, line, is_off_script } = from
+  has_phrase = phrase < @endings.size
+  has_line = line < @targets.size
+
+  if has_phrase and @discards[phrase] is some(Discard { end, cost }) {
+    visit(Move { action: :discard, to: State { ..from, phrase: end }, cost })
+    if has_line {
+      visit(Move {
+        action: :discard,
+        to: State { phrase: end, line: line + 1 },
+        cost: cost + no_retake_cost,
+      })
+    }
+  }
+
+  if is_off_script {
+    if has_phrase and not @is_marked(phrase) {
+      to = State { phrase: phrase + 1, line }
+      visit(Move { action: :skip_phrase, to, cost: extra_phrase_cost + @cuts[phrase + 1] })
+      visit(Move { action: :skip_phrase, to: to.off_script(), cost: extra_phrase_cost })
+    }
+
+    if has_line {
+      to = State { phrase, line: line + 1 }
+      visit(Move { action: :skip_line, to, cost: missing_line_cost })
+      visit(Move { action: :skip_line, to: to.off_script(), cost: missing_line_cost })
+    }
+
+    return
+  }
+
+  cost_to_leave = if has_phrase { leave_script_cost } else { stop_early_cost }
+  visit(Move { action: :leave_script, to: from.off_script(), cost: cost_to_leave })
+  if not (has_phrase and has_line) { return }
+
+  for index, ending in @endings[phrase] {
+    log_ratio = ending.log_length - @targets[line]
+    if index > 0 and log_ratio > log_max_stretch { break }
+    cost = ending.pause_cost + misfit(log_ratio)
+    visit(Move { action: :keep, to: State { phrase: ending.end, line: line + 1 }, cost })
+  }
+}
+
+fn State.off_script(self) -> State { State { ..self, is_off_script: true } }
+
+fn Costs.is_marked(self, phrase: Size) -> Bool { @endings[phrase].is_empty() }
+
+fn Costs.finish(self) -> State { State { phrase: @endings.size, line: @targets.size } }
+
+fn Costs.state_count(self) -> Int { (@endings.size + 1) * (@targets.size + 1) * 2 }
+
+// Every move leads to a state with a higher index.
+fn Costs.index(self, state: State) -> Int {
+  (state.phrase * (@targets.size + 1) + state.line) * 2 + Int(state.is_off_script)
+}
+
+// Returns the cost of the cheapest way to finish from each state.
+fn Costs.to_finish(self) -> List<F64> {
+  var to_finish = List.filled(@state_count(), 0.0)
+  for phrase in reverse 0..@endings.size + 1 {
+    for line in reverse 0..@targets.size + 1 {
+      for is_off_script in [true, false] {
+        state = State { phrase, line, is_off_script }
+        var cheapest = if state == @finish() { 0.0 } else { F64.infinity() }
+        @each_move(state, move => {
+          cheapest = min(cheapest, move.cost + to_finish[@index(move.to)])
+        })
+
+        to_finish[@index(state)] = cheapest
+      }
+    }
+  }
+
+  to_finish
+}
+
+fn Costs.cheapest_reading(self, to_finish: [F64]) -> Reading {
+  var reading = Reading { cost: to_finish[0] }, state = State { phrase: 0, line: 0 }
+  while state != @finish() {
+    var moves = List<Move>()
+    @each_move(state, move => moves.push(move))
+    best = moves.min_by(move => move.cost + to_finish[@index(move.to)])
+      else panic("whatever is left can always be skipped or discarded")
+
+    span = Span { first: state.phrase, end: best.to.phrase }
+    match best.action {
+      :keep => reading.takes.push(Take { line: state.line, span })
+      :discard => reading.discards.push(span)
+      :skip_phrase => add_extra(edit reading.extras, span)
+      :skip_line | :leave_script => {}
+    }
+
+    state = best.to
+  }
+
+  reading
+}
+
+// Visits each move that's part of some whole reading that costs at most `limit`.
+fn Costs.each_move_within(self, limit: F64, visit: fn(State, Move)) {
+  to_finish = @to_finish()
+  var to_reach = List.filled(@state_count(), F64.infinity())
+  to_reach[0] = 0.0
+  for phrase in 0..=@endings.size {
+    for line in 0..=@targets.size {
+      for is_off_script in [false, true] {
+        from = State { phrase, line, is_off_script }
+        so_far = to_reach[@index(from)]
+        if so_far > limit { continue }
+
+        @each_move(from, move => {
+          to = @index(move.to)
+          if so_far + move.cost + to_finish[to] > limit { return }
+          to_reach[to] = min(to_reach[to], so_far + move.cost)
+          visit(from, move)
+        })
+      }
+    }
+  }
+}
+
+fn add_extra(edit extras: List<Span>, span: Span) {
+  if edit extras.last() is some(last) and last.end == span.first {
+    last.end = span.end
+  } else {
+    extras.push(span)
+  }
+}
