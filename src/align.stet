@@ -4,6 +4,12 @@
 // move in it has a cost, which is roughly the negative logarithm of how likely that move is.
 // Dynamic programming finds the cheapest reading of the whole session, so one odd line doesn't put
 // all the later ones out of step.
+//
+// This file has the moves and their costs. sweeping.stet fills in the table, and bounding.stet says
+// which parts of it can be left out.
+part bounding, sweeping
+
+import parallel
 
 // Leaving the script costs more than staying off it, so a skipped page is found in one piece
 // instead of being scattered over the lines that fit worst.
@@ -55,31 +61,55 @@ pub data Reading {
 // The next phrase and line to account for.
 data State { phrase: Size, line: Size, is_off_script: Bool = false }
 
+const start = State { phrase: 0, line: 0 }
+
 type Action = keep | discard | skip_phrase | skip_line | leave_script
 data Move { action: Action, to: State, cost: F64 }
 
 // A way to end a take that starts at some phrase.
-data Ending { end: Size, log_length: F64, pause_cost: F64 }
+data Ending { log_length: F64, pause_cost: F64 }
 data Discard { end: Size, cost: F64 }
 
+// The costs that don't depend on which line is being read.
+type Speech {
+  cuts: List<F64>,           // for the pause before each phrase, and the one after the last
+  endings: List<Ending>,     // for each phrase in turn, shortest first. A marked one has none.
+  first_ending: List<Size>,  // for each phrase, and the end of the last
+  discards: List<Discard?>,  // for each phrase, from there through the next marked one
+}
+
 type Costs {
-  targets: List<F64>,           // each line's log length
-  cuts: List<F64>,              // for the pause before each phrase, and the one after the last
-  endings: List<List<Ending>>,  // for each phrase, shortest first. A marked one has none.
-  discards: List<Discard?>,     // for each phrase, from there through the next marked one
+  speech: read Speech,
+  bounds: [Bound],     // for each phrase, and the end of the last
+  targets: List<F64>,  // each line's log length
 }
 
 // `expected` has each line's length in seconds. A pause of `boundary` seconds is as likely to be
 // within a line as between two.
 pub fn best_reading(phrases: [Timing], expected: [F64], boundary: F64) -> Reading {
-  costs = Costs(phrases, expected, boundary)
-  costs.cheapest_reading(costs.to_finish())
+  best_of(phrases, [copy expected], boundary).1
+}
+
+// Returns the first of several guesses at the lines' lengths that has the cheapest reading of all,
+// and that reading.
+pub fn best_of(phrases: [Timing], guesses: [List<F64>], boundary: F64) -> (Size, Reading) {
+  require guesses.size > 0
+
+  speech = Speech(phrases, guesses.filter_map(expected => expected.max()).max() else 0.0, boundary)
+  bounds = speech.bounds()
+  rivals = guesses.map(expected => Costs { speech, bounds, targets: expected.map(log_length) })
+  limit = parallel.map(rivals, costs => costs.scout()).min() else panic("there's a guess")
+  tables = parallel.map(rivals, costs => costs.to_finish(limit))
+  best = tables.find_min_by(table => table.cost_from(start)) else panic("there's a guess")
+  (best, rivals[best].cheapest_reading(tables[best]))
 }
 
 // Returns the lines that get another take, or none, in some reading that's nearly as good as
 // `best`.
 pub fn close_calls(phrases: [Timing], expected: [F64], boundary: F64, best: Reading) -> Set<Size> {
-  costs = Costs(phrases, expected, boundary)
+  speech = Speech(phrases, expected.max() else 0.0, boundary)
+  bounds = speech.bounds()
+  costs = Costs { speech, bounds, targets: expected.map(log_length) }
   chosen = Map.of(best.takes, kept => (kept.line, kept.span))
   var lines = Set<Size>()
   costs.each_move_within(best.cost + close_call_cost, (from, move) => {
@@ -100,7 +130,7 @@ pub fn is_odd_length(length: F64, expected: F64) -> Bool {
   misfit(log_length(length) - log_length(expected)) > close_call_cost
 }
 
-fn Costs.new(phrases: [Timing], expected: [F64], boundary: F64) -> Costs {
+fn Speech.new(phrases: [Timing], longest_line: F64, boundary: F64) -> Speech {
   var cuts = List.filled(phrases.size + 1, 0.0), joins = List.filled(phrases.size + 1, 0.0)
   for at in 1..phrases.size {
     if phrases[at - 1].is_marked { continue }
@@ -109,35 +139,36 @@ fn Costs.new(phrases: [Timing], expected: [F64], boundary: F64) -> Costs {
     joins[at] = (1.0 + gap_odds).ln()
   }
 
-  var longest = 0.0
-  for length in expected {
-    longest = max(longest, (length + length_padding) * max_stretch)
+  longest = (longest_line + length_padding) * max_stretch
+  var endings = List<Ending>(), first_ending: List<Size> = [0]
+  for first in 0..phrases.size {
+    var join_cost = 0.0
+    for last in first..phrases.size {
+      length = phrases[last].end - phrases[first].start
+      if phrases[last].is_marked or (last > first and length > longest) { break }
+      endings.push(Ending {
+        log_length: log_length(length),
+        pause_cost: join_cost + cuts[last + 1],
+      })
+
+      join_cost += joins[last + 1]
+    }
+
+    first_ending.push(endings.size)
   }
 
-  endings =
-    List.filled_by(phrases.size, first => endings_from(first, phrases, cuts, joins, longest))
   discards = find_discards(phrases, cuts, joins)
-  Costs { targets: expected.map(log_length), cuts, endings, discards }
+  Speech { cuts, endings, first_ending, discards }
 }
 
-fn endings_from(
-  first: Size,
-  phrases: [Timing],
-  cuts: [F64],
-  joins: [F64],
-  longest: F64,
-) -> List<Ending> {
-  var endings = List<Ending>(), join_cost = 0.0
-  for last in first..phrases.size {
-    length = phrases[last].end - phrases[first].start
-    if phrases[last].is_marked or (last > first and length > longest) { break }
-    end = last + 1
-    endings.push(Ending { end, log_length: log_length(length), pause_cost: join_cost + cuts[end] })
-    join_cost += joins[end]
-  }
+fn Speech.phrase_count(self) -> Size { @discards.size }
 
-  endings
+// The first of these ends the take after one phrase, the second after two, and so on.
+inline fn Speech.endings_from(self, phrase: Size) -> [Ending] {
+  @endings[@first_ending[phrase]..@first_ending[phrase + 1]]
 }
+
+fn Speech.is_marked(self, phrase: Size) -> Bool { @endings_from(phrase).is_empty() }
 
 fn find_discards(phrases: [Timing], cuts: [F64], joins: [F64]) -> List<Discard?> {
   var discards: List<Discard?> = List.filled(phrases.size, none)
@@ -160,17 +191,18 @@ fn find_discards(phrases: [Timing], cuts: [F64], joins: [F64]) -> List<Discard?>
 fn log_length(seconds: F64) -> F64 { (seconds + length_padding).ln() }
 
 // Beyond two deviations the cost grows only linearly, so a line that's drawn out can still match.
-fn misfit(log_ratio: F64) -> F64 {
+inline fn misfit(log_ratio: F64) -> F64 {
   deviations = log_ratio.abs() * (1.0 / length_spread)
   if deviations < 2.0 { deviations * deviations / 2.0 } else { 2.0 * deviations - 2.0 }
 }
 
+// `Sweep.fill` makes the same moves, from many states at once.
 inline fn Costs.each_move(self, from: State, visit: fn(Move)) {
   State { phrase, line, is_off_script } = from
-  has_phrase = phrase < @endings.size
+  has_phrase = phrase < @speech.phrase_count()
   has_line = line < @targets.size
 
-  if has_phrase and @discards[phrase] is some(Discard { end, cost }) {
+  if has_phrase and @speech.discards[phrase] is some(Discard { end, cost }) {
     visit(Move { action: :discard, to: State { ..from, phrase: end }, cost })
     if has_line {
       visit(Move {
@@ -182,9 +214,9 @@ inline fn Costs.each_move(self, from: State, visit: fn(Move)) {
   }
 
   if is_off_script {
-    if has_phrase and not @is_marked(phrase) {
+    if has_phrase and not @speech.is_marked(phrase) {
       to = State { phrase: phrase + 1, line }
-      visit(Move { action: :skip_phrase, to, cost: extra_phrase_cost + @cuts[phrase + 1] })
+      visit(Move { action: :skip_phrase, to, cost: extra_phrase_cost + @speech.cuts[phrase + 1] })
       visit(Move { action: :skip_phrase, to: to.off_script(), cost: extra_phrase_cost })
     }
 
@@ -201,53 +233,26 @@ inline fn Costs.each_move(self, from: State, visit: fn(Move)) {
   visit(Move { action: :leave_script, to: from.off_script(), cost: cost_to_leave })
   if not (has_phrase and has_line) { return }
 
-  for index, ending in @endings[phrase] {
+  for index, ending in @speech.endings_from(phrase) {
     log_ratio = ending.log_length - @targets[line]
     if index > 0 and log_ratio > log_max_stretch { break }
     cost = ending.pause_cost + misfit(log_ratio)
-    visit(Move { action: :keep, to: State { phrase: ending.end, line: line + 1 }, cost })
+    visit(Move { action: :keep, to: State { phrase: phrase + index + 1, line: line + 1 }, cost })
   }
 }
 
 fn State.off_script(self) -> State { State { ..self, is_off_script: true } }
 
-fn Costs.is_marked(self, phrase: Size) -> Bool { @endings[phrase].is_empty() }
-
-fn Costs.finish(self) -> State { State { phrase: @endings.size, line: @targets.size } }
-
-fn Costs.state_count(self) -> Int { (@endings.size + 1) * (@targets.size + 1) * 2 }
-
-// Every move leads to a state with a higher index.
-fn Costs.index(self, state: State) -> Int {
-  (state.phrase * (@targets.size + 1) + state.line) * 2 + Int(state.is_off_script)
+fn Costs.finish(self) -> State {
+  State { phrase: @speech.phrase_count(), line: @targets.size }
 }
 
-// Returns the cost of the cheapest way to finish from each state.
-fn Costs.to_finish(self) -> List<F64> {
-  var to_finish = List.filled(@state_count(), 0.0)
-  for phrase in reverse 0..@endings.size + 1 {
-    for line in reverse 0..@targets.size + 1 {
-      for is_off_script in [true, false] {
-        state = State { phrase, line, is_off_script }
-        var cheapest = if state == @finish() { 0.0 } else { F64.infinity() }
-        @each_move(state, move => {
-          cheapest = min(cheapest, move.cost + to_finish[@index(move.to)])
-        })
-
-        to_finish[@index(state)] = cheapest
-      }
-    }
-  }
-
-  to_finish
-}
-
-fn Costs.cheapest_reading(self, to_finish: [F64]) -> Reading {
-  var reading = Reading { cost: to_finish[0] }, state = State { phrase: 0, line: 0 }
+fn Costs.cheapest_reading(self, to_finish: Table) -> Reading {
+  var reading = Reading { cost: to_finish.cost_from(start) }, state = start, moves = List<Move>()
   while state != @finish() {
-    var moves = List<Move>()
+    moves.clear()
     @each_move(state, move => moves.push(move))
-    best = moves.min_by(move => move.cost + to_finish[@index(move.to)])
+    best = moves.min_by(move => move.cost + to_finish.cost_from(move.to))
       else panic("whatever is left can always be skipped or discarded")
 
     span = Span { first: state.phrase, end: best.to.phrase }
@@ -266,25 +271,20 @@ fn Costs.cheapest_reading(self, to_finish: [F64]) -> Reading {
 
 // Visits each move that's part of some whole reading that costs at most `limit`.
 fn Costs.each_move_within(self, limit: F64, visit: fn(State, Move)) {
-  to_finish = @to_finish()
-  var to_reach = List.filled(@state_count(), F64.infinity())
-  to_reach[0] = 0.0
-  for phrase in 0..=@endings.size {
-    for line in 0..=@targets.size {
-      for is_off_script in [false, true] {
-        from = State { phrase, line, is_off_script }
-        so_far = to_reach[@index(from)]
-        if so_far > limit { continue }
+  to_finish = @to_finish(limit)
+  var to_reach = List.filled(to_finish.costs.size, impossible)
+  to_reach[to_finish.index(start) else return] = 0.0
+  to_finish.each_state((from, at) => {
+    so_far = to_reach[at]
+    if so_far > limit { return }
 
-        @each_move(from, move => {
-          to = @index(move.to)
-          if so_far + move.cost + to_finish[to] > limit { return }
-          to_reach[to] = min(to_reach[to], so_far + move.cost)
-          visit(from, move)
-        })
-      }
-    }
-  }
+    @each_move(from, move => {
+      to = to_finish.index(move.to) else return
+      if so_far + move.cost + to_finish.costs[to] > limit { return }
+      to_reach[to] = min(to_reach[to], so_far + move.cost)
+      visit(from, move)
+    })
+  })
 }
 
 fn Reading.add_extra(edit self, span: Span) {

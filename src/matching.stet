@@ -1,7 +1,6 @@
 // Matches phrases to lines for a speaker whose habits aren't known. It guesses how fast they talk
 // and how long they wait between lines, finds the best reading, and then improves the guess from
 // that reading.
-import parallel
 import ./align { Reading, Take, Timing }
 import ./script { Line }
 
@@ -36,27 +35,28 @@ pub fn Match.close_calls(self, phrases: [Timing]) -> Set<Size> {
 pub fn match_lines(phrases: [Timing], lines: [Line]) -> Match {
   gap = first_gap(phrases, lines.size)
   if min(phrases.size, lines.size) < min_takes_to_measure {
-    return match_for(Speaker { pace: usual_pace, gap }, phrases, lines)
+    return best_match([usual_pace], gap, phrases, lines)
   }
 
-  guesses = parallel.map(first_paces, pace => match_for(Speaker { pace, gap }, phrases, lines))
-  var best = guesses.min_by(guess => guess.reading.cost) else panic("there are several paces")
+  var best = best_match(first_paces, gap, phrases, lines)
   for _ in 0..refinements {
     speaker = measure(best.reading.takes, phrases, lines) else break
-    best = match_for(speaker, phrases, lines)
+    best = best_match([speaker.pace], speaker.gap, phrases, lines)
   }
 
   best
 }
 
-fn match_for(speaker: Speaker, phrases: [Timing], lines: [Line]) -> Match {
-  expected = lines.map(line => match line.length {
+// Returns the match at whichever of these paces fits best.
+fn best_match(paces: [F64], gap: F64, phrases: [Timing], lines: [Line]) -> Match {
+  guesses = paces.map(pace => lines.map(line => match line.length {
     :given(length) => length.float_seconds()
-    :estimated(length) => length.float_seconds() * speaker.pace
-  })
+    :estimated(length) => length.float_seconds() * pace
+  }))
 
-  boundary = speaker.gap * boundary_share
-  Match { reading: align.best_reading(phrases, expected, boundary), expected, boundary }
+  boundary = gap * boundary_share
+  (best, reading) = align.best_of(phrases, guesses, boundary)
+  Match { reading, expected: guesses[best], boundary }
 }
 
 // Supposes that the longest pauses are the gaps between lines.

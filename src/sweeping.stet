@@ -1,0 +1,304 @@
+// Finds the cost of finishing from each state that matters. The table has a row for each phrase and
+// a column for each line. A *sweep* goes from the last row to the first, and keeps a *band* of
+// each.
+//
+// A quick sweep, the *scout*, keeps only the states that look best in their row, and so finds a
+// reading that's good but may not be the best. Its cost is the limit for a second sweep, which
+// drops a state only if every reading through it must cost more. The states that are left include
+// all of the best readings, and their costs are summed in the same order as in a full table, so
+// even ties are broken in the same way.
+part of align
+
+const impossible = F64.infinity()
+
+// The scout keeps the states whose outlook is within this much of their row's best.
+const scout_margin = 24.0
+
+// A bound is summed in another order than a reading's cost. This share is far more than rounding
+// can put between them.
+const rounding_share = 1.0e-6
+
+const block_lines = 8
+const lane_numbers: Block = [0.0, 1.0, 2.0, 3.0, 4.0, 5.0, 6.0, 7.0]
+
+type Block = [F64; block_lines]
+
+// The lines `low..high`, in whole blocks.
+data Band { low: Size = 0, high: Size = 0 }
+
+inline fn Band.is_empty(self) -> Bool { @low >= @high }
+
+inline fn Band.join(self, other: Band) -> Band {
+  if @is_empty() { return other }
+  if other.is_empty() { return self }
+  Band { low: min(@low, other.low), high: max(@high, other.high) }
+}
+
+// Which states a sweep keeps, by their *outlook*: the cost to finish plus the least cost to reach.
+type Cutoff = above_best(F64) | above(F64)
+
+// The costs to finish from the states that were kept.
+type Table {
+  rows: List<(Band, Size)>,  // each phrase's band, and where its costs begin
+  costs: List<F64> = [],     // for each row, those on the script and then those off it
+}
+
+inline fn Table.index(self, state: State) -> Size? {
+  (band, first) = @rows[state.phrase]
+  if not band.low <= state.line < band.high { return none }
+  first + state.line - band.low + if state.is_off_script { band.high - band.low } else { 0 }
+}
+
+fn Table.cost_from(self, state: State) -> F64 { @costs[@index(state) else return impossible] }
+
+// Visits each state with its index. Every move leads to a state that's visited later.
+inline fn Table.each_state(self, visit: fn(State, Size)) {
+  for phrase, (band, first) in @rows {
+    for line in band.low..band.high {
+      visit(State { phrase, line }, first + line - band.low)
+      visit(State { phrase, line }.off_script(), first + line + band.high - 2 * band.low)
+    }
+  }
+}
+
+// Returns the cost of some reading, which is usually the cheapest.
+fn Costs.scout(self) -> F64 {
+  @sweep(:above_best(scout_margin), (_, _, _, _) => {})
+}
+
+// The cost is exact for each state that's part of some reading that costs at most `limit`, and is
+// never too low for the others.
+fn Costs.to_finish(self, limit: F64) -> Table {
+  rounding = rounding_share * (limit + F64(@speech.phrase_count() + @targets.size))
+  var table = Table { rows: List.filled(@speech.phrase_count() + 1, (Band {}, 0)) }
+  _ = @sweep(:above(limit + rounding), (phrase, band, on, off) => {
+    table.rows[phrase] = (band, table.costs.size)
+    table.costs.extend(on[band.low..band.high])
+    table.costs.extend(off[band.low..band.high])
+  })
+
+  table
+}
+
+// Passes on each row's band, with its costs on and off the script, and returns the cost from the
+// start.
+inline fn Costs.sweep(self, cutoff: Cutoff, visit: fn(Size, Band, [F64], [F64])) -> F64 {
+  var sweep = Sweep(self)
+  for phrase in reverse 0..@speech.phrase_count() + 1 {
+    sweep.add_row(@speech, phrase, @bounds[phrase], cutoff)
+    visit(phrase, sweep.bands[sweep.slot], sweep.on[sweep.slot], sweep.off)
+  }
+
+  sweep.on[sweep.slot][0]
+}
+
+// The rows that a move can still lead to. Each is impossible outside its band, and has a block to
+// spare at its end.
+type Sweep {
+  line_count: Size,
+  targets: List<F64>,
+  longest_target: F64,
+
+  // On the script, a ring of as many rows as a take can span, with the newest at `slot`.
+  on: List<List<F64>>,
+  bands: List<Band>,
+  slot: Size = 0,
+
+  // Off the script, only the newest row.
+  off: List<F64>,
+
+  // The row after the next marked phrase, where a discard leads.
+  mark_on: List<F64>,
+  mark_off: List<F64>,
+  mark_band: Band = Band {},
+}
+
+fn Sweep.new(costs: Costs) -> Sweep {
+  var depth = 2
+  for phrase in 0..costs.speech.phrase_count() {
+    depth = max(depth, costs.speech.endings_from(phrase).size + 1)
+  }
+
+  width = (costs.targets.size + 1).round_up(block_lines) + block_lines
+  row = List.filled(width, impossible)
+  Sweep {
+    line_count: costs.targets.size,
+    targets: costs.targets + List.filled(width - costs.targets.size, 0.0),
+    longest_target: costs.targets.max() else 0.0,
+    on: List.filled(depth, row),
+    bands: List.filled(depth, Band {}),
+    off: row,
+    mark_on: row,
+    mark_off: row,
+  }
+}
+
+// Returns the slot of the row that's this many phrases after the newest.
+inline fn Sweep.slot_after(self, count: Size) -> Size {
+  if @slot + count < @on.size { @slot + count } else { @slot + count - @on.size }
+}
+
+simd fn Sweep.add_row(edit self, speech: Speech, phrase: Size, bound: Bound, cutoff: Cutoff) {
+  is_last = phrase == speech.phrase_count()
+  if not is_last and speech.is_marked(phrase) { @remember_mark() }
+
+  @slot = @slot_after(@on.size - 1)
+  stale = @bands[@slot]
+  @on[@slot][stale.low..stale.high].fill(impossible)
+
+  var band = if is_last { @fill_last() } else { @fill(speech, phrase) }
+  cost_to_leave = if is_last { stop_early_cost } else { leave_script_cost }
+  var by_skipping = @skip_lines(band, impossible, cost_to_leave)
+  limit = match cutoff {
+    :above_best(margin) => @best_outlook(band, bound) + margin
+    :above(limit) => limit
+  }
+
+  // Skipping lines is the only move from below the band.
+  while band.low > 0 and @is_worth_keeping(band.low, bound, limit) {
+    below = Band { low: band.low - block_lines, high: band.low }
+    by_skipping = @skip_lines(below, by_skipping, cost_to_leave)
+    band.low = below.low
+  }
+
+  while not band.is_empty() and not @is_worth_keeping(band.low, bound, limit) {
+    @drop_block(band.low)
+    band.low += block_lines
+  }
+
+  while not band.is_empty() and not @is_worth_keeping(band.high - block_lines, bound, limit) {
+    band.high -= block_lines
+    @drop_block(band.high)
+  }
+
+  @bands[@slot] = band
+}
+
+fn Sweep.remember_mark(edit self) {
+  Band { low, high } = @mark_band.join(@bands[@slot])
+  @mark_on[low..high].copy_from(@on[@slot][low..high])
+  @mark_off[low..high].copy_from(@off[low..high])
+  @mark_band = @bands[@slot]
+}
+
+fn Sweep.fill_last(edit self) -> Band {
+  @on[@slot][@line_count] = 0.0
+  low = @line_count - @line_count % block_lines
+  Band { low, high: low + block_lines }
+}
+
+// Fills the newest row with the costs of the moves that lead to a later one, and returns the band
+// that has any.
+inline fn Sweep.fill(edit self, speech: Speech, phrase: Size) -> Band {
+  var endings = speech.endings_from(phrase)
+  while endings.size > 1
+      and endings[endings.size - 1].log_length - @longest_target > log_max_stretch {
+    endings = endings[..endings.size - 1]
+  }
+
+  discard = speech.discards[phrase]
+  var band = if discard is none { Band {} } else { @mark_band }
+  for index in 0..endings.size { band = band.join(@bands[@slot_after(index + 1)]) }
+  if band.is_empty() { return band }
+  if band.low > 0 { band.low -= block_lines }
+
+  cost_to_return = extra_phrase_cost + speech.cuts[phrase + 1]
+  for line in band.low..band.high by block_lines {
+    var on = [impossible; block_lines], off = [impossible; block_lines]
+    if discard is some(Discard { cost, .. }) {
+      improve(edit on, cost + no_retake_cost, @mark_on, line + 1)
+      off = copy on
+      improve(edit on, cost, @mark_on, line)
+      improve(edit off, cost, @mark_off, line)
+    }
+
+    if not endings.is_empty() {
+      improve(edit off, cost_to_return, @on[@slot_after(1)], line)
+      improve(edit off, extra_phrase_cost, @off, line)
+    }
+
+    targets = load(@targets, line)
+    for index, ending in endings {
+      after = load(@on[@slot_after(index + 1)], line + 1)
+      max_log_ratio = if index == 0 { impossible } else { log_max_stretch }
+      for k in 0..block_lines {
+        log_ratio = ending.log_length - targets[k]
+        cost = ending.pause_cost + misfit(log_ratio) + after[k]
+        on[k] = if log_ratio > max_log_ratio { on[k] } else { lesser(on[k], cost) }
+      }
+    }
+
+    store(edit @on[@slot], line, on)
+    store(edit @off, line, off)
+  }
+
+  band
+}
+
+// Adds the moves that stay in the newest row, which leave the script and skip lines. `by_skipping`
+// is the cost of finishing by a skip from the band's last line. Returns that for the line before
+// the band.
+inline fn Sweep.skip_lines(edit self, band: Band, by_skipping: F64, cost_to_leave: F64) -> F64 {
+  edit on = @on[@slot][band.low..band.high]
+  edit off = @off[band.low..band.high]
+  var skip = by_skipping
+  for at in reverse 0..on.size {
+    // This is the chain that each line waits for, so it's kept to a sum and a comparison.
+    next = lesser(missing_line_cost + lesser(on[at], off[at]), missing_line_cost + skip)
+    off[at] = lesser(off[at], skip)
+    on[at] = lesser(on[at], cost_to_leave + off[at])
+    skip = next
+  }
+
+  skip
+}
+
+inline fn Sweep.outlooks(self, line: Size, bound: Bound) -> Block {
+  (on, off) = (load(@on[@slot], line), load(@off, line))
+  var outlooks = least_to_reach(bound, line)
+  for k in 0..block_lines { outlooks[k] += lesser(on[k], off[k]) }
+  outlooks
+}
+
+inline fn Sweep.best_outlook(self, band: Band, bound: Bound) -> F64 {
+  var best = [impossible; block_lines]
+  for line in band.low..band.high by block_lines {
+    outlooks = @outlooks(line, bound)
+    for k in 0..block_lines { best[k] = lesser(best[k], outlooks[k]) }
+  }
+
+  least_of(best)
+}
+
+inline fn Sweep.is_worth_keeping(self, line: Size, bound: Bound, limit: F64) -> Bool {
+  least_of(@outlooks(line, bound)) <= limit
+}
+
+inline fn Sweep.drop_block(edit self, line: Size) {
+  store(edit @on[@slot], line, [impossible; block_lines])
+  store(edit @off, line, [impossible; block_lines])
+}
+
+// Takes a move of this cost to each state in a block of `row`, where that's cheaper.
+inline fn improve(edit best: Block, cost: F64, row: [F64], line: Size) {
+  after = load(row, line)
+  for k in 0..block_lines { best[k] = lesser(best[k], cost + after[k]) }
+}
+
+inline fn least_of(block: Block) -> F64 {
+  var half = [0.0; 4]
+  for k in 0..4 { half[k] = lesser(block[k], block[k + 4]) }
+  lesser(lesser(half[0], half[2]), lesser(half[1], half[3]))
+}
+
+inline fn load(row: [F64], line: Size) -> Block {
+  from = row[line..line + block_lines]
+  var block = [0.0; block_lines]
+  for k in 0..block_lines { block[k] = from[k] }
+  block
+}
+
+inline fn store(edit row: [F64], line: Size, block: Block) {
+  edit to = row[line..line + block_lines]
+  for k in 0..block_lines { to[k] = block[k] }
+}
