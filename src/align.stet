@@ -5,11 +5,9 @@
 // Dynamic programming finds the cheapest reading of the whole session, so one odd line doesn't put
 // all the later ones out of step.
 //
-// This file has the moves and their costs. sweeping.stet fills in the table, and bounding.stet says
-// which parts of it can be left out.
-part bounding, sweeping
-
-import parallel
+// This file has the moves and their costs. The table would be huge, so searching.stet chooses the
+// parts of it that matter, with the help of bounding.stet, and sweeping.stet fills those in.
+part bounding, searching, sweeping
 
 // Leaving the script costs more than staying off it, so a skipped page is found in one piece
 // instead of being scattered over the lines that fit worst.
@@ -98,10 +96,7 @@ pub fn best_of(phrases: [Timing], guesses: [List<F64>], boundary: F64) -> (Size,
   speech = Speech(phrases, guesses.filter_map(expected => expected.max()).max() else 0.0, boundary)
   bounds = speech.bounds()
   rivals = guesses.map(expected => Costs { speech, bounds, targets: expected.map(log_length) })
-  limit = parallel.map(rivals, costs => costs.scout()).min() else panic("there's a guess")
-  tables = parallel.map(rivals, costs => costs.to_finish(limit))
-  best = tables.find_min_by(table => table.cost_from(start)) else panic("there's a guess")
-  (best, rivals[best].cheapest_reading(tables[best]))
+  cheapest_of(rivals, scout_margin)
 }
 
 // Returns the lines that get another take, or none, in some reading that's nearly as good as
@@ -109,10 +104,13 @@ pub fn best_of(phrases: [Timing], guesses: [List<F64>], boundary: F64) -> (Size,
 pub fn close_calls(phrases: [Timing], expected: [F64], boundary: F64, best: Reading) -> Set<Size> {
   speech = Speech(phrases, expected.max() else 0.0, boundary)
   bounds = speech.bounds()
-  costs = Costs { speech, bounds, targets: expected.map(log_length) }
+  Costs { speech, bounds, targets: expected.map(log_length) }.close_calls(best, scout_margin)
+}
+
+fn Costs.close_calls(self, best: Reading, margin: F64) -> Set<Size> {
   chosen = Map.of(best.takes, kept => (kept.line, kept.span))
   var lines = Set<Size>()
-  costs.each_move_within(best.cost + close_call_cost, (from, move) => {
+  @each_move_within(best.cost + close_call_cost, margin, (from, move) => {
     rival: Span? = if move.action is :keep {
       Span { first: from.phrase, end: move.to.phrase }
     } else {
@@ -247,13 +245,16 @@ fn Costs.finish(self) -> State {
   State { phrase: @speech.phrase_count(), line: @targets.size }
 }
 
-fn Costs.cheapest_reading(self, to_finish: Table) -> Reading {
-  var reading = Reading { cost: to_finish.cost_from(start) }, state = start, moves = List<Move>()
+// Returns none if the reading may lead out of the table.
+fn Costs.cheapest_reading(self, to_finish: Table) -> Reading? {
+  var reading = Reading { cost: to_finish.total }, state = start, moves = List<Move>()
   while state != @finish() {
     moves.clear()
     @each_move(state, move => moves.push(move))
-    best = moves.min_by(move => move.cost + to_finish.cost_from(move.to))
+    best = moves.min_by(move => move.cost + to_finish.least_from(move.to))
       else panic("whatever is left can always be skipped or discarded")
+
+    if not to_finish.has(best.to) { return none }
 
     span = Span { first: state.phrase, end: best.to.phrase }
     match best.action {
@@ -267,24 +268,6 @@ fn Costs.cheapest_reading(self, to_finish: Table) -> Reading {
   }
 
   reading
-}
-
-// Visits each move that's part of some whole reading that costs at most `limit`.
-fn Costs.each_move_within(self, limit: F64, visit: fn(State, Move)) {
-  to_finish = @to_finish(limit)
-  var to_reach = List.filled(to_finish.costs.size, impossible)
-  to_reach[to_finish.index(start) else return] = 0.0
-  to_finish.each_state((from, at) => {
-    so_far = to_reach[at]
-    if so_far > limit { return }
-
-    @each_move(from, move => {
-      to = to_finish.index(move.to) else return
-      if so_far + move.cost + to_finish.costs[to] > limit { return }
-      to_reach[to] = min(to_reach[to], so_far + move.cost)
-      visit(from, move)
-    })
-  })
 }
 
 fn Reading.add_extra(edit self, span: Span) {

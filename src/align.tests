@@ -171,3 +171,27 @@ test "the answers are the plain matcher's, on made-up sittings" (count: LineCoun
   sitting = any_sitting(count, seed)
   expect_plain_answers(sitting.phrases, sitting.expected, 0.7)
 }
+
+test "a timid scout changes no answer" (count: LineCount, seed: u32, margin: Tenths) {
+  set_time_limit(120s)
+  Sitting { phrases, expected } = any_sitting(count, seed)
+  speech = Speech(phrases, expected.max() else 0.0, 0.7)
+  bounds = speech.bounds()
+  costs = Costs { speech, bounds, targets: expected.map(log_length) }
+  best = plain_align.best_reading(phrases, expected, 0.7)
+  expect cheapest_of([costs], in_seconds(margin)).1 == best
+  expect costs.close_calls(best, in_seconds(margin))
+    == plain_align.close_calls(phrases, expected, 0.7, best)
+}
+
+test "the first of the cheapest guesses wins, as if each were matched alone" (
+  count: LineCount,
+  seed: u32,
+) {
+  set_time_limit(120s)
+  Sitting { phrases, expected } = any_sitting(count, seed)
+  guesses = [0.65, 1.1, 1.1, 1.45].map(pace => expected.map(length => length * pace))
+  readings = guesses.map(guess => plain_align.best_reading(phrases, guess, 0.7))
+  best = readings.find_min_by(reading => reading.cost) else panic("there are guesses")
+  expect best_of(phrases, guesses, 0.7) == (best, readings[best])
+}

@@ -1,22 +1,10 @@
 // Finds the cost of finishing from each state that matters. The table has a row for each phrase and
-// a column for each line. A *sweep* goes from the last row to the first, and keeps a *band* of
-// each.
-//
-// A quick sweep, the *scout*, keeps only the states that look best in their row, and so finds a
-// reading that's good but may not be the best. Its cost is the limit for a second sweep, which
-// drops a state only if every reading through it must cost more. The states that are left include
-// all of the best readings, and their costs are summed in the same order as in a full table, so
-// even ties are broken in the same way.
+// a column for each line. A *sweep* goes from the last row to the first, and drops all but a *band*
+// of each. Costs are summed in the same order as in a full table, so where a state's cheapest way
+// to finish wasn't dropped, its cost is exactly the same, and so is how a tie is broken.
 part of align
 
 const impossible = F64.infinity()
-
-// The scout keeps the states whose outlook is within this much of their row's best.
-const scout_margin = 24.0
-
-// A bound is summed in another order than a reading's cost. This share is far more than rounding
-// can put between them.
-const rounding_share = 1.0e-6
 
 const block_lines = 8
 const lane_numbers: Block = [0.0, 1.0, 2.0, 3.0, 4.0, 5.0, 6.0, 7.0]
@@ -34,51 +22,15 @@ inline fn Band.join(self, other: Band) -> Band {
   Band { low: min(@low, other.low), high: max(@high, other.high) }
 }
 
+inline fn Band.overlap(self, other: Band) -> Band {
+  low = min(max(@low, other.low), @high)
+  Band { low, high: max(low, min(@high, other.high)) }
+}
+
+inline fn Band.width(self) -> Size { @high - @low }
+
 // Which states a sweep keeps, by their *outlook*: the cost to finish plus the least cost to reach.
 type Cutoff = above_best(F64) | above(F64)
-
-// The costs to finish from the states that were kept.
-type Table {
-  rows: List<(Band, Size)>,  // each phrase's band, and where its costs begin
-  costs: List<F64> = [],     // for each row, those on the script and then those off it
-}
-
-inline fn Table.index(self, state: State) -> Size? {
-  (band, first) = @rows[state.phrase]
-  if not band.low <= state.line < band.high { return none }
-  first + state.line - band.low + if state.is_off_script { band.high - band.low } else { 0 }
-}
-
-fn Table.cost_from(self, state: State) -> F64 { @costs[@index(state) else return impossible] }
-
-// Visits each state with its index. Every move leads to a state that's visited later.
-inline fn Table.each_state(self, visit: fn(State, Size)) {
-  for phrase, (band, first) in @rows {
-    for line in band.low..band.high {
-      visit(State { phrase, line }, first + line - band.low)
-      visit(State { phrase, line }.off_script(), first + line + band.high - 2 * band.low)
-    }
-  }
-}
-
-// Returns the cost of some reading, which is usually the cheapest.
-fn Costs.scout(self) -> F64 {
-  @sweep(:above_best(scout_margin), (_, _, _, _) => {})
-}
-
-// The cost is exact for each state that's part of some reading that costs at most `limit`, and is
-// never too low for the others.
-fn Costs.to_finish(self, limit: F64) -> Table {
-  rounding = rounding_share * (limit + F64(@speech.phrase_count() + @targets.size))
-  var table = Table { rows: List.filled(@speech.phrase_count() + 1, (Band {}, 0)) }
-  _ = @sweep(:above(limit + rounding), (phrase, band, on, off) => {
-    table.rows[phrase] = (band, table.costs.size)
-    table.costs.extend(on[band.low..band.high])
-    table.costs.extend(off[band.low..band.high])
-  })
-
-  table
-}
 
 // Passes on each row's band, with its costs on and off the script, and returns the cost from the
 // start.
