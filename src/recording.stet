@@ -1,12 +1,14 @@
 // Reads the recording a piece at a time, so that its length doesn't matter.
+import cores
 import io
 import system
 import ./audio { Rate, samples_in }
 import ./clicks
-import ./runs { Level, Scanner, Sound, sample_bytes }
+import ./runs { Level, Scan, Scanner, sample_bytes }
 import ./wav
 
-const piece_bytes = 256 * 1024  // This fits in a core's cache.
+const piece_bytes = 256 * 1024           // This fits in a core's cache.
+const stretch_samples = 2 * 1024 * 1024  // A core scans this many at a time.
 
 // This is longer than a cycle of the deepest voice, and shorter than the quiet in a double click.
 pub const min_quiet = 20ms
@@ -36,17 +38,35 @@ pub fn Recording.fail_if_changed(self) {
   if stat.size != @size or stat.modified != @modified { fail @file.error(:changed) }
 }
 
-pub data Scan { sounds: List<Sound>, spikes: List<Sound>, sample_count: Size }
-
 pub fn Recording.scan(self, quiet_level: Level, click_level: Level, rate: Rate) -> Scan {
-  var low = Scanner(quiet_level, samples_in(min_quiet, rate))
-  var high = Scanner(clicks.spike_level(click_level), samples_in(min_quiet, rate))
-  @read_samples(0, @size / sample_bytes, piece => {
-    low.add(piece)
-    high.add(piece)
-  })
+  scanner = Scanner {
+    quiet_level,
+    spike_level: clicks.spike_level(click_level),
+    min_quiet: samples_in(min_quiet, rate),
+  }
 
-  Scan { sounds: low.sounds, spikes: high.sounds, sample_count: low.sample_count }
+  @scan_stretches(scanner, stretch_samples)
+}
+
+fn Recording.scan_stretches(self, scanner: Scanner, length: Size) -> Scan {
+  require length > 0
+
+  sample_count = @size / sample_bytes
+  cores.fold(
+    List.filled_by(sample_count.ceil_div(length), index => index * length),
+    :in_order,
+    Scan {},
+    start => {
+      var scan = Scan {}
+      @read_samples(
+        start,
+        min(start + length, sample_count),
+        piece => scanner.add(edit scan, piece),
+      )
+      scan
+    },
+    (edit scan, take later) => scanner.append(edit scan, later),
+  )
 }
 
 // Passes the bytes of the samples `start..end` to `add`, in order.

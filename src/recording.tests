@@ -1,4 +1,5 @@
 import system { FakeDisk }
+import ./sketch
 
 with Fs, Disk, FileInfo, FileControl = FakeDisk.new()
 
@@ -15,4 +16,13 @@ test "a recording that has shrunk gives no short clip" {
   source = open("raw")
   io.open_to_write("raw").resize(2)
   expect source.read_samples(0, 2, _ => {}) fails io.Error { reason: :changed, .. }
+}
+
+test "a scan is the same wherever it's divided among the cores" {
+  io.save("raw", sketch.render([:quiet(30ms), :speech(90ms), :quiet(20ms), :click, :tick]))
+  scanner = Scanner { quiet_level: 328, spike_level: 4_115, min_quiet: 160 }
+  var whole = Scan {}
+  scanner.add(edit whole, io.read("raw"))
+  expect whole.sounds.size == 2
+  expect open("raw").scan_stretches(scanner, each(7, 64, 500, 9_000)) == whole
 }

@@ -23,34 +23,46 @@ fn plain_scan(samples: [i16], quiet_level: Int, min_quiet: Int) -> List<Sound> {
   sounds
 }
 
-// Gives the scanner pieces of these sizes, and then the rest.
+// Gives the scanner pieces of these sizes, and then the rest. Those of an odd size are scanned by
+// themselves, and appended. Returns the sounds, and checks the spikes.
 fn fast_scan(
   samples: [i16],
   quiet_level: Level,
   min_quiet: MinQuiet,
   pieces: [u8] = [],
+  spike_level: Level = 390,
 ) -> List<Sound> {
   var bytes = List<u8>()
   for sample in samples { bytes.put_le16(u16.wrap(sample)) }
 
-  var scanner = Scanner(quiet_level, min_quiet), at = 0
+  scanner = Scanner { quiet_level, spike_level, min_quiet }
+  var scan = Scan {}, at = 0
   for piece in pieces {
     end = min(at + 2 * Int(piece), bytes.size)
-    scanner.add(bytes[at..end])
+    if piece % 2 == 0 {
+      scanner.add(edit scan, bytes[at..end])
+    } else {
+      var alone = Scan {}
+      scanner.add(edit alone, bytes[at..end])
+      scanner.append(edit scan, alone)
+    }
+
     at = end
   }
 
-  scanner.add(bytes[at..])
-  expect scanner.sample_count == samples.size
-  scanner.sounds
+  scanner.add(edit scan, bytes[at..])
+  expect scan.sample_count == samples.size
+  expect scan.spikes == plain_scan(samples, spike_level, min_quiet)
+  scan.sounds
 }
 
 test "the runs match a plain scan, on any samples" (
   samples: List<i16>,
   level: Level,
+  spike_level: Level,
   pieces: List<u8>,
 ) {
-  expect fast_scan(samples, level, 64, pieces) == plain_scan(samples, level, 64)
+  expect fast_scan(samples, level, 64, pieces, spike_level) == plain_scan(samples, level, 64)
 }
 
 test "the runs match a plain scan, near both limits" (seed: u32, extra: u8, pieces: List<u8>) {
@@ -71,6 +83,15 @@ test "a quiet run of just the minimum ends a sound, wherever it falls in a block
   samples[first] = 101
   samples[first + quiet_count + 1] = -101
   expect fast_scan(samples, 100, 64).size == if quiet_count == 64 { 2 } else { 1 }
+}
+
+test "the same holds of a block of many masks, as at 48 kHz" {
+  first = each(0, 1, 63, 64, 500, 958, 959)
+  quiet_count = each(958, 959, 960, 961)
+  var samples = List.filled(3_000, i16(0))
+  samples[first] = 400
+  samples[first + quiet_count + 1] = -400
+  expect fast_scan(samples, 100, 960) == plain_scan(samples, 100, 960)
 }
 
 test "the most negative sample is the loudest" {

@@ -5,8 +5,7 @@ import ./clicks { Role }
 import ./cuts { Clip }
 import ./matching { Match }
 import ./phrases
-import ./recording { Scan }
-import ./runs { Level, Sound }
+import ./runs { Level, Scan, Sound }
 import ./script { Line }
 
 pub data Settings { rate: Rate, quiet_level: Level, click_level: Level, min_gap: Duration }

@@ -1,7 +1,6 @@
 // Lets a test sketch a recording as a list of what's heard in it.
 import random
-import ./recording { Scan }
-import ./runs { Sound }
+import ./runs { Scan, Sound }
 import ./session { Settings }
 
 pub const rate = 8_000
