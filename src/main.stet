@@ -1,15 +1,13 @@
 // voice-split RECORDING SCRIPT FOLDER --rate HZ
 import cli
 import error
-import file_trees
 import io
 import system
 import ./audio { Decibels, Rate, level_at }
-import ./recording { Recording }
-import ./report
+import ./recording
+import ./saving
 import ./script
-import ./session { Session, Settings }
-import ./wav
+import ./session { Settings }
 
 const some_lines_missing: u8 = 1
 const bad_input: u8 = 2
@@ -41,38 +39,13 @@ fn Options.settings(self) -> Settings {
   }
 }
 
-// The folder appears whole or not at all, and never holds a stale clip from an earlier run.
-fn save(folder: Path, source: Recording, split: Session, listed: Str) {
-  options = system.TreeOptions {
-    max_total_bytes: system.no_limit,
-    mode: 0o666,
-    allow_empty_target: true,
-  }
-
-  file_trees.save_tree_with(folder, options, (edit tree) => {
-    for clip in split.clips {
-      name = "{split.lines[clip.line].name}.wav"
-      header = wav.header(clip.end - clip.start, split.rate)
-        else fail error.other("{name} is too long for a WAV file")
-      tree.add_file(name, add => {
-        add(header)
-        source.read_samples(clip.start, clip.end, add)
-      })
-    }
-
-    tree.add_file("doubts.txt", add => add(listed))
-    source.fail_if_changed()
-  })
-}
-
 fn run(options: Options) -> u8 {
   settings = options.settings()
   lines = script.parse(io.read_text(options.script.path()))
   source = recording.open(options.recording.path())
   scanned = source.scan(settings.quiet_level, settings.click_level, settings.rate)
   split = session.split(lines, scanned, settings)
-  listed = report.text(split)
-  save(options.folder.path(), source, split, listed)
+  listed = saving.save(options.folder.path(), source, split)
   Console.print(listed.trim_end())
   if split.clips.size < lines.size { some_lines_missing } else { 0 }
 }

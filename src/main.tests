@@ -4,6 +4,7 @@ import server/scenarios {
   write_file,
 }
 import ./sketch { Event }
+import ./wav
 
 const command = "raw script clips --rate 8000"
 const two_lines = "start: New game\nlocked: It's locked. Find a key.\n"
@@ -56,6 +57,16 @@ test "a clip that spans several reads is exact too" with scenarios {
   })
 }
 
+test "a folder whose name is too long to find its draft gets the same clips" with scenarios {
+  with_session(one_retake, two_lines, () => {
+    folder = "x".repeat(250)
+    expect run_command("raw script {folder} --rate 8000") == run_command(command)
+    for name in ["start.wav", "locked.wav", "doubts.txt"] {
+      expect read_file_bytes("{folder}/{name}") == read_file_bytes("clips/{name}")
+    }
+  })
+}
+
 test "a line whose only take is marked gets no clip" with scenarios {
   with_session(one_retake[..9], two_lines, () => {
     expect run_command(command).exit_code == 1
@@ -95,6 +106,15 @@ test "a folder that has files in it is left alone" with scenarios {
     expect run_command(command) == refusal(3, "couldn't save the clips: clips: it already exists")
     expect read_file("clips/start.wav") == "edited by hand"
     expect read_file_bytes("clips/locked.wav") is none
+  })
+}
+
+test "a clip that can't be written is named, and nothing is saved" with scenarios {
+  name = "x".repeat(300)
+  with_session(one_retake, two_lines.replace("locked:", "{name}:"), () => {
+    expect run_command(command)
+      == refusal(3, "couldn't save the clips: {name}.wav: the path or the operation is invalid")
+    expect read_file_bytes("clips/start.wav") is none
   })
 }
 

@@ -57,27 +57,34 @@ fn Recording.scan_stretches(self, scanner: Scanner, length: Size) -> Scan {
     :in_order,
     Scan {},
     start => {
-      var scan = Scan {}
-      @read_samples(
-        start,
-        min(start + length, sample_count),
-        piece => scanner.add(edit scan, piece),
-      )
+      var scan = Scan {}, buffer = List<u8>()
+      end = min(start + length, sample_count)
+      @read_samples(start, end, [], edit buffer, piece => scanner.add(edit scan, piece))
       scan
     },
     (edit scan, take later) => scanner.append(edit scan, later),
   )
 }
 
-// Passes the bytes of the samples `start..end` to `add`, in order.
-pub fn Recording.read_samples<E>(self, start: Size, end: Size, add: fn([u8]) fails E) {
-  require start <= end
+// Passes `header` and then the bytes of the samples `start..end` to `add`, in order. The header is
+// part of the first piece, so that a file that's written from the pieces gets whole pages.
+pub fn Recording.read_samples<E>(
+  self,
+  start: Size,
+  end: Size,
+  header: [u8],
+  edit buffer: List<u8>,
+  add: fn([u8]) fails E,
+) {
+  require start <= end, header.size < piece_bytes
 
-  (from, to) = (start * sample_bytes, end * sample_bytes)
-  var buffer = List.filled(min(piece_bytes, to - from), u8(0))
-  for at in from..to by piece_bytes {
-    size = min(piece_bytes, to - at)
-    if @file.read_at(at, edit buffer[..size]) < size { fail @file.error(:changed) }
+  total = header.size + (end - start) * sample_bytes
+  buffer.grow_to(min(piece_bytes, total), 0)
+  buffer[..header.size].copy_from(header)
+  for done in 0..total by piece_bytes {
+    (from, size) = (if done == 0 { header.size } else { 0 }, min(piece_bytes, total - done))
+    at = start * sample_bytes + done + from - header.size
+    if @file.read_at(at, edit buffer[from..size]) < size - from { fail @file.error(:changed) }
     add(buffer[..size])
   }
 }

@@ -15,7 +15,8 @@ test "a recording that has shrunk gives no short clip" {
   io.save("raw", [1, 0, 2, 0])
   source = open("raw")
   io.open_to_write("raw").resize(2)
-  expect source.read_samples(0, 2, _ => {}) fails io.Error { reason: :changed, .. }
+  var buffer = List<u8>()
+  expect source.read_samples(0, 2, [], edit buffer, _ => {}) fails io.Error { reason: :changed, .. }
 }
 
 test "a scan is the same wherever it's divided among the cores" {

@@ -1,0 +1,85 @@
+// Writes the folder of clips.
+import cores
+import error
+import file_trees { TreeWriter }
+import system
+import ./cuts { Clip }
+import ./draft { Draft }
+import ./recording { Recording }
+import ./report
+import ./session { Session }
+import ./wav
+
+const clips_in_batch = 8  // A core writes this many at a time.
+
+// With fewer files than this, the save ends by syncing each of them, and not the whole disk.
+const min_clips_to_flush = 32
+
+// Returns the list of doubts, which is saved too. The folder appears whole or not at all, and never
+// holds a stale clip from an earlier run.
+pub fn save(folder: Path, source: Recording, split: Session) -> Text {
+  options = system.TreeOptions {
+    max_total_bytes: system.no_limit,
+    mode: draft.file_mode,
+    allow_empty_target: true,
+  }
+
+  var listed = ""
+  file_trees.save_tree_with(folder, options, (edit tree) => {
+    listed = add_clips(edit tree, folder, source, split)
+    tree.add_file("doubts.txt", add => add(listed))
+    source.fail_if_changed()
+  })
+
+  listed
+}
+
+// Returns the list of doubts, which is worked out while the disk catches up.
+fn add_clips(edit tree: TreeWriter, folder: Path, source: Recording, split: Session) -> Text {
+  first = split.clips.first() else return report.text(split)
+  rest = split.clips[1..]
+  var buffer = List<u8>()
+  shared = draft.begin(
+    edit tree,
+    folder,
+    file_name(first, split),
+    add => copy_clip(first, split, source, edit buffer, add),
+  ) else {
+    for clip in rest {
+      tree.add_file(file_name(clip, split), add => copy_clip(clip, split, source, edit buffer, add))
+    }
+
+    return report.text(split)
+  }
+
+  if split.clips.size < min_clips_to_flush { return add_on_all_cores(shared, rest, source, split) }
+  shared.flush_during(folder, () => add_on_all_cores(shared, rest, source, split))
+}
+
+fn add_on_all_cores(shared: Draft, clips: [Clip], source: Recording, split: Session) -> Text {
+  _ = cores.map(clips.chunks(clips_in_batch).list(), batch => {
+    var buffer = List<u8>()
+    for clip in batch {
+      shared.add_file(
+        file_name(clip, split),
+        add => copy_clip(clip, split, source, edit buffer, add),
+      )
+    }
+  })
+
+  report.text(split)
+}
+
+fn file_name(clip: Clip, split: Session) -> Text { "{split.lines[clip.line].name}.wav" }
+
+fn copy_clip(
+  clip: Clip,
+  split: Session,
+  source: Recording,
+  edit buffer: List<u8>,
+  add: fn([u8]) fails error.Error,
+) {
+  header = wav.header(clip.end - clip.start, split.rate)
+    else fail error.other("{file_name(clip, split)} is too long for a WAV file")
+  source.read_samples(clip.start, clip.end, header, edit buffer, add)
+}
