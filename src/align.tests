@@ -195,3 +195,11 @@ test "the first of the cheapest guesses wins, as if each were matched alone" (
   best = readings.find_min_by(reading => reading.cost) else panic("there are guesses")
   expect best_of(phrases, guesses, 0.7) == (best, readings[best])
 }
+
+test "the sweep's shortcut gives exactly the misfit" (seed: u32) {
+  var rng = random.new(seed)
+  for _ in 0..100 {
+    (cost, log_ratio) = (rng.float() * 20.0, rng.normal() * 0.5)
+    expect plus_misfit(cost, log_ratio) == cost + misfit(log_ratio)
+  }
+}

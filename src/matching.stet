@@ -39,8 +39,11 @@ pub fn match_lines(phrases: [Timing], lines: [Line]) -> Match {
   }
 
   var best = best_match(first_paces, gap, phrases, lines)
+  var tried: Speaker? = none
   for _ in 0..refinements {
     speaker = measure(best.reading.takes, phrases, lines) else break
+    if speaker == tried { break }  // The match would be the same.
+    tried = speaker
     best = best_match([speaker.pace], speaker.gap, phrases, lines)
   }
 

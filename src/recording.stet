@@ -7,7 +7,7 @@ import ./clicks
 import ./runs { Level, Scan, Scanner, sample_bytes }
 import ./wav
 
-const piece_bytes = 256 * 1024           // This fits in a core's cache.
+const piece_bytes = 128 * 1024           // This fits in a core's cache.
 const stretch_samples = 2 * 1024 * 1024  // A core scans this many at a time.
 
 // This is longer than a cycle of the deepest voice, and shorter than the quiet in a double click.

@@ -8,6 +8,7 @@ const impossible = F64.infinity()
 
 const block_lines = 8
 const lane_numbers: Block = [0.0, 1.0, 2.0, 3.0, 4.0, 5.0, 6.0, 7.0]
+const no_moves: Block = [impossible; block_lines]
 
 type Block = [F64; block_lines]
 
@@ -100,7 +101,11 @@ simd fn Sweep.add_row(edit self, speech: Speech, phrase: Size, bound: Bound, cut
 
   var band = if is_last { @fill_last() } else { @fill(speech, phrase) }
   cost_to_leave = if is_last { stop_early_cost } else { leave_script_cost }
-  var by_skipping = @skip_lines(band, impossible, cost_to_leave)
+  var by_skipping = impossible
+  for block in reverse band.low / block_lines..band.high / block_lines {
+    by_skipping = @skip_lines(block * block_lines, by_skipping, cost_to_leave)
+  }
+
   limit = match cutoff {
     :above_best(margin) => @best_outlook(band, bound) + margin
     :above(limit) => limit
@@ -108,9 +113,8 @@ simd fn Sweep.add_row(edit self, speech: Speech, phrase: Size, bound: Bound, cut
 
   // Skipping lines is the only move from below the band.
   while band.low > 0 and @is_worth_keeping(band.low, bound, limit) {
-    below = Band { low: band.low - block_lines, high: band.low }
-    by_skipping = @skip_lines(below, by_skipping, cost_to_leave)
-    band.low = below.low
+    band.low -= block_lines
+    by_skipping = @skip_lines(band.low, by_skipping, cost_to_leave)
   }
 
   while not band.is_empty() and not @is_worth_keeping(band.low, bound, limit) {
@@ -156,7 +160,7 @@ inline fn Sweep.fill(edit self, speech: Speech, phrase: Size) -> Band {
 
   cost_to_return = extra_phrase_cost + speech.cuts[phrase + 1]
   for line in band.low..band.high by block_lines {
-    var on = [impossible; block_lines], off = [impossible; block_lines]
+    var on = copy no_moves, off = copy no_moves
     if discard is some(Discard { cost, .. }) {
       improve(edit on, cost + no_retake_cost, @mark_on, line + 1)
       off = copy on
@@ -175,7 +179,7 @@ inline fn Sweep.fill(edit self, speech: Speech, phrase: Size) -> Band {
       max_log_ratio = if index == 0 { impossible } else { log_max_stretch }
       for k in 0..block_lines {
         log_ratio = ending.log_length - targets[k]
-        cost = ending.pause_cost + misfit(log_ratio) + after[k]
+        cost = plus_misfit(ending.pause_cost, log_ratio) + after[k]
         on[k] = if log_ratio > max_log_ratio { on[k] } else { lesser(on[k], cost) }
       }
     }
@@ -187,22 +191,61 @@ inline fn Sweep.fill(edit self, speech: Speech, phrase: Size) -> Band {
   band
 }
 
-// Adds the moves that stay in the newest row, which leave the script and skip lines. `by_skipping`
-// is the cost of finishing by a skip from the band's last line. Returns that for the line before
-// the band.
-inline fn Sweep.skip_lines(edit self, band: Band, by_skipping: F64, cost_to_leave: F64) -> F64 {
-  edit on = @on[@slot][band.low..band.high]
-  edit off = @off[band.low..band.high]
-  var skip = by_skipping
-  for at in reverse 0..on.size {
-    // This is the chain that each line waits for, so it's kept to a sum and a comparison.
-    next = lesser(missing_line_cost + lesser(on[at], off[at]), missing_line_cost + skip)
-    off[at] = lesser(off[at], skip)
-    on[at] = lesser(on[at], cost_to_leave + off[at])
-    skip = next
+// This is exactly `cost + misfit(log_ratio)` in fewer steps, since doubling and halving don't
+// round.
+inline fn plus_misfit(cost: F64, log_ratio: F64) -> F64 {
+  half = log_ratio.abs() * (0.5 / length_spread)
+  (if half < 1.0 { half * half } else { half.mul_add(2.0, -1.0) }).mul_add(2.0, cost)
+}
+
+// Adds to a block the moves that stay in the newest row, which leave the script and skip lines.
+// `by_skipping` is the cost of finishing by a skip from the block's last line. Returns that for the
+// line before the block.
+inline fn Sweep.skip_lines(edit self, line: Size, by_skipping: F64, cost_to_leave: F64) -> F64 {
+  (on, off) = (load(@on[@slot], line), load(@off, line))
+
+  // The cost to finish from the line before each, by skipping no further than this block's end.
+  var within = copy no_moves
+  for k in 0..block_lines { within[k] = missing_line_cost + lesser(on[k], off[k]) }
+  within = or_skipping(or_skipping(or_skipping(within, 1), 2), 4)
+
+  // Skips are paid for one at a time, since their total could round differently.
+  var beyond = [by_skipping; block_lines]
+  for count in 1..block_lines {
+    for k in 0..block_lines {
+      beyond[k] += if k < count { missing_line_cost } else { 0.0 }
+    }
   }
 
-  skip
+  var best_on = copy no_moves, best_off = shifted(within, 1)
+  for k in 0..block_lines {
+    best_off[k] = lesser(lesser(off[k], best_off[k]), beyond[k])
+    best_on[k] = lesser(on[k], cost_to_leave + best_off[k])
+  }
+
+  store(edit @on[@slot], line, best_on)
+  store(edit @off, line, best_off)
+  lesser(within[0], missing_line_cost + beyond[0])
+}
+
+// Lets each line take the cost from `count` lines later, by skipping those.
+inline fn or_skipping(costs: Block, count: Size) -> Block {
+  var later = shifted(costs, count)
+  for _ in 0..count {
+    for k in 0..block_lines { later[k] += missing_line_cost }
+  }
+
+  for k in 0..block_lines { later[k] = lesser(costs[k], later[k]) }
+  later
+}
+
+inline fn shifted(block: Block, count: Size) -> Block {
+  var later = copy no_moves
+  for k in 0..block_lines {
+    later[k] = if k + count < block_lines { block[k + count] } else { impossible }
+  }
+
+  later
 }
 
 inline fn Sweep.outlooks(self, line: Size, bound: Bound) -> Block {
@@ -227,8 +270,8 @@ inline fn Sweep.is_worth_keeping(self, line: Size, bound: Bound, limit: F64) -> 
 }
 
 inline fn Sweep.drop_block(edit self, line: Size) {
-  store(edit @on[@slot], line, [impossible; block_lines])
-  store(edit @off, line, [impossible; block_lines])
+  store(edit @on[@slot], line, no_moves)
+  store(edit @off, line, no_moves)
 }
 
 // Takes a move of this cost to each state in a block of `row`, where that's cheaper.
