@@ -203,3 +203,8 @@ test "the sweep's shortcut gives exactly the misfit" (seed: u32) {
     expect plus_misfit(cost, log_ratio) == cost + misfit(log_ratio)
   }
 }
+
+test "the answers are the plain matcher's when every phrase and line is alike" {
+  (phrase_count, line_count) = each((40, 40), (60, 20), (20, 60))
+  expect_plain_answers(timings("1 _1 ".repeat(phrase_count)), List.filled(line_count, 1.0), 0.6)
+}

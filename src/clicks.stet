@@ -31,7 +31,7 @@ pub fn classify(sounds: [Sound], spikes: [Sound], click_level: Level, rate: Rate
   var roles = sounds.map(sound => role_alone(sound, click_level, rate))
   mark_pairs(sounds, click_level / soft_click_ratio, rate, :suspect, edit roles)
   mark_pairs(sounds, click_level, rate, :marker, edit roles)
-  mark_echoing_pairs(sounds, spikes.filter(spike => spike.peak >= click_level), rate, edit roles)
+  mark_echoing_pairs(sounds, spikes, click_level, rate, edit roles)
   roles
 }
 
@@ -65,9 +65,17 @@ fn mark_pairs(sounds: [Sound], level: Level, rate: Rate, role: Role, edit roles:
 
 // The first spike of a pair has to begin its sound, which a syllable's loudest part doesn't. The
 // second has to be in that sound or the next.
-fn mark_echoing_pairs(sounds: [Sound], spikes: [Sound], rate: Rate, edit roles: [Role]) {
-  for at in 1..spikes.size {
-    (first, second) = (spikes[at - 1], spikes[at])
+fn mark_echoing_pairs(
+  sounds: [Sound],
+  spikes: [Sound],
+  level: Level,
+  rate: Rate,
+  edit roles: [Role],
+) {
+  var last_loud: Size? = none
+  for at, second in spikes {
+    if second.peak < level { continue }
+    first = spikes[replace(edit last_loud, at) else continue]
     if not (is_sharp(first, rate) and is_sharp(second, rate) and are_close(first, second, rate)) {
       continue
     }

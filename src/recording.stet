@@ -9,6 +9,7 @@ import ./wav
 
 const piece_bytes = 128 * 1024           // This fits in a core's cache.
 const stretch_samples = 2 * 1024 * 1024  // A core scans this many at a time.
+const long_list_size = 64 * 1024
 
 // This is longer than a cycle of the deepest voice, and shorter than the quiet in a double click.
 pub const min_quiet = 20ms
@@ -52,10 +53,16 @@ fn Recording.scan_stretches(self, scanner: Scanner, length: Size) -> Scan {
   require length > 0
 
   sample_count = @size / sample_bytes
+
+  // Room that isn't used costs no memory, but a short list that grew would leave its old copies.
+  var whole = Scan {}
+  room = min(sample_count / scanner.min_quiet + 1, long_list_size)
+  whole.sounds.reserve_exact(room)
+  whole.spikes.reserve_exact(room)
   cores.fold(
     List.filled_by(sample_count.ceil_div(length), index => index * length),
     :in_order,
-    Scan {},
+    whole,
     start => {
       var scan = Scan {}, buffer = List<u8>()
       end = min(start + length, sample_count)

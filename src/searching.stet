@@ -12,8 +12,8 @@ part of align
 import parallel
 
 // The scout keeps the states whose outlook is within this much of their row's best.
-const scout_margin = 24.0
-const margin_growth = 8.0
+const scout_margin = 16.0
+const margin_growth = 4.0
 
 // A bound is summed in another order than a reading's cost. This share is far more than rounding
 // can put between them.
@@ -27,13 +27,18 @@ fn cheapest_of(rivals: [Costs], margin: F64) -> (Size, Reading) {
   favorite = scouted.find_min_by(scouting => scouting.total) else panic("there's a rival")
   limit = scouted[favorite].total
 
-  // The others only have to be shown to cost more.
-  tables = parallel.filled_by(rivals.size, at => {
-    rivals[at].to_finish(limit, if at == favorite { scouted[at].bands[..] } else { [] })
-  })
+  // The others only have to be shown to cost more. The one table is made on this thread, so that
+  // the next search can use its memory again.
+  (table, totals) = parallel.both_complete(
+    () => rivals[favorite].to_finish(limit, scouted[favorite].bands),
+    () => parallel.filled_by(rivals.size, at => {
+      if at == favorite { none } else { rivals[at].to_finish(limit, []).total }
+    }),
+  )
 
-  best = tables.find_min_by(table => table.total) else panic("there's a rival")
-  if rivals[best].cheapest_reading(tables[best]) is some(reading) { return (best, reading) }
+  best = totals.find_min_by(total => total else table.total) else panic("there's a rival")
+  if best != favorite { return (best, cheapest_of(rivals[best..best + 1], margin).1) }
+  if rivals[best].cheapest_reading(table) is some(reading) { return (best, reading) }
   (best, cheapest_of(rivals[best..best + 1], margin * margin_growth).1)
 }
 
@@ -49,32 +54,45 @@ fn Costs.each_move_within(self, limit: F64, first_margin: F64, visit: fn(State, 
 
 // Returns false if it stopped at a move that may lead out of the table.
 fn Costs.follow_moves(self, limit: F64, to_finish: Table, visit: fn(State, Move)) -> Bool {
-  // The states that have been reached and not yet left, with the cheapest cost of reaching each.
-  var to_reach = Map<State, F64>.of_pairs([(start, 0.0)]), waiting = Heap<State>()
-  var is_whole = true
-  waiting.push(start, comes_before)
-  while is_whole and waiting.pop(comes_before) is some(from) {
-    so_far = to_reach.swap_remove(from) else panic("a waiting state has been reached")
-    @each_move(from, move => {
-      if so_far + move.cost + to_finish.least_from(move.to) > limit { return }
-      if not to_finish.has(move.to) {
-        is_whole = false
-        return
-      }
+  if not to_finish.has(start) { return false }
 
-      if not to_reach.has(move.to) { waiting.push(move.to, comes_before) }
-      edit cost = to_reach.get_or_insert(move.to, impossible)
-      cost = lesser(cost, so_far + move.cost)
-      visit(from, move)
-    })
+  // The cheapest cost of reaching each stored state, for the rows that are reached and not yet
+  // left.
+  var to_reach = List.filled(to_finish.rows.size, List<F64>()), is_whole = true
+  to_finish.rows[0].reach(edit to_reach[0], start, 0.0)
+  for phrase, row in to_finish.rows {
+    if to_reach[phrase].is_empty() { continue }
+
+    // Every move leads to a state that comes later in these loops.
+    for line in row.stored.low..row.stored.high {
+      for is_off_script in [false, true] {
+        from = State { phrase, line, is_off_script }
+        so_far = to_reach[phrase][row.place_of(from)]
+        if so_far > limit { continue }
+
+        @each_move(from, move => {
+          Move { to, cost, .. } = move
+          if so_far + cost + to_finish.least_from(to) > limit { return }
+          if to_finish.has(to) {
+            to_finish.rows[to.phrase].reach(edit to_reach[to.phrase], to, so_far + cost)
+            visit(from, move)
+          } else {
+            is_whole = false
+          }
+        })
+      }
+    }
+
+    if not is_whole { return false }
+    to_reach[phrase] = []
   }
 
-  is_whole
+  true
 }
 
-// Every move leads to a later state.
-fn comes_before(a: State, b: State) -> Bool {
-  (a.phrase, a.line, a.is_off_script) < (b.phrase, b.line, b.is_off_script)
+inline fn Row.reach(self, edit to_reach: List<F64>, state: State, cost: F64) {
+  to_reach.grow_to(2 * @stored.width(), impossible)
+  to_reach[@place_of(state)] = lesser(to_reach[@place_of(state)], cost)
 }
 
 data Scouting { total: F64, bands: List<Band> }
@@ -129,13 +147,18 @@ data Row {
   floor: F64 = 0.0,  // The sweep found no lower cost in the rest of the row.
 }
 
+// Returns where a stored state is among its row's costs.
+inline fn Row.place_of(self, state: State) -> Size {
+  state.line - @stored.low + if state.is_off_script { @stored.width() } else { 0 }
+}
+
 inline fn Table.has(self, state: State) -> Bool {
-  @rows.get(state.phrase) is some(row) and row.stored.low <= state.line < row.stored.high
+  Band { low, high } = @rows[state.phrase].stored
+  low <= state.line < high
 }
 
 // Returns the cost that the sweep found if it's stored, and otherwise no more than that.
 inline fn Table.least_from(self, state: State) -> F64 {
-  Row { stored, first, floor } = @rows.get(state.phrase) else return 0.0
-  if not @has(state) { return floor }
-  @costs[first + state.line - stored.low + if state.is_off_script { stored.width() } else { 0 }]
+  row = @rows[state.phrase]
+  if @has(state) { @costs[row.first + row.place_of(state)] } else { row.floor }
 }

@@ -12,7 +12,7 @@ pub data Settings { rate: Rate, quiet_level: Level, click_level: Level, min_gap:
 
 pub data Session {
   lines: [Line],
-  sounds: [Sound],
+  sounds: List<Sound>,
   sample_count: Size,
   rate: Rate,
   roles: List<Role>,      // for each sound
@@ -21,10 +21,11 @@ pub data Session {
   clips: List<Clip>,  // for each take
 }
 
-pub fn split(lines: [Line], scan: Scan, settings: Settings) -> Session {
-  Scan { sounds, spikes, sample_count } = scan
+pub fn split(lines: [Line], take scan: Scan, settings: Settings) -> Session {
+  Scan { sounds, spikes, sample_count } = take scan
   Settings { rate, quiet_level, click_level, min_gap } = settings
   roles = clicks.classify(sounds, spikes, click_level, rate)
+  _ = take spikes  // The matcher can use their memory.
   heard = phrases.group(sounds, roles, quiet_level, min_gap, rate)
   timings = heard.map(phrase => Timing {
     start: seconds_in(sounds[phrase.first].start, rate),
