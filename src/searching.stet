@@ -106,8 +106,7 @@ fn Costs.scout(self, margin: F64) -> Scouting {
 // Stores the states within `wanted`, which has a band for each row, or is empty. A cost is exact if
 // its state is part of some reading that costs at most `limit`, and is never too low.
 fn Costs.to_finish(self, limit: F64, wanted: [Band]) -> Table {
-  var rows = List.filled(wanted.size, Row {}), costs = List<F64>()
-  costs.reserve(2 * wanted.sum(band => band.width()))
+  var rows = List.filled(wanted.size, Row {})
   rounding = rounding_share * (limit + F64(@speech.phrase_count() + @targets.size))
   total = @sweep(:above(limit + rounding), (phrase, band, on, off) => {
     stored = band.overlap(wanted.get(phrase) else return)
@@ -116,12 +115,14 @@ fn Costs.to_finish(self, limit: F64, wanted: [Band]) -> Table {
       least_in(on, off, Band { low: stored.high, high: band.high }),
     )
 
-    rows[phrase] = Row { stored, first: costs.size, floor }
+    var costs = List<F64>()
+    costs.reserve_exact(2 * stored.width())
     costs.extend(on[stored.low..stored.high])
     costs.extend(off[stored.low..stored.high])
+    rows[phrase] = Row { stored, costs, floor }
   })
 
-  Table { total, rows, costs }
+  Table { total, rows }
 }
 
 simd fn least_in(on: [F64], off: [F64], band: Band) -> F64 {
@@ -136,15 +137,14 @@ simd fn least_in(on: [F64], off: [F64], band: Band) -> F64 {
 
 // The costs to finish from some of the states.
 type Table {
-  total: F64,        // from the start
-  rows: List<Row>,   // for each phrase, or empty if nothing is stored
-  costs: List<F64>,  // for each row, those on the script and then those off it
+  total: F64,       // from the start
+  rows: List<Row>,  // for each phrase, or empty if nothing is stored
 }
 
 data Row {
   stored: Band = Band {},
-  first: Size = 0,   // where its costs begin
-  floor: F64 = 0.0,  // The sweep found no lower cost in the rest of the row.
+  costs: List<F64> = [],  // those on the script and then those off it
+  floor: F64 = 0.0,       // The sweep found no lower cost in the rest of the row.
 }
 
 // Returns where a stored state is among its row's costs.
@@ -160,5 +160,5 @@ inline fn Table.has(self, state: State) -> Bool {
 // Returns the cost that the sweep found if it's stored, and otherwise no more than that.
 inline fn Table.least_from(self, state: State) -> F64 {
   row = @rows[state.phrase]
-  if @has(state) { @costs[row.first + row.place_of(state)] } else { row.floor }
+  if @has(state) { row.costs[row.place_of(state)] } else { row.floor }
 }
