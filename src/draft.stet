@@ -91,7 +91,8 @@ pub fn Draft.flush_during<T: Owned, E>(
 fn Draft.flush_until_canceled(self) -> FsError? {
   while tasks.sleep(pause_between_flushes) is :woke {
     match tasks.uncanceled(forever, () => FileControl.sync_filesystem(@folder)) {
-      :done | :failed(:invalid | :busy) => {}  // Those two mean that nothing was tried.
+      :done | :failed(:busy) => {}
+      :failed(:invalid) => return none  // This disk can only sync one file at a time.
       :failed(reason) => return reason
       else => return :other
     }

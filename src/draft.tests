@@ -48,8 +48,9 @@ test "a flush that fails means that nothing is saved, though later ones succeed"
 }
 
 test "a flush that can't be tried does no harm" {
-  FileControl.sync_filesystem.answer_next(:failed(each(:invalid, :busy)))
+  reason = each(FsError.invalid, FsError.busy)
+  FileControl.sync_filesystem.answer_next(:failed(reason))
   save_while_flushing()
-  expect FileControl.sync_filesystem.calls.size > 1
+  expect (FileControl.sync_filesystem.calls.size > 1) == (reason is :busy)
   expect io.read_text("clips/first") == "1"
 }

@@ -122,6 +122,32 @@ test "whatever fails, the folder is whole or isn't there" with scenarios {
   with_session(one_retake, two_lines, () => check_all_or_nothing(command))
 }
 
+// This is enough for several cores to write, while the disk is flushed.
+fn with_many_lines(scene: fn()) {
+  take_once: List<Event> = [:speech(100ms), :quiet(300ms)]
+  lines = List.filled_by(34, index => "line_{index} (0.1s): Go")
+  with_session(take_once.repeat(lines.size), lines.join("\n"), scene)
+}
+
+test "each of many clips is an exact slice" with scenarios {
+  with_many_lines(() => {
+    expect run_command(command).exit_code == 0
+    for index in 1..34 {
+      expect_clip(
+        "line_{index}",
+        400ms * index - 100ms,
+        400ms * index + if index < 33 { 250ms } else { 300ms },
+      )
+    }
+  })
+}
+
+test "whatever fails while many clips are written, the folder is whole or isn't there"
+    with scenarios {
+  set_time_limit(300s)
+  with_many_lines(() => check_all_or_nothing(command))
+}
+
 test "two runs into one folder act as if one came after the other" with scenarios {
   with_session(one_retake, two_lines, () => {
     check_concurrent(command, "raw script clips --rate 9000", busy: ["busy"])
