@@ -82,14 +82,9 @@ type Costs {
   targets: List<F64>,  // each line's log length
 }
 
-// `expected` has each line's length in seconds. A pause of `boundary` seconds is as likely to be
-// within a line as between two.
-pub fn best_reading(phrases: [Timing], expected: [F64], boundary: F64) -> Reading {
-  best_of(phrases, [copy expected], boundary).1
-}
-
-// Returns the first of several guesses at the lines' lengths that has the cheapest reading of all,
-// and that reading.
+// Returns the first of the guesses that has the cheapest reading of all, and that reading. A guess
+// has each line's length in seconds. A pause of `boundary` seconds is as likely to be within a line
+// as between two.
 pub fn best_of(phrases: [Timing], guesses: [List<F64>], boundary: F64) -> (Size, Reading) {
   require guesses.size > 0
 

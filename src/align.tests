@@ -17,6 +17,10 @@ fn timings(session: Str) -> List<Timing> {
   phrases
 }
 
+fn best_reading(phrases: [Timing], expected: [F64], boundary: F64) -> Reading {
+  best_of(phrases, [copy expected], boundary).1
+}
+
 // Returns a character for each phrase: its line's letter, x if it's discarded, or ? if it's extra.
 fn labels(session: Str, expected: [F64]) -> Text {
   phrases = timings(session)
@@ -194,6 +198,18 @@ test "the first of the cheapest guesses wins, as if each were matched alone" (
   readings = guesses.map(guess => plain_align.best_reading(phrases, guess, 0.7))
   best = readings.find_min_by(reading => reading.cost) else panic("there are guesses")
   expect best_of(phrases, guesses, 0.7) == (best, readings[best])
+}
+
+test "the cheapest guess wins even if a timid scout favors another" {
+  set_time_limit(120s)
+  Sitting { phrases, expected } = any_sitting(each(14, 50), each(0..30))
+  guesses = [0.98, 1.0, 1.02].map(pace => expected.map(length => length * pace))
+  speech = Speech(phrases, guesses[2].max() else 0.0, 0.7)
+  bounds = speech.bounds()
+  rivals = guesses.map(guess => Costs { speech, bounds, targets: guess.map(log_length) })
+  readings = guesses.map(guess => plain_align.best_reading(phrases, guess, 0.7))
+  best = readings.find_min_by(reading => reading.cost) else panic("there are guesses")
+  expect cheapest_of(rivals, 0.5) == (best, readings[best])
 }
 
 test "the sweep's shortcut gives exactly the misfit" (seed: u32) {

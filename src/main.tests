@@ -142,10 +142,26 @@ test "each of many clips is an exact slice" with scenarios {
   })
 }
 
+test "a disk that fills up among many clips gets none, until there's room" with scenarios {
+  with_many_lines(() => {
+    room = each(0, 5_000, 40_000, 100_000, 180_000)
+    scenarios.main_host().edit_disk((edit disk) => { disk.free_bytes = room })
+    refused = run_command(command)
+    expect refused.exit_code == 3 and refused.stderr.ends_with(": the disk is full\n")
+    expect read_file_bytes("clips/line_0.wav") is none
+
+    scenarios.main_host().edit_disk((edit disk) => { disk.free_bytes = 1 << 30 })
+    expect run_command(command).exit_code == 0
+    expect_clip("line_20", 7.9s, 8.25s)
+  })
+}
+
+// A full disk is left to the test above. Here the simulation may cut the power at a flush and run
+// the command again while the disk is still full, and then expect it to succeed.
 test "whatever fails while many clips are written, the folder is whole or isn't there"
     with scenarios {
   set_time_limit(300s)
-  with_many_lines(() => check_all_or_nothing(command))
+  with_many_lines(() => check_all_or_nothing(command, except: [:disk_full]))
 }
 
 test "two runs into one folder act as if one came after the other" with scenarios {
