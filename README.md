@@ -39,7 +39,7 @@ A double click always discards the speech before it, back to the last pause of a
 
 The exit code is 0 if every line has a clip, 1 if the folder was written but some lines have none, 2 for bad input, and 3 if the folder couldn't be saved.
 
-An hour at 48 kHz with 800 lines takes about half a second and 80 MB. The matcher's time and memory grow with the square of the script, so 3,000 lines take about 3 seconds and 900 MB.
+On four cores and a fast disk, 800 lines at 48 kHz (400 MB) take about 0.1 seconds and 6 MB of memory, and 2,500 lines (1.2 GB) take about 0.25 seconds and 12 MB. Most of that time is spent waiting for the disk. Matching costs more when the recording strays far from the script, and at worst grows with the square of its length. With 2,500 lines, the worst cases that were tried took 0.7 seconds or 100 MB.
 
 ## What's proved
 
@@ -54,11 +54,14 @@ The last three rest on a check that's made on every run, before anything is writ
 
 ## What's only tested
 
-- The SIMD scan finds the same runs as a plain one, on generated samples that arrive in pieces of any size.
+- The SIMD scan finds the same runs as a plain one, on generated samples that arrive in pieces of any size, however they're divided among the cores.
+- The matcher leaves out most of its table, and still gives exactly the answers of a plain one that fills in all of it, on generated sittings.
 - Each clip's file is an exact slice of the recording, under its line's name.
 - Clicks are told from speech, the right pauses are chosen, the whole of a bad take is discarded, and wrong matches and missing lines are listed. These are estimates. They're tested on synthetic sessions of up to an hour, and haven't been tried on a real voice.
 - No file is overwritten, and the folder appears whole or not at all, even after a kill or a power cut.
 
 ## The code
 
-src/runs.stet has the SIMD scan. src/session.stet takes its result through clicks, phrases, matching (which uses align) and cuts. Then doubts and report write the list.
+src/runs.stet has the SIMD scan. src/session.stet takes its result through clicks, phrases, matching (which uses align) and cuts. Then doubts and report write the list, and saving writes the folder, with draft to let every core add to it.
+
+align has three more parts: searching, bounding and sweeping. A change to the matcher's moves or costs has to be made in align, in sweeping and in the plain matcher, src/plain_align.tests, and must keep bounding's bounds from being too high.
