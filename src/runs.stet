@@ -3,7 +3,13 @@
 // A sample is loud if it's further from zero than the quiet level. Even a shout passes through zero
 // in every cycle, so a loud run only ends at `min_quiet` quiet samples in a row. Such a run is a
 // *sound*, and what lies between two sounds is a quiet run.
+part proofs/runs
+
 import masks
+import ./plain_scan {
+  Rule, Run, all_joined, is_first_above, is_last_above, joined, levels_add_up, levels_in,
+  levels_of_part,
+}
 
 pub const sample_bytes = 2
 const mask_samples = 64  // One mask has a bit for each of these.
@@ -29,26 +35,82 @@ pub data Scan { sounds: List<Sound> = [], spikes: List<Sound> = [], sample_count
 
 pub data Scanner { quiet_level: Level, spike_level: Level, min_quiet: MinQuiet }
 
+pub spec fn as_runs(sounds: [Sound]) -> [Run] { sounds.map(sound => sound.as_run()) }
+
+pub spec fn Sound.as_run(self) -> Run {
+  Run { start: @start, end: @end, peak: @peak, peak_at: @peak_at }
+}
+
+spec fn Scanner.rule(self, level: Level) -> Rule { Rule { level, min_quiet: @min_quiet } }
+
+// The scan has just the runs that the plain scan finds in these samples, at both levels.
+pub spec fn Scanner.matches_plain(self, scan: Scan, raw: [u8]) -> Bool {
+  scan.sample_count * sample_bytes == raw.size
+    and as_runs(scan.sounds) == @rule(@quiet_level).runs_in(levels_in(raw))
+    and as_runs(scan.spikes) == @rule(@spike_level).runs_in(levels_in(raw))
+}
+
+// The plain scan would go on from the runs of `before` to those of `after`, given these samples.
+spec fn Scanner.continues(self, before: Scan, raw: [u8], after: Scan) -> Bool {
+  (levels, offset) = (levels_in(raw), before.sample_count)
+  as_runs(after.sounds) == @rule(@quiet_level).continued(as_runs(before.sounds), levels, offset)
+    and as_runs(after.spikes)
+      == @rule(@spike_level).continued(as_runs(before.spikes), levels, offset)
+}
+
 // Adds the next piece of the recording, which may have any number of whole samples.
 pub fn Scanner.add(self, edit scan: Scan, bytes: [u8]) {
   require bytes.size % sample_bytes == 0
+  claim scan.sample_count == old scan.sample_count + bytes.size / sample_bytes
+  claim every earlier: List<u8> {
+    if @matches_plain(old scan, earlier) { @matches_plain(scan, earlier + bytes) }
+  }
 
   rest = bytes.size % mask_bytes
   @add_masks(edit scan, bytes[..bytes.size - rest])
   scan.sample_count += (bytes.size - rest) / sample_bytes
+  spec middle = scan
 
   // Zeros are quiet at any level, so the padding adds no sound.
   var padded = [u8(0); mask_bytes]
   padded[..rest].copy_from(bytes[bytes.size - rest..])
   @add_masks(edit scan, padded)
   scan.sample_count += rest / sample_bytes
+  spec tail = bytes[bytes.size - rest..]
+  prove padded == tail + padded[rest..]
+  proof @padding_adds_nothing(middle, tail, padded[rest..])
+  prove @continues(middle, tail, scan)
+  proof @pieces_add_up(old scan, bytes[..bytes.size - rest], tail)
+  prove bytes == bytes[..bytes.size - rest] + tail
+  proof @still_matches(old scan, bytes, scan)
 }
 
 // Adds the next stretch of the recording, which was scanned by itself.
 pub fn Scanner.append(self, edit scan: Scan, later: Scan) {
-  for sound in later.sounds { @add_run(edit scan.sounds, sound.delayed(scan.sample_count)) }
-  for spike in later.spikes { @add_run(edit scan.spikes, spike.delayed(scan.sample_count)) }
+  claim scan.sample_count == old scan.sample_count + later.sample_count
+  claim every earlier: List<u8> {
+    every raw: List<u8> {
+      if @matches_plain(old scan, earlier) and @matches_plain(later, raw) {
+        @matches_plain(scan, earlier + raw)
+      }
+    }
+  }
+
+  @add_runs(edit scan.sounds, later.sounds, scan.sample_count)
+  @add_runs(edit scan.spikes, later.spikes, scan.sample_count)
   scan.sample_count += later.sample_count
+  proof @stretches_join(old scan, later, scan)
+}
+
+fn Scanner.add_runs(self, edit runs: List<Sound>, later: [Sound], offset: Size) {
+  claim as_runs(runs) == all_joined(as_runs(old runs), as_runs(later), offset, @min_quiet)
+
+  for at, run in later {
+    invariant as_runs(runs)
+      == all_joined(as_runs(old runs), as_runs(later)[..at], offset, @min_quiet)
+
+    @add_run(edit runs, run.delayed(offset))
+  }
 }
 
 fn Sound.delayed(self, by: Size) -> Sound {
@@ -59,12 +121,18 @@ fn Sound.delayed(self, by: Size) -> Sound {
 // matter. One pass finds its peak for both levels, and masks are made only to find those three.
 simd fn Scanner.add_masks(self, edit scan: Scan, bytes: [u8]) {
   require bytes.size % mask_bytes == 0
+  claim @continues(old scan, bytes, scan) and scan.sample_count == old scan.sample_count
 
   block_bytes = @min_quiet / mask_samples * mask_bytes
   for at in 0..bytes.size by block_bytes {
+    invariant at % mask_bytes == 0
+    invariant @continues(old scan, bytes[..min(at, bytes.size)], scan)
+
     block = bytes[at..min(at + block_bytes, bytes.size)]
     peak = peak_of(block)
     offset = scan.sample_count + at / sample_bytes
+    proof @pieces_add_up(old scan, bytes[..at], block)
+    prove bytes[..at] + block == bytes[..min(at + block_bytes, bytes.size)]
     if peak > @quiet_level {
       @add_block(edit scan.sounds, block, offset, @quiet_level, peak)
     }
@@ -83,8 +151,15 @@ inline fn Scanner.add_block(
   level: Level,
   peak: Level,
 ) {
+  proved require block.size % mask_bytes == 0, block.size <= @min_quiet * sample_bytes
+  proved require is_peak(peak, levels_in(block)), peak > level
+  claim as_runs(runs) == @rule(level).continued(as_runs(old runs), levels_in(block), offset)
+
   start = offset + first_above(block, level)
   end = offset + after_last_above(block, level)
+  spec peak_at = levels_in(block).find_where(each => each >= peak) else 0
+  spec run = Run { start: start - offset, end: end - offset, peak, peak_at }
+  proof @rule(level).block_joins(as_runs(runs), levels_in(block), offset, run)
   if edit runs.last() is some(last) and start - last.end < @min_quiet and peak <= last.peak {
     last.end = end
   } else {
@@ -94,6 +169,8 @@ inline fn Scanner.add_block(
 
 // Extends the last run, unless a quiet one has ended it.
 inline fn Scanner.add_run(self, edit runs: List<Sound>, run: Sound) {
+  claim as_runs(runs) == joined(as_runs(old runs), run.as_run(), @min_quiet)
+
   if edit runs.last() is some(last) and run.start - last.end < @min_quiet {
     last.end = run.end
     if run.peak > last.peak { (last.peak, last.peak_at) = (run.peak, run.peak_at) }
@@ -102,10 +179,26 @@ inline fn Scanner.add_run(self, edit runs: List<Sound>, run: Sound) {
   }
 }
 
+spec fn is_peak(peak: Int, levels: [Int]) -> Bool {
+  (every at in 0..levels.size { levels[at] <= peak }) and (peak == 0 or levels.has(peak))
+}
+
 inline fn peak_of(block: [u8]) -> Level {
+  proved require block.size % mask_bytes == 0
+  claim is_peak(result, levels_in(block))
+
+  spec levels = levels_in(block)
   var peaks = [Level(0); mask_samples], at: Size = 0
   while at + mask_bytes <= block.size {
+    invariant at % mask_bytes == 0 and at <= block.size
+    invariant every i in 0..at / sample_bytes { levels[i] <= peaks[i % mask_samples] }
+    invariant every j in 0..mask_samples { peaks[j] == 0 or levels.has(peaks[j]) }
+
     for k in 0..mask_samples {
+      invariant every i in 0..at / sample_bytes + k { levels[i] <= peaks[i % mask_samples] }
+      invariant every j in 0..mask_samples { peaks[j] == 0 or levels.has(peaks[j]) }
+
+      prove level_of(block.load_le16(at + k * sample_bytes)) == levels[at / sample_bytes + k]
       peaks[k] = max(peaks[k], level_of(block.load_le16(at + k * sample_bytes)))
     }
 
@@ -118,7 +211,12 @@ inline fn peak_of(block: [u8]) -> Level {
 }
 
 inline fn first_above(block: [u8], level: Level) -> Size {
+  claim is_first_above(result, levels_in(block), level)
+
   for at in 0..block.size by mask_bytes {
+    invariant every i in 0..at / sample_bytes { levels_in(block)[i] <= level }
+
+    proof levels_of_part(block, at, at + mask_bytes)
     loud = loud_mask(block[at..at + mask_bytes], level)
     if loud != 0 { return at / sample_bytes + masks.first_set_bit(loud) }
   }
@@ -127,7 +225,15 @@ inline fn first_above(block: [u8], level: Level) -> Size {
 }
 
 inline fn after_last_above(block: [u8], level: Level) -> Size {
+  proved require block.size % mask_bytes == 0
+  claim is_last_above(result - 1, levels_in(block), level)
+
   for index in reverse 0..block.size / mask_bytes {
+    invariant every i in index * mask_samples..block.size / sample_bytes {
+      levels_in(block)[i] <= level
+    }
+
+    proof levels_of_part(block, index * mask_bytes, (index + 1) * mask_bytes)
     loud = loud_mask(block[index * mask_bytes..(index + 1) * mask_bytes], level)
     if loud != 0 { return index * mask_samples + loud.bit_width() }
   }
@@ -137,6 +243,7 @@ inline fn after_last_above(block: [u8], level: Level) -> Size {
 
 inline fn loud_mask(bytes: [u8], level: Level) -> u64 {
   require bytes.size == mask_bytes
+  claim every k in 0..mask_samples { has_bit(result, k) == (levels_in(bytes)[k] > level) }
 
   var levels = [Level(0); mask_samples]
   for k in 0..mask_samples { levels[k] = level_of(bytes.load_le16(k * sample_bytes)) }

@@ -1,0 +1,48 @@
+// The plain scan, which looks at one sample at a time. It's only for claims, and runs.stet is
+// proved to find the same runs.
+part proofs/plain_scan
+
+// A sample's distance from zero, in raw signed 16-bit little-endian samples.
+pub spec fn sample_level(raw: [u8], at: Int) -> Int {
+  require 0 <= at < raw.size / 2
+
+  bits = raw[2 * at] + 256 * raw[2 * at + 1]
+  if bits < 32_768 { bits } else { 65_536 - bits }
+}
+
+pub spec fn levels_in(raw: [u8]) -> [Int] {
+  opaque
+
+  claim result.size == raw.size / 2
+  claim every at in 0..result.size { result[at] == sample_level(raw, at) }
+
+  range_list(0, raw.size / 2).map(at => sample_level(raw, at))
+}
+
+// A loud run. Its fields are those of a Sound.
+pub spec data Run { start: Int, end: Int, peak: Int, peak_at: Int }
+
+// A sample above `level` is loud, and `min_quiet` others in a row end a run.
+pub spec data Rule { level: Int, min_quiet: Int }
+
+pub spec fn Rule.runs_in(self, levels: [Int]) -> [Run] { @continued([], levels, 0) }
+
+// Goes on from `runs` with more samples, of which the first is at `offset`.
+pub spec fn Rule.continued(self, runs: [Run], levels: [Int], offset: Int) -> [Run] {
+  last = levels.last() else return runs
+  earlier = @continued(runs, levels[..levels.size - 1], offset)
+  if last <= @level { return earlier }
+
+  at = offset + levels.size - 1
+  joined(earlier, Run { start: at, end: at + 1, peak: last, peak_at: at }, @min_quiet)
+}
+
+// Makes `run` part of the last one, unless there's enough quiet between them.
+pub spec fn joined(runs: [Run], run: Run, min_quiet: Int) -> [Run] {
+  if runs.last() is some(last) and run.start - last.end < min_quiet {
+    loudest = if run.peak > last.peak { run } else { last }
+    runs[..runs.size - 1] + [Run { ..loudest, start: last.start, end: run.end }]
+  } else {
+    runs + [run]
+  }
+}

@@ -1,0 +1,111 @@
+// Why samples can be scanned in pieces, in blocks and in stretches.
+part of plain_scan
+
+pub proof fn levels_add_up(first: [u8], second: [u8]) {
+  require first.size % 2 == 0
+  claim levels_in(first + second) == levels_in(first) + levels_in(second)
+
+  prove every at in 0..(first + second).size / 2 {
+    levels_in(first + second)[at] == (levels_in(first) + levels_in(second))[at]
+  }
+}
+
+pub proof fn levels_of_part(raw: [u8], from: Int, to: Int) {
+  require 0 <= from <= to, from % 2 == 0, to % 2 == 0
+  claim if to <= raw.size { levels_in(raw[from..to]) == levels_in(raw)[from / 2..to / 2] }
+}
+
+pub proof fn Rule.pieces_add_up(self, runs: [Run], first: [Int], second: [Int], offset: Int) {
+  claim @continued(runs, first + second, offset)
+    == @continued(@continued(runs, first, offset), second, offset + first.size)
+
+  if second.size > 0 {
+    @pieces_add_up(runs, first, second[..second.size - 1], offset)
+    prove (first + second)[..first.size + second.size - 1] == first + second[..second.size - 1]
+  }
+}
+
+pub proof fn Rule.quiet_adds_nothing(self, runs: [Run], levels: [Int], offset: Int) {
+  require every level in levels { level <= @level }
+  claim @continued(runs, levels, offset) == runs
+
+  if levels.size > 0 { @quiet_adds_nothing(runs, levels[..levels.size - 1], offset) }
+}
+
+pub spec fn Run.delayed(self, by: Int) -> Run {
+  Run { start: @start + by, end: @end + by, peak: @peak, peak_at: @peak_at + by }
+}
+
+pub spec fn all_joined(runs: [Run], later: [Run], offset: Int, min_quiet: Int) -> [Run] {
+  last = later.last() else return runs
+  earlier = all_joined(runs, later[..later.size - 1], offset, min_quiet)
+  joined(earlier, last.delayed(offset), min_quiet)
+}
+
+// A stretch can be scanned by itself, and its runs joined on afterward.
+pub proof fn Rule.stretches_join(self, runs: [Run], levels: [Int], offset: Int) {
+  claim @continued(runs, levels, offset) == all_joined(runs, @runs_in(levels), offset, @min_quiet)
+
+  if levels.last() is some(peak) {
+    (at, earlier) = (levels.size - 1, levels[..levels.size - 1])
+    @stretches_join(runs, earlier, offset)
+    run = Run { start: at, end: at + 1, peak, peak_at: at }
+    joins_in_any_order(runs, @runs_in(earlier), run, offset, @min_quiet)
+  }
+}
+
+proof fn joins_in_any_order(runs: [Run], later: [Run], run: Run, offset: Int, min_quiet: Int) {
+  claim all_joined(runs, joined(later, run, min_quiet), offset, min_quiet)
+    == joined(all_joined(runs, later, offset, min_quiet), run.delayed(offset), min_quiet)
+
+  both = joined(later, run, min_quiet)
+  if later.last() is some(last) and run.start - last.end < min_quiet {
+    earlier = all_joined(runs, later[..later.size - 1], offset, min_quiet)
+    prove both[..both.size - 1] == later[..later.size - 1]
+    prove joined(joined(earlier, last.delayed(offset), min_quiet), run.delayed(offset), min_quiet)
+      == joined(earlier, both[both.size - 1].delayed(offset), min_quiet)
+  } else {
+    prove both[..both.size - 1] == later
+  }
+}
+
+pub spec fn is_first_above(at: Int, levels: [Int], level: Int) -> Bool {
+  0 <= at < levels.size and levels[at] > level and every i in 0..at { levels[i] <= level }
+}
+
+pub spec fn is_last_above(at: Int, levels: [Int], level: Int) -> Bool {
+  0 <= at < levels.size
+    and levels[at] > level
+    and every i in at + 1..levels.size { levels[i] <= level }
+}
+
+// The run goes from the first loud sample to the last, and has the loudest.
+pub spec fn Run.sums_up(self, levels: [Int], level: Int) -> Bool {
+  is_first_above(@start, levels, level)
+    and is_last_above(@end - 1, levels, level)
+    and is_first_above(@peak_at, levels, @peak - 1)
+    and every i in 0..levels.size { levels[i] <= @peak }
+}
+
+proof fn Rule.block_has_one_run(self, levels: [Int]) {
+  require levels.size <= @min_quiet
+  claim @runs_in(levels).size <= 1
+  claim if @runs_in(levels).size == 0 {
+    every i in 0..levels.size { levels[i] <= @level }
+  } else {
+    @runs_in(levels)[0].sums_up(levels, @level)
+  }
+
+  if levels.size > 0 { @block_has_one_run(levels[..levels.size - 1]) }
+}
+
+// A block that's too short to hold a quiet run can be added all at once.
+pub proof fn Rule.block_joins(self, runs: [Run], levels: [Int], offset: Int, run: Run) {
+  require levels.size <= @min_quiet, run.sums_up(levels, @level)
+  claim @continued(runs, levels, offset) == joined(runs, run.delayed(offset), @min_quiet)
+
+  @block_has_one_run(levels)
+  @stretches_join(runs, levels, offset)
+  prove @runs_in(levels) == [run]
+  prove all_joined(runs, [run][..0], offset, @min_quiet) == runs
+}
