@@ -20,6 +20,12 @@ pub table Problem | message: Str {
 }
 
 pub type Recording { file: io.File, size: Size, modified: system.FileTime }
+  claim @size % sample_bytes == 0
+
+// The file had the size of `raw` when it was opened, and every read so far has agreed with it.
+pub spec fn Recording.holds(self, raw: [u8]) -> Bool {
+  raw.size == @size and io.holds(@file.name, raw)
+}
 
 pub fn open(path: Path) -> Recording {
   file = io.open(path)
@@ -39,38 +45,119 @@ pub fn Recording.fail_if_changed(self) {
   if stat.size != @size or stat.modified != @modified { fail @file.error(:changed) }
 }
 
+// Finds the plain scan's runs in all of the file.
 pub fn Recording.scan(self, quiet_level: Level, click_level: Level, rate: Rate) -> Scan {
-  scanner = Scanner {
+  claim never uses files except [files.read]
+  claim if succeeds { result.sample_count == @size / sample_bytes }
+  claim every raw: List<u8> {
+    if succeeds and @holds(raw) {
+      scanner_for(quiet_level, click_level, rate).matches_plain(result, raw)
+    }
+  }
+
+  @scan_stretches(scanner_for(quiet_level, click_level, rate), stretch_samples)
+}
+
+pub fn scanner_for(quiet_level: Level, click_level: Level, rate: Rate) -> Scanner {
+  Scanner {
     quiet_level,
     spike_level: clicks.spike_level(click_level),
     min_quiet: samples_in(min_quiet, rate),
   }
+}
 
-  @scan_stretches(scanner, stretch_samples)
+// The samples `start..end`.
+data Stretch { start: Size, end: Size }
+
+spec fn end_of(stretches: [Stretch]) -> Int {
+  if stretches.last() is some(last) { last.end } else { 0 }
 }
 
 fn Recording.scan_stretches(self, scanner: Scanner, length: Size) -> Scan {
   require length > 0
+  claim if succeeds { result.sample_count == @size / sample_bytes }
+  claim every raw: List<u8> {
+    if succeeds and @holds(raw) { scanner.matches_plain(result, raw) }
+  }
 
   sample_count = @size / sample_bytes
+  stretches = List.filled_by(sample_count.ceil_div(length), index => Stretch {
+    start: index * length,
+    end: min((index + 1) * length, sample_count),
+  })
+
+  @scan_each(scanner, stretches)
+}
+
+// The stretches follow one another from the start of the recording.
+fn Recording.scan_each(self, scanner: Scanner, stretches: [Stretch]) -> Scan {
+  proved require every at, stretch in stretches {
+    stretch.start == end_of(stretches[..at])
+      and stretch.start <= stretch.end <= @size / sample_bytes
+  }
+
+  claim if succeeds { result.sample_count == end_of(stretches) }
+  claim every raw: List<u8> {
+    if succeeds and @holds(raw) {
+      scanner.matches_plain(result, raw[..end_of(stretches) * sample_bytes])
+    }
+  }
 
   // Room that isn't used costs no memory, but a short list that grew would leave its old copies.
   var whole = Scan {}
-  room = min(sample_count / scanner.min_quiet + 1, long_list_size)
+  room = min(@size / sample_bytes / scanner.min_quiet + 1, long_list_size)
   whole.sounds.reserve_exact(room)
   whole.spikes.reserve_exact(room)
   cores.fold(
-    List.filled_by(sample_count.ceil_div(length), index => index * length),
+    stretches,
     :in_order,
     whole,
-    start => {
-      var scan = Scan {}, buffer = List<u8>()
-      end = min(start + length, sample_count)
-      @read_samples(start, end, [], edit buffer, piece => scanner.add(edit scan, piece))
-      scan
-    },
+    stretch => @scan_stretch(scanner, stretch.start, stretch.end),
     (edit scan, take later) => scanner.append(edit scan, later),
   )
+}
+
+fn Recording.scan_stretch(self, scanner: Scanner, start: Size, end: Size) -> Scan {
+  require start <= end <= @size / sample_bytes
+  claim if succeeds { result.sample_count == end - start }
+  claim every raw: List<u8> {
+    if succeeds and @holds(raw) {
+      scanner.matches_plain(result, raw[start * sample_bytes..end * sample_bytes])
+    }
+  }
+
+  var scan = Scan {}, buffer = List.filled(min(piece_bytes, (end - start) * sample_bytes), u8(0))
+  while start + scan.sample_count < end {
+    invariant start + scan.sample_count <= end
+    invariant every raw: List<u8> {
+      if @holds(raw) {
+        scanner.matches_plain(
+          scan,
+          raw[start * sample_bytes..(start + scan.sample_count) * sample_bytes],
+        )
+      }
+    }
+
+    at = (start + scan.sample_count) * sample_bytes
+    size = min(buffer.size, end * sample_bytes - at)
+    @read_into(at, edit buffer[..size])
+    scanner.add(edit scan, buffer[..size])
+    prove every raw: List<u8> {
+      if @holds(raw) {
+        raw[start * sample_bytes..at] + buffer[..size] == raw[start * sample_bytes..at + size]
+      }
+    }
+  }
+
+  scan
+}
+
+fn Recording.read_into(self, at: Int, edit bytes: [u8]) {
+  claim every raw: List<u8> {
+    if succeeds and @holds(raw) and 0 <= at <= raw.size { appears_at(raw, bytes, at) }
+  }
+
+  if @file.read_at(at, edit bytes) < bytes.size { fail @file.error(:changed) }
 }
 
 // Passes `header` and then the bytes of the samples `start..end` to `add`, in order. The header is
@@ -91,7 +178,7 @@ pub fn Recording.read_samples<E>(
   for done in 0..total by piece_bytes {
     (from, size) = (if done == 0 { header.size } else { 0 }, min(piece_bytes, total - done))
     at = start * sample_bytes + done + from - header.size
-    if @file.read_at(at, edit buffer[from..size]) < size - from { fail @file.error(:changed) }
+    @read_into(at, edit buffer[from..size])
     add(buffer[..size])
   }
 }

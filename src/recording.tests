@@ -19,6 +19,13 @@ test "a recording that has shrunk gives no short clip" {
   expect source.read_samples(0, 2, [], edit buffer, _ => {}) fails io.Error { reason: :changed, .. }
 }
 
+test "a recording that has shrunk gives no short scan" {
+  io.save("raw", [1, 0, 2, 0])
+  source = open("raw")
+  io.open_to_write("raw").resize(2)
+  expect source.scan(328, 8_231, 8_000) fails io.Error { reason: :changed, .. }
+}
+
 test "a scan is the same wherever it's divided among the cores" {
   io.save("raw", sketch.render([:quiet(30ms), :speech(90ms), :quiet(20ms), :click, :tick]))
   scanner = Scanner { quiet_level: 328, spike_level: 4_115, min_quiet: 160 }
