@@ -49,6 +49,27 @@ pub fn Span.seconds(self, phrases: [Timing]) -> F64 {
 
 pub data Take { line: Size, span: Span }
 
+// The takes follow the script and don't overlap, and each is one or more of the phrases.
+pub spec fn are_in_order(takes: [Take], phrase_count: Int, line_count: Int) -> Bool {
+  every index, kept in takes {
+    kept.line < line_count
+      and kept.span.first < kept.span.end <= phrase_count
+      and (index == 0 or kept.follows(takes[index - 1]))
+  }
+}
+
+spec fn Take.follows(self, earlier: Take) -> Bool {
+  earlier.line < @line and earlier.span.end <= @span.first
+}
+
+pub spec fn are_unmarked(takes: [Take], phrases: [Timing]) -> Bool {
+  every kept in takes {
+    every at, phrase in phrases {
+      if kept.span.first <= at < kept.span.end { not phrase.is_marked }
+    }
+  }
+}
+
 pub data Reading {
   cost: F64,
   takes: List<Take> = [],
@@ -75,6 +96,18 @@ type Speech {
   first_ending: List<Size>,  // for each phrase, and the end of the last
   discards: List<Discard?>,  // for each phrase, from there through the next marked one
 }
+  // A take or a discard only goes forward, and not past the last phrase.
+  claim @first_ending.size == @discards.size + 1
+  claim every phrase in 0..@discards.size {
+    phrase + @first_ending[phrase + 1] - @first_ending[phrase] <= @discards.size
+  }
+  claim lead_forward(@discards)
+
+spec fn lead_forward(discards: [Discard?]) -> Bool {
+  every phrase, discard in discards {
+    if discard is some(Discard { end, .. }) { phrase < end <= discards.size }
+  }
+}
 
 type Costs {
   speech: read Speech,
@@ -87,6 +120,9 @@ type Costs {
 // as between two.
 pub fn best_of(phrases: [Timing], guesses: [List<F64>], boundary: F64) -> (Size, Reading) {
   require guesses.size > 0
+  claim result.0 < guesses.size
+    and are_in_order(result.1.takes, phrases.size, guesses[result.0].size)
+  claim are_unmarked(result.1.takes, phrases)
 
   speech = Speech(phrases, guesses.filter_map(expected => expected.max()).max() else 0.0, boundary)
   bounds = speech.bounds()
@@ -124,6 +160,15 @@ pub fn is_odd_length(length: F64, expected: F64) -> Bool {
 }
 
 fn Speech.new(phrases: [Timing], longest_line: F64, boundary: F64) -> Speech {
+  claim result.phrase_count() == phrases.size
+
+  // No take can reach a marked phrase.
+  claim every first in 0..phrases.size {
+    every at, phrase in phrases {
+      if first <= at < first + result.ending_count(first) { not phrase.is_marked }
+    }
+  }
+
   var cuts = List.filled(phrases.size + 1, 0.0), joins = List.filled(phrases.size + 1, 0.0)
   for at in 1..phrases.size {
     if phrases[at - 1].is_marked { continue }
@@ -135,8 +180,17 @@ fn Speech.new(phrases: [Timing], longest_line: F64, boundary: F64) -> Speech {
   longest = (longest_line + length_padding) * max_stretch
   var endings = List<Ending>(), first_ending: List<Size> = [0]
   for first in 0..phrases.size {
+    invariant first_ending.size == first + 1 and first_ending[first] == endings.size
+    invariant every earlier in 0..first {
+      end = earlier + first_ending[earlier + 1] - first_ending[earlier]
+      end <= phrases.size and every at in earlier..end { not phrases[at].is_marked }
+    }
+
     var join_cost = 0.0
     for last in first..phrases.size {
+      invariant endings.size == first_ending[first] + last - first
+      invariant every at in first..last { not phrases[at].is_marked }
+
       length = phrases[last].end - phrases[first].start
       if phrases[last].is_marked or (last > first and length > longest) { break }
       endings.push(Ending {
@@ -161,9 +215,15 @@ inline fn Speech.endings_from(self, phrase: Size) -> [Ending] {
   @endings[@first_ending[phrase]..@first_ending[phrase + 1]]
 }
 
+spec fn Speech.ending_count(self, phrase: Int) -> Int {
+  if 0 <= phrase < @discards.size { @first_ending[phrase + 1] - @first_ending[phrase] } else { 0 }
+}
+
 fn Speech.is_marked(self, phrase: Size) -> Bool { @endings_from(phrase).is_empty() }
 
 fn find_discards(phrases: [Timing], cuts: [F64], joins: [F64]) -> List<Discard?> {
+  claim result.size == phrases.size and lead_forward(result)
+
   var discards: List<Discard?> = List.filled(phrases.size, none)
   var next_end: Size? = none, join_cost = 0.0
   for at, phrase in reverse phrases {
@@ -240,12 +300,35 @@ fn Costs.finish(self) -> State {
   State { phrase: @speech.phrase_count(), line: @targets.size }
 }
 
-// Returns none if the reading may lead out of the table.
+// The takes are in order, and each has an ending that its first phrase allows.
+spec fn Costs.allows(self, takes: [Take]) -> Bool {
+  are_in_order(takes, @speech.phrase_count(), @targets.size) and every kept in takes {
+    kept.span.end <= kept.span.first + @speech.ending_count(kept.span.first)
+  }
+}
+
+spec fn Costs.can_make(self, from: State, move: Move) -> Bool {
+  from.phrase <= move.to.phrase
+    and from.line <= move.to.line
+    and if move.action is :keep {
+      from.phrase < move.to.phrase <= from.phrase + @speech.ending_count(from.phrase)
+        and from.line < move.to.line <= @targets.size
+    }
+}
+
+// Returns none if the reading may lead out of the table. What's claimed doesn't depend on the
+// table.
 fn Costs.cheapest_reading(self, to_finish: Table) -> Reading? {
+  claim if result is some(reading) { @allows(reading.takes) }
+
   var reading = Reading { cost: to_finish.total }, state = start, moves = List<Move>()
   while state != @finish() {
-    moves.clear()
-    @each_move(state, move => moves.push(move))
+    invariant @allows(reading.takes)
+    invariant if reading.takes.last() is some(last) {
+      last.line < state.line and last.span.end <= state.phrase
+    }
+
+    @list_moves(state, edit moves)
     best = moves.min_by(move => move.cost + to_finish.least_from(move.to))
       else panic("whatever is left can always be skipped or discarded")
 
@@ -263,6 +346,13 @@ fn Costs.cheapest_reading(self, to_finish: Table) -> Reading? {
   }
 
   reading
+}
+
+fn Costs.list_moves(self, from: State, edit moves: List<Move>) {
+  claim every move in moves { @can_make(from, move) }
+
+  moves.clear()
+  @each_move(from, move => moves.push(move))
 }
 
 fn Reading.add_extra(edit self, span: Span) {

@@ -28,11 +28,19 @@ pub data Match {
   boundary: F64,        // the pause that's as likely within a line as between two, in seconds
 }
 
+// The takes follow the script, don't overlap and have no marked phrase.
+pub spec fn Match.is_usable(self, phrases: [Timing], lines: [Line]) -> Bool {
+  align.are_in_order(@reading.takes, phrases.size, lines.size)
+    and align.are_unmarked(@reading.takes, phrases)
+}
+
 pub fn Match.close_calls(self, phrases: [Timing]) -> Set<Size> {
   align.close_calls(phrases, @expected, @boundary, @reading)
 }
 
 pub fn match_lines(phrases: [Timing], lines: [Line]) -> Match {
+  claim result.is_usable(phrases, lines)
+
   gap = first_gap(phrases, lines.size)
   if min(phrases.size, lines.size) < min_takes_to_measure {
     return best_match([usual_pace], gap, phrases, lines)
@@ -52,6 +60,8 @@ pub fn match_lines(phrases: [Timing], lines: [Line]) -> Match {
 
 // Returns the match at whichever of these paces fits best.
 fn best_match(paces: [F64], gap: F64, phrases: [Timing], lines: [Line]) -> Match {
+  claim result.is_usable(phrases, lines)
+
   guesses = paces.map(pace => lines.map(line => match line.length {
     :given(length) => length.float_seconds()
     :estimated(length) => length.float_seconds() * pace

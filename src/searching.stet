@@ -22,6 +22,7 @@ const rounding_share = 1.0e-6
 // Returns the first of the rivals that has the cheapest reading of all, and that reading.
 fn cheapest_of(rivals: [Costs], margin: F64) -> (Size, Reading) {
   require rivals.size > 0, margin > 0.0
+  claim result.0 < rivals.size and rivals[result.0].allows(result.1.takes)
 
   scouted = parallel.map(rivals, costs => costs.scout(margin))
   favorite = scouted.find_min_by(scouting => scouting.total) else panic("there's a rival")
