@@ -27,6 +27,32 @@ pub spec data Rule { level: Int, min_quiet: Int }
 
 pub spec fn Rule.runs_in(self, levels: [Int]) -> [Run] { @continued([], levels, 0) }
 
+// The runs lie in order within `count` samples, with at least `gap` between them.
+pub spec fn are_apart(runs: [Run], count: Int, gap: Int) -> Bool {
+  every at, run in runs {
+    0 <= run.start < run.end <= count and (at == 0 or runs[at - 1].end + gap <= run.start)
+  }
+}
+
+// No loud sample is left out of the runs.
+pub proof fn Rule.rest_is_quiet(self, levels: [Int], at: Int) {
+  require 0 <= at < levels.size, @min_quiet >= 0
+  claim if every run in @runs_in(levels) { at < run.start or run.end <= at } {
+    levels[at] <= @level
+  }
+
+  earlier = levels[..levels.size - 1]
+  @stay_apart([], earlier, 0)
+  if at < earlier.size {
+    @rest_is_quiet(earlier, at)
+    prove every index, run in @runs_in(earlier) {
+      index < @runs_in(levels).size
+        and @runs_in(levels)[index].start == run.start
+        and @runs_in(levels)[index].end >= run.end
+    }
+  }
+}
+
 // Goes on from `runs` with more samples, of which the first is at `offset`.
 pub spec fn Rule.continued(self, runs: [Run], levels: [Int], offset: Int) -> [Run] {
   last = levels.last() else return runs

@@ -48,7 +48,10 @@ pub fn Recording.fail_if_changed(self) {
 // Finds the plain scan's runs in all of the file.
 pub fn Recording.scan(self, quiet_level: Level, click_level: Level, rate: Rate) -> Scan {
   claim never uses files except [files.read]
-  claim if succeeds { result.sample_count == @size / sample_bytes }
+  claim if succeeds {
+    scanner_for(quiet_level, click_level, rate).is_spaced(result)
+  }
+
   claim every raw: List<u8> {
     if succeeds and @holds(raw) {
       scanner_for(quiet_level, click_level, rate).matches_plain(result, raw)
@@ -75,7 +78,7 @@ spec fn end_of(stretches: [Stretch]) -> Int {
 
 fn Recording.scan_stretches(self, scanner: Scanner, length: Size) -> Scan {
   require length > 0
-  claim if succeeds { result.sample_count == @size / sample_bytes }
+  claim if succeeds { scanner.is_spaced(result) }
   claim every raw: List<u8> {
     if succeeds and @holds(raw) { scanner.matches_plain(result, raw) }
   }
@@ -96,7 +99,10 @@ fn Recording.scan_each(self, scanner: Scanner, stretches: [Stretch]) -> Scan {
       and stretch.start <= stretch.end <= @size / sample_bytes
   }
 
-  claim if succeeds { result.sample_count == end_of(stretches) }
+  claim if succeeds {
+    result.sample_count == end_of(stretches) and scanner.is_spaced(result)
+  }
+
   claim every raw: List<u8> {
     if succeeds and @holds(raw) {
       scanner.matches_plain(result, raw[..end_of(stretches) * sample_bytes])
@@ -119,7 +125,10 @@ fn Recording.scan_each(self, scanner: Scanner, stretches: [Stretch]) -> Scan {
 
 fn Recording.scan_stretch(self, scanner: Scanner, start: Size, end: Size) -> Scan {
   require start <= end <= @size / sample_bytes
-  claim if succeeds { result.sample_count == end - start }
+  claim if succeeds {
+    result.sample_count == end - start and scanner.is_spaced(result)
+  }
+
   claim every raw: List<u8> {
     if succeeds and @holds(raw) {
       scanner.matches_plain(result, raw[start * sample_bytes..end * sample_bytes])
@@ -128,7 +137,7 @@ fn Recording.scan_stretch(self, scanner: Scanner, start: Size, end: Size) -> Sca
 
   var scan = Scan {}, buffer = List.filled(min(piece_bytes, (end - start) * sample_bytes), u8(0))
   while start + scan.sample_count < end {
-    invariant start + scan.sample_count <= end
+    invariant start + scan.sample_count <= end and scanner.is_spaced(scan)
     invariant every raw: List<u8> {
       if @holds(raw) {
         scanner.matches_plain(

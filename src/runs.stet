@@ -50,6 +50,17 @@ pub spec fn Scanner.matches_plain(self, scan: Scan, raw: [u8]) -> Bool {
     and as_runs(scan.spikes) == @rule(@spike_level).runs_in(levels_in(raw))
 }
 
+// The sounds lie in order within `count` samples, with at least `gap` between them.
+pub spec fn are_apart(sounds: [Sound], count: Int, gap: Int) -> Bool {
+  every at, sound in sounds {
+    sound.start < sound.end <= count and (at == 0 or sounds[at - 1].end + gap <= sound.start)
+  }
+}
+
+pub spec fn Scanner.is_spaced(self, scan: Scan) -> Bool {
+  are_apart(scan.sounds, scan.sample_count, @min_quiet)
+}
+
 // The plain scan would go on from the runs of `before` to those of `after`, given these samples.
 spec fn Scanner.continues(self, before: Scan, raw: [u8], after: Scan) -> Bool {
   (levels, offset) = (levels_in(raw), before.sample_count)
@@ -58,10 +69,21 @@ spec fn Scanner.continues(self, before: Scan, raw: [u8], after: Scan) -> Bool {
       == @rule(@spike_level).continued(as_runs(before.spikes), levels, offset)
 }
 
+// A sample that's in none of the sounds is quiet.
+pub proof fn Scanner.rest_is_quiet(self, scan: Scan, raw: [u8], at: Int) {
+  require @matches_plain(scan, raw), 0 <= at < scan.sample_count
+  claim if every sound in scan.sounds { at < sound.start or sound.end <= at } {
+    plain_scan.sample_level(raw, at) <= @quiet_level
+  }
+
+  @rule(@quiet_level).rest_is_quiet(levels_in(raw), at)
+}
+
 // Adds the next piece of the recording, which may have any number of whole samples.
 pub fn Scanner.add(self, edit scan: Scan, bytes: [u8]) {
   require bytes.size % sample_bytes == 0
   claim scan.sample_count == old scan.sample_count + bytes.size / sample_bytes
+  claim if @is_spaced(old scan) { @is_spaced(scan) }
   claim every earlier: List<u8> {
     if @matches_plain(old scan, earlier) { @matches_plain(scan, earlier + bytes) }
   }
@@ -88,6 +110,7 @@ pub fn Scanner.add(self, edit scan: Scan, bytes: [u8]) {
 // Adds the next stretch of the recording, which was scanned by itself.
 pub fn Scanner.append(self, edit scan: Scan, later: Scan) {
   claim scan.sample_count == old scan.sample_count + later.sample_count
+  claim if @is_spaced(old scan) and @is_spaced(later) { @is_spaced(scan) }
   claim every earlier: List<u8> {
     every raw: List<u8> {
       if @matches_plain(old scan, earlier) and @matches_plain(later, raw) {

@@ -109,3 +109,28 @@ pub proof fn Rule.block_joins(self, runs: [Run], levels: [Int], offset: Int, run
   prove @runs_in(levels) == [run]
   prove all_joined(runs, [run][..0], offset, @min_quiet) == runs
 }
+
+pub proof fn Rule.stay_apart(self, runs: [Run], levels: [Int], offset: Int) {
+  require offset >= 0
+  claim if are_apart(runs, offset, @min_quiet) {
+    are_apart(@continued(runs, levels, offset), offset + levels.size, @min_quiet)
+  }
+
+  if levels.size > 0 { @stay_apart(runs, levels[..levels.size - 1], offset) }
+}
+
+pub proof fn joined_stay_apart(runs: [Run], later: [Run], offset: Int, count: Int, gap: Int) {
+  require offset >= 0, count >= 0, gap >= 0
+  claim if are_apart(runs, offset, gap) and are_apart(later, count, gap) {
+    are_apart(all_joined(runs, later, offset, gap), offset + count, gap)
+  }
+
+  if later.last() is some(last) and are_apart(later, count, gap) {
+    earlier = later[..later.size - 1]
+    prove every j in 0..later.size {
+      every i in 0..j { later[i].end <= later[j].start }
+    }
+
+    joined_stay_apart(runs, earlier, offset, last.start, gap)
+  }
+}

@@ -37,6 +37,7 @@ proof fn Scanner.padding_adds_nothing(self, scan: Scan, raw: [u8], zeros: [u8]) 
 proof fn Scanner.still_matches(self, before: Scan, raw: [u8], after: Scan) {
   require @continues(before, raw, after)
   require after.sample_count * sample_bytes == before.sample_count * sample_bytes + raw.size
+  claim if @is_spaced(before) { @is_spaced(after) }
   claim every earlier: List<u8> {
     if @matches_plain(before, earlier) { @matches_plain(after, earlier + raw) }
   }
@@ -46,6 +47,10 @@ proof fn Scanner.still_matches(self, before: Scan, raw: [u8], after: Scan) {
   } by {
     @pieces_add_up(Scan {}, earlier, raw)
   }
+
+  @rule(@quiet_level).stay_apart(as_runs(before.sounds), levels_in(raw), before.sample_count)
+  @is_spaced_as_runs(before)
+  @is_spaced_as_runs(after)
 }
 
 proof fn Scanner.stretches_join(self, before: Scan, later: Scan, after: Scan) {
@@ -54,6 +59,7 @@ proof fn Scanner.stretches_join(self, before: Scan, later: Scan, after: Scan) {
   require as_runs(after.spikes)
     == all_joined(as_runs(before.spikes), as_runs(later.spikes), before.sample_count, @min_quiet)
   require after.sample_count == before.sample_count + later.sample_count
+  claim if @is_spaced(before) and @is_spaced(later) { @is_spaced(after) }
   claim every earlier: List<u8> {
     every raw: List<u8> {
       if @matches_plain(before, earlier) and @matches_plain(later, raw) {
@@ -73,4 +79,18 @@ proof fn Scanner.stretches_join(self, before: Scan, later: Scan, after: Scan) {
     @rule(@spike_level).stretches_join(as_runs(before.spikes), levels_in(raw), before.sample_count)
     @still_matches(before, raw, after)
   }
+
+  (runs, offset) = (as_runs(before.sounds), before.sample_count)
+  plain_scan.joined_stay_apart(runs, as_runs(later.sounds), offset, later.sample_count, @min_quiet)
+  @is_spaced_as_runs(before)
+  @is_spaced_as_runs(later)
+  @is_spaced_as_runs(after)
+}
+
+proof fn Scanner.is_spaced_as_runs(self, scan: Scan) {
+  claim @is_spaced(scan)
+    == plain_scan.are_apart(as_runs(scan.sounds), scan.sample_count, @min_quiet)
+
+  prove every at, sound in scan.sounds { as_runs(scan.sounds)[at] == sound.as_run() }
+  prove every at, run in as_runs(scan.sounds) { run == scan.sounds[at].as_run() }
 }
