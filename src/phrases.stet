@@ -20,7 +20,7 @@ pub data Phrase {
 }
 
 // The phrases are in order among the first `count` sounds, and none holds part of a double click.
-spec fn are_clear_of_markers(phrases: [Phrase], roles: [Role], count: Int) -> Bool {
+pub spec fn are_clear_of_markers(phrases: [Phrase], roles: [Role], count: Int) -> Bool {
   every index, phrase in phrases {
     phrase.first < phrase.end <= count
       and (index == 0 or phrases[index - 1].end <= phrase.first)
@@ -29,15 +29,51 @@ spec fn are_clear_of_markers(phrases: [Phrase], roles: [Role], count: Int) -> Bo
 }
 
 // A phrase is marked just when a double click comes between it and the next.
-spec fn are_marked_rightly(phrases: [Phrase], roles: [Role], count: Int) -> Bool {
+pub spec fn are_marked_rightly(phrases: [Phrase], roles: [Role], count: Int) -> Bool {
   every index, phrase in phrases {
     next = if index + 1 < phrases.size { phrases[index + 1].first } else { count }
     phrase.is_marked == has_marker(roles, phrase.end, next)
   }
 }
 
-spec fn has_marker(roles: [Role], first: Int, end: Int) -> Bool {
+pub spec fn has_marker(roles: [Role], first: Int, end: Int) -> Bool {
   any at, role in roles { first <= at < end and role is :marker }
+}
+
+// This sound is long and loud enough to be speech all by itself.
+pub spec fn is_word(sound: Sound, role: Role, quiet_level: Level, rate: Rate) -> Bool {
+  role is :voice and sound.end - sound.start >= rate * 60 / 1_000 and sound.peak >= 3 * quiet_level
+}
+
+// Every word among the first `count` sounds is in a phrase.
+pub spec fn have_every_word(
+  phrases: [Phrase],
+  sounds: [Sound],
+  roles: [Role],
+  count: Int,
+  quiet_level: Level,
+  rate: Rate,
+) -> Bool {
+  every at, sound in sounds {
+    if at < count and roles.get(at) is some(role) and is_word(sound, role, quiet_level, rate) {
+      any phrase in phrases { phrase.first <= at < phrase.end }
+    }
+  }
+}
+
+pub spec fn has_voice(roles: [Role], first: Int, end: Int) -> Bool {
+  any at, role in roles { first <= at < end and role is :voice }
+}
+
+// Only a double click, or a pause of at least `min_gap`, comes between two phrases.
+spec fn are_separated(phrases: [Phrase], sounds: [Sound], min_gap: Duration, rate: Rate) -> Bool {
+  every index in 1..phrases.size {
+    (earlier, later) = (phrases[index - 1], phrases[index])
+    earlier.is_marked
+      or sounds.get(earlier.end - 1) is some(last)
+        and sounds.get(later.first) is some(next)
+        and not (F64(next.start - last.end) / F64(rate) < min_gap.float_seconds())
+  }
 }
 
 // `min_gap` is the shortest pause that may separate two lines.
@@ -49,8 +85,12 @@ pub fn group(
   rate: Rate,
 ) -> List<Phrase> {
   require roles.size == sounds.size
+  proved require every sound in sounds { sound.start < sound.end }
   claim are_clear_of_markers(result, roles, sounds.size)
   claim are_marked_rightly(result, roles, sounds.size)
+  claim have_every_word(result, sounds, roles, sounds.size, quiet_level, rate)
+  claim every phrase in result { has_voice(roles, phrase.first, phrase.end) }
+  claim are_separated(result, sounds, min_gap, rate)
 
   word_pause = samples_in(min(max_pause_in_word, min_gap), rate)
   gap = min_gap.float_seconds()
@@ -58,6 +98,9 @@ pub fn group(
   while at < sounds.size {
     invariant are_clear_of_markers(phrases, roles, at)
     invariant are_marked_rightly(phrases, roles, at)
+    invariant have_every_word(phrases, sounds, roles, at, quiet_level, rate)
+    invariant every phrase in phrases { has_voice(roles, phrase.first, phrase.end) }
+    invariant are_separated(phrases, sounds, min_gap, rate)
 
     if roles[at] is :marker {
       if edit phrases.last() is some(last) { last.is_marked = true }
@@ -99,9 +142,21 @@ fn end_of_burst(sounds: [Sound], roles: [Role], first: Size, pause: Int) -> Size
 
 fn is_speech(sounds: [Sound], roles: [Role], quiet_level: Level, rate: Rate) -> Bool {
   require roles.size == sounds.size
+  proved require every sound in sounds { sound.start < sound.end }
+  claim if result { has_voice(roles, 0, roles.size) }
+  claim every at, sound in sounds {
+    if is_word(sound, roles[at], quiet_level, rate) { result }
+  }
 
   var length = 0, peak: Level = 0
   for at, sound in sounds {
+    invariant length >= 0 and (length == 0 or has_voice(roles, 0, at))
+    invariant every i in 0..at {
+      if roles[i] is :voice {
+        length >= sounds[i].end - sounds[i].start and peak >= sounds[i].peak
+      }
+    }
+
     if roles[at] is not :voice { continue }
     length += sound.length()
     peak = max(peak, sound.peak)

@@ -22,6 +22,8 @@ pub data Session {
 }
 
 pub fn split(lines: [Line], take scan: Scan, settings: Settings) -> Session {
+  proved require runs.are_apart(scan.sounds, scan.sample_count, settings.rate / 50)  // 20 ms
+
   Scan { sounds, spikes, sample_count } = take scan
   Settings { rate, quiet_level, click_level, min_gap } = settings
   roles = clicks.classify(sounds, spikes, click_level, rate)
