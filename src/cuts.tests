@@ -25,7 +25,7 @@ test "close neighbors share the quiet between them, and clips stop at the record
     == [(0, 1020), (1020, 2000)]
 }
 
-test "the check refuses takes that are marked, empty, overlapping or out of order" {
+test "the requirement rules out takes that are marked, empty, overlapping or out of order" {
   heard = [phrase(0), phrase(1), phrase(2, is_marked: true), phrase(3)]
   expect are_usable([take_of(0, 0, 2), take_of(2, 3, 4)], heard)
   expect not are_usable([take_of(0, 1, 4)], heard)

@@ -19,13 +19,17 @@ pub data Phrase {
   is_marked: Bool,  // A double click comes after it, before any other phrase does.
 }
 
-// The phrases are in order among the first `count` sounds, and none holds part of a double click.
-pub spec fn are_clear_of_markers(phrases: [Phrase], roles: [Role], count: Int) -> Bool {
+// The phrases are in order among the first `count` sounds.
+pub spec fn are_in_order(phrases: [Phrase], count: Int) -> Bool {
   every index, phrase in phrases {
-    phrase.first < phrase.end <= count
-      and (index == 0 or phrases[index - 1].end <= phrase.first)
-      and not has_marker(roles, phrase.first, phrase.end)
+    phrase.first < phrase.end <= count and (index == 0 or phrases[index - 1].end <= phrase.first)
   }
+}
+
+// They're in order, and none holds part of a double click.
+pub spec fn are_clear_of_markers(phrases: [Phrase], roles: [Role], count: Int) -> Bool {
+  are_in_order(phrases, count)
+    and every phrase in phrases { not has_marker(roles, phrase.first, phrase.end) }
 }
 
 // A phrase is marked just when a double click comes between it and the next.
@@ -63,6 +67,13 @@ pub spec fn have_every_word(
 
 pub spec fn has_voice(roles: [Role], first: Int, end: Int) -> Bool {
   any at, role in roles { first <= at < end and role is :voice }
+}
+
+// A double click comes after this sound, before any other voice does.
+pub spec fn is_last_before_marker(at: Int, roles: [Role]) -> Bool {
+  any later, role in roles {
+    later > at and role is :marker and not has_voice(roles, at + 1, later)
+  }
 }
 
 // Only a double click, or a pause of at least `min_gap`, comes between two phrases.
@@ -163,4 +174,25 @@ fn is_speech(sounds: [Sound], roles: [Role], quiet_level: Level, rate: Rate) -> 
   }
 
   length >= samples_in(min_speech_length, rate) and peak >= Int(quiet_level) * min_speech_ratio
+}
+
+// Carries the order of neighbors to every pair.
+pub proof fn are_sorted(phrases: [Phrase], count: Size) {
+  require are_in_order(phrases, count)
+  claim every j in 0..phrases.size {
+    every i in 0..j { phrases[i].end <= phrases[j].first }
+  }
+
+  if phrases.size > 0 { are_sorted(phrases[..phrases.size - 1], count) }
+}
+
+pub proof fn last_words_are_marked(phrases: [Phrase], roles: [Role]) {
+  require are_clear_of_markers(phrases, roles, roles.size)
+  require are_marked_rightly(phrases, roles, roles.size)
+  require every phrase in phrases { has_voice(roles, phrase.first, phrase.end) }
+  claim every phrase in phrases {
+    every at in phrase.first..phrase.end {
+      if is_last_before_marker(at, roles) { phrase.is_marked }
+    }
+  }
 }

@@ -1,28 +1,72 @@
 // Takes a scanned recording and its script through each stage, from sounds to clips.
-import ./align { Timing }
+import ./align { Take, Timing }
 import ./audio { Rate, seconds_in }
 import ./clicks { Role }
-import ./cuts { Clip }
+import ./cuts { Clip, is_in_quiet }
 import ./matching { Match }
-import ./phrases
+import ./phrases { Phrase }
 import ./runs { Level, Scan, Sound }
 import ./script { Line }
 
 pub data Settings { rate: Rate, quiet_level: Level, click_level: Level, min_gap: Duration }
 
-pub data Session {
-  lines: [Line],
-  sounds: List<Sound>,
-  sample_count: Size,
-  rate: Rate,
-  roles: List<Role>,      // for each sound
-  timings: List<Timing>,  // for each phrase
-  matched: Match,
-  clips: List<Clip>,  // for each take
+// Only `split` makes one, so the report and the save can rely on its claims.
+pub type Session {
+  pub readonly lines: [Line],
+  pub readonly sounds: List<Sound>,
+  pub readonly sample_count: Size,
+  pub readonly rate: Rate,
+  pub readonly roles: List<Role>,  // for each sound
+  pub readonly heard: ProofOnly<List<Phrase>>,
+  pub readonly timings: List<Timing>,  // for each phrase
+  pub readonly matched: Match,
+  pub readonly clips: List<Clip>,  // for each take
+}
+  // Clips follow the script's order, lie within the recording and don't overlap.
+  claim cuts.are_in_order(@clips, @lines.size, @sample_count)
+
+  // Each take gets a clip that holds all of its speech, and no other.
+  claim @clips.size == @matched.reading.takes.size
+  claim every index, clip in @clips { clip.is_of(@matched.reading.takes[index], @heard, @sounds) }
+
+  // Cuts fall only in quiet stretches.
+  claim every clip in @clips {
+    is_in_quiet(clip.start, @sounds, @sample_count, @rate)
+      and is_in_quiet(clip.end, @sounds, @sample_count, @rate)
+  }
+
+pub spec fn Session.leaves_out(self, sound: Sound) -> Bool {
+  every clip in @clips { clip.avoids(sound) }
 }
 
 pub fn split(lines: [Line], take scan: Scan, settings: Settings) -> Session {
   proved require runs.are_apart(scan.sounds, scan.sample_count, settings.rate / 50)  // 20 ms
+  claim result.lines == lines and result.rate == settings.rate
+  claim result.sounds == scan.sounds and result.sample_count == scan.sample_count
+  claim result.roles
+    == clicks.classify(scan.sounds, scan.spikes, settings.click_level, settings.rate)
+  claim result.heard == phrases.group(
+    scan.sounds, result.roles, settings.quiet_level, settings.min_gap, settings.rate,
+  )
+
+  // No clip has any part of a marked phrase.
+  claim every phrase in result.heard {
+    every at, sound in result.sounds {
+      if phrase.is_marked and phrase.first <= at < phrase.end { result.leaves_out(sound) }
+    }
+  }
+
+  // Whatever the phrases are, nobody hears a double click in a clip, or the last word before one.
+  claim every at, sound in result.sounds {
+    if result.roles[at] is :marker { result.leaves_out(sound) }
+  }
+
+  claim every at, sound in result.sounds {
+    if phrases.is_word(sound, result.roles[at], settings.quiet_level, settings.rate)
+        and phrases.is_last_before_marker(at, result.roles) {
+      result.leaves_out(sound)
+    }
+  }
 
   Scan { sounds, spikes, sample_count } = take scan
   Settings { rate, quiet_level, click_level, min_gap } = settings
@@ -37,5 +81,41 @@ pub fn split(lines: [Line], take scan: Scan, settings: Settings) -> Session {
 
   matched = matching.match_lines(timings, lines)
   clips = cuts.place(matched.reading.takes, heard, sounds, sample_count, rate)
-  Session { lines, sounds, sample_count, rate, roles, timings, matched, clips }
+  proof takes_are_clean(matched.reading.takes, heard, roles)
+  proof phrases.last_words_are_marked(heard, roles)
+  Session {
+    lines,
+    sounds,
+    sample_count,
+    rate,
+    roles,
+    heard: proof_only(heard),
+    timings,
+    matched,
+    clips,
+  }
+}
+
+// A run of unmarked phrases has no double click in it, and no sound of a marked phrase.
+proof fn takes_are_clean(takes: [Take], heard: [Phrase], roles: [Role]) {
+  require phrases.are_clear_of_markers(heard, roles, roles.size)
+  require phrases.are_marked_rightly(heard, roles, roles.size)
+  require every kept in takes {
+    kept.span.first < kept.span.end <= heard.size
+      and every at in kept.span.first..kept.span.end { not heard[at].is_marked }
+  }
+
+  claim every kept in takes {
+    (first, end) = (heard[kept.span.first].first, heard[kept.span.end - 1].end)
+    not phrases.has_marker(roles, first, end) and every phrase in heard {
+      if phrase.is_marked { phrase.end <= first or end <= phrase.first }
+    }
+  }
+
+  phrases.are_sorted(heard, roles.size)
+  prove every kept in takes {
+    every at in kept.span.first..kept.span.end {
+      not phrases.has_marker(roles, heard[kept.span.first].first, heard[at].end)
+    }
+  }
 }
