@@ -40,11 +40,26 @@ fn Options.settings(self) -> Settings {
 }
 
 fn run(options: Options) -> u8 {
+  // Whatever samples the recording holds, the clips that are saved are cut only where they're
+  // quiet.
+  claim before saving.save(_, source, split) {
+    split.rate == options.rate and every raw: List<u8> {
+      if source.holds(raw) { split.cuts_in_quiet(raw, level_at(options.quiet_db)) }
+    }
+  }
+
+  // Nothing else writes, which would make `holds` false.
+  claim never uses files except [files.read, saving.save]
+  claim saving.save.calls.size <= 1
+
   settings = options.settings()
   lines = script.parse(io.read_text(options.script.path()))
   source = recording.open(options.recording.path())
   scanned = source.scan(settings.quiet_level, settings.click_level, settings.rate)
+  spec found = scanned
   split = session.split(lines, scanned, settings)
+  spec scanner = recording.scanner_for(settings.quiet_level, settings.click_level, settings.rate)
+  proof split.cuts_between_sounds(scanner, found)
   listed = saving.save(options.folder.path(), source, split)
   Console.print(listed.trim_end())
   if split.clips.size < lines.size { some_lines_missing } else { 0 }

@@ -5,7 +5,8 @@ import ./clicks { Role }
 import ./cuts { Clip, is_in_quiet }
 import ./matching { Match }
 import ./phrases { Phrase }
-import ./runs { Level, Scan, Sound }
+import ./plain_scan
+import ./runs { Level, Scan, Scanner, Sound }
 import ./script { Line }
 
 pub data Settings { rate: Rate, quiet_level: Level, click_level: Level, min_gap: Duration }
@@ -37,6 +38,20 @@ pub type Session {
 
 pub spec fn Session.leaves_out(self, sound: Sound) -> Bool {
   every clip in @clips { clip.avoids(sound) }
+}
+
+// Every sample within 10 ms of a cut is quiet. The recording's own ends aren't cuts.
+pub spec fn Session.cuts_in_quiet(self, raw: [u8], quiet_level: Level) -> Bool {
+  @sample_count == raw.size / 2 and every clip in @clips {
+    is_quiet_around(clip.start, raw, quiet_level, @rate)
+      and is_quiet_around(clip.end, raw, quiet_level, @rate)
+  }
+}
+
+spec fn is_quiet_around(cut: Int, raw: [u8], quiet_level: Level, rate: Rate) -> Bool {
+  cut == 0 or cut == raw.size / 2 or every at in 0..raw.size / 2 {
+    if cut - rate / 100 <= at < cut + rate / 100 { plain_scan.sample_level(raw, at) <= quiet_level }
+  }
 }
 
 pub fn split(lines: [Line], take scan: Scan, settings: Settings) -> Session {
@@ -116,6 +131,25 @@ proof fn takes_are_clean(takes: [Take], heard: [Phrase], roles: [Role]) {
   prove every kept in takes {
     every at in kept.span.first..kept.span.end {
       not phrases.has_marker(roles, heard[kept.span.first].first, heard[at].end)
+    }
+  }
+}
+
+pub proof fn Session.cuts_between_sounds(self, scanner: Scanner, scan: Scan) {
+  require @sounds == scan.sounds, @sample_count == scan.sample_count
+  claim every raw: List<u8> {
+    if scanner.matches_plain(scan, raw) { @cuts_in_quiet(raw, scanner.quiet_level) }
+  }
+
+  prove every raw: List<u8> {
+    if scanner.matches_plain(scan, raw) { @cuts_in_quiet(raw, scanner.quiet_level) }
+  } by {
+    prove every at in 0..@sample_count {
+      if every sound in @sounds { at < sound.start or sound.end <= at } {
+        plain_scan.sample_level(raw, at) <= scanner.quiet_level
+      }
+    } by {
+      scanner.rest_is_quiet(scan, raw, at)
     }
   }
 }
