@@ -46,23 +46,18 @@ fn open_folder(parent: OpenFile, name: [u8]) -> OpenFile? {
   folder
 }
 
-// Like `TreeWriter.add_file`, but any core may call it.
+// Like `TreeWriter.add_file`, but any core may call it, and each piece comes with its offset.
 pub fn Draft.add_file<E>(
   self,
   name: Str,
-  fill: fn(fn([u8]) fails error.Error) fails E | error.Error,
+  fill: fn(fn(Size, [u8]) fails error.Error) fails E | error.Error,
 ) {
   file = match Disk.open(@folder.entry(name), :create_new, :mode(file_mode)) {
     :ok(handle) => io.File.of(handle, name)
     :failed(reason) => fail not_saved(name, reason)
   }
 
-  var size = 0
-  fill(bytes => {
-    file.write_at(size, bytes) catch e { fail not_saved(name, e.reason) }
-    size += bytes.size
-  })
-
+  fill((at, bytes) => file.write_at(at, bytes) catch e { fail not_saved(name, e.reason) })
   file.close() catch e { fail not_saved(name, e.reason) }
 }
 

@@ -9,8 +9,8 @@ fn save_with_draft(target: Path, name: Str) {
   file_trees.save_tree_with(target, options, (edit tree) => {
     shared = begin(edit tree, target, "first", add => add("1")) else panic("there's no draft")
     shared.add_file(name, add => {
-      add("2")
-      add("3")
+      add(0, "2")
+      add(1, "3")
     })
   })
 }

@@ -57,6 +57,14 @@ test "a clip that spans several reads is exact too" with scenarios {
   })
 }
 
+test "so is a later one, which another writer saves" with scenarios {
+  events: List<Event> = [:quiet(1s), :speech(1s), :quiet(1s), :speech(20s), :quiet(1s)]
+  with_session(events, "title (1s): A tale\nstory (20s): Once…", () => {
+    expect run_command(command).exit_code == 0
+    expect_clip("story", 2.9s, 23.2s)
+  })
+}
+
 test "a folder whose name is too long to find its draft gets the same clips" with scenarios {
   with_session(one_retake, two_lines, () => {
     folder = "x".repeat(250)

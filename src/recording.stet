@@ -169,25 +169,49 @@ fn Recording.read_into(self, at: Int, edit bytes: [u8]) {
   if @file.read_at(at, edit bytes) < bytes.size { fail @file.error(:changed) }
 }
 
-// Passes `header` and then the bytes of the samples `start..end` to `add`, in order. The header is
-// part of the first piece, so that a file that's written from the pieces gets whole pages.
+// Passes `header` and then the bytes of the samples `start..end` to `add`, in order, with each
+// piece's offset. The header is part of the first piece, so that a file that's written from the
+// pieces gets whole pages.
 pub fn Recording.read_samples<E>(
   self,
   start: Size,
   end: Size,
   header: [u8],
   edit buffer: List<u8>,
-  add: fn([u8]) fails E,
+  add: fn(Size, [u8]) fails E,
 ) {
-  require start <= end, header.size < piece_bytes
+  require start <= end <= @size / sample_bytes, header.size < piece_bytes
+
+  // Each piece has just the bytes that belong at its offset.
+  claim before pass_on(at, piece, _) {
+    every raw: List<u8> {
+      if @holds(raw) { appears_at(header + raw[2 * start..2 * end], piece, at) }
+    }
+  }
+
+  // Each starts where the one before it ended, and the last reaches the end.
+  claim before pass_on(at, _, _) { has_passed_on(at) }
+  claim if succeeds { has_passed_on(header.size + 2 * (end - start)) }
 
   total = header.size + (end - start) * sample_bytes
   buffer.grow_to(min(piece_bytes, total), 0)
   buffer[..header.size].copy_from(header)
-  for done in 0..total by piece_bytes {
+  var done: Size = 0
+  while done < total {
+    invariant done <= total and has_passed_on(done) and buffer.size >= min(piece_bytes, total)
+    invariant if done == 0 { buffer[..header.size] == header } else { done >= header.size }
+
     (from, size) = (if done == 0 { header.size } else { 0 }, min(piece_bytes, total - done))
-    at = start * sample_bytes + done + from - header.size
-    @read_into(at, edit buffer[from..size])
-    add(buffer[..size])
+    @read_into(start * sample_bytes + done + from - header.size, edit buffer[from..size])
+    pass_on(done, buffer[..size], add)
+    done += size
   }
+}
+
+// A claim can't name the calls of a parameter, so they all go through here.
+fn pass_on<E>(at: Size, piece: [u8], add: fn(Size, [u8]) fails E) { add(at, piece) }
+
+spec fn has_passed_on(count: Int) -> Bool {
+  (count == 0 and not pass_on called)
+    or (last pass_on(at, piece, _) returned _ and at + piece.size == count)
 }

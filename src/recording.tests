@@ -16,7 +16,10 @@ test "a recording that has shrunk gives no short clip" {
   source = open("raw")
   io.open_to_write("raw").resize(2)
   var buffer = List<u8>()
-  expect source.read_samples(0, 2, [], edit buffer, _ => {}) fails io.Error { reason: :changed, .. }
+  expect source.read_samples(0, 2, [], edit buffer, (_, _) => {}) fails io.Error {
+    reason: :changed,
+    ..,
+  }
 }
 
 test "a recording that has shrunk gives no short scan" {

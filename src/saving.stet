@@ -2,6 +2,7 @@
 import cores
 import error
 import file_trees { TreeWriter }
+import io
 import system
 import ./cuts { Clip }
 import ./draft { Draft }
@@ -43,10 +44,13 @@ fn add_clips(edit tree: TreeWriter, folder: Path, source: Recording, split: Sess
     edit tree,
     folder,
     file_name(first, split),
-    add => copy_clip(first, split, source, edit buffer, add),
+    add => copy_clip(first, split, source, edit buffer, (_, piece) => add(piece)),
   ) else {
     for clip in rest {
-      tree.add_file(file_name(clip, split), add => copy_clip(clip, split, source, edit buffer, add))
+      tree.add_file(
+        file_name(clip, split),
+        add => copy_clip(clip, split, source, edit buffer, (_, piece) => add(piece)),
+      )
     }
 
     return report.text(split)
@@ -59,15 +63,31 @@ fn add_clips(edit tree: TreeWriter, folder: Path, source: Recording, split: Sess
 fn add_on_all_cores(shared: Draft, clips: [Clip], source: Recording, split: Session) -> Text {
   _ = cores.map(clips.chunks(clips_in_batch).list(), batch => {
     var buffer = List<u8>()
-    for clip in batch {
-      shared.add_file(
-        file_name(clip, split),
-        add => copy_clip(clip, split, source, edit buffer, add),
-      )
-    }
+    for clip in batch { add_to_draft(shared, clip, split, source, edit buffer) }
   })
 
   report.text(split)
+}
+
+fn add_to_draft(
+  shared: Draft,
+  clip: Clip,
+  split: Session,
+  source: Recording,
+  edit buffer: List<u8>,
+) {
+  // Each byte that's written is the header's or the slice's, and goes in its own place.
+  claim before io.File.write_at(_, at, data) {
+    clip.start <= clip.end
+      and wav.header(clip.end - clip.start, split.rate) is some(header)
+      and every raw: List<u8> {
+        if source.holds(raw) {
+          appears_at(header + raw[2 * clip.start..2 * clip.end], data, at)
+        }
+      }
+  }
+
+  shared.add_file(file_name(clip, split), add => copy_clip(clip, split, source, edit buffer, add))
 }
 
 fn file_name(clip: Clip, split: Session) -> Text { "{split.lines[clip.line].name}.wav" }
@@ -77,8 +97,16 @@ fn copy_clip(
   split: Session,
   source: Recording,
   edit buffer: List<u8>,
-  add: fn([u8]) fails error.Error,
+  add: fn(Size, [u8]) fails error.Error,
 ) {
+  claim before Recording.read_samples(_, start, end, header, _, _) {
+    start == clip.start and end == clip.end and wav.describes(header, end - start, split.rate)
+  }
+
+  claim if succeeds {
+    Recording.read_samples.calls.size == 1 and Recording.read_samples never failed
+  }
+
   header = wav.header(clip.end - clip.start, split.rate)
     else fail error.other("{file_name(clip, split)} is too long for a WAV file")
   source.read_samples(clip.start, clip.end, header, edit buffer, add)
