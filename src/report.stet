@@ -6,13 +6,17 @@ import ./doubts { Doubt }
 import ./script { Line }
 import ./session { Session }
 
-pub fn text(split: Session) -> Text {
-  var items = missing_items(split)
-  for index, found in doubts.find(split) {
-    if not found.is_empty() { items.push(doubtful_item(split, index, found)) }
-  }
+// The text has an item for each gap, and so for each line that has no clip.
+pub spec fn lists_missing_lines(text: Str, split: Session) -> Bool {
+  every gap in find_gaps(split) { text.contains(missing_item(split.lines[gap.first..gap.end])) }
+}
 
-  for span in split.matched.reading.extras { items.push(extra_item(split, span)) }
+pub fn text(split: Session) -> Text {
+  claim lists_missing_lines(result, split)
+
+  gaps = find_gaps(split)
+  items = gaps.map(gap => missing_item(split.lines[gap.first..gap.end])) + other_items(split)
+  prove every at, gap in gaps { items[at] == missing_item(split.lines[gap.first..gap.end]) }
 
   var out = "Wrote {split.clips.size.with_noun("clip")} for {split.lines.size.with_noun("line")}."
   out.add(" Discarded {split.matched.reading.discards.size.with_noun("take")}.\n")
@@ -20,8 +24,41 @@ pub fn text(split: Session) -> Text {
   if items.is_empty() { return out + "Nothing to check.\n" }
 
   out.add("{items.size.with_noun("item")} to check.\n")
-  for index, item in items { out.add("Item {index + 1}. {item}\n") }
-  out + "End of list.\n"
+  add_numbered(edit out, items)
+  out
+}
+
+fn add_numbered(edit out: Text, items: [Text]) {
+  claim every item in items { out.contains(item) }
+
+  for index, item in items {
+    invariant every earlier in items[..index] { out.contains(earlier) }
+
+    proof still_contains(out, "Item {index + 1}. ", item, "\n")
+    out.add("Item {index + 1}. {item}\n")
+  }
+
+  proof still_contains(out, "", "", "End of list.\n")
+  out.add("End of list.\n")
+}
+
+proof fn still_contains(text: [u8], before: [u8], item: [u8], after: [u8]) {
+  claim (text + before + item + after).contains(item)
+  claim every part: Text {
+    if text.contains(part) { (text + before + item + after).contains(part) }
+  }
+
+  prove appears_at(text + before + item + after, item, text.size + before.size)
+}
+
+fn other_items(split: Session) -> List<Text> {
+  var items = List<Text>()
+  for index, found in doubts.find(split) {
+    if not found.is_empty() { items.push(doubtful_item(split, index, found)) }
+  }
+
+  for span in split.matched.reading.extras { items.push(extra_item(split, span)) }
+  items
 }
 
 // The usual cause of a session that matches badly is a quiet level that doesn't suit the room.
@@ -37,19 +74,45 @@ fn level_advice(split: Session) -> Str? {
   none
 }
 
-// Neighboring lines share an item, so that nobody has to listen to a whole unread page.
-fn missing_items(split: Session) -> List<Text> {
-  var items = List<Text>(), next = 0
-  for clip in split.clips {
-    if next < clip.line { items.push(missing_item(split.lines[next..clip.line])) }
+// The script's lines `first..end`.
+data Gap { first: Size, end: Size }
+
+spec fn Gap.has(self, line: Int) -> Bool { @first <= line < @end }
+
+// Neighboring lines share a gap, so that nobody has to listen to a whole unread page.
+fn find_gaps(split: Session) -> List<Gap> {
+  claim every gap in result { gap.first < gap.end <= split.lines.size }
+
+  // Each line has a clip or is in a gap, and never both.
+  claim every line in 0..split.lines.size {
+    split.has_clip(line) != any gap in result { gap.has(line) }
+  }
+
+  var gaps = List<Gap>(), next: Size = 0
+  for at, clip in split.clips {
+    invariant next == if at == 0 { 0 } else { split.clips[at - 1].line + 1 }
+    invariant every gap in gaps { gap.first < gap.end <= next }
+    invariant every i in 0..at {
+      split.clips[i].line < next and every gap in gaps { not gap.has(split.clips[i].line) }
+    }
+
+    invariant every line in 0..next {
+      split.has_clip(line) or any gap in gaps { gap.has(line) }
+    }
+
+    if next < clip.line { gaps.push(Gap { first: next, end: clip.line }) }
     next = clip.line + 1
   }
 
-  if next < split.lines.size { items.push(missing_item(split.lines[next..])) }
-  items
+  if next < split.lines.size { gaps.push(Gap { first: next, end: split.lines.size }) }
+  gaps
 }
 
 fn missing_item(lines: [Line]) -> Text {
+  require lines.size > 0
+  claim result.starts_with("No clip")
+  claim result.contains(lines[0].name) and result.contains(lines[lines.size - 1].name)
+
   if lines is [line] { return "No clip for {label(line)}. {quote(line)}" }
   "No clips for {lines.size.with_noun("line")}, from {label(lines[0])}, to {label(lines[lines.size - 1])}."
 }

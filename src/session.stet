@@ -36,6 +36,10 @@ pub type Session {
       and is_in_quiet(clip.end, @sounds, @sample_count, @rate)
   }
 
+pub spec fn Session.has_clip(self, line: Int) -> Bool {
+  any clip in @clips { clip.line == line }
+}
+
 pub spec fn Session.leaves_out(self, sound: Sound) -> Bool {
   every clip in @clips { clip.avoids(sound) }
 }
