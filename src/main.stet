@@ -48,6 +48,22 @@ fn run(options: Options) -> u8 {
     }
   }
 
+  // The exit code is 0 just when every line has a clip.
+  claim if succeeds {
+    any saving.save(_, _, split) returned _ {
+      (result == 0) == every line in 0..split.lines.size { split.has_clip(line) }
+    }
+  }
+
+  // The lines are the script's, and the list that's printed is the one that was saved.
+  claim before saving.save(_, _, split) {
+    last script.parse returned lines and split.lines == lines
+  }
+
+  claim if succeeds {
+    any saving.save(_, _, _) returned listed { Console.print(listed.trim_end()) called }
+  }
+
   // Nothing else writes, which would make `holds` false.
   claim never uses files except [files.read, saving.save]
   claim saving.save.calls.size <= 1
@@ -60,6 +76,7 @@ fn run(options: Options) -> u8 {
   split = session.split(lines, scanned, settings)
   spec scanner = recording.scanner_for(settings.quiet_level, settings.click_level, settings.rate)
   proof split.cuts_between_sounds(scanner, found)
+  proof split.counts_its_clips()
   listed = saving.save(options.folder.path(), source, split)
   Console.print(listed.trim_end())
   if split.clips.size < lines.size { some_lines_missing } else { 0 }

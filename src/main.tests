@@ -117,6 +117,15 @@ test "a folder that has files in it is left alone" with scenarios {
   })
 }
 
+test "an input that's named as the folder is left alone" with scenarios {
+  with_session(one_retake, two_lines, () => {
+    input = each("raw", "script")
+    contents = read_file_bytes(input)
+    expect run_command("raw script {input} --rate 8000").exit_code == 3
+    expect read_file_bytes(input) == contents
+  })
+}
+
 test "a clip that can't be written is named, and nothing is saved" with scenarios {
   name = "x".repeat(300)
   with_session(one_retake, two_lines.replace("locked:", "{name}:"), () => {

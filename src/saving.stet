@@ -19,6 +19,11 @@ const min_clips_to_flush = 32
 // Returns the list of doubts, which is saved too. The folder appears whole or not at all, and never
 // holds a stale clip from an earlier run.
 pub fn save(folder: Path, source: Recording, split: Session) -> Text {
+  claim if succeeds { report.lists_missing_lines(result, split) }
+
+  // Nothing is saved if the recording has changed since it was opened.
+  claim if succeeds { Recording.fail_if_changed(source) returned _ }
+
   options = system.TreeOptions {
     max_total_bytes: system.no_limit,
     mode: draft.file_mode,
@@ -37,6 +42,11 @@ pub fn save(folder: Path, source: Recording, split: Session) -> Text {
 
 // Returns the list of doubts, which is worked out while the disk catches up.
 fn add_clips(edit tree: TreeWriter, folder: Path, source: Recording, split: Session) -> Text {
+  claim if succeeds { report.lists_missing_lines(result, split) }
+  claim if succeeds {
+    every clip in split.clips { copy_clip(clip) returned _ }
+  }
+
   first = split.clips.first() else return report.text(split)
   rest = split.clips[1..]
   var buffer = List<u8>()
@@ -61,12 +71,28 @@ fn add_clips(edit tree: TreeWriter, folder: Path, source: Recording, split: Sess
 }
 
 fn add_on_all_cores(shared: Draft, clips: [Clip], source: Recording, split: Session) -> Text {
-  _ = cores.map(clips.chunks(clips_in_batch).list(), batch => {
-    var buffer = List<u8>()
-    for clip in batch { add_to_draft(shared, clip, split, source, edit buffer) }
-  })
+  claim if succeeds { report.lists_missing_lines(result, split) }
+  claim if succeeds {
+    every clip in clips { copy_clip(clip) returned _ }
+  }
+
+  batches = clips.chunks(clips_in_batch).list()
+  _ = cores.map(batches, batch => add_batch(shared, batch, split, source))
+  prove every batch in batches { add_batch(_, batch, _, _) returned _ }
+  prove every batch in batches {
+    every clip in batch { copy_clip(clip) returned _ }
+  }
 
   report.text(split)
+}
+
+fn add_batch(shared: Draft, clips: [Clip], split: Session, source: Recording) {
+  claim if succeeds {
+    every clip in clips { copy_clip(clip) returned _ }
+  }
+
+  var buffer = List<u8>()
+  for clip in clips { add_to_draft(shared, clip, split, source, edit buffer) }
 }
 
 fn add_to_draft(
@@ -76,6 +102,8 @@ fn add_to_draft(
   source: Recording,
   edit buffer: List<u8>,
 ) {
+  claim if succeeds { copy_clip(clip) returned _ }
+
   // Each byte that's written is the header's or the slice's, and goes in its own place.
   claim before io.File.write_at(_, at, data) {
     clip.start <= clip.end

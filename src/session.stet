@@ -157,3 +157,23 @@ pub proof fn Session.cuts_between_sounds(self, scanner: Scanner, scan: Scan) {
     }
   }
 }
+
+pub proof fn Session.counts_its_clips(self) {
+  claim (@clips.size >= @lines.size) == every line in 0..@lines.size { @has_clip(line) }
+
+  prove every at, clip in @clips { clip.line >= at }
+  prove every at in 0..@clips.size { @clips[@clips.size - 1 - at].line < @lines.size - at }
+
+  if @clips.size >= @lines.size {
+    prove every at, clip in @clips { clip.line <= @lines.size - @clips.size + at } by {
+      prove @clips[@clips.size - 1 - (@clips.size - 1 - at)] == clip
+    }
+
+    prove every line in 0..@lines.size { @clips[line].line == line }
+  } else {
+    first = range_list(0, @clips.size).find_where(at => @clips[at].line > at) else @clips.size
+    prove every at in 0..first { @clips[at].line == at }
+    prove every at in first..@clips.size { @clips[at].line > first }
+    prove not @has_clip(first)
+  }
+}
