@@ -7,7 +7,7 @@
 //
 // This file has the moves and their costs. The table would be huge, so searching.stet chooses the
 // parts of it that matter, with the help of bounding.stet, and sweeping.stet fills those in.
-part bounding, searching, sweeping
+part bounding, searching, sweeping, proofs/bounding
 
 // Leaving the script costs more than staying off it, so a skipped page is found in one piece
 // instead of being scattered over the lines that fit worst.
@@ -114,6 +114,7 @@ type Costs {
   bounds: [Bound],     // for each phrase, and the end of the last
   targets: List<F64>,  // each line's log length
 }
+  claim if @speech.has_ordinary_costs() { @speech.is_bounded_by(@bounds) }
 
 // Returns the first of the guesses that has the cheapest reading of all, and that reading. A guess
 // has each line's length in seconds. A pause of `boundary` seconds is as likely to be within a line
@@ -350,9 +351,30 @@ fn Costs.cheapest_reading(self, to_finish: Table) -> Reading? {
 
 fn Costs.list_moves(self, from: State, edit moves: List<Move>) {
   claim every move in moves { @can_make(from, move) }
+  claim if @has_ordinary_costs() and from.phrase <= @speech.phrase_count() {
+    every move in moves { @is_bounded(from, move) }
+  }
 
   moves.clear()
-  @each_move(from, move => moves.push(move))
+  proof @moves_are_within(from)
+  proof if @has_ordinary_costs()
+      and from.phrase < @speech.phrase_count()
+      and from.line < @targets.size {
+    @takes_are_within(from.phrase, from.line)
+  }
+
+  @each_move(from, move => {
+    invariant every made in moves { @can_make(from, made) }
+    invariant if @has_ordinary_costs() and from.phrase <= @speech.phrase_count() {
+      every made in moves { @is_bounded(from, made) }
+    }
+
+    prove if @has_ordinary_costs() and from.phrase <= @speech.phrase_count() {
+      @is_bounded(from, move)
+    }
+
+    moves.push(move)
+  })
 }
 
 fn Reading.add_extra(edit self, span: Span) {

@@ -224,3 +224,53 @@ test "the answers are the plain matcher's when every phrase and line is alike" {
   (phrase_count, line_count) = each((40, 40), (60, 20), (20, 60))
   expect_plain_answers(timings("1 _1 ".repeat(phrase_count)), List.filled(line_count, 1.0), 0.6)
 }
+
+// A wrong bound or cost seldom changes an answer, so these tests look at every state.
+fn with_whole_table(sitting: Sitting, check: fn(Costs, [plain_align.Cell])) {
+  Sitting { phrases, expected } = sitting
+  speech = Speech(phrases, expected.max() else 0.0, 0.7)
+  bounds = speech.bounds()
+  check(
+    Costs { speech, bounds, targets: expected.map(log_length) },
+    plain_align.whole_table(phrases, expected, 0.7),
+  )
+}
+
+fn expect_low_bounds(costs: Costs, cells: [plain_align.Cell]) {
+  for cell in cells {
+    lane = cell.line % block_lines
+    bound = least_to_reach(costs.bounds[cell.phrase], cell.line - lane)[lane]
+
+    // This is a thousandth of what the search allows for rounding.
+    expect bound <= cell.to_reach + 1.0e-9 * (cell.to_reach + F64(cell.line))
+  }
+}
+
+test "no bound is above the real cost of reaching its state" (count: LineCount, seed: u32) {
+  set_time_limit(120s)
+  with_whole_table(any_sitting(count, seed), expect_low_bounds)
+}
+
+test "nor is one on any phrases" (heard: List<(Tenths, Bool, Tenths)>, lengths: List<Tenths>) {
+  sitting = Sitting { phrases: timings_of(heard), expected: lengths.map(in_seconds) }
+  with_whole_table(sitting, expect_low_bounds)
+}
+
+// The claims about bounds suppose this.
+test "costs are ordinary numbers, even for the shortest and longest pauses and lines" {
+  (short, long) = (1.0 / 768_000.0, 1.0e9)
+  (length, pause) = (each(short, 1.0, long), each(0.02, 1.0, long))
+  phrases = List.filled_by(5, at => {
+    from = F64(at) * (length + pause)
+    Timing { start: from, end: from + length, is_marked: at == 3 }
+  })
+
+  line_length = each(0.001, 1.0e16)
+  speech = Speech(phrases, line_length, each(0.012, long))
+  costs = speech.cuts
+    + speech.endings.map(ending => ending.pause_cost)
+    + speech.discards.filter_map(discard => discard?.cost)
+  logarithms = speech.endings.map(ending => ending.log_length) + [log_length(line_length)]
+  expect costs.all(cost => 0.0 <= cost <= 1.0e12)
+  expect logarithms.all(number => number.abs() <= 1.0e3)
+}

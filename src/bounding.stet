@@ -17,10 +17,76 @@ const prices: [F64; price_count] = [-missing_line_cost, -0.5, 0.0, 0.75, 1.5, 2.
 // The cost of reaching a phrase, at each price.
 type Bound = [F64; price_count]
 
+// The prover can't follow logarithms, so it's told that they come out as ordinary numbers.
+spec fn is_cost(cost: F64) -> Bool { 0.0 <= cost <= 1.0e12 }
+spec fn is_logarithm(number: F64) -> Bool { -1.0e3 <= number <= 1.0e3 }
+
+spec fn Speech.has_ordinary_costs(self) -> Bool {
+  (every cut in @cuts { is_cost(cut) })
+    and (every ending in @endings {
+      is_cost(ending.pause_cost) and is_logarithm(ending.log_length)
+    })
+    and every discard in @discards {
+      if discard is some(Discard { cost, .. }) { is_cost(cost) }
+    }
+}
+
+// At no price is `bound` higher than `so_far` and then a move of this cost that passes `lines`.
+spec fn is_within(bound: Bound, so_far: Bound, cost: F64, lines: F64) -> Bool {
+  every k in 0..price_count { bound[k] <= so_far[k] + (cost + lines * prices[k]) }
+}
+
+// The bounds start at 0, and rise by no more than the cheapest move of each kind.
+spec fn Speech.is_bounded_by(self, bounds: [Bound]) -> Bool {
+  bounds.size == @discards.size + 1
+    and (every k in 0..price_count { bounds[0][k] == 0.0 })
+    and are_numbers(bounds)
+    and every phrase in 0..@discards.size { @has_followed(bounds, phrase) }
+}
+
+spec fn are_numbers(bounds: [Bound]) -> Bool {
+  every bound in bounds {
+    every k in 0..price_count { not bound[k].is_nan() }
+  }
+}
+
+spec fn Speech.has_followed(self, bounds: [Bound], phrase: Int) -> Bool {
+  require bounds.size == @discards.size + 1, 0 <= phrase < @discards.size
+
+  so_far = bounds[phrase]
+  (if @discards[phrase] is some(Discard { end, cost }) {
+    is_within(bounds[end], so_far, cost, 0.0)
+  })
+    and (if @ending_count(phrase) > 0 {
+      is_within(bounds[phrase + 1], so_far, extra_phrase_cost, 0.0)
+    })
+    and @has_followed_takes(bounds, phrase, @ending_count(phrase))
+}
+
+spec fn Speech.has_followed_takes(self, bounds: [Bound], phrase: Int, count: Int) -> Bool {
+  require bounds.size == @discards.size + 1,
+    0 <= phrase < @discards.size,
+    count <= @ending_count(phrase)
+
+  every index in 0..count {
+    @endings.get(@first_ending[phrase] + index) is some(ending)
+      and is_within(bounds[phrase + index + 1], bounds[phrase], ending.pause_cost, 1.0)
+  }
+}
+
 simd fn Speech.bounds(self) -> List<Bound> {
+  claim if @has_ordinary_costs() { @is_bounded_by(result) }
+
   var bounds = List.filled(@phrase_count() + 1, [impossible; price_count])
   bounds[0] = [0.0; price_count]
   for phrase in 0..@phrase_count() {
+    invariant bounds.size == @discards.size + 1
+      and every k in 0..price_count { bounds[0][k] == 0.0 }
+    invariant if @has_ordinary_costs() {
+      are_numbers(bounds) and every earlier in 0..phrase { @has_followed(bounds, earlier) }
+    }
+
+    spec before = bounds
     so_far = copy bounds[phrase]
     if @discards[phrase] is some(Discard { end, cost }) {
       lower(edit bounds[end], so_far, cost, 0.0)
@@ -30,17 +96,55 @@ simd fn Speech.bounds(self) -> List<Bound> {
       lower(edit bounds[phrase + 1], so_far, extra_phrase_cost, 0.0)
     }
 
+    spec halfway = bounds
     for index, ending in @endings_from(phrase) {
+      invariant bounds.size == halfway.size
+        and every at in 0..phrase + 1 { identical(bounds[at], before[at]) }
+      invariant if @has_ordinary_costs() {
+        are_numbers(bounds)
+          and are_no_higher(bounds, halfway)
+          and @has_followed_takes(bounds, phrase, index)
+      }
+
       lower(edit bounds[phrase + index + 1], so_far, ending.pause_cost, 1.0)
+    }
+
+    prove if @has_ordinary_costs() {
+      are_no_higher(bounds, before) and @has_followed(bounds, phrase)
     }
   }
 
   bounds
 }
 
+spec fn are_no_higher(bounds: [Bound], others: [Bound]) -> Bool {
+  bounds.size == others.size and every at in 0..bounds.size {
+    every k in 0..price_count { bounds[at][k] <= others[at][k] }
+  }
+}
+
 inline fn lower(edit bound: Bound, so_far: Bound, cost: F64, lines: F64) {
+  claim if is_cost(cost) and (lines == 0.0 or lines == 1.0) and are_numbers([old bound, so_far]) {
+    is_within(bound, so_far, cost, lines)
+      and every k in 0..price_count { bound[k] <= (old bound)[k] }
+  }
+
   for k in 0..price_count {
+    invariant every j in k..price_count { identical(bound[j], (old bound)[j]) }
+    invariant every j in 0..k {
+      identical(bound[j], lesser((old bound)[j], so_far[j] + (cost + lines * prices[j])))
+    }
+
     bound[k] = lesser(bound[k], so_far[k] + (cost + lines * prices[k]))
+  }
+
+  proof prices_are_modest()
+  prove if is_cost(cost) and (lines == 0.0 or lines == 1.0) and are_numbers([old bound, so_far]) {
+    every k in 0..price_count {
+      not (old bound)[k].is_nan()
+        and not so_far[k].is_nan()
+        and -2.0 <= cost + lines * prices[k] <= 2.0e12
+    }
   }
 }
 
@@ -64,4 +168,16 @@ inline fn lesser(a: F64, b: F64) -> F64 {
 
 inline fn greater(a: F64, b: F64) -> F64 {
   if a > b { a } else { b }
+}
+
+spec fn Costs.has_ordinary_costs(self) -> Bool {
+  @speech.has_ordinary_costs() and every target in @targets { is_logarithm(target) }
+}
+
+// The bound rises by no more than this move costs, with the price of a line if it passes one.
+spec fn Costs.is_bounded(self, from: State, move: Move) -> Bool {
+  lines = if move.to.line == from.line { 0.0 } else { 1.0 }
+  from.line <= move.to.line <= from.line + 1
+    and from.phrase <= move.to.phrase < @bounds.size
+    and is_within(@bounds[move.to.phrase], @bounds[from.phrase], move.cost, lines)
 }

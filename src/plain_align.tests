@@ -58,6 +58,38 @@ pub fn close_calls(phrases: [Timing], expected: [F64], boundary: F64, best: Read
   lines
 }
 
+// The least that it costs to get to a state from the start, and to finish from it.
+pub data Cell { phrase: Size, line: Size, is_off_script: Bool, to_reach: F64, to_finish: F64 }
+
+pub fn whole_table(phrases: [Timing], expected: [F64], boundary: F64) -> List<Cell> {
+  costs = Costs(phrases, expected, boundary)
+  to_finish = costs.to_finish()
+  var cells = List<Cell>(), to_reach = List.filled(costs.state_count(), F64.infinity())
+  to_reach[0] = 0.0
+  for phrase in 0..=phrases.size {
+    for line in 0..=expected.size {
+      for is_off_script in [false, true] {
+        from = State { phrase, line, is_off_script }
+        so_far = to_reach[costs.index(from)]
+        cells.push(Cell {
+          phrase,
+          line,
+          is_off_script,
+          to_reach: so_far,
+          to_finish: to_finish[costs.index(from)],
+        })
+
+        costs.each_move(from, move => {
+          to = costs.index(move.to)
+          to_reach[to] = min(to_reach[to], so_far + move.cost)
+        })
+      }
+    }
+  }
+
+  cells
+}
+
 fn Costs.new(phrases: [Timing], expected: [F64], boundary: F64) -> Costs {
   var cuts = List.filled(phrases.size + 1, 0.0), joins = List.filled(phrases.size + 1, 0.0)
   for at in 1..phrases.size {
