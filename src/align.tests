@@ -274,3 +274,55 @@ test "costs are ordinary numbers, even for the shortest and longest pauses and l
   expect costs.all(cost => 0.0 <= cost <= 1.0e12)
   expect logarithms.all(number => number.abs() <= 1.0e3)
 }
+
+fn Costs.whole_rows(self) -> List<Band> {
+  high = (@targets.size + 1).round_up(block_lines)
+  List.filled(@speech.phrase_count() + 1, Band { low: 0, high })
+}
+
+fn state_of(cell: plain_align.Cell) -> State {
+  State { phrase: cell.phrase, line: cell.line, is_off_script: cell.is_off_script }
+}
+
+test "with no limit, a sweep fills in exactly the plain table" (count: LineCount, seed: u32) {
+  set_time_limit(120s)
+  with_whole_table(any_sitting(count, seed), (costs, cells) => {
+    table = costs.to_finish(impossible, costs.whole_rows())
+    for cell in cells {
+      if table.has(state_of(cell)) {
+        expect table.least_from(state_of(cell)) == cell.to_finish
+      } else {
+        expect cell.to_finish == impossible
+      }
+    }
+  })
+}
+
+test "with a limit, a sweep is exact for each state of a cheap reading, and never too low" (
+  count: LineCount,
+  seed: u32,
+) {
+  set_time_limit(120s)
+  with_whole_table(any_sitting(count, seed), (costs, cells) => {
+    for slack in [0.0, close_call_cost, 25.0] {
+      limit = cells[0].to_finish + slack
+      whole = costs.to_finish(limit, costs.whole_rows())
+      narrow = costs.to_finish(limit, costs.scout(0.5).bands)
+      for cell in cells {
+        state = state_of(cell)
+        if whole.has(state) { expect whole.least_from(state) >= cell.to_finish }
+        if cell.to_reach + cell.to_finish > limit { continue }
+
+        expect whole.has(state) and whole.least_from(state) == cell.to_finish
+        expect narrow.least_from(state) <= cell.to_finish
+        if narrow.has(state) { expect narrow.least_from(state) == cell.to_finish }
+      }
+    }
+  })
+}
+
+test "the answers are the plain matcher's for hundreds of lines, where most of the table is dropped" {
+  set_time_limit(120s)
+  sitting = any_sitting(300, each(0..6))
+  expect_plain_answers(sitting.phrases, sitting.expected, 0.7)
+}
