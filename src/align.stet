@@ -7,7 +7,7 @@
 //
 // This file has the moves and their costs. The table would be huge, so searching.stet chooses the
 // parts of it that matter, with the help of bounding.stet, and sweeping.stet fills those in.
-part bounding, searching, sweeping, proofs/bounding
+part bounding, searching, sweeping, proofs/bounding, proofs/rounding
 
 // Leaving the script costs more than staying off it, so a skipped page is found in one piece
 // instead of being scattered over the lines that fit worst.
@@ -82,6 +82,20 @@ data State { phrase: Size, line: Size, is_off_script: Bool = false }
 
 const start = State { phrase: 0, line: 0 }
 
+// A state as claims name it. It may lie outside the table.
+spec data Place { phrase: Int, line: Int, is_off_script: Bool }
+
+spec fn on_script(phrase: Int, line: Int) -> Place { Place { phrase, line, is_off_script: false } }
+
+spec fn State.place(self) -> Place {
+  Place { phrase: @phrase, line: @line, is_off_script: @is_off_script }
+}
+
+// Every move leads to a higher rank.
+spec fn Place.rank(self) -> Int {
+  2 * (@phrase + @line) + if @is_off_script { 1 } else { 0 }
+}
+
 type Action = keep | discard | skip_phrase | skip_line | leave_script
 data Move { action: Action, to: State, cost: F64 }
 
@@ -115,6 +129,10 @@ type Costs {
   targets: List<F64>,  // each line's log length
 }
   claim if @speech.has_ordinary_costs() { @speech.is_bounded_by(@bounds) }
+
+spec fn Costs.has(self, at: Place) -> Bool {
+  0 <= at.phrase <= @speech.phrase_count() < @bounds.size and 0 <= at.line <= @targets.size
+}
 
 // Returns the first of the guesses that has the cheapest reading of all, and that reading. A guess
 // has each line's length in seconds. A pause of `boundary` seconds is as likely to be within a line
@@ -351,8 +369,8 @@ fn Costs.cheapest_reading(self, to_finish: Table) -> Reading? {
 
 fn Costs.list_moves(self, from: State, edit moves: List<Move>) {
   claim every move in moves { @can_make(from, move) }
-  claim if @has_ordinary_costs() and from.phrase <= @speech.phrase_count() {
-    every move in moves { @is_bounded(from, move) }
+  claim if @has_ordinary_costs() and @has(from.place()) {
+    every move in moves { @is_step(from.place(), move.cost, move.to.place()) }
   }
 
   moves.clear()
@@ -365,12 +383,12 @@ fn Costs.list_moves(self, from: State, edit moves: List<Move>) {
 
   @each_move(from, move => {
     invariant every made in moves { @can_make(from, made) }
-    invariant if @has_ordinary_costs() and from.phrase <= @speech.phrase_count() {
-      every made in moves { @is_bounded(from, made) }
+    invariant if @has_ordinary_costs() and @has(from.place()) {
+      every made in moves { @is_step(from.place(), made.cost, made.to.place()) }
     }
 
-    prove if @has_ordinary_costs() and from.phrase <= @speech.phrase_count() {
-      @is_bounded(from, move)
+    prove if @has_ordinary_costs() and @has(from.place()) {
+      @is_step(from.place(), move.cost, move.to.place())
     }
 
     moves.push(move)

@@ -174,10 +174,50 @@ spec fn Costs.has_ordinary_costs(self) -> Bool {
   @speech.has_ordinary_costs() and every target in @targets { is_logarithm(target) }
 }
 
-// The bound rises by no more than this move costs, with the price of a line if it passes one.
-spec fn Costs.is_bounded(self, from: State, move: Move) -> Bool {
-  lines = if move.to.line == from.line { 0.0 } else { 1.0 }
-  from.line <= move.to.line <= from.line + 1
-    and from.phrase <= move.to.phrase < @bounds.size
-    and is_within(@bounds[move.to.phrase], @bounds[from.phrase], move.cost, lines)
+// The claims about whole readings suppose this. Rounding could add up to more in a larger session.
+spec fn Costs.is_ordinary(self) -> Bool {
+  @has_ordinary_costs() and 1 <= @speech.phrase_count() + @targets.size <= 1_000_000
+}
+
+// The move goes forward within the table, and the bound rises by no more than it costs, with the
+// price of a line if it passes one. `list_moves` claims this of every move.
+spec fn Costs.is_step(self, from: Place, cost: F64, to: Place) -> Bool {
+  lines = if to.line == from.line { 0.0 } else { 1.0 }
+  @has(from)
+    and @has(to)
+    and from.rank() < to.rank()
+    and from.line <= to.line <= from.line + 1
+    and 0.0 <= cost <= 1.0e13
+    and is_within(@bounds[to.phrase], @bounds[from.phrase], cost, lines)
+}
+
+// Rounding is only followed up to this cost.
+const highest_limit = 1.0e30
+
+// At no price does the bound rule out a place, if it costs `rest` to finish from there.
+spec fn Costs.is_kept(self, limit: F64, at: Place, rest: F64) -> Bool {
+  @has(at) and every k in 0..price_count {
+    @bounds[at.phrase][k] - prices[k] * F64(at.line) + rest <= @with_rounding(limit)
+  }
+}
+
+spec fn place_after(moves: [Move], count: Int) -> Place {
+  if moves.get(count - 1) is some(last) { last.to.place() } else { on_script(0, 0) }
+}
+
+spec fn cost_after(moves: [Move], count: Int) -> F64 {
+  decreases moves.size - count
+  claim if every move in moves { move.cost >= 0.0 } { result >= 0.0 }
+
+  if moves.get(count) is some(next) { next.cost + cost_after(moves, count + 1) } else { 0.0 }
+}
+
+// The bounds are never too high: they rule out no part of a reading that's within the limit.
+pub proof fn Costs.bounds_are_low(self, moves: [Move], limit: F64, count: Int) {
+  require @is_ordinary(), 0 <= count <= moves.size, cost_after(moves, 0) <= limit <= highest_limit
+  require every at, move in moves { @is_step(place_after(moves, at), move.cost, move.to.place()) }
+  claim @is_kept(limit, place_after(moves, count), cost_after(moves, count))
+
+  @reading_is_affordable(moves, limit, count)
+  @affordable_is_kept(limit, place_after(moves, count), cost_after(moves, count))
 }

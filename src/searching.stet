@@ -19,6 +19,10 @@ const margin_growth = 4.0
 // can put between them.
 const rounding_share = 1.0e-6
 
+fn Costs.size(self) -> F64 { F64(@speech.phrase_count() + @targets.size) }
+
+fn Costs.with_rounding(self, limit: F64) -> F64 { limit + rounding_share * (limit + @size()) }
+
 // Returns the first of the rivals that has the cheapest reading of all, and that reading.
 fn cheapest_of(rivals: [Costs], margin: F64) -> (Size, Reading) {
   require rivals.size > 0, margin > 0.0
@@ -108,8 +112,7 @@ fn Costs.scout(self, margin: F64) -> Scouting {
 // its state is part of some reading that costs at most `limit`, and is never too low.
 fn Costs.to_finish(self, limit: F64, wanted: [Band]) -> Table {
   var rows = List.filled(wanted.size, Row {})
-  rounding = rounding_share * (limit + F64(@speech.phrase_count() + @targets.size))
-  total = @sweep(:above(limit + rounding), (phrase, band, on, off) => {
+  total = @sweep(:above(@with_rounding(limit)), (phrase, band, on, off) => {
     stored = band.overlap(wanted.get(phrase) else return)
     floor = lesser(
       least_in(on, off, Band { low: band.low, high: stored.low }),

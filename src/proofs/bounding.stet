@@ -2,7 +2,7 @@
 part of align
 
 proof fn prices_are_modest() {
-  claim every k in 0..price_count { -missing_line_cost <= prices[k] <= 100.0 }
+  claim every k in 0..price_count { -missing_line_cost <= prices[k] <= 5.0 }
 }
 
 proof fn dearer_is_within(bound: Bound, so_far: Bound, cheap: F64, lines: F64, dear: F64) {
@@ -44,6 +44,7 @@ proof fn Costs.takes_are_within(self, phrase: Size, line: Size) {
   require @has_ordinary_costs(), phrase < @speech.phrase_count(), line < @targets.size
   claim every index in 0..@speech.ending_count(phrase) {
     @speech.endings.get(@speech.first_ending[phrase] + index) is some(ending)
+      and 0.0 <= ending.pause_cost + misfit(ending.log_length - @targets[line]) <= 1.0e13
       and is_within(
         @bounds[phrase + index + 1],
         @bounds[phrase],
@@ -55,6 +56,7 @@ proof fn Costs.takes_are_within(self, phrase: Size, line: Size) {
   prove @speech.has_followed(@bounds, phrase)
   prove every index in 0..@speech.ending_count(phrase) {
     @speech.endings.get(@speech.first_ending[phrase] + index) is some(ending)
+      and 0.0 <= ending.pause_cost + misfit(ending.log_length - @targets[line]) <= 1.0e13
       and is_within(
         @bounds[phrase + index + 1],
         @bounds[phrase],
