@@ -7,7 +7,13 @@
 //
 // This file has the moves and their costs. The table would be huge, so searching.stet chooses the
 // parts of it that matter, with the help of bounding.stet, and sweeping.stet fills those in.
-part bounding, searching, sweeping, proofs/bounding, proofs/rounding
+part bounding
+part plain_table
+part searching
+part sweeping
+part proofs/bounding
+part proofs/plain_table
+part proofs/rounding
 
 // Leaving the script costs more than staying off it, so a skipped page is found in one piece
 // instead of being scattered over the lines that fit worst.
@@ -86,6 +92,7 @@ const start = State { phrase: 0, line: 0 }
 spec data Place { phrase: Int, line: Int, is_off_script: Bool }
 
 spec fn on_script(phrase: Int, line: Int) -> Place { Place { phrase, line, is_off_script: false } }
+spec fn off_script(phrase: Int, line: Int) -> Place { Place { phrase, line, is_off_script: true } }
 
 spec fn State.place(self) -> Place {
   Place { phrase: @phrase, line: @line, is_off_script: @is_off_script }
@@ -116,6 +123,10 @@ type Speech {
     phrase + @first_ending[phrase + 1] - @first_ending[phrase] <= @discards.size
   }
   claim lead_forward(@discards)
+  claim @cuts.size == @discards.size + 1
+  claim every phrase in 0..@discards.size {
+    @first_ending[phrase] <= @first_ending[phrase + 1] <= @endings.size
+  }
 
 spec fn lead_forward(discards: [Discard?]) -> Bool {
   every phrase, discard in discards {
@@ -205,6 +216,10 @@ fn Speech.new(phrases: [Timing], longest_line: F64, boundary: F64) -> Speech {
       end <= phrases.size and every at in earlier..end { not phrases[at].is_marked }
     }
 
+    invariant every earlier in 0..first {
+      first_ending[earlier] <= first_ending[earlier + 1] <= endings.size
+    }
+
     var join_cost = 0.0
     for last in first..phrases.size {
       invariant endings.size == first_ending[first] + last - first
@@ -236,6 +251,11 @@ inline fn Speech.endings_from(self, phrase: Size) -> [Ending] {
 
 spec fn Speech.ending_count(self, phrase: Int) -> Int {
   if 0 <= phrase < @discards.size { @first_ending[phrase + 1] - @first_ending[phrase] } else { 0 }
+}
+
+spec fn Speech.ending(self, phrase: Int, index: Int) -> Ending {
+  if 0 <= index < @ending_count(phrase) { return @endings[@first_ending[phrase] + index] }
+  Ending { log_length: 0.0, pause_cost: 0.0 }
 }
 
 fn Speech.is_marked(self, phrase: Size) -> Bool { @endings_from(phrase).is_empty() }
@@ -369,26 +389,14 @@ fn Costs.cheapest_reading(self, to_finish: Table) -> Reading? {
 
 fn Costs.list_moves(self, from: State, edit moves: List<Move>) {
   claim every move in moves { @can_make(from, move) }
-  claim if @has_ordinary_costs() and @has(from.place()) {
-    every move in moves { @is_step(from.place(), move.cost, move.to.place()) }
-  }
+  claim if @has(from.place()) { identical(moves[..], @moves_from(from)) }
 
   moves.clear()
-  proof @moves_are_within(from)
-  proof if @has_ordinary_costs()
-      and from.phrase < @speech.phrase_count()
-      and from.line < @targets.size {
-    @takes_are_within(from.phrase, from.line)
-  }
-
   @each_move(from, move => {
     invariant every made in moves { @can_make(from, made) }
-    invariant if @has_ordinary_costs() and @has(from.place()) {
-      every made in moves { @is_step(from.place(), made.cost, made.to.place()) }
-    }
-
-    prove if @has_ordinary_costs() and @has(from.place()) {
-      @is_step(from.place(), move.cost, move.to.place())
+    invariant if @has(from.place()) {
+      moves.size <= @moves_from(from).size
+        and every at, made in moves { identical(made, @moves_from(from)[at]) }
     }
 
     moves.push(move)

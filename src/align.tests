@@ -206,7 +206,11 @@ test "the cheapest guess wins even if a timid scout favors another" {
   guesses = [0.98, 1.0, 1.02].map(pace => expected.map(length => length * pace))
   speech = Speech(phrases, guesses[2].max() else 0.0, 0.7)
   bounds = speech.bounds()
-  rivals = guesses.map(guess => Costs { speech, bounds, targets: guess.map(log_length) })
+  var rivals = List<Costs>()
+  for guess in guesses {
+    rivals.push(Costs { speech, bounds, targets: guess.map(log_length) })
+  }
+
   readings = guesses.map(guess => plain_align.best_reading(phrases, guess, 0.7))
   best = readings.find_min_by(reading => reading.cost) else panic("there are guesses")
   expect cheapest_of(rivals, 0.5) == (best, readings[best])
@@ -273,6 +277,15 @@ test "costs are ordinary numbers, even for the shortest and longest pauses and l
   logarithms = speech.endings.map(ending => ending.log_length) + [log_length(line_length)]
   expect costs.all(cost => 0.0 <= cost <= 1.0e12)
   expect logarithms.all(number => number.abs() <= 1.0e3)
+}
+
+// If no real costs were ordinary, those claims would say nothing.
+test "made-up sittings are all that the claims suppose" {
+  Sitting { phrases, expected } = any_sitting(each(1, 12), each(0..10))
+  speech = Speech(phrases, expected.max() else 0.0, 0.7)
+  bounds = speech.bounds()
+  costs = Costs { speech, bounds, targets: expected.map(log_length) }
+  claim costs.is_ordinary()
 }
 
 fn Costs.whole_rows(self) -> List<Band> {

@@ -176,12 +176,20 @@ spec fn Costs.has_ordinary_costs(self) -> Bool {
 
 // The claims about whole readings suppose this. Rounding could add up to more in a larger session.
 spec fn Costs.is_ordinary(self) -> Bool {
-  @has_ordinary_costs() and 1 <= @speech.phrase_count() + @targets.size <= 1_000_000
+  @has_ordinary_costs()
+    and 1 <= @speech.phrase_count() + @targets.size <= 1_000_000
+    and every phrase in 0..@speech.phrase_count() {
+      every line in 0..@targets.size {
+        every index in 0..@speech.ending_count(phrase) { @has_regular_take(phrase, line, index) }
+      }
+    }
 }
 
 // The move goes forward within the table, and the bound rises by no more than it costs, with the
-// price of a line if it passes one. `list_moves` claims this of every move.
+// price of a line if it passes one.
 spec fn Costs.is_step(self, from: Place, cost: F64, to: Place) -> Bool {
+  opaque
+
   lines = if to.line == from.line { 0.0 } else { 1.0 }
   @has(from)
     and @has(to)
@@ -189,6 +197,20 @@ spec fn Costs.is_step(self, from: Place, cost: F64, to: Place) -> Bool {
     and from.line <= to.line <= from.line + 1
     and 0.0 <= cost <= 1.0e13
     and is_within(@bounds[to.phrase], @bounds[from.phrase], cost, lines)
+}
+
+pub proof fn Costs.moves_are_steps(self, from: State) {
+  require @has_ordinary_costs(), @has(from.place())
+  claim every move in @moves_from(from) { @is_step(from.place(), move.cost, move.to.place()) }
+
+  @others_are_steps(from.place())
+  if not from.is_off_script {
+    prove every index in 0..@take_count(from.phrase, from.line, 0) {
+      @is_step(from.place(), @take_from(from, index).cost, @take_from(from, index).to.place())
+    } by {
+      @take_is_a_step(from.phrase, from.line, index)
+    }
+  }
 }
 
 // Rounding is only followed up to this cost.

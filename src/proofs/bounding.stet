@@ -40,79 +40,63 @@ proof fn staying_is_within(bound: Bound) {
   }
 }
 
-proof fn Costs.takes_are_within(self, phrase: Size, line: Size) {
-  require @has_ordinary_costs(), phrase < @speech.phrase_count(), line < @targets.size
-  claim every index in 0..@speech.ending_count(phrase) {
-    @speech.endings.get(@speech.first_ending[phrase] + index) is some(ending)
-      and 0.0 <= ending.pause_cost + misfit(ending.log_length - @targets[line]) <= 1.0e13
-      and is_within(
-        @bounds[phrase + index + 1],
-        @bounds[phrase],
-        ending.pause_cost + misfit(ending.log_length - @targets[line]),
-        1.0,
-      )
-  }
+proof fn Costs.take_is_a_step(self, phrase: Int, line: Int, index: Int) {
+  require @has_ordinary_costs(), @can_take(phrase, line, index)
+  claim @take_cost(phrase, line, index) >= 0.0
+  claim @is_step(
+    on_script(phrase, line),
+    @take_cost(phrase, line, index),
+    on_script(phrase + index + 1, line + 1),
+  )
 
+  ending = @speech.ending(phrase, index)
+  prove is_cost(ending.pause_cost)
+    and is_logarithm(ending.log_length)
+    and is_logarithm(@targets[line])
+  misfit_is_modest(ending, @targets[line])
   prove @speech.has_followed(@bounds, phrase)
-  prove every index in 0..@speech.ending_count(phrase) {
-    @speech.endings.get(@speech.first_ending[phrase] + index) is some(ending)
-      and 0.0 <= ending.pause_cost + misfit(ending.log_length - @targets[line]) <= 1.0e13
-      and is_within(
-        @bounds[phrase + index + 1],
-        @bounds[phrase],
-        ending.pause_cost + misfit(ending.log_length - @targets[line]),
-        1.0,
-      )
-  } by {
-    if @speech.endings.get(@speech.first_ending[phrase] + index) is some(ending) {
-      extra = misfit(ending.log_length - @targets[line])
-      prove 0.0 <= extra <= 1.0e6
-      dearer_is_within(
-        @bounds[phrase + index + 1],
-        @bounds[phrase],
-        ending.pause_cost,
-        1.0,
-        ending.pause_cost + extra,
-      )
-    }
-  }
+  cost = @take_cost(phrase, line, index)
+  dearer_is_within(@bounds[phrase + index + 1], @bounds[phrase], ending.pause_cost, 1.0, cost)
 }
 
-proof fn Costs.moves_are_within(self, from: State) {
-  claim if @has_ordinary_costs() and from.phrase <= @speech.phrase_count() {
-    (phrase, here) = (from.phrase, @bounds[from.phrase])
-    is_within(here, here, missing_line_cost, 1.0)
-      and is_within(here, here, leave_script_cost, 0.0)
-      and is_within(here, here, stop_early_cost, 0.0)
-      and if phrase < @speech.phrase_count() {
-        @speech.has_followed(@bounds, phrase)
-          and (if @speech.discards[phrase] is some(Discard { end, cost }) {
-            is_within(@bounds[end], here, cost + no_retake_cost, 1.0)
-          })
-          and (if @speech.ending_count(phrase) > 0 and @speech.cuts.get(phrase + 1) is some(cut) {
-            is_within(@bounds[phrase + 1], here, extra_phrase_cost + cut, 0.0)
-          })
+proof fn misfit_is_modest(ending: Ending, target: F64) {
+  require is_cost(ending.pause_cost), is_logarithm(ending.log_length), is_logarithm(target)
+  claim ending.pause_cost <= ending.pause_cost + misfit(ending.log_length - target) <= 1.0e13
+
+  prove 0.0 <= misfit(ending.log_length - target) <= 1.0e6
+}
+
+proof fn Costs.others_are_steps(self, at: Place) {
+  require @has_ordinary_costs(), @has(at)
+  claim if @speech.discards.get(at.phrase) is some(some(Discard { end, cost })) {
+    @is_step(at, cost, Place { ..at, phrase: end })
+      and if at.line < @targets.size {
+        @is_step(at, cost + no_retake_cost, on_script(end, at.line + 1))
       }
   }
 
-  phrase = from.phrase
-  if @has_ordinary_costs() and phrase <= @speech.phrase_count() {
-    staying_is_within(@bounds[phrase])
-    if phrase < @speech.phrase_count() {
-      prove @speech.has_followed(@bounds, phrase)
-      if @speech.discards[phrase] is some(Discard { end, cost }) {
-        skipping_is_within(@bounds[end], @bounds[phrase], cost)
-      }
+  claim if at.is_off_script and @speech.ending_count(at.phrase) > 0 {
+    @is_step(at, @cost_to_return(at.phrase), on_script(at.phrase + 1, at.line))
+      and @is_step(at, extra_phrase_cost, off_script(at.phrase + 1, at.line))
+  }
 
-      if @speech.ending_count(phrase) > 0 and @speech.cuts.get(phrase + 1) is some(cut) {
-        dearer_is_within(
-          @bounds[phrase + 1],
-          @bounds[phrase],
-          extra_phrase_cost,
-          0.0,
-          extra_phrase_cost + cut,
-        )
-      }
+  claim if at.is_off_script and at.line < @targets.size {
+    @is_step(at, missing_line_cost, on_script(at.phrase, at.line + 1))
+      and @is_step(at, missing_line_cost, off_script(at.phrase, at.line + 1))
+  }
+
+  claim at.is_off_script or @is_step(at, @cost_to_leave(at.phrase), off_script(at.phrase, at.line))
+
+  (phrase, here) = (at.phrase, @bounds[at.phrase])
+  staying_is_within(here)
+  if phrase < @speech.phrase_count() {
+    prove @speech.has_followed(@bounds, phrase)
+    if @speech.discards[phrase] is some(Discard { end, cost }) {
+      skipping_is_within(@bounds[end], here, cost)
+    }
+
+    if @speech.ending_count(phrase) > 0 {
+      dearer_is_within(@bounds[phrase + 1], here, extra_phrase_cost, 0.0, @cost_to_return(phrase))
     }
   }
 }
