@@ -13,7 +13,7 @@ part searching
 part sweeping
 part proofs/bounding
 part proofs/plain_table
-part proofs/rounding
+part proofs/rounding, proofs/skipping
 
 // Leaving the script costs more than staying off it, so a skipped page is found in one piece
 // instead of being scattered over the lines that fit worst.

@@ -202,44 +202,95 @@ inline fn plus_misfit(cost: F64, log_ratio: F64) -> F64 {
 // `by_skipping` is the cost of finishing by a skip from the block's last line. Returns that for the
 // line before the block.
 inline fn Sweep.skip_lines(edit self, line: Size, by_skipping: F64, cost_to_leave: F64) -> F64 {
-  (on, off) = (load(@on[@slot], line), load(@off, line))
+  (on, off, before) =
+    skip_in_block(load(@on[@slot], line), load(@off, line), by_skipping, cost_to_leave)
+  store(edit @on[@slot], line, on)
+  store(edit @off, line, off)
+  before
+}
+
+inline fn skip_in_block(
+  on: Block,
+  off: Block,
+  by_skipping: F64,
+  cost_to_leave: F64,
+) -> (Block, Block, F64) {
+  spec has_costs = are_costs(on) and are_costs(off) and by_skipping > 0.0 and cost_to_leave >= 0.0
+  claim if has_costs {
+    has_skipped(on, off, by_skipping, cost_to_leave, result.0, result.1)
+      and result.2 == skip_to(result.0[0], result.1[0])
+  }
 
   // The cost to finish from the line before each, by skipping no further than this block's end.
   var within = copy no_moves
   for k in 0..block_lines { within[k] = missing_line_cost + lesser(on[k], off[k]) }
+  spec costs = within
+  prove if has_costs { looks_ahead(within, costs, 1) }
   within = or_skipping(or_skipping(or_skipping(within, 1), 2), 4)
+  prove if has_costs { looks_ahead(within, costs, 8) }
 
-  // Skips are paid for one at a time, since their total could round differently.
-  var beyond = [by_skipping; block_lines]
-  for count in 1..block_lines {
-    for k in 0..block_lines {
-      beyond[k] += if k < count { missing_line_cost } else { 0.0 }
-    }
-  }
-
+  beyond = skipping_past(by_skipping)
   var best_on = copy no_moves, best_off = shifted(within, 1)
   for k in 0..block_lines {
     best_off[k] = lesser(lesser(off[k], best_off[k]), beyond[k])
     best_on[k] = lesser(on[k], cost_to_leave + best_off[k])
   }
 
-  store(edit @on[@slot], line, best_on)
-  store(edit @off, line, best_off)
-  lesser(within[0], missing_line_cost + beyond[0])
+  proof if has_costs {
+    block_skips(on, off, by_skipping, cost_to_leave, costs, best_on, best_off)
+  }
+
+  (best_on, best_off, lesser(within[0], missing_line_cost + beyond[0]))
+}
+
+// Returns the cost to finish from each line by skipping the rest of its block. Skips are paid for
+// one at a time, since their total could round differently.
+inline fn skipping_past(by_skipping: F64) -> Block {
+  claim if by_skipping > 0.0 {
+    every k in 0..block_lines {
+      identical(result[k], after_skipping(by_skipping, block_lines - 1 - k))
+    }
+  }
+
+  var beyond = [by_skipping; block_lines]
+  for count in 1..block_lines {
+    invariant if by_skipping > 0.0 {
+      every k in 0..block_lines {
+        identical(beyond[k], after_skipping(by_skipping, count - 1 - k))
+      }
+    }
+
+    for k in 0..block_lines {
+      beyond[k] += if k < count { missing_line_cost } else { 0.0 }
+    }
+  }
+
+  beyond
 }
 
 // Lets each line take the cost from `count` lines later, by skipping those.
 inline fn or_skipping(costs: Block, count: Size) -> Block {
+  claim every first: Block {
+    if looks_ahead(costs, first, count) { looks_ahead(result, first, 2 * count) }
+  }
+
   var later = shifted(costs, count)
-  for _ in 0..count {
+  for done in 0..count {
+    invariant every k in 0..block_lines {
+      identical(later[k], after_skipping(costs.get(k + count) else impossible, done))
+    }
+
     for k in 0..block_lines { later[k] += missing_line_cost }
   }
 
   for k in 0..block_lines { later[k] = lesser(costs[k], later[k]) }
+  proof reach_doubles(costs, count, later)
   later
 }
 
 inline fn shifted(block: Block, count: Size) -> Block {
+  claim every k in 0..block_lines { identical(result[k], block.get(k + count) else impossible) }
+
   var later = copy no_moves
   for k in 0..block_lines {
     later[k] = if k + count < block_lines { block[k + count] } else { impossible }
