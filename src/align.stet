@@ -12,8 +12,10 @@ part plain_table
 part searching
 part sweeping
 part proofs/bounding
+part proofs/cells
 part proofs/plain_table
-part proofs/rounding, proofs/skipping
+part proofs/rounding
+part proofs/skipping
 
 // Leaving the script costs more than staying off it, so a skipped page is found in one piece
 // instead of being scattered over the lines that fit worst.

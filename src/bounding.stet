@@ -176,6 +176,8 @@ spec fn Costs.has_ordinary_costs(self) -> Bool {
 
 // The claims about whole readings suppose this. Rounding could add up to more in a larger session.
 spec fn Costs.is_ordinary(self) -> Bool {
+  opaque
+
   @has_ordinary_costs()
     and 1 <= @speech.phrase_count() + @targets.size <= 1_000_000
     and every phrase in 0..@speech.phrase_count() {

@@ -33,6 +33,28 @@ inline fn Band.width(self) -> Size { @high - @low }
 // Which states a sweep keeps, by their *outlook*: the cost to finish plus the least cost to reach.
 type Cutoff = above_best(F64) | above(F64)
 
+data Goal { costs: read Costs, cutoff: Cutoff }
+
+// The sweep has to be exact for readings that cost up to this. A scout owes nothing.
+spec fn Goal.budget(self) -> F64 {
+  opaque
+
+  :above(limit) = @cutoff else return -1.0
+  if limit > highest_limit { highest_limit / 2.0 } else { limit }
+}
+
+// The cost that was found is never below the plain table's, and is the same if a reading within the
+// budget could pass through there.
+spec fn Goal.is_right(self, at: Place, found: F64) -> Bool { @is_near(at, found, @costs.least(at)) }
+
+spec fn Goal.is_near(self, at: Place, found: F64, least: F64) -> Bool {
+  opaque
+
+  if @costs.is_ordinary() {
+    0.0 <= least <= found and if @costs.can_afford(@budget(), at, least) { found <= least }
+  }
+}
+
 // Passes on each row's band, with its costs on and off the script, and returns the cost from the
 // start.
 inline fn Costs.sweep(self, cutoff: Cutoff, visit: fn(Size, Band, [F64], [F64])) -> F64 {

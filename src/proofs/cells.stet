@@ -1,0 +1,233 @@
+// Why each kind of move gives a sweep the right cost for one state, if the later ones are right.
+part of align
+
+// The same before the moves that stay in the row, and with only the shorter takes.
+spec fn Goal.is_onward(self, at: Place, found: F64, longest: Int) -> Bool {
+  @is_near(at, found, @costs.onward(at, longest))
+}
+
+spec fn Goal.is_filled(self, at: Place, found: F64) -> Bool {
+  @is_onward(at, found, @costs.speech.ending_count(at.phrase))
+}
+
+proof fn Goal.impossible_is_near(self, at: Place) {
+  claim @is_near(at, impossible, impossible)
+  claim @costs.has(at) or @is_right(at, impossible)
+}
+
+proof fn Goal.equal_is_near(self, at: Place, found: F64, same: F64, least: F64) {
+  require @is_near(at, found, least), if @costs.is_ordinary() and found >= 0.0 { same == found }
+  claim @is_near(at, same, least)
+}
+
+proof fn Goal.lesser_is_near(self, at: Place, a: F64, least_a: F64, b: F64, least_b: F64) {
+  require @is_near(at, a, least_a), @is_near(at, b, least_b)
+  claim @is_near(at, lesser(a, b), lesser(least_a, least_b))
+}
+
+proof fn Goal.move_is_near(self, from: Place, cost: F64, to: Place, found: F64) {
+  require @costs.is_ordinary(), @is_right(to, found), cost >= 0.0
+  require if @costs.has(to) { @costs.is_step(from, cost, to) }
+  claim @is_near(from, cost + found, cost + @costs.least(to))
+  claim @costs.has(to) or cost + @costs.least(to) == impossible
+
+  least = @costs.least(to)
+  sums_keep_order(cost, least, found)
+  if @costs.has(to) and @costs.can_afford(@budget(), from, cost + least) {
+    @costs.step_is_affordable(@budget(), from, cost + least, cost, to, least)
+    sums_keep_order(cost, found, least)
+  }
+}
+
+proof fn sums_keep_order(cost: F64, low: F64, high: F64) {
+  require cost >= 0.0, 0.0 <= low <= high
+  claim low <= cost + low <= cost + high
+}
+
+pub proof fn Goal.discards_are_near(
+  self,
+  at: Place,
+  end: Size,
+  cost: F64,
+  skipped: F64,
+  retaken: F64,
+) {
+  require at.line >= 0, 0 <= at.phrase < @costs.speech.phrase_count()
+  require @costs.speech.discards[at.phrase] is some(discard)
+    and identical(discard, Discard { end, cost })
+  require @is_right(on_script(end, at.line + 1), skipped),
+    @is_right(Place { ..at, phrase: end }, retaken)
+  claim @is_onward(at, lesser(cost + no_retake_cost + skipped, cost + retaken), 0)
+  claim if @costs.is_ordinary() { is_cost(cost) }
+
+  if @costs.is_ordinary() {
+    (next, same) = (on_script(end, at.line + 1), Place { ..at, phrase: end })
+    prove is_cost(cost)
+    if @costs.has(at) { @costs.others_are_steps(at) }
+    @move_is_near(at, cost + no_retake_cost, next, skipped)
+    @move_is_near(at, cost, same, retaken)
+    (a, b) = (cost + no_retake_cost + @costs.least(next), cost + @costs.least(same))
+    @lesser_is_near(at, cost + no_retake_cost + skipped, a, cost + retaken, b)
+    prove identical(@costs.onward(at, 0), lesser(a, b))
+  }
+}
+
+pub proof fn Goal.no_discard_is_near(self, at: Place) {
+  require @costs.speech.discards.get(at.phrase) is not some(some(_)), at != @costs.finish().place()
+  claim @is_onward(at, impossible, 0)
+
+  @impossible_is_near(at)
+}
+
+pub proof fn Goal.extras_are_near(self, phrase: Int, line: Int, so_far: F64, on: F64, off: F64) {
+  require line >= 0, @costs.speech.ending_count(phrase) > 0
+  require @is_onward(off_script(phrase, line), so_far, 0)
+  require @is_right(on_script(phrase + 1, line), on), @is_right(off_script(phrase + 1, line), off)
+  claim @is_filled(
+    off_script(phrase, line),
+    lesser(lesser(so_far, @costs.cost_to_return(phrase) + on), extra_phrase_cost + off),
+  )
+  claim if @costs.is_ordinary() { @costs.cost_to_return(phrase) >= 0.0 }
+
+  if @costs.is_ordinary() {
+    (at, cost) = (off_script(phrase, line), @costs.cost_to_return(phrase))
+    prove cost >= 0.0
+    if @costs.has(at) { @costs.others_are_steps(at) }
+    @move_is_near(at, cost, on_script(phrase + 1, line), on)
+    @move_is_near(at, extra_phrase_cost, off_script(phrase + 1, line), off)
+    returning = cost + @costs.least(on_script(phrase + 1, line))
+    staying = extra_phrase_cost + @costs.least(off_script(phrase + 1, line))
+    both = lesser(@costs.onward(at, 0), returning)
+    @lesser_is_near(at, so_far, @costs.onward(at, 0), cost + on, returning)
+    @lesser_is_near(at, lesser(so_far, cost + on), both, extra_phrase_cost + off, staying)
+    prove identical(@costs.onward(at, @costs.speech.ending_count(phrase)), lesser(both, staying))
+  }
+}
+
+// What a sweep does with one take. The lines past the last have a target of 0.
+spec fn Costs.with_take(self, phrase: Int, line: Int, index: Int, so_far: F64, after: F64) -> F64 {
+  opaque
+
+  log_ratio = @log_ratio(phrase, line, index)
+  if index > 0 and log_ratio > log_max_stretch { return so_far }
+  lesser(so_far, plus_misfit(@speech.ending(phrase, index).pause_cost, log_ratio) + after)
+}
+
+pub proof fn Goal.take_is_near(self, phrase: Int, line: Int, index: Int, so_far: F64, after: F64) {
+  require line >= 0, 0 <= index < @costs.speech.ending_count(phrase)
+  require @is_onward(on_script(phrase, line), so_far, index)
+  require @is_right(on_script(phrase + index + 1, line + 1), after)
+  claim @is_onward(
+    on_script(phrase, line),
+    @costs.with_take(phrase, line, index, so_far, after),
+    index + 1,
+  )
+
+  (at, to) = (on_script(phrase, line), on_script(phrase + index + 1, line + 1))
+  (shorter, found) =
+    (@costs.onward(at, index), @costs.with_take(phrase, line, index, so_far, after))
+  if @costs.is_ordinary() and @costs.can_take(phrase, line, index) {
+    cost = @costs.take_cost(phrase, line, index)
+    @costs.take_is_a_step(phrase, line, index)
+    @move_is_near(at, cost, to, after)
+    @lesser_is_near(at, so_far, shorter, cost + after, cost + @costs.least(to))
+    prove @costs.has_regular_take(phrase, line, index)
+    prove identical(found, lesser(so_far, cost + after))
+    prove identical(@costs.onward(at, index + 1), lesser(shorter, cost + @costs.least(to)))
+  } else if @costs.is_ordinary() {
+    prove identical(@costs.onward(at, index + 1), shorter)
+    prove so_far >= 0.0
+    if line >= @costs.targets.size {
+      prove @costs.least(to) == impossible
+      prove identical(after, impossible)
+      @costs.dead_end_adds_nothing(phrase, line, index, so_far)
+    }
+
+    @equal_is_near(at, so_far, found, shorter)
+  }
+}
+
+proof fn Costs.dead_end_adds_nothing(self, phrase: Int, line: Int, index: Int, so_far: F64) {
+  require @is_ordinary(), so_far >= 0.0
+  claim @with_take(phrase, line, index, so_far, impossible) == so_far
+
+  (ending, target) = (@speech.ending(phrase, index), @targets.get(line) else 0.0)
+  prove is_cost(ending.pause_cost) and is_logarithm(ending.log_length) and is_logarithm(target)
+  shortcut_is_modest(ending, target)
+}
+
+proof fn shortcut_is_modest(ending: Ending, target: F64) {
+  require is_cost(ending.pause_cost), is_logarithm(ending.log_length), is_logarithm(target)
+  claim plus_misfit(ending.pause_cost, ending.log_length - target) + impossible == impossible
+
+  prove -1.0e13 <= plus_misfit(ending.pause_cost, ending.log_length - target) <= 1.0e13
+}
+
+// `best` has the costs on and off the script, and `next` has those at the next line.
+pub proof fn Goal.skips_are_right(
+  self,
+  phrase: Int,
+  line: Int,
+  on: F64,
+  off: F64,
+  next: (F64, F64),
+  best: (F64, F64),
+) {
+  require @costs.is_ordinary(), line >= 0
+  require @is_filled(on_script(phrase, line), on), @is_filled(off_script(phrase, line), off)
+  require @is_right(on_script(phrase, line + 1), next.0),
+    @is_right(off_script(phrase, line + 1), next.1)
+  require best.1 == lesser(off, skip_to(next.0, next.1))
+  require identical(best.0, lesser(on, @costs.cost_to_leave(phrase) + best.1))
+  claim @is_right(on_script(phrase, line), best.0) and @is_right(off_script(phrase, line), best.1)
+
+  (here, aside) = (on_script(phrase, line), off_script(phrase, line))
+  (count, leave) = (@costs.speech.ending_count(phrase), @costs.cost_to_leave(phrase))
+  @skip_is_near(phrase, line, next.0, next.1)
+  @lesser_is_near(
+    aside,
+    off,
+    @costs.onward(aside, count),
+    skip_to(next.0, next.1),
+    @costs.within_row(aside),
+  )
+  prove identical(
+    @costs.least(aside),
+    lesser(@costs.onward(aside, count), @costs.within_row(aside)),
+  )
+  @equal_is_near(aside, lesser(off, skip_to(next.0, next.1)), best.1, @costs.least(aside))
+  if @costs.has(here) { @costs.others_are_steps(here) }
+  @move_is_near(here, leave, aside, best.1)
+  prove identical(@costs.within_row(here), leave + @costs.least(aside))
+  @lesser_is_near(here, on, @costs.onward(here, count), leave + best.1, @costs.within_row(here))
+  prove identical(@costs.least(here), lesser(@costs.onward(here, count), @costs.within_row(here)))
+}
+
+proof fn Goal.skip_is_near(self, phrase: Int, line: Int, on: F64, off: F64) {
+  require @costs.is_ordinary(), line >= 0
+  require @is_right(on_script(phrase, line + 1), on), @is_right(off_script(phrase, line + 1), off)
+  claim @is_near(
+    off_script(phrase, line),
+    skip_to(on, off),
+    @costs.within_row(off_script(phrase, line)),
+  )
+
+  (at, cost) = (off_script(phrase, line), missing_line_cost)
+  (a, b) = (@costs.least(on_script(phrase, line + 1)), @costs.least(off_script(phrase, line + 1)))
+  prove 0.0 <= a <= on and 0.0 <= b <= off
+  if @costs.has(at) { @costs.others_are_steps(at) }
+  @move_is_near(at, cost, on_script(phrase, line + 1), on)
+  @move_is_near(at, cost, off_script(phrase, line + 1), off)
+  @lesser_is_near(at, cost + on, cost + a, cost + off, cost + b)
+  skips_to_either(a, b)
+  skips_to_either(on, off)
+  prove identical(@costs.within_row(at), skip_to(a, b))
+}
+
+proof fn skips_to_either(on: F64, off: F64) {
+  require on >= 0.0, off >= 0.0
+  claim identical(skip_to(on, off), lesser(missing_line_cost + on, missing_line_cost + off))
+
+  adds_to_both(missing_line_cost, on, off)
+  prove skip_to(on, off) > 0.0
+}
