@@ -15,6 +15,7 @@ part proofs/bounding
 part proofs/cells
 part proofs/plain_table
 part proofs/rounding
+part proofs/rows
 part proofs/skipping
 
 // Leaving the script costs more than staying off it, so a skipped page is found in one piece
@@ -125,6 +126,15 @@ type Speech {
     phrase + @first_ending[phrase + 1] - @first_ending[phrase] <= @discards.size
   }
   claim lead_forward(@discards)
+  // A discard ends with the next phrase that has no takes.
+  claim every phrase in 0..@discards.size {
+    end_of_discard(@discards, phrase)
+      == if @first_ending[phrase + 1] == @first_ending[phrase] {
+        phrase + 1
+      } else {
+        end_of_discard(@discards, phrase + 1)
+      }
+  }
   claim @cuts.size == @discards.size + 1
   claim every phrase in 0..@discards.size {
     @first_ending[phrase] <= @first_ending[phrase + 1] <= @endings.size
@@ -135,6 +145,13 @@ spec fn lead_forward(discards: [Discard?]) -> Bool {
     if discard is some(Discard { end, .. }) { phrase < end <= discards.size }
   }
 }
+
+// This is -1 if no marked phrase follows.
+spec fn end_of_discard(discards: [Discard?], phrase: Int) -> Int {
+  if discards.get(phrase) is some(some(discard)) { discard.end } else { -1 }
+}
+
+spec fn Speech.discard_end(self, phrase: Int) -> Int { end_of_discard(@discards, phrase) }
 
 type Costs {
   speech: read Speech,
@@ -220,6 +237,7 @@ fn Speech.new(phrases: [Timing], longest_line: F64, boundary: F64) -> Speech {
 
     invariant every earlier in 0..first {
       first_ending[earlier] <= first_ending[earlier + 1] <= endings.size
+        and (first_ending[earlier] == first_ending[earlier + 1]) == phrases[earlier].is_marked
     }
 
     var join_cost = 0.0
@@ -264,10 +282,21 @@ fn Speech.is_marked(self, phrase: Size) -> Bool { @endings_from(phrase).is_empty
 
 fn find_discards(phrases: [Timing], cuts: [F64], joins: [F64]) -> List<Discard?> {
   claim result.size == phrases.size and lead_forward(result)
+  claim every at, phrase in phrases {
+    end_of_discard(result, at)
+      == if phrase.is_marked { at + 1 } else { end_of_discard(result, at + 1) }
+  }
 
   var discards: List<Discard?> = List.filled(phrases.size, none)
   var next_end: Size? = none, join_cost = 0.0
   for at, phrase in reverse phrases {
+    invariant discards.size == phrases.size and lead_forward(discards)
+    invariant end_of_discard(discards, at) == if next_end is some(end) { end } else { -1 }
+    invariant every later in at..phrases.size {
+      end_of_discard(discards, later)
+        == if phrases[later].is_marked { later + 1 } else { end_of_discard(discards, later + 1) }
+    }
+
     if phrase.is_marked {
       next_end = at + 1
       join_cost = 0.0

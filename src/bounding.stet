@@ -148,11 +148,45 @@ inline fn lower(edit bound: Bound, so_far: Bound, cost: F64, lines: F64) {
   }
 }
 
+// It's 0, or the bound on this line at one of the prices.
+spec fn is_reach(reach: F64, bound: Bound, line: Int) -> Bool {
+  opaque
+
+  0 <= line <= 3_000_000
+    and reach >= 0.0
+    and (reach == 0.0
+      or any k in 0..price_count { identical(reach, bound[k] - prices[k] * F64(line)) })
+}
+
 // Returns the least cost of reaching the bound's phrase at each line of a block.
 inline fn least_to_reach(bound: Bound, first_line: Size) -> Block {
+  spec is_modest = are_numbers([bound]) and first_line <= 2_000_000
+  claim if is_modest {
+    every k in 0..block_lines { is_reach(result[k], bound, first_line + k) }
+  }
+
   var lines = [F64(first_line); block_lines], least = [0.0; block_lines]
   for k in 0..block_lines { lines[k] += lane_numbers[k] }
+  prove every k in 0..block_lines {
+    if is_modest { identical(lines[k], F64(first_line + k)) }
+  } by {
+    prove identical(lane_numbers[k], F64(k))
+    counting_is_exact(first_line, k)
+  }
+
   for p in 0..price_count {
+    invariant if is_modest {
+      every k in 0..block_lines { is_reach(least[k], bound, first_line + k) }
+    }
+
+    prove every k in 0..block_lines {
+      if is_modest {
+        is_reach(greater(least[k], bound[p] - prices[p] * lines[k]), bound, first_line + k)
+      }
+    } by {
+      greater_is_reach(least[k], bound, first_line + k, p)
+    }
+
     for k in 0..block_lines {
       least[k] = greater(least[k], bound[p] - prices[p] * lines[k])
     }

@@ -112,7 +112,7 @@ fn Costs.scout(self, margin: F64) -> Scouting {
 // its state is part of some reading that costs at most `limit`, and is never too low.
 fn Costs.to_finish(self, limit: F64, wanted: [Band]) -> Table {
   var rows = List.filled(wanted.size, Row {})
-  total = @sweep(:above(@with_rounding(limit)), (phrase, band, on, off) => {
+  total = @sweep(:above(limit), (phrase, band, on, off) => {
     stored = band.overlap(wanted.get(phrase) else return)
     floor = lesser(
       least_in(on, off, Band { low: band.low, high: stored.low }),

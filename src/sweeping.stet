@@ -58,9 +58,14 @@ spec fn Goal.is_near(self, at: Place, found: F64, least: F64) -> Bool {
 // Passes on each row's band, with its costs on and off the script, and returns the cost from the
 // start.
 inline fn Costs.sweep(self, cutoff: Cutoff, visit: fn(Size, Band, [F64], [F64])) -> F64 {
-  var sweep = Sweep(self)
+  claim Goal { costs: self, cutoff }.is_right(on_script(0, 0), result)
+
+  goal = Goal { costs: self, cutoff }
+  var sweep = Sweep(goal)
   for phrase in reverse 0..@speech.phrase_count() + 1 {
-    sweep.add_row(@speech, phrase, @bounds[phrase], cutoff)
+    invariant sweep.has_added(goal, phrase)
+
+    sweep.add_row(goal, phrase)
     visit(phrase, sweep.bands[sweep.slot], sweep.on[sweep.slot], sweep.off)
   }
 
@@ -87,15 +92,30 @@ type Sweep {
   mark_off: List<F64>,
   mark_band: Band = Band {},
 }
+  claim @targets.size == @line_count - @line_count % block_lines + 2 * block_lines
+  claim @on.size == @bands.size and @on.size >= 2 and @slot < @on.size
+  claim every row in @on { row.size == @targets.size }
+  claim @off.size == @targets.size
+    and @mark_on.size == @targets.size
+    and @mark_off.size == @targets.size
+  claim @mark_band.fits(@targets.size) and every band in @bands { band.fits(@targets.size) }
 
-fn Sweep.new(costs: Costs) -> Sweep {
+fn Sweep.new(goal: Goal) -> Sweep {
+  claim result.has_added(goal, goal.costs.speech.phrase_count() + 1)
+
+  costs = goal.costs
   var depth = 2
   for phrase in 0..costs.speech.phrase_count() {
+    invariant depth >= 2
+      and every earlier in 0..phrase { costs.speech.ending_count(earlier) < depth }
+
     depth = max(depth, costs.speech.endings_from(phrase).size + 1)
   }
 
   width = (costs.targets.size + 1).round_up(block_lines) + block_lines
   row = List.filled(width, impossible)
+  proof goal.blank_rows_are_right(row, depth)
+  proof costs.padding_is_laid_out(width - costs.targets.size, depth)
   Sweep {
     line_count: costs.targets.size,
     targets: costs.targets + List.filled(width - costs.targets.size, 0.0),
@@ -113,53 +133,64 @@ inline fn Sweep.slot_after(self, count: Size) -> Size {
   if @slot + count < @on.size { @slot + count } else { @slot + count - @on.size }
 }
 
-simd fn Sweep.add_row(edit self, speech: Speech, phrase: Size, bound: Bound, cutoff: Cutoff) {
-  is_last = phrase == speech.phrase_count()
-  if not is_last and speech.is_marked(phrase) { @remember_mark() }
+simd fn Sweep.add_row(edit self, goal: Goal, phrase: Size) {
+  proved require phrase <= goal.costs.speech.phrase_count(), @has_added(goal, phrase + 1)
+  claim @has_added(goal, phrase)
 
-  @slot = @slot_after(@on.size - 1)
-  stale = @bands[@slot]
-  @on[@slot][stale.low..stale.high].fill(impossible)
-
-  var band = if is_last { @fill_last() } else { @fill(speech, phrase) }
-  cost_to_leave = if is_last { stop_early_cost } else { leave_script_cost }
-  var by_skipping = impossible
-  for block in reverse band.low / block_lines..band.high / block_lines {
-    by_skipping = @skip_lines(block * block_lines, by_skipping, cost_to_leave)
+  @begin_row(goal, phrase)
+  is_last = phrase == goal.costs.speech.phrase_count()
+  var band = if is_last { @fill_last(goal) } else { @fill(goal, phrase) }
+  by_skipping = @skip_within(goal, phrase, band)
+  limit = match goal.cutoff {
+    :above_best(margin) => @best_outlook(band, goal.costs.bounds[phrase]) + margin
+    :above(limit) => goal.costs.with_rounding(limit)
   }
 
-  limit = match cutoff {
-    :above_best(margin) => @best_outlook(band, bound) + margin
-    :above(limit) => limit
-  }
-
-  // Skipping lines is the only move from below the band.
-  while band.low > 0 and @is_worth_keeping(band.low, bound, limit) {
-    band.low -= block_lines
-    by_skipping = @skip_lines(band.low, by_skipping, cost_to_leave)
-  }
-
-  while not band.is_empty() and not @is_worth_keeping(band.low, bound, limit) {
-    @drop_block(band.low)
-    band.low += block_lines
-  }
-
-  while not band.is_empty() and not @is_worth_keeping(band.high - block_lines, bound, limit) {
-    band.high -= block_lines
-    @drop_block(band.high)
-  }
-
+  @widen(goal, phrase, edit band, by_skipping, limit)
+  @trim(goal, phrase, edit band, limit)
   @bands[@slot] = band
 }
 
-fn Sweep.remember_mark(edit self) {
+inline fn Sweep.begin_row(edit self, goal: Goal, phrase: Size) {
+  proved require phrase <= goal.costs.speech.phrase_count(), @has_added(goal, phrase + 1)
+  claim @has_begun(goal, phrase)
+
+  speech = goal.costs.speech
+  if phrase < speech.phrase_count() and speech.is_marked(phrase) {
+    @remember_mark(goal, phrase + 1)
+  }
+
+  prove @has_mark(goal, phrase)
+
+  @slot = @slot_after(@on.size - 1)
+  stale = @bands[@slot]
+  prove goal.encloses(stale, @on[@slot])
+  @on[@slot][stale.low..stale.high].fill(impossible)
+}
+
+fn Sweep.remember_mark(edit self, goal: Goal, phrase: Size) {
+  proved require @has_added(goal, phrase)
+  claim goal.has_mark(@mark_on, @mark_off, @mark_band, phrase) and @mark_band == @bands[@slot]
+
+  prove goal.encloses(@mark_band, @mark_on) and goal.encloses(@mark_band, @mark_off)
+  prove goal.encloses(@bands[@slot], @on[@slot]) and goal.encloses(@bands[@slot], @off)
   Band { low, high } = @mark_band.join(@bands[@slot])
   @mark_on[low..high].copy_from(@on[@slot][low..high])
   @mark_off[low..high].copy_from(@off[low..high])
   @mark_band = @bands[@slot]
+  prove every line in 0..@targets.size {
+    if goal.costs.is_ordinary() {
+      identical(@mark_on[line], @on[@slot][line]) and identical(@mark_off[line], @off[line])
+    }
+  }
 }
 
-fn Sweep.fill_last(edit self) -> Band {
+fn Sweep.fill_last(edit self, goal: Goal) -> Band {
+  spec phrase = goal.costs.speech.phrase_count()
+  proved require @has_begun(goal, phrase)
+  claim @has_newest(goal, phrase, result, @targets.size) and @keeps_later_rows(old self)
+
+  proof goal.only_the_finish_is_free(@off, @bands[@slot_after(1)])
   @on[@slot][@line_count] = 0.0
   low = @line_count - @line_count % block_lines
   Band { low, high: low + block_lines }
@@ -167,50 +198,163 @@ fn Sweep.fill_last(edit self) -> Band {
 
 // Fills the newest row with the costs of the moves that lead to a later one, and returns the band
 // that has any.
-inline fn Sweep.fill(edit self, speech: Speech, phrase: Size) -> Band {
-  var endings = speech.endings_from(phrase)
-  while endings.size > 1
-      and endings[endings.size - 1].log_length - @longest_target > log_max_stretch {
-    endings = endings[..endings.size - 1]
+inline fn Sweep.fill(edit self, goal: Goal, phrase: Size) -> Band {
+  proved require phrase < goal.costs.speech.phrase_count(), @has_begun(goal, phrase)
+  claim @has_newest(goal, phrase, result, @targets.size) and @keeps_later_rows(old self)
+
+  speech = goal.costs.speech
+  count = @longest_take(goal.costs, phrase)
+  var band = if speech.discards[phrase] is none { Band {} } else { @mark_band }
+  prove count < @on.size
+  for index in 0..count {
+    invariant @is_covered(goal.costs, phrase, index, band)
+
+    band = band.join(@bands[@slot_after(index + 1)])
   }
 
-  discard = speech.discards[phrase]
-  var band = if discard is none { Band {} } else { @mark_band }
-  for index in 0..endings.size { band = band.join(@bands[@slot_after(index + 1)]) }
+  proof @outside_leads_nowhere(goal, phrase, count, band)
   if band.is_empty() { return band }
   if band.low > 0 { band.low -= block_lines }
 
-  cost_to_return = extra_phrase_cost + speech.cuts[phrase + 1]
+  @fill_band(goal, phrase, count, band)
+  band
+}
+
+// Returns the most phrases that any line's take can have.
+inline fn Sweep.longest_take(self, costs: Costs, phrase: Size) -> Size {
+  proved require phrase < costs.speech.phrase_count(), @suits(costs)
+  claim costs.takes_at_most(phrase, result)
+
+  endings = costs.speech.endings_from(phrase)
+  var count = endings.size
+  while count > 1 and endings[count - 1].log_length - @longest_target > log_max_stretch {
+    invariant costs.takes_at_most(phrase, count)
+
+    count -= 1
+    proof @too_long_for_any(costs, phrase, count)
+  }
+
+  count
+}
+
+inline fn Sweep.fill_band(edit self, goal: Goal, phrase: Size, count: Size, band: Band) {
+  proved require phrase < goal.costs.speech.phrase_count(), @has_begun(goal, phrase)
+  proved require goal.costs.takes_at_most(phrase, count), count < @on.size
+  proved require band.fits(@targets.size), goal.encloses(band, @off)
+  proved require every line in 0..@targets.size {
+    band.has(line) or goal.leads_nowhere(phrase, line)
+  }
+
+  claim @has_newest(goal, phrase, band, @targets.size) and @keeps_later_rows(old self)
+
   for line in band.low..band.high by block_lines {
-    var on = copy no_moves, off = copy no_moves
-    if discard is some(Discard { cost, .. }) {
-      improve(edit on, cost + no_retake_cost, @mark_on, line + 1)
-      off = copy on
-      improve(edit on, cost, @mark_on, line)
-      improve(edit off, cost, @mark_off, line)
-    }
-
-    if not endings.is_empty() {
-      improve(edit off, cost_to_return, @on[@slot_after(1)], line)
-      improve(edit off, extra_phrase_cost, @off, line)
-    }
-
-    targets = load(@targets, line)
-    for index, ending in endings {
-      after = load(@on[@slot_after(index + 1)], line + 1)
-      max_log_ratio = if index == 0 { impossible } else { log_max_stretch }
-      for k in 0..block_lines {
-        log_ratio = ending.log_length - targets[k]
-        cost = plus_misfit(ending.pause_cost, log_ratio) + after[k]
-        on[k] = if log_ratio > max_log_ratio { on[k] } else { lesser(on[k], cost) }
+    invariant line % block_lines == 0 and @keeps_later_rows(old self)
+    invariant every at in 0..@targets.size {
+      if band.low <= at < line {
+        goal.is_filled(on_script(phrase, at), @on[@slot][at])
+          and goal.is_filled(off_script(phrase, at), @off[at])
+      } else {
+        identical(@on[@slot][at], (old @on)[@slot][at]) and identical(@off[at], (old @off)[at])
       }
     }
 
-    store(edit @on[@slot], line, on)
-    store(edit @off, line, off)
+    var (on, off) = @by_discarding(goal, phrase, line)
+    if count > 0 { @add_extras(goal, phrase, line, edit off) }
+    @add_takes(goal, phrase, line, count, edit on)
+    @store_block(line, on, off)
+  }
+}
+
+// Returns a block's costs on and off the script.
+inline fn Sweep.by_discarding(self, goal: Goal, phrase: Size, line: Size) -> (Block, Block) {
+  proved require phrase < goal.costs.speech.phrase_count(), @has_mark(goal, phrase)
+  claim every k in 0..block_lines {
+    goal.is_onward(on_script(phrase, line + k), result.0[k], 0)
+      and goal.is_onward(off_script(phrase, line + k), result.1[k], 0)
+  } by {
+    @discards_are_right(goal, phrase, line + k)
   }
 
-  band
+  var on = copy no_moves, off = copy no_moves
+  if goal.costs.speech.discards[phrase] is some(Discard { cost, .. }) {
+    improve(edit on, cost + no_retake_cost, @mark_on, line + 1)
+    off = copy on
+    improve(edit on, cost, @mark_on, line)
+    improve(edit off, cost, @mark_off, line)
+  }
+
+  (on, off)
+}
+
+inline fn Sweep.add_extras(self, goal: Goal, phrase: Size, line: Size, edit off: Block) {
+  proved require goal.costs.speech.ending_count(phrase) > 0, @has_ring(goal, phrase)
+  proved require line + block_lines <= @off.size,
+    every k in 0..block_lines {
+      goal.is_onward(off_script(phrase, line + k), off[k], 0)
+        and goal.is_right(off_script(phrase + 1, line + k), @off[line + k])
+    }
+
+  claim every k in 0..block_lines { goal.is_filled(off_script(phrase, line + k), off[k]) } by {
+    goal.extras_are_near(
+      phrase,
+      line + k,
+      (old off)[k],
+      @on[@slot_after(1)][line + k],
+      @off[line + k],
+    )
+  }
+
+  prove goal.has_row(@on[@slot_after(1)], @bands[@slot_after(1)], on_script(phrase + 1, 0))
+  cost_to_return = extra_phrase_cost + goal.costs.speech.cuts[phrase + 1]
+  improve(edit off, cost_to_return, @on[@slot_after(1)], line)
+  improve(edit off, extra_phrase_cost, @off, line)
+}
+
+inline fn Sweep.add_takes(self, goal: Goal, phrase: Size, line: Size, count: Size, edit on: Block) {
+  proved require goal.costs.takes_at_most(phrase, count), count < @on.size
+  proved require phrase < goal.costs.speech.phrase_count(),
+    @suits(goal.costs),
+    @has_ring(goal, phrase)
+  proved require every k in 0..block_lines { goal.is_onward(on_script(phrase, line + k), on[k], 0) }
+  claim every k in 0..block_lines { goal.is_filled(on_script(phrase, line + k), on[k]) } by {
+    goal.no_longer_takes(on_script(phrase, line + k), on[k], count)
+  }
+
+  targets = load(@targets, line)
+  prove every k in 0..block_lines {
+    identical(targets[k], goal.costs.targets.get(line + k) else 0.0)
+  }
+
+  for index, ending in goal.costs.speech.endings_from(phrase)[..count] {
+    invariant every k in 0..block_lines {
+      goal.is_onward(on_script(phrase, line + k), on[k], index)
+    }
+
+    slot = @slot_after(index + 1)
+    after = load(@on[slot], line + 1)
+    prove goal.has_row(@on[slot], @bands[slot], on_script(phrase + index + 1, 0))
+    prove identical(ending, goal.costs.speech.ending(phrase, index))
+    spec shorter = on
+    add_take(edit on, ending, index, targets, after)
+    prove every k in 0..block_lines {
+      goal.is_onward(on_script(phrase, line + k), on[k], index + 1)
+    } by {
+      goal.take_is_near(phrase, line + k, index, shorter[k], after[k])
+    }
+  }
+}
+
+inline fn add_take(edit on: Block, ending: Ending, index: Size, targets: Block, after: Block) {
+  claim every k in 0..block_lines {
+    identical(on[k], with_take((old on)[k], ending, index, targets[k], after[k]))
+  }
+
+  max_log_ratio = if index == 0 { impossible } else { log_max_stretch }
+  for k in 0..block_lines {
+    log_ratio = ending.log_length - targets[k]
+    cost = plus_misfit(ending.pause_cost, log_ratio) + after[k]
+    on[k] = if log_ratio > max_log_ratio { on[k] } else { lesser(on[k], cost) }
+  }
 }
 
 // This is exactly `cost + misfit(log_ratio)` in fewer steps, since doubling and halving don't
@@ -220,14 +364,119 @@ inline fn plus_misfit(cost: F64, log_ratio: F64) -> F64 {
   (if half < 1.0 { half * half } else { half.mul_add(2.0, -1.0) }).mul_add(2.0, cost)
 }
 
-// Adds to a block the moves that stay in the newest row, which leave the script and skip lines.
-// `by_skipping` is the cost of finishing by a skip from the block's last line. Returns that for the
-// line before the block.
-inline fn Sweep.skip_lines(edit self, line: Size, by_skipping: F64, cost_to_leave: F64) -> F64 {
-  (on, off, before) =
-    skip_in_block(load(@on[@slot], line), load(@off, line), by_skipping, cost_to_leave)
-  store(edit @on[@slot], line, on)
-  store(edit @off, line, off)
+// Adds to a band the moves that stay in the newest row, which leave the script and skip lines.
+// Returns the cost of finishing by a skip from the line before the band.
+inline fn Sweep.skip_within(edit self, goal: Goal, phrase: Size, band: Band) -> F64 {
+  proved require @suits(goal.costs), @has_newest(goal, phrase, band, @targets.size)
+  claim @has_newest(goal, phrase, band, band.low) and @skips_at(goal, band.low, result)
+  claim @keeps_later_rows(old self)
+
+  proof goal.impossible_is_near(on_script(phrase, @targets.size))
+  proof goal.impossible_is_near(off_script(phrase, @targets.size))
+  proof @outside_is_right(goal, phrase, band, band.high, @targets.size)
+  prove goal.encloses(band, @on[@slot]) and goal.encloses(band, @off)
+  var by_skipping = impossible
+  for block in reverse band.low / block_lines..band.high / block_lines {
+    invariant @has_newest(goal, phrase, band, block * block_lines)
+    invariant @skips_at(goal, block * block_lines, by_skipping) and @keeps_later_rows(old self)
+
+    by_skipping = @skip_lines(goal, phrase, band, block * block_lines, by_skipping)
+  }
+
+  by_skipping
+}
+
+// Skipping lines is the only move from below the band.
+inline fn Sweep.widen(
+  edit self,
+  goal: Goal,
+  phrase: Size,
+  edit band: Band,
+  first_skip: F64,
+  limit: F64,
+) {
+  proved require goal.allows(limit), @suits(goal.costs)
+  proved require @has_newest(goal, phrase, band, band.low), @skips_at(goal, band.low, first_skip)
+  claim @has_newest(goal, phrase, band, 0) and @keeps_later_rows(old self)
+
+  var by_skipping = first_skip
+  while band.low > 0 and @is_worth_keeping(goal, phrase, band.low, limit) {
+    invariant @has_newest(goal, phrase, band, band.low)
+    invariant @skips_at(goal, band.low, by_skipping) and @keeps_later_rows(old self)
+
+    band.low -= block_lines
+    by_skipping = @skip_lines(goal, phrase, band, band.low, by_skipping)
+  }
+
+  proof if band.low > 0 {
+    prove @has_block(goal, phrase, band.low)
+    @outside_is_right(goal, phrase, band, 0, band.low)
+  }
+}
+
+inline fn Sweep.trim(edit self, goal: Goal, phrase: Size, edit band: Band, limit: F64) {
+  proved require goal.allows(limit), @suits(goal.costs), @has_newest(goal, phrase, band, 0)
+  claim @has_newest(goal, phrase, band, 0) and @keeps_later_rows(old self)
+
+  while not band.is_empty() and not @is_worth_keeping(goal, phrase, band.low, limit) {
+    invariant @has_newest(goal, phrase, band, 0) and @keeps_later_rows(old self)
+
+    prove @has_block(goal, phrase, band.low)
+    @store_block(band.low, no_moves, no_moves)
+    band.low += block_lines
+  }
+
+  while not band.is_empty()
+      and not @is_worth_keeping(goal, phrase, band.high - block_lines, limit) {
+    invariant @has_newest(goal, phrase, band, 0) and @keeps_later_rows(old self)
+
+    band.high -= block_lines
+    prove @has_block(goal, phrase, band.high)
+    @store_block(band.high, no_moves, no_moves)
+  }
+}
+
+// Adds those moves to one block. `by_skipping` is the cost of finishing by a skip from its last
+// line. Returns that for the line before the block.
+inline fn Sweep.skip_lines(
+  edit self,
+  goal: Goal,
+  phrase: Size,
+  band: Band,
+  line: Size,
+  by_skipping: F64,
+) -> F64 {
+  proved require band.low <= line <= band.high - block_lines
+  proved require @has_newest(goal, phrase, band, line + block_lines),
+    @skips_at(goal, line + block_lines, by_skipping)
+  claim @has_newest(goal, phrase, band, line) and @skips_at(goal, line, result)
+  claim @keeps_later_rows(old self)
+
+  cost_to_leave = if phrase < goal.costs.speech.phrase_count() {
+    leave_script_cost
+  } else {
+    stop_early_cost
+  }
+
+  (on, off) = (load(@on[@slot], line), load(@off, line))
+  (best_on, best_off, before) = skip_in_block(on, off, by_skipping, cost_to_leave)
+  proof if goal.costs.is_ordinary() {
+    next = (@on[@slot][line + block_lines], @off[line + block_lines])
+    prove goal.has_filled(phrase, line, on, off)
+    prove are_costs(on) and are_costs(off)
+    prove goal.is_right(on_script(phrase, line + block_lines), next.0)
+    prove goal.is_right(off_script(phrase, line + block_lines), next.1)
+    prove next.0 >= 0.0 and next.1 >= 0.0
+    prove by_skipping > 0.0
+    goal.block_is_right(phrase, line, on, off, next, by_skipping, (best_on, best_off), 0)
+  }
+
+  prove every at in line..line + block_lines {
+    goal.is_right(on_script(phrase, at), best_on[at - line])
+      and goal.is_right(off_script(phrase, at), best_off[at - line])
+  }
+
+  @store_block(line, best_on, best_off)
   before
 }
 
@@ -321,9 +570,13 @@ inline fn shifted(block: Block, count: Size) -> Block {
   later
 }
 
-inline fn Sweep.outlooks(self, line: Size, bound: Bound) -> Block {
+inline fn Sweep.outlooks(self, line: Size, reaches: Block) -> Block {
+  claim line + block_lines <= @off.size and every k in 0..block_lines {
+    identical(result[k], reaches[k] + lesser(@on[@slot][line + k], @off[line + k]))
+  }
+
   (on, off) = (load(@on[@slot], line), load(@off, line))
-  var outlooks = least_to_reach(bound, line)
+  var outlooks = copy reaches
   for k in 0..block_lines { outlooks[k] += lesser(on[k], off[k]) }
   outlooks
 }
@@ -331,35 +584,83 @@ inline fn Sweep.outlooks(self, line: Size, bound: Bound) -> Block {
 inline fn Sweep.best_outlook(self, band: Band, bound: Bound) -> F64 {
   var best = [impossible; block_lines]
   for line in band.low..band.high by block_lines {
-    outlooks = @outlooks(line, bound)
+    outlooks = @outlooks(line, least_to_reach(bound, line))
     for k in 0..block_lines { best[k] = lesser(best[k], outlooks[k]) }
   }
 
   least_of(best)
 }
 
-inline fn Sweep.is_worth_keeping(self, line: Size, bound: Bound, limit: F64) -> Bool {
-  least_of(@outlooks(line, bound)) <= limit
+inline fn Sweep.is_worth_keeping(self, goal: Goal, phrase: Size, line: Size, limit: F64) -> Bool {
+  proved require goal.allows(limit), @suits(goal.costs)
+  claim if not result and @has_block(goal, phrase, line) {
+    every at in line..line + block_lines { goal.can_spare(phrase, at) }
+  }
+
+  reaches = least_to_reach(goal.costs.bounds[phrase], line)
+  outlooks = @outlooks(line, reaches)
+  best = least_of(outlooks)
+  proof if goal.costs.is_ordinary() and @has_block(goal, phrase, line) and not (best <= limit) {
+    prove are_numbers([goal.costs.bounds[phrase]]) and line <= 2_000_000
+    prove every k in 0..block_lines {
+      reaches[k] >= 0.0 and @on[@slot][line + k] >= 0.0 and @off[line + k] >= 0.0
+    }
+
+    prove are_costs(outlooks)
+    prove every at in line..line + block_lines { goal.can_spare(phrase, at) } by {
+      (on, off) = (@on[@slot][at], @off[at])
+      prove not (outlooks[at - line] <= limit)
+      goal.poor_outlook_is_spare(
+        on_script(phrase, at),
+        on,
+        lesser(on, off),
+        reaches[at - line],
+        limit,
+      )
+      goal.poor_outlook_is_spare(
+        off_script(phrase, at),
+        off,
+        lesser(on, off),
+        reaches[at - line],
+        limit,
+      )
+    }
+  }
+
+  best <= limit
 }
 
-inline fn Sweep.drop_block(edit self, line: Size) {
-  store(edit @on[@slot], line, no_moves)
-  store(edit @off, line, no_moves)
+inline fn Sweep.store_block(edit self, line: Size, on: Block, off: Block) {
+  claim @keeps_later_rows(old self)
+  claim is_stored(@on[@slot], (old @on)[@slot], line, on) and is_stored(@off, old @off, line, off)
+
+  store(edit @on[@slot], line, on)
+  store(edit @off, line, off)
 }
 
 // Takes a move of this cost to each state in a block of `row`, where that's cheaper.
 inline fn improve(edit best: Block, cost: F64, row: [F64], line: Size) {
+  claim line + block_lines <= row.size and every k in 0..block_lines {
+    identical(best[k], lesser((old best)[k], cost + row[line + k]))
+  }
+
   after = load(row, line)
   for k in 0..block_lines { best[k] = lesser(best[k], cost + after[k]) }
 }
 
 inline fn least_of(block: Block) -> F64 {
+  claim if are_costs(block) {
+    result >= 0.0 and every k in 0..block_lines { result <= block[k] }
+  }
+
   var half = [0.0; 4]
   for k in 0..4 { half[k] = lesser(block[k], block[k + 4]) }
   lesser(lesser(half[0], half[2]), lesser(half[1], half[3]))
 }
 
 inline fn load(row: [F64], line: Size) -> Block {
+  claim is_loaded(result, row, line)
+
   from = row[line..line + block_lines]
   var block = [0.0; block_lines]
   for k in 0..block_lines { block[k] = from[k] }
@@ -367,6 +668,8 @@ inline fn load(row: [F64], line: Size) -> Block {
 }
 
 inline fn store(edit row: [F64], line: Size, block: Block) {
+  claim is_stored(row, old row, line, block)
+
   edit to = row[line..line + block_lines]
   for k in 0..block_lines { to[k] = block[k] }
 }

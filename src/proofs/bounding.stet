@@ -108,3 +108,13 @@ proof fn sum_grows(bound: F64, so_far: F64, cheap: F64, dear: F64) {
   prove not so_far.is_nan()
   prove so_far + cheap <= so_far + dear
 }
+
+proof fn greater_is_reach(reach: F64, bound: Bound, line: Int, k: Int) {
+  require is_reach(reach, bound, line), are_numbers([bound]), 0 <= k < price_count
+  claim is_reach(greater(reach, bound[k] - prices[k] * F64(line)), bound, line)
+
+  prices_are_modest()
+  prove 0.0 <= F64(line) <= 3.0e6 and not bound[k].is_nan()
+  prove -1.0e8 <= prices[k] * F64(line) <= 1.0e8
+  prove not (bound[k] - prices[k] * F64(line)).is_nan()
+}

@@ -44,14 +44,7 @@ proof fn sums_keep_order(cost: F64, low: F64, high: F64) {
   claim low <= cost + low <= cost + high
 }
 
-pub proof fn Goal.discards_are_near(
-  self,
-  at: Place,
-  end: Size,
-  cost: F64,
-  skipped: F64,
-  retaken: F64,
-) {
+proof fn Goal.discards_are_near(self, at: Place, end: Size, cost: F64, skipped: F64, retaken: F64) {
   require at.line >= 0, 0 <= at.phrase < @costs.speech.phrase_count()
   require @costs.speech.discards[at.phrase] is some(discard)
     and identical(discard, Discard { end, cost })
@@ -72,14 +65,14 @@ pub proof fn Goal.discards_are_near(
   }
 }
 
-pub proof fn Goal.no_discard_is_near(self, at: Place) {
+proof fn Goal.no_discard_is_near(self, at: Place) {
   require @costs.speech.discards.get(at.phrase) is not some(some(_)), at != @costs.finish().place()
   claim @is_onward(at, impossible, 0)
 
   @impossible_is_near(at)
 }
 
-pub proof fn Goal.extras_are_near(self, phrase: Int, line: Int, so_far: F64, on: F64, off: F64) {
+proof fn Goal.extras_are_near(self, phrase: Int, line: Int, so_far: F64, on: F64, off: F64) {
   require line >= 0, @costs.speech.ending_count(phrase) > 0
   require @is_onward(off_script(phrase, line), so_far, 0)
   require @is_right(on_script(phrase + 1, line), on), @is_right(off_script(phrase + 1, line), off)
@@ -106,14 +99,18 @@ pub proof fn Goal.extras_are_near(self, phrase: Int, line: Int, so_far: F64, on:
 
 // What a sweep does with one take. The lines past the last have a target of 0.
 spec fn Costs.with_take(self, phrase: Int, line: Int, index: Int, so_far: F64, after: F64) -> F64 {
-  opaque
-
-  log_ratio = @log_ratio(phrase, line, index)
-  if index > 0 and log_ratio > log_max_stretch { return so_far }
-  lesser(so_far, plus_misfit(@speech.ending(phrase, index).pause_cost, log_ratio) + after)
+  with_take(so_far, @speech.ending(phrase, index), index, @targets.get(line) else 0.0, after)
 }
 
-pub proof fn Goal.take_is_near(self, phrase: Int, line: Int, index: Int, so_far: F64, after: F64) {
+spec fn with_take(so_far: F64, ending: Ending, index: Int, target: F64, after: F64) -> F64 {
+  opaque
+
+  log_ratio = ending.log_length - target
+  if index > 0 and log_ratio > log_max_stretch { return so_far }
+  lesser(so_far, plus_misfit(ending.pause_cost, log_ratio) + after)
+}
+
+proof fn Goal.take_is_near(self, phrase: Int, line: Int, index: Int, so_far: F64, after: F64) {
   require line >= 0, 0 <= index < @costs.speech.ending_count(phrase)
   require @is_onward(on_script(phrase, line), so_far, index)
   require @is_right(on_script(phrase + index + 1, line + 1), after)
@@ -164,7 +161,7 @@ proof fn shortcut_is_modest(ending: Ending, target: F64) {
 }
 
 // `best` has the costs on and off the script, and `next` has those at the next line.
-pub proof fn Goal.skips_are_right(
+proof fn Goal.skips_are_right(
   self,
   phrase: Int,
   line: Int,
