@@ -16,6 +16,7 @@ part proofs/cells
 part proofs/plain_table
 part proofs/rounding
 part proofs/rows
+part proofs/searching
 part proofs/skipping
 
 // Leaving the script costs more than staying off it, so a skipped page is found in one piece

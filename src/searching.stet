@@ -103,35 +103,67 @@ inline fn Row.reach(self, edit to_reach: List<F64>, state: State, cost: F64) {
 data Scouting { total: F64, bands: List<Band> }
 
 fn Costs.scout(self, margin: F64) -> Scouting {
+  claim if @is_ordinary() { @least(on_script(0, 0)) <= result.total }
+
+  goal = Goal { costs: self, cutoff: :above_best(margin) }
   var bands = List.filled(@speech.phrase_count() + 1, Band {})
-  total = @sweep(:above_best(margin), (phrase, band, _, _) => { bands[phrase] = band })
+  total = goal.sweep((phrase, band, _, _) => { bands[phrase] = band })
   Scouting { total, bands }
 }
 
 // Stores the states within `wanted`, which has a band for each row, or is empty. A cost is exact if
 // its state is part of some reading that costs at most `limit`, and is never too low.
 fn Costs.to_finish(self, limit: F64, wanted: [Band]) -> Table {
-  var rows = List.filled(wanted.size, Row {})
-  total = @sweep(:above(limit), (phrase, band, on, off) => {
-    stored = band.overlap(wanted.get(phrase) else return)
-    floor = lesser(
-      least_in(on, off, Band { low: band.low, high: stored.low }),
-      least_in(on, off, Band { low: stored.high, high: band.high }),
-    )
+  claim Goal { costs: self, cutoff: :above(limit) }.has_table(result)
 
-    var costs = List<F64>()
-    costs.reserve_exact(2 * stored.width())
-    costs.extend(on[stored.low..stored.high])
-    costs.extend(off[stored.low..stored.high])
-    rows[phrase] = Row { stored, costs, floor }
+  goal = Goal { costs: self, cutoff: :above(limit) }
+  var rows = List.filled(wanted.size, Row {})
+  prove every phrase in 0..rows.size { goal.has_stored(Row {}, phrase) }
+  total = goal.sweep((phrase, band, on, off) => {
+    invariant every at, row in rows { goal.has_stored(row, at) }
+
+    stored = band.overlap(wanted.get(phrase) else return)
+    rows[phrase] = Row(on, off, band, stored)
+    proof goal.row_is_stored(rows[phrase], on, off, band, phrase)
   })
 
   Table { total, rows }
 }
 
+inline fn Row.new(on: [F64], off: [F64], band: Band, stored: Band) -> Row {
+  claim result.is_part_of(on, off, band)
+
+  floor = lesser(
+    least_in(on, off, Band { low: band.low, high: stored.low }),
+    least_in(on, off, Band { low: stored.high, high: band.high }),
+  )
+
+  var costs = List<F64>()
+  costs.reserve_exact(2 * stored.width())
+  costs.extend(on[stored.low..stored.high])
+  costs.extend(off[stored.low..stored.high])
+  Row { stored, costs, floor }
+}
+
 simd fn least_in(on: [F64], off: [F64], band: Band) -> F64 {
+  spec has_costs = are_all_costs(on) and are_all_costs(off) and on.size == off.size
+  claim if has_costs {
+    result >= 0.0 and every at in 0..on.size {
+      if band.has(at) { result <= on[at] and result <= off[at] }
+    }
+  }
+
   var least = [impossible; block_lines]
   for line in band.low..band.high by block_lines {
+    invariant (line - band.low) % block_lines == 0
+    invariant if has_costs {
+      are_costs(least) and every at in 0..on.size {
+        if band.low <= at < line {
+          least[(at - band.low) % block_lines] <= lesser(on[at], off[at])
+        }
+      }
+    }
+
     (a, b) = (load(on, line), load(off, line))
     for k in 0..block_lines { least[k] = lesser(least[k], lesser(a[k], b[k])) }
   }

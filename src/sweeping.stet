@@ -57,15 +57,14 @@ spec fn Goal.is_near(self, at: Place, found: F64, least: F64) -> Bool {
 
 // Passes on each row's band, with its costs on and off the script, and returns the cost from the
 // start.
-inline fn Costs.sweep(self, cutoff: Cutoff, visit: fn(Size, Band, [F64], [F64])) -> F64 {
-  claim Goal { costs: self, cutoff }.is_right(on_script(0, 0), result)
+inline fn Goal.sweep(self, visit: fn(Size, Band, [F64], [F64])) -> F64 {
+  claim @is_right(on_script(0, 0), result)
 
-  goal = Goal { costs: self, cutoff }
-  var sweep = Sweep(goal)
-  for phrase in reverse 0..@speech.phrase_count() + 1 {
-    invariant sweep.has_added(goal, phrase)
+  var sweep = Sweep(self)
+  for phrase in reverse 0..@costs.speech.phrase_count() + 1 {
+    invariant sweep.has_added(self, phrase)
 
-    sweep.add_row(goal, phrase)
+    sweep.add_row(self, phrase)
     visit(phrase, sweep.bands[sweep.slot], sweep.on[sweep.slot], sweep.off)
   }
 
