@@ -174,10 +174,27 @@ pub fn best_of(phrases: [Timing], guesses: [List<F64>], boundary: F64) -> (Size,
     and are_in_order(result.1.takes, phrases.size, guesses[result.0].size)
   claim are_unmarked(result.1.takes, phrases)
 
-  speech = Speech(phrases, guesses.filter_map(expected => expected.max()).max() else 0.0, boundary)
+  // Leaving out most of the table doesn't change the answer.
+  claim if Speech(phrases, longest_in(guesses), boundary) returns heard
+      and heard.bounds() returns lows
+      and heard.rivals(lows, guesses) returns rivals
+      and are_ordinary(rivals) {
+    is_plain_choice(rivals, result.0, result.1)
+  }
+
+  speech = Speech(phrases, longest_in(guesses), boundary)
   bounds = speech.bounds()
-  rivals = guesses.map(expected => Costs { speech, bounds, targets: expected.map(log_length) })
-  cheapest_of(rivals, scout_margin)
+  cheapest_of(speech.rivals(bounds, guesses), scout_margin)
+}
+
+fn Speech.rivals(self, bounds: [Bound], guesses: [List<F64>]) -> List<Costs> {
+  proved require if @has_ordinary_costs() { @is_bounded_by(bounds) }
+
+  guesses.map(expected => Costs { speech: self, bounds, targets: expected.map(log_length) })
+}
+
+fn longest_in(guesses: [List<F64>]) -> F64 {
+  guesses.filter_map(expected => expected.max()).max() else 0.0
 }
 
 // Returns the lines that get another take, or none, in some reading that's nearly as good as
@@ -387,11 +404,16 @@ spec fn Costs.can_make(self, from: State, move: Move) -> Bool {
     }
 }
 
-// Returns none if the reading may lead out of the table. What's claimed doesn't depend on the
-// table.
+// Returns none if the reading may lead out of the table.
 fn Costs.cheapest_reading(self, to_finish: Table) -> Reading? {
-  claim if result is some(reading) { @allows(reading.takes) }
+  spec goal = Goal { costs: self, cutoff: :above(to_finish.limit) }
+  spec is_exact = @is_ordinary() and goal.has_table(to_finish) and @total() <= to_finish.limit
 
+  // This much holds whatever is in the table.
+  claim if result is some(reading) { @allows(reading.takes) }
+  claim if is_exact and result is some(reading) { @is_plain(reading) }
+
+  proof if is_exact { goal.start_is_needed(to_finish.total) }
   var reading = Reading { cost: to_finish.total }, state = start, moves = List<Move>()
   while state != @finish() {
     invariant @allows(reading.takes)
@@ -399,11 +421,19 @@ fn Costs.cheapest_reading(self, to_finish: Table) -> Reading? {
       last.line < state.line and last.span.end <= state.phrase
     }
 
-    @list_moves(state, edit moves)
-    best = moves.min_by(move => move.cost + to_finish.least_from(move.to))
-      else panic("whatever is left can always be skipped or discarded")
+    invariant if is_exact {
+      goal.needs(state.place())
+        and reading.cost == @total()
+        and reading.takes + @passed(state, :keep) == @passed(start, :keep)
+        and reading.discards + @passed(state, :discard).map(each => each.span)
+          == @passed(start, :discard).map(each => each.span)
+    }
 
+    @list_moves(state, edit moves)
+    chosen = to_finish.find_cheapest(moves)
+    best = moves[chosen]
     if not to_finish.has(best.to) { return none }
+    proof if is_exact { goal.choice_is_plain(to_finish, state, moves, chosen) }
 
     span = Span { first: state.phrase, end: best.to.phrase }
     match best.action {
@@ -417,6 +447,13 @@ fn Costs.cheapest_reading(self, to_finish: Table) -> Reading? {
   }
 
   reading
+}
+
+inline fn Table.find_cheapest(self, moves: [Move]) -> Size {
+  claim @favors(moves, result)
+
+  moves.find_min_by(move => move.cost + @least_from(move.to))
+    else panic("whatever is left can always be skipped or discarded")
 }
 
 fn Costs.list_moves(self, from: State, edit moves: List<Move>) {

@@ -206,11 +206,7 @@ test "the cheapest guess wins even if a timid scout favors another" {
   guesses = [0.98, 1.0, 1.02].map(pace => expected.map(length => length * pace))
   speech = Speech(phrases, guesses[2].max() else 0.0, 0.7)
   bounds = speech.bounds()
-  var rivals = List<Costs>()
-  for guess in guesses {
-    rivals.push(Costs { speech, bounds, targets: guess.map(log_length) })
-  }
-
+  rivals = speech.rivals(bounds, guesses)
   readings = guesses.map(guess => plain_align.best_reading(phrases, guess, 0.7))
   best = readings.find_min_by(reading => reading.cost) else panic("there are guesses")
   expect cheapest_of(rivals, 0.5) == (best, readings[best])

@@ -1,6 +1,37 @@
 // The plain matcher's whole table, and the reading that it gives. They're only for claims.
 part of align
 
+// The reading has the plain matcher's cost, takes and discards.
+spec fn Costs.is_plain(self, reading: Reading) -> Bool {
+  reading.cost == @total()
+    and reading.takes == @passed(start, :keep)
+    and reading.discards == @passed(start, :discard).map(each => each.span)
+}
+
+spec fn Costs.total(self) -> F64 { @least(on_script(0, 0)) }
+
+// The phrases that the plain reading from a state passes by this action, and the line that it's at.
+spec fn Costs.passed(self, from: State, action: Action) -> [Take] {
+  opaque
+
+  decreases @ranks_after(from.place())
+
+  move = @best_move(from) else return []
+  if move.to.place().rank() <= from.place().rank() { return [] }
+
+  later = @passed(move.to, action)
+  if move.action != action { return later }
+  [Take { line: from.line, span: Span { first: from.phrase, end: move.to.phrase } }] + later
+}
+
+// The first of the cheapest moves.
+spec fn Costs.best_move(self, from: State) -> Move? {
+  if from == @finish() or not @has(from.place()) { return none }
+
+  moves = @moves_from(from)
+  moves.get(try moves.find_where(move => @through(move) <= @least(from.place())))
+}
+
 // This settles the whole table: it costs nothing to stay at the finish, and any other state costs
 // as much as its cheapest move.
 pub proof fn Costs.table_is_plain(self, from: State) {

@@ -23,10 +23,26 @@ fn Costs.size(self) -> F64 { F64(@speech.phrase_count() + @targets.size) }
 
 fn Costs.with_rounding(self, limit: F64) -> F64 { limit + rounding_share * (limit + @size()) }
 
+spec fn are_ordinary(rivals: [Costs]) -> Bool {
+  every costs in rivals { costs.is_ordinary() }
+}
+
+// A plain matcher would choose this rival, and this reading of it.
+spec fn is_plain_choice(rivals: [Costs], best: Int, reading: Reading) -> Bool {
+  is_first_least(rivals.map(costs => costs.total()), best) and rivals[best].is_plain(reading)
+}
+
+spec fn is_first_least(costs: [F64], best: Int) -> Bool {
+  0 <= best < costs.size and every at, cost in costs {
+    if at < best { costs[best] < cost } else { costs[best] <= cost }
+  }
+}
+
 // Returns the first of the rivals that has the cheapest reading of all, and that reading.
 fn cheapest_of(rivals: [Costs], margin: F64) -> (Size, Reading) {
   require rivals.size > 0, margin > 0.0
   claim result.0 < rivals.size and rivals[result.0].allows(result.1.takes)
+  claim if are_ordinary(rivals) { is_plain_choice(rivals, result.0, result.1) }
 
   scouted = parallel.map(rivals, costs => costs.scout(margin))
   favorite = scouted.find_min_by(scouting => scouting.total) else panic("there's a rival")
@@ -42,6 +58,14 @@ fn cheapest_of(rivals: [Costs], margin: F64) -> (Size, Reading) {
   )
 
   best = totals.find_min_by(total => total else table.total) else panic("there's a rival")
+  proof if are_ordinary(rivals) {
+    found = totals.map(total => total else table.total)
+    prove rivals[favorite].total() <= limit
+    prove every at, costs in rivals { costs.is_total(limit, found[at]) }
+    prove every total in found { total >= 0.0 }
+    first_is_cheapest(rivals, found, limit, favorite, best)
+  }
+
   if best != favorite { return (best, cheapest_of(rivals[best..best + 1], margin).1) }
   if rivals[best].cheapest_reading(table) is some(reading) { return (best, reading) }
   (best, cheapest_of(rivals[best..best + 1], margin * margin_growth).1)
@@ -115,6 +139,7 @@ fn Costs.scout(self, margin: F64) -> Scouting {
 // its state is part of some reading that costs at most `limit`, and is never too low.
 fn Costs.to_finish(self, limit: F64, wanted: [Band]) -> Table {
   claim Goal { costs: self, cutoff: :above(limit) }.has_table(result)
+  claim identical(result.limit, limit)
 
   goal = Goal { costs: self, cutoff: :above(limit) }
   var rows = List.filled(wanted.size, Row {})
@@ -127,7 +152,7 @@ fn Costs.to_finish(self, limit: F64, wanted: [Band]) -> Table {
     proof goal.row_is_stored(rows[phrase], on, off, band, phrase)
   })
 
-  Table { total, rows }
+  Table { limit: proof_only(limit), total, rows }
 }
 
 inline fn Row.new(on: [F64], off: [F64], band: Band, stored: Band) -> Row {
@@ -173,6 +198,7 @@ simd fn least_in(on: [F64], off: [F64], band: Band) -> F64 {
 
 // The costs to finish from some of the states.
 type Table {
+  limit: ProofOnly<F64>,
   total: F64,       // from the start
   rows: List<Row>,  // for each phrase, or empty if nothing is stored
 }
@@ -195,6 +221,8 @@ inline fn Table.has(self, state: State) -> Bool {
 
 // Returns the cost that the sweep found if it's stored, and otherwise no more than that.
 inline fn Table.least_from(self, state: State) -> F64 {
+  claim identical(result, @cost_at(state.place()))
+
   row = @rows[state.phrase]
   if @has(state) { row.costs[row.place_of(state)] } else { row.floor }
 }
