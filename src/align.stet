@@ -260,9 +260,6 @@ fn Speech.new(phrases: [Timing], longest_line: F64, boundary: F64) -> Speech {
 
     var join_cost = 0.0
     for last in first..phrases.size {
-      invariant endings.size == first_ending[first] + last - first
-      invariant every at in first..last { not phrases[at].is_marked }
-
       length = phrases[last].end - phrases[first].start
       if phrases[last].is_marked or (last > first and length > longest) { break }
       endings.push(Ending {
@@ -308,12 +305,7 @@ fn find_discards(phrases: [Timing], cuts: [F64], joins: [F64]) -> List<Discard?>
   var discards: List<Discard?> = List.filled(phrases.size, none)
   var next_end: Size? = none, join_cost = 0.0
   for at, phrase in reverse phrases {
-    invariant discards.size == phrases.size and lead_forward(discards)
     invariant end_of_discard(discards, at) == if next_end is some(end) { end } else { -1 }
-    invariant every later in at..phrases.size {
-      end_of_discard(discards, later)
-        == if phrases[later].is_marked { later + 1 } else { end_of_discard(discards, later + 1) }
-    }
 
     if phrase.is_marked {
       next_end = at + 1

@@ -80,8 +80,6 @@ simd fn Speech.bounds(self) -> List<Bound> {
   var bounds = List.filled(@phrase_count() + 1, [impossible; price_count])
   bounds[0] = [0.0; price_count]
   for phrase in 0..@phrase_count() {
-    invariant bounds.size == @discards.size + 1
-      and every k in 0..price_count { bounds[0][k] == 0.0 }
     invariant if @has_ordinary_costs() {
       are_numbers(bounds) and every earlier in 0..phrase { @has_followed(bounds, earlier) }
     }
@@ -130,7 +128,6 @@ inline fn lower(edit bound: Bound, so_far: Bound, cost: F64, lines: F64) {
   }
 
   for k in 0..price_count {
-    invariant every j in k..price_count { identical(bound[j], (old bound)[j]) }
     invariant every j in 0..k {
       identical(bound[j], lesser((old bound)[j], so_far[j] + (cost + lines * prices[j])))
     }
@@ -170,7 +167,6 @@ inline fn least_to_reach(bound: Bound, first_line: Size) -> Block {
   prove every k in 0..block_lines {
     if is_modest { identical(lines[k], F64(first_line + k)) }
   } by {
-    prove identical(lane_numbers[k], F64(k))
     counting_is_exact(first_line, k)
   }
 

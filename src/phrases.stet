@@ -110,7 +110,6 @@ pub fn group(
     invariant are_clear_of_markers(phrases, roles, at)
     invariant are_marked_rightly(phrases, roles, at)
     invariant have_every_word(phrases, sounds, roles, at, quiet_level, rate)
-    invariant every phrase in phrases { has_voice(roles, phrase.first, phrase.end) }
     invariant are_separated(phrases, sounds, min_gap, rate)
 
     if roles[at] is :marker {
@@ -161,13 +160,6 @@ fn is_speech(sounds: [Sound], roles: [Role], quiet_level: Level, rate: Rate) -> 
 
   var length = 0, peak: Level = 0
   for at, sound in sounds {
-    invariant length >= 0 and (length == 0 or has_voice(roles, 0, at))
-    invariant every i in 0..at {
-      if roles[i] is :voice {
-        length >= sounds[i].end - sounds[i].start and peak >= sounds[i].peak
-      }
-    }
-
     if roles[at] is not :voice { continue }
     length += sound.length()
     peak = max(peak, sound.peak)

@@ -43,14 +43,7 @@ pub proof fn Rule.rest_is_quiet(self, levels: [Int], at: Int) {
 
   earlier = levels[..levels.size - 1]
   @stay_apart([], earlier, 0)
-  if at < earlier.size {
-    @rest_is_quiet(earlier, at)
-    prove every index, run in @runs_in(earlier) {
-      index < @runs_in(levels).size
-        and @runs_in(levels)[index].start == run.start
-        and @runs_in(levels)[index].end >= run.end
-    }
-  }
+  if at < earlier.size { @rest_is_quiet(earlier, at) }
 }
 
 // Goes on from `runs` with more samples, of which the first is at `offset`.

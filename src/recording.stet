@@ -137,7 +137,7 @@ fn Recording.scan_stretch(self, scanner: Scanner, start: Size, end: Size) -> Sca
 
   var scan = Scan {}, buffer = List.filled(min(piece_bytes, (end - start) * sample_bytes), u8(0))
   while start + scan.sample_count < end {
-    invariant start + scan.sample_count <= end and scanner.is_spaced(scan)
+    // The scan is right for the part of the stretch that has been read.
     invariant every raw: List<u8> {
       if @holds(raw) {
         scanner.matches_plain(
@@ -151,11 +151,6 @@ fn Recording.scan_stretch(self, scanner: Scanner, start: Size, end: Size) -> Sca
     size = min(buffer.size, end * sample_bytes - at)
     @read_into(at, edit buffer[..size])
     scanner.add(edit scan, buffer[..size])
-    prove every raw: List<u8> {
-      if @holds(raw) {
-        raw[start * sample_bytes..at] + buffer[..size] == raw[start * sample_bytes..at + size]
-      }
-    }
   }
 
   scan

@@ -16,7 +16,6 @@ pub fn text(split: Session) -> Text {
 
   gaps = find_gaps(split)
   items = gaps.map(gap => missing_item(split.lines[gap.first..gap.end])) + other_items(split)
-  prove every at, gap in gaps { items[at] == missing_item(split.lines[gap.first..gap.end]) }
 
   var out = "Wrote {split.clips.size.with_noun("clip")} for {split.lines.size.with_noun("line")}."
   out.add(" Discarded {split.matched.reading.discards.size.with_noun("take")}.\n")
@@ -34,21 +33,10 @@ fn add_numbered(edit out: Text, items: [Text]) {
   for index, item in items {
     invariant every earlier in items[..index] { out.contains(earlier) }
 
-    proof still_contains(out, "Item {index + 1}. ", item, "\n")
     out.add("Item {index + 1}. {item}\n")
   }
 
-  proof still_contains(out, "", "", "End of list.\n")
   out.add("End of list.\n")
-}
-
-proof fn still_contains(text: [u8], before: [u8], item: [u8], after: [u8]) {
-  claim (text + before + item + after).contains(item)
-  claim every part: Text {
-    if text.contains(part) { (text + before + item + after).contains(part) }
-  }
-
-  prove appears_at(text + before + item + after, item, text.size + before.size)
 }
 
 fn other_items(split: Session) -> List<Text> {

@@ -99,11 +99,8 @@ pub fn Scanner.add(self, edit scan: Scan, bytes: [u8]) {
   @add_masks(edit scan, padded)
   scan.sample_count += rest / sample_bytes
   spec tail = bytes[bytes.size - rest..]
-  prove padded == tail + padded[rest..]
   proof @padding_adds_nothing(middle, tail, padded[rest..])
-  prove @continues(middle, tail, scan)
   proof @pieces_add_up(old scan, bytes[..bytes.size - rest], tail)
-  prove bytes == bytes[..bytes.size - rest] + tail
   proof @still_matches(old scan, bytes, scan)
 }
 
@@ -128,12 +125,7 @@ pub fn Scanner.append(self, edit scan: Scan, later: Scan) {
 fn Scanner.add_runs(self, edit runs: List<Sound>, later: [Sound], offset: Size) {
   claim as_runs(runs) == all_joined(as_runs(old runs), as_runs(later), offset, @min_quiet)
 
-  for at, run in later {
-    invariant as_runs(runs)
-      == all_joined(as_runs(old runs), as_runs(later)[..at], offset, @min_quiet)
-
-    @add_run(edit runs, run.delayed(offset))
-  }
+  for run in later { @add_run(edit runs, run.delayed(offset)) }
 }
 
 fn Sound.delayed(self, by: Size) -> Sound {
@@ -218,10 +210,6 @@ inline fn peak_of(block: [u8]) -> Level {
     invariant every j in 0..mask_samples { peaks[j] == 0 or levels.has(peaks[j]) }
 
     for k in 0..mask_samples {
-      invariant every i in 0..at / sample_bytes + k { levels[i] <= peaks[i % mask_samples] }
-      invariant every j in 0..mask_samples { peaks[j] == 0 or levels.has(peaks[j]) }
-
-      prove level_of(block.load_le16(at + k * sample_bytes)) == levels[at / sample_bytes + k]
       peaks[k] = max(peaks[k], level_of(block.load_le16(at + k * sample_bytes)))
     }
 

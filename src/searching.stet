@@ -62,7 +62,6 @@ fn cheapest_of(rivals: [Costs], margin: F64) -> (Size, Reading) {
     found = totals.map(total => total else table.total)
     prove rivals[favorite].total() <= limit
     prove every at, costs in rivals { costs.is_total(limit, found[at]) }
-    prove every total in found { total >= 0.0 }
     first_is_cheapest(rivals, found, limit, favorite, best)
   }
 

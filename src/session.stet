@@ -132,11 +132,6 @@ proof fn takes_are_clean(takes: [Take], heard: [Phrase], roles: [Role]) {
   }
 
   phrases.are_sorted(heard, roles.size)
-  prove every kept in takes {
-    every at in kept.span.first..kept.span.end {
-      not phrases.has_marker(roles, heard[kept.span.first].first, heard[at].end)
-    }
-  }
 }
 
 pub proof fn Session.cuts_between_sounds(self, scanner: Scanner, scan: Scan) {
@@ -162,18 +157,9 @@ pub proof fn Session.counts_its_clips(self) {
   claim (@clips.size >= @lines.size) == every line in 0..@lines.size { @has_clip(line) }
 
   prove every at, clip in @clips { clip.line >= at }
-  prove every at in 0..@clips.size { @clips[@clips.size - 1 - at].line < @lines.size - at }
 
-  if @clips.size >= @lines.size {
-    prove every at, clip in @clips { clip.line <= @lines.size - @clips.size + at } by {
-      prove @clips[@clips.size - 1 - (@clips.size - 1 - at)] == clip
-    }
-
-    prove every line in 0..@lines.size { @clips[line].line == line }
-  } else {
+  if @clips.size < @lines.size {
     first = range_list(0, @clips.size).find_where(at => @clips[at].line > at) else @clips.size
     prove every at in 0..first { @clips[at].line == at }
-    prove every at in first..@clips.size { @clips[at].line > first }
-    prove not @has_clip(first)
   }
 }

@@ -62,6 +62,7 @@ inline fn Goal.sweep(self, visit: fn(Size, Band, [F64], [F64])) -> F64 {
 
   var sweep = Sweep(self)
   for phrase in reverse 0..@costs.speech.phrase_count() + 1 {
+    // Each row that a move can still lead to is right.
     invariant sweep.has_added(self, phrase)
 
     sweep.add_row(self, phrase)
@@ -114,7 +115,6 @@ fn Sweep.new(goal: Goal) -> Sweep {
   width = (costs.targets.size + 1).round_up(block_lines) + block_lines
   row = List.filled(width, impossible)
   proof goal.blank_rows_are_right(row, depth)
-  proof costs.padding_is_laid_out(width - costs.targets.size, depth)
   Sweep {
     line_count: costs.targets.size,
     targets: costs.targets + List.filled(width - costs.targets.size, 0.0),
@@ -159,11 +159,8 @@ inline fn Sweep.begin_row(edit self, goal: Goal, phrase: Size) {
     @remember_mark(goal, phrase + 1)
   }
 
-  prove @has_mark(goal, phrase)
-
   @slot = @slot_after(@on.size - 1)
   stale = @bands[@slot]
-  prove goal.encloses(stale, @on[@slot])
   @on[@slot][stale.low..stale.high].fill(impossible)
 }
 
@@ -171,17 +168,10 @@ fn Sweep.remember_mark(edit self, goal: Goal, phrase: Size) {
   proved require @has_added(goal, phrase)
   claim goal.has_mark(@mark_on, @mark_off, @mark_band, phrase) and @mark_band == @bands[@slot]
 
-  prove goal.encloses(@mark_band, @mark_on) and goal.encloses(@mark_band, @mark_off)
-  prove goal.encloses(@bands[@slot], @on[@slot]) and goal.encloses(@bands[@slot], @off)
   Band { low, high } = @mark_band.join(@bands[@slot])
   @mark_on[low..high].copy_from(@on[@slot][low..high])
   @mark_off[low..high].copy_from(@off[low..high])
   @mark_band = @bands[@slot]
-  prove every line in 0..@targets.size {
-    if goal.costs.is_ordinary() {
-      identical(@mark_on[line], @on[@slot][line]) and identical(@mark_off[line], @off[line])
-    }
-  }
 }
 
 fn Sweep.fill_last(edit self, goal: Goal) -> Band {
@@ -204,12 +194,7 @@ inline fn Sweep.fill(edit self, goal: Goal, phrase: Size) -> Band {
   speech = goal.costs.speech
   count = @longest_take(goal.costs, phrase)
   var band = if speech.discards[phrase] is none { Band {} } else { @mark_band }
-  prove count < @on.size
-  for index in 0..count {
-    invariant @is_covered(goal.costs, phrase, index, band)
-
-    band = band.join(@bands[@slot_after(index + 1)])
-  }
+  for index in 0..count { band = band.join(@bands[@slot_after(index + 1)]) }
 
   proof @outside_leads_nowhere(goal, phrase, count, band)
   if band.is_empty() { return band }
@@ -227,8 +212,6 @@ inline fn Sweep.longest_take(self, costs: Costs, phrase: Size) -> Size {
   endings = costs.speech.endings_from(phrase)
   var count = endings.size
   while count > 1 and endings[count - 1].log_length - @longest_target > log_max_stretch {
-    invariant costs.takes_at_most(phrase, count)
-
     count -= 1
     proof @too_long_for_any(costs, phrase, count)
   }
@@ -303,7 +286,6 @@ inline fn Sweep.add_extras(self, goal: Goal, phrase: Size, line: Size, edit off:
     )
   }
 
-  prove goal.has_row(@on[@slot_after(1)], @bands[@slot_after(1)], on_script(phrase + 1, 0))
   cost_to_return = extra_phrase_cost + goal.costs.speech.cuts[phrase + 1]
   improve(edit off, cost_to_return, @on[@slot_after(1)], line)
   improve(edit off, extra_phrase_cost, @off, line)
@@ -320,9 +302,6 @@ inline fn Sweep.add_takes(self, goal: Goal, phrase: Size, line: Size, count: Siz
   }
 
   targets = load(@targets, line)
-  prove every k in 0..block_lines {
-    identical(targets[k], goal.costs.targets.get(line + k) else 0.0)
-  }
 
   for index, ending in goal.costs.speech.endings_from(phrase)[..count] {
     invariant every k in 0..block_lines {
@@ -331,8 +310,6 @@ inline fn Sweep.add_takes(self, goal: Goal, phrase: Size, line: Size, count: Siz
 
     slot = @slot_after(index + 1)
     after = load(@on[slot], line + 1)
-    prove goal.has_row(@on[slot], @bands[slot], on_script(phrase + index + 1, 0))
-    prove identical(ending, goal.costs.speech.ending(phrase, index))
     spec shorter = on
     add_take(edit on, ending, index, targets, after)
     prove every k in 0..block_lines {
@@ -401,16 +378,12 @@ inline fn Sweep.widen(
   var by_skipping = first_skip
   while band.low > 0 and @is_worth_keeping(goal, phrase, band.low, limit) {
     invariant @has_newest(goal, phrase, band, band.low)
-    invariant @skips_at(goal, band.low, by_skipping) and @keeps_later_rows(old self)
 
     band.low -= block_lines
     by_skipping = @skip_lines(goal, phrase, band, band.low, by_skipping)
   }
 
-  proof if band.low > 0 {
-    prove @has_block(goal, phrase, band.low)
-    @outside_is_right(goal, phrase, band, 0, band.low)
-  }
+  proof if band.low > 0 { @outside_is_right(goal, phrase, band, 0, band.low) }
 }
 
 inline fn Sweep.trim(edit self, goal: Goal, phrase: Size, edit band: Band, limit: F64) {
@@ -418,8 +391,6 @@ inline fn Sweep.trim(edit self, goal: Goal, phrase: Size, edit band: Band, limit
   claim @has_newest(goal, phrase, band, 0) and @keeps_later_rows(old self)
 
   while not band.is_empty() and not @is_worth_keeping(goal, phrase, band.low, limit) {
-    invariant @has_newest(goal, phrase, band, 0) and @keeps_later_rows(old self)
-
     prove @has_block(goal, phrase, band.low)
     @store_block(band.low, no_moves, no_moves)
     band.low += block_lines
@@ -462,7 +433,6 @@ inline fn Sweep.skip_lines(
   proof if goal.costs.is_ordinary() {
     next = (@on[@slot][line + block_lines], @off[line + block_lines])
     prove goal.has_filled(phrase, line, on, off)
-    prove are_costs(on) and are_costs(off)
     prove goal.is_right(on_script(phrase, line + block_lines), next.0)
     prove goal.is_right(off_script(phrase, line + block_lines), next.1)
     prove next.0 >= 0.0 and next.1 >= 0.0
@@ -608,7 +578,6 @@ inline fn Sweep.is_worth_keeping(self, goal: Goal, phrase: Size, line: Size, lim
     prove are_costs(outlooks)
     prove every at in line..line + block_lines { goal.can_spare(phrase, at) } by {
       (on, off) = (@on[@slot][at], @off[at])
-      prove not (outlooks[at - line] <= limit)
       goal.poor_outlook_is_spare(
         on_script(phrase, at),
         on,

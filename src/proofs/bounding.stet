@@ -53,17 +53,9 @@ proof fn Costs.take_is_a_step(self, phrase: Int, line: Int, index: Int) {
   prove is_cost(ending.pause_cost)
     and is_logarithm(ending.log_length)
     and is_logarithm(@targets[line])
-  misfit_is_modest(ending, @targets[line])
   prove @speech.has_followed(@bounds, phrase)
   cost = @take_cost(phrase, line, index)
   dearer_is_within(@bounds[phrase + index + 1], @bounds[phrase], ending.pause_cost, 1.0, cost)
-}
-
-proof fn misfit_is_modest(ending: Ending, target: F64) {
-  require is_cost(ending.pause_cost), is_logarithm(ending.log_length), is_logarithm(target)
-  claim ending.pause_cost <= ending.pause_cost + misfit(ending.log_length - target) <= 1.0e13
-
-  prove 0.0 <= misfit(ending.log_length - target) <= 1.0e6
 }
 
 proof fn Costs.others_are_steps(self, at: Place) {
@@ -90,7 +82,6 @@ proof fn Costs.others_are_steps(self, at: Place) {
   (phrase, here) = (at.phrase, @bounds[at.phrase])
   staying_is_within(here)
   if phrase < @speech.phrase_count() {
-    prove @speech.has_followed(@bounds, phrase)
     if @speech.discards[phrase] is some(Discard { end, cost }) {
       skipping_is_within(@bounds[end], here, cost)
     }
@@ -104,9 +95,6 @@ proof fn Costs.others_are_steps(self, at: Place) {
 proof fn sum_grows(bound: F64, so_far: F64, cheap: F64, dear: F64) {
   require bound <= so_far + cheap, -1.0e15 <= cheap <= dear <= 1.0e15
   claim bound <= so_far + dear
-
-  prove not so_far.is_nan()
-  prove so_far + cheap <= so_far + dear
 }
 
 proof fn greater_is_reach(reach: F64, bound: Bound, line: Int, k: Int) {
@@ -114,7 +102,6 @@ proof fn greater_is_reach(reach: F64, bound: Bound, line: Int, k: Int) {
   claim is_reach(greater(reach, bound[k] - prices[k] * F64(line)), bound, line)
 
   prices_are_modest()
-  prove 0.0 <= F64(line) <= 3.0e6 and not bound[k].is_nan()
   prove -1.0e8 <= prices[k] * F64(line) <= 1.0e8
   prove not (bound[k] - prices[k] * F64(line)).is_nan()
 }

@@ -15,11 +15,6 @@ proof fn Goal.impossible_is_near(self, at: Place) {
   claim @costs.has(at) or @is_right(at, impossible)
 }
 
-proof fn Goal.equal_is_near(self, at: Place, found: F64, same: F64, least: F64) {
-  require @is_near(at, found, least), if @costs.is_ordinary() and found >= 0.0 { same == found }
-  claim @is_near(at, same, least)
-}
-
 proof fn Goal.lesser_is_near(self, at: Place, a: F64, least_a: F64, b: F64, least_b: F64) {
   require @is_near(at, a, least_a), @is_near(at, b, least_b)
   claim @is_near(at, lesser(a, b), lesser(least_a, least_b))
@@ -35,7 +30,6 @@ proof fn Goal.move_is_near(self, from: Place, cost: F64, to: Place, found: F64) 
   sums_keep_order(cost, least, found)
   if @costs.has(to) and @costs.can_afford(@budget(), from, cost + least) {
     @costs.step_is_affordable(@budget(), from, cost + least, cost, to, least)
-    sums_keep_order(cost, found, least)
   }
 }
 
@@ -55,21 +49,10 @@ proof fn Goal.discards_are_near(self, at: Place, end: Size, cost: F64, skipped: 
 
   if @costs.is_ordinary() {
     (next, same) = (on_script(end, at.line + 1), Place { ..at, phrase: end })
-    prove is_cost(cost)
     if @costs.has(at) { @costs.others_are_steps(at) }
     @move_is_near(at, cost + no_retake_cost, next, skipped)
     @move_is_near(at, cost, same, retaken)
-    (a, b) = (cost + no_retake_cost + @costs.least(next), cost + @costs.least(same))
-    @lesser_is_near(at, cost + no_retake_cost + skipped, a, cost + retaken, b)
-    prove identical(@costs.onward(at, 0), lesser(a, b))
   }
-}
-
-proof fn Goal.no_discard_is_near(self, at: Place) {
-  require @costs.speech.discards.get(at.phrase) is not some(some(_)), at != @costs.finish().place()
-  claim @is_onward(at, impossible, 0)
-
-  @impossible_is_near(at)
 }
 
 proof fn Goal.extras_are_near(self, phrase: Int, line: Int, so_far: F64, on: F64, off: F64) {
@@ -84,16 +67,11 @@ proof fn Goal.extras_are_near(self, phrase: Int, line: Int, so_far: F64, on: F64
 
   if @costs.is_ordinary() {
     (at, cost) = (off_script(phrase, line), @costs.cost_to_return(phrase))
-    prove cost >= 0.0
     if @costs.has(at) { @costs.others_are_steps(at) }
     @move_is_near(at, cost, on_script(phrase + 1, line), on)
     @move_is_near(at, extra_phrase_cost, off_script(phrase + 1, line), off)
     returning = cost + @costs.least(on_script(phrase + 1, line))
-    staying = extra_phrase_cost + @costs.least(off_script(phrase + 1, line))
-    both = lesser(@costs.onward(at, 0), returning)
     @lesser_is_near(at, so_far, @costs.onward(at, 0), cost + on, returning)
-    @lesser_is_near(at, lesser(so_far, cost + on), both, extra_phrase_cost + off, staying)
-    prove identical(@costs.onward(at, @costs.speech.ending_count(phrase)), lesser(both, staying))
   }
 }
 
@@ -128,19 +106,10 @@ proof fn Goal.take_is_near(self, phrase: Int, line: Int, index: Int, so_far: F64
     @costs.take_is_a_step(phrase, line, index)
     @move_is_near(at, cost, to, after)
     @lesser_is_near(at, so_far, shorter, cost + after, cost + @costs.least(to))
-    prove @costs.has_regular_take(phrase, line, index)
     prove identical(found, lesser(so_far, cost + after))
     prove identical(@costs.onward(at, index + 1), lesser(shorter, cost + @costs.least(to)))
   } else if @costs.is_ordinary() {
-    prove identical(@costs.onward(at, index + 1), shorter)
-    prove so_far >= 0.0
-    if line >= @costs.targets.size {
-      prove @costs.least(to) == impossible
-      prove identical(after, impossible)
-      @costs.dead_end_adds_nothing(phrase, line, index, so_far)
-    }
-
-    @equal_is_near(at, so_far, found, shorter)
+    if line >= @costs.targets.size { @costs.dead_end_adds_nothing(phrase, line, index, so_far) }
   }
 }
 
@@ -149,7 +118,6 @@ proof fn Costs.dead_end_adds_nothing(self, phrase: Int, line: Int, index: Int, s
   claim @with_take(phrase, line, index, so_far, impossible) == so_far
 
   (ending, target) = (@speech.ending(phrase, index), @targets.get(line) else 0.0)
-  prove is_cost(ending.pause_cost) and is_logarithm(ending.log_length) and is_logarithm(target)
   shortcut_is_modest(ending, target)
 }
 
@@ -181,23 +149,9 @@ proof fn Goal.skips_are_right(
   (here, aside) = (on_script(phrase, line), off_script(phrase, line))
   (count, leave) = (@costs.speech.ending_count(phrase), @costs.cost_to_leave(phrase))
   @skip_is_near(phrase, line, next.0, next.1)
-  @lesser_is_near(
-    aside,
-    off,
-    @costs.onward(aside, count),
-    skip_to(next.0, next.1),
-    @costs.within_row(aside),
-  )
-  prove identical(
-    @costs.least(aside),
-    lesser(@costs.onward(aside, count), @costs.within_row(aside)),
-  )
-  @equal_is_near(aside, lesser(off, skip_to(next.0, next.1)), best.1, @costs.least(aside))
   if @costs.has(here) { @costs.others_are_steps(here) }
   @move_is_near(here, leave, aside, best.1)
   prove identical(@costs.within_row(here), leave + @costs.least(aside))
-  @lesser_is_near(here, on, @costs.onward(here, count), leave + best.1, @costs.within_row(here))
-  prove identical(@costs.least(here), lesser(@costs.onward(here, count), @costs.within_row(here)))
 }
 
 proof fn Goal.skip_is_near(self, phrase: Int, line: Int, on: F64, off: F64) {
@@ -211,13 +165,11 @@ proof fn Goal.skip_is_near(self, phrase: Int, line: Int, on: F64, off: F64) {
 
   (at, cost) = (off_script(phrase, line), missing_line_cost)
   (a, b) = (@costs.least(on_script(phrase, line + 1)), @costs.least(off_script(phrase, line + 1)))
-  prove 0.0 <= a <= on and 0.0 <= b <= off
   if @costs.has(at) { @costs.others_are_steps(at) }
   @move_is_near(at, cost, on_script(phrase, line + 1), on)
   @move_is_near(at, cost, off_script(phrase, line + 1), off)
   @lesser_is_near(at, cost + on, cost + a, cost + off, cost + b)
   skips_to_either(a, b)
-  skips_to_either(on, off)
   prove identical(@costs.within_row(at), skip_to(a, b))
 }
 
@@ -226,5 +178,4 @@ proof fn skips_to_either(on: F64, off: F64) {
   claim identical(skip_to(on, off), lesser(missing_line_cost + on, missing_line_cost + off))
 
   adds_to_both(missing_line_cost, on, off)
-  prove skip_to(on, off) > 0.0
 }

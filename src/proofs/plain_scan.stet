@@ -4,10 +4,6 @@ part of plain_scan
 pub proof fn levels_add_up(first: [u8], second: [u8]) {
   require first.size % 2 == 0
   claim levels_in(first + second) == levels_in(first) + levels_in(second)
-
-  prove every at in 0..(first + second).size / 2 {
-    levels_in(first + second)[at] == (levels_in(first) + levels_in(second))[at]
-  }
 }
 
 pub proof fn levels_of_part(raw: [u8], from: Int, to: Int) {
@@ -21,7 +17,6 @@ pub proof fn Rule.pieces_add_up(self, runs: [Run], first: [Int], second: [Int], 
 
   if second.size > 0 {
     @pieces_add_up(runs, first, second[..second.size - 1], offset)
-    prove (first + second)[..first.size + second.size - 1] == first + second[..second.size - 1]
   }
 }
 
@@ -49,23 +44,6 @@ pub proof fn Rule.stretches_join(self, runs: [Run], levels: [Int], offset: Int) 
   if levels.last() is some(peak) {
     (at, earlier) = (levels.size - 1, levels[..levels.size - 1])
     @stretches_join(runs, earlier, offset)
-    run = Run { start: at, end: at + 1, peak, peak_at: at }
-    joins_in_any_order(runs, @runs_in(earlier), run, offset, @min_quiet)
-  }
-}
-
-proof fn joins_in_any_order(runs: [Run], later: [Run], run: Run, offset: Int, min_quiet: Int) {
-  claim all_joined(runs, joined(later, run, min_quiet), offset, min_quiet)
-    == joined(all_joined(runs, later, offset, min_quiet), run.delayed(offset), min_quiet)
-
-  both = joined(later, run, min_quiet)
-  if later.last() is some(last) and run.start - last.end < min_quiet {
-    earlier = all_joined(runs, later[..later.size - 1], offset, min_quiet)
-    prove both[..both.size - 1] == later[..later.size - 1]
-    prove joined(joined(earlier, last.delayed(offset), min_quiet), run.delayed(offset), min_quiet)
-      == joined(earlier, both[both.size - 1].delayed(offset), min_quiet)
-  } else {
-    prove both[..both.size - 1] == later
   }
 }
 
@@ -106,8 +84,6 @@ pub proof fn Rule.block_joins(self, runs: [Run], levels: [Int], offset: Int, run
 
   @block_has_one_run(levels)
   @stretches_join(runs, levels, offset)
-  prove @runs_in(levels) == [run]
-  prove all_joined(runs, [run][..0], offset, @min_quiet) == runs
 }
 
 pub proof fn Rule.stay_apart(self, runs: [Run], levels: [Int], offset: Int) {
@@ -127,9 +103,6 @@ pub proof fn joined_stay_apart(runs: [Run], later: [Run], offset: Int, count: In
 
   if later.last() is some(last) and are_apart(later, count, gap) {
     earlier = later[..later.size - 1]
-    prove every j in 0..later.size {
-      every i in 0..j { later[i].end <= later[j].start }
-    }
 
     joined_stay_apart(runs, earlier, offset, last.start, gap)
   }

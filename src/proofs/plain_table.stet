@@ -122,9 +122,6 @@ proof fn Costs.least_of_both(self, first: F64, moves: [Move], second: F64, other
   require @is_least_of(first, moves), @is_least_of(second, others)
   claim @is_least_of(lesser(first, second), moves + others)
   claim @is_least_of(lesser(second, first), moves + others)
-
-  prove every at, move in moves { identical((moves + others)[at], move) }
-  prove every at, move in others { identical((moves + others)[moves.size + at], move) }
 }
 
 proof fn Costs.least_of_discards(self, from: State) {
@@ -157,7 +154,6 @@ proof fn Costs.least_of_takes(self, from: State, leave: Move, count: Int) {
   @onward_is_a_cost(from.place(), count)
   if count == 0 {
     @least_of_discards(from)
-    @least_of_both(@onward(from.place(), 0), @discards_from(from), @through(leave), [leave])
   } else {
     @least_of_takes(from, leave, count - 1)
     @onward_is_a_cost(from.place(), count - 1)
@@ -167,8 +163,6 @@ proof fn Costs.least_of_takes(self, from: State, leave: Move, count: Int) {
       last = @take_from(from, count - 1)
       earlier = @discards_from(from) + [leave] + @takes_from(from, count - 1)
       so_far = lesser(@onward(from.place(), count - 1), @through(leave))
-      @take_is_a_step(from.phrase, from.line, count - 1)
-      @least_is_a_cost(last.to.place())
       prove @through(last) >= 0.0
       @least_of_both(so_far, earlier, @through(last), [last])
       prove identical(earlier + [last], @discards_from(from) + [leave] + @takes_from(from, count))
@@ -176,7 +170,6 @@ proof fn Costs.least_of_takes(self, from: State, leave: Move, count: Int) {
         @onward(from.place(), count),
         lesser(@onward(from.place(), count - 1), @through(last)),
       )
-      prove lesser(@onward(from.place(), count), @through(leave)) == lesser(so_far, @through(last))
     }
   }
 }
@@ -187,16 +180,6 @@ proof fn Costs.least_of_skips(self, from: State) {
 
   @least_of_phrase_skips(from)
   @least_of_line_skips(from)
-  @least_of_both(
-    @onward(from.place(), @speech.ending_count(from.phrase)),
-    @discards_from(from) + @phrase_skips_from(from),
-    @within_row(from.place()),
-    @line_skips_from(from),
-  )
-  prove identical(
-    @discards_from(from) + @phrase_skips_from(from) + @line_skips_from(from),
-    @discards_from(from) + @skips_from(from),
-  )
 }
 
 proof fn Costs.least_of_phrase_skips(self, from: State) {
@@ -211,8 +194,6 @@ proof fn Costs.least_of_phrase_skips(self, from: State) {
     (discarding, discards) = (@onward(from.place(), 0), @discards_from(from))
     prove @cost_to_return(from.phrase) >= 0.0
     @least_of_one(returning)
-    @least_of_one(staying)
-    @least_of_both(discarding, discards, @through(returning), [returning])
     so_far = lesser(discarding, @through(returning))
     @least_of_both(so_far, discards + [returning], @through(staying), [staying])
     prove identical(discards + [returning] + [staying], discards + @phrase_skips_from(from))
@@ -231,14 +212,9 @@ proof fn Costs.least_of_line_skips(self, from: State) {
   prove identical(@within_row(from.place()), missing_line_cost + lesser(@least(on), @least(off)))
   if @line_skips_from(from) is [returning, staying] {
     @least_is_a_cost(on)
-    @least_is_a_cost(off)
     adds_to_both(missing_line_cost, @least(on), @least(off))
     @least_of_one(returning)
     @least_of_one(staying)
-    @least_of_both(@through(returning), [returning], @through(staying), [staying])
-    prove @within_row(from.place()) == lesser(@through(returning), @through(staying))
-  } else {
-    prove @least(on) == impossible and @least(off) == impossible
   }
 }
 
@@ -253,6 +229,4 @@ proof fn Costs.least_of_one(self, move: Move) {
 proof fn adds_to_both(cost: F64, a: F64, b: F64) {
   require cost >= 0.0, a >= 0.0, b >= 0.0
   claim cost + lesser(a, b) == lesser(cost + a, cost + b)
-
-  if a < b { prove cost + a <= cost + b } else { prove cost + b <= cost + a }
 }

@@ -41,9 +41,6 @@ proof fn Costs.start_is_affordable(self, limit: F64, rest: F64) {
   require @is_ordinary(), 0.0 <= rest <= limit <= highest_limit
   claim @can_afford(limit, on_script(0, 0), rest)
 
-  prices_are_modest()
-  prove 1.0 <= @size() <= 1.0e6
-  prove @slack(limit, on_script(0, 0)) == 0.0
   prove every k in 0..price_count {
     0.0 <= ceiling(limit, rest, prices[k], 0.0, @slack(limit, on_script(0, 0)))
   }
@@ -66,16 +63,12 @@ proof fn Costs.step_is_affordable(
   (line, slack, more) = (F64(from.line), @slack(limit, from), @slack(limit, to))
   prove 0.0 <= rest <= limit <= highest_limit
   prove later <= rest and cost <= rest
-  prove 0.0 <= line <= @size() and 1.0 <= @size() <= 1.0e6
   counting_is_exact(from.line, 1)
-  prove identical(line + lines, F64(to.line))
   slack_grows(limit + @size(), from.rank(), to.rank())
-  prices_are_modest()
   prove every k in 0..price_count {
     @bounds[to.phrase][k] <= ceiling(limit, later, prices[k], F64(to.line), more)
   } by {
     ceiling_keeps_up(limit, rest, later, cost, prices[k], line, lines, @size(), slack, more)
-    prove @bounds[from.phrase][k] <= ceiling(limit, rest, prices[k], line, slack)
     sum_keeps_order(
       @bounds[from.phrase][k],
       ceiling(limit, rest, prices[k], line, slack),
@@ -128,9 +121,7 @@ proof fn Costs.affordable_is_kept(self, limit: F64, at: Place, rest: F64) {
   claim @is_kept(limit, at, rest)
 
   prove @has(at) and 0.0 <= rest <= limit <= highest_limit
-  prove 0.0 <= F64(at.line) <= @size() and 1.0 <= @size() <= 1.0e6
 
-  prices_are_modest()
   prove every k in 0..price_count {
     @bounds[at.phrase][k] - prices[k] * F64(at.line) + rest <= @with_rounding(limit)
   } by {
@@ -162,8 +153,6 @@ proof fn slack_is_covered(
 
   slack = F64(rank) * (1.0e-13 * (limit + size))
   highest = ceiling(limit, rest, price, line, slack)
-  prove 0.0 <= slack <= 3.0e-7 * (limit + size)
-  prove -6.0 * size <= price * line <= 6.0 * size
   prove highest - price * line + rest <= limit + rounding_share * (limit + size)
   sum_keeps_order(bound, highest, price * line)
   sum_keeps_order(bound - price * line, highest - price * line, rest)

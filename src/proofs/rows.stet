@@ -141,13 +141,8 @@ proof fn Sweep.too_long_for_any(self, costs: Costs, phrase: Int, index: Int) {
   require costs.speech.ending(phrase, index).log_length - @longest_target > log_max_stretch
   claim costs.takes_at_most(phrase, index)
 
-  length = costs.speech.ending(phrase, index).log_length
   prove every line in 0..costs.targets.size {
     if costs.is_ordinary() { not costs.can_take(phrase, line, index) }
-  } by {
-    prove is_logarithm(length) and is_logarithm(costs.targets[line])
-    prove costs.targets[line] <= @longest_target <= 1.0e3
-    prove length - @longest_target <= length - costs.targets[line]
   }
 }
 
@@ -178,9 +173,6 @@ proof fn Goal.reads_right(self, row: [F64], band: Band, at: Place) {
   require @has_row(row, band, Place { ..at, line: 0 }), at.line >= 0, row.size > @costs.targets.size
   claim if at.line < row.size { @is_right(at, row[at.line]) }
   claim band.has(at.line) or @is_right(at, impossible)
-
-  @impossible_is_near(at)
-  if at.line < row.size { prove @is_right(at, row[at.line]) }
 }
 
 // The band has every line that's possible in the rows that these moves lead to.
@@ -200,8 +192,6 @@ proof fn Sweep.outside_leads_nowhere(self, goal: Goal, phrase: Int, count: Int, 
   } by {
     @no_move_from(goal, phrase, count, band, line)
   }
-
-  prove band.covers(@bands[@slot_after(1)])
 }
 
 proof fn Sweep.no_move_from(self, goal: Goal, phrase: Int, count: Int, band: Band, line: Int) {
@@ -216,9 +206,7 @@ proof fn Sweep.no_move_from(self, goal: Goal, phrase: Int, count: Int, band: Ban
   goal.no_longer_takes(on_script(phrase, line), impossible, count)
   if count > 0 {
     next = @slot_after(1)
-    prove band.covers(@bands[next])
     goal.reads_right(@on[next], @bands[next], on_script(phrase + 1, line))
-    goal.reads_right(@off, @bands[next], off_script(phrase + 1, line))
     goal.extras_are_near(phrase, line, impossible, impossible, impossible)
   }
 }
@@ -232,12 +220,7 @@ proof fn Sweep.no_discard_from(self, goal: Goal, at: Place, band: Band) {
   claim goal.is_onward(at, impossible, 0)
 
   if goal.costs.speech.discards[at.phrase] is some(Discard { end, cost }) {
-    goal.reads_right(@mark_on, @mark_band, on_script(end, at.line + 1))
-    goal.reads_right(@mark_on, @mark_band, on_script(end, at.line))
-    goal.reads_right(@mark_off, @mark_band, off_script(end, at.line))
     goal.discards_are_near(at, end, cost, impossible, impossible)
-  } else {
-    goal.no_discard_is_near(at)
   }
 }
 
@@ -251,10 +234,8 @@ proof fn Sweep.no_take_from(self, goal: Goal, phrase: Int, count: Int, band: Ban
   claim goal.is_onward(on_script(phrase, line), impossible, count)
 
   if count > 0 {
-    slot = @slot_after(count)
     @no_take_from(goal, phrase, count - 1, band, line)
     prove band.covers(@bands[@slot_after(count - 1 + 1)])
-    goal.reads_right(@on[slot], @bands[slot], on_script(phrase + count, line + 1))
     goal.take_is_near(phrase, line, count - 1, impossible, impossible)
     if goal.costs.is_ordinary() {
       goal.costs.dead_end_adds_nothing(phrase, line, count - 1, impossible)
@@ -388,18 +369,7 @@ proof fn Goal.blank_rows_are_right(self, row: [F64], depth: Int) {
 
   spec end = @costs.speech.phrase_count() + 1
   claim @has_mark(row, row, Band {}, -1)
-  claim every phrase in end..end + depth { @has_rows(row, row, Band {}, phrase, 0) } by {
-    prove every line in 0..row.size { @can_spare(phrase, line) } by {
-      @impossible_is_near(on_script(phrase, line))
-      @impossible_is_near(off_script(phrase, line))
-    }
-  }
-}
-
-proof fn Costs.padding_is_laid_out(self, padding: Int, depth: Int) {
-  require 0 <= padding <= 2 * block_lines
-  require every phrase in 0..@speech.phrase_count() { @speech.ending_count(phrase) < depth }
-  claim @is_laid_out(@targets + List.filled(padding, 0.0), @targets.max() else 0.0, depth)
+  claim every phrase in end..end + depth { @has_rows(row, row, Band {}, phrase, 0) }
 }
 
 proof fn Goal.only_the_finish_is_free(self, off: [F64], band: Band) {
@@ -438,8 +408,5 @@ proof fn Sweep.discards_are_right(self, goal: Goal, phrase: Int, line: Int) {
         @mark_off[line],
       )
     }
-  } else {
-    goal.no_discard_is_near(on_script(phrase, line))
-    goal.no_discard_is_near(off_script(phrase, line))
   }
 }

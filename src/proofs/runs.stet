@@ -49,8 +49,6 @@ proof fn Scanner.still_matches(self, before: Scan, raw: [u8], after: Scan) {
   }
 
   @rule(@quiet_level).stay_apart(as_runs(before.sounds), levels_in(raw), before.sample_count)
-  @is_spaced_as_runs(before)
-  @is_spaced_as_runs(after)
 }
 
 proof fn Scanner.stretches_join(self, before: Scan, later: Scan, after: Scan) {
@@ -82,15 +80,4 @@ proof fn Scanner.stretches_join(self, before: Scan, later: Scan, after: Scan) {
 
   (runs, offset) = (as_runs(before.sounds), before.sample_count)
   plain_scan.joined_stay_apart(runs, as_runs(later.sounds), offset, later.sample_count, @min_quiet)
-  @is_spaced_as_runs(before)
-  @is_spaced_as_runs(later)
-  @is_spaced_as_runs(after)
-}
-
-proof fn Scanner.is_spaced_as_runs(self, scan: Scan) {
-  claim @is_spaced(scan)
-    == plain_scan.are_apart(as_runs(scan.sounds), scan.sample_count, @min_quiet)
-
-  prove every at, sound in scan.sounds { as_runs(scan.sounds)[at] == sound.as_run() }
-  prove every at, run in as_runs(scan.sounds) { run == scan.sounds[at].as_run() }
 }

@@ -35,25 +35,6 @@ spec fn are_all_costs(row: [F64]) -> Bool {
   every cost in row { cost >= 0.0 }
 }
 
-proof fn Goal.row_has_costs(self, row: [F64], band: Band, from: Place) {
-  require @has_row(row, band, from), from.line == 0, @costs.is_ordinary()
-  claim are_all_costs(row)
-
-  prove every line in 0..row.size { @is_right(Place { ..from, line }, row[line]) }
-}
-
-proof fn Goal.floor_is_low(self, row: [F64], band: Band, at: Place, floor: F64) {
-  require @has_row(row, band, Place { ..at, line: 0 }),
-    0 <= at.line <= @costs.targets.size < row.size
-  require if @costs.is_ordinary() {
-    floor >= 0.0 and if band.has(at.line) { floor <= row[at.line] }
-  }
-
-  claim @is_floor(at, floor)
-
-  @reads_right(row, band, at)
-}
-
 spec fn Row.is_part_of(self, on: [F64], off: [F64], band: Band) -> Bool {
   Band { low, high } = @stored
   low <= high <= min(on.size, off.size)
@@ -69,23 +50,6 @@ proof fn Goal.row_is_stored(self, row: Row, on: [F64], off: [F64], band: Band, p
   require @has_rows(on, off, band, phrase, 0), row.is_part_of(on, off, band)
   require on.size == off.size, @costs.targets.size < on.size
   claim @has_stored(row, phrase)
-
-  if @costs.is_ordinary() {
-    @row_has_costs(on, band, on_script(phrase, 0))
-    @row_has_costs(off, band, off_script(phrase, 0))
-  }
-
-  prove every line in 0..@costs.targets.size + 1 {
-    @has_cell(row, on_script(phrase, line)) and @has_cell(row, off_script(phrase, line))
-  } by {
-    if row.stored.has(line) {
-      @reads_right(on, band, on_script(phrase, line))
-      @reads_right(off, band, off_script(phrase, line))
-    } else {
-      @floor_is_low(on, band, on_script(phrase, line), row.floor)
-      @floor_is_low(off, band, off_script(phrase, line), row.floor)
-    }
-  }
 }
 
 // Some reading always gets to the finish, by skipping and discarding all that's left.
@@ -94,19 +58,11 @@ proof fn Costs.least_is_modest(self, from: State) {
   decreases @ranks_after(from.place())
   claim @least(from.place()) <= most_for(@ranks_after(from.place()))
 
-  prove @ranks_after(from.place()) <= 2_000_002
-
-  most_grows(0, @ranks_after(from.place()))
-  @table_is_plain(from)
   if from != @finish() {
     is_marked = from.phrase < @speech.phrase_count() and @speech.ending_count(from.phrase) == 0
     aside = if is_marked { from } else { from.off_script() }
     index = if is_marked { 0 } else { @discards_from(aside).size }
-    prove if is_marked { @speech.discard_end(from.phrase) >= 0 }
     move = @moves_from(aside)[index]
-    prove not move.to.is_off_script
-    @moves_are_steps(aside)
-    prove @is_step(aside.place(), move.cost, move.to.place())
     @least_is_modest(move.to)
     @modest_by_move(aside, index)
     if not is_marked { @modest_by_move(from, @discards_from(from).size) }
@@ -134,8 +90,6 @@ proof fn Costs.modest_by_move(self, from: State, index: Int) {
   @table_is_plain(from)
   @moves_are_steps(from)
   @least_is_a_cost(to.place())
-  prove @is_step(from.place(), cost, to.place())
-  prove @least(from.place()) <= cost + @least(to.place())
   most = most_for(@ranks_after(to.place()))
   most_grows(@ranks_after(to.place()), @ranks_after(from.place()))
   sums_keep_order(cost, @least(to.place()), most)
@@ -148,7 +102,6 @@ proof fn Goal.start_is_needed(self, found: F64) {
   claim @needs(on_script(0, 0)) and found == @costs.total()
 
   @costs.least_is_modest(start)
-  most_grows(0, @costs.ranks_after(start.place()))
   @costs.start_is_affordable(@budget(), @costs.total())
 }
 
@@ -224,7 +177,6 @@ proof fn Goal.choice_is_plain(self, table: Table, from: State, moves: [Move], ch
     @move_is_judged(table, from, move)
   }
 
-  prove least <= highest_limit
   prove every at, move in moves {
     if at < chosen {
       table.through(moves[chosen]) < table.through(move)
@@ -233,9 +185,9 @@ proof fn Goal.choice_is_plain(self, table: Table, from: State, moves: [Move], ch
     }
   }
 
-  prove table.through(moves[chosen]) <= least
   @move_is_judged(table, from, moves[chosen])
-  prove least <= @costs.through(moves[chosen]) <= least
+
+  // An earlier move that's as cheap would have looked no worse, and so been chosen.
   prove every at in 0..chosen { not (@costs.through(moves[at]) <= least) }
 }
 
@@ -256,7 +208,4 @@ proof fn first_is_cheapest(rivals: [Costs], found: [F64], limit: F64, favorite: 
       Goal { costs, cutoff: :above(limit) }.start_is_needed(found[at])
     }
   }
-
-  prove found[best] <= found[favorite] <= limit
-  prove found[best] == rivals[best].total()
 }

@@ -39,7 +39,6 @@ proof fn reach_doubles(found: Block, count: Size, doubled: Block) {
   } by {
     prove every k in 0..block_lines { identical(doubled[k], least_among(costs, k, 2 * count)) } by {
       reaches_add_up(costs, k, count, count)
-      prove identical(found.get(k + count) else impossible, least_among(costs, k + count, count))
     }
   }
 }
@@ -74,7 +73,6 @@ proof fn skips_regroup(here: F64, near: F64, far: F64) {
   )
 
   adds_to_both(missing_line_cost, near, far)
-  prove missing_line_cost + near > 0.0 and missing_line_cost + far > 0.0
 }
 
 proof fn reach_ends_with_block(costs: Block, lane: Int, count: Int) {
@@ -111,9 +109,6 @@ proof fn lane_skips(on: F64, off: F64, within: F64, beyond: F64, cost_to_leave: 
     == lesser(lesser(skip_to(on, off), missing_line_cost + within), missing_line_cost + beyond)
 
   prove best_off <= cost_to_leave + best_off
-  least = lesser(lesser(lesser(on, off), within), beyond)
-  prove lesser(lesser(on, cost_to_leave + best_off), best_off) == least
-  prove skip_to(lesser(on, cost_to_leave + best_off), best_off) == missing_line_cost + least
   adds_to_both(missing_line_cost, lesser(lesser(on, off), within), beyond)
   adds_to_both(missing_line_cost, lesser(on, off), within)
 }
