@@ -91,6 +91,46 @@ test "a double click counts even if its echo fills the time between the clicks" 
   })
 }
 
+type Noise = word | shout | breath | click | soft_click | dip | pause
+type Noises = List<Noise> where it.size <= 16
+
+table event_of(noise: Noise) -> Event {
+  :word       => :speech(400ms)
+  :shout      => :shout(90ms)
+  :breath     => :breath(150ms)
+  :click      => :click
+  :soft_click => :soft_click
+  :dip        => :quiet(20ms)
+  :pause      => :quiet(700ms)
+}
+
+test "whatever surrounds a marked take, the files are slices in order, and have none of it" (
+  before: Noises,
+  after: Noises,
+  is_noisy_room: Bool,
+) with scenarios {
+  set_time_limit(120s)
+  lead = before.map(event_of) + [:quiet(700ms)]
+  bad_take: List<Event> = [:speech(400ms), :quiet(300ms)] + sketch.double_click + [:quiet(700ms)]
+  from = 2 * sketch.scan(lead).sample_count
+  to = from + 2 * sketch.samples(910ms)
+  with_session(lead + bad_take + after.map(event_of), "c: Go\na: Go\nb: Go", () => {
+    outcome = run_command("{command} --quiet-db {if is_noisy_room { -15 } else { -40 }}")
+    raw = read_file_bytes("raw") else panic("there's no recording")
+    clips = ["c", "a", "b"].filter_map(name => read_file_bytes("clips/{name}.wav"))
+    expect outcome.exit_code == if clips.size == 3 { 0 } else { 1 }
+    expect outcome.stdout.contains("No clip") == (clips.size < 3)
+
+    var end = 0
+    for clip in clips {
+      start = raw.find_bytes(clip[44..]) else panic("the clip isn't a slice")
+      expect end <= start
+      end = start + clip.size - 44
+      expect end <= from or to <= start
+    }
+  })
+}
+
 test "bad input is refused" with scenarios {
   with_session([], two_lines, () => {
     expect run_command("x script clips --rate 8000") == refusal(2, "\"x\": no such file or folder")
@@ -105,6 +145,8 @@ test "bad input is refused" with scenarios {
     write_file("script", "a: One\nTwo")
     expect run_command(command)
       == refusal(2, "script line 2: expected a name, a colon and the words")
+    write_file("script", "# Nothing yet")
+    expect run_command(command) == refusal(2, "the script has no lines")
   })
 }
 

@@ -38,6 +38,11 @@ test "lists doubtful clips, and then speech that wasn't used" {
   ]
 }
 
+test "lists a remark that comes before the first line" {
+  expect report_on(spaced([30s, 1s]), "a (1s): Ay")[2]
+    == "Item 1. Unused sound at 2 seconds, before any clip. It lasts 30.0 seconds."
+}
+
 test "says so if there's no speech" {
   expect report_on([], "a: Ay")[1]
     == "No speech was found. If the recording is soft, lower the quiet level."
