@@ -23,7 +23,7 @@
 - A second double click with no speech since the first discards nothing more.
 - A single loud click, or a pair that's up to 12 dB too soft, discards nothing, but makes the clip before it doubtful.
 - A sound that stands alone is ignored if it's shorter than 60 ms, or less than about 10 dB above the quiet level.
-- A good take that runs into a bad one with an unusually short gap may be discarded with it. Its line is then listed as having no clip.
+- A good take just before a bad one may be discarded with it, if the gap between them is unusually short or the good take is much shorter than expected. Its line is then listed as having no clip.
 - If a line is read twice with no click, the take that fits better is normally used, and the other is listed as unused sound.
 - With fewer than five lines or takes, the speaker's pace isn't measured.
 - Names may have letters, digits, hyphens and underscores, and have to differ by more than case.

@@ -43,25 +43,32 @@ On four cores and a fast disk, 800 lines at 48 kHz (400 MB) take about 0.1 secon
 
 ## What's proved
 
-These are about the sounds, speech and double clicks that were found. Finding them, and dividing speech at pauses of `--min-gap`, is only tested.
+These hold for every run that doesn't panic. Those about samples suppose that the recording doesn't change during the run.
 
-- Speech is marked for discarding exactly when a double click follows it before any other speech does.
-- No clip has any part of the marked speech.
-- Cuts fall only in quiet stretches, and a clip holds all of the speech that was chosen for it.
-- Clips lie within the recording, follow the script's order and don't overlap.
+- **The runs match a plain scan.** The SIMD scan of the file finds just the runs that a scan of one sample at a time does, however the file is divided into pieces and among the cores.
+- **Cuts fall only in quiet.** Every sample within 10 ms of a cut is at or below the quiet level. The recording's own ends don't count as cuts. Turning decibels into that level is only tested.
+- **Clips follow the script's order,** lie within the recording and don't overlap. Each has all the sounds of its take, and no part of any other.
+- **Marked speech is never used.** Speech is divided only at a double click or a pause of at least `--min-gap`, and a piece is marked exactly when a double click comes before the next piece. No clip has any part of a marked piece or of a double click. Telling clicks from speech is only tested, and so is finding the earlier pieces of a bad take.
+- **Each clip is an exact slice.** Every clip is copied, and the bytes that are handed to its file are a correct WAV header and then just its samples, in order. For the clips that are written on all cores, each write is proved to put the right bytes at the right offset. The file's name, and that its bytes reach the disk, are only tested.
+- **Each line gets a clip or is listed as having none,** by itself or in a run of such lines. Once the folder is saved, the exit code is 0 just when every line has a clip. That's proved of the list that's printed. Its copy in doubts.txt, and reading the script, are only tested.
+- **The matcher's shortcuts don't change its choice.** Its bounds never rule out part of a reading that's cheap enough. So for the same costs, it chooses the pace, takes and discards that a whole table would, down to how a tie is broken.
 
-The last three rest on a check that's made on every run, before anything is written: the sounds are in order, and so are the matcher's takes, and none of those is marked.
+That last proof is for up to a million lines and pieces of speech in all. It supposes three facts about floating-point numbers that are only tested: costs and logarithms lie in ordinary ranges, a longer take never has a lower logarithm, and `plus_misfit` rounds just as the plain formula does. None of the other proofs depends on it.
+
+## What's checked as it runs
+
+- Just before the folder is put in place, the recording has to have the size and the time of last change that it had when it was opened. It's proved that no save succeeds without that check.
 
 ## What's only tested
 
-- The SIMD scan finds the same runs as a plain one, on generated samples that arrive in pieces of any size, however they're divided among the cores.
-- The matcher leaves out most of its table, and still gives exactly the answers of a plain one that fills in all of it, on generated sittings.
-- Each clip's file is an exact slice of the recording, under its line's name.
-- Clicks are told from speech, the right pauses are chosen, the whole of a bad take is discarded, and wrong matches and missing lines are listed. These are estimates. They're tested on synthetic sessions of up to an hour, and haven't been tried on a real voice.
+- The matcher's costs, its close calls and the sound that it lists as unused are those of a separate plain matcher, on generated sittings.
+- Clicks are told from speech, the right pauses are chosen, the whole of a bad take is discarded, and wrong matches are listed. These are estimates. They're tested on synthetic sessions of up to an hour, and haven't been tried on a real voice.
 - No file is overwritten, and the folder appears whole or not at all, even after a kill or a power cut.
 
 ## The code
 
-src/runs.stet has the SIMD scan. src/session.stet takes its result through clicks, phrases, matching (which uses align) and cuts. Then doubts and report write the list, and saving writes the folder, with draft to let every core add to it.
+src/runs.stet has the SIMD scan. src/session.stet takes its result through clicks, phrases, matching (which uses align) and cuts. Then doubts and report write the list, and saving writes the folder, with draft to let every core add to it. align has three more parts that run: searching, bounding and sweeping.
 
-align has three more parts: searching, bounding and sweeping. A change to the matcher's moves or costs has to be made in align, in sweeping and in the plain matcher, src/plain_align.tests, and must keep bounding's bounds from being too high.
+src/plain_scan.stet and src/plain_table.stet are the plain versions that the claims name, and src/proofs/ has the lemmas. `stet doc FILE --code` prints a file without its proofs.
+
+A change to the matcher's moves or costs has to be made in align, in sweeping, in plain_table and its lemmas, and in the tests' plain matcher, src/plain_align.tests. A proof fails if the moves disagree or a bound becomes too high, and a test fails if the costs disagree.
