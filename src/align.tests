@@ -298,11 +298,7 @@ test "with no limit, a sweep fills in exactly the plain table" (count: LineCount
   with_whole_table(any_sitting(count, seed), (costs, cells) => {
     table = costs.to_finish(impossible, costs.whole_rows())
     for cell in cells {
-      if table.has(state_of(cell)) {
-        expect table.least_from(state_of(cell)) == cell.to_finish
-      } else {
-        expect cell.to_finish == impossible
-      }
+      expect table.has(state_of(cell)) and table.least_from(state_of(cell)) == cell.to_finish
     }
   })
 }
