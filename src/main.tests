@@ -91,6 +91,14 @@ test "a double click counts even if its echo fills the time between the clicks" 
   })
 }
 
+test "a double click counts even if it comes in the echo of the bad take" with scenarios {
+  echo = Event.breath(250ms)
+  events: List<Event> = [:quiet(1s), :speech(1s), echo, :click, echo, :click, echo, :quiet(1s)]
+  with_session(events, "locked: The door is locked.", () => {
+    expect run_command(command).stdout.lines()[0] == "Wrote 0 clips for 1 line. Discarded 1 take."
+  })
+}
+
 type Noise = word | shout | breath | click | soft_click | dip | pause
 type Noises = List<Noise> where it.size <= 16
 
