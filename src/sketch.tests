@@ -21,7 +21,7 @@ pub const double_click: List<Event> = [:click, :quiet(150ms), :click]
 
 pub fn samples(length: Duration) -> Int { length.ms() * 8 }
 
-fn Event.shape(self) -> (Duration, u16, Duration) {
+pub fn Event.shape(self) -> (Duration, u16, Duration) {
   // The length, the peak and the time that it takes to reach it
   match self {
     :quiet(length) => (length, 0, 0ms)

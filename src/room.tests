@@ -1,0 +1,38 @@
+// Plays a sketch in a room that echoes, so that its sounds may run together, and scans the result.
+import ./recording
+import ./runs { Scan }
+import ./sketch { Event }
+
+pub type Percent = Int where 0 <= it <= 50
+pub type EchoMs = Int where 1 <= it <= 1_000
+
+pub data Room {
+  echo: Percent,    // of the sound that makes it
+  echo_ms: EchoMs,  // the time that it takes to fall by 60 dB
+}
+
+pub fn Room.scan(self, events: [Event]) -> Scan {
+  decay = F64(0.001).pow(1.0 / F64(sketch.samples(1ms * @echo_ms)))
+  var bytes = List<u8>(), echo = 0.0
+  for event in events {
+    for direct in levels_of(event) {
+      echo = max(echo * decay, direct * F64(@echo) / 100.0)
+      bytes.put_le16(u16(max(direct, echo).round().to_int_clamped(0, 32_767)))
+    }
+  }
+
+  var scan = Scan {}
+  recording.scanner_for(sketch.quiet_level, sketch.click_level, sketch.rate).add(edit scan, bytes)
+  scan
+}
+
+// A sound rises evenly from just above the quiet level, and falls back to it.
+fn levels_of(event: Event) -> List<F64> {
+  (length, peak, attack) = event.shape()
+  (count, top) = (sketch.samples(length), sketch.samples(attack))
+  low = F64(min(peak, sketch.quiet_level + 1))
+  List.filled_by(count, at => {
+    share = if at < top { F64(at) / F64(top) } else { F64(count - at) / F64(count - top) }
+    low + share * (F64(peak) - low)
+  })
+}
