@@ -20,6 +20,7 @@
 - A clip keeps up to 100 ms of quiet before its speech and 200 ms after, but never more than half the way to the next sound.
 - If the recording starts or stops in speech, the clip runs to that end, and is listed as doubtful.
 - A click peaks within 10 ms, and lasts at most 200 ms unless the rest is a softer echo. Clicks that start within 600 ms of each other make one marker, however many there are.
+- A double click may come in the echo of the bad take, or after a rustle. It then counts if no loud speech follows within 200 ms. Speech that runs into it and stays 6 dB under the click level is taken for a rustle, so the piece before that is discarded too.
 - A second double click with no speech since the first discards nothing more.
 - A single loud click, or a pair that's up to 12 dB too soft, discards nothing, but makes the clip before it doubtful.
 - A sound that stands alone is ignored if it's shorter than 60 ms, or less than about 10 dB above the quiet level.

@@ -9,18 +9,24 @@ import ./audio { Rate, samples_in }
 import ./runs { Level, Sound }
 
 const max_attack = 10ms
+const instant = 2ms             // This is less than a cycle of a speaking voice.
 const max_click_length = 200ms  // This leaves room for an echo.
 const max_spike_length = 50ms
 const max_click_spacing = 600ms
+const min_stop = 200ms  // The syllables of a phrase come closer than this.
 
 // A pair of clicks that's within 12 dB of the click level may have been meant as a marker.
 const soft_click_ratio = 4
 
 pub type Role =
-  | voice    // anything that isn't shaped like a click
-  | tick     // a soft click, such as a lip smack or a "t"
-  | suspect  // a loud click with no partner, or part of a pair that's a little too soft
-  | marker   // part of a loud double click
+  | voice         // anything that isn't shaped like a click
+  | tick          // a soft click, such as a lip smack or a "t"
+  | suspect       // a loud click with no partner, or part of a pair that's a little too soft
+  | marker        // part of a loud double click
+  | marked_voice  // speech that runs into a loud double click, or whose echo does
+
+pub fn Role.has_voice(self) -> Bool { self is :voice | :marked_voice }
+pub fn Role.has_marker(self) -> Bool { self is :marker | :marked_voice }
 
 pub fn spike_level(click_level: Level) -> Level { click_level / 2 }
 
@@ -41,8 +47,11 @@ fn role_alone(sound: Sound, click_level: Level, rate: Rate) -> Role {
 }
 
 fn is_click(sound: Sound, rate: Rate) -> Bool {
-  sound.length() <= samples_in(max_click_length, rate)
-    and sound.peak_at - sound.start <= samples_in(max_attack, rate)
+  sound.length() <= samples_in(max_click_length, rate) and peaks_within(sound, max_attack, rate)
+}
+
+fn peaks_within(sound: Sound, attack: Duration, rate: Rate) -> Bool {
+  sound.peak_at - sound.start <= samples_in(attack, rate)
 }
 
 // Gives `role` to each two clicks in quick succession that reach `level`, and to any rattle between
@@ -63,8 +72,8 @@ fn mark_pairs(sounds: [Sound], level: Level, rate: Rate, role: Role, edit roles:
   }
 }
 
-// The first spike of a pair has to begin its sound, which a syllable's loudest part doesn't. The
-// second has to be in that sound or the next.
+// Two syllables may have sharp spikes too. So a pair has to begin its sound, or else the speaker
+// has to have stopped.
 fn mark_echoing_pairs(
   sounds: [Sound],
   spikes: [Sound],
@@ -81,14 +90,33 @@ fn mark_echoing_pairs(
     }
 
     (from, to) = (sound_around(first, sounds), sound_around(second, sounds))
-    if to <= from + 1 and first.start - sounds[from].start <= samples_in(max_attack, rate) {
-      roles[from..to + 1].fill(:marker)
+    between = sounds[min(from + 1, to)..to]
+    if between.any(sound => sound.length() > samples_in(max_click_length, rate)) { continue }
+
+    if first.start - sounds[from].start > samples_in(max_attack, rate)
+        and has_syllable(spikes, first.end, second.end + samples_in(min_stop, rate), rate) {
+      continue
     }
+
+    roles[from + 1..to + 1].fill(:marker)
+    if roles[from].has_marker() { continue }
+    follows_speech = has_syllable(spikes, sounds[from].start, first.start, rate)
+    roles[from] = if follows_speech { :marked_voice } else { :marker }
   }
 }
 
+// A loud echo makes a click's spike longer, but doesn't make it peak any later.
 fn is_sharp(spike: Sound, rate: Rate) -> Bool {
-  is_click(spike, rate) and spike.length() <= samples_in(max_spike_length, rate)
+  is_click(spike, rate)
+    and (spike.length() <= samples_in(max_spike_length, rate) or peaks_within(spike, instant, rate))
+}
+
+// Whether the loud part of a syllable starts among the samples `start..end`.
+fn has_syllable(spikes: [Sound], start: Int, end: Int, rate: Rate) -> Bool {
+  later = spikes[spikes.partition_point(spike => spike.start < start)..]
+  later[..later.partition_point(spike => spike.start < end)].any(
+    spike => spike.length() > samples_in(max_spike_length, rate) and not is_sharp(spike, rate)
+  )
 }
 
 fn are_close(first: Sound, second: Sound, rate: Rate) -> Bool {

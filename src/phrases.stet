@@ -16,7 +16,7 @@ const min_speech_ratio = 3
 pub data Phrase {
   first: Size,
   end: Size,
-  is_marked: Bool,  // A double click comes after it, before any other phrase does.
+  is_marked: Bool,  // A double click ends it, or comes before the next phrase does.
 }
 
 // The phrases are in order among the first `count` sounds.
@@ -26,27 +26,29 @@ pub spec fn are_in_order(phrases: [Phrase], count: Int) -> Bool {
   }
 }
 
-// They're in order, and none holds part of a double click.
+// They're in order, and none goes on after a double click.
 pub spec fn are_clear_of_markers(phrases: [Phrase], roles: [Role], count: Int) -> Bool {
   are_in_order(phrases, count)
-    and every phrase in phrases { not has_marker(roles, phrase.first, phrase.end) }
+    and every phrase in phrases { not has_marker(roles, phrase.first, phrase.end - 1) }
 }
 
-// A phrase is marked just when a double click comes between it and the next.
+// A phrase is marked just when a double click ends it, or comes between it and the next.
 pub spec fn are_marked_rightly(phrases: [Phrase], roles: [Role], count: Int) -> Bool {
   every index, phrase in phrases {
     next = if index + 1 < phrases.size { phrases[index + 1].first } else { count }
-    phrase.is_marked == has_marker(roles, phrase.end, next)
+    phrase.is_marked == has_marker(roles, phrase.end - 1, next)
   }
 }
 
 pub spec fn has_marker(roles: [Role], first: Int, end: Int) -> Bool {
-  any at, role in roles { first <= at < end and role is :marker }
+  any at, role in roles { first <= at < end and role is :marker | :marked_voice }
 }
 
 // This sound is long and loud enough to be speech all by itself.
 pub spec fn is_word(sound: Sound, role: Role, quiet_level: Level, rate: Rate) -> Bool {
-  role is :voice and sound.end - sound.start >= rate * 60 / 1_000 and sound.peak >= 3 * quiet_level
+  role is :voice | :marked_voice
+    and sound.end - sound.start >= rate * 60 / 1_000
+    and sound.peak >= 3 * quiet_level
 }
 
 // Every word among the first `count` sounds is in a phrase.
@@ -66,7 +68,7 @@ pub spec fn have_every_word(
 }
 
 pub spec fn has_voice(roles: [Role], first: Int, end: Int) -> Bool {
-  any at, role in roles { first <= at < end and role is :voice }
+  any at, role in roles { first <= at < end and role is :voice | :marked_voice }
 }
 
 // A double click comes after this sound, before any other voice does.
@@ -112,12 +114,6 @@ pub fn group(
     invariant have_every_word(phrases, sounds, roles, at, quiet_level, rate)
     invariant are_separated(phrases, sounds, min_gap, rate)
 
-    if roles[at] is :marker {
-      if edit phrases.last() is some(last) { last.is_marked = true }
-      at += 1
-      continue
-    }
-
     end = end_of_burst(sounds, roles, at, word_pause)
     if is_speech(sounds[at..end], roles[at..end], quiet_level, rate) {
       if edit phrases.last() is some(last)
@@ -129,19 +125,21 @@ pub fn group(
       }
     }
 
+    if roles[end - 1].has_marker() and edit phrases.last() is some(last) { last.is_marked = true }
     at = end
   }
 
   phrases
 }
 
-// Returns the first sound after `first` that is a marker or follows a pause.
+// Returns the first sound after `first` that is a marker, or follows one or a pause.
 fn end_of_burst(sounds: [Sound], roles: [Role], first: Size, pause: Int) -> Size {
   require first < sounds.size, roles.size == sounds.size
-  claim first < result <= sounds.size and not has_marker(roles, first + 1, result)
+  claim first < result <= sounds.size and not has_marker(roles, first, result - 1)
 
   var end: Size = first + 1
   while end < sounds.size
+      and not roles[end - 1].has_marker()
       and roles[end] is not :marker
       and sounds[end].start - sounds[end - 1].end < pause {
     end += 1
@@ -160,7 +158,7 @@ fn is_speech(sounds: [Sound], roles: [Role], quiet_level: Level, rate: Rate) -> 
 
   var length = 0, peak: Level = 0
   for at, sound in sounds {
-    if roles[at] is not :voice { continue }
+    if not roles[at].has_voice() { continue }
     length += sound.length()
     peak = max(peak, sound.peak)
   }

@@ -77,7 +77,7 @@ pub fn split(lines: [Line], take scan: Scan, settings: Settings) -> Session {
 
   // Whatever the phrases are, nobody hears a double click in a clip, or the last word before one.
   claim every at, sound in result.sounds {
-    if result.roles[at] is :marker { result.leaves_out(sound) }
+    if result.roles[at] is :marker | :marked_voice { result.leaves_out(sound) }
   }
 
   claim every at, sound in result.sounds {
