@@ -99,6 +99,13 @@ test "a double click counts even if it comes in the echo of the bad take" with s
   })
 }
 
+test "a single click with a long echo casts doubt on the take before it" with scenarios {
+  events: List<Event> = [:quiet(1s), :speech(1s), :quiet(300ms), :click, :breath(250ms), :quiet(1s)]
+  with_session(events, "locked: The door is locked.", () => {
+    expect run_command(command).stdout.contains("you may have meant to discard it")
+  })
+}
+
 type Noise = word | shout | breath | click | soft_click | dip | pause
 type Noises = List<Noise> where it.size <= 16
 
