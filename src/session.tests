@@ -1,4 +1,5 @@
 // These tests draw rooms and ways of clicking, and look at what the user would get.
+import ./doubts
 import ./room { Room }
 import ./sketch { Event }
 
@@ -23,4 +24,37 @@ test "in any room, and however soon it comes, a double click discards just the t
   found = split(lines, place.scan(events), sketch.settings)
   expect found.clips.map(clip => (clip.line, clip.start)) == [(0, sketch.samples(400ms))]
   expect found.matched.reading.discards.size == 1 and found.matched.reading.extras.is_empty()
+}
+
+type Attempt = one_click | soft_pair | uneven_pair | blurred_pair
+
+table clicks_of(attempt: Attempt) -> List<Event> {
+  :one_click    => [:click]
+  :soft_pair    => [:quiet(1s), :soft_click, :quiet(170ms), :soft_click]
+  :uneven_pair  => [:soft_click, :quiet(170ms), :click]
+  :blurred_pair => [:click, :quiet(20ms), :click]
+}
+
+test "in any room, a take that's followed by loud clicks is discarded or doubted" (
+  place: Room,
+  wait: WaitMs,
+  attempt: Attempt,
+) {
+  events = good_then_bad + [:quiet(1ms * wait)] + clicks_of(attempt) + [:quiet(1s)]
+  lines = script.parse(two_lines)
+  found = doubts.find(split(lines, place.scan(events), sketch.settings))
+  expect found.size == 1 or found[1].has(:possible_marker)
+}
+
+type SyllableMs = Int where 80 <= it <= 400
+type Syllables = List<(SyllableMs, Bool, RustleMs)> where 1 <= it.size <= 8
+
+test "in any room, speech alone is never taken for a click" (place: Room, said: Syllables) {
+  var events = List<Event>()
+  for (ms, is_loud, dip) in said {
+    events += [if is_loud { :shout(1ms * ms) } else { :speech(1ms * ms) }, :quiet(1ms * dip)]
+  }
+
+  lines = script.parse(two_lines)
+  expect split(lines, place.scan(events), sketch.settings).roles.all(role => role is :voice)
 }
