@@ -22,7 +22,7 @@
 - A click peaks within 10 ms, and lasts at most 200 ms unless the rest is a softer echo. Clicks that start within 600 ms of each other make one marker, however many there are.
 - A double click may come in the echo of the bad take, or after a rustle. It then counts if no loud speech follows within 200 ms. Speech that runs into it and stays 6 dB under the click level is taken for a rustle, so the piece before that is discarded too.
 - A second double click with no speech since the first discards nothing more.
-- A single loud click, or a pair that's up to 12 dB too soft, discards nothing, but makes the clip before it doubtful.
+- A single loud click, or a pair that's up to 12 dB too soft, discards nothing, but makes the clip before it doubtful. A soft pair can go unnoticed in a room that echoes, and so can a loud pair whose echo stays within 6 dB of the click level.
 - A sound that stands alone is ignored if it's shorter than 60 ms, or less than about 10 dB above the quiet level.
 - A good take just before a bad one may be discarded with it, if the gap between them is unusually short or the good take is much shorter than expected. Its line is then listed as having no clip.
 - If a line is read twice with no click, the take that fits better is normally used, and the other is listed as unused sound.

@@ -19,13 +19,14 @@ const min_stop = 200ms  // The syllables of a phrase come closer than this.
 const soft_click_ratio = 4
 
 pub type Role =
-  | voice         // anything that isn't shaped like a click
-  | tick          // a soft click, such as a lip smack or a "t"
-  | suspect       // a loud click with no partner, or part of a pair that's a little too soft
-  | marker        // part of a loud double click
-  | marked_voice  // speech that runs into a loud double click, or whose echo does
+  | voice          // anything that isn't shaped like a click
+  | tick           // a soft click, such as a lip smack or a "t"
+  | suspect        // a loud click with no partner, or part of a pair that's a little too soft
+  | marker         // part of a loud double click
+  | suspect_voice  // speech with a click in it, or a click with a long echo
+  | marked_voice   // speech that runs into a loud double click, or whose echo does
 
-pub fn Role.has_voice(self) -> Bool { self is :voice | :marked_voice }
+pub fn Role.has_voice(self) -> Bool { self is :voice | :suspect_voice | :marked_voice }
 pub fn Role.has_marker(self) -> Bool { self is :marker | :marked_voice }
 
 pub fn spike_level(click_level: Level) -> Level { click_level / 2 }
@@ -38,12 +39,18 @@ pub fn classify(sounds: [Sound], spikes: [Sound], click_level: Level, rate: Rate
   mark_pairs(sounds, click_level / soft_click_ratio, rate, :suspect, edit roles)
   mark_pairs(sounds, click_level, rate, :marker, edit roles)
   mark_echoing_pairs(sounds, spikes, click_level, rate, edit roles)
+  suspect_hidden_clicks(sounds, spikes, click_level, rate, edit roles)
   roles
 }
 
 fn role_alone(sound: Sound, click_level: Level, rate: Rate) -> Role {
-  if not is_click(sound, rate) { return :voice }
-  if sound.peak >= click_level { :suspect } else { :tick }
+  if is_click(sound, rate) {
+    return if sound.peak >= click_level { :suspect } else { :tick }
+  }
+
+  may_be_echo =
+    peaks_within(sound, max_attack, rate) and sound.peak >= click_level / soft_click_ratio
+  if may_be_echo { :suspect_voice } else { :voice }
 }
 
 fn is_click(sound: Sound, rate: Rate) -> Bool {
@@ -94,7 +101,7 @@ fn mark_echoing_pairs(
     if between.any(sound => sound.length() > samples_in(max_click_length, rate)) { continue }
 
     if first.start - sounds[from].start > samples_in(max_attack, rate)
-        and has_syllable(spikes, first.end, second.end + samples_in(min_stop, rate), rate) {
+        and speech_goes_on(spikes, first, second, rate) {
       continue
     }
 
@@ -105,10 +112,34 @@ fn mark_echoing_pairs(
   }
 }
 
+// Finds the loud clicks that are inside a longer sound, and in no marker.
+fn suspect_hidden_clicks(
+  sounds: [Sound],
+  spikes: [Sound],
+  level: Level,
+  rate: Rate,
+  edit roles: [Role],
+) {
+  for spike in spikes {
+    is_struck = is_sharp(spike, rate) or peaks_within(spike, instant, rate)
+    if spike.peak < level or not is_struck or speech_goes_on(spikes, spike, spike, rate) {
+      continue
+    }
+
+    edit role = roles[sound_around(spike, sounds)]
+    if role is :voice { role = :suspect_voice }
+  }
+}
+
 // A loud echo makes a click's spike longer, but doesn't make it peak any later.
 fn is_sharp(spike: Sound, rate: Rate) -> Bool {
   is_click(spike, rate)
     and (spike.length() <= samples_in(max_spike_length, rate) or peaks_within(spike, instant, rate))
+}
+
+// Whether a syllable comes between these spikes, or soon after the last.
+fn speech_goes_on(spikes: [Sound], first: Sound, last: Sound, rate: Rate) -> Bool {
+  has_syllable(spikes, first.end, last.end + samples_in(min_stop, rate), rate)
 }
 
 // Whether the loud part of a syllable starts among the samples `start..end`.

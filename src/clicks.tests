@@ -42,11 +42,11 @@ fn role_with_spikes(spikes: [Event]) -> Role {
 
 test "two spikes make a long sound a marker only if they're sharp, and begin it or end the speech" {
   expect role_with_spikes([:click, :quiet(150ms), :click]) == :marker
-  expect role_with_spikes([:click, :quiet(150ms), :shout(40ms)]) == :voice
+  expect role_with_spikes([:click, :quiet(150ms), :shout(40ms)]) == :suspect_voice
 
   late: List<Event> = [:quiet(40ms), :click, :quiet(150ms), :click, :quiet(40ms)]
   syllable: List<Event> = [:shout(100ms)]
   expect role_with_spikes(late) == :marker
   expect role_with_spikes(syllable + late) == :marked_voice
-  expect role_with_spikes(late + syllable) == :voice
+  expect role_with_spikes(late + syllable) == :suspect_voice
 }

@@ -46,7 +46,7 @@ fn has_suspect_click(split: Session, index: Size) -> Bool {
       break
     }
 
-    if split.roles[at] is :suspect { return true }
+    if split.roles[at] is :suspect | :suspect_voice { return true }
   }
 
   false

@@ -46,7 +46,7 @@ pub spec fn has_marker(roles: [Role], first: Int, end: Int) -> Bool {
 
 // This sound is long and loud enough to be speech all by itself.
 pub spec fn is_word(sound: Sound, role: Role, quiet_level: Level, rate: Rate) -> Bool {
-  role is :voice | :marked_voice
+  role is :voice | :suspect_voice | :marked_voice
     and sound.end - sound.start >= rate * 60 / 1_000
     and sound.peak >= 3 * quiet_level
 }
@@ -68,7 +68,9 @@ pub spec fn have_every_word(
 }
 
 pub spec fn has_voice(roles: [Role], first: Int, end: Int) -> Bool {
-  any at, role in roles { first <= at < end and role is :voice | :marked_voice }
+  any at, role in roles {
+    first <= at < end and role is :voice | :suspect_voice | :marked_voice
+  }
 }
 
 // A double click comes after this sound, before any other voice does.
