@@ -50,3 +50,14 @@ test "two spikes make a long sound a marker only if they're sharp, and begin it 
   expect role_with_spikes(syllable + late) == :marked_voice
   expect role_with_spikes(late + syllable) == :suspect_voice
 }
+
+test "two abrupt vowels at the end of louder speech aren't a marker" {
+  loudest = Sound { start: 400, end: 1_600, peak: 16_000, peak_at: 800 }
+  spikes = [
+    loudest,
+    Sound { start: 4_000, end: 4_600, peak: 14_000, peak_at: 4_002 },
+    Sound { start: 7_000, end: 7_600, peak: 15_000, peak_at: 7_002 },
+  ]
+  sounds = [Sound { ..loudest, start: 0, end: 8_000 }]
+  expect classify(sounds, spikes, sketch.click_level, sketch.rate) == [:suspect_voice]
+}
