@@ -79,8 +79,8 @@ fn mark_pairs(sounds: [Sound], level: Level, rate: Rate, role: Role, edit roles:
   }
 }
 
-// Two syllables may have sharp spikes too. So a pair has to begin its sound, or else the speaker
-// has to have stopped.
+// Two syllables may have sharp spikes too. So unless a pair begins its sound, the speaker has to
+// have stopped, and a first spike that's as long as a vowel has to be louder than the speech.
 fn mark_echoing_pairs(
   sounds: [Sound],
   spikes: [Sound],
@@ -100,9 +100,9 @@ fn mark_echoing_pairs(
     between = sounds[min(from + 1, to)..to]
     if between.any(sound => sound.length() > samples_in(max_click_length, rate)) { continue }
 
-    if first.start - sounds[from].start > samples_in(max_attack, rate)
-        and speech_goes_on(spikes, first, second, rate) {
-      continue
+    if first.start - sounds[from].start > samples_in(max_attack, rate) {
+      may_be_vowel = not is_brief(first, rate) and sounds[from].peak_at < first.start
+      if may_be_vowel or speech_goes_on(spikes, first, second, rate) { continue }
     }
 
     roles[from + 1..to + 1].fill(:marker)
@@ -133,8 +133,11 @@ fn suspect_hidden_clicks(
 
 // A loud echo makes a click's spike longer, but doesn't make it peak any later.
 fn is_sharp(spike: Sound, rate: Rate) -> Bool {
-  is_click(spike, rate)
-    and (spike.length() <= samples_in(max_spike_length, rate) or peaks_within(spike, instant, rate))
+  is_click(spike, rate) and (is_brief(spike, rate) or peaks_within(spike, instant, rate))
+}
+
+fn is_brief(spike: Sound, rate: Rate) -> Bool {
+  spike.length() <= samples_in(max_spike_length, rate)
 }
 
 // Whether a syllable comes between these spikes, or soon after the last.
@@ -146,7 +149,7 @@ fn speech_goes_on(spikes: [Sound], first: Sound, last: Sound, rate: Rate) -> Boo
 fn has_syllable(spikes: [Sound], start: Int, end: Int, rate: Rate) -> Bool {
   later = spikes[spikes.partition_point(spike => spike.start < start)..]
   later[..later.partition_point(spike => spike.start < end)].any(
-    spike => spike.length() > samples_in(max_spike_length, rate) and not is_sharp(spike, rate)
+    spike => not is_brief(spike, rate) and not is_sharp(spike, rate)
   )
 }
 
