@@ -106,6 +106,15 @@ test "a single click with a long echo casts doubt on the take before it" with sc
   })
 }
 
+test "a short word between two hard consonants gets its clip" with scenarios {
+  kick: List<Event> = [:soft_click, :quiet(20ms), :speech(150ms), :quiet(70ms), :soft_click]
+  silence: List<Event> = [:quiet(1s)]
+  with_session(silence + kick + silence, "kick: Kick", () => {
+    expect run_command(command).exit_code == 0
+    expect_clip("kick", 900ms, 1.5s)
+  })
+}
+
 type Noise = word | shout | breath | click | soft_click | dip | pause
 type Noises = List<Noise> where it.size <= 16
 
