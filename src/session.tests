@@ -58,3 +58,20 @@ test "in any room, speech alone is never taken for a click" (place: Room, said: 
   lines = script.parse(two_lines)
   expect split(lines, place.scan(events), sketch.settings).roles.all(role => role is :voice)
 }
+
+type GapMs = Int where 20 <= it <= 300
+type Consonants = List<(Bool, GapMs, SyllableMs)> where it.size <= 8
+
+test "however soft clicks fall among syllables, each syllable is still heard" (said: Consonants) {
+  var events = List<Event>(), starts = List<F64>()
+  for (has_consonant, gap, ms) in said {
+    if has_consonant { events.push(:soft_click) }
+    events.push(:quiet(1ms * gap))
+    starts.push(seconds_in(sketch.scan(events).sample_count, sketch.rate))
+    events += [:speech(1ms * ms), :quiet(1ms * gap), :soft_click, :quiet(1ms * gap)]
+  }
+
+  lines = script.parse(two_lines)
+  heard = split(lines, sketch.scan(events), sketch.settings).timings
+  expect starts.all(start => heard.any(phrase => phrase.start <= start < phrase.end))
+}
