@@ -62,7 +62,7 @@ fn peaks_within(sound: Sound, attack: Duration, rate: Rate) -> Bool {
 }
 
 // Gives `role` to each two clicks in quick succession that reach `level`, and to any rattle between
-// them.
+// them. But a soft pair may be the consonants of a word like "kick", so a voice there stays speech.
 fn mark_pairs(sounds: [Sound], level: Level, rate: Rate, role: Role, edit roles: [Role]) {
   require roles.size == sounds.size
 
@@ -72,7 +72,9 @@ fn mark_pairs(sounds: [Sound], level: Level, rate: Rate, role: Role, edit roles:
     if sound.peak < level or not is_click(sound, rate) { continue }
 
     if last_click is some(first) and are_close(sounds[first], sound, rate) {
-      roles[first..at + 1].fill(role)
+      for edit had in roles[first..at + 1] {
+        had = if role is :suspect and had.has_voice() { :suspect_voice } else { role }
+      }
     }
 
     last_click = at
