@@ -115,6 +115,13 @@ test "a short word between two hard consonants gets its clip" with scenarios {
   })
 }
 
+test "a retake that starts in the echo of the double click is doubtful" with scenarios {
+  retake: List<Event> = [:breath(200ms), :speech(300ms), :quiet(50ms), :speech(1.5s), :quiet(1s)]
+  with_session(one_retake[..8] + retake, two_lines, () => {
+    expect run_command(command).stdout.contains("Check locked")
+  })
+}
+
 type Noise = word | shout | breath | click | soft_click | dip | pause
 type Noises = List<Noise> where it.size <= 16
 
