@@ -75,3 +75,18 @@ test "however soft clicks fall among syllables, each syllable is still heard" (s
   heard = split(lines, sketch.scan(events), sketch.settings).timings
   expect starts.all(start => heard.any(phrase => phrase.start <= start < phrase.end))
 }
+
+test "in any room, and however soon it starts, a retake's clip is whole or doubted" (
+  place: Room,
+  wait: WaitMs,
+  first_word: SyllableMs,
+  gap: GapMs,
+) {
+  lead = good_then_bad + [:quiet(1s)] + sketch.double_click + [:quiet(1ms * wait)]
+  events = lead + [:speech(1ms * first_word), :quiet(1ms * gap), :speech(1.8s), :quiet(1s)]
+  lines = script.parse(two_lines)
+  found = split(lines, place.scan(events), sketch.settings)
+  if found.clips is [_, retake] {
+    expect retake.start <= sketch.scan(lead).sample_count or not doubts.find(found)[1].is_empty()
+  }
+}
