@@ -1,12 +1,15 @@
 // Finds the reasons that someone should listen to a clip.
 import ./align { Span }
-import ./audio { seconds_in }
+import ./audio { samples_in, seconds_in }
 import ./recording { min_quiet }
 import ./session { Session }
+
+const max_bare_click = 80ms  // This leaves no room for a word.
 
 pub table Doubt   | sentence: Str {
   possible_marker | "There is a click in it or just after it, so you may have meant to discard it."
   near_discard    | "A discarded take follows closely, so it may end with the start of that take."
+  in_echo         | "It comes just after the echo of a double click, so its start may be missing."
   too_short       | "It is much shorter than expected."
   too_long        | "It is much longer than expected."
   close_call      | "A different choice of pauses fits nearly as well."
@@ -31,6 +34,7 @@ fn applies(doubt: Doubt, split: Session, index: Size, close_calls: Set<Size>) ->
     :possible_marker => has_suspect_click(split, index)
     :near_discard => split.matched.reading.discards.any(discard => discard.first == span.end)
       and align.pause_before(split.timings, span.end) < split.matched.boundary
+    :in_echo => follows_echo(split, index)
     :too_short => length < expected and align.is_odd_length(length, expected)
     :too_long => length > expected and align.is_odd_length(length, expected)
     :close_call => close_calls.has(clip.line)
@@ -47,6 +51,20 @@ fn has_suspect_click(split: Session, index: Size) -> Bool {
     }
 
     if split.roles[at] is :suspect | :suspect_voice { return true }
+  }
+
+  false
+}
+
+// A word that starts in the echo of a double click is part of its sound, and is left out with it.
+fn follows_echo(split: Session, index: Size) -> Bool {
+  start = split.timings[split.matched.reading.takes[index].span.first].start
+  first = split.sounds.partition_point(sound => sound.start < split.clips[index].start)
+  for at, sound in reverse split.sounds[..first] {
+    if start - seconds_in(sound.end, split.rate) >= split.matched.boundary { break }
+    if split.roles[at].has_marker() and sound.length() > samples_in(max_bare_click, split.rate) {
+      return true
+    }
   }
 
   false
