@@ -43,6 +43,14 @@ test "lists a remark that comes before the first line" {
     == "Item 1. Unused sound at 2 seconds, before any clip. It lasts 30.0 seconds."
 }
 
+test "lists a second take of a line, even if a bad take of the next line follows" {
+  events = spaced([1s, 1.1s, 3s]) + sketch.double_click + spaced([3s, 2s])
+  listed = report_on(events, "a (1s): Ay\nb (3s): Bee\nc (2s): Sea")
+  expect listed.any(
+    row => row.contains("Unused sound at 5 seconds, after a. It lasts 1.1 seconds.")
+  )
+}
+
 test "says so if there's no speech" {
   expect report_on([], "a: Ay")[1]
     == "No speech was found. If the recording is soft, lower the quiet level."
