@@ -51,6 +51,36 @@ test "lists a second take of a line, even if a bad take of the next line follows
   )
 }
 
+type Seconds = Int where 1 <= it <= 4
+type Takes = List<(Seconds, Bool)> where it.size <= 12
+
+test "of takes that are evenly spaced, each is marked, in a clip or listed as unused" (
+  takes: Takes,
+) {
+  var events = List<Event>()
+  for (seconds, is_marked) in takes {
+    events += [:quiet(10s), :speech(1s * seconds)]
+    if is_marked {
+      events.push(:quiet(300ms))
+      events += sketch.double_click
+    }
+  }
+
+  lines = script.parse("a (1s): Ay\nb (3s): Bee\nc (2s): Sea\nd (4s): Dee")
+  split = session.split(lines, sketch.scan(events), sketch.settings)
+  listed = text(split)
+  var told = split.matched.reading.takes.map(kept => kept.span)
+  for first in 0..takes.size {
+    for end in first + 1..=takes.size {
+      if listed.contains(extra_item(split, Span { first, end })) { told.push(Span { first, end }) }
+    }
+  }
+
+  for at, (_, is_marked) in takes {
+    expect told.count(span => span.first <= at < span.end) == if is_marked { 0 } else { 1 }
+  }
+}
+
 test "says so if there's no speech" {
   expect report_on([], "a: Ay")[1]
     == "No speech was found. If the recording is soft, lower the quiet level."
