@@ -25,6 +25,22 @@ pub fn find(split: Session) -> List<List<Doubt>> {
   )
 }
 
+// Returns the speech that was taken for the start of a bad take, though a pause that looks like a
+// gap between lines comes after it. It may be a take of its own.
+pub fn swept_up(split: Session) -> List<Span> {
+  var spans = List<Span>()
+  for Span { first, end } in split.matched.reading.discards {
+    for at in reverse first + 1..end {
+      if align.pause_before(split.timings, at) >= split.matched.boundary {
+        spans.push(Span { first, end: at })
+        break
+      }
+    }
+  }
+
+  spans
+}
+
 fn applies(doubt: Doubt, split: Session, index: Size, close_calls: Set<Size>) -> Bool {
   clip = split.clips[index]
   span = split.matched.reading.takes[index].span

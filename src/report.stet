@@ -46,6 +46,10 @@ fn other_items(split: Session) -> List<Text> {
   }
 
   for span in split.matched.reading.extras { items.push(extra_item(split, span)) }
+  for span in doubts.swept_up(split) {
+    items.push("{extra_item(split, span)} It was discarded with the take after it.")
+  }
+
   items
 }
 
