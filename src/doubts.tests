@@ -54,3 +54,13 @@ test "speech at either end of the recording may be cut off" {
 test "a line that's read twice with no click is doubtful" {
   expect doubts_about([:speech(1s), :quiet(2s), :speech(1s)]) == [:close_call]
 }
+
+test "the only line with no given length isn't judged by its own pace" {
+  take_once: List<Event> = [:quiet(1s), :speech(1s)]
+  given = List.filled_by(5, index => "line_{index} (1s): Go\n").join("")
+  found = doubts_in(
+    take_once.repeat(6) + [:quiet(1s)],
+    given + "locked: The door is locked. Find the key.",
+  )
+  expect found[5].has(:too_short)
+}
