@@ -105,3 +105,23 @@ test "a length that the script gives isn't scaled by the speaker's pace" {
   expect found.expected[3] == 2.0
   expect 2.7 < found.expected[4] < 3.3
 }
+
+type FewLines = Int where 1 <= it <= 4
+
+test "fewer than five takes with estimated lengths never set the pace" (
+  count: FewLines,
+  stops_early: Bool,
+  seed: u32,
+) {
+  var session =
+    record(8, Habits { pace: 1.4, skipped: (if stops_early { count } else { 8 }, 8) }, seed)
+  if not stops_early {
+    for edit line in session.lines[count..] { line.length = :given(2s) }
+  }
+
+  found = match_lines(session.phrases, session.lines)
+  if found.reading.takes.count(kept => session.lines[kept.line].length is :estimated(_)) < 5 {
+    expect session.lines[0].length is :estimated(length)
+      and found.expected[0] == length.float_seconds()
+  }
+}
