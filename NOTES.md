@@ -27,6 +27,6 @@
 - A good take just before a bad one may be discarded with it, if the gap between them is unusually short or the good take is much shorter than expected. Its line is then listed as having no clip.
 - If a line is read twice with no click, the take that fits better is normally used, and the other is listed as unused sound.
 - Speech that's discarded with a bad take is also listed as unused sound, if the pause after it looks like a gap between lines.
-- With fewer than five lines or takes, the speaker's pace isn't measured.
+- The speaker's pace is only measured if at least five lines with no given length have takes. If a longer script has fewer than five takes in all, the best of four set paces is used.
 - Names may have letters, digits, hyphens and underscores, and have to differ by more than case.
 - A recording is refused if it's a WAV file or a pipe, has an odd number of bytes, or changes during the run.

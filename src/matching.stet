@@ -96,7 +96,9 @@ fn measure(takes: [Take], phrases: [Timing], lines: [Line]) -> Speaker? {
     if span.end < phrases.size { gaps.push(align.pause_before(phrases, span.end)) }
   }
 
-  Speaker { pace: median(paces) else usual_pace, gap: try median(gaps) }
+  // A take whose length is given says nothing about the pace.
+  pace = if paces.size < min_takes_to_measure { usual_pace } else { try median(paces) }
+  Speaker { pace, gap: try median(gaps) }
 }
 
 fn median(values: [F64]) -> F64? { values.sorted_by(value => value).get(values.size / 2) }

@@ -110,18 +110,15 @@ type FewLines = Int where 1 <= it <= 4
 
 test "fewer than five takes with estimated lengths never set the pace" (
   count: FewLines,
-  stops_early: Bool,
   seed: u32,
 ) {
-  var session =
-    record(8, Habits { pace: 1.4, skipped: (if stops_early { count } else { 8 }, 8) }, seed)
-  if not stops_early {
-    for edit line in session.lines[count..] { line.length = :given(2s) }
+  var session = record(8, Habits { pace: 1.4 }, seed)
+  for Take { line, span } in session.takes[count..] {
+    ms = (span.seconds(session.phrases) * 1000.0).to_int() else panic("a line takes a few seconds")
+    session.lines[line].length = :given(Duration.from_ms(ms))
   }
 
   found = match_lines(session.phrases, session.lines)
-  if found.reading.takes.count(kept => session.lines[kept.line].length is :estimated(_)) < 5 {
-    expect session.lines[0].length is :estimated(length)
-      and found.expected[0] == length.float_seconds()
-  }
+  expect session.lines[0].length is :estimated(length)
+    and found.expected[0] == length.float_seconds()
 }
