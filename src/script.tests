@@ -9,6 +9,7 @@ expect parse("# Only a comment\n") fails :no_lines
 expect parse("a: One\nTwo") fails :at_line(2, :no_colon)
 expect parse("a:  ") fails :at_line(1, :no_words)
 expect parse("door: One\nDoor: Two") fails :at_line(2, :repeated_name)
+expect parse("a: One\u{2028}b: Two").size == 2
 expect parse("tür-2: Zu\nदरवाज़ा: बंद").size == 2
 
 test "a name can't lead to another folder" {
