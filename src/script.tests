@@ -12,6 +12,12 @@ expect parse("door: One\nDoor: Two") fails :at_line(2, :repeated_name)
 expect parse("a: One\u{2028}b: Two").size == 2
 expect parse("tür-2: Zu\nदरवाज़ा: बंद").size == 2
 
+test "any mix of line breaks gives the same lines" {
+  breaks = ["\n", "\r\n", "\r", "\u{b}", "\u{c}", "\u{85}", "\u{2028}", "\u{2029}"]
+  lines = parse("# Menu{each(breaks)}a: One{each(breaks)}b: Two{each(breaks)}")
+  expect lines.map(line => "{line.name} {line.words}") == ["a One", "b Two"]
+}
+
 test "a name can't lead to another folder" {
   name = each("", "..", "../a", "a/b", "a\\b", "a b", "a\u{0}")
   expect parse("{name}: Words") fails :at_line(1, :bad_name)
