@@ -28,5 +28,6 @@
 - If a line is read twice with no click, the take that fits better is normally used, and the other is listed as unused sound.
 - Speech that's discarded with a bad take is also listed as unused sound, if the pause after it looks like a gap between lines.
 - The speaker's pace is only measured if at least five lines with no given length have takes. If a longer script has fewer than five takes in all, the best of four set paces is used.
+- Any of Unicode's line breaks ends a line of the script.
 - Names may have letters, digits, hyphens and underscores, and have to differ by more than case.
 - A recording is refused if it's a WAV file or a pipe, has an odd number of bytes, or changes during the run.

@@ -45,7 +45,7 @@ pub Error is Shown {
 
 pub fn parse(text: Str) -> List<Line> {
   var lines = List<Line>(), names = Set<Text>()
-  for index, untrimmed in text.trim_prefix("\u{feff}").lines() {
+  for index, untrimmed in with_plain_breaks(text.trim_prefix("\u{feff}")).lines() {
     row = unicode.trim(untrimmed)
     if row.is_empty() or row.starts_with("#") { continue }
     line = parse_line(row, index + 1) catch problem { fail Error.at_line(index + 1, problem) }
@@ -59,6 +59,16 @@ pub fn parse(text: Str) -> List<Line> {
 
   if lines.is_empty() { fail Error.no_lines }
   lines
+}
+
+// Word processors and old Macs have line breaks of their own.
+fn with_plain_breaks(text: Str) -> Text {
+  var plain: Text = text
+  for other in ["\r\n", "\r", "\u{b}", "\u{c}", "\u{85}", "\u{2028}", "\u{2029}"] {
+    plain = plain.replace(other, "\n")
+  }
+
+  plain
 }
 
 fn parse_line(row: Str, number: Int) -> Line {
