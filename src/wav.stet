@@ -49,3 +49,7 @@ pub fn has_header(bytes: [u8]) -> Bool {
 expect header(3, 48_000) is some(bytes) and bytes.size == header_bytes and has_header(bytes)
 expect header(2_147_483_629, 48_000) is not none
 expect header(2_147_483_630, 48_000) is none
+
+test "every kind of WAV file is recognized" {
+  expect has_header("{each("RIFF", "RIFX", "RF64", "BW64")}sizeWAVE")
+}
