@@ -43,7 +43,9 @@ pub fn header(sample_count: Size, rate: Rate) -> List<u8>? {
 }
 
 pub fn has_header(bytes: [u8]) -> Bool {
-  bytes.starts_with("RIFF") and bytes.size >= 12 and bytes[8..].starts_with("WAVE")
+  ["RIFF", "RIFX", "RF64", "BW64"].any(kind => bytes.starts_with(kind))
+    and bytes.size >= 12
+    and bytes[8..].starts_with("WAVE")
 }
 
 expect header(3, 48_000) is some(bytes) and bytes.size == header_bytes and has_header(bytes)
