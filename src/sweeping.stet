@@ -297,13 +297,12 @@ inline fn Sweep.add_takes(self, goal: Goal, phrase: Size, line: Size, count: Siz
     @suits(goal.costs),
     @has_ring(goal, phrase)
   proved require every k in 0..block_lines { goal.is_onward(on_script(phrase, line + k), on[k], 0) }
-  claim every k in 0..block_lines { goal.is_filled(on_script(phrase, line + k), on[k]) } by {
-    goal.no_longer_takes(on_script(phrase, line + k), on[k], count)
-  }
+  claim every k in 0..block_lines { goal.is_filled(on_script(phrase, line + k), on[k]) }
 
   targets = load(@targets, line)
-
-  for index, ending in goal.costs.speech.endings_from(phrase)[..count] {
+  endings = goal.costs.speech.endings_from(phrase)[..count]
+  fitting = count_that_fit(endings, targets)
+  for index, ending in endings[..fitting] {
     invariant every k in 0..block_lines {
       goal.is_onward(on_script(phrase, line + k), on[k], index)
     }
@@ -318,6 +317,26 @@ inline fn Sweep.add_takes(self, goal: Goal, phrase: Size, line: Size, count: Siz
       goal.take_is_near(phrase, line + k, index, shorter[k], after[k])
     }
   }
+
+  prove every k in 0..block_lines { goal.is_filled(on_script(phrase, line + k), on[k]) } by {
+    goal.no_longer_takes(on_script(phrase, line + k), on[k], fitting)
+  }
+}
+
+// Counts the endings before the first that's too long for every line of a block. So one long line
+// only makes work for its own block.
+inline fn count_that_fit(endings: [Ending], targets: Block) -> Size {
+  claim result <= endings.size
+  claim if result < endings.size {
+    result > 0
+      and every k in 0..block_lines { endings[result].log_length - targets[k] > log_max_stretch }
+  }
+
+  for index in 1..endings.size {
+    if targets.all(target => endings[index].log_length - target > log_max_stretch) { return index }
+  }
+
+  endings.size
 }
 
 inline fn add_take(edit on: Block, ending: Ending, index: Size, targets: Block, after: Block) {

@@ -147,7 +147,9 @@ proof fn Sweep.too_long_for_any(self, costs: Costs, phrase: Int, index: Int) {
 }
 
 proof fn Goal.no_longer_takes(self, at: Place, found: F64, count: Int) {
-  require not at.is_off_script, @costs.takes_at_most(at.phrase, count), @is_onward(at, found, count)
+  require not at.is_off_script, 0 <= count <= @costs.speech.ending_count(at.phrase)
+  require @is_onward(at, found, count)
+  require if @costs.is_ordinary() { not @costs.can_take(at.phrase, at.line, count) }
   claim @is_filled(at, found)
 
   if @costs.is_ordinary() {
