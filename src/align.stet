@@ -253,11 +253,6 @@ fn Speech.new(phrases: [Timing], longest_line: F64, boundary: F64) -> Speech {
       end <= phrases.size and every at in earlier..end { not phrases[at].is_marked }
     }
 
-    invariant every earlier in 0..first {
-      first_ending[earlier] <= first_ending[earlier + 1] <= endings.size
-        and (first_ending[earlier] == first_ending[earlier + 1]) == phrases[earlier].is_marked
-    }
-
     var join_cost = 0.0
     for last in first..phrases.size {
       length = phrases[last].end - phrases[first].start

@@ -111,6 +111,7 @@ pub fn group(
   gap = min_gap.float_seconds()
   var phrases = List<Phrase>(), at: Size = 0
   while at < sounds.size {
+    // The claims hold of the sounds before `at`.
     invariant are_clear_of_markers(phrases, roles, at)
     invariant are_marked_rightly(phrases, roles, at)
     invariant have_every_word(phrases, sounds, roles, at, quiet_level, rate)

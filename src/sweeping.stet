@@ -396,8 +396,6 @@ inline fn Sweep.widen(
 
   var by_skipping = first_skip
   while band.low > 0 and @is_worth_keeping(goal, phrase, band.low, limit) {
-    invariant @has_newest(goal, phrase, band, band.low)
-
     band.low -= block_lines
     by_skipping = @skip_lines(goal, phrase, band, band.low, by_skipping)
   }

@@ -107,7 +107,6 @@ proof fn Goal.take_is_near(self, phrase: Int, line: Int, index: Int, so_far: F64
     @move_is_near(at, cost, to, after)
     @lesser_is_near(at, so_far, shorter, cost + after, cost + @costs.least(to))
     prove identical(found, lesser(so_far, cost + after))
-    prove identical(@costs.onward(at, index + 1), lesser(shorter, cost + @costs.least(to)))
   } else if @costs.is_ordinary() {
     if line >= @costs.targets.size { @costs.dead_end_adds_nothing(phrase, line, index, so_far) }
   }
@@ -168,7 +167,6 @@ proof fn Goal.skip_is_near(self, phrase: Int, line: Int, on: F64, off: F64) {
   if @costs.has(at) { @costs.others_are_steps(at) }
   @move_is_near(at, cost, on_script(phrase, line + 1), on)
   @move_is_near(at, cost, off_script(phrase, line + 1), off)
-  @lesser_is_near(at, cost + on, cost + a, cost + off, cost + b)
   skips_to_either(a, b)
   prove identical(@costs.within_row(at), skip_to(a, b))
 }

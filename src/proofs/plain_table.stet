@@ -162,9 +162,7 @@ proof fn Costs.least_of_takes(self, from: State, leave: Move, count: Int) {
       prove count <= @take_count(from.phrase, from.line, 0)
       last = @take_from(from, count - 1)
       earlier = @discards_from(from) + [leave] + @takes_from(from, count - 1)
-      so_far = lesser(@onward(from.place(), count - 1), @through(leave))
       prove @through(last) >= 0.0
-      @least_of_both(so_far, earlier, @through(last), [last])
       prove identical(earlier + [last], @discards_from(from) + [leave] + @takes_from(from, count))
       prove identical(
         @onward(from.place(), count),

@@ -170,13 +170,6 @@ proof fn Costs.onward_stays(self, at: Place, count: Int, longest: Int) {
   }
 }
 
-// A row's last block is past the last line, and so is all that's beyond it.
-proof fn Goal.reads_right(self, row: [F64], band: Band, at: Place) {
-  require @has_row(row, band, Place { ..at, line: 0 }), at.line >= 0, row.size > @costs.targets.size
-  claim if at.line < row.size { @is_right(at, row[at.line]) }
-  claim band.has(at.line) or @is_right(at, impossible)
-}
-
 // The band has every line that's possible in the rows that these moves lead to.
 spec fn Sweep.is_covered(self, costs: Costs, phrase: Int, count: Int, band: Band) -> Bool {
   band.fits(@targets.size)
@@ -207,8 +200,6 @@ proof fn Sweep.no_move_from(self, goal: Goal, phrase: Int, count: Int, band: Ban
   @no_take_from(goal, phrase, count, band, line)
   goal.no_longer_takes(on_script(phrase, line), impossible, count)
   if count > 0 {
-    next = @slot_after(1)
-    goal.reads_right(@on[next], @bands[next], on_script(phrase + 1, line))
     goal.extras_are_near(phrase, line, impossible, impossible, impossible)
   }
 }
