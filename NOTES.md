@@ -2,6 +2,8 @@
 
 ## Open questions
 - **Where does a discarded take begin?** A double click only marks its end. The speech back to the last pause of at least `--min-gap` is always discarded. Whether the take began before that pause is judged from the pauses and the lines' lengths.
+- **Should every clip that's just before a discard be listed?** A whole bad take, a gap, an "oops" and a double click sound like a good take and a false start of the next line. If the line isn't read again, the bad take is used with no warning. Listing them all would add an item for most discards, so they aren't.
+- **Should soft sounds that are left out be listed?** A whispered last word after a pause of 200 ms is taken for a breath, and cut from its clip with no warning. Listing them would list every breath too.
 - **Does the double click come before or after the bad take?** After, since that's when a speaker knows it was bad.
 - **What are raw samples?** One channel of signed 16-bit little-endian numbers, with no header.
 - **Where does a line's expected length come from?** From its words and the speaker's pace, unless the script gives a length.
@@ -23,6 +25,7 @@
 - A double click may come in the echo of the bad take, or after a rustle. It then counts if no loud speech follows within 200 ms. Speech that runs into it and stays 6 dB under the click level is taken for a rustle, so the piece before that is discarded too.
 - A second double click with no speech since the first discards nothing more.
 - A single loud click, or a pair that's up to 12 dB too soft, discards nothing, but makes the clip before it doubtful. A soft pair can go unnoticed in a room that echoes, and so can a loud pair whose echo stays within 6 dB of the click level.
+- Sounds of up to 200 ms between two loud clicks are taken for a rattle, so a short word with a loud pop at each end acts as a double click.
 - A sound that stands alone is ignored if it's shorter than 60 ms, or less than about 10 dB above the quiet level.
 - A good take just before a bad one may be discarded with it, if the gap between them is unusually short or the good take is much shorter than expected. Its line is then listed as having no clip.
 - If a line is read twice with no click, the take that fits better is normally used, and the other is listed as unused sound.
@@ -30,4 +33,5 @@
 - The speaker's pace is only measured if at least five lines with no given length have takes. If a longer script has fewer than five takes in all, the best of four set paces is used.
 - Any of Unicode's line breaks ends a line of the script.
 - Names may have letters, digits, hyphens and underscores, and have to differ by more than case.
-- A recording is refused if it's a WAV file or a pipe, has an odd number of bytes, or changes during the run.
+- The folder can't be a link or `.`, and the folder above it has to exist.
+- A recording is refused if it's a WAV file or a pipe, has an odd number of bytes, or changes during the run. Other formats, stereo and a wrong `--rate` aren't detected.
