@@ -3,6 +3,7 @@
 ## Open questions
 - **Where does a discarded take begin?** A double click only marks its end. The speech back to the last pause of at least `--min-gap` is always discarded. Whether the take began before that pause is judged from the pauses and the lines' lengths.
 - **Should every clip that's just before a discard be listed?** A whole bad take, a gap, an "oops" and a double click sound like a good take and a false start of the next line. If the line isn't read again, the bad take is used with no warning. Listing them all would add an item for most discards, so they aren't.
+- **Is `--click-db` enough for a room with a loud echo?** If the echo stays within 6 dB of that level, two clicks blur into one sound like a shout, and the marked take can be used with no warning. Raising the level cures it. Doing without that needs a finer scan, and a real recording to tune it on.
 - **Should soft sounds that are left out be listed?** A whispered last word after a pause of 200 ms is taken for a breath, and cut from its clip with no warning. Listing them would list every breath too.
 - **Does the double click come before or after the bad take?** After, since that's when a speaker knows it was bad.
 - **What are raw samples?** One channel of signed 16-bit little-endian numbers, with no header.
@@ -24,7 +25,7 @@
 - A click peaks within 10 ms, and lasts at most 200 ms unless the rest is a softer echo. Clicks that start within 600 ms of each other make one marker, however many there are.
 - A double click may come in the echo of the bad take, or after a rustle. It then counts if no loud speech follows within 200 ms. Speech that runs into it and stays 6 dB under the click level is taken for a rustle, so the piece before that is discarded too.
 - A second double click with no speech since the first discards nothing more.
-- A single loud click, or a pair that's up to 12 dB too soft, discards nothing, but makes the clip before it doubtful. A soft pair can go unnoticed in a room that echoes, and so can a loud pair whose echo stays within 6 dB of the click level.
+- A single loud click, or a pair that's up to 12 dB too soft, discards nothing, but makes the clip before it doubtful. A soft pair can go unnoticed in a room that echoes.
 - Sounds of up to 200 ms between two loud clicks are taken for a rattle, so a short word with a loud pop at each end acts as a double click.
 - A sound that stands alone is ignored if it's shorter than 60 ms, or less than about 10 dB above the quiet level.
 - A good take just before a bad one may be discarded with it, if the gap between them is unusually short or the good take is much shorter than expected. Its line is then listed as having no clip.
