@@ -1,13 +1,7 @@
 # Notes
 
 ## Open questions
-- **Where does a discarded take begin?** A double click only marks its end. The speech back to the last pause of at least `--min-gap` is always discarded. Whether the take began before that pause is judged from the pauses and the lines' lengths.
-- **Should every clip that's just before a discard be listed?** A whole bad take, a gap, an "oops" and a double click sound like a good take and a false start of the next line. If the line isn't read again, the bad take is used with no warning. Listing them all would add an item for most discards, so they aren't.
-- **Is `--click-db` enough for a room with a loud echo?** If the echo stays within 6 dB of that level, two clicks blur into one sound like a shout, and the marked take can be used with no warning. Raising the level cures it. Doing without that needs a finer scan, and a real recording to tune it on.
-- **Should soft sounds that are left out be listed?** A whispered last word after a pause of 200 ms is taken for a breath, and cut from its clip with no warning. Listing them would list every breath too.
-- **Does the double click come before or after the bad take?** After, since that's when a speaker knows it was bad.
-- **What are raw samples?** One channel of signed 16-bit little-endian numbers, with no header.
-- **Where does a line's expected length come from?** From its words and the speaker's pace, unless the script gives a length.
+None.
 
 ## Rules that must always hold
 1. No cut lands in a sound: cuts fall only in quiet stretches.
@@ -19,6 +13,11 @@
 7. None of my files is overwritten, and I never get half a folder of clips.
 
 ## Other rules
+- Raw samples are one channel of signed 16-bit little-endian numbers, with no header.
+- A line's expected length comes from its words and the speaker's pace, unless the script gives a length.
+- A double click comes after the bad take, and only marks its end. The speech back to the last pause of at least `--min-gap` is always discarded. Whether the take began before that pause is judged from the pauses and the lines' lengths.
+- A clip isn't listed merely for being just before a discard. So a whole bad take, a gap, an "oops" and a double click, with no retake, can be used with no warning.
+- `--click-db` is the only cure for a loud echo. If the echo stays within 6 dB of that level, two clicks blur into one sound, and the marked take can be used with no warning.
 - A quiet stretch is at least 20 ms of quiet samples, or the quiet at either end of the recording.
 - A clip keeps up to 100 ms of quiet before its speech and 200 ms after, but never more than half the way to the next sound.
 - If the recording starts or stops in speech, the clip runs to that end, and is listed as doubtful.

@@ -13,7 +13,7 @@ Write a script with one prompt on each line: a name, a colon and the words.
 
 A line's length is estimated from its words and your pace. Where the words are no guide, give the length in parentheses. That's also how to correct a wrong match.
 
-Read the lines in order, and wait a second or so between them. If a take goes wrong, stop, make two loud, sharp clicks within half a second, wait as you would between lines, and read the whole line again.
+Read the lines in order, and wait a second or so between them. If a take goes wrong, stop, make two loud, sharp clicks within half a second, wait as you would between lines, and read the whole line again. Pause before you click, since loud speech that runs into the clicks can hide them.
 
 Export the recording as raw samples: one channel, signed 16-bit, little-endian, with no header.
 
