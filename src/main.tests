@@ -36,6 +36,12 @@ fn expect_clip(name: Str, from: Duration, to: Duration) {
   expect clip[44..] == raw[2 * sketch.samples(from)..2 * sketch.samples(to)]
 }
 
+fn expect_list(events: [Event], text: Str, exit_code: u8, rows: [Str]) {
+  with_session(events, text, () => {
+    expect run_command(command) == CommandResult { exit_code, stdout: rows.join("\n") + "\n" }
+  })
+}
+
 fn refusal(exit_code: u8, message: Str) -> CommandResult {
   CommandResult { exit_code, stderr: "voice-split: {message}\n" }
 }
@@ -120,6 +126,38 @@ test "a retake that starts in the echo of the double click is doubtful" with sce
   with_session(one_retake[..8] + retake, two_lines, () => {
     expect run_command(command).stdout.contains("Check locked")
   })
+}
+
+// Runs a session in which "yes" is read well, and the next line goes wrong and is read again.
+fn expect_after_stumble(stumble: List<Event>, exit_code: u8, rows: [Str]) {
+  good: List<Event> = [:quiet(100ms), :murmur(400ms), :quiet(1.2s)]
+  events = good + stumble + sketch.double_click + [:quiet(1s), :murmur(1.5s), :quiet(100ms)]
+  expect_list(events, "yes (0.4s): Yes\ndoor (1.5s): The door is locked.", exit_code, rows)
+}
+
+test "soft speech that runs into a double click spares the line before it" with scenarios {
+  expect_after_stumble([:murmur(300ms)], 0, [
+    "Wrote 2 clips for 2 lines. Discarded 1 take.",
+    "1 item to check.",
+    "Item 1. Check yes, script line 1, at the start. There is a click in it or just after it, so you may have meant to discard it. The words are: Yes",
+    "End of list.",
+  ])
+}
+
+test "a shorter or softer sound is a rustle, so the line before it is discarded" with scenarios {
+  expect_after_stumble([each(Event.murmur(290ms), Event.breath(600ms))], 1, [
+    "Wrote 1 clip for 2 lines. Discarded 1 take.",
+    "1 item to check.",
+    "Item 1. No clip for yes, script line 1. The words are: Yes",
+    "End of list.",
+  ])
+}
+
+test "a bad take that ends in soft speech may begin before a pause" with scenarios {
+  expect_after_stumble([:murmur(700ms), :quiet(300ms), :murmur(400ms)], 0, [
+    "Wrote 2 clips for 2 lines. Discarded 1 take.",
+    "Nothing to check.",
+  ])
 }
 
 type Noise = word | shout | breath | click | soft_click | dip | pause

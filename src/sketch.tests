@@ -11,6 +11,7 @@ pub const settings = Settings { rate, quiet_level, click_level, min_gap: 250ms }
 pub type Event =
   | quiet(Duration)
   | speech(Duration)
+  | murmur(Duration)  // speech that's too soft to make a spike
   | shout(Duration)
   | breath(Duration)
   | click
@@ -26,6 +27,7 @@ pub fn Event.shape(self) -> (Duration, u16, Duration) {
   match self {
     :quiet(length) => (length, 0, 0ms)
     :speech(length) => (length, 7_000, length / 2)
+    :murmur(length) => (length, 3_000, length / 2)
     :shout(length) => (length, 30_000, length / 2)
     :breath(length) => (length, 600, length / 2)
     :click => (30ms, 25_000, 1ms)
