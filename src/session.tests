@@ -9,7 +9,8 @@ type SpacingMs = Int where 170 <= it <= 500  // Even the loudest echo dips betwe
 type ClickCount = Int where 2 <= it <= 4
 
 const two_lines = "a (1s): Ay\nb (2s): Bee"
-const good_then_bad: List<Event> = [:quiet(500ms), :speech(1s), :quiet(1.5s), :speech(2s)]
+const good: List<Event> = [:quiet(500ms), :speech(1s), :quiet(1.5s)]
+const good_then_bad: List<Event> = good + [:speech(2s)]
 
 test "in any room, and however soon it comes, a double click discards just the take before it" (
   place: Room,
@@ -24,6 +25,44 @@ test "in any room, and however soon it comes, a double click discards just the t
   found = split(lines, place.scan(events), sketch.settings)
   expect found.clips.map(clip => (clip.line, clip.start)) == [(0, sketch.samples(400ms))]
   expect found.matched.reading.discards.size == 1 and found.matched.reading.extras.is_empty()
+}
+
+type StumbleMs = Int where 300 <= it <= 2_000
+
+test "in any room and any voice, a double click after a stumble spares the good line" (
+  place: Room,
+  ms: StumbleMs,
+  wait: WaitMs,
+  spacing: SpacingMs,
+  count: ClickCount,
+) {
+  click: List<Event> = [:click, :quiet(1ms * spacing)]
+  lines = script.parse(two_lines)
+  for stumble in [Event.murmur(1ms * ms), Event.speech(1ms * ms)] {
+    events = good + [stumble, :quiet(1ms * wait)] + click.repeat(count) + [:quiet(1s)]
+    found = split(lines, place.scan(events), sketch.settings)
+    expect found.clips is [clip] and clip.line == 0 and clip.end < sketch.scan(good).sample_count
+  }
+}
+
+type LeadInMs = Int where 0 <= it <= 700
+
+test "a take is doubted if soft speech then runs into a double click, and discarded if a rustle does" (
+  place: Room,
+  has_smack: Bool,
+  faint_ms: LeadInMs,
+  voiced_ms: LeadInMs,
+) {
+  smack: List<Event> = if has_smack { [:tick, :quiet(150ms)] } else { [] }
+  lead_in: List<Event> = [:murmur(1ms * voiced_ms), :breath(1ms * faint_ms)]
+  events = good + smack + lead_in + [:click, :quiet(170ms), :click, :quiet(1s)]
+  lines = script.parse(two_lines)
+  found = doubts.find(split(lines, place.scan(events), sketch.settings))
+  if voiced_ms > 0 and voiced_ms + faint_ms >= 300 {
+    expect found is [kept] and kept.has(:possible_marker)
+  } else {
+    expect found.is_empty()
+  }
 }
 
 type Attempt = one_click | soft_pair | uneven_pair | blurred_pair
