@@ -7,7 +7,7 @@ None.
 1. No cut lands in a sound: cuts fall only in quiet stretches.
 2. Each clip is an exact slice of my recording.
 3. Clips follow the order of my script, and never overlap.
-4. A take that I marked with a double click is never used.
+4. A take that I marked with a double click is never used. Where the rule for soft sounds keeps speech that I may have marked, its clip is listed.
 5. The fast scan finds the same quiet and loud runs as a plain one.
 6. Every line of my script either gets a clip or is listed as having none.
 7. None of my files is overwritten, and I never get half a folder of clips.
@@ -22,7 +22,8 @@ None.
 - A clip keeps up to 100 ms of quiet before its speech and 200 ms after, but never more than half the way to the next sound.
 - If the recording starts or stops in speech, the clip runs to that end, and is listed as doubtful.
 - A click peaks within 10 ms, and lasts at most 200 ms unless the rest is a softer echo. Clicks that start within 600 ms of each other make one marker, however many there are.
-- A double click may come in the echo of the bad take, or after a rustle. It then counts if no loud speech follows within 200 ms. Speech that runs into it and stays 6 dB under the click level is taken for a rustle, so the piece before that is discarded too.
+- A double click may come in the echo of the bad take, or after a rustle. It then counts if no loud speech follows within 200 ms.
+- A soft sound that runs into a double click is speech if it lasts at least 300 ms before the first click, and that part is loud enough to be speech alone. Its last 10 ms don't count toward loudness, since the click may be rising. It's then the end of the bad take, and a clip that has the last speech before it is listed as having a click. Anything shorter or softer is a rustle, so the speech before it is discarded.
 - A second double click with no speech since the first discards nothing more.
 - A single loud click, or a pair that's up to 12 dB too soft, discards nothing, but makes the clip before it doubtful. A soft pair can go unnoticed in a room that echoes.
 - Sounds of up to 200 ms between two loud clicks are taken for a rattle, so a short word with a loud pop at each end acts as a double click.

@@ -6,7 +6,7 @@
 // A room's echo can join two clicks into one long sound. So the recording is also scanned at a
 // level above the echo, where the loud runs are called *spikes*.
 import ./audio { Rate, samples_in }
-import ./runs { Level, Sound }
+import ./runs { Level, Scan, Sound }
 
 const max_attack = 10ms
 const instant = 2ms             // This is less than a cycle of a speaking voice.
@@ -14,6 +14,9 @@ const max_click_length = 200ms  // This leaves room for an echo.
 const max_spike_length = 50ms
 const max_click_spacing = 600ms
 const min_stop = 200ms  // The syllables of a phrase come closer than this.
+
+// A soft sound that runs into a double click is only a rustle if it's shorter than this.
+const min_murmur_length = 300ms
 
 // A pair of clicks that's within 12 dB of the click level may have been meant as a marker.
 const soft_click_ratio = 4
@@ -25,20 +28,25 @@ pub type Role =
   | marker         // part of a loud double click
   | suspect_voice  // speech with a click in it, or a click with a long echo
   | marked_voice   // speech that runs into a loud double click, or whose echo does
+  | marked_murmur  // the same, but so soft that it may be a long rustle
 
-pub fn Role.has_voice(self) -> Bool { self is :voice | :suspect_voice | :marked_voice }
-pub fn Role.has_marker(self) -> Bool { self is :marker | :marked_voice }
+pub fn Role.has_voice(self) -> Bool {
+  self is :voice | :suspect_voice | :marked_voice | :marked_murmur
+}
+
+pub fn Role.has_marker(self) -> Bool { self is :marker | :marked_voice | :marked_murmur }
 
 pub fn spike_level(click_level: Level) -> Level { click_level / 2 }
 
 // Returns the role of each sound.
-pub fn classify(sounds: [Sound], spikes: [Sound], click_level: Level, rate: Rate) -> List<Role> {
-  claim result.size == sounds.size
+pub fn classify(scan: Scan, click_level: Level, rate: Rate) -> List<Role> {
+  claim result.size == scan.sounds.size
 
+  Scan { sounds, spikes, .. } = scan
   var roles = sounds.map(sound => role_alone(sound, click_level, rate))
   mark_pairs(sounds, click_level / soft_click_ratio, rate, :suspect, edit roles)
   mark_pairs(sounds, click_level, rate, :marker, edit roles)
-  mark_echoing_pairs(sounds, spikes, click_level, rate, edit roles)
+  mark_echoing_pairs(scan, click_level, rate, edit roles)
   suspect_hidden_clicks(sounds, spikes, click_level, rate, edit roles)
   roles
 }
@@ -83,13 +91,8 @@ fn mark_pairs(sounds: [Sound], level: Level, rate: Rate, role: Role, edit roles:
 
 // Two syllables may have sharp spikes too. So unless a pair begins its sound, the speaker has to
 // have stopped, and a first spike that's as long as a vowel has to be louder than the speech.
-fn mark_echoing_pairs(
-  sounds: [Sound],
-  spikes: [Sound],
-  level: Level,
-  rate: Rate,
-  edit roles: [Role],
-) {
+fn mark_echoing_pairs(scan: Scan, level: Level, rate: Rate, edit roles: [Role]) {
+  Scan { sounds, spikes, .. } = scan
   var last_loud: Size? = none
   for at, second in spikes {
     if second.peak < level { continue }
@@ -109,9 +112,18 @@ fn mark_echoing_pairs(
 
     roles[from + 1..to + 1].fill(:marker)
     if roles[from].has_marker() { continue }
-    follows_speech = has_syllable(spikes, sounds[from].start, first.start, rate)
-    roles[from] = if follows_speech { :marked_voice } else { :marker }
+    roles[from] = role_with_marker(sounds[from], first, scan, rate)
   }
+}
+
+// Judges a sound by what it has before `click`, which begins a double click.
+fn role_with_marker(sound: Sound, click: Sound, scan: Scan, rate: Rate) -> Role {
+  if has_syllable(scan.spikes, sound.start, click.start, rate) { return :marked_voice }
+  if click.start - sound.start < samples_in(min_murmur_length, rate) { return :marker }
+
+  // The click makes a swell of its own as it rises.
+  swells = starting_in(scan.swells, sound.start, click.start - samples_in(max_attack, rate))
+  if swells.is_empty() { :marker } else { :marked_murmur }
 }
 
 // Finds the loud clicks that are inside a longer sound, and in no marker.
@@ -149,10 +161,13 @@ fn speech_goes_on(spikes: [Sound], first: Sound, last: Sound, rate: Rate) -> Boo
 
 // Whether the loud part of a syllable starts among the samples `start..end`.
 fn has_syllable(spikes: [Sound], start: Int, end: Int, rate: Rate) -> Bool {
-  later = spikes[spikes.partition_point(spike => spike.start < start)..]
-  later[..later.partition_point(spike => spike.start < end)].any(
-    spike => not is_brief(spike, rate) and not is_sharp(spike, rate)
-  )
+  starting_in(spikes, start, end)
+    .any(spike => not is_brief(spike, rate) and not is_sharp(spike, rate))
+}
+
+fn starting_in(runs: [Sound], start: Int, end: Int) -> [Sound] {
+  later = runs[runs.partition_point(run => run.start < start)..]
+  later[..later.partition_point(run => run.start < end)]
 }
 
 fn are_close(first: Sound, second: Sound, rate: Rate) -> Bool {

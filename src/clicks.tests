@@ -1,8 +1,7 @@
 import ./sketch { Event }
 
 fn roles_of(events: [Event]) -> List<Role> {
-  scan = sketch.scan(events)
-  classify(scan.sounds, scan.spikes, sketch.click_level, sketch.rate)
+  classify(sketch.scan(events), sketch.click_level, sketch.rate)
 }
 
 test "two loud clicks are a marker, up to 600 ms apart" {
@@ -32,12 +31,8 @@ test "a pair that's a little too soft is suspect, but one soft click isn't" {
 
 // Returns the role of one long sound that has these spikes in it.
 fn role_with_spikes(spikes: [Event]) -> Role {
-  classify(
-    sketch.sounds([:shout(600ms)]),
-    sketch.sounds(spikes),
-    sketch.click_level,
-    sketch.rate,
-  )[0]
+  scan = Scan { ..sketch.scan([:shout(600ms)]), spikes: sketch.sounds(spikes) }
+  classify(scan, sketch.click_level, sketch.rate)[0]
 }
 
 test "two spikes make a long sound a marker only if they're sharp, and begin it or end the speech" {
@@ -59,5 +54,6 @@ test "two abrupt vowels at the end of louder speech aren't a marker" {
     Sound { start: 7_000, end: 7_600, peak: 15_000, peak_at: 7_002 },
   ]
   sounds = [Sound { ..loudest, start: 0, end: 8_000 }]
-  expect classify(sounds, spikes, sketch.click_level, sketch.rate) == [:suspect_voice]
+  scan = Scan { sounds, swells: sounds, spikes, sample_count: 8_000 }
+  expect classify(scan, sketch.click_level, sketch.rate) == [:suspect_voice]
 }

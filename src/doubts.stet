@@ -1,6 +1,7 @@
 // Finds the reasons that someone should listen to a clip.
 import ./align { Span }
 import ./audio { samples_in, seconds_in }
+import ./phrases
 import ./recording { min_quiet }
 import ./session { Session }
 
@@ -47,7 +48,7 @@ fn applies(doubt: Doubt, split: Session, index: Size, close_calls: Set<Size>) ->
   length = span.seconds(split.timings)
   expected = split.matched.expected[clip.line]
   match doubt {
-    :possible_marker => has_suspect_click(split, index)
+    :possible_marker => has_suspect_click(split, index) or precedes_murmur(split, index)
     :near_discard => split.matched.reading.discards.any(discard => discard.first == span.end)
       and align.pause_before(split.timings, span.end) < split.matched.boundary
     :in_echo => follows_echo(split, index)
@@ -70,6 +71,18 @@ fn has_suspect_click(split: Session, index: Size) -> Bool {
   }
 
   false
+}
+
+// If the murmur was only a rustle, then its double click was meant for this clip.
+fn precedes_murmur(split: Session, index: Size) -> Bool {
+  next = split.sounds.partition_point(sound => sound.start < split.clips[index].end)
+  phrases.opens_with_murmur(
+    split.sounds[next..],
+    split.roles[next..],
+    split.quiet_level,
+    split.min_gap,
+    split.rate,
+  )
 }
 
 // A word that starts in the echo of a double click is part of its sound, and is left out with it.

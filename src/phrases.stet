@@ -12,6 +12,11 @@ const max_pause_in_word = 200ms
 const min_speech_length = 60ms
 const min_speech_ratio = 3
 
+// A sound has to rise above this to be speech. None can, if that's beyond full scale.
+pub fn swell_level(quiet_level: Level) -> Level {
+  Level(min(Int(quiet_level) * min_speech_ratio - 1, 32_768))
+}
+
 // The sounds `first..end`.
 pub data Phrase {
   first: Size,
@@ -41,12 +46,14 @@ pub spec fn are_marked_rightly(phrases: [Phrase], roles: [Role], count: Int) -> 
 }
 
 pub spec fn has_marker(roles: [Role], first: Int, end: Int) -> Bool {
-  any at, role in roles { first <= at < end and role is :marker | :marked_voice }
+  any at, role in roles {
+    first <= at < end and role is :marker | :marked_voice | :marked_murmur
+  }
 }
 
 // This sound is long and loud enough to be speech all by itself.
 pub spec fn is_word(sound: Sound, role: Role, quiet_level: Level, rate: Rate) -> Bool {
-  role is :voice | :suspect_voice | :marked_voice
+  role is :voice | :suspect_voice | :marked_voice | :marked_murmur
     and sound.end - sound.start >= rate * 60 / 1_000
     and sound.peak >= 3 * quiet_level
 }
@@ -69,7 +76,7 @@ pub spec fn have_every_word(
 
 pub spec fn has_voice(roles: [Role], first: Int, end: Int) -> Bool {
   any at, role in roles {
-    first <= at < end and role is :voice | :suspect_voice | :marked_voice
+    first <= at < end and role is :voice | :suspect_voice | :marked_voice | :marked_murmur
   }
 }
 
@@ -107,7 +114,7 @@ pub fn group(
   claim every phrase in result { has_voice(roles, phrase.first, phrase.end) }
   claim are_separated(result, sounds, min_gap, rate)
 
-  word_pause = samples_in(min(max_pause_in_word, min_gap), rate)
+  word_pause = pause_after_word(min_gap, rate)
   gap = min_gap.float_seconds()
   var phrases = List<Phrase>(), at: Size = 0
   while at < sounds.size {
@@ -133,6 +140,35 @@ pub fn group(
   }
 
   phrases
+}
+
+// Whether the first speech in these sounds is a murmur that runs into a double click.
+pub fn opens_with_murmur(
+  sounds: [Sound],
+  roles: [Role],
+  quiet_level: Level,
+  min_gap: Duration,
+  rate: Rate,
+) -> Bool {
+  proved require every sound in sounds { sound.start < sound.end }
+
+  var at: Size = 0
+  while at < sounds.size {
+    end = end_of_burst(sounds, roles, at, pause_after_word(min_gap, rate))
+    if is_speech(sounds[at..end], roles[at..end], quiet_level, rate) {
+      return roles[end - 1] is :marked_murmur
+        and not is_speech(sounds[at..end - 1], roles[at..end - 1], quiet_level, rate)
+    }
+
+    at = end
+  }
+
+  false
+}
+
+// Sounds that are closer than this many samples make one *burst*, as the pieces of a word do.
+fn pause_after_word(min_gap: Duration, rate: Rate) -> Int {
+  samples_in(min(max_pause_in_word, min_gap), rate)
 }
 
 // Returns the first sound after `first` that is a marker, or follows one or a pause.

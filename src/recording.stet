@@ -4,6 +4,7 @@ import io
 import system
 import ./audio { Rate, samples_in }
 import ./clicks
+import ./phrases
 import ./runs { Level, Scan, Scanner, sample_bytes }
 import ./wav
 
@@ -64,6 +65,7 @@ pub fn Recording.scan(self, quiet_level: Level, click_level: Level, rate: Rate) 
 pub fn scanner_for(quiet_level: Level, click_level: Level, rate: Rate) -> Scanner {
   Scanner {
     quiet_level,
+    swell_level: phrases.swell_level(quiet_level),
     spike_level: clicks.spike_level(click_level),
     min_quiet: samples_in(min_quiet, rate),
   }
@@ -113,6 +115,7 @@ fn Recording.scan_each(self, scanner: Scanner, stretches: [Stretch]) -> Scan {
   var whole = Scan {}
   room = min(@size / sample_bytes / scanner.min_quiet + 1, long_list_size)
   whole.sounds.reserve_exact(room)
+  whole.swells.reserve_exact(room)
   whole.spikes.reserve_exact(room)
   cores.fold(
     stretches,

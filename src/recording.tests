@@ -31,7 +31,7 @@ test "a recording that has shrunk gives no short scan" {
 
 test "a scan is the same wherever it's divided among the cores" {
   io.save("raw", sketch.render([:quiet(30ms), :speech(90ms), :quiet(20ms), :click, :tick]))
-  scanner = Scanner { quiet_level: 328, spike_level: 4_115, min_quiet: 160 }
+  scanner = Scanner { quiet_level: 328, swell_level: 983, spike_level: 4_115, min_quiet: 160 }
   var whole = Scan {}
   scanner.add(edit whole, io.read("raw"))
   expect whole.sounds.size == 2

@@ -30,10 +30,15 @@ pub data Sound {
 
 pub fn Sound.length(self) -> Int { @end - @start }
 
-// The runs at two levels: sounds at the quiet level, and spikes at another.
-pub data Scan { sounds: List<Sound> = [], spikes: List<Sound> = [], sample_count: Size = 0 }
+// The runs at three levels.
+pub data Scan {
+  sounds: List<Sound> = [],
+  swells: List<Sound> = [],  // the parts of sounds that are loud enough for speech
+  spikes: List<Sound> = [],  // the parts that are nearly as loud as a click
+  sample_count: Size = 0,
+}
 
-pub data Scanner { quiet_level: Level, spike_level: Level, min_quiet: MinQuiet }
+pub data Scanner { quiet_level: Level, swell_level: Level, spike_level: Level, min_quiet: MinQuiet }
 
 pub spec fn as_runs(sounds: [Sound]) -> [Run] { sounds.map(sound => sound.as_run()) }
 
@@ -43,10 +48,11 @@ pub spec fn Sound.as_run(self) -> Run {
 
 spec fn Scanner.rule(self, level: Level) -> Rule { Rule { level, min_quiet: @min_quiet } }
 
-// The scan has just the runs that the plain scan finds in these samples, at both levels.
+// The scan has just the runs that the plain scan finds in these samples, at each level.
 pub spec fn Scanner.matches_plain(self, scan: Scan, raw: [u8]) -> Bool {
   scan.sample_count * sample_bytes == raw.size
     and as_runs(scan.sounds) == @rule(@quiet_level).runs_in(levels_in(raw))
+    and as_runs(scan.swells) == @rule(@swell_level).runs_in(levels_in(raw))
     and as_runs(scan.spikes) == @rule(@spike_level).runs_in(levels_in(raw))
 }
 
@@ -65,6 +71,8 @@ pub spec fn Scanner.is_spaced(self, scan: Scan) -> Bool {
 spec fn Scanner.continues(self, before: Scan, raw: [u8], after: Scan) -> Bool {
   (levels, offset) = (levels_in(raw), before.sample_count)
   as_runs(after.sounds) == @rule(@quiet_level).continued(as_runs(before.sounds), levels, offset)
+    and as_runs(after.swells)
+      == @rule(@swell_level).continued(as_runs(before.swells), levels, offset)
     and as_runs(after.spikes)
       == @rule(@spike_level).continued(as_runs(before.spikes), levels, offset)
 }
@@ -117,6 +125,7 @@ pub fn Scanner.append(self, edit scan: Scan, later: Scan) {
   }
 
   @add_runs(edit scan.sounds, later.sounds, scan.sample_count)
+  @add_runs(edit scan.swells, later.swells, scan.sample_count)
   @add_runs(edit scan.spikes, later.spikes, scan.sample_count)
   scan.sample_count += later.sample_count
   proof @stretches_join(old scan, later, scan)
@@ -133,7 +142,7 @@ fn Sound.delayed(self, by: Size) -> Sound {
 }
 
 // A quiet run can't fit between two loud samples of one block, so only its first, last and loudest
-// matter. One pass finds its peak for both levels, and masks are made only to find those three.
+// matter. One pass finds its peak for every level, and masks are made only to find those three.
 simd fn Scanner.add_masks(self, edit scan: Scan, bytes: [u8]) {
   require bytes.size % mask_bytes == 0
   claim @continues(old scan, bytes, scan) and scan.sample_count == old scan.sample_count
@@ -150,6 +159,10 @@ simd fn Scanner.add_masks(self, edit scan: Scan, bytes: [u8]) {
     prove bytes[..at] + block == bytes[..min(at + block_bytes, bytes.size)]
     if peak > @quiet_level {
       @add_block(edit scan.sounds, block, offset, @quiet_level, peak)
+    }
+
+    if peak > @swell_level {
+      @add_block(edit scan.swells, block, offset, @swell_level, peak)
     }
 
     if peak > @spike_level {

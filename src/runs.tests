@@ -24,18 +24,19 @@ fn plain_scan(samples: [i16], quiet_level: Int, min_quiet: Int) -> List<Sound> {
 }
 
 // Gives the scanner pieces of these sizes, and then the rest. Those of an odd size are scanned by
-// themselves, and appended. Returns the sounds, and checks the spikes.
+// themselves, and appended. Returns the sounds, and checks the other runs.
 fn fast_scan(
   samples: [i16],
   quiet_level: Level,
   min_quiet: MinQuiet,
   pieces: [u8] = [],
+  swell_level: Level = 299,
   spike_level: Level = 390,
 ) -> List<Sound> {
   var bytes = List<u8>()
   for sample in samples { bytes.put_le16(u16.wrap(sample)) }
 
-  scanner = Scanner { quiet_level, spike_level, min_quiet }
+  scanner = Scanner { quiet_level, swell_level, spike_level, min_quiet }
   var scan = Scan {}, at = 0
   for piece in pieces {
     end = min(at + 2 * Int(piece), bytes.size)
@@ -52,6 +53,7 @@ fn fast_scan(
 
   scanner.add(edit scan, bytes[at..])
   expect scan.sample_count == samples.size
+  expect scan.swells == plain_scan(samples, swell_level, min_quiet)
   expect scan.spikes == plain_scan(samples, spike_level, min_quiet)
   scan.sounds
 }
@@ -59,10 +61,12 @@ fn fast_scan(
 test "the runs match a plain scan, on any samples" (
   samples: List<i16>,
   level: Level,
+  swell_level: Level,
   spike_level: Level,
   pieces: List<u8>,
 ) {
-  expect fast_scan(samples, level, 64, pieces, spike_level) == plain_scan(samples, level, 64)
+  expect fast_scan(samples, level, 64, pieces, swell_level, spike_level)
+    == plain_scan(samples, level, 64)
 }
 
 test "the runs match a plain scan, near both limits" (seed: u32, extra: u8, pieces: List<u8>) {

@@ -17,6 +17,8 @@ pub type Session {
   pub readonly sounds: List<Sound>,
   pub readonly sample_count: Size,
   pub readonly rate: Rate,
+  pub readonly quiet_level: Level,
+  pub readonly min_gap: Duration,
   pub readonly roles: List<Role>,  // for each sound
   pub readonly heard: ProofOnly<List<Phrase>>,
   pub readonly timings: List<Timing>,  // for each phrase
@@ -62,8 +64,7 @@ pub fn split(lines: [Line], take scan: Scan, settings: Settings) -> Session {
   proved require runs.are_apart(scan.sounds, scan.sample_count, settings.rate / 50)  // 20 ms
   claim result.lines == lines and result.rate == settings.rate
   claim result.sounds == scan.sounds and result.sample_count == scan.sample_count
-  claim result.roles
-    == clicks.classify(scan.sounds, scan.spikes, settings.click_level, settings.rate)
+  claim result.roles == clicks.classify(scan, settings.click_level, settings.rate)
   claim result.heard == phrases.group(
     scan.sounds, result.roles, settings.quiet_level, settings.min_gap, settings.rate,
   )
@@ -77,7 +78,7 @@ pub fn split(lines: [Line], take scan: Scan, settings: Settings) -> Session {
 
   // Whatever the phrases are, nobody hears a double click in a clip, or the last word before one.
   claim every at, sound in result.sounds {
-    if result.roles[at] is :marker | :marked_voice { result.leaves_out(sound) }
+    if result.roles[at] is :marker | :marked_voice | :marked_murmur { result.leaves_out(sound) }
   }
 
   claim every at, sound in result.sounds {
@@ -87,10 +88,10 @@ pub fn split(lines: [Line], take scan: Scan, settings: Settings) -> Session {
     }
   }
 
-  Scan { sounds, spikes, sample_count } = take scan
   Settings { rate, quiet_level, click_level, min_gap } = settings
-  roles = clicks.classify(sounds, spikes, click_level, rate)
-  _ = take spikes  // The matcher can use their memory.
+  roles = clicks.classify(scan, click_level, rate)
+  Scan { sounds, swells, spikes, sample_count } = take scan
+  _ = (take swells, take spikes)  // The matcher can use their memory.
   heard = phrases.group(sounds, roles, quiet_level, min_gap, rate)
   timings = heard.map(phrase => Timing {
     start: seconds_in(sounds[phrase.first].start, rate),
@@ -107,6 +108,8 @@ pub fn split(lines: [Line], take scan: Scan, settings: Settings) -> Session {
     sounds,
     sample_count,
     rate,
+    quiet_level,
+    min_gap,
     roles,
     heard: proof_only(heard),
     timings,

@@ -39,6 +39,7 @@ pub fn Event.shape(self) -> (Duration, u16, Duration) {
 pub fn scan(events: [Event]) -> Scan {
   Scan {
     sounds: sounds(events),
+    swells: sounds(events).filter(sound => sound.peak >= 3 * quiet_level),
     spikes: sounds(events).filter(sound => sound.peak > click_level / 2),
     sample_count: events.sum(event => samples(event.shape().0)),
   }

@@ -1,14 +1,16 @@
-// The plain scan's lemmas, for both levels at once.
+// The plain scan's lemmas, for all three levels at once.
 part of runs
 
 proof fn Scanner.pieces_add_up(self, scan: Scan, first: [u8], second: [u8]) {
   require first.size % sample_bytes == 0
   claim @adds_up(@quiet_level, scan.sounds, first, second, scan.sample_count)
+  claim @adds_up(@swell_level, scan.swells, first, second, scan.sample_count)
   claim @adds_up(@spike_level, scan.spikes, first, second, scan.sample_count)
 
   levels_add_up(first, second)
   (a, b) = (levels_in(first), levels_in(second))
   @rule(@quiet_level).pieces_add_up(as_runs(scan.sounds), a, b, scan.sample_count)
+  @rule(@swell_level).pieces_add_up(as_runs(scan.swells), a, b, scan.sample_count)
   @rule(@spike_level).pieces_add_up(as_runs(scan.spikes), a, b, scan.sample_count)
 }
 
@@ -54,6 +56,8 @@ proof fn Scanner.still_matches(self, before: Scan, raw: [u8], after: Scan) {
 proof fn Scanner.stretches_join(self, before: Scan, later: Scan, after: Scan) {
   require as_runs(after.sounds)
     == all_joined(as_runs(before.sounds), as_runs(later.sounds), before.sample_count, @min_quiet)
+  require as_runs(after.swells)
+    == all_joined(as_runs(before.swells), as_runs(later.swells), before.sample_count, @min_quiet)
   require as_runs(after.spikes)
     == all_joined(as_runs(before.spikes), as_runs(later.spikes), before.sample_count, @min_quiet)
   require after.sample_count == before.sample_count + later.sample_count
@@ -74,6 +78,7 @@ proof fn Scanner.stretches_join(self, before: Scan, later: Scan, after: Scan) {
     }
   } by {
     @rule(@quiet_level).stretches_join(as_runs(before.sounds), levels_in(raw), before.sample_count)
+    @rule(@swell_level).stretches_join(as_runs(before.swells), levels_in(raw), before.sample_count)
     @rule(@spike_level).stretches_join(as_runs(before.spikes), levels_in(raw), before.sample_count)
     @still_matches(before, raw, after)
   }
