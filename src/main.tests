@@ -160,6 +160,42 @@ test "a bad take that ends in soft speech may begin before a pause" with scenari
   ])
 }
 
+const scrap_then_retake: List<Event> = [
+  :quiet(100ms),
+  :speech(120ms),
+  :quiet(1.2s),
+  :speech(500ms),
+  :quiet(300ms),
+  :click,
+  :quiet(150ms),
+  :click,
+  :quiet(1s),
+  :speech(3s),
+  :quiet(100ms),
+]
+
+const door_line = "door (3s): The door is locked. Find the key."
+
+test "a quick one-word line isn't discarded with the next line's bad take" with scenarios {
+  expect_list(scrap_then_retake, "cave ({each("0.9", "1")}s): Cave.\n{door_line}", 0, [
+    "Wrote 2 clips for 2 lines. Discarded 1 take.",
+    "1 item to check.",
+    "Item 1. Check cave, script line 1, at the start. It is much shorter than expected. A different choice of pauses fits nearly as well. The words are: Cave.",
+    "End of list.",
+  ])
+}
+
+test "for a longer line, such a scrap is a false start" with scenarios {
+  cave_line = "cave ({each("1.001", "1.5")}s): The cave is dark."
+  expect_list(scrap_then_retake, "{cave_line}\n{door_line}", 1, [
+    "Wrote 1 clip for 2 lines. Discarded 1 take.",
+    "2 items to check.",
+    "Item 1. No clip for cave, script line 1. The words are: The cave is dark.",
+    "Item 2. Unused sound at the start, before any clip. It lasts 0.1 seconds. It was discarded with the take after it.",
+    "End of list.",
+  ])
+}
+
 type Noise = word | shout | breath | click | soft_click | dip | pause
 type Noises = List<Noise> where it.size <= 16
 
