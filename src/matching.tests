@@ -122,3 +122,90 @@ test "fewer than five takes with estimated lengths never set the pace" (
   expect session.lines[0].length is :estimated(length)
     and found.expected[0] == length.float_seconds()
 }
+
+fn lines_of(lengths: [Duration]) -> List<Line> {
+  lengths.map(length => Line { number: 1, name: "", words: "", length: :given(length) })
+}
+
+// Each phrase has the pause before it, its length, and whether it's marked.
+fn phrases_of(said: [(Duration, Duration, Bool)]) -> List<Timing> {
+  var phrases = List<Timing>(), now = 0.0
+  for (pause, length, is_marked) in said {
+    start = now + pause.float_seconds()
+    now = start + length.float_seconds()
+    phrases.push(Timing { start, end: now, is_marked })
+  }
+
+  phrases
+}
+
+// Returns each take's line, its first phrase and its end.
+fn Match.outline(self) -> List<(Int, Int, Int)> {
+  @reading.takes.map(kept => (Int(kept.line), Int(kept.span.first), Int(kept.span.end)))
+}
+
+type ShortMs = Int where 60 <= it <= 1_000
+type FullGapMs = Int where 900 <= it <= 3_000
+
+test "however quick a short line is, a full gap saves it from the bad take after it" (
+  expected_ms: ShortMs,
+  said_ms: ShortMs,
+  gap_ms: FullGapMs,
+) {
+  phrases = phrases_of([
+    (1.2s, 4s, false),
+    (1.2s, 1ms * said_ms, false),
+    (1ms * gap_ms, 500ms, true),
+    (1.2s, 3s, false),
+    (1.2s, 2s, false),
+  ])
+
+  found = match_lines(phrases, lines_of([4s, 1ms * expected_ms, 3s, 2s]))
+  expect found.outline() == [(0, 0, 1), (1, 1, 2), (2, 3, 4), (3, 4, 5)]
+}
+
+table Utterance | said: Duration | expected: Duration {
+  snap          | 60ms           | 1s
+  word          | 150ms          | 800ms
+  sentence      | 1.5s           | 1.5s
+  speech        | 6s             | 6s
+}
+
+type Utterances = List<(Bool, Utterance, Bool)> where it.size <= 16
+type Script = List<Utterance> where it.size <= 10
+
+test "no short line goes without while speech in its place is discarded from across a gap" (
+  said: Utterances,
+  wanted: Script,
+) {
+  phrases = phrases_of(
+    said.map(((is_gap, what, is_marked)) => (if is_gap { 2s } else { 300ms }, what.said, is_marked))
+  )
+
+  found = match_lines(phrases, lines_of(wanted.map(what => what.expected)))
+  Reading { takes, discards, extras, .. } = found.reading
+  for line, what in wanted {
+    if what.expected > 1s or takes.any(kept => kept.line == line) { continue }
+    from = takes.last_where(kept => kept.line < line)?.span.end else 0
+    to = takes.first_where(kept => kept.line > line)?.span.first else phrases.size
+    for at in from + 1..to {
+      is_in_discard = discards.any(span => span.first < at < span.end)
+      expect not is_in_discard or align.pause_before(phrases, at) < found.boundary
+    }
+  }
+
+  // No other line pays for that, and a take that may have been marked is a close call.
+  (_, cheapest) = align.best_of(phrases, [found.expected], found.boundary)
+  close_calls = found.close_calls(phrases)
+  expect cheapest.takes.all(kept => takes.has(kept))
+  for kept in takes.filter(kept => not cheapest.takes.has(kept)) {
+    expect wanted[kept.line].expected <= 1s and close_calls.has(kept.line)
+    expect align.pause_before(phrases, kept.span.end) >= found.boundary
+  }
+
+  spans = takes.map(kept => kept.span) + discards + extras
+  for at, phrase in phrases {
+    expect spans.count(span => span.first <= at < span.end) == 1
+    expect phrase.is_marked == discards.any(span => span.end == at + 1)
+  }
+}
