@@ -1,13 +1,14 @@
 # Notes
 
 ## Open questions
-None.
+- **Can a take be too long for a short line to keep?** No limit was given, and a drawn-out "Nooo!" should be kept, so there's none. But if a short line is skipped, and the next line's bad take has a full gap before its end, the short line gets the start of that take. The clip is listed, and the exit code is 0.
+- **Should a short line also get its take back from a neighbor's clip?** A very quick word can be taken for the end of the line before it, even across a full gap. Its own line is then listed as having no clip. Only a take that would be discarded is given back.
 
 ## Rules that must always hold
 1. No cut lands in a sound: cuts fall only in quiet stretches.
 2. Each clip is an exact slice of my recording.
 3. Clips follow the order of my script, and never overlap.
-4. A take that I marked with a double click is never used. Where the rule for soft sounds keeps speech that I may have marked, its clip is listed.
+4. A take that I marked with a double click is never used. Where the rule for soft sounds or for short lines keeps speech that I may have marked, its clip is listed.
 5. The fast scan finds the same quiet and loud runs as a plain one.
 6. Every line of my script either gets a clip or is listed as having none.
 7. None of my files is overwritten, and I never get half a folder of clips.
@@ -28,7 +29,8 @@ None.
 - A single loud click, or a pair that's up to 12 dB too soft, discards nothing, but makes the clip before it doubtful. A soft pair can go unnoticed in a room that echoes.
 - Sounds of up to 200 ms between two loud clicks are taken for a rattle, so a short word with a loud pop at each end acts as a double click.
 - A sound that stands alone is ignored if it's shorter than 60 ms, or less than about 10 dB above the quiet level.
-- A good take just before a bad one may be discarded with it, if the gap between them is unusually short or the good take is much shorter than expected. Its line is then listed as having no clip.
+- A good take just before a bad one may be discarded with it, if the gap between them is unusually short, or if it's far from the length of a line that's expected to take over a second. Its line is then listed as having no clip.
+- A line that's expected to take at most a second, at the speaker's pace, and that would have no clip, keeps speech in its place that would be discarded from across a gap. Its clip is listed with "A different choice of pauses fits nearly as well." If gaps divide that speech, each such line in turn gets the first piece that isn't much too long, or else the first.
 - If a line is read twice with no click, the take that fits better is normally used, and the other is listed as unused sound.
 - Speech that's discarded with a bad take is also listed as unused sound, if the pause after it looks like a gap between lines.
 - The speaker's pace is only measured if at least five lines with no given length have takes. If a longer script has fewer than five takes in all, the best of four set paces is used.

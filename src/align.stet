@@ -221,8 +221,16 @@ fn Costs.close_calls(self, best: Reading, margin: F64) -> Set<Size> {
   lines
 }
 
+pub fn is_too_short(length: F64, expected: F64) -> Bool {
+  length < expected and is_odd_length(length, expected)
+}
+
+pub fn is_too_long(length: F64, expected: F64) -> Bool {
+  length > expected and is_odd_length(length, expected)
+}
+
 // Whether a take's length is surprising for its line. Both are in seconds.
-pub fn is_odd_length(length: F64, expected: F64) -> Bool {
+fn is_odd_length(length: F64, expected: F64) -> Bool {
   misfit(log_length(length) - log_length(expected)) > close_call_cost
 }
 

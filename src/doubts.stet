@@ -52,8 +52,8 @@ fn applies(doubt: Doubt, split: Session, index: Size, close_calls: Set<Size>) ->
     :near_discard => split.matched.reading.discards.any(discard => discard.first == span.end)
       and align.pause_before(split.timings, span.end) < split.matched.boundary
     :in_echo => follows_echo(split, index)
-    :too_short => length < expected and align.is_odd_length(length, expected)
-    :too_long => length > expected and align.is_odd_length(length, expected)
+    :too_short => align.is_too_short(length, expected)
+    :too_long => align.is_too_long(length, expected)
     :close_call => close_calls.has(clip.line)
     :cut_off => is_cut_off(split, span)
   }

@@ -1,7 +1,7 @@
 // Matches phrases to lines for a speaker whose habits aren't known. It guesses how fast they talk
 // and how long they wait between lines, finds the best reading, and then improves the guess from
 // that reading.
-import ./align { Reading, Take, Timing }
+import ./align { Reading, Span, Take, Timing }
 import ./script { Line }
 
 // These stand in where a session gives nothing to measure.
@@ -16,6 +16,9 @@ const boundary_share = 0.6
 
 // Fewer takes than this say too little about the speaker, and would just be fitted.
 const min_takes_to_measure = 5
+
+// For a line that's expected to take more seconds than this, a scrap is likely a false start.
+const max_short_line = 1.0
 
 data Speaker {
   pace: F64,  // how many times longer than its estimate a line takes
@@ -39,6 +42,14 @@ pub fn Match.close_calls(self, phrases: [Timing]) -> Set<Size> {
 }
 
 pub fn match_lines(phrases: [Timing], lines: [Line]) -> Match {
+  claim result.is_usable(phrases, lines)
+
+  var found = match_speaker(phrases, lines)
+  found.spare_short_lines(phrases)
+  found
+}
+
+fn match_speaker(phrases: [Timing], lines: [Line]) -> Match {
   claim result.is_usable(phrases, lines)
 
   gap = first_gap(phrases, lines.size)
@@ -70,6 +81,64 @@ fn best_match(paces: [F64], gap: F64, phrases: [Timing], lines: [Line]) -> Match
   boundary = gap * boundary_share
   (best, reading) = align.best_of(phrases, guesses, boundary)
   Match { reading, expected: guesses[best], boundary }
+}
+
+// A quick word may fit its line so badly that it's cheaper to discard it with the bad take after
+// it. This gives it back. The reading keeps the cheapest one's cost, so each such line is a close
+// call.
+fn Match.spare_short_lines(edit self, phrases: [Timing]) {
+  swept = @swept_pieces(phrases)
+  var index: Size = 0  // of the first take that isn't of an earlier line
+  for line, expected in copy @expected {
+    next = @reading.takes.get(index)
+    if next?.line == line {
+      index += 1
+    } else if expected <= max_short_line {
+      from = if index == 0 { 0 } else { @reading.takes[index - 1].span.end }
+      to = next?.span.first else phrases.size
+      pieces = swept.filter(piece => from <= piece.first and piece.end <= to)
+      span = likeliest_take(pieces, expected, phrases) else continue
+      @reading.takes.insert(index, Take { line, span })
+      @stop_discarding(span)
+      index += 1
+    }
+  }
+}
+
+// Divides each discard at the pauses that look like gaps between lines, and leaves out its last
+// piece, which is marked.
+fn Match.swept_pieces(self, phrases: [Timing]) -> List<Span> {
+  var pieces = List<Span>()
+  for discard in @reading.discards {
+    var first = discard.first, end = discard.first
+    while not phrases[end].is_marked {
+      end += 1
+      if align.pause_before(phrases, end) >= @boundary {
+        pieces.push(Span { first, end })
+        first = end
+      }
+    }
+  }
+
+  pieces
+}
+
+// The earliest piece is the least likely to be part of the bad take. But one that's much too long
+// is more likely a remark, or another take of the line before.
+fn likeliest_take(pieces: [Span], expected: F64, phrases: [Timing]) -> Span? {
+  pieces.first_where(piece => not align.is_too_long(piece.seconds(phrases), expected))
+    else pieces.first()
+}
+
+// What its discard has before `span` is cut off from the double click, and so is merely unused.
+fn Match.stop_discarding(edit self, span: Span) {
+  edit discard = @reading.discards.first_where(each => each.end > span.end)
+    else panic("the span is in a discard")
+  first = replace(edit discard.first, span.end)
+  if first < span.first {
+    at = @reading.extras.partition_point(extra => extra.first < first)
+    @reading.extras.insert(at, Span { first, end: span.first })
+  }
 }
 
 // Supposes that the longest pauses are the gaps between lines.

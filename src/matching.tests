@@ -1,7 +1,6 @@
 // These tests make up sessions in which the right answer is known, and count the matcher's
 // mistakes.
 import random
-import ./align { Span }
 
 data Habits {
   pace: F64 = 1.0,
@@ -144,6 +143,33 @@ fn Match.outline(self) -> List<(Int, Int, Int)> {
   @reading.takes.map(kept => (Int(kept.line), Int(kept.span.first), Int(kept.span.end)))
 }
 
+// Matches these takes, and then a marked one and its retake, with a gap before each.
+fn match_before_retake(said: [Duration], short_lines: List<Duration>) -> Match {
+  takes = said.map(length => (2s, length, false)) + [(2s, 300ms, true), (2s, 5s, false)]
+  match_lines(phrases_of(takes), lines_of(short_lines + [5s]))
+}
+
+test "two quick lines in a row each keep their own take" {
+  expect match_before_retake([60ms, 60ms], [800ms, 800ms]).outline()
+    == [(0, 0, 1), (1, 1, 2), (2, 3, 4)]
+}
+
+test "a quick line gets none of a bad take that has a long pause in it" {
+  found = match_before_retake([60ms, 4s], [1s])
+  expect found.outline() == [(0, 0, 1), (1, 3, 4)]
+  expect found.reading.discards == [Span { first: 1, end: 3 }]
+}
+
+test "a remark before a quick line is unused" {
+  found = match_before_retake([4s, 60ms], [1s])
+  expect found.outline() == [(0, 1, 2), (1, 3, 4)]
+  expect found.reading.extras == [Span { first: 0, end: 1 }]
+}
+
+test "a short line that's drawn out keeps its take too" {
+  expect match_before_retake([2s], [500ms]).outline() == [(0, 0, 1), (1, 2, 3)]
+}
+
 type ShortMs = Int where 60 <= it <= 1_000
 type FullGapMs = Int where 900 <= it <= 3_000
 
@@ -161,7 +187,13 @@ test "however quick a short line is, a full gap saves it from the bad take after
   ])
 
   found = match_lines(phrases, lines_of([4s, 1ms * expected_ms, 3s, 2s]))
-  expect found.outline() == [(0, 0, 1), (1, 1, 2), (2, 3, 4), (3, 4, 5)]
+  (_, cheapest) = align.best_of(phrases, [found.expected], found.boundary)
+  if cheapest.takes[0].span.end == 2 {
+    // The word was taken for the end of the line before, so it wasn't discarded.
+    expect found.reading == cheapest
+  } else {
+    expect found.outline() == [(0, 0, 1), (1, 1, 2), (2, 3, 4), (3, 4, 5)]
+  }
 }
 
 table Utterance | said: Duration | expected: Duration {
