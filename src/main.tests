@@ -196,6 +196,34 @@ test "for a longer line, such a scrap is a false start" with scenarios {
   ])
 }
 
+const run_line = "run (0.5s): Run. Now."
+
+test "a whispered last word is listed as a doubt" with scenarios {
+  events: List<Event> = [
+    :quiet(100ms),
+    :speech(500ms),
+    :quiet(500ms),
+    :breath(250ms),
+    :quiet(100ms),
+  ]
+  expect_list(events, run_line, 0, [
+    "Wrote 1 clip for 1 line. Discarded 0 takes.",
+    "1 item to check.",
+    "Item 1. Check run, script line 1, at the start. A soft sound just after it was left out, so its last word may be missing. The words are: Run. Now.",
+    "End of list.",
+  ])
+}
+
+test "a soft sound that's shorter, later or before the clip isn't listed" with scenarios {
+  (wait, length) = each((300ms, 240ms), (510ms, 300ms))
+  lead: List<Event> = [:quiet(100ms), :breath(300ms), :quiet(300ms), :speech(500ms)]
+  events = lead + [:quiet(wait), :breath(length), :quiet(100ms)]
+  expect_list(events, run_line, 0, [
+    "Wrote 1 clip for 1 line. Discarded 0 takes.",
+    "Nothing to check.",
+  ])
+}
+
 type Noise = word | shout | breath | click | soft_click | dip | pause
 type Noises = List<Noise> where it.size <= 16
 
