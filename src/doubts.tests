@@ -64,3 +64,26 @@ test "the only line with no given length isn't judged by its own pace" {
   )
   expect found[5].has(:too_short)
 }
+
+type WaitMs = Int where 20 <= it <= 700
+type PieceMs = Int where 30 <= it <= 300
+type DipMs = Int where 20 <= it < 200
+type Pieces = List<(DipMs, PieceMs)> where it.size <= 3
+
+test "a whisper is in its clip, or is doubted just if it's soon and long enough" (
+  wait: WaitMs,
+  first: PieceMs,
+  rest: Pieces,
+) {
+  var events: List<Event> = [:quiet(1s), :speech(1s), :quiet(1ms * wait), :breath(1ms * first)]
+  for (dip, ms) in rest { events += [:quiet(1ms * dip), :breath(1ms * ms)] }
+  whisper_end = sketch.scan(events).sample_count
+  events += [:quiet(300ms), :speech(4s), :quiet(1s)]
+
+  lines = script.parse("a (1s): A\nb (4s): B")
+  split = session.split(lines, sketch.scan(events), sketch.settings)
+  is_left_out = split.clips[0].end < whisper_end
+  length = first + rest.sum(((dip, ms)) => dip + ms)
+  warned = find(split).map(found => found.any(doubt => doubt.sentence.contains("A soft sound")))
+  expect warned == [is_left_out and wait <= 500 and length >= 250, false]
+}
