@@ -29,6 +29,7 @@
 - A single loud click, or a pair that's up to 12 dB too soft, discards nothing, but makes the clip before it doubtful. A soft pair can go unnoticed in a room that echoes.
 - Sounds of up to 200 ms between two loud clicks are taken for a rattle, so a short word with a loud pop at each end acts as a double click.
 - A sound that stands alone is ignored if it's shorter than 60 ms, or less than about 10 dB above the quiet level.
+- A clip is listed if a sound that's ignored for being too soft begins at most 500 ms after the clip's last sound, and lasts at least 250 ms. Pieces that are closer than both 200 ms and `--min-gap` make one sound, from the first's start to the last's end, but lip smacks alone don't count. That doubt comes last, and changes neither the clip nor the exit code.
 - A good take just before a bad one may be discarded with it, if the gap between them is unusually short, or if it's far from the length of a line that's expected to take over a second. Its line is then listed as having no clip.
 - A line that's expected to take at most a second, at the speaker's pace, and that would have no clip, keeps speech in its place that would be discarded from across a gap. Its clip is listed with "A different choice of pauses fits nearly as well." If gaps divide that speech, each such line in turn gets the first piece that isn't much too long, or else the first.
 - If a line is read twice with no click, the take that fits better is normally used, and the other is listed as unused sound.

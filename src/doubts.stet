@@ -1,7 +1,8 @@
 // Finds the reasons that someone should listen to a clip.
 import ./align { Span }
 import ./audio { samples_in, seconds_in }
-import ./phrases
+import ./cuts { Clip }
+import ./phrases { Rest }
 import ./recording { min_quiet }
 import ./session { Session }
 
@@ -15,6 +16,7 @@ pub table Doubt   | sentence: Str {
   too_long        | "It is much longer than expected."
   close_call      | "A different choice of pauses fits nearly as well."
   cut_off         | "The recording starts or stops in the middle of it."
+  lost_whisper    | "A soft sound just after it was left out, so its last word may be missing."
 }
 
 // Returns the doubts about each clip, the most serious first.
@@ -48,7 +50,8 @@ fn applies(doubt: Doubt, split: Session, index: Size, close_calls: Set<Size>) ->
   length = span.seconds(split.timings)
   expected = split.matched.expected[clip.line]
   match doubt {
-    :possible_marker => has_suspect_click(split, index) or precedes_murmur(split, index)
+    :possible_marker =>
+      has_suspect_click(split, index) or rest_after(clip, split).opens_with_murmur()
     :near_discard => split.matched.reading.discards.any(discard => discard.first == span.end)
       and align.pause_before(split.timings, span.end) < split.matched.boundary
     :in_echo => follows_echo(split, index)
@@ -56,6 +59,7 @@ fn applies(doubt: Doubt, split: Session, index: Size, close_calls: Set<Size>) ->
     :too_long => align.is_too_long(length, expected)
     :close_call => close_calls.has(clip.line)
     :cut_off => is_cut_off(split, span)
+    :lost_whisper => rest_after(clip, split).opens_with_whisper()
   }
 }
 
@@ -73,16 +77,16 @@ fn has_suspect_click(split: Session, index: Size) -> Bool {
   false
 }
 
-// If the murmur was only a rustle, then its double click was meant for this clip.
-fn precedes_murmur(split: Session, index: Size) -> Bool {
-  next = split.sounds.partition_point(sound => sound.start < split.clips[index].end)
-  phrases.opens_with_murmur(
-    split.sounds[next..],
-    split.roles[next..],
-    split.quiet_level,
-    split.min_gap,
-    split.rate,
-  )
+fn rest_after(clip: Clip, split: Session) -> Rest {
+  next = split.sounds.partition_point(sound => sound.start < clip.end)
+  Rest {
+    start: split.sounds[next - 1].end,
+    sounds: split.sounds[next..],
+    roles: split.roles[next..],
+    quiet_level: split.quiet_level,
+    min_gap: split.min_gap,
+    rate: split.rate,
+  }
 }
 
 // A word that starts in the echo of a double click is part of its sound, and is left out with it.

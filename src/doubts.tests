@@ -65,6 +65,48 @@ test "the only line with no given length isn't judged by its own pace" {
   expect found[5].has(:too_short)
 }
 
+test "a whisper is the last of a clip's doubts" {
+  events: List<Event> = [:speech(400ms), :quiet(300ms), :breath(300ms)]
+  expect doubts_in(events, "a (1s): A") == [[:too_short, :cut_off, :lost_whisper]]
+}
+
+test "a whisper's consonants count toward its length" {
+  expect doubts_about([:speech(1s), :quiet(300ms), :breath(150ms), :quiet(95ms), :tick])
+    == [:lost_whisper]
+}
+
+test "a lip smack doesn't hide the whisper after it" {
+  expect doubts_about([:speech(1s), :quiet(200ms), :tick, :quiet(295ms), :breath(250ms)])
+    == [:lost_whisper]
+}
+
+test "the wait for a whisper starts at the clip's last sound, however slight that is" {
+  expect doubts_about([:speech(1s), :quiet(150ms), :tick, :quiet(500ms), :breath(250ms)])
+    == [:lost_whisper]
+}
+
+test "noises that are ignored for being brief aren't a whisper" {
+  noise: List<Event> = [each(Event.tick, Event.speech(25ms)), :quiet(150ms)]
+  said: List<Event> = [:speech(1s), :quiet(300ms)]
+  expect doubts_about(said + noise.repeat(2) + [:tick]).is_empty()
+}
+
+test "a pause that would divide a word divides a whisper" {
+  (min_gap, pause) = each((250ms, 200ms), (100ms, 100ms))
+  dip = each(pause - 1ms, pause)
+  events: List<Event> = [
+    :quiet(1s),
+    :speech(1s),
+    :quiet(300ms),
+    :breath(150ms),
+    :quiet(dip),
+    :breath(150ms),
+  ]
+  lines = script.parse("a (1s): A")
+  split = session.split(lines, sketch.scan(events), session.Settings { ..sketch.settings, min_gap })
+  expect find(split)[0].has(:lost_whisper) == (dip < pause)
+}
+
 type WaitMs = Int where 20 <= it <= 700
 type PieceMs = Int where 30 <= it <= 300
 type DipMs = Int where 20 <= it < 200
@@ -83,6 +125,8 @@ test "a whisper is in its clip, or is doubted just if it's soon and long enough"
   lines = script.parse("a (1s): A\nb (4s): B")
   split = session.split(lines, sketch.scan(events), sketch.settings)
   is_left_out = split.clips[0].end < whisper_end
+  expect is_left_out == (wait >= 200)
+
   length = first + rest.sum(((dip, ms)) => dip + ms)
   warned = find(split).map(found => found.any(doubt => doubt.sentence.contains("A soft sound")))
   expect warned == [is_left_out and wait <= 500 and length >= 250, false]

@@ -12,6 +12,10 @@ const max_pause_in_word = 200ms
 const min_speech_length = 60ms
 const min_speech_ratio = 3
 
+// A softer sound may be a whispered word if it comes this soon after speech, and lasts this long.
+const max_whisper_wait = 500ms
+const min_whisper_length = 250ms
+
 // A sound has to rise above this to be speech. None can, if that's beyond full scale.
 pub fn swell_level(quiet_level: Level) -> Level {
   Level(min(Int(quiet_level) * min_speech_ratio - 1, 32_768))
@@ -142,28 +146,59 @@ pub fn group(
   phrases
 }
 
-// Whether the first speech in these sounds is a murmur that runs into a double click.
-pub fn opens_with_murmur(
+// The rest of the recording after some phrase, which ends at the sample `start`.
+pub data Rest {
+  start: Size,
   sounds: [Sound],
   roles: [Role],
   quiet_level: Level,
   min_gap: Duration,
   rate: Rate,
-) -> Bool {
-  proved require every sound in sounds { sound.start < sound.end }
+}
+
+// Whether the next speech is a murmur that runs into a double click. If that was only a rustle, the
+// clicks were meant for the phrase.
+pub fn Rest.opens_with_murmur(self) -> Bool {
+  proved require every sound in @sounds { sound.start < sound.end }
 
   var at: Size = 0
-  while at < sounds.size {
-    end = end_of_burst(sounds, roles, at, pause_after_word(min_gap, rate))
-    if is_speech(sounds[at..end], roles[at..end], quiet_level, rate) {
-      return roles[end - 1] is :marked_murmur
-        and not is_speech(sounds[at..end - 1], roles[at..end - 1], quiet_level, rate)
+  while at < @sounds.size {
+    end = end_of_burst(@sounds, @roles, at, pause_after_word(@min_gap, @rate))
+    if is_speech(@sounds[at..end], @roles[at..end], @quiet_level, @rate) {
+      return @roles[end - 1] is :marked_murmur
+        and not is_speech(@sounds[at..end - 1], @roles[at..end - 1], @quiet_level, @rate)
     }
 
     at = end
   }
 
   false
+}
+
+// Whether a burst soon begins that's as long as a word, but too soft to be speech.
+pub fn Rest.opens_with_whisper(self) -> Bool {
+  proved require every sound in @sounds { sound.start < sound.end }
+
+  var at: Size = 0
+  while at < @sounds.size and @sounds[at].start - @start <= samples_in(max_whisper_wait, @rate) {
+    end = end_of_burst(@sounds, @roles, at, pause_after_word(@min_gap, @rate))
+    if @sounds[end - 1].end - @sounds[at].start >= samples_in(min_whisper_length, @rate)
+        and not is_speech(@sounds[at..end], @roles[at..end], @quiet_level, @rate)
+        and any piece in at..end { @may_be_whispered(piece) } {
+      return true
+    }
+
+    at = end
+  }
+
+  false
+}
+
+// A whisper may peak as early as a tick does, but a lip smack is brief too.
+fn Rest.may_be_whispered(self, at: Size) -> Bool {
+  is_smack =
+    not @roles[at].has_voice() and @sounds[at].length() < samples_in(min_speech_length, @rate)
+  @sounds[at].peak <= swell_level(@quiet_level) and not is_smack
 }
 
 // Sounds that are closer than this many samples make one *burst*, as the pieces of a word do.

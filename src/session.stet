@@ -25,6 +25,8 @@ pub type Session {
   pub readonly matched: Match,
   pub readonly clips: List<Clip>,  // for each take
 }
+  claim every sound in @sounds { sound.start < sound.end }
+
   // Clips follow the script's order, lie within the recording and don't overlap.
   claim cuts.are_in_order(@clips, @lines.size, @sample_count)
 
