@@ -45,7 +45,7 @@ pub fn match_lines(phrases: [Timing], lines: [Line]) -> Match {
   claim result.is_usable(phrases, lines)
 
   var found = match_speaker(phrases, lines)
-  found.spare_short_lines(phrases)
+  found.spare_short_lines(phrases, lines)
   found
 }
 
@@ -86,10 +86,18 @@ fn best_match(paces: [F64], gap: F64, phrases: [Timing], lines: [Line]) -> Match
 // A quick word may fit its line so badly that it's cheaper to discard it with the bad take after
 // it. This gives it back. The reading keeps the cheapest one's cost, so each such line is a close
 // call.
-fn Match.spare_short_lines(edit self, phrases: [Timing]) {
+fn Match.spare_short_lines(edit self, phrases: [Timing], lines: [Line]) {
+  proved require @is_usable(phrases, lines)
+  claim @is_usable(phrases, lines)
+
   swept = @swept_pieces(phrases)
   var index: Size = 0  // of the first take that isn't of an earlier line
-  for line, expected in copy @expected {
+  for line in 0..lines.size {
+    invariant @is_usable(phrases, lines) and index <= @reading.takes.size
+    invariant if index > 0 { @reading.takes[index - 1].line < line }
+    invariant if index < @reading.takes.size { line <= @reading.takes[index].line }
+
+    expected = @expected[line]
     next = @reading.takes.get(index)
     if next?.line == line {
       index += 1
@@ -105,13 +113,22 @@ fn Match.spare_short_lines(edit self, phrases: [Timing]) {
   }
 }
 
+spec fn is_unmarked(span: Span, phrases: [Timing]) -> Bool {
+  span.first < span.end <= phrases.size
+    and every at in span.first..span.end { not phrases[at].is_marked }
+}
+
 // Divides each discard at the pauses that look like gaps between lines, and leaves out its last
 // piece, which is marked.
 fn Match.swept_pieces(self, phrases: [Timing]) -> List<Span> {
+  claim every piece in result { is_unmarked(piece, phrases) }
+
   var pieces = List<Span>()
   for discard in @reading.discards {
     var first = discard.first, end = discard.first
     while not phrases[end].is_marked {
+      invariant first <= end and every at in first..end { not phrases[at].is_marked }
+
       end += 1
       if align.pause_before(phrases, end) >= @boundary {
         pieces.push(Span { first, end })
