@@ -75,6 +75,20 @@ test "a whisper's consonants count toward its length" {
     == [:lost_whisper]
 }
 
+test "a whisper counts even if each of its pieces peaks at once, as a tick does" {
+  var scan = sketch.scan([
+    :quiet(1s),
+    :speech(1s),
+    :quiet(300ms),
+    :breath(100ms),
+    :quiet(50ms),
+    :breath(100ms),
+  ])
+  for edit piece in scan.sounds[1..] { piece.peak_at = piece.start }
+  lines = script.parse("a (1s): A")
+  expect find(session.split(lines, scan, sketch.settings)) == [[:lost_whisper]]
+}
+
 test "a lip smack doesn't hide the whisper after it" {
   expect doubts_about([:speech(1s), :quiet(200ms), :tick, :quiet(295ms), :breath(250ms)])
     == [:lost_whisper]
