@@ -31,15 +31,17 @@ This makes the folder clips, which has to be new or empty, with new_game.wav and
 
 There are three options, shown here with their defaults. Levels are in decibels from full scale.
 
-- `--quiet-db -40` is the level up to which a sample is quiet. Raise it if the room is noisy or clips include breaths, and lower it for whispers.
+- `--quiet-db -40` is the level up to which a sample is quiet. Raise it if the room is noisy or clips include breaths, and lower it for whispers. A clip is listed if a soft sound just after it was left out, which may be a whispered word or only a long breath.
 - `--click-db -12` is the level that both clicks have to reach. Set it above your voice and the clicks' echo if you can: raise it if you're told of clicks that you didn't make, or if loud ones are missed in a room that echoes.
 - `--min-gap 250ms` is the shortest pause that may separate two takes.
 
 A double click always discards the speech before it, back to the last pause of at least `--min-gap`. If the bad take had a longer pause inside it, its start is judged from the pauses and the script, and that can be wrong with no warning, above all if you mutter before you click and then don't read the line again. To leave nothing to judge, wait two seconds between takes, keep pauses within one to about a second, and pass `--min-gap 1.5s`.
 
+Soft speech that runs into the clicks counts as speech if it lasts 300 ms. Anything shorter or fainter is taken for a rustle, and the speech before it is discarded. A line that's expected to take at most a second isn't discarded with the next bad take if a full gap follows it, however quickly you say it. Either rule can keep speech that you meant to discard, so those clips are listed.
+
 The exit code is 0 if every line has a clip, 1 if the folder was written but some lines have none, 2 for bad input, and 3 if the folder couldn't be saved.
 
-On four cores and a fast disk, 800 lines at 48 kHz (400 MB) take about 0.1 seconds and 6 MB of memory, and 2,500 lines (1.2 GB) take about 0.25 seconds and 12 MB. Most of that time is spent waiting for the disk. Matching costs more when the recording strays far from the script, or a line lasts for minutes. With 2,500 lines, the worst cases that were tried took 2 seconds, or 500 MB with a line of an hour.
+On four cores and a fast disk, 800 lines at 48 kHz (400 MB) take about 0.1 seconds and 6 MB of memory, and 2,500 lines (1.2 GB) take about 0.25 seconds and 13 MB. Most of that time is spent waiting for the disk. Matching costs more when the recording strays far from the script, or a line lasts for minutes. With 2,500 lines, the worst cases that were tried took 2 seconds, or 500 MB with a line of an hour.
 
 ## What's proved
 
@@ -51,7 +53,7 @@ These hold for every run that doesn't panic. Those about samples suppose that th
 - **Marked speech is never used.** Speech is divided only at a double click or a pause of at least `--min-gap`, and a piece is marked exactly when a double click ends it or comes before the next piece. No clip has any part of a marked piece or of a double click. That's for the double clicks that were found. Finding them is only tested, and so is finding the earlier pieces of a bad take.
 - **Each clip is an exact slice.** Every clip is copied, and the bytes that are handed to its file are a correct WAV header and then just its samples, in order. For the clips that are written on all cores, each write is proved to put the right bytes at the right offset. The file's name, and that its bytes reach the disk, are only tested.
 - **Each line gets a clip or is listed as having none,** by itself or in a run of such lines. Once the folder is saved, the exit code is 0 just when every line has a clip. That's proved of the list that's printed. Its copy in doubts.txt, and reading the script, are only tested.
-- **The matcher's shortcuts don't change its choice.** Its bounds never rule out part of a reading that's cheap enough. So for the same costs, it chooses the pace, takes and discards that a whole table would, down to how a tie is broken.
+- **The matcher's shortcuts don't change its choice.** Its bounds never rule out part of a reading that's cheap enough. So for the same costs, it chooses the pace, takes and discards that a whole table would, down to how a tie is broken. Short lines get their discarded takes back after that.
 
 That last proof is for up to a million lines and pieces of speech in all. It supposes three facts about floating-point numbers that are only tested: costs and logarithms lie in ordinary ranges, a longer take never has a lower logarithm, and `plus_misfit` rounds just as the plain formula does. None of the other proofs depends on it.
 
@@ -62,7 +64,8 @@ That last proof is for up to a million lines and pieces of speech in all. It sup
 ## What's only tested
 
 - The matcher's costs, its close calls and the sound that it lists as unused are those of a separate plain matcher, on generated sittings.
-- Clicks are told from speech, the right pauses are chosen, the whole of a bad take is discarded, and wrong matches are listed. These are estimates. They're tested on synthetic sessions of up to an hour and in simulated rooms that echo, and haven't been tried on a real voice.
+- Clicks are told from speech, the right pauses are chosen, the whole of a bad take is discarded, and wrong matches are listed. These are estimates. They're tested on synthetic sessions of up to three hours and in simulated rooms that echo, and haven't been tried on a real voice.
+- Short lines get their takes back, a clip is listed if it was kept by that rule or the one for soft speech, and so is a clip with a whisper after it.
 - No file is overwritten, and the folder appears whole or not at all, even after a kill or a power cut.
 
 ## The code
