@@ -37,7 +37,7 @@ There are three options, shown here with their defaults. Levels are in decibels 
 
 A double click always discards the speech before it, back to the last pause of at least `--min-gap`. If the bad take had a longer pause inside it, its start is judged from the pauses and the script, and that can be wrong with no warning, above all if you mutter before you click and then don't read the line again. To leave nothing to judge, wait two seconds between takes, keep pauses within one to about a second, and pass `--min-gap 1.5s`.
 
-Soft speech that runs into the clicks counts as speech if it lasts 300 ms. Anything shorter or fainter is taken for a rustle, and the speech before it is discarded. A line that's expected to take at most a second isn't discarded with the next bad take if a full gap follows it, however quickly you say it. Either rule can keep speech that you meant to discard, so those clips are listed.
+Soft speech that runs into the clicks counts as speech if it lasts 300 ms and rises about 10 dB above the quiet level. Anything shorter or fainter is taken for a rustle, and the speech before it is discarded. A line that's expected to take at most a second isn't discarded with the next bad take if a full gap follows it, however quickly you say it. Either rule can keep speech that you meant to discard, so those clips are listed.
 
 The exit code is 0 if every line has a clip, 1 if the folder was written but some lines have none, 2 for bad input, and 3 if the folder couldn't be saved.
 
