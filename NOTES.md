@@ -1,17 +1,19 @@
 # Notes
 
 ## Open questions
-- **Can a take be too long for a short line to keep?** No limit was given, and a drawn-out "Nooo!" should be kept, so there's none. But if a short line is skipped, and the next line's bad take has a full gap before its end, the short line gets the start of that take. The clip is listed, and the exit code is 0.
-- **Should a short line also get its take back from a neighbor's clip?** A very quick word can be taken for the end of the line before it, even across a full gap. Its own line is then listed as having no clip. Only a take that would be discarded is given back.
+None.
 
 ## Rules that must always hold
 1. No cut lands in a sound: cuts fall only in quiet stretches.
 2. Each clip is an exact slice of my recording.
 3. Clips follow the order of my script, and never overlap.
-4. A take that I marked with a double click is never used. Where the rule for soft sounds or for short lines keeps speech that I may have marked, its clip is listed.
+4. A take that I marked with a double click is never used. Where the rule for soft sounds or for short lines keeps speech that I may have marked, its clip is listed. A pin may rescue pieces that were only judged to begin a bad take.
 5. The fast scan finds the same quiet and loud runs as a plain one.
 6. Every line of my script either gets a clip or is listed as having none.
 7. None of my files is overwritten, and I never get half a folder of clips.
+8. Every fix is obeyed exactly, or the run is refused.
+9. No fix can cut into a sound, put clips out of order, or use speech that a double click marks.
+10. Passing a run's takes.txt back as the fixes, with the same recording, script and options, gives the same clips, byte for byte.
 
 ## Other rules
 - Raw samples are one channel of signed 16-bit little-endian numbers, with no header.
@@ -32,10 +34,20 @@
 - A clip is listed if a sound that's ignored for being too soft begins at most 500 ms after the clip's last sound, and lasts at least 250 ms. Pieces that are closer than both 200 ms and `--min-gap` make one sound, from the first's start to the last's end, but lip smacks alone don't count. That doubt comes last, and changes neither the clip nor the exit code.
 - A good take just before a bad one may be discarded with it, if the gap between them is unusually short, or if it's far from the length of a line that's expected to take over a second. Its line is then listed as having no clip.
 - A line that's expected to take at most a second, at the speaker's pace, and that would have no clip, keeps speech in its place that would be discarded from across a gap. Its clip is listed with "A different choice of pauses fits nearly as well." If gaps divide that speech, each such line in turn gets the first piece that isn't much too long, or else the first.
+- No take is too long for such a line to keep. So if a short line is skipped, and the next line's bad take has a full gap before its end, the short line gets the start of that take. The clip is listed, and the exit code is 0.
+- Only a take that would be discarded is given back. A very quick word can be taken for the end of the line before it, even across a full gap, and its own line is then listed as having no clip.
 - If a line is read twice with no click, the take that fits better is normally used, and the other is listed as unused sound.
 - Speech that's discarded with a bad take is also listed as unused sound, if the pause after it looks like a gap between lines.
 - The speaker's pace is only measured if at least five lines with no given length have takes. If a longer script has fewer than five takes in all, the best of four set paces is used.
-- Any of Unicode's line breaks ends a line of the script.
+- Any of Unicode's line breaks ends a line of the script or the fixes.
 - Names may have letters, digits, hyphens and underscores, and have to differ by more than case.
 - The folder can't be a link or `.`, and the folder above it has to exist.
 - A recording is refused if it's a WAV file or a pipe, has an odd number of bytes, or changes during the run. Other formats, stereo and a wrong `--rate` aren't detected.
+- Every run saves takes.txt, which accounts for each piece of speech and each line of the script.
+- A fix pins a line to pieces, gives it none, or drops pieces. A range picks the pieces whose middles lie in it, ends included.
+- A time in a fix is digits, with any number of decimals after a point. It may be past the recording's end. The words `to`, `none` and `drop` are in lower case, and `drop:` with a colon is a line's name.
+- Only the first line of the fixes that's at fault is reported. Each fix counts as applied, even if it changes nothing.
+- Between pins, lines are matched at the pace and the gap that the whole sitting has with no fixes. A line just before a pin is no likelier to have been skipped than any other.
+- Dropped speech doesn't count as a pause. Whether a bad take runs across it is judged by the longest real pause there.
+- A bad take can't run across a pin. Its pieces before the pin are matched afresh, or listed as unused.
+- `NAME: none` doesn't drop any speech, so another line may get the take that the line had.
