@@ -15,6 +15,9 @@ pub fn samples_in(length: Duration, rate: Rate) -> Int { length.ms() * rate / 1_
 
 pub fn seconds_in(samples: Int, rate: Rate) -> F64 { F64(samples) / F64(rate) }
 
+// Both times are in seconds.
+pub fn time_range(start: F64, end: F64) -> Text { "{start.to_fixed(2)} to {end.to_fixed(2)}" }
+
 expect samples_in(20ms, 44_100) == 882
 expect seconds_in(72_000, 48_000) == 1.5
 expect level_at(-40) == 328 and level_at(-12) == 8_231 and level_at(-90) == 1

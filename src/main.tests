@@ -51,6 +51,9 @@ test "each line's clip is an exact slice, and the marked take is left out" with 
     listed = "Wrote 2 clips for 2 lines. Discarded 1 take.\nNothing to check.\n"
     expect run_command(command) == CommandResult { stdout: listed }
     expect read_file("clips/doubts.txt") == listed
+    expect read_file("clips/takes.txt")
+      == "start: 0.50 to 1.20\n# Discarded 2.20 to 3.00\n"
+        + "locked: 4.00 to 5.70\n# Piece 4.00 to 4.70\n# Piece 5.00 to 5.70\n"
     expect_clip("start", 400ms, 1.4s)
     expect_clip("locked", 3.9s, 5.9s)
   })
@@ -75,7 +78,7 @@ test "a folder whose name is too long to find its draft gets the same clips" wit
   with_session(one_retake, two_lines, () => {
     folder = "x".repeat(250)
     expect run_command("raw script {folder} --rate 8000") == run_command(command)
-    for name in ["start.wav", "locked.wav", "doubts.txt"] {
+    for name in ["start.wav", "locked.wav", "doubts.txt", "takes.txt"] {
       expect read_file_bytes("{folder}/{name}") == read_file_bytes("clips/{name}")
     }
   })

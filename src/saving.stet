@@ -9,6 +9,7 @@ import ./draft { Draft }
 import ./recording { Recording }
 import ./report
 import ./session { Session }
+import ./takes
 import ./wav
 
 const clips_in_batch = 8  // A core writes this many at a time.
@@ -16,8 +17,8 @@ const clips_in_batch = 8  // A core writes this many at a time.
 // With fewer files than this, the save ends by syncing each of them, and not the whole disk.
 const min_clips_to_flush = 32
 
-// Returns the list of doubts, which is saved too. The folder appears whole or not at all, and never
-// holds a stale clip from an earlier run.
+// Returns the list of doubts, which is saved too, as is that of takes. The folder appears whole or
+// not at all, and never holds a stale clip from an earlier run.
 pub fn save(folder: Path, source: Recording, split: Session) -> Text {
   claim if succeeds { report.lists_missing_lines(result, split) }
 
@@ -34,6 +35,7 @@ pub fn save(folder: Path, source: Recording, split: Session) -> Text {
   file_trees.save_tree_with(folder, options, (edit tree) => {
     listed = add_clips(edit tree, folder, source, split)
     tree.add_file("doubts.txt", add => add(listed))
+    tree.add_file("takes.txt", add => add(takes.text(split)))
     source.fail_if_changed()
   })
 
