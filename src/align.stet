@@ -46,9 +46,21 @@ const log_max_stretch = max_stretch.ln()
 const close_call_cost = 3.0
 
 // When a phrase is heard, in seconds.
-pub data Timing { start: F64, end: F64, is_marked: Bool }
+pub data Timing {
+  start: F64,
+  end: F64,
+  is_marked: Bool,
 
-pub fn pause_before(phrases: [Timing], at: Int) -> F64 { phrases[at].start - phrases[at - 1].end }
+  // If dropped speech was left out just before this phrase, the longest pause in or beside that.
+  pause_at_drop: F64? = none,
+}
+
+// A discard may run across dropped speech, but a take can't.
+pub fn Timing.follows_drop(self) -> Bool { @pause_at_drop is not none }
+
+pub fn pause_before(phrases: [Timing], at: Int) -> F64 {
+  phrases[at].pause_at_drop else (phrases[at].start - phrases[at - 1].end)
+}
 
 // The phrases `first..end`.
 pub data Span { first: Size, end: Size }
@@ -76,6 +88,14 @@ pub spec fn are_unmarked(takes: [Take], phrases: [Timing]) -> Bool {
   every kept in takes {
     every at, phrase in phrases {
       if kept.span.first <= at < kept.span.end { not phrase.is_marked }
+    }
+  }
+}
+
+pub spec fn are_unbroken(takes: [Take], phrases: [Timing]) -> Bool {
+  every kept in takes {
+    every at, phrase in phrases {
+      if kept.span.first < at < kept.span.end { not phrase.follows_drop() }
     }
   }
 }
@@ -172,7 +192,7 @@ pub fn best_of(phrases: [Timing], guesses: [List<F64>], boundary: F64) -> (Size,
   require guesses.size > 0
   claim result.0 < guesses.size
     and are_in_order(result.1.takes, phrases.size, guesses[result.0].size)
-  claim are_unmarked(result.1.takes, phrases)
+  claim are_unmarked(result.1.takes, phrases) and are_unbroken(result.1.takes, phrases)
 
   // Leaving out most of the table doesn't change the answer.
   claim if Speech(phrases, longest_in(guesses), boundary) returns heard
@@ -244,12 +264,25 @@ fn Speech.new(phrases: [Timing], longest_line: F64, boundary: F64) -> Speech {
     }
   }
 
+  // Nor can it run across dropped speech.
+  claim every first in 0..phrases.size {
+    every at, phrase in phrases {
+      if first < at < first + result.ending_count(first) { not phrase.follows_drop() }
+    }
+  }
+
   var cuts = List.filled(phrases.size + 1, 0.0), joins = List.filled(phrases.size + 1, 0.0)
+  var discard_cuts = List.filled(phrases.size, 0.0)
   for at in 1..phrases.size {
     if phrases[at - 1].is_marked { continue }
     gap_odds = (pause_before(phrases, at) / boundary).pow(pause_weight)
-    cuts[at] = (1.0 + 1.0 / gap_odds).ln()
+    cut = (1.0 + 1.0 / gap_odds).ln()
     joins[at] = (1.0 + gap_odds).ln()
+
+    // A take has to end at a drop, so that's free. A discard that starts there pays the take's
+    // share too, or dropping the middle of a bad take would make its start likelier to be used.
+    cuts[at] = if phrases[at].follows_drop() { 0.0 } else { cut }
+    discard_cuts[at] = if phrases[at].follows_drop() { 2.0 * cut } else { cut }
   }
 
   longest = (longest_line + length_padding) * max_stretch
@@ -258,13 +291,16 @@ fn Speech.new(phrases: [Timing], longest_line: F64, boundary: F64) -> Speech {
     invariant first_ending.size == first + 1 and first_ending[first] == endings.size
     invariant every earlier in 0..first {
       end = earlier + first_ending[earlier + 1] - first_ending[earlier]
-      end <= phrases.size and every at in earlier..end { not phrases[at].is_marked }
+      end <= phrases.size and every at in earlier..end {
+        not phrases[at].is_marked and (at == earlier or not phrases[at].follows_drop())
+      }
     }
 
     var join_cost = 0.0
     for last in first..phrases.size {
       length = phrases[last].end - phrases[first].start
-      if phrases[last].is_marked or (last > first and length > longest) { break }
+      if phrases[last].is_marked { break }
+      if last > first and (length > longest or phrases[last].follows_drop()) { break }
       endings.push(Ending {
         log_length: log_length(length),
         pause_cost: join_cost + cuts[last + 1],
@@ -276,7 +312,7 @@ fn Speech.new(phrases: [Timing], longest_line: F64, boundary: F64) -> Speech {
     first_ending.push(endings.size)
   }
 
-  discards = find_discards(phrases, cuts, joins)
+  discards = find_discards(phrases, discard_cuts, joins)
   Speech { cuts, endings, first_ending, discards }
 }
 

@@ -2,13 +2,24 @@ import random
 import ./plain_align
 
 // Reads a session such as "2 _0.5 1x _1 3". A number is a phrase's length in seconds, a number
-// after an underscore is a pause, and an x marks a phrase.
+// after an underscore is a pause, an x marks a phrase, and a slash is dropped speech that begins
+// and ends with the pause before it.
 fn timings(session: Str) -> List<Timing> {
-  var phrases = List<Timing>(), at = 0.0
+  var phrases = List<Timing>(), at = 0.0, pause_at_drop: F64? = none
   for word in session.words() {
+    if word == "/" {
+      pause_at_drop = at - phrases[phrases.size - 1].end
+      continue
+    }
+
     length = word.trim_prefix("_").trim_suffix("x").to_float() else panic("expected a number")
     if not word.starts_with("_") {
-      phrases.push(Timing { start: at, end: at + length, is_marked: word.ends_with("x") })
+      phrases.push(Timing {
+        start: at,
+        end: at + length,
+        is_marked: word.ends_with("x"),
+        pause_at_drop: pause_at_drop.take(),
+      })
     }
 
     at += length
@@ -69,6 +80,16 @@ test "a skipped line or a remark doesn't put the later lines out of step" {
 
 test "a word that's snapped out isn't swept into the discarded take after it" {
   expect labels("2 _1.2 0.2 _1.2 1x _1 1", [2.0, 0.55, 1.0]) == "abxc"
+}
+
+test "a take can't run across dropped speech, and ends there however short the pause is" {
+  expect labels("1.5 _0.3 0.5", [2.3]) == "aa"
+  expect labels("1.5 _{each("0.3", "0.02")} / 0.5", [2.3]) == "a?"
+}
+
+test "a bad take runs across dropped speech, even if its start fits a line with no retake" {
+  expect labels("1 _1 3 _0.3 / 0.5x _1 1", [1.0, 3.0, 1.0]) == "axxc"
+  expect labels("1 _1 3 _1 / 0.5x _1 1", [1.0, 3.0, 1.0]) == "abxc"
 }
 
 expect labels("", [1.0]) == ""
@@ -166,6 +187,16 @@ test "the answers are the plain matcher's, on any phrases" (
   boundary: Tenths,
 ) {
   expect_plain_answers(timings_of(heard), lengths.map(in_seconds), in_seconds(boundary))
+}
+
+test "the answers are the plain matcher's, wherever speech was dropped" (
+  heard: List<((Tenths, Bool, Tenths), Tenths?)>,
+  lengths: List<Tenths>,
+  boundary: Tenths,
+) {
+  var phrases = timings_of(heard.map(each => each.0))
+  for at, (_, pause) in heard { phrases[at].pause_at_drop = pause.map(in_seconds) }
+  expect_plain_answers(phrases, lengths.map(in_seconds), in_seconds(boundary))
 }
 
 type LineCount = Int where 0 <= it <= 80

@@ -31,10 +31,11 @@ pub data Match {
   boundary: F64,        // the pause that's as likely within a line as between two, in seconds
 }
 
-// The takes follow the script, don't overlap and have no marked phrase.
+// The takes follow the script, don't overlap, have no marked phrase and run across no drop.
 pub spec fn Match.is_usable(self, phrases: [Timing], lines: [Line]) -> Bool {
   align.are_in_order(@reading.takes, phrases.size, lines.size)
     and align.are_unmarked(@reading.takes, phrases)
+    and align.are_unbroken(@reading.takes, phrases)
 }
 
 pub fn Match.close_calls(self, phrases: [Timing]) -> Set<Size> {
@@ -113,28 +114,37 @@ fn Match.spare_short_lines(edit self, phrases: [Timing], lines: [Line]) {
   }
 }
 
-spec fn is_unmarked(span: Span, phrases: [Timing]) -> Bool {
-  span.first < span.end <= phrases.size
-    and every at in span.first..span.end { not phrases[at].is_marked }
+spec fn can_be_kept(span: Span, phrases: [Timing]) -> Bool {
+  span.first < span.end <= phrases.size and every at in span.first..span.end {
+    not phrases[at].is_marked and (at == span.first or not phrases[at].follows_drop())
+  }
 }
 
 // Divides each discard at the pauses that look like gaps between lines, and leaves out its last
-// piece, which is marked.
+// piece, which is marked. The rest are divided at drops too.
 fn Match.swept_pieces(self, phrases: [Timing]) -> List<Span> {
-  claim every piece in result { is_unmarked(piece, phrases) }
+  claim every piece in result { can_be_kept(piece, phrases) }
 
   var pieces = List<Span>()
   for discard in @reading.discards {
-    var first = discard.first, end = discard.first
+    var first = discard.first, end = discard.first, before_last_gap = pieces.size
     while not phrases[end].is_marked {
       invariant first <= end and every at in first..end { not phrases[at].is_marked }
+      invariant every at, phrase in phrases {
+        if first < at <= end { not phrase.follows_drop() }
+      }
 
       end += 1
-      if align.pause_before(phrases, end) >= @boundary {
+      is_gap = align.pause_before(phrases, end) >= @boundary
+      if is_gap or phrases[end].follows_drop() {
         pieces.push(Span { first, end })
         first = end
       }
+
+      if is_gap { before_last_gap = pieces.size }
     }
+
+    pieces.truncate(before_last_gap)
   }
 
   pieces

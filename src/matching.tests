@@ -170,6 +170,17 @@ test "a short line that's drawn out keeps its take too" {
   expect match_before_retake([2s], [500ms]).outline() == [(0, 0, 1), (1, 2, 3)]
 }
 
+test "a quick line's take stops at a drop, and a drop isn't a gap" {
+  pause = each(2s, 300ms)
+  var phrases =
+    phrases_of([(2s, 60ms, false), (2s, 60ms, false), (pause, 300ms, true), (2s, 5s, false)])
+  phrases[1].pause_at_drop = 0.3
+  reading = Reading { cost: 0.0, discards: [Span { first: 0, end: 3 }] }
+  var found = Match { reading, expected: [1.0], boundary: 1.0 }
+  found.spare_short_lines(phrases, lines_of([1s]))
+  expect found.outline() == if pause == 2s { [(0, 0, 1)] } else { [] }
+}
+
 type ShortMs = Int where 60 <= it <= 1_000
 type FullGapMs = Int where 900 <= it <= 3_000
 

@@ -104,9 +104,13 @@ fn Costs.new(phrases: [Timing], expected: [F64], boundary: F64) -> Costs {
     longest = max(longest, (length + length_padding) * max_stretch)
   }
 
+  discards = find_discards(phrases, cuts, joins)
+  for at, phrase in phrases {
+    if phrase.follows_drop() { cuts[at] = 0.0 }
+  }
+
   endings =
     List.filled_by(phrases.size, first => endings_from(first, phrases, cuts, joins, longest))
-  discards = find_discards(phrases, cuts, joins)
   Costs { targets: expected.map(log_length), cuts, endings, discards }
 }
 
@@ -121,6 +125,7 @@ fn endings_from(
   for last in first..phrases.size {
     length = phrases[last].end - phrases[first].start
     if phrases[last].is_marked or (last > first and length > longest) { break }
+    if last > first and phrases[last].follows_drop() { break }
     end = last + 1
     endings.push(Ending { end, log_length: log_length(length), pause_cost: join_cost + cuts[end] })
     join_cost += joins[end]
@@ -140,7 +145,8 @@ fn find_discards(phrases: [Timing], cuts: [F64], joins: [F64]) -> List<Discard?>
 
     // The take before has already paid for this cut. Paying twice leans toward discarding more,
     // since half of a bad take is the worst thing that a clip can hold.
-    discards[at] = next_end.map(end => Discard { end, cost: join_cost + cuts[at] })
+    cut = if phrase.follows_drop() { cuts[at] + cuts[at] } else { cuts[at] }
+    discards[at] = next_end.map(end => Discard { end, cost: join_cost + cut })
     join_cost += min(joins[at], max_cost_of_pause_in_discard)
   }
 
