@@ -1,0 +1,64 @@
+// Reads a range of times, such as "2.10 to 4.4", and finds the pieces of speech that it picks.
+import unicode
+import ./align { Span }
+import ./audio { Rate, seconds_in, time_range }
+
+// Times are counted in *ticks*, since floats would misjudge one that's exactly on a limit. Every
+// limit falls on an even tick, and an odd tick stands for all the times between its neighbors.
+const ticks_in_sample = 20
+
+// A phrase's samples, `start..end`.
+pub data Piece { start: Size, end: Size, is_marked: Bool }
+
+pub fn Piece.times(self, rate: Rate) -> Text {
+  time_range(seconds_in(@start, rate), seconds_in(@end, rate))
+}
+
+fn Piece.middle(self) -> i128 { (@start + @end) * (ticks_in_sample / 2) }
+
+// Whether the time is inside, and over 0.1 seconds from both ends.
+fn Piece.is_cut_by(self, time: i128, rate: Rate) -> Bool {
+  leeway = rate * (ticks_in_sample / 10)
+  @start * ticks_in_sample + leeway < time < @end * ticks_in_sample - leeway
+}
+
+pub data Range { start: i128, end: i128 }
+
+pub type Problem = backward | picks_nothing | cuts(Piece)
+
+pub fn parse(text: Str, rate: Rate) -> Range? {
+  [start, "to", end] = unicode.words(text) else return none
+  Range { start: try parse_time(start, rate), end: try parse_time(end, rate) }
+}
+
+fn parse_time(text: Str, rate: Rate) -> i128? {
+  (whole, point_on) = text.cut('.')
+  seconds = try whole.bytes.parse_size_clamped()  // No recording lasts as long as the limit.
+  decimals = point_on else "0"
+  if decimals.is_empty() { return none }
+
+  // This is long multiplication, so any number of decimals is exact.
+  even_ticks_in_second = rate * (ticks_in_sample / 2)
+  var carry = 0, is_between = false
+  for _, digit in reverse decimals.bytes {
+    product = (try digit.to_digit(10)) * even_ticks_in_second + carry
+    if product % 10 != 0 { is_between = true }
+    carry = product / 10
+  }
+
+  2 * (i128(seconds) * even_ticks_in_second + carry) + Int(is_between)
+}
+
+// Returns the pieces whose middles lie in the range, ends included.
+pub fn Range.pick(self, pieces: [Piece], rate: Rate) -> Span {
+  if @start >= @end { fail Problem.backward }
+  for time in [@start, @end] {
+    next = pieces.partition_point(piece => piece.end * ticks_in_sample <= time)
+    if pieces.get(next) is some(piece) and piece.is_cut_by(time, rate) { fail Problem.cuts(piece) }
+  }
+
+  first = pieces.partition_point(piece => piece.middle() < @start)
+  end = pieces.partition_point(piece => piece.middle() <= @end)
+  if first >= end { fail Problem.picks_nothing }
+  Span { first, end }
+}
