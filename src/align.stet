@@ -69,6 +69,8 @@ pub fn Span.seconds(self, phrases: [Timing]) -> F64 {
   phrases[@end - 1].end - phrases[@first].start
 }
 
+pub fn Span.overlaps(self, other: Span) -> Bool { @first < other.end and other.first < @end }
+
 pub data Take { line: Size, span: Span }
 
 // The takes follow the script and don't overlap, and each is one or more of the phrases.

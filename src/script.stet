@@ -45,10 +45,10 @@ pub Error is Shown {
 
 pub fn parse(text: Str) -> List<Line> {
   var lines = List<Line>(), names = Set<Text>()
-  for index, untrimmed in with_plain_breaks(text.trim_prefix("\u{feff}")).lines() {
-    row = unicode.trim(untrimmed)
-    if row.is_empty() or row.starts_with("#") { continue }
-    line = parse_line(row, index + 1) catch problem { fail Error.at_line(index + 1, problem) }
+  for row in rows(text) {
+    line = parse_line(row.text, row.number) catch problem {
+      fail Error.at_line(row.number, problem)
+    }
 
     // Names become file names, and many disks ignore case.
     key = unicode.name_key(line.name)
@@ -59,6 +59,23 @@ pub fn parse(text: Str) -> List<Line> {
 
   if lines.is_empty() { fail Error.no_lines }
   lines
+}
+
+pub data Row {
+  number: Int,  // as an editor counts the file's lines
+  text: Text,
+}
+
+// Returns a file's lines, trimmed, apart from blank ones and comments.
+pub fn rows(text: Str) -> List<Row> {
+  var found = List<Row>()
+  for index, untrimmed in with_plain_breaks(text.trim_prefix("\u{feff}")).lines() {
+    row = unicode.trim(untrimmed)
+    if row.is_empty() or row.starts_with("#") { continue }
+    found.push(Row { number: index + 1, text: row })
+  }
+
+  found
 }
 
 // Word processors and old Macs have line breaks of their own.
