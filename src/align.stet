@@ -142,7 +142,6 @@ type Speech {
   endings: List<Ending>,     // for each phrase in turn, shortest first. A marked one has none.
   first_ending: List<Size>,  // for each phrase, and the end of the last
   discards: List<Discard?>,  // for each phrase, from there through the next marked one
-  goes_on: Bool,             // A pinned take comes next, so the speaker didn't stop early.
 }
   // A take or a discard only goes forward, and not past the last phrase.
   claim @first_ending.size == @discards.size + 1
@@ -190,27 +189,22 @@ spec fn Costs.has(self, at: Place) -> Bool {
 
 // Returns the first of the guesses that has the cheapest reading of all, and that reading. A guess
 // has each line's length in seconds. A pause of `boundary` seconds is as likely to be within a line
-// as between two. If the sitting `goes_on` after these phrases, the speaker didn't stop early.
-pub fn best_of(
-  phrases: [Timing],
-  guesses: [List<F64>],
-  boundary: F64,
-  goes_on: Bool = false,
-) -> (Size, Reading) {
+// as between two.
+pub fn best_of(phrases: [Timing], guesses: [List<F64>], boundary: F64) -> (Size, Reading) {
   require guesses.size > 0
   claim result.0 < guesses.size
     and are_in_order(result.1.takes, phrases.size, guesses[result.0].size)
   claim are_unmarked(result.1.takes, phrases) and are_unbroken(result.1.takes, phrases)
 
   // Leaving out most of the table doesn't change the answer.
-  claim if Speech(phrases, longest_in(guesses), boundary, goes_on) returns heard
+  claim if Speech(phrases, longest_in(guesses), boundary) returns heard
       and heard.bounds() returns lows
       and heard.rivals(lows, guesses) returns rivals
       and are_ordinary(rivals) {
     is_plain_choice(rivals, result.0, result.1)
   }
 
-  speech = Speech(phrases, longest_in(guesses), boundary, goes_on)
+  speech = Speech(phrases, longest_in(guesses), boundary)
   bounds = speech.bounds()
   cheapest_of(speech.rivals(bounds, guesses), scout_margin)
 }
@@ -227,14 +221,8 @@ fn longest_in(guesses: [List<F64>]) -> F64 {
 
 // Returns the lines that get another take, or none, in some reading that's nearly as good as
 // `best`.
-pub fn close_calls(
-  phrases: [Timing],
-  expected: [F64],
-  boundary: F64,
-  best: Reading,
-  goes_on: Bool = false,
-) -> Set<Size> {
-  speech = Speech(phrases, expected.max() else 0.0, boundary, goes_on)
+pub fn close_calls(phrases: [Timing], expected: [F64], boundary: F64, best: Reading) -> Set<Size> {
+  speech = Speech(phrases, expected.max() else 0.0, boundary)
   bounds = speech.bounds()
   Costs { speech, bounds, targets: expected.map(log_length) }.close_calls(best, scout_margin)
 }
@@ -268,12 +256,7 @@ fn is_odd_length(length: F64, expected: F64) -> Bool {
   misfit(log_length(length) - log_length(expected)) > close_call_cost
 }
 
-fn Speech.new(
-  phrases: [Timing],
-  longest_line: F64,
-  boundary: F64,
-  goes_on: Bool = false,
-) -> Speech {
+fn Speech.new(phrases: [Timing], longest_line: F64, boundary: F64) -> Speech {
   claim result.phrase_count() == phrases.size
 
   // No take can reach a marked phrase.
@@ -332,7 +315,7 @@ fn Speech.new(
   }
 
   discards = find_discards(phrases, discard_cuts, joins)
-  Speech { cuts, endings, first_ending, discards, goes_on }
+  Speech { cuts, endings, first_ending, discards }
 }
 
 fn Speech.phrase_count(self) -> Size { @discards.size }
@@ -420,7 +403,7 @@ inline fn Costs.each_move(self, from: State, visit: fn(Move)) {
     return
   }
 
-  cost_to_leave = if has_phrase or @speech.goes_on { leave_script_cost } else { stop_early_cost }
+  cost_to_leave = if has_phrase { leave_script_cost } else { stop_early_cost }
   visit(Move { action: :leave_script, to: from.off_script(), cost: cost_to_leave })
   if not (has_phrase and has_line) { return }
 

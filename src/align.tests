@@ -92,12 +92,6 @@ test "a bad take runs across dropped speech, even if its start fits a line with 
   expect labels("1 _1 3 _1 / 0.5x _1 1", [1.0, 3.0, 1.0]) == "abxc"
 }
 
-test "the last line is the likeliest to be missing only if the sitting ends there" {
-  goes_on = each(false, true)
-  (_, reading) = best_of(timings("1 _2 2.2"), [[1.0, 2.0, 2.2]], 0.6, goes_on)
-  expect reading.takes[1].line == if goes_on { 2 } else { 1 }
-}
-
 expect labels("", [1.0]) == ""
 
 fn close_calls_in(session: Str, expected: [F64]) -> List<Size> {
@@ -180,11 +174,11 @@ fn any_sitting(line_count: Int, seed: Int) -> Sitting {
   Sitting { phrases, expected }
 }
 
-fn expect_plain_answers(phrases: [Timing], expected: [F64], boundary: F64, goes_on: Bool = false) {
-  best = plain_align.best_reading(phrases, expected, boundary, goes_on)
-  expect best_of(phrases, [copy expected], boundary, goes_on).1 == best
-  expect close_calls(phrases, expected, boundary, best, goes_on)
-    == plain_align.close_calls(phrases, expected, boundary, best, goes_on)
+fn expect_plain_answers(phrases: [Timing], expected: [F64], boundary: F64) {
+  best = plain_align.best_reading(phrases, expected, boundary)
+  expect best_reading(phrases, expected, boundary) == best
+  expect close_calls(phrases, expected, boundary, best)
+    == plain_align.close_calls(phrases, expected, boundary, best)
 }
 
 test "the answers are the plain matcher's, on any phrases" (
@@ -195,15 +189,14 @@ test "the answers are the plain matcher's, on any phrases" (
   expect_plain_answers(timings_of(heard), lengths.map(in_seconds), in_seconds(boundary))
 }
 
-test "the answers are the plain matcher's, wherever speech was dropped, and before a pin" (
+test "the answers are the plain matcher's, wherever speech was dropped" (
   heard: List<((Tenths, Bool, Tenths), Tenths?)>,
   lengths: List<Tenths>,
   boundary: Tenths,
-  goes_on: Bool,
 ) {
   var phrases = timings_of(heard.map(each => each.0))
   for at, (_, pause) in heard { phrases[at].pause_at_drop = pause.map(in_seconds) }
-  expect_plain_answers(phrases, lengths.map(in_seconds), in_seconds(boundary), goes_on)
+  expect_plain_answers(phrases, lengths.map(in_seconds), in_seconds(boundary))
 }
 
 type LineCount = Int where 0 <= it <= 80

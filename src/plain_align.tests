@@ -30,31 +30,19 @@ type Costs {
   cuts: List<F64>,              // for the pause before each phrase, and the one after the last
   endings: List<List<Ending>>,  // for each phrase, shortest first. A marked one has none.
   discards: List<Discard?>,     // for each phrase, from there through the next marked one
-  goes_on: Bool,
 }
 
 // `expected` has each line's length in seconds. A pause of `boundary` seconds is as likely to be
 // within a line as between two.
-pub fn best_reading(
-  phrases: [Timing],
-  expected: [F64],
-  boundary: F64,
-  goes_on: Bool = false,
-) -> Reading {
-  costs = Costs(phrases, expected, boundary, goes_on)
+pub fn best_reading(phrases: [Timing], expected: [F64], boundary: F64) -> Reading {
+  costs = Costs(phrases, expected, boundary)
   costs.cheapest_reading(costs.to_finish())
 }
 
 // Returns the lines that get another take, or none, in some reading that's nearly as good as
 // `best`.
-pub fn close_calls(
-  phrases: [Timing],
-  expected: [F64],
-  boundary: F64,
-  best: Reading,
-  goes_on: Bool = false,
-) -> Set<Size> {
-  costs = Costs(phrases, expected, boundary, goes_on)
+pub fn close_calls(phrases: [Timing], expected: [F64], boundary: F64, best: Reading) -> Set<Size> {
+  costs = Costs(phrases, expected, boundary)
   chosen = Map.of(best.takes, kept => (kept.line, kept.span))
   var lines = Set<Size>()
   costs.each_move_within(best.cost + close_call_cost, (from, move) => {
@@ -102,7 +90,7 @@ pub fn whole_table(phrases: [Timing], expected: [F64], boundary: F64) -> List<Ce
   cells
 }
 
-fn Costs.new(phrases: [Timing], expected: [F64], boundary: F64, goes_on: Bool = false) -> Costs {
+fn Costs.new(phrases: [Timing], expected: [F64], boundary: F64) -> Costs {
   var cuts = List.filled(phrases.size + 1, 0.0), joins = List.filled(phrases.size + 1, 0.0)
   for at in 1..phrases.size {
     if phrases[at - 1].is_marked { continue }
@@ -123,7 +111,7 @@ fn Costs.new(phrases: [Timing], expected: [F64], boundary: F64, goes_on: Bool = 
 
   endings =
     List.filled_by(phrases.size, first => endings_from(first, phrases, cuts, joins, longest))
-  Costs { targets: expected.map(log_length), cuts, endings, discards, goes_on }
+  Costs { targets: expected.map(log_length), cuts, endings, discards }
 }
 
 fn endings_from(
@@ -205,7 +193,7 @@ inline fn Costs.each_move(self, from: State, visit: fn(Move)) {
     return
   }
 
-  cost_to_leave = if has_phrase or @goes_on { leave_script_cost } else { stop_early_cost }
+  cost_to_leave = if has_phrase { leave_script_cost } else { stop_early_cost }
   visit(Move { action: :leave_script, to: from.off_script(), cost: cost_to_leave })
   if not (has_phrase and has_line) { return }
 

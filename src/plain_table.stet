@@ -150,11 +150,7 @@ spec fn Costs.take_cost(self, phrase: Int, line: Int, index: Int) -> F64 {
 }
 
 spec fn Costs.cost_to_leave(self, phrase: Int) -> F64 {
-  if phrase < @speech.phrase_count() or @speech.goes_on {
-    leave_script_cost
-  } else {
-    stop_early_cost
-  }
+  if phrase < @speech.phrase_count() { leave_script_cost } else { stop_early_cost }
 }
 
 spec fn Costs.cost_to_return(self, phrase: Int) -> F64 {

@@ -439,7 +439,7 @@ inline fn Sweep.skip_lines(
   claim @has_newest(goal, phrase, band, line) and @skips_at(goal, line, result)
   claim @keeps_later_rows(old self)
 
-  cost_to_leave = if phrase < goal.costs.speech.phrase_count() or goal.costs.speech.goes_on {
+  cost_to_leave = if phrase < goal.costs.speech.phrase_count() {
     leave_script_cost
   } else {
     stop_early_cost
