@@ -47,7 +47,7 @@ None.
 - A fix pins a line to pieces, gives it none, or drops pieces. A range picks the pieces whose middles lie in it, ends included.
 - A time in a fix is digits, with any number of decimals after a point. It may be past the recording's end. The words `to`, `none` and `drop` are in lower case, and `drop:` with a colon is a line's name.
 - Only the first line of the fixes that's at fault is reported. Each fix counts as applied, even if it changes nothing.
-- Between pins, lines are matched at the pace and the gap that the whole sitting has with no fixes. A line just before a pin is no likelier to have been skipped than any other.
+- Between pins, lines are matched at the pace and the gap that the whole sitting has with no fixes. If too few takes are left there, and their lengths don't settle it, the lines just before the pin go without.
 - Dropped speech doesn't count as a pause. Whether a bad take runs across it is judged by the longest real pause there.
 - A bad take can't run across a pin. Its pieces before the pin are matched afresh, or listed as unused.
 - `NAME: none` doesn't drop any speech, so another line may get the take that the line had.

@@ -32,8 +32,8 @@ pub data Match {
 }
 
 // The takes follow the script, don't overlap, have no marked phrase and run across no drop.
-pub spec fn Match.is_usable(self, phrases: [Timing], lines: [Line]) -> Bool {
-  align.are_in_order(@reading.takes, phrases.size, lines.size)
+pub spec fn Match.is_usable(self, phrases: [Timing], line_count: Int) -> Bool {
+  align.are_in_order(@reading.takes, phrases.size, line_count)
     and align.are_unmarked(@reading.takes, phrases)
     and align.are_unbroken(@reading.takes, phrases)
 }
@@ -43,15 +43,25 @@ pub fn Match.close_calls(self, phrases: [Timing]) -> Set<Size> {
 }
 
 pub fn match_lines(phrases: [Timing], lines: [Line]) -> Match {
-  claim result.is_usable(phrases, lines)
+  claim result.is_usable(phrases, lines.size)
 
   var found = match_speaker(phrases, lines)
-  found.spare_short_lines(phrases, lines)
+  found.spare_short_lines(phrases, lines.size)
+  found
+}
+
+// Matches part of a sitting, where the speaker's habits are already known from the whole.
+pub fn match_stretch(phrases: [Timing], expected: List<F64>, boundary: F64) -> Match {
+  claim result.is_usable(phrases, expected.size)
+
+  (_, reading) = align.best_of(phrases, [expected], boundary)
+  var found = Match { reading, expected, boundary }
+  found.spare_short_lines(phrases, expected.size)
   found
 }
 
 fn match_speaker(phrases: [Timing], lines: [Line]) -> Match {
-  claim result.is_usable(phrases, lines)
+  claim result.is_usable(phrases, lines.size)
 
   gap = first_gap(phrases, lines.size)
   if min(phrases.size, lines.size) < min_takes_to_measure {
@@ -72,7 +82,7 @@ fn match_speaker(phrases: [Timing], lines: [Line]) -> Match {
 
 // Returns the match at whichever of these paces fits best.
 fn best_match(paces: [F64], gap: F64, phrases: [Timing], lines: [Line]) -> Match {
-  claim result.is_usable(phrases, lines)
+  claim result.is_usable(phrases, lines.size)
 
   guesses = paces.map(pace => lines.map(line => match line.length {
     :given(length) => length.float_seconds()
@@ -87,14 +97,14 @@ fn best_match(paces: [F64], gap: F64, phrases: [Timing], lines: [Line]) -> Match
 // A quick word may fit its line so badly that it's cheaper to discard it with the bad take after
 // it. This gives it back. The reading keeps the cheapest one's cost, so each such line is a close
 // call.
-fn Match.spare_short_lines(edit self, phrases: [Timing], lines: [Line]) {
-  proved require @is_usable(phrases, lines)
-  claim @is_usable(phrases, lines)
+fn Match.spare_short_lines(edit self, phrases: [Timing], line_count: Size) {
+  proved require @is_usable(phrases, line_count)
+  claim @is_usable(phrases, line_count)
 
   swept = @swept_pieces(phrases)
   var index: Size = 0  // of the first take that isn't of an earlier line
-  for line in 0..lines.size {
-    invariant @is_usable(phrases, lines) and index <= @reading.takes.size
+  for line in 0..line_count {
+    invariant @is_usable(phrases, line_count) and index <= @reading.takes.size
     invariant if index > 0 { @reading.takes[index - 1].line < line }
     invariant if index < @reading.takes.size { line <= @reading.takes[index].line }
 

@@ -177,7 +177,7 @@ test "a quick line's take stops at a drop, and a drop isn't a gap" {
   phrases[1].pause_at_drop = 0.3
   reading = Reading { cost: 0.0, discards: [Span { first: 0, end: 3 }] }
   var found = Match { reading, expected: [1.0], boundary: 1.0 }
-  found.spare_short_lines(phrases, lines_of([1s]))
+  found.spare_short_lines(phrases, 1)
   expect found.outline() == if pause == 2s { [(0, 0, 1)] } else { [] }
 }
 
