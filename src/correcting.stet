@@ -16,16 +16,16 @@ pub data Correction {
   close_calls: Set<Size>,  // the open lines that some other reading of their stretch suits
 }
 
-// `unfixed` is the match with no fixes. The result keeps its pace, and has no cost of its own.
+// Replaces the reading that was made with no fixes, but keeps its pace and its cost.
 pub fn apply(
   applied: [Fix],
-  unfixed: Match,
+  edit matched: Match,
   phrases: [Timing],
   line_count: Size,
-) -> (Match, Correction) {
+) -> Correction {
   choices = choices_of(applied, line_count)
   is_dropped = find_dropped(applied, phrases)
-  var reading = Reading { cost: 0.0 }, close_calls = Set<Size>()
+  var reading = Reading { cost: matched.reading.cost }, close_calls = Set<Size>()
   var open = List<Size>(), from: Size = 0
   for line, choice in choices {
     match choice {
@@ -33,7 +33,7 @@ pub fn apply(
       :no_clip => {}
       :pinned(span) => {
         stretch = Stretch(replace(edit open, []), from, span.first, phrases, is_dropped)
-        stretch.add_match(unfixed, edit reading, edit close_calls)
+        stretch.add_match(matched, edit reading, edit close_calls)
         reading.takes.push(Take { line, span })
         from = span.end
       }
@@ -41,8 +41,9 @@ pub fn apply(
   }
 
   last = Stretch(open, from, phrases.size, phrases, is_dropped)
-  last.add_match(unfixed, edit reading, edit close_calls)
-  (Match { ..unfixed, reading }, Correction { applied, choices, is_dropped, close_calls })
+  last.add_match(matched, edit reading, edit close_calls)
+  matched.reading = reading
+  Correction { applied, choices, is_dropped, close_calls }
 }
 
 fn choices_of(applied: [Fix], line_count: Size) -> List<Choice> {

@@ -18,8 +18,9 @@ fn spaced(lengths: [F64]) -> List<Timing> {
 fn take_of(line: Size, first: Size, end: Size) -> Take { Take { line, span: Span { first, end } } }
 
 fn corrected(applied: [Fix], phrases: [Timing], expected: List<F64>) -> Reading {
-  unfixed = Match { reading: Reading { cost: 0.0 }, expected, boundary: 0.8 }
-  apply(applied, unfixed, phrases, expected.size).0.reading
+  var found = Match { reading: Reading { cost: 0.0 }, expected, boundary: 0.8 }
+  _ = apply(applied, edit found, phrases, expected.size)
+  found.reading
 }
 
 test "one fix puts a shifted run right" {
@@ -62,7 +63,8 @@ test "with no fixes, the match and its close calls don't change" (said: Said, le
   phrases = phrases_of(said.map(each => (F64(each.0) / 10.0, F64(each.1) / 10.0, each.2)))
   lines = lengths.map(n => Line { number: 1, name: "", words: "", length: :estimated(100ms * n) })
   unfixed = matching.match_lines(phrases, lines)
-  (found, correction) = apply([], unfixed, phrases, lines.size)
-  expect found.reading == Reading { ..unfixed.reading, cost: 0.0 }
+  var found = copy unfixed
+  correction = apply([], edit found, phrases, lines.size)
+  expect found.reading == unfixed.reading
   expect correction.close_calls == unfixed.close_calls(phrases)
 }

@@ -4,6 +4,7 @@ import error
 import io
 import system
 import ./audio { Decibels, Rate, level_at }
+import ./fixes
 import ./recording
 import ./saving
 import ./script
@@ -24,6 +25,7 @@ data Options {
   quiet_db: Decibels = -40,   // samples up to this level are quiet
   click_db: Decibels = -12,   // both clicks of a double click reach this level
   min_gap: Duration = 250ms,  // a shorter pause never separates two takes
+  fixes: cli.File?,           // corrections, in the forms that the folder's takes.txt has
 } where level_at(quiet_db) < level_at(click_db), "--click-db has to be above --quiet-db"
 
 Options is cli.Cli {
@@ -70,10 +72,11 @@ fn run(options: Options) -> u8 {
 
   settings = options.settings()
   lines = script.parse(io.read_text(options.script.path()))
+  fixes_text: Text? = if options.fixes is some(file) { io.read_text(file.path()) } else { none }
   source = recording.open(options.recording.path())
   scanned = source.scan(settings.quiet_level, settings.click_level, settings.rate)
   spec found = scanned
-  split = session.split(lines, scanned, settings)
+  split = session.split(lines, scanned, settings, fixes_text)
   spec scanner = recording.scanner_for(settings.quiet_level, settings.click_level, settings.rate)
   proof split.cuts_between_sounds(scanner, found)
   proof split.counts_its_clips()
@@ -91,6 +94,7 @@ fn main() -> u8 {
   run(options) catch failure {
     match failure {
       script.Error(e) => complain(bad_input, "{e}")
+      fixes.Error(e) => complain(bad_input, e.message(options.rate))
       recording.Problem(problem) => complain(bad_input, problem.message)
       io.Error(e) => complain(bad_input, "{e}")
       error.Error(e) => complain(not_saved, "couldn't save the clips: {e.operator_message()}")

@@ -364,3 +364,63 @@ test "two runs into one folder act as if one came after the other" with scenario
     check_concurrent(command, "raw script clips --rate 9000", busy: ["busy"])
   })
 }
+
+const three_lines = "open (0.5s): Open\ndoor (2s): The door is locked.\nquit (0.5s): Quit\n"
+
+const door_read_twice: List<Event> = [
+  :quiet(300ms),
+  :speech(500ms),
+  :quiet(1.3s),
+  :speech(2s),
+  :quiet(1.3s),
+  :speech(2.4s),
+  :quiet(1.3s),
+  :speech(500ms),
+  :quiet(300ms),
+]
+
+fn run_with_fixes(text: Str) -> CommandResult {
+  write_file("fixes", text)
+  run_command("{command} --fixes fixes")
+}
+
+test "a pin chooses a take, and takes.txt gives the same clips again" with scenarios {
+  with_session(door_read_twice, three_lines, () => {
+    listed = "Wrote 3 clips for 3 lines. Discarded 0 takes. Applied 1 fix.\n"
+    expect run_with_fixes("# The second take was better.\nDoor: 5 to 8\n").stdout
+      .starts_with(listed)
+    expect_clip("door", 5.3s, 8s)
+    expect read_file("clips/takes.txt")
+      == "open: 0.30 to 0.80\n# Unused 2.10 to 4.10\ndoor: 5.40 to 7.80\nquit: 9.10 to 9.60\n"
+
+    expect run_command("raw script again --rate 8000 --fixes clips/takes.txt").exit_code == 0
+    for name in ["open.wav", "door.wav", "quit.wav", "takes.txt"] {
+      expect read_file_bytes("again/{name}") == read_file_bytes("clips/{name}")
+    }
+  })
+}
+
+test "an empty file of fixes is counted too" with scenarios {
+  with_session(one_retake, two_lines, () => {
+    expect run_with_fixes("").stdout
+      == "Wrote 2 clips for 2 lines. Discarded 1 take. Applied 0 fixes.\nNothing to check.\n"
+  })
+}
+
+test "fixes that can't be read or obeyed are refused, and nothing is written" with scenarios {
+  with_session(door_read_twice, three_lines, () => {
+    expect run_with_fixes("quit: 2.10 to 4.10\n\ndoor: 5.40 to 7.80\n") == refusal(
+      2,
+      "fixes line 3: fixes line 1 and this line pin takes that are out of script order",
+    )
+    expect run_with_fixes("open: 0.30 to 0.80\ndoor: 2.10 to 3.60\n") == refusal(
+      2,
+      "fixes line 2: a time is inside the piece from 2.10 to 4.10. To divide it, try a lower --min-gap",
+    )
+    expect run_command("{command} --fixes x") == refusal(2, "\"x\": no such file or folder")
+    expect run_command("{command} --fixes raw").exit_code == 2
+    for name in ["open.wav", "doubts.txt", "takes.txt"] {
+      expect read_file_bytes("clips/{name}") is none
+    }
+  })
+}

@@ -18,7 +18,12 @@ pub fn text(split: Session) -> Text {
   items = gaps.map(gap => missing_item(split.lines[gap.first..gap.end])) + other_items(split)
 
   var out = "Wrote {split.clips.size.with_noun("clip")} for {split.lines.size.with_noun("line")}."
-  out.add(" Discarded {split.matched.reading.discards.size.with_noun("take")}.\n")
+  out.add(" Discarded {split.matched.reading.discards.size.with_noun("take")}.")
+  if split.correction is some(made) {
+    out.add(" Applied {made.applied.size.with_noun("fix", "fixes")}.")
+  }
+
+  out.add("\n")
   if level_advice(split) is some(advice) { out.add("{advice}\n") }
   if items.is_empty() { return out + "Nothing to check.\n" }
 

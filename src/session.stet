@@ -2,10 +2,13 @@
 import ./align { Take, Timing }
 import ./audio { Rate, seconds_in }
 import ./clicks { Role }
+import ./correcting { Correction }
 import ./cuts { Clip, is_in_quiet }
+import ./fixes
 import ./matching { Match }
 import ./phrases { Phrase }
 import ./plain_scan
+import ./ranges { Piece }
 import ./runs { Level, Scan, Scanner, Sound }
 import ./script { Line }
 
@@ -23,7 +26,8 @@ pub type Session {
   pub readonly heard: ProofOnly<List<Phrase>>,
   pub readonly timings: List<Timing>,  // for each phrase
   pub readonly matched: Match,
-  pub readonly clips: List<Clip>,  // for each take
+  pub readonly correction: Correction?,  // if there's a file of fixes
+  pub readonly clips: List<Clip>,        // for each take
 }
   claim every sound in @sounds { sound.start < sound.end }
 
@@ -39,6 +43,10 @@ pub type Session {
     is_in_quiet(clip.start, @sounds, @sample_count, @rate)
       and is_in_quiet(clip.end, @sounds, @sample_count, @rate)
   }
+
+pub fn Session.is_dropped(self, phrase: Size) -> Bool {
+  @correction is some(made) and made.is_dropped[phrase]
+}
 
 pub spec fn Session.has_clip(self, line: Int) -> Bool {
   any clip in @clips { clip.line == line }
@@ -62,28 +70,42 @@ spec fn is_quiet_around(cut: Int, raw: [u8], quiet_level: Level, rate: Rate) -> 
   }
 }
 
-pub fn split(lines: [Line], take scan: Scan, settings: Settings) -> Session {
+pub fn split(
+  lines: [Line],
+  take scan: Scan,
+  settings: Settings,
+  fixes_text: Str? = none,
+) -> Session {
   proved require runs.are_apart(scan.sounds, scan.sample_count, settings.rate / 50)  // 20 ms
-  claim result.lines == lines and result.rate == settings.rate
-  claim result.sounds == scan.sounds and result.sample_count == scan.sample_count
-  claim result.roles == clicks.classify(scan, settings.click_level, settings.rate)
-  claim result.heard == phrases.group(
-    scan.sounds, result.roles, settings.quiet_level, settings.min_gap, settings.rate,
-  )
+  claim if fixes_text is none { succeeds }
+  claim if succeeds { result.lines == lines and result.rate == settings.rate }
+  claim if succeeds {
+    result.sounds == scan.sounds and result.sample_count == scan.sample_count
+  }
+
+  claim if succeeds {
+    result.roles == clicks.classify(scan, settings.click_level, settings.rate)
+  }
+
+  claim if succeeds {
+    result.heard == phrases.group(
+      scan.sounds, result.roles, settings.quiet_level, settings.min_gap, settings.rate,
+    )
+  }
 
   // No clip has any part of a marked phrase.
-  claim every phrase in result.heard {
+  claim fails or every phrase in result.heard {
     every at, sound in result.sounds {
       if phrase.is_marked and phrase.first <= at < phrase.end { result.leaves_out(sound) }
     }
   }
 
   // Whatever the phrases are, nobody hears a double click in a clip, or the last word before one.
-  claim every at, sound in result.sounds {
+  claim fails or every at, sound in result.sounds {
     if result.roles[at] is :marker | :marked_voice | :marked_murmur { result.leaves_out(sound) }
   }
 
-  claim every at, sound in result.sounds {
+  claim fails or every at, sound in result.sounds {
     if phrases.is_word(sound, result.roles[at], settings.quiet_level, settings.rate)
         and phrases.is_last_before_marker(at, result.roles) {
       result.leaves_out(sound)
@@ -101,7 +123,12 @@ pub fn split(lines: [Line], take scan: Scan, settings: Settings) -> Session {
     is_marked: phrase.is_marked,
   })
 
-  matched = matching.match_lines(timings, lines)
+  var matched = matching.match_lines(timings, lines), correction: Correction? = none
+  if fixes_text is some(text) {
+    applied = fixes.parse(text, lines, pieces_of(heard, sounds), rate)
+    correction = correcting.apply(applied, edit matched, timings, lines.size)
+  }
+
   clips = cuts.place(matched.reading.takes, heard, sounds, sample_count, rate)
   proof takes_are_clean(matched.reading.takes, heard, roles)
   proof phrases.last_words_are_marked(heard, roles)
@@ -116,8 +143,17 @@ pub fn split(lines: [Line], take scan: Scan, settings: Settings) -> Session {
     heard: proof_only(heard),
     timings,
     matched,
+    correction,
     clips,
   }
+}
+
+fn pieces_of(heard: [Phrase], sounds: [Sound]) -> List<Piece> {
+  heard.map(phrase => Piece {
+    start: sounds[phrase.first].start,
+    end: sounds[phrase.end - 1].end,
+    is_marked: phrase.is_marked,
+  })
 }
 
 // A run of unmarked phrases has no double click in it, and no sound of a marked phrase.

@@ -16,9 +16,15 @@ pub fn text(split: Session) -> Text {
       at = kept.span.end
       next_take += 1
     } else {
-      out.add(
-        piece_row(if is_discarded[at] { "# Discarded" } else { "# Unused" }, split.timings[at])
-      )
+      label = if split.is_dropped(at) {
+        "drop"
+      } else if is_discarded[at] {
+        "# Discarded"
+      } else {
+        "# Unused"
+      }
+
+      out.add(piece_row(label, split.timings[at]))
       at += 1
     }
   }
