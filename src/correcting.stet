@@ -14,6 +14,7 @@ pub data Correction {
   choices: List<Choice>,   // for each line
   is_dropped: List<Bool>,  // for each phrase. A marked one never is.
   close_calls: Set<Size>,  // the open lines that some other reading of their stretch suits
+  changed: Set<Size>,      // the lines that have a take which they wouldn't get with no fixes
 }
 
 // Replaces the reading that was made with no fixes, but keeps its pace and its cost.
@@ -42,8 +43,11 @@ pub fn apply(
 
   last = Stretch(open, from, phrases.size, phrases, is_dropped)
   last.add_match(matched, edit reading, edit close_calls)
+  unfixed = Map.of(matched.reading.takes, kept => (kept.line, kept.span))
+  moved = reading.takes.filter(kept => unfixed.get(kept.line) != kept.span)
+  changed = Set.of(moved.map(kept => kept.line))
   matched.reading = reading
-  Correction { applied, choices, is_dropped, close_calls }
+  Correction { applied, choices, is_dropped, close_calls, changed }
 }
 
 fn choices_of(applied: [Fix], line_count: Size) -> List<Choice> {

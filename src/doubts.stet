@@ -9,6 +9,7 @@ import ./session { Session }
 const max_bare_click = 80ms  // This leaves no room for a word.
 
 pub table Doubt   | sentence: Str {
+  changed         | "A fix changed it."
   possible_marker | "There is a click in it or just after it, so you may have meant to discard it."
   near_discard    | "A discarded take follows closely, so it may end with the start of that take."
   in_echo         | "It comes just after the echo of a double click, so its start may be missing."
@@ -19,9 +20,15 @@ pub table Doubt   | sentence: Str {
   lost_whisper    | "A soft sound just after it was left out, so its last word may be missing."
 }
 
+// A pin settles which speech is the line's, but not whether that speech is whole and good.
+table outlasts_pin(doubt: Doubt) -> Bool {
+  :possible_marker or :in_echo or :cut_off or :lost_whisper           => true
+  :changed or :near_discard or :too_short or :too_long or :close_call => false
+}
+
 // Returns the doubts about each clip, the most serious first.
 pub fn find(split: Session) -> List<List<Doubt>> {
-  close_calls = split.matched.close_calls(split.timings)
+  close_calls = split.correction?.close_calls else split.matched.close_calls(split.timings)
   List.filled_by(
     split.clips.size,
     index => Doubt.all.filter(doubt => applies(doubt, split, index, close_calls)),
@@ -46,14 +53,16 @@ pub fn swept_up(split: Session) -> List<Span> {
 
 fn applies(doubt: Doubt, split: Session, index: Size, close_calls: Set<Size>) -> Bool {
   clip = split.clips[index]
+  if split.is_pinned(clip.line) and not outlasts_pin(doubt) { return false }
+
   span = split.matched.reading.takes[index].span
   length = span.seconds(split.timings)
   expected = split.matched.expected[clip.line]
   match doubt {
+    :changed => split.correction is some(made) and made.changed.has(clip.line)
     :possible_marker =>
       has_suspect_click(split, index) or rest_after(clip, split).opens_with_murmur()
-    :near_discard => split.matched.reading.discards.any(discard => discard.first == span.end)
-      and align.pause_before(split.timings, span.end) < split.matched.boundary
+    :near_discard => is_near_discard(split, span)
     :in_echo => follows_echo(split, index)
     :too_short => align.is_too_short(length, expected)
     :too_long => align.is_too_long(length, expected)
@@ -61,6 +70,18 @@ fn applies(doubt: Doubt, split: Session, index: Size, close_calls: Set<Size>) ->
     :cut_off => is_cut_off(split, span)
     :lost_whisper => rest_after(clip, split).opens_with_whisper()
   }
+}
+
+// The bad take may have run across dropped speech.
+fn is_near_discard(split: Session, span: Span) -> Bool {
+  for next in span.end..split.timings.size {
+    if align.pause_before(split.timings, next) >= split.matched.boundary { break }
+    if not split.is_dropped(next) {
+      return split.matched.reading.discards.any(discard => discard.first == next)
+    }
+  }
+
+  false
 }
 
 fn has_suspect_click(split: Session, index: Size) -> Bool {

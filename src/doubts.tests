@@ -1,10 +1,10 @@
 import ./script
 import ./sketch { Event, double_click }
 
-fn doubts_in(events: [Event], text: Str) -> List<List<Doubt>> {
+fn doubts_in(events: [Event], text: Str, fixes: Str? = none) -> List<List<Doubt>> {
   lines = script.parse(text)
   scan = sketch.scan(events)
-  find(session.split(lines, scan, sketch.settings))
+  find(session.split(lines, scan, sketch.settings, fixes))
 }
 
 // Records one line that's expected to take a second, with quiet around it.
@@ -144,4 +144,47 @@ test "a whisper is in its clip, or is doubted just if it's soon and long enough"
   length = first + rest.sum(((dip, ms)) => dip + ms)
   warned = find(split).map(found => found.any(doubt => doubt.sentence.contains("A soft sound")))
   expect warned == [is_left_out and wait <= 500 and length >= 250, false]
+}
+
+test "a pinned clip keeps just its doubts about a click, an echo, the ends and a soft sound" {
+  events: List<Event> = [:speech(250ms), :quiet(300ms), :breath(300ms), :quiet(1s), :click]
+  expect doubts_in(events, "a (1s): A")
+    == [[:possible_marker, :too_short, :close_call, :cut_off, :lost_whisper]]
+  expect doubts_in(events, "a (1s): A", "a: 0 to 1")
+    == [[:possible_marker, :cut_off, :lost_whisper]]
+
+  bad_take: List<Event> = [:quiet(300ms), :speech(1s), :quiet(300ms)] + double_click
+  var scan = sketch.scan(double_click + [:quiet(100ms), :speech(5s)] + bad_take)
+  scan.sounds[1].end += sketch.samples(60ms)
+  lines = script.parse("a (1s): A")
+  expect find(session.split(lines, scan, sketch.settings, "a: 0 to 5.5")) == [[:in_echo]]
+}
+
+test "that a fix changed a clip is its first doubt" {
+  events: List<Event> = [:quiet(1s), :speech(1s), :quiet(2s), :speech(2s), :quiet(1s), :click]
+  expect doubts_in(events, "a (1s): A", "drop 1 to 2") == [[:changed, :possible_marker, :too_long]]
+  expect doubts_in(events, "a (1s): A", "drop 4 to 6") == [[]]
+}
+
+test "a close call between pins is still listed, until a fix settles it" {
+  take_once: List<Event> = [:quiet(2s), :speech(1s)]
+  events = take_once.repeat(4) + [:quiet(1s)]
+  (text, pins) = ("a (1s): A\nb (1s): B\nc (1s): C", "a: 2 to 3\nc: 11 to 12")
+  expect doubts_in(events, text, pins).map(found => found.has(:close_call)) == [false, true, false]
+  expect not doubts_in(events, text, "{pins}\ndrop 5 to 6")[1].has(:close_call)
+}
+
+test "dropped speech doesn't hide that a discarded take follows closely" {
+  pause = each(700ms, 800ms)
+  events: List<Event> = [
+    :quiet(1s),
+    :speech(1s),
+    :quiet(700ms),
+    :speech(1s),
+    :quiet(pause),
+    :speech(1s),
+    :quiet(300ms),
+  ]
+  expect doubts_in(events + double_click, "a (1s): A", "drop 2.7 to 3.7")[0].has(:near_discard)
+    == (pause == 700ms)
 }

@@ -37,9 +37,11 @@ fn expect_clip(name: Str, from: Duration, to: Duration) {
 }
 
 fn expect_list(events: [Event], text: Str, exit_code: u8, rows: [Str]) {
-  with_session(events, text, () => {
-    expect run_command(command) == CommandResult { exit_code, stdout: rows.join("\n") + "\n" }
-  })
+  with_session(events, text, () => { expect run_command(command) == listing(exit_code, rows) })
+}
+
+fn listing(exit_code: u8, rows: [Str]) -> CommandResult {
+  CommandResult { exit_code, stdout: rows.join("\n") + "\n" }
 }
 
 fn refusal(exit_code: u8, message: Str) -> CommandResult {
@@ -386,17 +388,78 @@ fn run_with_fixes(text: Str) -> CommandResult {
 
 test "a pin chooses a take, and takes.txt gives the same clips again" with scenarios {
   with_session(door_read_twice, three_lines, () => {
-    listed = "Wrote 3 clips for 3 lines. Discarded 0 takes. Applied 1 fix.\n"
-    expect run_with_fixes("# The second take was better.\nDoor: 5 to 8\n").stdout
-      .starts_with(listed)
+    listed = "Wrote 3 clips for 3 lines. Discarded 0 takes. Applied 1 fix.\n1 item to check.\n"
+      + "Item 1. Unused sound at 2 seconds, after open. It lasts 2.0 seconds.\nEnd of list.\n"
+    expect run_with_fixes("# The second take was better.\nDoor: 5 to 8\n")
+      == CommandResult { stdout: listed }
     expect_clip("door", 5.3s, 8s)
     expect read_file("clips/takes.txt")
       == "open: 0.30 to 0.80\n# Unused 2.10 to 4.10\ndoor: 5.40 to 7.80\nquit: 9.10 to 9.60\n"
 
-    expect run_command("raw script again --rate 8000 --fixes clips/takes.txt").exit_code == 0
+    expect run_command("raw script again --rate 8000 --fixes clips/takes.txt")
+      == CommandResult { stdout: listed.replace("1 fix.", "3 fixes.") }
     for name in ["open.wav", "door.wav", "quit.wav", "takes.txt"] {
       expect read_file_bytes("again/{name}") == read_file_bytes("clips/{name}")
     }
+  })
+}
+
+test "a dropped take isn't listed, but the clip that changed is" with scenarios {
+  with_session(door_read_twice, three_lines, () => {
+    expect run_with_fixes("drop 2.15 to 4.05\n") == listing(0, [
+      "Wrote 3 clips for 3 lines. Discarded 0 takes. Applied 1 fix.",
+      "1 item to check.",
+      "Item 1. Check door, script line 2, at 5 seconds. A fix changed it. The words are: The door is locked.",
+      "End of list.",
+    ])
+    expect read_file("clips/takes.txt")
+      == "open: 0.30 to 0.80\ndrop 2.10 to 4.10\ndoor: 5.40 to 7.80\nquit: 9.10 to 9.60\n"
+  })
+}
+
+test "saying that a line was skipped puts the rest of its menu right" with scenarios {
+  events: List<Event> = [
+    :quiet(300ms),
+    :speech(500ms),
+    :quiet(1.3s),
+    :speech(600ms),
+    :quiet(1.4s),
+    :speech(700ms),
+    :quiet(300ms),
+  ]
+  menu = "north (0.5s): North\nsouth (0.6s): South\neast (0.7s): East\nwest (0.8s): West\n"
+  with_session(events, menu, () => {
+    expect run_with_fixes("south: none\n") == listing(1, [
+      "Wrote 3 clips for 4 lines. Discarded 0 takes. Applied 1 fix.",
+      "3 items to check.",
+      "Item 1. No clip for south, script line 2. The words are: South",
+      "Item 2. Check east, script line 3, at 2 seconds. A fix changed it. The words are: East",
+      "Item 3. Check west, script line 4, at 4 seconds. A fix changed it. The words are: West",
+      "End of list.",
+    ])
+  })
+}
+
+test "a pin rescues what was only judged to begin a bad take, and not what's marked"
+    with scenarios {
+  scraps: List<Event> = [
+    :quiet(300ms),
+    :speech(150ms),
+    :quiet(850ms),
+    :speech(700ms),
+    :quiet(400ms),
+  ]
+  events = scraps + sketch.double_click + [:quiet(990ms), :speech(3s), :quiet(300ms)]
+  with_session(events, "cave (1.5s): The cave is dark.\n{door_line}", () => {
+    expect run_with_fixes("cave: 0.30 to 2.00\n") == refusal(
+      2,
+      "fixes line 1: a double click marks the piece from 1.30 to 2.00, so it can't be used",
+    )
+    expect run_with_fixes("cave: 0.30 to 0.45\n") == listing(0, [
+      "Wrote 2 clips for 2 lines. Discarded 1 take. Applied 1 fix.",
+      "Nothing to check.",
+    ])
+    expect_clip("cave", 200ms, 650ms)
   })
 }
 

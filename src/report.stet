@@ -50,12 +50,30 @@ fn other_items(split: Session) -> List<Text> {
     if not found.is_empty() { items.push(doubtful_item(split, index, found)) }
   }
 
-  for span in split.matched.reading.extras { items.push(extra_item(split, span)) }
-  for span in doubts.swept_up(split) {
+  for span in without_drops(split.matched.reading.extras, split) {
+    items.push(extra_item(split, span))
+  }
+
+  for span in without_drops(doubts.swept_up(split), split) {
     items.push("{extra_item(split, span)} It was discarded with the take after it.")
   }
 
   items
+}
+
+// Returns the parts of each span that are left between its dropped phrases.
+fn without_drops(spans: [Span], split: Session) -> List<Span> {
+  var parts = List<Span>()
+  for span in spans {
+    var first = span.first
+    for end in span.first..=span.end {
+      if end < span.end and not split.is_dropped(end) { continue }
+      if first < end { parts.push(Span { first, end }) }
+      first = end + 1
+    }
+  }
+
+  parts
 }
 
 // The usual cause of a session that matches badly is a quiet level that doesn't suit the room.

@@ -1,9 +1,9 @@
 import ./sketch { Event }
 
-fn report_on(events: [Event], script_text: Str) -> List<Text> {
+fn report_on(events: [Event], script_text: Str, fixes: Str? = none) -> List<Text> {
   lines = script.parse(script_text)
   scan = sketch.scan(events)
-  listed = text(session.split(lines, scan, sketch.settings))
+  listed = text(session.split(lines, scan, sketch.settings, fixes))
   listed.lines().map(row => "{row}")
 }
 
@@ -49,6 +49,17 @@ test "lists a second take of a line, even if a bad take of the next line follows
   expect listed.any(
     row => row.contains("Unused sound at 5 seconds, after a. It lasts 1.1 seconds.")
   )
+}
+
+test "dropped speech is left out of the unused sound around it" {
+  is_discarded = each(false, true)
+  ending = if is_discarded { spaced([1s]) + sketch.double_click } else { [] }
+  note = if is_discarded { " It was discarded with the take after it." } else { "" }
+  expect report_on(spaced([1s, 2s, 3s]) + ending, "a: Ay", "a: none\ndrop 5 to 7")[3..] == [
+    "Item 2. Unused sound at 2 seconds, before any clip. It lasts 1.0 seconds.{note}",
+    "Item 3. Unused sound at 9 seconds, before any clip. It lasts 3.0 seconds.{note}",
+    "End of list.",
+  ]
 }
 
 type Seconds = Int where 1 <= it <= 4

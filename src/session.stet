@@ -44,6 +44,10 @@ pub type Session {
       and is_in_quiet(clip.end, @sounds, @sample_count, @rate)
   }
 
+pub fn Session.is_pinned(self, line: Size) -> Bool {
+  @correction is some(made) and made.choices[line] is :pinned(_)
+}
+
 pub fn Session.is_dropped(self, phrase: Size) -> Bool {
   @correction is some(made) and made.is_dropped[phrase]
 }
