@@ -4,10 +4,12 @@
     long_session.py [LINE_COUNT]
 """
 import array
+import filecmp
 import math
 import mmap
 import os
 import random
+import shutil
 import subprocess
 import sys
 import time
@@ -113,15 +115,37 @@ def check_clips(raw, good, bad):
         assert miss < quarter_second, f"clip {line} isn't its line"
 
 
+def split(folder, *options):
+    started = time.monotonic()
+    arguments = ["session.raw", "script.txt", folder, "--rate", str(RATE), *options]
+    listed = subprocess.check_output([os.environ["PROGRAM"], *arguments], text=True)
+    print(f"{os.path.getsize('session.raw') >> 20} MB in {time.monotonic() - started:.2f} s", *options)
+    return listed
+
+
+def check_fixes(name, rows):
+    """These rows of takes.txt have to give the same clips again."""
+    with open(name, "w") as file:
+        file.writelines(rows)
+    listed = split("again", "--fixes", name)
+    assert f"Applied {sum(not row.startswith('#') for row in rows):,} fixes." in listed, listed
+    assert "A fix changed it." not in listed, listed
+    for saved in set(os.listdir("clips")) - {"doubts.txt"}:
+        assert filecmp.cmp(f"clips/{saved}", f"again/{saved}", shallow=False), f"{saved} differs"
+    shutil.rmtree("again")
+
+
 def main():
     good, bad = record(int(sys.argv[1]) if len(sys.argv) > 1 else 800)
-    started = time.monotonic()
-    arguments = ["session.raw", "script.txt", "clips", "--rate", str(RATE)]
-    listed = subprocess.check_output([os.environ["PROGRAM"], *arguments], text=True)
-    print(f"{os.path.getsize('session.raw') >> 20} MB in {time.monotonic() - started:.2f} s")
+    listed = split("clips")
     assert f"Discarded {len(bad):,} takes." in listed, listed
     with open("session.raw", "rb") as raw:
         check_clips(mmap.mmap(raw.fileno(), 0, access=mmap.ACCESS_READ), good, bad)
+
+    with open("clips/takes.txt") as takes:
+        rows = takes.readlines()
+    check_fixes("all.txt", rows)
+    check_fixes("some.txt", rng.sample(rows, len(rows) // 3))
 
 
 main()
