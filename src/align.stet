@@ -82,7 +82,7 @@ pub spec fn are_in_order(takes: [Take], phrase_count: Int, line_count: Int) -> B
   }
 }
 
-spec fn Take.follows(self, earlier: Take) -> Bool {
+pub spec fn Take.follows(self, earlier: Take) -> Bool {
   earlier.line < @line and earlier.span.end <= @span.first
 }
 

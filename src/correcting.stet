@@ -24,11 +24,39 @@ pub fn apply(
   phrases: [Timing],
   line_count: Size,
 ) -> Correction {
+  proved require fixes.agree(applied)
+  proved require every fix in applied {
+    fix.fits(line_count, phrases.size)
+      and every at, phrase in phrases { not (phrase.is_marked and fix.pins(at)) }
+  }
+
+  claim align.are_in_order(matched.reading.takes, phrases.size, line_count)
+  claim align.are_unmarked(matched.reading.takes, phrases)
+  claim result.applied == applied
+  claim every fix in applied { fix.is_obeyed_by(matched.reading.takes) }
+
   choices = choices_of(applied, line_count)
   is_dropped = find_dropped(applied, phrases)
   var reading = Reading { cost: matched.reading.cost }, close_calls = Set<Size>()
   var open = List<Size>(), from: Size = 0
   for line, choice in choices {
+    invariant from <= phrases.size
+      and align.are_in_order(reading.takes, from, open.first() else line)
+    invariant are_rising(open) and every each in open { each < line and choices[each] is :open }
+    invariant every at, later in choices {
+      if at >= line and later is :pinned(span) { from <= span.first }
+    }
+
+    invariant every at, earlier in choices {
+      if at < line and earlier is :pinned(span) {
+        any kept in reading.takes { kept.line == at and kept.span == span }
+      }
+    }
+
+    invariant every kept in reading.takes {
+      choices[kept.line] is not :no_clip and is_clean(kept.span, phrases, is_dropped)
+    }
+
     match choice {
       :open => open.push(line)
       :no_clip => {}
@@ -43,6 +71,11 @@ pub fn apply(
 
   last = Stretch(open, from, phrases.size, phrases, is_dropped)
   last.add_match(matched, edit reading, edit close_calls)
+  prove every kept in reading.takes {
+    kept.span.first < kept.span.end and is_clean(kept.span, phrases, is_dropped)
+  }
+
+  proof drops_are_obeyed(applied, reading.takes, phrases, is_dropped, line_count)
   unfixed = Map.of(matched.reading.takes, kept => (kept.line, kept.span))
   moved = reading.takes.filter(kept => unfixed.get(kept.line) != kept.span)
   changed = Set.of(moved.map(kept => kept.line))
@@ -50,7 +83,39 @@ pub fn apply(
   Correction { applied, choices, is_dropped, close_calls, changed }
 }
 
+spec fn is_chosen(fix: Fix, choices: [Choice]) -> Bool {
+  match fix {
+    :pin(kept) => choices.get(kept.line) is some(:pinned(span)) and span == kept.span
+    :no_clip(line) => choices.get(line) is some(:no_clip)
+    :drop(_) => true
+  }
+}
+
+spec fn are_rising(numbers: [Size]) -> Bool {
+  every j in 0..numbers.size {
+    every i in 0..j { numbers[i] < numbers[j] }
+  }
+}
+
+// None of its phrases is marked or dropped.
+spec fn is_clean(span: Span, phrases: [Timing], is_dropped: [Bool]) -> Bool {
+  every at, phrase in phrases {
+    if span.first <= at < span.end { not phrase.is_marked and is_dropped.get(at) == false }
+  }
+}
+
 fn choices_of(applied: [Fix], line_count: Size) -> List<Choice> {
+  proved require fixes.agree(applied)
+  claim result.size == line_count
+  claim every fix in applied { is_chosen(fix, result) }
+  claim every line, choice in result {
+    if choice is :pinned(span) {
+      any fix in applied {
+        fix is :pin(kept) and kept.line == line and kept.span == span
+      }
+    }
+  }
+
   var choices = List.filled(line_count, Choice.open)
   for fix in applied {
     match fix {
@@ -63,7 +128,16 @@ fn choices_of(applied: [Fix], line_count: Size) -> List<Choice> {
   choices
 }
 
+spec fn has_drops(is_dropped: [Bool], applied: [Fix], phrases: [Timing]) -> Bool {
+  is_dropped.size == phrases.size and every at, phrase in phrases {
+    is_picked = any fix in applied { fix is :drop(span) and span.first <= at < span.end }
+    is_dropped[at] == (is_picked and not phrase.is_marked)
+  }
+}
+
 fn find_dropped(applied: [Fix], phrases: [Timing]) -> List<Bool> {
+  claim has_drops(result, applied, phrases)
+
   var is_dropped = List.filled(phrases.size, false)
   for fix in applied {
     :drop(span) = fix else continue
@@ -73,10 +147,46 @@ fn find_dropped(applied: [Fix], phrases: [Timing]) -> List<Bool> {
   is_dropped
 }
 
+proof fn drops_are_obeyed(
+  applied: [Fix],
+  takes: [Take],
+  phrases: [Timing],
+  is_dropped: [Bool],
+  line_count: Size,
+) {
+  require every fix in applied { fix.fits(line_count, phrases.size) }
+  require every kept in takes {
+    kept.span.first < kept.span.end and is_clean(kept.span, phrases, is_dropped)
+  }
+
+  require has_drops(is_dropped, applied, phrases)
+  claim every fix in applied {
+    if fix is :drop(_) { fix.is_obeyed_by(takes) }
+  }
+
+  prove every fix in applied {
+    every kept in takes {
+      if fix is :drop(span) and kept.span.overlaps(span) {
+        at = max(span.first, kept.span.first)
+        phrases[at].is_marked and is_dropped[at]
+      }
+    }
+  }
+}
+
 type Stretch {
   lines: List<Size>,
   phrases: List<Timing>,
   places: List<Size>,  // where each of those phrases is in the whole sitting
+}
+  claim are_rising(@lines) and are_rising(@places) and @phrases.size == @places.size
+  claim every at in 1..@places.size {
+    @phrases[at].follows_drop() or @places[at - 1] + 1 == @places[at]
+  }
+
+// The sitting's phrase at this place is in the stretch, and isn't marked.
+spec fn Stretch.can_use(self, place: Int) -> Bool {
+  any at in 0..@places.size { @places[at] == place and not @phrases[at].is_marked }
 }
 
 // Has what's left of the sitting's phrases `from..to`.
@@ -87,6 +197,14 @@ fn Stretch.new(
   sitting: [Timing],
   is_dropped: [Bool],
 ) -> Stretch {
+  proved require are_rising(lines)
+  claim result.lines == lines
+  claim every index, place in result.places {
+    from <= place < to
+      and not is_dropped[place]
+      and result.phrases[index].is_marked == sitting[place].is_marked
+  }
+
   var phrases = List<Timing>(), places = List<Size>()
   for at in from..to {
     if is_dropped[at] { continue }
@@ -115,10 +233,41 @@ fn Stretch.add_match(self, unfixed: Match, edit reading: Reading, edit close_cal
   expected = @lines.map(line => unfixed.expected[line])
   found = matching.match_stretch(@phrases, expected, unfixed.boundary)
   Reading { takes, discards, extras, .. } = found.reading
-  reading.takes += takes.map(kept => Take { line: @lines[kept.line], span: @in_sitting(kept.span) })
+  reading.takes += @takes_in_sitting(takes)
   reading.discards += discards.map(span => @in_sitting(span))
   reading.extras += extras.map(span => @in_sitting(span))
   for line in found.close_calls(@phrases) { close_calls.add(@lines[line]) }
+}
+
+fn Stretch.takes_in_sitting(self, takes: [Take]) -> List<Take> {
+  proved require align.are_in_order(takes, @phrases.size, @lines.size)
+  proved require align.are_unmarked(takes, @phrases) and align.are_unbroken(takes, @phrases)
+  claim every index in 1..result.size { result[index].follows(result[index - 1]) }
+  claim every kept in result {
+    @lines.has(kept.line)
+      and kept.span.first < kept.span.end
+      and every place in kept.span.first..kept.span.end { @can_use(place) }
+  }
+
+  prove every kept in takes {
+    every place in @places[kept.span.first]..@places[kept.span.end - 1] + 1 { @can_use(place) }
+  } by {
+    @leaves_nothing_out(kept.span.first, kept.span.end)
+  }
+
+  takes.map(kept => Take { line: @lines[kept.line], span: @in_sitting(kept.span) })
+}
+
+// Phrases with no drop between them are neighbors in the sitting too.
+proof fn Stretch.leaves_nothing_out(self, first: Size, end: Size) {
+  require first < end <= @places.size
+  require every at in first..end {
+    not @phrases[at].is_marked and (at == first or not @phrases[at].follows_drop())
+  }
+
+  claim every place in @places[first]..@places[end - 1] + 1 { @can_use(place) }
+
+  if first + 1 < end { @leaves_nothing_out(first, end - 1) }
 }
 
 // A discard or an extra then includes any dropped phrases between its ends.

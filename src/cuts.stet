@@ -97,7 +97,7 @@ fn follows(later: Take, earlier: Take) -> Bool {
 }
 
 // Carries the order of neighbors to every pair.
-proof fn sounds_are_sorted(sounds: [Sound], sample_count: Size, gap: Size) {
+pub proof fn sounds_are_sorted(sounds: [Sound], sample_count: Size, gap: Size) {
   require runs.are_apart(sounds, sample_count, gap)
   claim every j in 0..sounds.size {
     every i in 0..j { sounds[i].end + gap <= sounds[j].start }

@@ -11,6 +11,51 @@ import ./script { Line }
 
 pub type Fix = pin(Take) | no_clip(line: Size) | drop(Span)
 
+pub spec fn Fix.is_obeyed_by(self, takes: [Take]) -> Bool {
+  match self {
+    :pin(pinned) => any kept in takes { kept == pinned }
+    :no_clip(line) => every kept in takes { kept.line != line }
+    :drop(span) => every kept in takes {
+      kept.span.end <= span.first or span.end <= kept.span.first
+    }
+  }
+}
+
+// It's about a line and pieces that exist.
+pub spec fn Fix.fits(self, line_count: Int, piece_count: Int) -> Bool {
+  match self {
+    :pin(kept) => kept.line < line_count and kept.span.first < kept.span.end <= piece_count
+    :no_clip(line) => line < line_count
+    :drop(span) => span.first < span.end <= piece_count
+  }
+}
+
+// Only a pin can keep another fix from being obeyed.
+pub spec fn agree(fixes: [Fix]) -> Bool {
+  every one in fixes {
+    every other in fixes {
+      if one is :pin(kept) { other.allows(kept) }
+    }
+  }
+}
+
+spec fn Fix.allows(self, kept: Take) -> Bool {
+  match self {
+    :pin(pinned) => pinned == kept or pinned.follows(kept) or kept.follows(pinned)
+    :no_clip(line) => kept.line != line
+    :drop(span) => kept.span.end <= span.first or span.end <= kept.span.first
+  }
+}
+
+pub spec fn Fix.pins(self, piece: Int) -> Bool {
+  self is :pin(kept) and kept.span.first <= piece < kept.span.end
+}
+
+spec fn Fix.is_possible(self, line_count: Int, pieces: [Piece]) -> Bool {
+  @fits(line_count, pieces.size)
+    and every at, piece in pieces { not (piece.is_marked and @pins(at)) }
+}
+
 pub type Problem =
   | no_form
   | unknown_name(Text)
@@ -44,22 +89,33 @@ pub fn Error.message(self, rate: Rate) -> Text {
 
 // Returns a fix for each row of the text, or fails at the first row that's at fault.
 pub fn parse(text: Str, lines: [Line], pieces: [Piece], rate: Rate) -> List<Fix> {
+  proved require ranges.are_sorted(pieces)
+  claim if succeeds { result.size == script.rows(text).size }
+  claim if succeeds {
+    agree(result) and every fix in result { fix.is_possible(lines.size, pieces) }
+  }
+
   var names = Map<Text, Size>()
-  for index, line in lines { names[unicode.name_key(line.name)] = index }
+  for index, line in lines {
+    invariant every _, earlier in names { earlier < lines.size }
+
+    names[unicode.name_key(line.name)] = index
+  }
 
   rows = script.rows(text)
   var found = List<Fix>()
   for row in rows {
+    invariant agree(found) and every earlier in found { earlier.is_possible(lines.size, pieces) }
+
     fix = parse_fix(row.text, names, pieces, rate) catch problem {
       fail Error { number: row.number, problem }
     }
 
-    for clash in Clash.all {
-      if found.find_where(earlier => clash.is_between(earlier, fix)) is some(at) {
-        fail Error { number: row.number, problem: :clash(clash, rows[at].number) }
-      }
+    if find_clash(found, fix) is some((clash, at)) {
+      fail Error { number: row.number, problem: :clash(clash, rows[at].number) }
     }
 
+    proof still_agree(found, fix, lines.size, pieces.size)
     found.push(fix)
   }
 
@@ -67,6 +123,13 @@ pub fn parse(text: Str, lines: [Line], pieces: [Piece], rate: Rate) -> List<Fix>
 }
 
 fn parse_fix(row: Str, names: Map<Text, Size>, pieces: [Piece], rate: Rate) -> Fix {
+  proved require ranges.are_sorted(pieces)
+  claim if succeeds {
+    every line_count: Int {
+      if every _, line in names { line < line_count } { result.is_possible(line_count, pieces) }
+    }
+  }
+
   (name, some(rest)) = row.cut(':') else {
     if unicode.words(row) is not ["drop", ..] { fail Problem.no_form }
     return :drop(picked(row.trim_prefix("drop"), pieces, rate))
@@ -84,8 +147,25 @@ fn parse_fix(row: Str, names: Map<Text, Size>, pieces: [Piece], rate: Rate) -> F
 }
 
 fn picked(text: Str, pieces: [Piece], rate: Rate) -> Span {
+  proved require ranges.are_sorted(pieces)
+
   range = ranges.parse(text, rate) else fail Problem.no_form
   range.pick(pieces, rate) catch problem { fail Problem.bad_range(problem) }
+}
+
+// Returns the plainest reason that `fix` can't join the earlier ones, and which of them it's about.
+fn find_clash(earlier: [Fix], fix: Fix) -> (Clash, Int)? {
+  claim if result is none {
+    every other in earlier {
+      every clash: Clash { not clash.is_between(other, fix) }
+    }
+  }
+
+  for clash in Clash.all {
+    if earlier.find_where(other => clash.is_between(other, fix)) is some(at) { return (clash, at) }
+  }
+
+  none
 }
 
 fn Clash.is_between(self, a: Fix, b: Fix) -> Bool {
@@ -105,4 +185,14 @@ pub fn Fix.line(self) -> Size? {
     :no_clip(line) => line
     :drop(_) => none
   }
+}
+
+// The four kinds of clash are all that there are.
+proof fn still_agree(earlier: [Fix], fix: Fix, line_count: Size, piece_count: Size) {
+  require agree(earlier), fix.fits(line_count, piece_count)
+  require every other in earlier {
+    other.fits(line_count, piece_count) and every clash: Clash { not clash.is_between(other, fix) }
+  }
+
+  claim agree(earlier + [fix])
 }

@@ -22,6 +22,12 @@ fn Piece.is_cut_by(self, time: i128, rate: Rate) -> Bool {
   @start * ticks_in_sample + leeway < time < @end * ticks_in_sample - leeway
 }
 
+pub spec fn are_sorted(pieces: [Piece]) -> Bool {
+  every j, piece in pieces {
+    piece.start < piece.end and every i in 0..j { pieces[i].end <= piece.start }
+  }
+}
+
 pub data Range { start: i128, end: i128 }
 
 pub type Problem = backward | picks_nothing | cuts(Piece)
@@ -51,6 +57,20 @@ fn parse_time(text: Str, rate: Rate) -> i128? {
 
 // Returns the pieces whose middles lie in the range, ends included.
 pub fn Range.pick(self, pieces: [Piece], rate: Rate) -> Span {
+  proved require are_sorted(pieces)
+  claim if succeeds {
+    result.first < result.end <= pieces.size and every at, piece in pieces {
+      (result.first <= at < result.end) == (@start <= piece.middle() <= @end)
+    }
+  }
+
+  claim succeeds
+    == (@start < @end
+      and (any piece in pieces { @start <= piece.middle() <= @end })
+      and every piece in pieces {
+        not piece.is_cut_by(@start, rate) and not piece.is_cut_by(@end, rate)
+      })
+
   if @start >= @end { fail Problem.backward }
   for time in [@start, @end] {
     next = pieces.partition_point(piece => piece.end * ticks_in_sample <= time)

@@ -38,6 +38,11 @@ pub type Session {
   claim @clips.size == @matched.reading.takes.size
   claim every index, clip in @clips { clip.is_of(@matched.reading.takes[index], @heard, @sounds) }
 
+  // Every fix is obeyed.
+  claim if @correction is some(made) {
+    every fix in made.applied { fix.is_obeyed_by(@matched.reading.takes) }
+  }
+
   // Cuts fall only in quiet stretches.
   claim every clip in @clips {
     is_in_quiet(clip.start, @sounds, @sample_count, @rate)
@@ -97,6 +102,13 @@ pub fn split(
     )
   }
 
+  // The fixes that are obeyed are those of the file.
+  claim if succeeds and fixes_text is some(text) {
+    result.correction is some(made)
+      and made.applied
+        == fixes.parse(text, lines, pieces_of(result.heard, result.sounds), settings.rate)
+  }
+
   // No clip has any part of a marked phrase.
   claim fails or every phrase in result.heard {
     every at, sound in result.sounds {
@@ -129,6 +141,8 @@ pub fn split(
 
   var matched = matching.match_lines(timings, lines), correction: Correction? = none
   if fixes_text is some(text) {
+    proof cuts.sounds_are_sorted(sounds, sample_count, rate / 50)
+    proof phrases.are_sorted(heard, sounds.size)
     applied = fixes.parse(text, lines, pieces_of(heard, sounds), rate)
     correction = correcting.apply(applied, edit matched, timings, lines.size)
   }
