@@ -249,25 +249,12 @@ fn Stretch.takes_in_sitting(self, takes: [Take]) -> List<Take> {
       and every place in kept.span.first..kept.span.end { @can_use(place) }
   }
 
+  // Phrases with no drop between them are neighbors in the sitting too.
   prove every kept in takes {
     every place in @places[kept.span.first]..@places[kept.span.end - 1] + 1 { @can_use(place) }
-  } by {
-    @leaves_nothing_out(kept.span.first, kept.span.end)
   }
 
   takes.map(kept => Take { line: @lines[kept.line], span: @in_sitting(kept.span) })
-}
-
-// Phrases with no drop between them are neighbors in the sitting too.
-proof fn Stretch.leaves_nothing_out(self, first: Size, end: Size) {
-  require first < end <= @places.size
-  require every at in first..end {
-    not @phrases[at].is_marked and (at == first or not @phrases[at].follows_drop())
-  }
-
-  claim every place in @places[first]..@places[end - 1] + 1 { @can_use(place) }
-
-  if first + 1 < end { @leaves_nothing_out(first, end - 1) }
 }
 
 // A discard or an extra then includes any dropped phrases between its ends.

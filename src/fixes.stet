@@ -105,6 +105,7 @@ pub fn parse(text: Str, lines: [Line], pieces: [Piece], rate: Rate) -> List<Fix>
   rows = script.rows(text)
   var found = List<Fix>()
   for row in rows {
+    // The fixes so far can all be obeyed together.
     invariant agree(found) and every earlier in found { earlier.is_possible(lines.size, pieces) }
 
     fix = parse_fix(row.text, names, pieces, rate) catch problem {

@@ -215,8 +215,6 @@ pub proof fn Session.cuts_between_sounds(self, scanner: Scanner, scan: Scan) {
 pub proof fn Session.counts_its_clips(self) {
   claim (@clips.size >= @lines.size) == every line in 0..@lines.size { @has_clip(line) }
 
-  prove every at, clip in @clips { clip.line >= at }
-
   if @clips.size < @lines.size {
     first = range_list(0, @clips.size).find_where(at => @clips[at].line > at) else @clips.size
     prove every at in 0..first { @clips[at].line == at }
