@@ -11,7 +11,7 @@ Write a script with one prompt on each line: a name, a colon and the words.
     door_locked: The door is locked. Find the key.
     dragon_roar (3.5s): Raaargh!
 
-A line's length is estimated from its words and your pace. Where the words are no guide, give the length in parentheses. That's also how to correct a wrong match.
+A line's length is estimated from its words and your pace. Where the words are no guide, give the length in parentheses.
 
 Read the lines in order, and wait a second or so between them. If a take goes wrong, stop, make two loud, sharp clicks within half a second, wait as you would between lines, and read the whole line again. Pause before you click, since loud speech that runs into the clicks can hide them.
 
@@ -29,7 +29,7 @@ This makes the folder clips, which has to be new or empty, with new_game.wav and
     Item 1. Check dragon_roar, script line 4, at 9 seconds. It is much shorter than expected. The words are: Raaargh!
     End of list.
 
-There are three options, shown here with their defaults. Levels are in decibels from full scale.
+Three options tune the splitting, and are shown here with their defaults. Levels are in decibels from full scale.
 
 - `--quiet-db -40` is the level up to which a sample is quiet. Raise it if the room is noisy or clips include breaths, and lower it for whispers. A clip is listed if a soft sound just after it was left out, which may be a whispered word or only a long breath.
 - `--click-db -12` is the level that both clicks have to reach. Set it above your voice and the clicks' echo if you can: raise it if you're told of clicks that you didn't make, or if loud ones are missed in a room that echoes.
@@ -43,9 +43,48 @@ The exit code is 0 if every line has a clip, 1 if the folder was written but som
 
 On four cores and a fast disk, 800 lines at 48 kHz (400 MB) take about 0.1 seconds and 6 MB of memory, and 2,500 lines (1.2 GB) take about 0.25 seconds and 13 MB. Most of that time is spent waiting for the disk. Matching costs more when the recording strays far from the script, or a line lasts for minutes. With 2,500 lines, the worst cases that were tried took 2 seconds, or 500 MB with a line of an hour.
 
+## Correcting it
+
+The folder also has takes.txt, which says in seconds where each clip's speech is. Suppose that you skipped "South" in a menu, so the names after it have shifted:
+
+    north: 0.30 to 0.80
+    south: 2.10 to 2.70
+    east: 4.10 to 4.80
+    west: none
+
+You hear that south.wav says "East". Say so in a file, such as fixes.txt:
+
+    # This was the first wrong clip.
+    east: 2.10 to 2.70
+
+Then split the recording again, into a new folder:
+
+    tmp/voice-split session.raw script.txt clips2 --rate 48000 --fixes fixes.txt
+
+The other lines are matched afresh around your fixes, so west is now right too. The list says which clips to hear again:
+
+    Wrote 3 clips for 4 lines. Discarded 0 takes. Applied 1 fix.
+    3 items to check.
+    Item 1. No clip for south, script line 2. The words are: South
+    Item 2. Check north, script line 1, at the start. A different choice of pauses fits nearly as well. The words are: North
+    Item 3. Check west, script line 4, at 4 seconds. A fix changed it. The words are: West
+    End of list.
+
+For another round, add to the same file. It has one fix on each line, in any order. Decimals are optional, and names ignore case. A *piece* is speech that no double click or pause of `--min-gap` divides, and a range picks the pieces whose middles lie in it.
+
+- `door: 2.10 to 4.40` pins the line to just those pieces. It can rescue pieces that were only judged to begin a bad take, but not one that a double click marks. Its clip is only listed for a click, an echo, the recording's ends or a soft sound.
+- `south: none` gives the line no clip.
+- `drop 5 to 6` keeps those pieces out of every clip, and out of the list. No clip can run across them.
+
+In takes.txt, a clip of several pieces is followed by a line like `# Piece 2.10 to 3.00` for each. Every other piece has a line that begins with `# Discarded`, `# Unused` or `drop`. You can pass the whole file back as the fixes, and get the same clips. But that fixes every line, so in a copy that you edit, delete those that should be matched afresh.
+
+If a fix can't be obeyed, or clashes with another, you're told its line and why, nothing is written, and the exit code is 2. A time can't be inside a piece and over 0.1 seconds from both its ends. To divide a piece, lower `--min-gap`.
+
+Pinning all of 2,500 lines adds about 0.1 seconds.
+
 ## What's proved
 
-These hold for every run that doesn't panic. Those about samples suppose that the recording doesn't change during the run. None says that a clip has the right words, which is an estimate.
+These hold for every run that doesn't panic, with or without fixes. Those about samples suppose that the recording doesn't change during the run. None says that a clip has the right words, which is an estimate.
 
 - **The runs match a plain scan.** The SIMD scan of the file finds just the runs that a scan of one sample at a time does, however the file is divided into pieces and among the cores.
 - **Cuts fall only in quiet.** Every sample within 10 ms of a cut is at or below the quiet level. The recording's own ends don't count as cuts. Turning decibels into that level is only tested.
@@ -53,6 +92,7 @@ These hold for every run that doesn't panic. Those about samples suppose that th
 - **Marked speech is never used.** Speech is divided only at a double click or a pause of at least `--min-gap`, and a piece is marked exactly when a double click ends it or comes before the next piece. No clip has any part of a marked piece or of a double click. That's for the double clicks that were found. Finding them is only tested, and so is finding the earlier pieces of a bad take.
 - **Each clip is an exact slice.** Every clip is copied, and the bytes that are handed to its file are a correct WAV header and then just its samples, in order. For the clips that are written on all cores, each write is proved to put the right bytes at the right offset. The file's name, and that its bytes reach the disk, are only tested.
 - **Each line gets a clip or is listed as having none,** by itself or in a run of such lines. Once the folder is saved, the exit code is 0 just when every line has a clip. That's proved of the list that's printed. Its copy in doubts.txt, and reading the script, are only tested.
+- **Every fix is obeyed, or the run is refused.** A pinned line's clip has just its pieces, a line that's given none has no clip, and no clip has a dropped piece. A range picks just the pieces whose middles lie in it. It's refused exactly when its start isn't before its end, it picks nothing, or a time is too far inside a piece. Reading the file's names and times is only tested, and so is that no other good fix is refused.
 - **The matcher's shortcuts don't change its choice.** Its bounds never rule out part of a reading that's cheap enough. So for the same costs, it chooses the pace, takes and discards that a whole table would, down to how a tie is broken. Short lines get their discarded takes back after that.
 
 That last proof is for up to a million lines and pieces of speech in all. It supposes three facts about floating-point numbers that are only tested: costs and logarithms lie in ordinary ranges, a longer take never has a lower logarithm, and `plus_misfit` rounds just as the plain formula does. None of the other proofs depends on it.
@@ -66,11 +106,13 @@ That last proof is for up to a million lines and pieces of speech in all. It sup
 - The matcher's costs, its close calls and the sound that it lists as unused are those of a separate plain matcher, on generated sittings.
 - Clicks are told from speech, the right pauses are chosen, the whole of a bad take is discarded, and wrong matches are listed. These are estimates. They're tested on synthetic sessions of up to three hours and in simulated rooms that echo, and haven't been tried on a real voice.
 - Short lines get their takes back, a clip is listed if it was kept by that rule or the one for soft speech, and so is a clip with a whisper after it.
+- takes.txt accounts for every piece, and passing it back gives the same clips.
+- The lines between pins are matched afresh, each clip that a fix changed is listed, and a refusal names the right lines.
 - No file is overwritten, and the folder appears whole or not at all, even after a kill or a power cut.
 
 ## The code
 
-src/runs.stet has the SIMD scan. src/session.stet takes its result through clicks, phrases, matching (which uses align) and cuts. Then doubts and report write the list, and saving writes the folder, with draft to let every core add to it. align has three more parts that run: searching, bounding and sweeping.
+src/runs.stet has the SIMD scan. src/session.stet takes its result through clicks, phrases, matching (which uses align) and cuts. If there are fixes, fixes and ranges read them, and correcting matches again before the cuts. Then doubts and report write the list, takes writes takes.txt, and saving writes the folder, with draft to let every core add to it. align has three more parts that run: searching, bounding and sweeping.
 
 src/plain_scan.stet and src/plain_table.stet are the plain versions that the claims name, and src/proofs/ has the lemmas. `stet doc FILE --code` prints a file without its proofs.
 
