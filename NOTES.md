@@ -1,7 +1,8 @@
 # Notes
 
 ## Open questions
-None.
+- What should happen if `--from` or `--to` falls inside a piece of speech? The ticket doesn't say. The piece can't be cut, and using it whole could bring in a take from outside. So a piece that sticks out by over 0.1 seconds is left out. Would you rather have it used whole, or the run refused?
+- What if `--to` falls between a bad take's start and its double click? The ticket says to go by the part alone, but rule 4 outranks it. So what the part has of that take is discarded, and counted.
 
 ## Rules that must always hold
 1. No cut lands in a sound: cuts fall only in quiet stretches.
@@ -14,6 +15,8 @@ None.
 8. Every fix is obeyed exactly, or the run is refused.
 9. No fix can cut into a sound, put clips out of order, or use speech that a double click marks.
 10. Passing a run's takes.txt back as the fixes, with the same recording, script and options, gives the same clips, byte for byte.
+11. A take that I recorded outside the part that `--from` and `--to` give is never used.
+12. Without those options, the part is the whole recording, and no rule about parts changes any answer or file.
 
 ## Other rules
 - Raw samples are one channel of signed 16-bit little-endian numbers, with no header.
@@ -43,11 +46,16 @@ None.
 - Names may have letters, digits, hyphens and underscores, and have to differ by more than case.
 - The folder can't be a link or `.`, and the folder above it has to exist.
 - A recording is refused if it's a WAV file or a pipe, has an odd number of bytes, or changes during the run. Other formats, stereo and a wrong `--rate` aren't detected.
-- Every run saves takes.txt, which accounts for each piece of speech and each line of the script.
+- Every run saves takes.txt, which accounts for each piece of speech in the part and each line of the script.
 - A fix pins a line to pieces, gives it none, or drops pieces. A range picks the pieces whose middles lie in it, ends included.
 - A time in a fix is digits, with any number of decimals after a point. It may be past the recording's end. The words `to`, `none` and `drop` are in lower case, and `drop:` with a colon is a line's name.
 - Only the first line of the fixes that's at fault is reported. Each fix counts as applied, even if it changes nothing.
-- Between pins, lines are matched at the pace and the gap that the whole sitting has with no fixes. If too few takes are left there, and their lengths don't settle it, the lines just before the pin go without.
+- Between pins, lines are matched at the pace and the gap that the whole part has with no fixes. If too few takes are left there, and their lengths don't settle it, the lines just before the pin go without.
 - Dropped speech doesn't count as a pause. Whether a bad take runs across it is judged by the longest real pause there.
 - A bad take can't run across a pin. Its pieces before the pin are matched afresh, or listed as unused.
 - `NAME: none` doesn't drop any speech, so another line may get the take that the line had.
+- A piece is in the part if its middle is, ends included, and it sticks out by at most 0.1 seconds, as with a range in the fixes. So times can be copied from takes.txt.
+- A piece that sticks out further is listed as left out, if the part has its middle or lies wholly within it. It isn't in takes.txt, and no fix can pick it.
+- Clicks, echoes and soft sounds count for the speech beside them even from outside the part, and a clip's quiet may reach outside it. A double click in the part that marks speech before the part discards nothing in it.
+- The part's last piece is judged to be in a bad take if speech goes on from it to a double click, with no pause that looks like a gap between the part's lines. A pin can rescue it, and a drop leaves it discarded. After a longer pause, the bad take is judged to begin outside.
+- Any other take that the part's edge divides at a pause of at least `--min-gap` is matched by its pieces in the part, with no warning of its own.
