@@ -16,10 +16,12 @@ pub fn Piece.times(self, rate: Rate) -> Text {
 
 fn Piece.middle(self) -> i128 { (@start + @end) * (ticks_in_sample / 2) }
 
-// Whether the time is inside, and over 0.1 seconds from both ends.
+// A time may be 0.1 seconds inside a piece.
+fn leeway(rate: Rate) -> Int { rate * (ticks_in_sample / 10) }
+
+// Whether the time is inside, and further than the leeway from both ends.
 fn Piece.is_cut_by(self, time: i128, rate: Rate) -> Bool {
-  leeway = rate * (ticks_in_sample / 10)
-  @start * ticks_in_sample + leeway < time < @end * ticks_in_sample - leeway
+  @start * ticks_in_sample + leeway(rate) < time < @end * ticks_in_sample - leeway(rate)
 }
 
 pub spec fn are_sorted(pieces: [Piece]) -> Bool {
@@ -81,4 +83,27 @@ pub fn Range.pick(self, pieces: [Piece], rate: Rate) -> Span {
   end = pieces.partition_point(piece => piece.middle() <= @end)
   if first >= end { fail Problem.picks_nothing }
   Span { first, end }
+}
+
+// No recording lasts until its end.
+pub const everything = Range { start: 0, end: i128(Int.max_value()) * ticks_in_sample }
+
+// The range has the piece's middle, and all of it but the leeway at each end.
+pub fn Range.holds(self, piece: Piece, rate: Rate) -> Bool {
+  not @starts_too_late(piece, rate) and not @ends_too_soon(piece, rate)
+}
+
+fn Range.starts_too_late(self, piece: Piece, rate: Rate) -> Bool {
+  piece.middle() < @start or piece.start * ticks_in_sample + leeway(rate) < @start
+}
+
+fn Range.ends_too_soon(self, piece: Piece, rate: Rate) -> Bool {
+  @end < piece.middle() or @end < piece.end * ticks_in_sample - leeway(rate)
+}
+
+// Returns the pieces that the range holds. Unlike `pick`, it just leaves out one that it cuts.
+pub fn Range.held(self, pieces: [Piece], rate: Rate) -> Span {
+  first = pieces.partition_point(piece => @starts_too_late(piece, rate))
+  count = pieces[first..].partition_point(piece => @holds(piece, rate))
+  Span { first, end: first + count }
 }
