@@ -86,7 +86,7 @@ fn is_near_discard(split: Session, span: Span) -> Bool {
 
 fn has_suspect_click(split: Session, index: Size) -> Bool {
   clip = split.clips[index]
-  next_phrase = split.timings.get(split.matched.reading.takes[index].span.end)
+  next_phrase = split.timings.get(split.matched.reading.takes[index].span.end) else split.after_part
   for at in split.sounds.partition_point(sound => sound.start < clip.start)..split.sounds.size {
     if next_phrase is some(next) and seconds_in(split.sounds[at].start, split.rate) > next.start {
       break

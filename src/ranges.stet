@@ -1,6 +1,6 @@
 // Reads a range of times, such as "2.10 to 4.4", and finds the pieces of speech that it picks.
 import unicode
-import ./align { Span }
+import ./align { Span, Timing }
 import ./audio { Rate, seconds_in, time_range }
 
 // Times are counted in *ticks*, since floats would misjudge one that's exactly on a limit. Every
@@ -12,6 +12,10 @@ pub data Piece { start: Size, end: Size, is_marked: Bool }
 
 pub fn Piece.times(self, rate: Rate) -> Text {
   time_range(seconds_in(@start, rate), seconds_in(@end, rate))
+}
+
+pub fn Piece.timing(self, rate: Rate) -> Timing {
+  Timing { start: seconds_in(@start, rate), end: seconds_in(@end, rate), is_marked: @is_marked }
 }
 
 fn Piece.middle(self) -> i128 { (@start + @end) * (ticks_in_sample / 2) }

@@ -1,6 +1,6 @@
 // Takes a scanned recording and its script through each stage, from sounds to clips.
-import ./align { Take, Timing }
-import ./audio { Rate, seconds_in }
+import ./align { Span, Take, Timing }
+import ./audio { Rate }
 import ./clicks { Role }
 import ./correcting { Correction }
 import ./cuts { Clip, is_in_quiet }
@@ -8,11 +8,17 @@ import ./fixes
 import ./matching { Match }
 import ./phrases { Phrase }
 import ./plain_scan
-import ./ranges { Piece }
+import ./ranges { Piece, Range }
 import ./runs { Level, Scan, Scanner, Sound }
 import ./script { Line }
 
-pub data Settings { rate: Rate, quiet_level: Level, click_level: Level, min_gap: Duration }
+pub data Settings {
+  rate: Rate,
+  quiet_level: Level,
+  click_level: Level,
+  min_gap: Duration,
+  part: Range = ranges.everything,  // where the script was read
+}
 
 // Only `split` makes one, so the report and the save can rely on its claims.
 pub type Session {
@@ -22,9 +28,11 @@ pub type Session {
   pub readonly rate: Rate,
   pub readonly quiet_level: Level,
   pub readonly min_gap: Duration,
-  pub readonly roles: List<Role>,  // for each sound
-  pub readonly heard: ProofOnly<List<Phrase>>,
-  pub readonly timings: List<Timing>,  // for each phrase
+  pub readonly roles: List<Role>,               // for each sound
+  pub readonly heard: ProofOnly<List<Phrase>>,  // in the whole recording
+  pub readonly held: ProofOnly<List<Phrase>>,   // those in the part, which spans and fixes refer to
+  pub readonly timings: List<Timing>,           // for each phrase in the part
+  pub readonly after_part: Timing?,             // the phrase that follows those
   pub readonly matched: Match,
   pub readonly correction: Correction?,  // if there's a file of fixes
   pub readonly clips: List<Clip>,        // for each take
@@ -36,7 +44,7 @@ pub type Session {
 
   // Each take gets a clip that holds all of its speech, and no other.
   claim @clips.size == @matched.reading.takes.size
-  claim every index, clip in @clips { clip.is_of(@matched.reading.takes[index], @heard, @sounds) }
+  claim every index, clip in @clips { clip.is_of(@matched.reading.takes[index], @held, @sounds) }
 
   // Every fix is obeyed.
   claim if @correction is some(made) {
@@ -106,7 +114,7 @@ pub fn split(
   claim if succeeds and fixes_text is some(text) {
     result.correction is some(made)
       and made.applied
-        == fixes.parse(text, lines, pieces_of(result.heard, result.sounds), settings.rate)
+        == fixes.parse(text, lines, pieces_of(result.held, result.sounds), settings.rate)
   }
 
   // No clip has any part of a marked phrase.
@@ -128,26 +136,26 @@ pub fn split(
     }
   }
 
-  Settings { rate, quiet_level, click_level, min_gap } = settings
+  // Clicks and cuts go by the whole recording, since the part may stop just short of a double
+  // click, or in a sound.
+  Settings { rate, quiet_level, click_level, min_gap, part } = settings
   roles = clicks.classify(scan, click_level, rate)
   Scan { sounds, swells, spikes, sample_count } = take scan
   _ = (take swells, take spikes)  // The matcher can use their memory.
   heard = phrases.group(sounds, roles, quiet_level, min_gap, rate)
-  timings = heard.map(phrase => Timing {
-    start: seconds_in(sounds[phrase.first].start, rate),
-    end: seconds_in(sounds[phrase.end - 1].end, rate),
-    is_marked: phrase.is_marked,
-  })
+  pieces = pieces_of(heard, sounds)
+  proof cuts.sounds_are_sorted(sounds, sample_count, rate / 50)
+  proof phrases.are_sorted(heard, sounds.size)
+  Span { first, end } = part.held(pieces, rate)
+  timings = pieces[first..end].map(piece => piece.timing(rate))
 
   var matched = matching.match_lines(timings, lines), correction: Correction? = none
   if fixes_text is some(text) {
-    proof cuts.sounds_are_sorted(sounds, sample_count, rate / 50)
-    proof phrases.are_sorted(heard, sounds.size)
-    applied = fixes.parse(text, lines, pieces_of(heard, sounds), rate)
+    applied = fixes.parse(text, lines, pieces[first..end], rate)
     correction = correcting.apply(applied, edit matched, timings, lines.size)
   }
 
-  clips = cuts.place(matched.reading.takes, heard, sounds, sample_count, rate)
+  clips = cuts.place(matched.reading.takes, heard[first..end], sounds, sample_count, rate)
   proof takes_are_clean(matched.reading.takes, heard, roles)
   proof phrases.last_words_are_marked(heard, roles)
   Session {
@@ -159,7 +167,9 @@ pub fn split(
     min_gap,
     roles,
     heard: proof_only(heard),
+    held: proof_only(heard[first..end]),
     timings,
+    after_part: pieces.get(end).map(piece => piece.timing(rate)),
     matched,
     correction,
     clips,

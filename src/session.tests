@@ -1,7 +1,10 @@
 // These tests draw rooms and ways of clicking, and look at what the user would get.
+import ./audio { seconds_in }
 import ./doubts
+import ./report
 import ./room { Room }
 import ./sketch { Event }
+import ./takes as takes_file
 
 type WaitMs = Int where 0 <= it <= 800
 type RustleMs = Int where 0 <= it <= 60
@@ -128,4 +131,59 @@ test "in any room, and however soon it starts, a retake's clip is whole or doubt
   if found.clips is [_, retake] {
     expect retake.start <= sketch.scan(lead).sample_count or not doubts.find(found)[1].is_empty()
   }
+}
+
+fn settings_for(part: Str) -> Settings {
+  Settings {
+    ..sketch.settings,
+    part: ranges.parse(part, sketch.rate) else panic("expected a range"),
+  }
+}
+
+// Returns the list and takes.txt.
+fn split_part(events: [Event], text: Str, part: Str, fixes_text: Str? = none) -> (Text, Text) {
+  lines = script.parse(text)
+  found = split(lines, sketch.scan(events), settings_for(part), fixes_text)
+  (report.text(found), takes_file.text(found))
+}
+
+const one_line = "a (1s): Ay"
+const one_good_clip = "Wrote 1 clip for 1 line. Discarded 0 takes.\nNothing to check.\n"
+
+test "a better take outside the part isn't used, and a bad one there isn't counted" {
+  bad = good + sketch.double_click
+  events = good + bad + [:quiet(790ms), :speech(1.3s), :quiet(1s)] + bad + good
+  expect split_part(events, one_line, "{each(5, 7)} to 9") == (one_good_clip, "a: 7.00 to 8.30\n")
+}
+
+test "a double click after the part still discards the take in it" {
+  events = good + sketch.double_click
+  expect split_part(events, one_line, "0 to {each("1.5", "2", "3.1")}").1
+    == "# Discarded 0.50 to 1.50\na: none\n"
+}
+
+test "a single click after the part casts doubt on its last clip, unless speech comes between" {
+  expect split_part(good + [:click], one_line, "0 to 2").0.contains("you may have meant to discard")
+  expect split_part(good + good + [:click], one_line, "0 to 2").0 == one_good_clip
+}
+
+test "a clip's quiet stops short of the speech outside the part" {
+  events: List<Event> = [:speech(1s), :quiet(300ms), :speech(1s), :quiet(300ms), :speech(1s)]
+  lines = script.parse(one_line)
+  part = each("1.4 to 2.2", "1.3 to 2.3", "0.7 to 2.9")
+  expect split(lines, sketch.scan(events), settings_for(part)).clips
+    == [Clip { line: 0, start: sketch.samples(1.2s), end: sketch.samples(2.45s) }]
+}
+
+test "a fix is compared with the same part, and can't pick a piece outside it" {
+  events = good + good + good
+  expect not split_part(events, one_line, "3 to 9", "drop 6 to 9").0.contains("A fix changed it.")
+  (listed, saved) = split_part(events, one_line, "3 to 9", "drop 0 to 6")
+  expect listed.contains("A fix changed it.") and saved == "drop 3.50 to 4.50\na: 6.50 to 7.50\n"
+  expect split_part(
+    events,
+    one_line,
+    "3 to 9",
+    each("a: 0 to 2", "drop 0.5 to 1"),
+  ) fails fixes.Error { number: 1, problem: :bad_range(:picks_nothing) }
 }
