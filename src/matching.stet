@@ -50,7 +50,32 @@ pub fn match_lines(phrases: [Timing], lines: [Line]) -> Match {
   found
 }
 
-// Matches part of a sitting, where the speaker's habits are already known from the whole.
+// Returns the phrases of the part that the user chose, and their match. If the part stops in the
+// middle of a bad take, its last phrase is marked, to stand for the rest of that take.
+pub fn match_part(sitting: [Timing], part: Span, lines: [Line]) -> (List<Timing>, Match) {
+  var phrases = copy sitting[part.first..part.end]
+  var found = match_lines(phrases, lines)
+  if edit phrases.last() is some(last)
+      and not last.is_marked
+      and runs_on_to_marker(sitting, part.end, found.boundary) {
+    last.is_marked = true
+    found = match_lines(phrases, lines)
+  }
+
+  (phrases, found)
+}
+
+// Whether the speech before `next` goes on to a double click, with no gap between lines on the way.
+fn runs_on_to_marker(phrases: [Timing], next: Size, boundary: F64) -> Bool {
+  for at in next..phrases.size {
+    if align.pause_before(phrases, at) >= boundary { break }
+    if phrases[at].is_marked { return true }
+  }
+
+  false
+}
+
+// Matches a stretch of the part, where the speaker's habits are already known from the whole.
 pub fn match_stretch(phrases: [Timing], expected: List<F64>, boundary: F64) -> Match {
   claim result.is_usable(phrases, expected.size)
 

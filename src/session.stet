@@ -147,11 +147,18 @@ pub fn split(
   proof cuts.sounds_are_sorted(sounds, sample_count, rate / 50)
   proof phrases.are_sorted(heard, sounds.size)
   Span { first, end } = part.held(pieces, rate)
-  timings = pieces[first..end].map(piece => piece.timing(rate))
+  sitting = pieces.map(piece => piece.timing(rate))
 
-  var matched = matching.match_lines(timings, lines), correction: Correction? = none
+  var (timings, matched) = matching.match_part(sitting, Span { first, end }, lines)
+  var correction: Correction? = none
   if fixes_text is some(text) {
     applied = fixes.parse(text, lines, pieces[first..end], rate)
+
+    // If the last phrase is pinned, it was at most judged to be in a bad take, and so is rescued.
+    if applied.any(fix => fix is :pin(kept) and kept.span.end == timings.size) {
+      timings[timings.size - 1].is_marked = false
+    }
+
     correction = correcting.apply(applied, edit matched, timings, lines.size)
   }
 
@@ -169,7 +176,7 @@ pub fn split(
     heard: proof_only(heard),
     held: proof_only(heard[first..end]),
     timings,
-    after_part: pieces.get(end).map(piece => piece.timing(rate)),
+    after_part: sitting.get(end),
     matched,
     correction,
     clips,

@@ -187,3 +187,31 @@ test "a fix is compared with the same part, and can't pick a piece outside it" {
     each("a: 0 to 2", "drop 0.5 to 1"),
   ) fails fixes.Error { number: 1, problem: :bad_range(:picks_nothing) }
 }
+
+// The second line is read from 3 to 5 seconds. Two mutters and a double click follow, after these
+// pauses. The gap between lines is 1.5 seconds, so one of 900 ms looks like a gap too.
+fn with_mutters(first: Duration, second: Duration) -> List<Event> {
+  mutters: List<Event> = [:quiet(first), :speech(500ms), :quiet(second), :speech(500ms)]
+  good_then_bad + mutters + [:quiet(300ms)] + sketch.double_click
+}
+
+test "a part that stops in the middle of a bad take has none of it used" {
+  events = with_mutters(each(300ms, 890ms), each(300ms, 890ms))
+  (listed, saved) = split_part(events, two_lines, "0 to {each("5", "5.5")}")
+  expect listed.starts_with("Wrote 1 clip for 2 lines. Discarded 1 take.")
+  expect saved == "a: 0.50 to 1.50\n# Discarded 3.00 to 5.00\nb: none\n"
+}
+
+test "after a gap, the bad take is judged to begin outside the part" {
+  (first, second) = each((910ms, 300ms), (300ms, 910ms))
+  expect split_part(with_mutters(first, second), two_lines, "0 to 5.1").1
+    == "a: 0.50 to 1.50\nb: 3.00 to 5.00\n"
+}
+
+test "only a pin rescues the start of a bad take that ends outside the part" {
+  events = with_mutters(300ms, 300ms)
+  expect split_part(events, two_lines, "0 to 5.1", "b: 3 to 5").1
+    == "a: 0.50 to 1.50\nb: 3.00 to 5.00\n"
+  expect split_part(events, two_lines, "0 to 5.1", each("", "a: 0 to 2", "drop 3 to 5")).1
+    == "a: 0.50 to 1.50\n# Discarded 3.00 to 5.00\nb: none\n"
+}
