@@ -5,6 +5,7 @@ import io
 import system
 import ./audio { Decibels, Rate, level_at }
 import ./fixes
+import ./parts
 import ./recording
 import ./saving
 import ./script
@@ -26,18 +27,26 @@ data Options {
   click_db: Decibels = -12,   // both clicks of a double click reach this level
   min_gap: Duration = 250ms,  // a shorter pause never separates two takes
   fixes: cli.File?,           // corrections, in the forms that the folder's takes.txt has
+  from: Text?,                // where the script starts in the recording, such as 95 or 95.25
+  to: Text?,                  // where it ends
 } where level_at(quiet_db) < level_at(click_db), "--click-db has to be above --quiet-db"
 
 Options is cli.Cli {
-  recording as "RECORDING", script as "SCRIPT", folder as "FOLDER", rate as "--rate HZ"
+  recording as "RECORDING",
+  script as "SCRIPT",
+  folder as "FOLDER",
+  rate as "--rate HZ",
+  from as "--from SECONDS",
+  to as "--to SECONDS"
 }
 
-fn Options.settings(self) -> Settings {
+fn Options.settings(self, sample_count: Size) -> Settings {
   Settings {
     rate: @rate,
     quiet_level: level_at(@quiet_db),
     click_level: level_at(@click_db),
     min_gap: @min_gap,
+    part: parts.parse(@from, @to, sample_count, @rate),
   }
 }
 
@@ -70,10 +79,10 @@ fn run(options: Options) -> u8 {
   claim never uses files except [files.read, saving.save]
   claim saving.save.calls.size <= 1
 
-  settings = options.settings()
   lines = script.parse(io.read_text(options.script.path()))
   fixes_text: Text? = if options.fixes is some(file) { io.read_text(file.path()) } else { none }
   source = recording.open(options.recording.path())
+  settings = options.settings(source.sample_count())
   scanned = source.scan(settings.quiet_level, settings.click_level, settings.rate)
   spec found = scanned
   split = session.split(lines, scanned, settings, fixes_text)
@@ -95,6 +104,7 @@ fn main() -> u8 {
     match failure {
       script.Error(e) => complain(bad_input, "{e}")
       fixes.Error(e) => complain(bad_input, e.message(options.rate))
+      parts.Problem(problem) => complain(bad_input, problem.message)
       recording.Problem(problem) => complain(bad_input, problem.message)
       io.Error(e) => complain(bad_input, "{e}")
       error.Error(e) => complain(not_saved, "couldn't save the clips: {e.operator_message()}")

@@ -487,3 +487,128 @@ test "fixes that can't be read or obeyed are refused, and nothing is written" wi
     }
   })
 }
+
+// Each stretch has a number of samples, which all have the same value. The menu is read first, with
+// a bad take from 2.1 to 2.6 seconds. The story is read from 7 to 10.3, and the end is at 10.8.
+const menu_then_story = [
+  (2_400, 2_336),
+  (2_000, 12_336),
+  (1, 12_593),
+  (1_999, 12_336),
+  (10_400, 2_336),
+  (2_000, 12_336),
+  (1, 12_593),
+  (1_999, 12_336),
+  (3_200, 2_336),
+  (80, 32_382),
+  (1_200, 2_336),
+  (80, 32_382),
+  (10_640, 2_336),
+  (3_600, 12_336),
+  (1, 12_593),
+  (3_599, 12_336),
+  (12_800, 2_336),
+  (6_000, 12_336),
+  (1, 12_593),
+  (5_999, 12_336),
+  (10_400, 2_336),
+  (2_000, 12_336),
+  (1, 12_593),
+  (1_999, 12_336),
+  (4_000, 2_336),
+]
+
+fn with_two_scripts(scene: fn()) {
+  var raw = List<u8>()
+  for (count, value) in menu_then_story {
+    for _ in 0..count { raw.put_le16(u16(value)) }
+  }
+
+  scenarios.run(
+    main,
+    autostart: false,
+    files: [
+      ("raw", raw),
+      ("menu", "north (0.5s): North\nsouth (0.9s): Go south\n"),
+      ("story", "door (1.5s): The door is locked.\nquit (0.5s): Quit\n"),
+      ("door", "door (1.5s): The door is locked.\n"),
+    ],
+    scene,
+  )
+}
+
+fn run_part(arguments: Str) -> CommandResult {
+  run_command("raw {arguments} --rate 8000 --quiet-db -22 --click-db -1")
+}
+
+test "--to leaves out the script that was read later" with scenarios {
+  with_two_scripts(() => {
+    expect run_part("menu clips --to 6")
+      == listing(0, ["Wrote 2 clips for 2 lines. Discarded 1 take.", "Nothing to check."])
+    expect read_file("clips/takes.txt")
+      == "north: 0.30 to 0.80\n# Discarded 2.10 to 2.60\nsouth: 4.50 to 5.40\n"
+    expect_clip("south", 4.4s, 5.6s)
+  })
+}
+
+test "--from leaves out the earlier one, and takes.txt gives the same clips again" with scenarios {
+  with_two_scripts(() => {
+    totals = "Wrote 2 clips for 2 lines. Discarded 0 takes."
+    expect run_part("story clips --from 6.25") == listing(0, [totals, "Nothing to check."])
+    expect read_file("clips/takes.txt") == "door: 7.00 to 8.50\nquit: 9.80 to 10.30\n"
+    expect_clip("door", 6.9s, 8.7s)
+
+    expect run_part("story again --from 6.25 --to 999 --fixes clips/takes.txt")
+      == listing(0, ["{totals} Applied 2 fixes.", "Nothing to check."])
+    for name in ["door.wav", "quit.wav", "takes.txt"] {
+      expect read_file_bytes("again/{name}") == read_file_bytes("clips/{name}")
+    }
+  })
+}
+
+test "the list's times count from the recording's start" with scenarios {
+  with_two_scripts(() => {
+    expect run_part("door clips --from 6") == listing(0, [
+      "Wrote 1 clip for 1 line. Discarded 0 takes.",
+      "2 items to check.",
+      "Item 1. Check door, script line 1, at 7 seconds. A different choice of pauses fits nearly as well. The words are: The door is locked.",
+      "Item 2. Unused sound at 9 seconds, after door. It lasts 0.5 seconds.",
+      "End of list.",
+    ])
+  })
+}
+
+test "a part with no speech gives the answer that a silent recording does" with scenarios {
+  with_two_scripts(() => {
+    silent = listing(1, [
+      "Wrote 0 clips for 1 line. Discarded 0 takes.",
+      "No speech was found. If the recording is soft, lower the quiet level.",
+      "1 item to check.",
+      "Item 1. No clip for door, script line 1. The words are: The door is locked.",
+      "End of list.",
+    ])
+    expect run_part("door clips {each("--from 5.8 --to 6.6", "--from 2.8 --to 4")}") == silent
+    write_file("raw", "")
+    expect run_part("door empty") == silent
+  })
+}
+
+test "a bad part, or a fix outside the part, is refused and nothing is written" with scenarios {
+  (options, message) = each(
+    ("--from 6 --to 6.0", "--from has to be before --to"),
+    ("--from 10.8", "--from has to be before the recording's end"),
+    ("--from -1", "--from has to be a time in seconds, such as 95 or 95.25"),
+    ("--to 1:35", "--to has to be a time in seconds, such as 95 or 95.25"),
+    (
+      "--from 6 --fixes outside",
+      "fixes line 2: the range picks no piece, since none has its middle there",
+    ),
+  )
+  with_two_scripts(() => {
+    write_file("outside", "quit: 9.80 to 10.30\ndoor: 4.50 to 5.40\n")
+    expect run_part("story clips {options}") == refusal(2, message)
+    for name in ["door.wav", "doubts.txt", "takes.txt"] {
+      expect read_file_bytes("clips/{name}") is none
+    }
+  })
+}

@@ -43,7 +43,7 @@ pub fn parse(text: Str, rate: Rate) -> Range? {
   Range { start: try parse_time(start, rate), end: try parse_time(end, rate) }
 }
 
-fn parse_time(text: Str, rate: Rate) -> i128? {
+pub fn parse_time(text: Str, rate: Rate) -> i128? {
   (whole, point_on) = text.cut('.')
   seconds = try whole.bytes.parse_size_clamped()  // No recording lasts as long as the limit.
   decimals = point_on else "0"
@@ -91,6 +91,8 @@ pub fn Range.pick(self, pieces: [Piece], rate: Rate) -> Span {
 
 // No recording lasts until its end.
 pub const everything = Range { start: 0, end: i128(Int.max_value()) * ticks_in_sample }
+
+pub fn Range.starts_before(self, sample: Size) -> Bool { @start < sample * ticks_in_sample }
 
 // The range has the piece's middle, and all of it but the leeway at each end.
 pub fn Range.holds(self, piece: Piece, rate: Rate) -> Bool {

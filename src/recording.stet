@@ -40,6 +40,8 @@ pub fn open(path: Path) -> Recording {
   Recording { file, size: stat.size, modified: stat.modified }
 }
 
+pub fn Recording.sample_count(self) -> Size { @size / sample_bytes }
+
 // Cuts that were chosen for one version of the file could land anywhere in another.
 pub fn Recording.fail_if_changed(self) {
   stat = @file.stat()
@@ -85,7 +87,7 @@ fn Recording.scan_stretches(self, scanner: Scanner, length: Size) -> Scan {
     if succeeds and @holds(raw) { scanner.matches_plain(result, raw) }
   }
 
-  sample_count = @size / sample_bytes
+  sample_count = @sample_count()
   stretches = List.filled_by(sample_count.ceil_div(length), index => Stretch {
     start: index * length,
     end: min((index + 1) * length, sample_count),
