@@ -612,3 +612,25 @@ test "a bad part, or a fix outside the part, is refused and nothing is written" 
     }
   })
 }
+
+test "a piece that the part's edge cuts is left out, and listed if it seems to be meant"
+    with scenarios {
+  with_two_scripts(() => {
+    part = each("--from 7.3 --to 9", "--from 6 --to 8.3", "--from 7.1 --to 7.4")
+    expect run_part("door clips {part}") == listing(1, [
+      "Wrote 0 clips for 1 line. Discarded 0 takes.",
+      "2 items to check.",
+      "Item 1. No clip for door, script line 1. The words are: The door is locked.",
+      "Item 2. Speech at 7 seconds was left out, since it runs outside the part. It lasts 1.5 seconds.",
+      "End of list.",
+    ])
+  })
+}
+
+test "a piece that's mostly outside the part isn't listed" with scenarios {
+  with_two_scripts(() => {
+    expect run_part("door clips --from 5 --to 10")
+      == listing(0, ["Wrote 1 clip for 1 line. Discarded 0 takes.", "Nothing to check."])
+    expect read_file("clips/takes.txt") == "door: 7.00 to 8.50\n"
+  })
+}

@@ -113,3 +113,9 @@ pub fn Range.held(self, pieces: [Piece], rate: Rate) -> Span {
   count = pieces[first..].partition_point(piece => @holds(piece, rate))
   Span { first, end: first + count }
 }
+
+// The piece sticks out too far to be held, though the range has its middle or lies within it.
+pub fn Range.nearly_holds(self, piece: Piece, rate: Rate) -> Bool {
+  is_within = piece.start * ticks_in_sample <= @start and @end <= piece.end * ticks_in_sample
+  (@start <= piece.middle() <= @end or is_within) and not @holds(piece, rate)
+}

@@ -1,7 +1,7 @@
 // Words the list of doubtful matches for a screen reader. The totals come first, each item is one
 // line that begins with what it's about, and there are no columns, symbols or abbreviations.
 import printf
-import ./align { Span }
+import ./align { Span, Timing }
 import ./doubts { Doubt }
 import ./script { Line }
 import ./session { Session }
@@ -58,7 +58,7 @@ fn other_items(split: Session) -> List<Text> {
     items.push("{extra_item(split, span)} It was discarded with the take after it.")
   }
 
-  items
+  items + split.sticking_out.map(sticking_out_item)
 }
 
 // Returns the parts of each span that are left between its dropped phrases.
@@ -78,11 +78,12 @@ fn without_drops(spans: [Span], split: Session) -> List<Span> {
 
 // The usual cause of a session that matches badly is a quiet level that doesn't suit the room.
 fn level_advice(split: Session) -> Str? {
-  if split.timings.is_empty() {
+  phrase_count = split.timings.size + split.sticking_out.size
+  if phrase_count == 0 {
     return "No speech was found. If the recording is soft, lower the quiet level."
   }
 
-  if split.timings.size * 2 < split.lines.size {
+  if phrase_count * 2 < split.lines.size {
     return "Few pauses were found. If you read the whole script, raise the quiet level."
   }
 
@@ -149,6 +150,11 @@ fn extra_item(split: Session, span: Span) -> Text {
   }
 
   "Unused sound at {start}, {place}. It lasts {span.seconds(split.timings).to_fixed(1)} seconds."
+}
+
+fn sticking_out_item(phrase: Timing) -> Text {
+  "Speech at {spoken_time(phrase.start)} was left out, since it runs outside the part."
+    + " It lasts {(phrase.end - phrase.start).to_fixed(1)} seconds."
 }
 
 fn label(line: Line) -> Text { "{line.name}, script line {line.number}" }

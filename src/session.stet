@@ -33,6 +33,7 @@ pub type Session {
   pub readonly held: ProofOnly<List<Phrase>>,   // those in the part, which spans and fixes refer to
   pub readonly timings: List<Timing>,           // for each phrase in the part
   pub readonly after_part: Timing?,             // the phrase that follows those
+  pub readonly sticking_out: List<Timing>,      // phrases that were likely meant to be in the part
   pub readonly matched: Match,
   pub readonly correction: Correction?,  // if there's a file of fixes
   pub readonly clips: List<Clip>,        // for each take
@@ -177,6 +178,9 @@ pub fn split(
     held: proof_only(heard[first..end]),
     timings,
     after_part: sitting.get(end),
+    sticking_out: pieces
+      .filter(piece => part.nearly_holds(piece, rate))
+      .map(piece => piece.timing(rate)),
     matched,
     correction,
     clips,
