@@ -215,3 +215,65 @@ test "only a pin rescues the start of a bad take that ends outside the part" {
   expect split_part(events, two_lines, "0 to 5.1", each("", "a: 0 to 2", "drop 3 to 5")).1
     == "a: 0.50 to 1.50\n# Discarded 3.00 to 5.00\nb: none\n"
 }
+
+type PauseMs = Int where 250 <= it <= 2_000
+type SpeechMs = Int where 210 <= it <= 3_000  // Anything shorter between two clicks is a rattle.
+data Remark { pause: PauseMs, length: SpeechMs, is_marked: Bool }
+type Remarks = List<Remark> where it.size <= 16
+
+fn events_of(remarks: [Remark]) -> List<Event> {
+  var events = List<Event>()
+  for remark in remarks {
+    events += [:quiet(1ms * remark.pause), :speech(1ms * remark.length)]
+    if remark.is_marked { events += [Event.quiet(100ms)] + sketch.double_click }
+  }
+
+  events
+}
+
+const six_lines = "a: Go\nb: The door is locked.\nc: Find the key.\nd: No\ne: Turn left.\nf: Quit"
+
+test "other scripts, at any pace, leave a part's answer as it would be with silence around it" (
+  earlier: Remarks,
+  wanted: Remarks,
+  later: Remarks,
+) {
+  (before, after) = (events_of(earlier), events_of(later))
+  middle = [Event.quiet(2s)] + events_of(wanted) + [:quiet(2s)]
+  from = sketch.scan(before).sample_count
+  to = from + sketch.scan(middle).sample_count
+  part = "{seconds_in(from, sketch.rate)} to {seconds_in(to, sketch.rate)}"
+
+  lines = script.parse(six_lines)
+  found = split(lines, sketch.scan(before + middle + after), settings_for(part))
+  silence = before.map(event => Event.quiet(event.shape().0))
+  alone = split(lines, sketch.scan(silence + middle), sketch.settings)
+  expect found.clips == alone.clips and found.matched == alone.matched
+  expect report.text(found) == report.text(alone)
+  expect takes_file.text(found) == takes_file.text(alone)
+}
+
+type Thousandths = Int where 0 <= it <= 1_000
+
+test "wherever a part's edges fall, its clips are whole, good and in it, and can be made again" (
+  said: Remarks,
+  edges: (Thousandths, Thousandths),
+) {
+  scan = sketch.scan(events_of(said))
+  from = scan.sample_count * min(edges.0, edges.1) / 1_000
+  to = scan.sample_count * max(edges.0, edges.1) / 1_000 + 1
+  settings = settings_for("{seconds_in(from, sketch.rate)} to {seconds_in(to, sketch.rate)}")
+  lines = script.parse(six_lines)
+  found = split(lines, scan, settings)
+
+  leeway = sketch.samples(100ms)
+  for at, speech in scan.sounds.filter(sound => sound.peak < sketch.click_level) {
+    clip = found.clips.first_where(each => each.start < speech.end and speech.start < each.end)
+      else continue
+    expect clip.start <= speech.start and speech.end <= clip.end and not said[at].is_marked
+    expect from - leeway <= speech.start and speech.end <= to + leeway
+  }
+
+  expect split(lines, scan, settings, takes_file.text(found)).clips == found.clips
+  expect split(lines, scan, settings, "").clips == found.clips
+}

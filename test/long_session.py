@@ -115,9 +115,9 @@ def check_clips(raw, good, bad):
         assert miss < quarter_second, f"clip {line} isn't its line"
 
 
-def split(folder, *options):
+def split(folder, *options, script="script.txt"):
     started = time.monotonic()
-    arguments = ["session.raw", "script.txt", folder, "--rate", str(RATE), *options]
+    arguments = ["session.raw", script, folder, "--rate", str(RATE), *options]
     listed = subprocess.check_output([os.environ["PROGRAM"], *arguments], text=True)
     print(f"{os.path.getsize('session.raw') >> 20} MB in {time.monotonic() - started:.2f} s", *options)
     return listed
@@ -135,6 +135,20 @@ def check_fixes(name, rows):
     shutil.rmtree("again")
 
 
+def check_part(good, bad, first, end):
+    """The lines `first` up to `end`, as a script of their own, have to get the same clips."""
+    with open("script.txt") as whole, open("part.txt", "w") as part:
+        part.writelines(whole.readlines()[first:end])
+    start, stop = good[first - 1][1], good[end - 1][1]
+    times = ["--from", f"{start / 2 / RATE:.2f}", "--to", f"{stop / 2 / RATE:.2f}"]
+    listed = split("part", *times, script="part.txt")
+    assert f"Discarded {sum(start < a < stop for a, _ in bad):,} takes." in listed, listed
+    for line in range(first, end):
+        name = f"prompt_{line}.wav"
+        assert filecmp.cmp(f"clips/{name}", f"part/{name}", shallow=False), f"{name} differs"
+    shutil.rmtree("part")
+
+
 def main():
     good, bad = record(int(sys.argv[1]) if len(sys.argv) > 1 else 800)
     listed = split("clips")
@@ -146,6 +160,7 @@ def main():
         rows = takes.readlines()
     check_fixes("all.txt", rows)
     check_fixes("some.txt", rng.sample(rows, len(rows) // 3))
+    check_part(good, bad, len(good) // 4, len(good) * 5 // 8)
 
 
 main()
