@@ -59,6 +59,19 @@ fn run(options: Options) -> u8 {
     }
   }
 
+  // With neither --from nor --to, all of the recording's speech is matched.
+  claim before saving.save(_, _, split) {
+    if options.from is none and options.to is none { split.held == split.heard }
+  }
+
+  // No clip that's saved has a sound from outside the part that they give.
+  claim before saving.save(_, _, split) {
+    last parts.parse(options.from, options.to, _, options.rate) returned part
+      and every sound in split.sounds {
+        if part.misses_much_of(sound.start, sound.end, options.rate) { split.leaves_out(sound) }
+      }
+  }
+
   // The exit code is 0 just when every line has a clip.
   claim if succeeds {
     any saving.save(_, _, split) returned _ {
@@ -84,9 +97,9 @@ fn run(options: Options) -> u8 {
   source = recording.open(options.recording.path())
   settings = options.settings(source.sample_count())
   scanned = source.scan(settings.quiet_level, settings.click_level, settings.rate)
+  spec scanner = recording.scanner_for(settings.quiet_level, settings.click_level, settings.rate)
   spec found = scanned
   split = session.split(lines, scanned, settings, fixes_text)
-  spec scanner = recording.scanner_for(settings.quiet_level, settings.click_level, settings.rate)
   proof split.cuts_between_sounds(scanner, found)
   proof split.counts_its_clips()
   listed = saving.save(options.folder.path(), source, split)

@@ -53,6 +53,12 @@ pub fn match_lines(phrases: [Timing], lines: [Line]) -> Match {
 // Returns the phrases of the part that the user chose, and their match. If the part stops in the
 // middle of a bad take, its last phrase is marked, to stand for the rest of that take.
 pub fn match_part(sitting: [Timing], part: Span, lines: [Line]) -> (List<Timing>, Match) {
+  require part.first <= part.end <= sitting.size
+  claim result.0.size == part.end - part.first and result.1.is_usable(result.0, lines.size)
+  claim every at, phrase in result.0 {
+    if sitting[part.first + at].is_marked { phrase.is_marked }
+  }
+
   var phrases = copy sitting[part.first..part.end]
   var found = match_lines(phrases, lines)
   if edit phrases.last() is some(last)

@@ -10,12 +10,16 @@ pub table Problem | message: Str {
 }
 
 pub fn parse(from: Str?, to: Str?, sample_count: Size, rate: Rate) -> Range {
+  claim if from is none and to is none { succeeds and result == ranges.everything }
+
   var part = ranges.everything
-  start = from else "0"
-  part.start = ranges.parse_time(start, rate) else fail Problem.bad_from
+  if from is some(start) {
+    part.start = ranges.parse_time(start, rate) else fail Problem.bad_from
+  }
+
   if to is some(end) {
     part.end = ranges.parse_time(end, rate) else fail Problem.bad_to
-    if (part.start, decimals(start)) >= (part.end, decimals(end)) { fail Problem.backward }
+    if (part.start, decimals(from else "0")) >= (part.end, decimals(end)) { fail Problem.backward }
   }
 
   if from is not none and not part.starts_before(sample_count) { fail Problem.past_end }

@@ -94,8 +94,23 @@ pub const everything = Range { start: 0, end: i128(Int.max_value()) * ticks_in_s
 
 pub fn Range.starts_before(self, sample: Size) -> Bool { @start < sample * ticks_in_sample }
 
+// These two are about the samples `start..end`.
+pub spec fn Range.has_middle_of(self, start: Int, end: Int) -> Bool {
+  2 * @start <= (start + end) * ticks_in_sample <= 2 * @end
+}
+
+// They reach over 0.1 seconds beyond the range.
+pub spec fn Range.misses_much_of(self, start: Int, end: Int, rate: Rate) -> Bool {
+  overhang = max(@start - start * ticks_in_sample, end * ticks_in_sample - @end)
+  10 * overhang > rate * ticks_in_sample
+}
+
 // The range has the piece's middle, and all of it but the leeway at each end.
 pub fn Range.holds(self, piece: Piece, rate: Rate) -> Bool {
+  claim result
+    == (@has_middle_of(piece.start, piece.end)
+      and not @misses_much_of(piece.start, piece.end, rate))
+
   not @starts_too_late(piece, rate) and not @ends_too_soon(piece, rate)
 }
 
@@ -109,6 +124,11 @@ fn Range.ends_too_soon(self, piece: Piece, rate: Rate) -> Bool {
 
 // Returns the pieces that the range holds. Unlike `pick`, it just leaves out one that it cuts.
 pub fn Range.held(self, pieces: [Piece], rate: Rate) -> Span {
+  proved require are_sorted(pieces)
+  claim result.first <= result.end <= pieces.size
+  claim every at, piece in pieces { (result.first <= at < result.end) == @holds(piece, rate) }
+  claim if self == everything { result.first == 0 and result.end == pieces.size }
+
   first = pieces.partition_point(piece => @starts_too_late(piece, rate))
   count = pieces[first..].partition_point(piece => @holds(piece, rate))
   Span { first, end: first + count }

@@ -88,6 +88,13 @@ spec fn is_quiet_around(cut: Int, raw: [u8], quiet_level: Level, rate: Rate) -> 
   }
 }
 
+spec fn is_in_part(phrase: Phrase, sounds: [Sound], settings: Settings) -> Bool {
+  sounds.get(phrase.first) is some(first)
+    and sounds.get(phrase.end - 1) is some(last)
+    and settings.part.has_middle_of(first.start, last.end)
+    and not settings.part.misses_much_of(first.start, last.end, settings.rate)
+}
+
 pub fn split(
   lines: [Line],
   take scan: Scan,
@@ -109,6 +116,29 @@ pub fn split(
     result.heard == phrases.group(
       scan.sounds, result.roles, settings.quiet_level, settings.min_gap, settings.rate,
     )
+  }
+
+  // The speech that's matched is just that in the part, which by default is all of it.
+  claim fails or every phrase in result.heard {
+    result.held.has(phrase) == is_in_part(phrase, result.sounds, settings)
+  }
+
+  claim if succeeds and settings.part == ranges.everything { result.held == result.heard }
+
+  // No clip has any other phrase.
+  claim fails or every phrase in result.heard {
+    every at, sound in result.sounds {
+      if not is_in_part(phrase, result.sounds, settings) and phrase.first <= at < phrase.end {
+        result.leaves_out(sound)
+      }
+    }
+  }
+
+  // Whatever the phrases are, nobody hears a sound that reaches over 0.1 seconds outside the part.
+  claim fails or every sound in result.sounds {
+    if settings.part.misses_much_of(sound.start, sound.end, settings.rate) {
+      result.leaves_out(sound)
+    }
   }
 
   // The fixes that are obeyed are those of the file.
@@ -148,12 +178,13 @@ pub fn split(
   proof cuts.sounds_are_sorted(sounds, sample_count, rate / 50)
   proof phrases.are_sorted(heard, sounds.size)
   Span { first, end } = part.held(pieces, rate)
+  held = heard[first..end]
   sitting = pieces.map(piece => piece.timing(rate))
 
   var (timings, matched) = matching.match_part(sitting, Span { first, end }, lines)
   var correction: Correction? = none
   if fixes_text is some(text) {
-    applied = fixes.parse(text, lines, pieces[first..end], rate)
+    applied = fixes.parse(text, lines, pieces_of(held, sounds), rate)
 
     // If the last phrase is pinned, it was at most judged to be in a bad take, and so is rescued.
     if applied.any(fix => fix is :pin(kept) and kept.span.end == timings.size) {
@@ -163,8 +194,9 @@ pub fn split(
     correction = correcting.apply(applied, edit matched, timings, lines.size)
   }
 
-  clips = cuts.place(matched.reading.takes, heard[first..end], sounds, sample_count, rate)
-  proof takes_are_clean(matched.reading.takes, heard, roles)
+  clips = cuts.place(matched.reading.takes, held, sounds, sample_count, rate)
+  proof takes_are_clean(matched.reading.takes, first, heard, roles)
+  proof clips_are_in_part(clips, matched.reading.takes, held, sounds, sample_count, settings)
   proof phrases.last_words_are_marked(heard, roles)
   Session {
     lines,
@@ -175,7 +207,7 @@ pub fn split(
     min_gap,
     roles,
     heard: proof_only(heard),
-    held: proof_only(heard[first..end]),
+    held: proof_only(held),
     timings,
     after_part: sitting.get(end),
     sticking_out: pieces
@@ -195,23 +227,46 @@ fn pieces_of(heard: [Phrase], sounds: [Sound]) -> List<Piece> {
   })
 }
 
-// A run of unmarked phrases has no double click in it, and no sound of a marked phrase.
-proof fn takes_are_clean(takes: [Take], heard: [Phrase], roles: [Role]) {
+// A run of unmarked phrases has no double click in it, and no sound of a marked phrase. The takes
+// count phrases from the one at `offset`.
+proof fn takes_are_clean(takes: [Take], offset: Size, heard: [Phrase], roles: [Role]) {
   require phrases.are_clear_of_markers(heard, roles, roles.size)
   require phrases.are_marked_rightly(heard, roles, roles.size)
   require every kept in takes {
-    kept.span.first < kept.span.end <= heard.size
-      and every at in kept.span.first..kept.span.end { not heard[at].is_marked }
+    kept.span.first < kept.span.end <= heard.size - offset
+      and every at in offset + kept.span.first..offset + kept.span.end { not heard[at].is_marked }
   }
 
   claim every kept in takes {
-    (first, end) = (heard[kept.span.first].first, heard[kept.span.end - 1].end)
+    (first, end) = (heard[offset + kept.span.first].first, heard[offset + kept.span.end - 1].end)
     not phrases.has_marker(roles, first, end) and every phrase in heard {
       if phrase.is_marked { phrase.end <= first or end <= phrase.first }
     }
   }
 
   phrases.are_sorted(heard, roles.size)
+}
+
+// A clip's sounds lie between the start of one phrase in the part and the end of another.
+proof fn clips_are_in_part(
+  clips: [Clip],
+  takes: [Take],
+  held: [Phrase],
+  sounds: [Sound],
+  sample_count: Size,
+  settings: Settings,
+) {
+  require runs.are_apart(sounds, sample_count, settings.rate / 50)
+  require every phrase in held { is_in_part(phrase, sounds, settings) }
+  require clips.size == takes.size
+  require every index, clip in clips { clip.is_of(takes[index], held, sounds) }
+  claim every clip in clips {
+    every sound in sounds {
+      if settings.part.misses_much_of(sound.start, sound.end, settings.rate) { clip.avoids(sound) }
+    }
+  }
+
+  cuts.sounds_are_sorted(sounds, sample_count, settings.rate / 50)
 }
 
 pub proof fn Session.cuts_between_sounds(self, scanner: Scanner, scan: Scan) {
