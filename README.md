@@ -43,6 +43,19 @@ The exit code is 0 if every line has a clip, 1 if the folder was written but som
 
 On four cores and a fast disk, 800 lines at 48 kHz (400 MB) take about 0.1 seconds and 6 MB of memory, and 2,500 lines (1.2 GB) take about 0.25 seconds and 13 MB. Most of that time is spent waiting for the disk. Matching costs more when the recording strays far from the script, or a line lasts for minutes. With 2,500 lines, the worst cases that were tried took 2 seconds, or 500 MB with a line of an hour.
 
+## Splitting just one part
+
+If you read several scripts in one sitting, say where each one is. Here the story ends, and the menus begin, 95.25 seconds in:
+
+    tmp/voice-split session.raw story.txt story --rate 48000 --to 95.25
+    tmp/voice-split session.raw menus.txt menus --rate 48000 --from 95.25 --to 300
+
+`--from` and `--to` are in seconds, and default to the recording's start and end. A `--to` past the end means the end. The exit code is 2 if a time is badly written, or `--from` isn't before both `--to` and the recording's end.
+
+Only the speech in the part is matched, used to judge your pace and gaps, listed, counted and put in takes.txt. Every time there and in the fixes still counts from the recording's start, and a fix can only pick speech in the part.
+
+Choose times in the gaps between takes. Speech is never cut: if it runs over 0.1 seconds outside the part with no pause of `--min-gap`, it's left out, and you're told so if most of it was inside. A double click after `--to` still discards the take before it.
+
 ## Correcting it
 
 The folder also has takes.txt, which says in seconds where each clip's speech is. Suppose that you skipped "South" in a menu, so the names after it have shifted:
@@ -84,15 +97,16 @@ Pinning all of 2,500 lines adds about 0.1 seconds.
 
 ## What's proved
 
-These hold for every run that doesn't panic, with or without fixes. Those about samples suppose that the recording doesn't change during the run. None says that a clip has the right words, which is an estimate.
+These hold for every run that doesn't panic, with or without fixes or a part. Those about samples suppose that the recording doesn't change during the run. None says that a clip has the right words, which is an estimate.
 
 - **The runs match a plain scan.** The SIMD scan of the file finds just the runs that a scan of one sample at a time does, however the file is divided into pieces and among the cores.
 - **Cuts fall only in quiet.** Every sample within 10 ms of a cut is at or below the quiet level. The recording's own ends don't count as cuts. Turning decibels into that level is only tested.
 - **Clips follow the script's order,** lie within the recording and don't overlap. Each has every sound from the first to the last that was chosen for its line, and no part of any other.
 - **Marked speech is never used.** Speech is divided only at a double click or a pause of at least `--min-gap`, and a piece is marked exactly when a double click ends it or comes before the next piece. No clip has any part of a marked piece or of a double click. That's for the double clicks that were found. Finding them is only tested, and so is finding the earlier pieces of a bad take.
+- **Speech outside the part is never used.** The pieces that are matched are just those that have their middles in the part, and stick out of it by at most 0.1 seconds. No clip has any other piece, or any sound that reaches further out. With neither `--from` nor `--to`, every piece is in the part. Reading the two times is only tested.
 - **Each clip is an exact slice.** Every clip is copied, and the bytes that are handed to its file are a correct WAV header and then just its samples, in order. For the clips that are written on all cores, each write is proved to put the right bytes at the right offset. The file's name, and that its bytes reach the disk, are only tested.
 - **Each line gets a clip or is listed as having none,** by itself or in a run of such lines. Once the folder is saved, the exit code is 0 just when every line has a clip. That's proved of the list that's printed. Its copy in doubts.txt, and reading the script, are only tested.
-- **Every fix is obeyed, or the run is refused.** A pinned line's clip has just its pieces, a line that's given none has no clip, and no clip has a dropped piece. A range picks just the pieces whose middles lie in it. It's refused exactly when its start isn't before its end, it picks nothing, or a time is too far inside a piece. Reading the file's names and times is only tested, and so is that no other good fix is refused.
+- **Every fix is obeyed, or the run is refused.** A pinned line's clip has just its pieces, a line that's given none has no clip, and no clip has a dropped piece. A range picks just the part's pieces whose middles lie in it. It's refused exactly when its start isn't before its end, it picks nothing, or a time is too far inside one of the part's pieces. Reading the file's names and times is only tested, and so is that no other good fix is refused.
 - **The matcher's shortcuts don't change its choice.** Its bounds never rule out part of a reading that's cheap enough. So for the same costs, it chooses the pace, takes and discards that a whole table would, down to how a tie is broken. Short lines get their discarded takes back after that.
 
 That last proof is for up to a million lines and pieces of speech in all. It supposes three facts about floating-point numbers that are only tested: costs and logarithms lie in ordinary ranges, a longer take never has a lower logarithm, and `plus_misfit` rounds just as the plain formula does. None of the other proofs depends on it.
@@ -106,13 +120,14 @@ That last proof is for up to a million lines and pieces of speech in all. It sup
 - The matcher's costs, its close calls and the sound that it lists as unused are those of a separate plain matcher, on generated sittings.
 - Clicks are told from speech, the right pauses are chosen, the whole of a bad take is discarded, and wrong matches are listed. These are estimates. They're tested on synthetic sessions of up to three hours and in simulated rooms that echo, and haven't been tried on a real voice.
 - Short lines get their takes back, a clip is listed if it was kept by that rule or the one for soft speech, and so is a clip with a whisper after it.
-- takes.txt accounts for every piece, and passing it back gives the same clips.
+- takes.txt accounts for every piece in the part, and passing it back gives the same clips.
+- A part with a gap at each end gets the clips, list and takes.txt that it would with silence around it, so its pace and gap are its own. A bad take that `--to` divides is discarded, and speech that's left out at an edge is listed.
 - The lines between pins are matched afresh, each clip that a fix changed is listed, and a refusal names the right lines.
 - No file is overwritten, and the folder appears whole or not at all, even after a kill or a power cut.
 
 ## The code
 
-src/runs.stet has the SIMD scan. src/session.stet takes its result through clicks, phrases, matching (which uses align) and cuts. If there are fixes, fixes and ranges read them, and correcting matches again before the cuts. Then doubts and report write the list, takes writes takes.txt, and saving writes the folder, with draft to let every core add to it. align has three more parts that run: searching, bounding and sweeping.
+src/runs.stet has the SIMD scan. src/session.stet takes its result through clicks, phrases, matching (which uses align) and cuts. parts reads `--from` and `--to`, and ranges finds the phrases between them. If there are fixes, fixes and ranges read them, and correcting matches again before the cuts. Then doubts and report write the list, takes writes takes.txt, and saving writes the folder, with draft to let every core add to it. align has three more parts that run: searching, bounding and sweeping.
 
 src/plain_scan.stet and src/plain_table.stet are the plain versions that the claims name, and src/proofs/ has the lemmas. `stet doc FILE --code` prints a file without its proofs.
 

@@ -64,7 +64,7 @@ fn run(options: Options) -> u8 {
     if options.from is none and options.to is none { split.held == split.heard }
   }
 
-  // No clip that's saved has a sound from outside the part that they give.
+  // No clip that's saved has a sound that reaches over 0.1 seconds outside the part they give.
   claim before saving.save(_, _, split) {
     last parts.parse(options.from, options.to, _, options.rate) returned part
       and every sound in split.sounds {
