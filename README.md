@@ -97,16 +97,18 @@ Pinning all of 2,500 lines adds about 0.1 seconds.
 
 ## What's proved
 
-These hold for every run that doesn't panic, with or without fixes or a part. Those about samples suppose that the recording doesn't change during the run. None says that a clip has the right words, which is an estimate.
+These hold for every run that doesn't panic, with or without fixes or a part. Those about samples suppose that the recording doesn't change during the run. None says that a clip has the right words, or that a good take gets a clip. Those are estimates.
+
+The proofs go by *pieces* of speech, and not by whole takes. A take with a pause of `--min-gap` in it is several pieces, and which of them belong together is an estimate too. So a clip can have the start of a bad take, or the end of a take that began before `--from`.
 
 - **The runs match a plain scan.** The SIMD scan of the file finds just the runs that a scan of one sample at a time does, however the file is divided into pieces and among the cores.
 - **Cuts fall only in quiet.** Every sample within 10 ms of a cut is at or below the quiet level. The recording's own ends don't count as cuts. Turning decibels into that level is only tested.
 - **Clips follow the script's order,** lie within the recording and don't overlap. Each has every sound from the first to the last that was chosen for its line, and no part of any other.
-- **Marked speech is never used.** Speech is divided only at a double click or a pause of at least `--min-gap`, and a piece is marked exactly when a double click ends it or comes before the next piece. No clip has any part of a marked piece or of a double click. That's for the double clicks that were found. Finding them is only tested, and so is finding the earlier pieces of a bad take.
-- **Speech outside the part is never used.** The pieces that are matched are just those that have their middles in the part, and stick out of it by at most 0.1 seconds. No clip has any other piece, or any sound that reaches further out. With neither `--from` nor `--to`, every piece is in the part. Reading the two times is only tested.
+- **Marked speech is never used.** No clip has any part of a double click, or of the last piece before one. That piece goes back to a pause of at least `--min-gap`, an earlier double click or the start of the speech. Finding the double clicks is only tested.
+- **Speech outside the part is never used.** A piece is in the part if its middle is, and it sticks out by at most 0.1 seconds. No clip has any other piece, or any sound that reaches further out. With neither `--from` nor `--to`, every piece is in the part. Reading the two times is only tested. It isn't proved that what you record outside the part leaves its clips alone: a later double click can discard takes in it.
 - **Each clip is an exact slice.** Every clip is copied, and the bytes that are handed to its file are a correct WAV header and then just its samples, in order. For the clips that are written on all cores, each write is proved to put the right bytes at the right offset. The file's name, and that its bytes reach the disk, are only tested.
 - **Each line gets a clip or is listed as having none,** by itself or in a run of such lines. Once the folder is saved, the exit code is 0 just when every line has a clip. That's proved of the list that's printed. Its copy in doubts.txt, and reading the script, are only tested.
-- **Every fix is obeyed, or the run is refused.** A pinned line's clip has just its pieces, a line that's given none has no clip, and no clip has a dropped piece. A range picks just the part's pieces whose middles lie in it. It's refused exactly when its start isn't before its end, it picks nothing, or a time is too far inside one of the part's pieces. Reading the file's names and times is only tested, and so is that no other good fix is refused.
+- **Every fix is obeyed, or the run is refused.** A pinned line's clip has just its pieces, a line that's given none has no clip, and no clip has a dropped piece. A range picks just the part's pieces whose middles lie in it. A range is refused if its start isn't before its end, it picks nothing, or a time is too far inside one of those pieces. Turning each line of the file into the right fix is only tested, and so is that a good fix is never refused.
 - **The matcher's shortcuts don't change its choice.** Its bounds never rule out part of a reading that's cheap enough. So for the same costs, it chooses the pace, takes and discards that a whole table would, down to how a tie is broken. Short lines get their discarded takes back after that.
 
 That last proof is for up to a million lines and pieces of speech in all. It supposes three facts about floating-point numbers that are only tested: costs and logarithms lie in ordinary ranges, a longer take never has a lower logarithm, and `plus_misfit` rounds just as the plain formula does. None of the other proofs depends on it.
