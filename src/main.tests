@@ -518,17 +518,21 @@ const menu_then_story = [
   (4_000, 2_336),
 ]
 
-fn with_two_scripts(scene: fn()) {
+fn raw_of(stretches: [(Int, Int)]) -> List<u8> {
   var raw = List<u8>()
-  for (count, value) in menu_then_story {
+  for (count, value) in stretches {
     for _ in 0..count { raw.put_le16(u16(value)) }
   }
 
+  raw
+}
+
+fn with_two_scripts(scene: fn()) {
   scenarios.run(
     main,
     autostart: false,
     files: [
-      ("raw", raw),
+      ("raw", raw_of(menu_then_story)),
       ("menu", "north (0.5s): North\nsouth (0.9s): Go south\n"),
       ("story", "door (1.5s): The door is locked.\nquit (0.5s): Quit\n"),
       ("door", "door (1.5s): The door is locked.\n"),
@@ -632,5 +636,36 @@ test "a piece that's mostly outside the part isn't listed" with scenarios {
     expect run_part("door clips --from 5 --to 10")
       == listing(0, ["Wrote 1 clip for 1 line. Discarded 0 takes.", "Nothing to check."])
     expect read_file("clips/takes.txt") == "door: 7.00 to 8.50\n"
+  })
+}
+
+// These make stretches for `run_part`, at whose levels 2,336 is quiet and 32,382 is a click.
+fn hush(length: Duration) -> List<(Int, Int)> { [(sketch.samples(length), 2_336)] }
+
+fn talk(length: Duration, level: Int = 12_336) -> List<(Int, Int)> {
+  half = sketch.samples(length) / 2
+  [(half, level), (1, level + 257), (half - 1, level)]
+}
+
+const pop: List<(Int, Int)> = [(80, 32_382)]
+const two_clicks = pop + hush(150ms) + pop
+const key_take = hush(300ms) + talk(1.1s)
+const key_then_quit = "key (1.1s): You found a key.\nquit (1.3s): Do you want to quit?\n"
+const has_click = "There is a click in it or just after it, so you may have meant to discard it."
+
+fn with_stretches(stretches: [(Int, Int)], text: Str, scene: fn()) {
+  raw = raw_of(stretches + hush(300ms))
+  scenarios.run(main, autostart: false, files: [("raw", raw), ("script", text)], scene)
+}
+
+test "a clip is listed if a rustle takes the double click that follows it" with scenarios {
+  bad_take = hush(1.3s) + talk(1.3s) + hush(1.3s) + talk(100ms) + hush(30ms) + two_clicks
+  with_stretches(key_take + bad_take, key_then_quit, () => {
+    expect run_part("script clips") == listing(0, [
+      "Wrote 2 clips for 2 lines. Discarded 1 take.",
+      "1 item to check.",
+      "Item 1. Check quit, script line 2, at 2 seconds. {has_click} The words are: Do you want to quit?",
+      "End of list.",
+    ])
   })
 }

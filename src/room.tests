@@ -11,14 +11,16 @@ pub data Room {
   echo_ms: EchoMs,  // the time that it takes to fall by 60 dB
 }
 
-pub fn Room.scan(self, events: [Event]) -> Scan {
+pub const dry = Room { echo: 0, echo_ms: 1 }
+
+pub fn Room.scan(self, events: [Event]) -> Scan { @scan_levels(events.flat_map(levels_of)) }
+
+pub fn Room.scan_levels(self, levels: [F64]) -> Scan {
   decay = F64(0.001).pow(1.0 / F64(sketch.samples(1ms * @echo_ms)))
   var bytes = List<u8>(), echo = 0.0
-  for event in events {
-    for direct in levels_of(event) {
-      echo = max(echo * decay, direct * F64(@echo) / 100.0)
-      bytes.put_le16(u16(max(direct, echo).round().to_int_clamped(0, 32_767)))
-    }
+  for direct in levels {
+    echo = max(echo * decay, direct * F64(@echo) / 100.0)
+    bytes.put_le16(u16(max(direct, echo).round().to_int_clamped(0, 32_767)))
   }
 
   var scan = Scan {}

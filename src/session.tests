@@ -1,6 +1,7 @@
 // These tests draw rooms and ways of clicking, and look at what the user would get.
 import ./audio { seconds_in }
 import ./doubts
+import ./mix { Layer, voice }
 import ./report
 import ./room { Room }
 import ./sketch { Event }
@@ -276,4 +277,27 @@ test "wherever a part's edges fall, its clips are whole, good and in it, and can
 
   expect split(lines, scan, settings, takes_file.text(found)).clips == found.clips
   expect split(lines, scan, settings, "").clips == found.clips
+}
+
+const three_lines = "door: The door is locked.\nkey: You found a key.\nquit: Do you want to quit?"
+const two_takes: List<Layer> = [voice(1s, 2.3s), voice(3.3s, 4.4s)]
+const quit_take = voice(5.4s, 6.7s)
+
+// Returns the last rows of takes.txt, and each clip's doubts, when `layers` follow two good takes.
+fn after_two_takes(
+  layers: [Layer],
+  place: Room = room.dry,
+  part: Str = "0 to 99",
+  fixes_text: Str? = none,
+) -> (Text, List<List<doubts.Doubt>>) {
+  lines = script.parse(three_lines)
+  scan = place.scan_levels(mix.levels(two_takes + layers))
+  found = split(lines, scan, settings_for(part), fixes_text)
+  (takes_file.text(found).lines()[2..].join("\n"), doubts.find(found))
+}
+
+test "a take is doubted if a rustle is discarded in its place" {
+  layers = [quit_take, voice(7.5s, 7.6s, 1_200)] + mix.double_click(7.63s)
+  expect after_two_takes(layers)
+    == ("quit: 5.40 to 6.70\n# Discarded 7.52 to 7.58", [[], [], [:possible_marker]])
 }
