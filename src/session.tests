@@ -301,3 +301,20 @@ test "a take is doubted if a rustle is discarded in its place" {
   expect after_two_takes(layers)
     == ("quit: 5.40 to 6.70\n# Discarded 7.52 to 7.58", [[], [], [:possible_marker]])
 }
+
+type NoiseMs = Int where 1 <= it < 300
+type NoiseLevel = Int where 1 <= it <= 4_115
+type FadeMs = Int where 0 <= it <= 50
+
+test "whatever brief, soft noise comes before the double click, a bad take is discarded or doubted" (
+  before: WaitMs,
+  ms: NoiseMs,
+  peak: NoiseLevel,
+  fade: FadeMs,
+  after: WaitMs,
+) {
+  from = 7s + 1ms * before
+  noise = voice(from, from + 1ms * ms, peak, 1ms * fade)
+  (_, found) = after_two_takes([quit_take, noise] + mix.double_click(noise.to + 1ms * after))
+  expect found.size == 2 or found[2].has(:possible_marker)
+}
