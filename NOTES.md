@@ -22,7 +22,7 @@
 - Raw samples are one channel of signed 16-bit little-endian numbers, with no header.
 - A line's expected length comes from its words and the speaker's pace, unless the script gives a length.
 - A double click comes after the bad take, and only marks its end. The speech back to the last pause of at least `--min-gap` is always discarded. Whether the take began before that pause is judged from the pauses and the lines' lengths.
-- A clip isn't listed merely for being just before a discard. So a whole bad take, a gap, an "oops" and a double click, with no retake, can be used with no warning.
+- A clip isn't listed merely for being just before a discard, but only if the next piece is marked and may be a rustle. That piece counts even from outside the part. So a whole bad take, a gap, an "oops" and a double click, with no retake, can be used with no warning.
 - `--click-db` is the only cure for a loud echo. If the echo stays within 6 dB of that level, two clicks blur into one sound, and the marked take can be used with no warning.
 - A quiet stretch is at least 20 ms of quiet samples, or the quiet at either end of the recording.
 - A clip keeps up to 100 ms of quiet before its speech and 200 ms after, but never more than half the way to the next sound.

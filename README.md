@@ -39,6 +39,8 @@ A double click always discards the speech before it, back to the last pause of a
 
 Soft speech that runs into the clicks counts as speech if it lasts 300 ms and rises about 10 dB above the quiet level. Anything shorter or fainter is taken for a rustle, and the speech before it is discarded. A line that's expected to take at most a second isn't discarded with the next bad take if a full gap follows it, however quickly you say it. Either rule can keep speech that you meant to discard, so those clips are listed.
 
+A rustle that stops before the clicks may be discarded in place of the bad take. So if the marked speech lasts under 300 ms, and stays over 6 dB below the click level, the clip just before it is listed as having a click. A longer or louder noise, or two with a pause between them, can still take the double click with no warning.
+
 The exit code is 0 if every line has a clip, 1 if the folder was written but some lines have none, 2 for bad input, and 3 if the folder couldn't be saved.
 
 On four cores and a fast disk, 800 lines at 48 kHz (400 MB) take about 0.1 seconds and 6 MB of memory, and 2,500 lines (1.2 GB) take about 0.25 seconds and 13 MB. Most of that time is spent waiting for the disk. Matching costs more when the recording strays far from the script, or a line lasts for minutes. With 2,500 lines, the worst cases that were tried took 2 seconds, or 500 MB with a line of an hour.

@@ -165,7 +165,7 @@ fn has_syllable(spikes: [Sound], start: Int, end: Int, rate: Rate) -> Bool {
     .any(spike => not is_brief(spike, rate) and not is_sharp(spike, rate))
 }
 
-fn starting_in(runs: [Sound], start: Int, end: Int) -> [Sound] {
+pub fn starting_in(runs: [Sound], start: Int, end: Int) -> [Sound] {
   later = runs[runs.partition_point(run => run.start < start)..]
   later[..later.partition_point(run => run.start < end)]
 }

@@ -1,12 +1,16 @@
 // Finds the reasons that someone should listen to a clip.
 import ./align { Span }
 import ./audio { samples_in, seconds_in }
+import ./clicks
 import ./cuts { Clip }
 import ./phrases { Rest }
 import ./recording { min_quiet }
 import ./session { Session }
 
 const max_bare_click = 80ms  // This leaves no room for a word.
+
+// A soft piece that's shorter than this may be a rustle, and no take.
+const max_rustle_length = 300ms
 
 pub table Doubt   | sentence: Str {
   changed         | "A fix changed it."
@@ -60,8 +64,9 @@ fn applies(doubt: Doubt, split: Session, index: Size, close_calls: Set<Size>) ->
   expected = split.matched.expected[clip.line]
   match doubt {
     :changed => split.correction is some(made) and made.changed.has(clip.line)
-    :possible_marker =>
-      has_suspect_click(split, index) or rest_after(clip, split).opens_with_murmur()
+    :possible_marker => has_suspect_click(split, index)
+      or rest_after(clip, split).opens_with_murmur()
+      or is_before_marked_rustle(split, span)
     :near_discard => is_near_discard(split, span)
     :in_echo => follows_echo(split, index)
     :too_short => align.is_too_short(length, expected)
@@ -86,16 +91,22 @@ fn is_near_discard(split: Session, span: Span) -> Bool {
 
 fn has_suspect_click(split: Session, index: Size) -> Bool {
   clip = split.clips[index]
-  next_phrase = split.timings.get(split.matched.reading.takes[index].span.end) else split.after_part
+  next_piece = split.piece_after(split.matched.reading.takes[index].span)
   for at in split.sounds.partition_point(sound => sound.start < clip.start)..split.sounds.size {
-    if next_phrase is some(next) and seconds_in(split.sounds[at].start, split.rate) > next.start {
-      break
-    }
-
+    if next_piece is some(next) and split.sounds[at].start > next.start { break }
     if split.roles[at] is :suspect | :suspect_voice { return true }
   }
 
   false
+}
+
+// If the next piece is only a rustle, its double click was meant for this take.
+fn is_before_marked_rustle(split: Session, span: Span) -> Bool {
+  next = split.piece_after(span) else return false
+  next.is_marked
+    and next.end - next.start < samples_in(max_rustle_length, split.rate)
+    and clicks.starting_in(split.sounds, next.start, next.end)
+      .all(sound => sound.peak <= clicks.spike_level(split.click_level))
 }
 
 fn rest_after(clip: Clip, split: Session) -> Rest {

@@ -11,9 +11,12 @@ pub fn voice(from: Duration, to: Duration, peak: Int = 6_000, fade: Duration = 5
   Layer { from, to, peak, fade, is_tone: true }
 }
 
-pub fn click(at: Duration, peak: Int = 30_000) -> Layer {
-  Layer { from: at, to: at + 8ms, peak, fade: 0ms, is_tone: false }
+// Every sample of it is at this level, so its length and its peak are exact.
+pub fn hum(from: Duration, to: Duration, peak: Int) -> Layer {
+  Layer { from, to, peak, fade: 0ms, is_tone: false }
 }
+
+pub fn click(at: Duration, peak: Int = 30_000) -> Layer { hum(at, at + 8ms, peak) }
 
 pub fn double_click(at: Duration) -> List<Layer> { [click(at), click(at + 150ms)] }
 

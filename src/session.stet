@@ -27,12 +27,14 @@ pub type Session {
   pub readonly sample_count: Size,
   pub readonly rate: Rate,
   pub readonly quiet_level: Level,
+  pub readonly click_level: Level,
   pub readonly min_gap: Duration,
   pub readonly roles: List<Role>,               // for each sound
   pub readonly heard: ProofOnly<List<Phrase>>,  // in the whole recording
   pub readonly held: ProofOnly<List<Phrase>>,   // those in the part, which spans and fixes refer to
+  pub readonly pieces: List<Piece>,             // for each phrase in the whole recording
+  pub readonly in_part: Span,                   // of those pieces
   pub readonly timings: List<Timing>,           // for each phrase in the part
-  pub readonly after_part: Timing?,             // the phrase that follows those
   pub readonly sticking_out: List<Timing>,      // phrases that were likely meant to be in the part
   pub readonly matched: Match,
   pub readonly correction: Correction?,  // if there's a file of fixes
@@ -65,6 +67,9 @@ pub fn Session.is_pinned(self, line: Size) -> Bool {
 pub fn Session.is_dropped(self, phrase: Size) -> Bool {
   @correction is some(made) and made.is_dropped[phrase]
 }
+
+// Returns the piece that follows these phrases of the part, even if it's outside the part.
+pub fn Session.piece_after(self, span: Span) -> Piece? { @pieces.get(@in_part.first + span.end) }
 
 pub spec fn Session.has_clip(self, line: Int) -> Bool {
   any clip in @clips { clip.line == line }
@@ -204,15 +209,17 @@ pub fn split(
     sample_count,
     rate,
     quiet_level,
+    click_level,
     min_gap,
     roles,
     heard: proof_only(heard),
     held: proof_only(held),
-    timings,
-    after_part: sitting.get(end),
     sticking_out: pieces
       .filter(piece => part.nearly_holds(piece, rate))
       .map(piece => piece.timing(rate)),
+    pieces,
+    in_part: Span { first, end },
+    timings,
     matched,
     correction,
     clips,

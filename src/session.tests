@@ -318,3 +318,20 @@ test "whatever brief, soft noise comes before the double click, a bad take is di
   (_, found) = after_two_takes([quit_take, noise] + mix.double_click(noise.to + 1ms * after))
   expect found.size == 2 or found[2].has(:possible_marker)
 }
+
+test "a marked piece may be a rustle just if it's under 300 ms, and 6 dB below the click level" {
+  (length, peak) = (each(299ms, 300ms), each(4_115, 4_126))
+  piece: List<Layer> = [mix.hum(7.7s, 7.7s + length, 1_000), mix.hum(7.8s, 7.9s, peak)]
+  expect after_two_takes(piece + [quit_take] + mix.double_click(8.2s)).1[2].has(:possible_marker)
+    == (length < 300ms and peak == 4_115)
+}
+
+test "a rustle counts from outside the part, and for a pinned clip, but only if it's the marked piece" {
+  layers: List<Layer> = [quit_take, voice(7.8s, 7.9s, 1_200)]
+  marked = layers + mix.double_click(8s)
+  expect after_two_takes(marked, part: "0 to 7").1[2] == [:possible_marker]
+  expect after_two_takes(marked, fixes_text: "quit: 5.4 to 6.7").1[2] == [:possible_marker]
+
+  longer = layers + [voice(8.2s, 8.6s)] + mix.double_click(9s)
+  expect not after_two_takes(longer, part: each("0 to 8", "0 to 99")).1[2].has(:possible_marker)
+}
