@@ -669,3 +669,43 @@ test "a clip is listed if a rustle takes the double click that follows it" with 
     ])
   })
 }
+
+const near_edge = "Speech outside the part is close to it, so it may not be a whole take."
+
+test "a clip is listed if --to divides its bad take, until it's pinned" with scenarios {
+  bad_take = hush(1s) + talk(1.3s) + hush(700ms) + talk(400ms) + hush(400ms) + two_clicks
+  with_stretches(key_take + bad_take + hush(1s) + talk(1.3s), key_then_quit, () => {
+    totals = "Wrote 2 clips for 2 lines. Discarded 0 takes."
+    expect run_part("script clips --to 4") == listing(0, [
+      totals,
+      "1 item to check.",
+      "Item 1. Check quit, script line 2, at 2 seconds. {near_edge} The words are: Do you want to quit?",
+      "End of list.",
+    ])
+    expect run_part("script again --to 4 --fixes clips/takes.txt")
+      == listing(0, ["{totals} Applied 2 fixes.", "Nothing to check."])
+  })
+}
+
+// There are pieces from 0.3 to 1.8 seconds, 2.2 to 3.3, 4.6 to 5.1, 5.4 to 5.9 and 7 to 7.5.
+const among_others = hush(300ms)
+  + talk(1.5s)
+  + hush(400ms)
+  + talk(1.1s)
+  + hush(1.3s)
+  + talk(500ms)
+  + hush(300ms)
+  + talk(500ms)
+  + hush(1.1s)
+  + talk(500ms)
+
+test "a clip is listed if speech before --from is close to it" with scenarios {
+  with_stretches(among_others, key_then_quit, () => {
+    expect run_part("script clips --from 2 --to 6.5") == listing(0, [
+      "Wrote 2 clips for 2 lines. Discarded 0 takes.",
+      "1 item to check.",
+      "Item 1. Check key, script line 1, at 2 seconds. {near_edge} The words are: You found a key.",
+      "End of list.",
+    ])
+  })
+}
