@@ -335,3 +335,30 @@ test "a rustle counts from outside the part, and for a pinned clip, but only if 
   longer = layers + [voice(8.2s, 8.6s)] + mix.double_click(9s)
   expect not after_two_takes(longer, part: each("0 to 8", "0 to 99")).1[2].has(:possible_marker)
 }
+
+test "wherever a part's edges fall, just the clips within a second of speech outside it are doubted" (
+  said: Remarks,
+  edges: (Thousandths, Thousandths),
+) {
+  scan = sketch.scan(events_of(said))
+  from = scan.sample_count * min(edges.0, edges.1) / 1_000
+  to = scan.sample_count * max(edges.0, edges.1) / 1_000 + 1
+  settings = settings_for("{seconds_in(from, sketch.rate)} to {seconds_in(to, sketch.rate)}")
+  lines = script.parse(six_lines)
+  found = split(lines, scan, settings)
+
+  (leeway, second) = (sketch.samples(100ms), sketch.samples(1s))
+  speech = scan.sounds.filter(sound => sound.peak < sketch.click_level)
+  outside = speech.filter(sound => sound.start < from - leeway or to + leeway < sound.end)
+  for index, reasons in doubts.find(found) {
+    clip = found.clips[index]
+    is_close = speech.any(
+      own => clip.start <= own.start < clip.end
+        and outside.any(other => max(other.start - own.end, own.start - other.end) < second)
+    )
+    expect (reasons.last()?.sentence.starts_with("Speech outside the part") else false) == is_close
+  }
+
+  expect not report.text(split(lines, scan, settings, takes_file.text(found)))
+    .contains("close to it")
+}
