@@ -1,8 +1,7 @@
 # Notes
 
 ## Open questions
-- What should happen if `--from` or `--to` falls inside a piece of speech? The ticket doesn't say. The piece can't be cut, and using it whole could bring in a take from outside. So a piece that sticks out by over 0.1 seconds is left out. Would you rather have it used whole, or the run refused?
-- What if `--to` falls between a bad take's start and its double click? The ticket says to go by the part alone, but rule 4 outranks it. So what the part has of that take is discarded, and counted.
+None.
 
 ## Rules that must always hold
 1. No cut lands in a sound: cuts fall only in quiet stretches.
@@ -34,7 +33,7 @@
 - A single loud click, or a pair that's up to 12 dB too soft, discards nothing, but makes the clip before it doubtful. A soft pair can go unnoticed in a room that echoes.
 - Sounds of up to 200 ms between two loud clicks are taken for a rattle, so a short word with a loud pop at each end acts as a double click.
 - A sound that stands alone is ignored if it's shorter than 60 ms, or less than about 10 dB above the quiet level.
-- A clip is listed if a sound that's ignored for being too soft begins at most 500 ms after the clip's last sound, and lasts at least 250 ms. Pieces that are closer than both 200 ms and `--min-gap` make one sound, from the first's start to the last's end, but lip smacks alone don't count. That doubt comes last, and changes neither the clip nor the exit code.
+- A clip is listed if a sound that's ignored for being too soft begins at most 500 ms after the clip's last sound, and lasts at least 250 ms. Pieces that are closer than both 200 ms and `--min-gap` make one sound, from the first's start to the last's end, but lip smacks alone don't count. That doubt comes after all but the one about speech outside the part, and changes neither the clip nor the exit code.
 - A good take just before a bad one may be discarded with it, if the gap between them is unusually short, or if it's far from the length of a line that's expected to take over a second. Its line is then listed as having no clip.
 - A line that's expected to take at most a second, at the speaker's pace, and that would have no clip, keeps speech in its place that would be discarded from across a gap. Its clip is listed with "A different choice of pauses fits nearly as well." If gaps divide that speech, each such line in turn gets the first piece that isn't much too long, or else the first.
 - No take is too long for such a line to keep. So if a short line is skipped, and the next line's bad take has a full gap before its end, the short line gets the start of that take. The clip is listed, and the exit code is 0.
@@ -57,5 +56,5 @@
 - A piece is in the part if its middle is, ends included, and it sticks out by at most 0.1 seconds, as with a range in the fixes. So times can be copied from takes.txt.
 - A piece that sticks out further is listed as left out, if the part has its middle or lies wholly within it. It isn't in takes.txt, and no fix can pick it.
 - Clicks, echoes and soft sounds count for the speech beside them even from outside the part, and a clip's quiet may reach outside it. A double click in the part that marks speech before the part discards nothing in it.
-- The part's last piece is judged to be in a bad take if speech goes on from it to a double click, with no pause that looks like a gap between the part's lines. A pin can rescue it, and a drop leaves it discarded. After a longer pause, the bad take is judged to begin outside.
-- Any other take that the part's edge divides at a pause of at least `--min-gap` is matched by its pieces in the part, with no warning of its own.
+- The part's last piece is judged to be in a bad take if speech goes on from it to a double click, with no pause that looks like a gap between the part's lines. What the part has of that take is discarded, and counted. A pin can rescue it, and a drop leaves it discarded. After a longer pause, the bad take is judged to begin outside.
+- Any other take that the part's edge divides at a pause of at least `--min-gap` is matched by its pieces in the part. The doubt about speech outside the part comes after a clip's others. Any clip can get it, and from any piece that isn't in the part, even a marked one.

@@ -58,6 +58,8 @@ Only the speech in the part is matched, used to judge your pace and gaps, listed
 
 Choose times in the gaps between takes. Speech is never cut: if it runs over 0.1 seconds outside the part with no pause of `--min-gap`, it's left out, and you're told so if most of it was inside. A double click after `--to` still discards the take before it.
 
+An edge may also fall in a pause within a take. So a clip is listed if speech that isn't in the part ends less than a second before it, or begins less than a second after, unless you've pinned it. A take that's divided at a longer pause can still be used with no warning.
+
 ## Correcting it
 
 The folder also has takes.txt, which says in seconds where each clip's speech is. Suppose that you skipped "South" in a menu, so the names after it have shifted:

@@ -12,6 +12,9 @@ const max_bare_click = 80ms  // This leaves no room for a word.
 // A soft piece that's shorter than this may be a rustle, and no take.
 const max_rustle_length = 300ms
 
+// Speech that's closer than this to a take may be part of it.
+const max_pause_in_take = 1s
+
 pub table Doubt   | sentence: Str {
   changed         | "A fix changed it."
   possible_marker | "There is a click in it or just after it, so you may have meant to discard it."
@@ -22,12 +25,13 @@ pub table Doubt   | sentence: Str {
   close_call      | "A different choice of pauses fits nearly as well."
   cut_off         | "The recording starts or stops in the middle of it."
   lost_whisper    | "A soft sound just after it was left out, so its last word may be missing."
+  near_outside    | "Speech outside the part is close to it, so it may not be a whole take."
 }
 
 // A pin settles which speech is the line's, but not whether that speech is whole and good.
 table outlasts_pin(doubt: Doubt) -> Bool {
-  :possible_marker or :in_echo or :cut_off or :lost_whisper           => true
-  :changed or :near_discard or :too_short or :too_long or :close_call => false
+  :possible_marker or :in_echo or :cut_off or :lost_whisper                            => true
+  :changed or :near_discard or :too_short or :too_long or :close_call or :near_outside => false
 }
 
 // Returns the doubts about each clip, the most serious first.
@@ -74,6 +78,7 @@ fn applies(doubt: Doubt, split: Session, index: Size, close_calls: Set<Size>) ->
     :close_call => close_calls.has(clip.line)
     :cut_off => is_cut_off(split, span)
     :lost_whisper => rest_after(clip, split).opens_with_whisper()
+    :near_outside => is_near_outside(split, span)
   }
 }
 
@@ -140,4 +145,13 @@ fn is_cut_off(split: Session, span: Span) -> Bool {
   before = split.timings[span.first].start
   after = seconds_in(split.sample_count, split.rate) - split.timings[span.end - 1].end
   min(before, after) < min_quiet.float_seconds()
+}
+
+// The part's edge may have divided the take at a pause.
+fn is_near_outside(split: Session, span: Span) -> Bool {
+  Span { first, end } = split.in_part
+  own = split.pieces[first + span.first..first + span.end]
+  pause = samples_in(max_pause_in_take, split.rate)
+  (split.pieces[..first].last() is some(before) and own[0].start - before.end < pause)
+    or (split.pieces.get(end) is some(after) and after.start - own[own.size - 1].end < pause)
 }

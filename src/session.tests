@@ -362,3 +362,11 @@ test "wherever a part's edges fall, just the clips within a second of speech out
   expect not report.text(split(lines, scan, settings, takes_file.text(found)))
     .contains("close to it")
 }
+
+test "speech outside the part is close if it's less than a second from a clip, on either side" {
+  pause = each(999ms, 1s)
+  events: List<Event> = [:speech(1s), :quiet(pause), :speech(1s), :quiet(pause), :speech(1s)]
+  expect split_part(events, one_line, each("1.5 to 3.5", "1.5 to 4.5", "0.5 to 3.5")).0
+      .contains("close to it")
+    == (pause < 1s)
+}
