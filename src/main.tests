@@ -709,3 +709,19 @@ test "a clip is listed if speech before --from is close to it" with scenarios {
     ])
   })
 }
+
+test "a pin that reaches outside the part is refused, and a drop isn't" with scenarios {
+  with_stretches(among_others, key_then_quit, () => {
+    arguments = "script clips --from 2 --to 5.25 --fixes fixes"
+    write_file("fixes", "key: 2.20 to 3.30\nquit: 4.60 to 5.90\n")
+    expect run_part(arguments) == refusal(
+      2,
+      "fixes line 2: the piece from 5.40 to 5.90 isn't in the part, so it can't be used",
+    )
+    expect read_file_bytes("clips/takes.txt") is none
+
+    write_file("fixes", "key: 2.20 to 3.30\ndrop 4.60 to 5.90\n")
+    expect run_part(arguments).exit_code == 1
+    expect read_file("clips/takes.txt") == "key: 2.20 to 3.30\ndrop 4.60 to 5.10\nquit: none\n"
+  })
+}
