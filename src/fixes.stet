@@ -87,8 +87,9 @@ pub fn Error.message(self, rate: Rate) -> Text {
   "fixes line {@number}: {reason}"
 }
 
-// Returns a fix for each row of the text, or fails at the first row that's at fault.
-pub fn parse(text: Str, lines: [Line], pieces: [Piece], rate: Rate) -> List<Fix> {
+// Returns a fix for each row of the text, or fails at the first row that's at fault. The fixes
+// refer to `pieces`, which are those in the part, and `outside` has the recording's others.
+pub fn parse(text: Str, lines: [Line], pieces: [Piece], outside: [Piece], rate: Rate) -> List<Fix> {
   proved require ranges.are_sorted(pieces)
   claim if succeeds { result.size == script.rows(text).size }
   claim if succeeds {
@@ -108,7 +109,7 @@ pub fn parse(text: Str, lines: [Line], pieces: [Piece], rate: Rate) -> List<Fix>
     // The fixes so far can all be obeyed together.
     invariant agree(found) and every earlier in found { earlier.is_possible(lines.size, pieces) }
 
-    fix = parse_fix(row.text, names, pieces, rate) catch problem {
+    fix = parse_fix(row.text, names, pieces, outside, rate) catch problem {
       fail Error { number: row.number, problem }
     }
 
@@ -123,7 +124,13 @@ pub fn parse(text: Str, lines: [Line], pieces: [Piece], rate: Rate) -> List<Fix>
   found
 }
 
-fn parse_fix(row: Str, names: Map<Text, Size>, pieces: [Piece], rate: Rate) -> Fix {
+fn parse_fix(
+  row: Str,
+  names: Map<Text, Size>,
+  pieces: [Piece],
+  outside: [Piece],
+  rate: Rate,
+) -> Fix {
   proved require ranges.are_sorted(pieces)
   claim if succeeds {
     every line_count: Int {
@@ -133,24 +140,38 @@ fn parse_fix(row: Str, names: Map<Text, Size>, pieces: [Piece], rate: Rate) -> F
 
   (name, some(rest)) = row.cut(':') else {
     if unicode.words(row) is not ["drop", ..] { fail Problem.no_form }
-    return :drop(picked(row.trim_prefix("drop"), pieces, rate))
+    return :drop(picked(range_in(row.trim_prefix("drop"), rate), pieces, rate))
   }
 
   line = names.get(unicode.name_key(name)) else fail Problem.unknown_name(unicode.trim(name))
   if unicode.trim(rest) == "none" { return :no_clip(line) }
 
-  span = picked(rest, pieces, rate)
+  :pin(Take { line, span: pinned(range_in(rest, rate), pieces, outside, rate) })
+}
+
+fn range_in(text: Str, rate: Rate) -> Range { ranges.parse(text, rate) else fail Problem.no_form }
+
+fn pinned(range: Range, pieces: [Piece], outside: [Piece], rate: Rate) -> Span {
+  proved require ranges.are_sorted(pieces)
+
+  // The pin gets every piece of the recording whose middle is in its range, and no other.
+  claim fails or every at, piece in pieces {
+    (result.first <= at < result.end) == range.has_middle_of(piece.start, piece.end)
+  }
+
+  claim fails or every piece in outside { not range.has_middle_of(piece.start, piece.end) }
+
+  span = picked(range, pieces, rate)
   if pieces[span.first..span.end].first_where(piece => piece.is_marked) is some(piece) {
     fail Problem.marked(piece)
   }
 
-  :pin(Take { line, span })
+  span
 }
 
-fn picked(text: Str, pieces: [Piece], rate: Rate) -> Span {
+fn picked(range: Range, pieces: [Piece], rate: Rate) -> Span {
   proved require ranges.are_sorted(pieces)
 
-  range = ranges.parse(text, rate) else fail Problem.no_form
   range.pick(pieces, rate) catch problem { fail Problem.bad_range(problem) }
 }
 

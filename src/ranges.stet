@@ -134,6 +134,12 @@ pub fn Range.held(self, pieces: [Piece], rate: Rate) -> Span {
   Span { first, end: first + count }
 }
 
+pub fn Range.left_out(self, pieces: [Piece], rate: Rate) -> List<Piece> {
+  claim every piece in pieces { @holds(piece, rate) or result.has(piece) }
+
+  pieces.filter(piece => not @holds(piece, rate))
+}
+
 // The piece sticks out too far to be held, though the range has its middle or lies within it.
 pub fn Range.nearly_holds(self, piece: Piece, rate: Rate) -> Bool {
   is_within = piece.start * ticks_in_sample <= @start and @end <= piece.end * ticks_in_sample

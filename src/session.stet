@@ -148,9 +148,10 @@ pub fn split(
 
   // The fixes that are obeyed are those of the file.
   claim if succeeds and fixes_text is some(text) {
+    inside = pieces_of(result.held, result.sounds)
+    outside = settings.part.left_out(pieces_of(result.heard, result.sounds), settings.rate)
     result.correction is some(made)
-      and made.applied
-        == fixes.parse(text, lines, pieces_of(result.held, result.sounds), settings.rate)
+      and made.applied == fixes.parse(text, lines, inside, outside, settings.rate)
   }
 
   // No clip has any part of a marked phrase.
@@ -189,7 +190,7 @@ pub fn split(
   var (timings, matched) = matching.match_part(sitting, Span { first, end }, lines)
   var correction: Correction? = none
   if fixes_text is some(text) {
-    applied = fixes.parse(text, lines, pieces_of(held, sounds), rate)
+    applied = fixes.parse(text, lines, pieces_of(held, sounds), part.left_out(pieces, rate), rate)
 
     // If the last phrase is pinned, it was at most judged to be in a bad take, and so is rescued.
     if applied.any(fix => fix is :pin(kept) and kept.span.end == timings.size) {
