@@ -54,7 +54,7 @@ If you read several scripts in one sitting, say where each one is. Here the stor
 
 `--from` and `--to` are in seconds, and default to the recording's start and end. A `--to` past the end means the end. The exit code is 2 if a time is badly written, or `--from` isn't before both `--to` and the recording's end.
 
-Only the speech in the part is matched, used to judge your pace and gaps, listed, counted and put in takes.txt. Every time there and in the fixes still counts from the recording's start, and a fix can only pick speech in the part.
+Only the speech in the part is matched, used to judge your pace and gaps, listed, counted and put in takes.txt. Every time there and in the fixes still counts from the recording's start, and a fix can only pick speech in the part. A pin is refused if its range also has the middle of a piece that isn't in the part, while a drop just ignores that piece.
 
 Choose times in the gaps between takes. Speech is never cut: if it runs over 0.1 seconds outside the part with no pause of `--min-gap`, it's left out, and you're told so if most of it was inside. A double click after `--to` still discards the take before it.
 
@@ -112,7 +112,7 @@ The proofs go by *pieces* of speech, and not by whole takes. A take with a pause
 - **Speech outside the part is never used.** A piece is in the part if its middle is, and it sticks out by at most 0.1 seconds. No clip has any other piece, or any sound that reaches further out. With neither `--from` nor `--to`, every piece is in the part. Reading the two times is only tested. It isn't proved that what you record outside the part leaves its clips alone: a later double click can discard takes in it.
 - **Each clip is an exact slice.** Every clip is copied, and the bytes that are handed to its file are a correct WAV header and then just its samples, in order. For the clips that are written on all cores, each write is proved to put the right bytes at the right offset. The file's name, and that its bytes reach the disk, are only tested.
 - **Each line gets a clip or is listed as having none,** by itself or in a run of such lines. Once the folder is saved, the exit code is 0 just when every line has a clip. That's proved of the list that's printed. Its copy in doubts.txt, and reading the script, are only tested.
-- **Every fix is obeyed, or the run is refused.** A pinned line's clip has just its pieces, a line that's given none has no clip, and no clip has a dropped piece. A range picks just the part's pieces whose middles lie in it. A range is refused if its start isn't before its end, it picks nothing, or a time is too far inside one of those pieces. Turning each line of the file into the right fix is only tested, and so is that a good fix is never refused.
+- **Every fix is obeyed, or the run is refused.** A pinned line's clip has just its pieces, a line that's given none has no clip, and no clip has a dropped piece. A range picks just the part's pieces whose middles lie in it. A range is refused if its start isn't before its end, it picks nothing, or a time is too far inside one of those pieces, and a pin if its range has the middle of any other piece. Turning each line of the file into the right fix is only tested, and so is that a good fix is never refused.
 - **The matcher's shortcuts don't change its choice.** Its bounds never rule out part of a reading that's cheap enough. So for the same costs, it chooses the pace, takes and discards that a whole table would, down to how a tie is broken. Short lines get their discarded takes back after that.
 
 That last proof is for up to a million lines and pieces of speech in all. It supposes three facts about floating-point numbers that are only tested: costs and logarithms lie in ordinary ranges, a longer take never has a lower logarithm, and `plus_misfit` rounds just as the plain formula does. None of the other proofs depends on it.

@@ -61,6 +61,7 @@ pub type Problem =
   | unknown_name(Text)
   | bad_range(ranges.Problem)
   | marked(Piece)
+  | outside(Piece)
   | clash(Clash, earlier: Int)
 
 pub table Clash      | reason: Str {
@@ -81,6 +82,7 @@ pub fn Error.message(self, rate: Rate) -> Text {
     :bad_range(:cuts(piece)) =>
       "a time is inside the piece from {piece.times(rate)}. To divide it, try a lower --min-gap"
     :marked(piece) => "a double click marks the piece from {piece.times(rate)}, so it can't be used"
+    :outside(piece) => "the piece from {piece.times(rate)} isn't in the part, so it can't be used"
     :clash(clash, earlier) => "fixes line {earlier} {clash.reason}"
   }
 
@@ -166,6 +168,7 @@ fn pinned(range: Range, pieces: [Piece], outside: [Piece], rate: Rate) -> Span {
     fail Problem.marked(piece)
   }
 
+  if outside.first_where(piece => range.picks(piece)) is some(piece) { fail Problem.outside(piece) }
   span
 }
 

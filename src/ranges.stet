@@ -61,6 +61,8 @@ pub fn parse_time(text: Str, rate: Rate) -> i128? {
   2 * (i128(seconds) * even_ticks_in_second + carry) + Int(is_between)
 }
 
+pub fn Range.picks(self, piece: Piece) -> Bool { @start <= piece.middle() <= @end }
+
 // Returns the pieces whose middles lie in the range, ends included.
 pub fn Range.pick(self, pieces: [Piece], rate: Rate) -> Span {
   proved require are_sorted(pieces)
@@ -143,5 +145,5 @@ pub fn Range.left_out(self, pieces: [Piece], rate: Rate) -> List<Piece> {
 // The piece sticks out too far to be held, though the range has its middle or lies within it.
 pub fn Range.nearly_holds(self, piece: Piece, rate: Rate) -> Bool {
   is_within = piece.start * ticks_in_sample <= @start and @end <= piece.end * ticks_in_sample
-  (@start <= piece.middle() <= @end or is_within) and not @holds(piece, rate)
+  (@picks(piece) or is_within) and not @holds(piece, rate)
 }

@@ -370,3 +370,19 @@ test "speech outside the part is close if it's less than a second from a clip, o
       .contains("close to it")
     == (pause < 1s)
 }
+
+test "a pin is refused just if its range has the middle of a piece outside the part, at either edge" {
+  events = good + good + good  // The middles are at 1, 4 and 7 seconds.
+  expect split_part(
+    events,
+    one_line,
+    each("2 to 6", "1 to 7"),
+    each("a: 0 to 5", "a: 3 to 8"),
+  ) fails fixes.Error { number: 1, problem: :outside(_) }
+  expect split_part(events, one_line, "2 to 6", each("a: 1 to 5", "a: 3 to 7")) fails fixes.Error {
+    number: 1,
+    problem: :outside(_),
+  }
+
+  expect split_part(events, one_line, "2 to 6", "a: 1.0001 to 6.9999").1 == "a: 3.50 to 4.50\n"
+}
