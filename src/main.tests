@@ -725,3 +725,13 @@ test "a pin that reaches outside the part is refused, and a drop isn't" with sce
     expect read_file("clips/takes.txt") == "key: 2.20 to 3.30\ndrop 4.60 to 5.10\nquit: none\n"
   })
 }
+
+test "a short word that starts abruptly gets its clip" with scenarios {
+  up: List<(Int, Int)> = [(1, 12_593), (1_439, 12_336)]
+  text = "up (0.2s): Up\nkey (1.1s): You found a key.\n"
+  with_stretches(hush(300ms) + up + hush(1.3s) + talk(1.1s), text, () => {
+    expect run_part("script clips")
+      == listing(0, ["Wrote 2 clips for 2 lines. Discarded 0 takes.", "Nothing to check."])
+    expect_clip("up", 200ms, 680ms)
+  })
+}

@@ -386,3 +386,9 @@ test "a pin is refused just if its range has the middle of a piece outside the p
 
   expect split_part(events, one_line, "2 to 6", "a: 1.0001 to 6.9999").1 == "a: 3.50 to 4.50\n"
 }
+
+test "a first word that starts abruptly is in its clip, pinned or not" {
+  layers = [voice(5.4s, 5.58s, fade: each(5ms, 0ms)), voice(5.85s, 6.9s)]
+  (rows, found) = after_two_takes(layers, fixes_text: each("", "quit: 5.4 to 6.9"))
+  expect rows.starts_with("quit: 5.40 to 6.90") and found == [[], [], []]
+}
