@@ -392,3 +392,39 @@ test "a first word that starts abruptly is in its clip, pinned or not" {
   (rows, found) = after_two_takes(layers, fixes_text: each("", "quit: 5.4 to 6.9"))
   expect rows.starts_with("quit: 5.40 to 6.90") and found == [[], [], []]
 }
+
+type SteadyMs = Int where 100 <= it <= 300
+type WordLevel = Int where 1_000 <= it <= 30_000
+type WordPauseMs = Int where 20 <= it <= 400
+type Words = List<(SteadyMs, WordLevel, WordPauseMs)> where 1 <= it.size <= 4
+
+test "in any room, however loud and abrupt steady words are, each is speech and none is a click" (
+  place: Room,
+  said: Words,
+  fade: FadeMs,
+) {
+  var words = List<Layer>(), from = 1s
+  for (ms, peak, pause) in said {
+    to = from + 1ms * (ms + 2 * fade + 2)
+    words.push(voice(from, to, peak, 1ms * fade))
+    from = to + 1ms * pause
+  }
+
+  lines = script.parse(one_line)
+  found = split(lines, place.scan_levels(mix.levels(words)), sketch.settings)
+  expect found.roles.all(role => role is :voice)
+  for word in words {
+    middle = sketch.samples((word.from + word.to) / 2)
+    expect found.pieces.any(piece => piece.start <= middle < piece.end)
+  }
+}
+
+type ClickLevel = Int where 1_000 <= it <= 32_000
+type ClickMs = Int where 2 <= it <= 200
+
+test "a short sound that dies away from its start is never speech" (peak: ClickLevel, ms: ClickMs) {
+  count = sketch.samples(1ms * ms)
+  fading = List.filled_by(count, at => F64(peak) * F64(count - at) / F64(count))
+  lines = script.parse(one_line)
+  expect split(lines, room.dry.scan_levels(fading + mix.levels([])), sketch.settings).pieces == []
+}
