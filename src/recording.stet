@@ -4,6 +4,7 @@ import io
 import system
 import ./audio { Rate, samples_in }
 import ./clicks
+import ./envelope
 import ./phrases
 import ./runs { Level, Scan, Scanner, sample_bytes }
 import ./wav
@@ -48,7 +49,7 @@ pub fn Recording.fail_if_changed(self) {
   if stat.size != @size or stat.modified != @modified { fail @file.error(:changed) }
 }
 
-// Finds the plain scan's runs in all of the file.
+// Finds the plain scan's runs in all of the file, and its envelope.
 pub fn Recording.scan(self, quiet_level: Level, click_level: Level, rate: Rate) -> Scan {
   claim never uses files except [files.read]
   claim if succeeds {
@@ -61,7 +62,7 @@ pub fn Recording.scan(self, quiet_level: Level, click_level: Level, rate: Rate) 
     }
   }
 
-  @scan_stretches(scanner_for(quiet_level, click_level, rate), stretch_samples)
+  @scan_stretches(scanner_for(quiet_level, click_level, rate), stretch_samples, rate)
 }
 
 pub fn scanner_for(quiet_level: Level, click_level: Level, rate: Rate) -> Scanner {
@@ -80,7 +81,7 @@ spec fn end_of(stretches: [Stretch]) -> Int {
   if stretches.last() is some(last) { last.end } else { 0 }
 }
 
-fn Recording.scan_stretches(self, scanner: Scanner, length: Size) -> Scan {
+fn Recording.scan_stretches(self, scanner: Scanner, length: Size, rate: Rate) -> Scan {
   require length > 0
   claim if succeeds { scanner.is_spaced(result) }
   claim every raw: List<u8> {
@@ -93,11 +94,11 @@ fn Recording.scan_stretches(self, scanner: Scanner, length: Size) -> Scan {
     end: min((index + 1) * length, sample_count),
   })
 
-  @scan_each(scanner, stretches)
+  @scan_each(scanner, stretches, rate)
 }
 
 // The stretches follow one another from the start of the recording.
-fn Recording.scan_each(self, scanner: Scanner, stretches: [Stretch]) -> Scan {
+fn Recording.scan_each(self, scanner: Scanner, stretches: [Stretch], rate: Rate) -> Scan {
   proved require every at, stretch in stretches {
     stretch.start == end_of(stretches[..at])
       and stretch.start <= stretch.end <= @size / sample_bytes
@@ -119,16 +120,20 @@ fn Recording.scan_each(self, scanner: Scanner, stretches: [Stretch]) -> Scan {
   whole.sounds.reserve_exact(room)
   whole.swells.reserve_exact(room)
   whole.spikes.reserve_exact(room)
+  whole.peaks.reserve_exact(@sample_count().ceil_div(envelope.frame_size(rate)))
   cores.fold(
     stretches,
     :in_order,
     whole,
-    stretch => @scan_stretch(scanner, stretch.start, stretch.end),
-    (edit scan, take later) => scanner.append(edit scan, later),
+    stretch => @scan_stretch(scanner, stretch.start, stretch.end, rate),
+    (edit scan, take later) => {
+      envelope.append(edit scan.peaks, later.peaks, scan.sample_count, rate)
+      scanner.append(edit scan, later)
+    },
   )
 }
 
-fn Recording.scan_stretch(self, scanner: Scanner, start: Size, end: Size) -> Scan {
+fn Recording.scan_stretch(self, scanner: Scanner, start: Size, end: Size, rate: Rate) -> Scan {
   require start <= end <= @size / sample_bytes
   claim if succeeds {
     result.sample_count == end - start and scanner.is_spaced(result)
@@ -155,6 +160,7 @@ fn Recording.scan_stretch(self, scanner: Scanner, start: Size, end: Size) -> Sca
     at = (start + scan.sample_count) * sample_bytes
     size = min(buffer.size, end * sample_bytes - at)
     @read_into(at, edit buffer[..size])
+    envelope.add(edit scan.peaks, buffer[..size], start + scan.sample_count, rate)
     scanner.add(edit scan, buffer[..size])
   }
 

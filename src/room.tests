@@ -1,4 +1,5 @@
 // Plays a sketch in a room that echoes, so that its sounds may run together, and scans the result.
+import ./envelope
 import ./recording
 import ./runs { Scan }
 import ./sketch { Event }
@@ -25,16 +26,10 @@ pub fn Room.scan_levels(self, levels: [F64]) -> Scan {
 
   var scan = Scan {}
   recording.scanner_for(sketch.quiet_level, sketch.click_level, sketch.rate).add(edit scan, bytes)
+  envelope.add(edit scan.peaks, bytes, 0, sketch.rate)
   scan
 }
 
-// A sound rises evenly from just above the quiet level, and falls back to it.
 fn levels_of(event: Event) -> List<F64> {
-  (length, peak, attack) = event.shape()
-  (count, top) = (sketch.samples(length), sketch.samples(attack))
-  low = F64(min(peak, sketch.quiet_level + 1))
-  List.filled_by(count, at => {
-    share = if at < top { F64(at) / F64(top) } else { F64(count - at) / F64(count - top) }
-    low + share * (F64(peak) - low)
-  })
+  List.filled_by(sketch.samples(event.shape().0), at => event.level_at(at))
 }

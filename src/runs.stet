@@ -30,11 +30,12 @@ pub data Sound {
 
 pub fn Sound.length(self) -> Int { @end - @start }
 
-// The runs at three levels.
+// The runs at three levels, and the envelope, which a Scanner leaves to envelope.stet.
 pub data Scan {
   sounds: List<Sound> = [],
   swells: List<Sound> = [],  // the parts of sounds that are loud enough for speech
   spikes: List<Sound> = [],  // the parts that are nearly as loud as a click
+  peaks: List<Level> = [],
   sample_count: Size = 0,
 }
 
@@ -275,7 +276,7 @@ inline fn loud_mask(bytes: [u8], level: Level) -> u64 {
 }
 
 // The absolute value of a two's complement sample. It stays in 16 bits, even for -32,768.
-inline fn level_of(bits: u16) -> Level {
+pub inline fn level_of(bits: u16) -> Level {
   claim result == if bits < 32_768 { Int(bits) } else { 65_536 - Int(bits) }
 
   min(bits, 0 -% bits)

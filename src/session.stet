@@ -177,8 +177,8 @@ pub fn split(
   // click, or in a sound.
   Settings { rate, quiet_level, click_level, min_gap, part } = settings
   roles = clicks.classify(scan, click_level, rate)
-  Scan { sounds, swells, spikes, sample_count } = take scan
-  _ = (take swells, take spikes)  // The matcher can use their memory.
+  Scan { sounds, swells, spikes, peaks, sample_count } = take scan
+  _ = (take swells, take spikes, take peaks)  // The matcher can use their memory.
   heard = phrases.group(sounds, roles, quiet_level, min_gap, rate)
   pieces = pieces_of(heard, sounds)
   proof cuts.sounds_are_sorted(sounds, sample_count, rate / 50)

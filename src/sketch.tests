@@ -1,6 +1,7 @@
 // Lets a test sketch a recording as a list of what's heard in it.
 import random
-import ./runs { Scan, Sound }
+import ./envelope
+import ./runs { Level, Scan, Sound }
 import ./session { Settings }
 
 pub const rate = 8_000
@@ -36,13 +37,38 @@ pub fn Event.shape(self) -> (Duration, u16, Duration) {
   }
 }
 
+// A sound rises evenly from just above the quiet level, and falls back to it.
+pub fn Event.level_at(self, at: Int) -> F64 {
+  (length, peak, attack) = @shape()
+  (count, top) = (samples(length), samples(attack))
+  low = F64(min(peak, quiet_level + 1))
+  share = if at < top { F64(at) / F64(top) } else { F64(count - at) / F64(count - top) }
+  low + share * (F64(peak) - low)
+}
+
 pub fn scan(events: [Event]) -> Scan {
   Scan {
     sounds: sounds(events),
     swells: sounds(events).filter(sound => sound.peak >= 3 * quiet_level),
     spikes: sounds(events).filter(sound => sound.peak > click_level / 2),
+    peaks: peaks(events),
     sample_count: events.sum(event => samples(event.shape().0)),
   }
+}
+
+// Takes each frame's level at its first sample.
+fn peaks(events: [Event]) -> List<Level> {
+  var found = List<Level>(), start = 0
+  for event in events {
+    end = start + samples(event.shape().0)
+    for at in found.size * envelope.frame_size(rate)..end by envelope.frame_size(rate) {
+      found.push(u16(event.level_at(at - start).to_int_clamped(0, 32_767)))
+    }
+
+    start = end
+  }
+
+  found
 }
 
 pub fn sounds(events: [Event]) -> List<Sound> {

@@ -1,0 +1,42 @@
+// Follows how the recording's loudness rises and falls, which its runs at a few levels can't show.
+// The recording is divided into *frames*, and its *envelope* is the peak of each.
+import ./audio { Rate, samples_in }
+import ./runs { Level, level_of, sample_bytes }
+
+const frame_length = 5ms
+
+pub fn frame_size(rate: Rate) -> Size { samples_in(frame_length, rate) }
+
+// Adds the next samples, of which the first is at `offset` in the whole recording.
+pub simd fn add(edit peaks: List<Level>, bytes: [u8], offset: Size, rate: Rate) {
+  frame_bytes = frame_size(rate) * sample_bytes
+  first_end = min(frame_bytes - offset * sample_bytes % frame_bytes, bytes.size)
+  if first_end > 0 {
+    append(edit peaks, [peak_of(bytes[..first_end])], offset, rate)
+  }
+
+  for at in first_end..bytes.size by frame_bytes {
+    peaks.push(peak_of(bytes[at..min(at + frame_bytes, bytes.size)]))
+  }
+}
+
+// Adds the peaks of the stretch that starts at `offset`, which may be in the middle of a frame.
+pub fn append(edit peaks: List<Level>, later: [Level], offset: Size, rate: Rate) {
+  if offset % frame_size(rate) != 0
+      and later.first() is some(first)
+      and edit peaks.last() is some(last) {
+    last = max(last, first)
+    peaks.extend(later[1..])
+  } else {
+    peaks.extend(later)
+  }
+}
+
+inline fn peak_of(bytes: [u8]) -> Level {
+  var peak: Level = 0
+  for at in 0..bytes.size / sample_bytes {
+    peak = max(peak, level_of(bytes.load_le16(at * sample_bytes)))
+  }
+
+  peak
+}
