@@ -26,7 +26,7 @@ None.
 - A quiet stretch is at least 20 ms of quiet samples, or the quiet at either end of the recording.
 - A clip keeps up to 100 ms of quiet before its speech and 200 ms after, but never more than half the way to the next sound.
 - If the recording starts or stops in speech, the clip runs to that end, and is listed as doubtful.
-- A click peaks within 10 ms, and lasts at most 200 ms unless the rest is a softer echo. Clicks that start within 600 ms of each other make one marker, however many there are.
+- A click peaks within 10 ms, and lasts at most 200 ms unless the rest is a softer echo. A sound that keeps its loudness is no click, so it casts no doubt either, however long or loud it is. Clicks that start within 600 ms of each other make one marker, however many there are.
 - A double click may come in the echo of the bad take, or after a rustle. It then counts if no loud speech follows within 200 ms.
 - A soft sound that runs into a double click is speech if it lasts at least 300 ms before the first click, and that part is loud enough to be speech alone. Its last 10 ms don't count toward loudness, since the click may be rising. It's then the end of the bad take, and a clip that has the last speech before it is listed as having a click. Anything shorter or softer is a rustle, so the speech before it is discarded.
 - A second double click with no speech since the first discards nothing more.

@@ -39,6 +39,8 @@ A double click always discards the speech before it, back to the last pause of a
 
 Soft speech that runs into the clicks counts as speech if it lasts 300 ms and rises about 10 dB above the quiet level. Anything shorter or fainter is taken for a rustle, and the speech before it is discarded. A line that's expected to take at most a second isn't discarded with the next bad take if a full gap follows it, however quickly you say it. Either rule can keep speech that you meant to discard, so those clips are listed.
 
+A sound that starts abruptly is speech, and no click, if for 100 ms it stays about 10 dB above the quiet level and within 3 dB of its peak. A shorter word, or one that fades sooner, can be taken for a click. If it stands by a pause, it's then left out with no warning.
+
 A rustle that stops before the clicks may be discarded in place of the bad take. So if the marked speech lasts under 300 ms, and stays over 6 dB below the click level, the clip just before it is listed as having a click. A longer or louder noise, or two with a pause between them, can still take the double click with no warning.
 
 The exit code is 0 if every line has a clip, 1 if the folder was written but some lines have none, 2 for bad input, and 3 if the folder couldn't be saved.

@@ -1,11 +1,13 @@
 // Tells clicks from speech, and finds the double clicks that mark a take for discarding.
 //
 // Loudness alone won't do, since a shouted syllable is as loud as a click and nearly as short. But
-// a click peaks as it begins, while a voice takes time to swell.
+// a click peaks as it begins, while a voice takes time to swell. A word that does start
+// abruptly keeps its loudness, where a click would die away.
 //
 // A room's echo can join two clicks into one long sound. So the recording is also scanned at a
 // level above the echo, where the loud runs are called *spikes*.
 import ./audio { Rate, samples_in }
+import ./envelope { Envelope }
 import ./runs { Level, Scan, Sound }
 
 const max_attack = 10ms
@@ -39,45 +41,50 @@ pub fn Role.has_marker(self) -> Bool { self is :marker | :marked_voice | :marked
 pub fn spike_level(click_level: Level) -> Level { click_level / 2 }
 
 // Returns the role of each sound.
-pub fn classify(scan: Scan, click_level: Level, rate: Rate) -> List<Role> {
+pub fn classify(scan: Scan, swell_level: Level, click_level: Level, rate: Rate) -> List<Role> {
   claim result.size == scan.sounds.size
 
-  Scan { sounds, spikes, .. } = scan
-  var roles = sounds.map(sound => role_alone(sound, click_level, rate))
-  mark_pairs(sounds, click_level / soft_click_ratio, rate, :suspect, edit roles)
-  mark_pairs(sounds, click_level, rate, :marker, edit roles)
-  mark_echoing_pairs(scan, click_level, rate, edit roles)
-  suspect_hidden_clicks(sounds, spikes, click_level, rate, edit roles)
+  Scan { sounds, spikes, peaks, .. } = scan
+  loudness = Envelope { peaks, swell_level, rate }
+  var roles = sounds.map(sound => role_alone(sound, click_level, loudness))
+  mark_pairs(sounds, click_level / soft_click_ratio, loudness, :suspect, edit roles)
+  mark_pairs(sounds, click_level, loudness, :marker, edit roles)
+  mark_echoing_pairs(scan, click_level, loudness, edit roles)
+  suspect_hidden_clicks(sounds, spikes, click_level, loudness, edit roles)
   roles
 }
 
-fn role_alone(sound: Sound, click_level: Level, rate: Rate) -> Role {
-  if is_click(sound, rate) {
+fn role_alone(sound: Sound, click_level: Level, loudness: Envelope) -> Role {
+  if is_click(sound, loudness) {
     return if sound.peak >= click_level { :suspect } else { :tick }
   }
 
   may_be_echo =
-    peaks_within(sound, max_attack, rate) and sound.peak >= click_level / soft_click_ratio
+    is_struck(sound, max_attack, loudness) and sound.peak >= click_level / soft_click_ratio
   if may_be_echo { :suspect_voice } else { :voice }
 }
 
-fn is_click(sound: Sound, rate: Rate) -> Bool {
-  sound.length() <= samples_in(max_click_length, rate) and peaks_within(sound, max_attack, rate)
+fn is_click(sound: Sound, loudness: Envelope) -> Bool {
+  sound.length() <= samples_in(max_click_length, loudness.rate)
+    and is_struck(sound, max_attack, loudness)
 }
 
-fn peaks_within(sound: Sound, attack: Duration, rate: Rate) -> Bool {
-  sound.peak_at - sound.start <= samples_in(attack, rate)
+// It peaks within `attack`, and then fades.
+fn is_struck(sound: Sound, attack: Duration, loudness: Envelope) -> Bool {
+  sound.peak_at - sound.start <= samples_in(attack, loudness.rate)
+    and not loudness.keeps_loudness(sound)
 }
 
 // Gives `role` to each two clicks in quick succession that reach `level`, and to any rattle between
 // them. But a soft pair may be the consonants of a word like "kick", so a voice there stays speech.
-fn mark_pairs(sounds: [Sound], level: Level, rate: Rate, role: Role, edit roles: [Role]) {
+fn mark_pairs(sounds: [Sound], level: Level, loudness: Envelope, role: Role, edit roles: [Role]) {
   require roles.size == sounds.size
 
+  rate = loudness.rate
   var last_click: Size? = none
   for at, sound in sounds {
     if sound.length() > samples_in(max_click_length, rate) { last_click = none }
-    if sound.peak < level or not is_click(sound, rate) { continue }
+    if sound.peak < level or not is_click(sound, loudness) { continue }
 
     if last_click is some(first) and are_close(sounds[first], sound, rate) {
       for edit had in roles[first..at + 1] {
@@ -91,13 +98,16 @@ fn mark_pairs(sounds: [Sound], level: Level, rate: Rate, role: Role, edit roles:
 
 // Two syllables may have sharp spikes too. So unless a pair begins its sound, the speaker has to
 // have stopped, and a first spike that's as long as a vowel has to be louder than the speech.
-fn mark_echoing_pairs(scan: Scan, level: Level, rate: Rate, edit roles: [Role]) {
+fn mark_echoing_pairs(scan: Scan, level: Level, loudness: Envelope, edit roles: [Role]) {
   Scan { sounds, spikes, .. } = scan
+  rate = loudness.rate
   var last_loud: Size? = none
   for at, second in spikes {
     if second.peak < level { continue }
     first = spikes[replace(edit last_loud, at) else continue]
-    if not (is_sharp(first, rate) and is_sharp(second, rate) and are_close(first, second, rate)) {
+    if not (is_sharp(first, loudness)
+        and is_sharp(second, loudness)
+        and are_close(first, second, rate)) {
       continue
     }
 
@@ -107,18 +117,19 @@ fn mark_echoing_pairs(scan: Scan, level: Level, rate: Rate, edit roles: [Role]) 
 
     if first.start - sounds[from].start > samples_in(max_attack, rate) {
       may_be_vowel = not is_brief(first, rate) and sounds[from].peak_at < first.start
-      if may_be_vowel or speech_goes_on(spikes, first, second, rate) { continue }
+      if may_be_vowel or speech_goes_on(spikes, first, second, loudness) { continue }
     }
 
     roles[from + 1..to + 1].fill(:marker)
     if roles[from].has_marker() { continue }
-    roles[from] = role_with_marker(sounds[from], first, scan, rate)
+    roles[from] = role_with_marker(sounds[from], first, scan, loudness)
   }
 }
 
 // Judges a sound by what it has before `click`, which begins a double click.
-fn role_with_marker(sound: Sound, click: Sound, scan: Scan, rate: Rate) -> Role {
-  if has_syllable(scan.spikes, sound.start, click.start, rate) { return :marked_voice }
+fn role_with_marker(sound: Sound, click: Sound, scan: Scan, loudness: Envelope) -> Role {
+  rate = loudness.rate
+  if has_syllable(scan.spikes, sound.start, click.start, loudness) { return :marked_voice }
   if click.start - sound.start < samples_in(min_murmur_length, rate) { return :marker }
 
   // The click makes a swell of its own as it rises.
@@ -131,14 +142,13 @@ fn suspect_hidden_clicks(
   sounds: [Sound],
   spikes: [Sound],
   level: Level,
-  rate: Rate,
+  loudness: Envelope,
   edit roles: [Role],
 ) {
   for spike in spikes {
-    is_struck = is_sharp(spike, rate) or peaks_within(spike, instant, rate)
-    if spike.peak < level or not is_struck or speech_goes_on(spikes, spike, spike, rate) {
-      continue
-    }
+    if spike.peak < level { continue }
+    may_be_click = is_sharp(spike, loudness) or is_struck(spike, instant, loudness)
+    if not may_be_click or speech_goes_on(spikes, spike, spike, loudness) { continue }
 
     edit role = roles[sound_around(spike, sounds)]
     if role is :voice { role = :suspect_voice }
@@ -146,8 +156,9 @@ fn suspect_hidden_clicks(
 }
 
 // A loud echo makes a click's spike longer, but doesn't make it peak any later.
-fn is_sharp(spike: Sound, rate: Rate) -> Bool {
-  is_click(spike, rate) and (is_brief(spike, rate) or peaks_within(spike, instant, rate))
+fn is_sharp(spike: Sound, loudness: Envelope) -> Bool {
+  is_click(spike, loudness)
+    and (is_brief(spike, loudness.rate) or is_struck(spike, instant, loudness))
 }
 
 fn is_brief(spike: Sound, rate: Rate) -> Bool {
@@ -155,14 +166,14 @@ fn is_brief(spike: Sound, rate: Rate) -> Bool {
 }
 
 // Whether a syllable comes between these spikes, or soon after the last.
-fn speech_goes_on(spikes: [Sound], first: Sound, last: Sound, rate: Rate) -> Bool {
-  has_syllable(spikes, first.end, last.end + samples_in(min_stop, rate), rate)
+fn speech_goes_on(spikes: [Sound], first: Sound, last: Sound, loudness: Envelope) -> Bool {
+  has_syllable(spikes, first.end, last.end + samples_in(min_stop, loudness.rate), loudness)
 }
 
 // Whether the loud part of a syllable starts among the samples `start..end`.
-fn has_syllable(spikes: [Sound], start: Int, end: Int, rate: Rate) -> Bool {
+fn has_syllable(spikes: [Sound], start: Int, end: Int, loudness: Envelope) -> Bool {
   starting_in(spikes, start, end)
-    .any(spike => not is_brief(spike, rate) and not is_sharp(spike, rate))
+    .any(spike => not is_brief(spike, loudness.rate) and not is_sharp(spike, loudness))
 }
 
 pub fn starting_in(runs: [Sound], start: Int, end: Int) -> [Sound] {

@@ -1,7 +1,7 @@
 import ./sketch { Event }
 
 fn roles_of(events: [Event]) -> List<Role> {
-  classify(sketch.scan(events), sketch.click_level, sketch.rate)
+  classify(sketch.scan(events), sketch.swell_level, sketch.click_level, sketch.rate)
 }
 
 test "two loud clicks are a marker, up to 600 ms apart" {
@@ -32,7 +32,7 @@ test "a pair that's a little too soft is suspect, but one soft click isn't" {
 // Returns the role of one long sound that has these spikes in it.
 fn role_with_spikes(spikes: [Event]) -> Role {
   scan = Scan { ..sketch.scan([:shout(600ms)]), spikes: sketch.sounds(spikes) }
-  classify(scan, sketch.click_level, sketch.rate)[0]
+  classify(scan, sketch.swell_level, sketch.click_level, sketch.rate)[0]
 }
 
 test "two spikes make a long sound a marker only if they're sharp, and begin it or end the speech" {
@@ -55,5 +55,5 @@ test "two abrupt vowels at the end of louder speech aren't a marker" {
   ]
   sounds = [Sound { ..loudest, start: 0, end: 8_000 }]
   scan = Scan { sounds, swells: sounds, spikes, sample_count: 8_000 }
-  expect classify(scan, sketch.click_level, sketch.rate) == [:suspect_voice]
+  expect classify(scan, sketch.swell_level, sketch.click_level, sketch.rate) == [:suspect_voice]
 }

@@ -1,9 +1,14 @@
 // Follows how the recording's loudness rises and falls, which its runs at a few levels can't show.
 // The recording is divided into *frames*, and its *envelope* is the peak of each.
 import ./audio { Rate, samples_in }
-import ./runs { Level, level_of, sample_bytes }
+import ./runs { Level, Sound, level_of, sample_bytes }
 
 const frame_length = 5ms
+const window_frames = 4  // Together they last longer than a cycle of the deepest voice.
+
+// A click dies away within this time, and a word doesn't.
+const min_steady = 100ms
+const settling = 10ms  // Either may still be rising until then.
 
 pub fn frame_size(rate: Rate) -> Size { samples_in(frame_length, rate) }
 
@@ -39,4 +44,29 @@ inline fn peak_of(bytes: [u8]) -> Level {
   }
 
   peak
+}
+
+pub data Envelope {
+  peaks: [Level],
+  swell_level: Level,  // Speech rises above this.
+  rate: Rate,
+}
+
+// Returns the loudness of each whole *window* of 20 ms in the samples `start..end`.
+fn Envelope.windows(self, start: Int, end: Int) -> List<Level> {
+  size = frame_size(@rate)
+  frames = @peaks[min(start / size, @peaks.size)..].first_items(max(end - start, 0) / size)
+  List.filled_by(
+    frames.size / window_frames,
+    at => frames[at * window_frames..(at + 1) * window_frames].max() else panic("it has frames"),
+  )
+}
+
+// Whether a run that peaks at once stays loud enough for speech, and within 3 dB of that peak, for
+// as long as a click would take to die away.
+pub fn Envelope.keeps_loudness(self, run: Sound) -> Bool {
+  (start, length) = (run.start + samples_in(settling, @rate), samples_in(min_steady, @rate))
+  run.length() >= length
+    and @windows(start, start + length)
+      .all(level => level > @swell_level and 2 * Int(level).pow(2) >= Int(run.peak).pow(2))
 }

@@ -114,7 +114,8 @@ pub fn split(
   }
 
   claim if succeeds {
-    result.roles == clicks.classify(scan, settings.click_level, settings.rate)
+    swell_level = phrases.swell_level(settings.quiet_level)
+    result.roles == clicks.classify(scan, swell_level, settings.click_level, settings.rate)
   }
 
   claim if succeeds {
@@ -176,7 +177,7 @@ pub fn split(
   // Clicks and cuts go by the whole recording, since the part may stop just short of a double
   // click, or in a sound.
   Settings { rate, quiet_level, click_level, min_gap, part } = settings
-  roles = clicks.classify(scan, click_level, rate)
+  roles = clicks.classify(scan, phrases.swell_level(quiet_level), click_level, rate)
   Scan { sounds, swells, spikes, peaks, sample_count } = take scan
   _ = (take swells, take spikes, take peaks)  // The matcher can use their memory.
   heard = phrases.group(sounds, roles, quiet_level, min_gap, rate)

@@ -428,3 +428,17 @@ test "a short sound that dies away from its start is never speech" (peak: ClickL
   lines = script.parse(one_line)
   expect split(lines, room.dry.scan_levels(fading + mix.levels([])), sketch.settings).pieces == []
 }
+
+test "a sound that starts abruptly is speech if it's loud enough, and stays within 3 dB for 100 ms" {
+  (length, first, rest, is_speech) = each(
+    (100ms, 984, 984, true),
+    (100ms, 983, 983, false),
+    (99ms, 6_000, 6_000, false),
+    (100ms, 6_000, 4_250, true),
+    (100ms, 6_000, 4_230, false),
+  )
+  layers = [mix.hum(1s, 1.06s, first), mix.hum(1s, 1s + length, rest)]
+  lines = script.parse(one_line)
+  expect split(lines, room.dry.scan_levels(mix.levels(layers)), sketch.settings).roles
+    == [if is_speech { :voice } else { :tick }]
+}
