@@ -735,3 +735,18 @@ test "a short word that starts abruptly gets its clip" with scenarios {
     expect_clip("up", 200ms, 680ms)
   })
 }
+
+test "a sentence with two pops gets its clip, and is listed with the clip before it"
+    with scenarios {
+  popped = hush(1.3s) + pop + talk(440ms) + pop + talk(840ms)
+  text = "key (1.1s): You found a key.\npick (1.3s): Pick up the potion.\n"
+  with_stretches(key_take + popped, text, () => {
+    expect run_part("script clips") == listing(0, [
+      "Wrote 2 clips for 2 lines. Discarded 0 takes.",
+      "2 items to check.",
+      "Item 1. Check key, script line 1, at the start. {has_click} The words are: You found a key.",
+      "Item 2. Check pick, script line 2, at 2 seconds. {has_click} The words are: Pick up the potion.",
+      "End of list.",
+    ])
+  })
+}

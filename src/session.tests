@@ -442,3 +442,21 @@ test "a sound that starts abruptly is speech if it's loud enough, and stays with
   expect split(lines, room.dry.scan_levels(mix.levels(layers)), sketch.settings).roles
     == [if is_speech { :voice } else { :tick }]
 }
+
+fn popped_sentence(from: Duration) -> List<Layer> {
+  [voice(from, from + 1.3s, 4_000), mix.click(from, 10_000), mix.click(from + 450ms, 10_000)]
+}
+
+test "two pops in a sentence discard nothing, and it can be pinned" {
+  expect after_two_takes(popped_sentence(5.4s), fixes_text: each("", "quit: 5.4 to 6.7"))
+    == ("quit: 5.40 to 6.70", [[], [:possible_marker], [:possible_marker]])
+}
+
+test "a retake keeps a first sentence that has two pops" {
+  bad_take = mix.double_click(2.7s) + [voice(1s, 2.3s)]
+  layers = bad_take + popped_sentence(3.9s) + [voice(5.9s, 9.9s)]
+  lines = script.parse("pick (6s): Pick up the potion. You will need it.")
+  found = split(lines, room.dry.scan_levels(mix.levels(layers)), sketch.settings)
+  expect takes_file.text(found).lines()[..2] == ["# Discarded 1.00 to 2.30", "pick: 3.90 to 9.90"]
+  expect doubts.find(found) is [reasons] and reasons.has(:possible_marker)
+}
