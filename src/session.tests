@@ -1,4 +1,5 @@
 // These tests draw rooms and ways of clicking, and look at what the user would get.
+import random
 import ./audio { seconds_in }
 import ./doubts
 import ./mix { Layer, voice }
@@ -459,4 +460,84 @@ test "a retake keeps a first sentence that has two pops" {
   found = split(lines, room.dry.scan_levels(mix.levels(layers)), sketch.settings)
   expect takes_file.text(found).lines()[..2] == ["# Discarded 1.00 to 2.30", "pick: 3.90 to 9.90"]
   expect doubts.find(found) is [reasons] and reasons.has(:possible_marker)
+}
+
+type SoftLevel = Int where 1_100 <= it <= 4_000
+type PopLevel = Int where 8_231 <= it <= 32_000
+type PopSpacingMs = Int where 100 <= it <= 600
+type RunOnMs = Int where 200 <= it <= 600
+
+test "in any room, two pops in steady speech cost no take, and are listed" (
+  place: Room,
+  level: SoftLevel,
+  pops: (PopLevel, PopLevel),
+  spacing: PopSpacingMs,
+  run_on: RunOnMs,
+  begins_with_pop: Bool,
+) {
+  first = if begins_with_pop { 5.4s } else { 5.6s }
+  second = first + 1ms * spacing
+  said = voice(5.4s, second + 1ms * run_on, level)
+  layers = [said, mix.click(first, pops.0), mix.click(second, pops.1)]
+
+  // A louder echo would drown the speech.
+  echo = min(place.echo, 100 * level / max(pops.0, pops.1))
+  (rows, found) = after_two_takes(layers, Room { ..place, echo })
+  expect rows.starts_with("quit: 5.4") and rows.lines().size == 1
+  expect found.map(reasons => reasons.has(:possible_marker)) == [false, begins_with_pop, true]
+}
+
+type VowelMs = Int where 110 <= it <= 190
+type StopMs = Int where 0 <= it <= 60
+type Vowel = (StopMs, VowelMs, SoftLevel)
+
+test "two pops among syllables of any loudness cost no take" (
+  between: (Vowel, Vowel),
+  after: (Vowel, Vowel),
+  pop: PopLevel,
+) {
+  var layers = List<Layer>(), at = 5.4s
+  for (one, other) in [between, after] {
+    layers.push(mix.click(at, pop))
+    at += 8ms
+    for (stop, ms, level) in [one, other] {
+      layers.push(voice(at + 1ms * stop, at + 1ms * (stop + ms), level, 15ms))
+      at += 1ms * (stop + ms)
+    }
+  }
+
+  (rows, found) = after_two_takes(layers)
+  expect rows.starts_with("quit: 5.40") and rows.lines().size == 1
+  expect found.map(reasons => reasons.has(:possible_marker)) == [false, true, true]
+}
+
+type EchoLevel = Int where 300 <= it <= 4_000
+type LongEchoMs = Int where 100 <= it <= 2_000
+
+test "a double click discards its take though its echo is slow, rough or late" (
+  level: EchoLevel,
+  echo_ms: LongEchoMs,
+  delay: RustleMs,
+  spacing: PopSpacingMs,
+  seed: u32,
+) {
+  starts = [7.2s, 7.2s + 1ms * spacing]
+  var levels = mix.levels([quit_take] + starts.map(at => mix.click(at))), rng = random.new(seed)
+  for start in starts {
+    from = sketch.samples(start + 1ms * delay / 2)
+    for at in from..levels.size {
+      fading = F64(0.001).pow(F64(at - from) / F64(sketch.samples(1ms * echo_ms)))
+      levels[at] = max(levels[at], F64(level) * fading * rng.float() * rng.float())
+    }
+  }
+
+  lines = script.parse(one_line)
+  expect takes_file.text(split(lines, room.dry.scan_levels(levels), sketch.settings))
+    == "# Discarded 5.40 to 6.70\na: none\n"
+}
+
+test "two clicks still discard a take if speech is only between them, or only after them" {
+  speech = each(voice(7.21s, 7.39s, 4_000), voice(7.41s, 8.5s, 4_000))
+  (rows, _) = after_two_takes([quit_take, mix.click(7.2s), mix.click(7.4s), speech])
+  expect rows.starts_with("# Discarded 5.40 to 6.70")
 }
