@@ -7,7 +7,7 @@ None.
 1. No cut lands in a sound: cuts fall only in quiet stretches.
 2. Each clip is an exact slice of my recording.
 3. Clips follow the order of my script, and never overlap.
-4. A take that I marked with a double click is never used. Where the rule for soft sounds or for short lines keeps speech that I may have marked, its clip is listed. A pin may rescue pieces that were only judged to begin a bad take.
+4. A take that I marked with a double click is never used, even in a room that echoes. Where the rule for soft sounds, for pops or for short lines keeps speech that I may have marked, its clip is listed. A pin may rescue pieces that were only judged to begin a bad take.
 5. The fast scan finds the same quiet and loud runs as a plain one.
 6. Every line of my script either gets a clip or is listed as having none.
 7. None of my files is overwritten, and I never get half a folder of clips.
@@ -31,7 +31,8 @@ None.
 - A soft sound that runs into a double click is speech if it lasts at least 300 ms before the first click, and that part is loud enough to be speech alone. Its last 10 ms don't count toward loudness, since the click may be rising. It's then the end of the bad take, and a clip that has the last speech before it is listed as having a click. Anything shorter or softer is a rustle, so the speech before it is discarded.
 - A second double click with no speech since the first discards nothing more.
 - A single loud click, or a pair that's up to 12 dB too soft, discards nothing, but makes the clip before it doubtful. A soft pair can go unnoticed in a room that echoes.
-- Sounds of up to 200 ms between two loud clicks are taken for a rattle, so a short word with a loud pop at each end acts as a double click.
+- Sounds of up to 200 ms between two loud clicks are taken for a rattle, unless speech runs on after the second. So a short word with a loud pop at each end acts as a double click.
+- The speech after a pop has to begin within 200 ms. A short word that begins with a pop is speech if it keeps its loudness after that, and is listed as a longer one is.
 - A sound that stands alone is ignored if it's shorter than 60 ms, or less than about 10 dB above the quiet level.
 - A clip is listed if a sound that's ignored for being too soft begins at most 500 ms after the clip's last sound, and lasts at least 250 ms. Pieces that are closer than both 200 ms and `--min-gap` make one sound, from the first's start to the last's end, but lip smacks alone don't count. That doubt comes after all but the one about speech outside the part, and changes neither the clip nor the exit code.
 - A good take just before a bad one may be discarded with it, if the gap between them is unusually short, or if it's far from the length of a line that's expected to take over a second. Its line is then listed as having no clip.

@@ -41,6 +41,8 @@ Soft speech that runs into the clicks counts as speech if it lasts 300 ms and ri
 
 A sound that starts abruptly is speech, and no click, if for 100 ms it stays about 10 dB above the quiet level and within 3 dB of its peak. A shorter word, or one that fades sooner, can be taken for a click. If it stands by a pause, it's then left out with no warning.
 
+Two clicks are taken for popped "p"s, and discard nothing, if speech runs between them and on after the second. That speech is kept, and its clip is listed as having a click. So is the clip before, if the speech begins with a pop. It's told from an echo because it holds its level, or swells again after a dip. So two pops can still discard a take if they're under 100 ms apart, if the speech only fades from either one, or if it stops within about a quarter of a second of the second. And a real double click can be taken for pops if its echo throbs, or you start again before the echo ends. The bad take is then kept, and listed.
+
 A rustle that stops before the clicks may be discarded in place of the bad take. So if the marked speech lasts under 300 ms, and stays over 6 dB below the click level, the clip just before it is listed as having a click. A longer or louder noise, or two with a pause between them, can still take the double click with no warning.
 
 The exit code is 0 if every line has a clip, 1 if the folder was written but some lines have none, 2 for bad input, and 3 if the folder couldn't be saved.

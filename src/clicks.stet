@@ -5,7 +5,8 @@
 // abruptly keeps its loudness, where a click would die away.
 //
 // A room's echo can join two clicks into one long sound. So the recording is also scanned at a
-// level above the echo, where the loud runs are called *spikes*.
+// level above the echo, where the loud runs are called *spikes*. Soft speech can join two
+// popped "p"s in the same way, but it doesn't die away after each.
 import ./audio { Rate, samples_in }
 import ./envelope { Envelope }
 import ./runs { Level, Scan, Sound }
@@ -16,6 +17,11 @@ const max_click_length = 200ms  // This leaves room for an echo.
 const max_spike_length = 50ms
 const max_click_spacing = 600ms
 const min_stop = 200ms  // The syllables of a phrase come closer than this.
+
+// Speech goes on for at least this long from the start of a pop. Anything that first comes later
+// than the maximum is more likely a retake.
+const min_run_on = 110ms
+const max_run_on = 400ms
 
 // A soft sound that runs into a double click is only a rustle if it's shorter than this.
 const min_murmur_length = 300ms
@@ -29,11 +35,12 @@ pub type Role =
   | suspect        // a loud click with no partner, or part of a pair that's a little too soft
   | marker         // part of a loud double click
   | suspect_voice  // speech with a click in it, or a click with a long echo
+  | clicked_voice  // speech with a click in it, which is too late to be meant for the take before
   | marked_voice   // speech that runs into a loud double click, or whose echo does
   | marked_murmur  // the same, but so soft that it may be a long rustle
 
 pub fn Role.has_voice(self) -> Bool {
-  self is :voice | :suspect_voice | :marked_voice | :marked_murmur
+  self is :voice | :suspect_voice | :clicked_voice | :marked_voice | :marked_murmur
 }
 
 pub fn Role.has_marker(self) -> Bool { self is :marker | :marked_voice | :marked_murmur }
@@ -55,7 +62,7 @@ pub fn classify(scan: Scan, swell_level: Level, click_level: Level, rate: Rate) 
 }
 
 fn role_alone(sound: Sound, click_level: Level, loudness: Envelope) -> Role {
-  if is_click(sound, loudness) {
+  if is_click(sound, loudness) and not is_popped_word(sound, loudness) {
     return if sound.peak >= click_level { :suspect } else { :tick }
   }
 
@@ -67,6 +74,11 @@ fn role_alone(sound: Sound, click_level: Level, loudness: Envelope) -> Role {
 fn is_click(sound: Sound, loudness: Envelope) -> Bool {
   sound.length() <= samples_in(max_click_length, loudness.rate)
     and is_struck(sound, max_attack, loudness)
+}
+
+fn is_popped_word(sound: Sound, loudness: Envelope) -> Bool {
+  sound.length() >= samples_in(min_run_on, loudness.rate)
+    and loudness.has_lasting_speech(sound.start + samples_in(max_attack, loudness.rate), sound.end)
 }
 
 // It peaks within `attack`, and then fades.
@@ -86,7 +98,9 @@ fn mark_pairs(sounds: [Sound], level: Level, loudness: Envelope, role: Role, edi
     if sound.length() > samples_in(max_click_length, rate) { last_click = none }
     if sound.peak < level or not is_click(sound, loudness) { continue }
 
-    if last_click is some(first) and are_close(sounds[first], sound, rate) {
+    if last_click is some(first)
+        and are_close(sounds[first], sound, rate)
+        and not (role is :marker and are_pops(sounds[first], sound, sounds, loudness)) {
       for edit had in roles[first..at + 1] {
         had = if role is :suspect and had.has_voice() { :suspect_voice } else { role }
       }
@@ -120,10 +134,52 @@ fn mark_echoing_pairs(scan: Scan, level: Level, loudness: Envelope, edit roles: 
       if may_be_vowel or speech_goes_on(spikes, first, second, loudness) { continue }
     }
 
+    if are_pops(first, second, sounds, loudness) {
+      suspect_click(first, sounds, rate, edit roles)
+      suspect_click(second, sounds, rate, edit roles)
+      continue
+    }
+
     roles[from + 1..to + 1].fill(:marker)
     if roles[from].has_marker() { continue }
     roles[from] = role_with_marker(sounds[from], first, scan, loudness)
   }
+}
+
+// Speech runs between these clicks, and on after the second.
+fn are_pops(first: Sound, second: Sound, sounds: [Sound], loudness: Envelope) -> Bool {
+  speech_runs_on(first, second.start, sounds, loudness)
+    and speech_runs_on(
+      second,
+      second.start + samples_in(max_run_on, loudness.rate),
+      sounds,
+      loudness,
+    )
+}
+
+// Looks from the click to the sample `limit`, or until the speaker stops. It skips the click's
+// first moments, in which an echo may still be building.
+fn speech_runs_on(click: Sound, limit: Int, sounds: [Sound], loudness: Envelope) -> Bool {
+  rate = loudness.rate
+  var end = click.start
+  for sound in sounds[sound_around(click, sounds)..] {
+    if sound.start >= min(limit, end + samples_in(min_stop, rate)) { break }
+    end = sound.end
+  }
+
+  end - click.start >= samples_in(min_run_on, rate)
+    and loudness.has_lasting_speech(
+      click.start + samples_in(max_spike_length, rate),
+      min(end, limit),
+    )
+}
+
+// Notes a click in speech. If it begins its sound, it may have been meant for the take before.
+fn suspect_click(click: Sound, sounds: [Sound], rate: Rate, edit roles: [Role]) {
+  at = sound_around(click, sounds)
+  if roles[at] is not :voice { return }
+  is_first = click.start - sounds[at].start <= samples_in(max_attack, rate)
+  roles[at] = if is_first { :suspect_voice } else { :clicked_voice }
 }
 
 // Judges a sound by what it has before `click`, which begins a double click.

@@ -100,6 +100,7 @@ fn has_suspect_click(split: Session, index: Size) -> Bool {
   for at in split.sounds.partition_point(sound => sound.start < clip.start)..split.sounds.size {
     if next_piece is some(next) and split.sounds[at].start > next.start { break }
     if split.roles[at] is :suspect | :suspect_voice { return true }
+    if split.roles[at] is :clicked_voice and split.sounds[at].start < clip.end { return true }
   }
 
   false

@@ -10,6 +10,13 @@ const window_frames = 4  // Together they last longer than a cycle of the deepes
 const min_steady = 100ms
 const settling = 10ms  // Either may still be rising until then.
 
+// Speech holds a level for this many windows, which a tick doesn't.
+const hold_windows = 3
+
+// Even a slow echo loses a hundredth of its level in each window. After this many, that shows
+// through its roughness.
+const fade_windows = 10
+
 pub fn frame_size(rate: Rate) -> Size { samples_in(frame_length, rate) }
 
 // Adds the next samples, of which the first is at `offset` in the whole recording.
@@ -69,4 +76,20 @@ pub fn Envelope.keeps_loudness(self, run: Sound) -> Bool {
   run.length() >= length
     and @windows(start, start + length)
       .all(level => level > @swell_level and 2 * Int(level).pow(2) >= Int(run.peak).pow(2))
+}
+
+// Whether the samples `start..end` have speech that doesn't die away as an echo does. So it has to
+// be nearly as loud as it was a while before, or swell again after a dip.
+pub fn Envelope.has_lasting_speech(self, start: Int, end: Int) -> Bool {
+  levels = @windows(start, end)
+  wait = min(fade_windows, levels.size / 2)
+  hold = min(hold_windows, levels.size - wait)
+  for at in 1..=levels.size - hold {
+    held: Int = levels[at..at + hold].min() else panic("it has windows")
+    is_steady = at >= wait and 100 * held >= (100 - wait) * levels[at - wait]
+    has_swelled = levels[..at].any(dip => held >= 2 * Int(dip))
+    if held > @swell_level and (is_steady or has_swelled) { return true }
+  }
+
+  false
 }

@@ -57,7 +57,7 @@ pub spec fn has_marker(roles: [Role], first: Int, end: Int) -> Bool {
 
 // This sound is long and loud enough to be speech all by itself.
 pub spec fn is_word(sound: Sound, role: Role, quiet_level: Level, rate: Rate) -> Bool {
-  role is :voice | :suspect_voice | :marked_voice | :marked_murmur
+  role is :voice | :suspect_voice | :clicked_voice | :marked_voice | :marked_murmur
     and sound.end - sound.start >= rate * 60 / 1_000
     and sound.peak >= 3 * quiet_level
 }
@@ -80,7 +80,8 @@ pub spec fn have_every_word(
 
 pub spec fn has_voice(roles: [Role], first: Int, end: Int) -> Bool {
   any at, role in roles {
-    first <= at < end and role is :voice | :suspect_voice | :marked_voice | :marked_murmur
+    first <= at < end
+      and role is :voice | :suspect_voice | :clicked_voice | :marked_voice | :marked_murmur
   }
 }
 

@@ -450,7 +450,7 @@ fn popped_sentence(from: Duration) -> List<Layer> {
 
 test "two pops in a sentence discard nothing, and it can be pinned" {
   expect after_two_takes(popped_sentence(5.4s), fixes_text: each("", "quit: 5.4 to 6.7"))
-    == ("quit: 5.40 to 6.70", [[], [:possible_marker], [:possible_marker]])
+    == ("quit: 5.40 to 6.69", [[], [:possible_marker], [:possible_marker]])
 }
 
 test "a retake keeps a first sentence that has two pops" {
@@ -477,7 +477,10 @@ test "in any room, two pops in steady speech cost no take, and are listed" (
 ) {
   first = if begins_with_pop { 5.4s } else { 5.6s }
   second = first + 1ms * spacing
-  said = voice(5.4s, second + 1ms * run_on, level)
+
+  // Speech that fades sooner is dying away, as an echo does. A room draws that fade out.
+  fades_at = second + 1ms * run_on + if place.echo > 0 { 60ms } else { 0ms }
+  said = voice(5.4s, fades_at + 50ms, level)
   layers = [said, mix.click(first, pops.0), mix.click(second, pops.1)]
 
   // A louder echo would drown the speech.
@@ -500,7 +503,10 @@ test "two pops among syllables of any loudness cost no take" (
   for (one, other) in [between, after] {
     layers.push(mix.click(at, pop))
     at += 8ms
-    for (stop, ms, level) in [one, other] {
+
+    // A softer syllable that follows with no dip is dying away, as an echo does.
+    dip: StopMs = if other.2 < one.2 { max(other.0, 40) } else { other.0 }
+    for (stop, ms, level) in [one, (dip, other.1, other.2)] {
       layers.push(voice(at + 1ms * stop, at + 1ms * (stop + ms), level, 15ms))
       at += 1ms * (stop + ms)
     }
@@ -512,19 +518,20 @@ test "two pops among syllables of any loudness cost no take" (
 }
 
 type EchoLevel = Int where 300 <= it <= 4_000
+type DelayMs = Int where 0 <= it <= 25  // A later echo is a sound of its own.
 type LongEchoMs = Int where 100 <= it <= 2_000
 
 test "a double click discards its take though its echo is slow, rough or late" (
   level: EchoLevel,
   echo_ms: LongEchoMs,
-  delay: RustleMs,
+  delay: DelayMs,
   spacing: PopSpacingMs,
   seed: u32,
 ) {
   starts = [7.2s, 7.2s + 1ms * spacing]
   var levels = mix.levels([quit_take] + starts.map(at => mix.click(at))), rng = random.new(seed)
   for start in starts {
-    from = sketch.samples(start + 1ms * delay / 2)
+    from = sketch.samples(start + 1ms * delay)
     for at in from..levels.size {
       fading = F64(0.001).pow(F64(at - from) / F64(sketch.samples(1ms * echo_ms)))
       levels[at] = max(levels[at], F64(level) * fading * rng.float() * rng.float())
@@ -540,4 +547,12 @@ test "two clicks still discard a take if speech is only between them, or only af
   speech = each(voice(7.21s, 7.39s, 4_000), voice(7.41s, 8.5s, 4_000))
   (rows, _) = after_two_takes([quit_take, mix.click(7.2s), mix.click(7.4s), speech])
   expect rows.starts_with("# Discarded 5.40 to 6.70")
+}
+
+test "a short word that begins with a pop is speech, alone or with another" {
+  word: List<Layer> = [mix.click(5.4s, 10_000), voice(5.4s, 5.58s, 4_000, 5ms)]
+  other: List<Layer> = [mix.click(5.85s, 10_000), voice(5.85s, 6.03s, 4_000, 5ms)]
+  (rows, found) = after_two_takes(word + each(other, []) + [voice(6.1s, 6.9s)])
+  expect rows.starts_with("quit: 5.40 to 6.90")
+  expect found.map(reasons => reasons.has(:possible_marker)) == [false, true, true]
 }
