@@ -750,3 +750,15 @@ test "a sentence with two pops gets its clip, and is listed with the clip before
     ])
   })
 }
+
+test "a clip is listed if a double click is over its last word" with scenarios {
+  last_word = pop + talk(140ms, 15_420) + pop + talk(140ms, 15_420)
+  with_stretches(key_take + hush(1.3s) + talk(1s, 15_420) + last_word, key_then_quit, () => {
+    expect run_part("script clips") == listing(0, [
+      "Wrote 2 clips for 2 lines. Discarded 0 takes.",
+      "1 item to check.",
+      "Item 1. Check quit, script line 2, at 2 seconds. {has_click} The words are: Do you want to quit?",
+      "End of list.",
+    ])
+  })
+}

@@ -556,3 +556,9 @@ test "a short word that begins with a pop is speech, alone or with another" {
   expect rows.starts_with("quit: 5.40 to 6.90")
   expect found.map(reasons => reasons.has(:possible_marker)) == [false, true, true]
 }
+
+test "a take is doubted if a double click is over its last word, even if it's pinned" {
+  layers = mix.double_click(6.5s) + [quit_take]
+  expect after_two_takes(layers, fixes_text: each("", "quit: 5.4 to 6.7"))
+    == ("quit: 5.40 to 6.70", [[], [], [:possible_marker]])
+}
