@@ -562,3 +562,36 @@ test "a take is doubted if a double click is over its last word, even if it's pi
   expect after_two_takes(layers, fixes_text: each("", "quit: 5.4 to 6.7"))
     == ("quit: 5.40 to 6.70", [[], [], [:possible_marker]])
 }
+
+type TakeLevel = Int where 1_100 <= it <= 16_000
+type OffsetMs = Int where 60 <= it <= 1_290
+type ApartMs = Int where 40 <= it <= 600
+
+test "in any room, no take is used unheard with a click in it that's twice as loud as the speech" (
+  place: Room,
+  level: TakeLevel,
+  first: (OffsetMs, PopLevel),
+  second: (ApartMs, PopLevel)?,
+) {
+  at = 5.4s + 1ms * first.0
+  var struck: List<Layer> = [mix.click(at, max(first.1, 2 * level))]
+  if second is some((apart, peak)) { struck.push(mix.click(at + 1ms * apart, peak)) }
+  scan = place.scan_levels(mix.levels(struck + [voice(5.4s, 6.7s, level)]))
+  lines = script.parse(one_line)
+  expect doubts.find(split(lines, scan, sketch.settings)).all(found => found.has(:possible_marker))
+}
+
+type ShoutMs = Int where 80 <= it <= 400
+
+test "in any room, a shouted syllable within speech isn't a click" (
+  place: Room,
+  level: TakeLevel,
+  ms: ShoutMs,
+  peak: PopLevel,
+  is_abrupt: Bool,
+) {
+  fade = if is_abrupt and ms >= 120 { 5ms } else { 1ms * ms / 2 }
+  layers = [voice(5.4s, 6.7s, level), voice(6s, 6s + 1ms * ms, peak, fade)]
+  lines = script.parse(one_line)
+  expect split(lines, place.scan_levels(mix.levels(layers)), sketch.settings).roles == [:voice]
+}
