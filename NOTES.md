@@ -1,7 +1,7 @@
 # Notes
 
 ## Open questions
-None.
+- Which speech does a click within a clip have to be twice as loud as? The ticket says "that speech". I took it to be the speech within 200 ms of the click, so that a shout elsewhere in the take doesn't hide it. Would you rather have it go by the whole clip, which lists fewer?
 
 ## Rules that must always hold
 1. No cut lands in a sound: cuts fall only in quiet stretches.

@@ -13,7 +13,7 @@ Write a script with one prompt on each line: a name, a colon and the words.
 
 A line's length is estimated from its words and your pace. Where the words are no guide, give the length in parentheses.
 
-Read the lines in order, and wait a second or so between them. If a take goes wrong, stop, make two loud, sharp clicks within half a second, wait as you would between lines, and read the whole line again. Pause before you click, since loud speech that runs into the clicks can hide them.
+Read the lines in order, and wait a second or so between them. If a take goes wrong, stop, make two loud, sharp clicks within half a second, wait as you would between lines, and read the whole line again. Pause before you click, since speech that runs into the clicks can hide them, and clicks in the middle of speech discard nothing.
 
 Export the recording as raw samples: one channel, signed 16-bit, little-endian, with no header.
 
@@ -42,6 +42,8 @@ Soft speech that runs into the clicks counts as speech if it lasts 300 ms and ri
 A sound that starts abruptly is speech, and no click, if for 100 ms it stays about 10 dB above the quiet level and within 3 dB of its peak. A shorter word, or one that fades sooner, can be taken for a click. If it stands by a pause, it's then left out with no warning.
 
 Two clicks are taken for popped "p"s, and discard nothing, if speech runs between them and on after the second. That speech is kept, and its clip is listed as having a click. So is the clip before, if the speech begins with a pop. It's told from an echo because it holds its level, or swells again after a dip. So two pops can still discard a take if they're under 100 ms apart, if the speech only fades from either one, or if it stops within about a quarter of a second of the second. And a real double click can be taken for pops if its echo throbs, or you start again before the echo ends. The bad take is then kept, and listed.
+
+A click within a clip's speech gets that clip listed, if it reaches the click level and is at least twice as loud as the speech within 200 ms of it. It has to peak within 10 ms and be down to half within 50 ms, so a shouted syllable doesn't count. A click that's softer than that, or close to a shout, can be missed with no warning.
 
 A rustle that stops before the clicks may be discarded in place of the bad take. So if the marked speech lasts under 300 ms, and stays over 6 dB below the click level, the clip just before it is listed as having a click. A longer or louder noise, or two with a pause between them, can still take the double click with no warning.
 

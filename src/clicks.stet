@@ -58,6 +58,7 @@ pub fn classify(scan: Scan, swell_level: Level, click_level: Level, rate: Rate) 
   mark_pairs(sounds, click_level, loudness, :marker, edit roles)
   mark_echoing_pairs(scan, click_level, loudness, edit roles)
   suspect_hidden_clicks(sounds, spikes, click_level, loudness, edit roles)
+  suspect_clicks_over_speech(sounds, click_level, loudness, edit roles)
   roles
 }
 
@@ -209,6 +210,28 @@ fn suspect_hidden_clicks(
     edit role = roles[sound_around(spike, sounds)]
     if role is :voice { role = :suspect_voice }
   }
+}
+
+// A click over loud speech has no spike of its own, so it's compared with the speech around it.
+fn suspect_clicks_over_speech(
+  sounds: [Sound],
+  level: Level,
+  loudness: Envelope,
+  edit roles: [Role],
+) {
+  for sound in sounds {
+    if sound.peak < level { continue }
+    for jump in loudness.jumps(sound, level, max_attack) {
+      if stands_out(jump, loudness) { suspect_click(jump, sounds, loudness.rate, edit roles) }
+    }
+  }
+}
+
+// Nothing near it is over half as loud, but for other clicks.
+fn stands_out(jump: Sound, loudness: Envelope) -> Bool {
+  reach = samples_in(min_stop, loudness.rate)
+  loudness.runs_above(jump.peak / 2, jump.start - reach, jump.end + reach)
+    .all(run => is_brief(run, loudness.rate) and is_click(run, loudness))
 }
 
 // A loud echo makes a click's spike longer, but doesn't make it peak any later.

@@ -31,7 +31,8 @@ test "a pair that's a little too soft is suspect, but one soft click isn't" {
 
 // Returns the role of one long sound that has these spikes in it.
 fn role_with_spikes(spikes: [Event]) -> Role {
-  scan = Scan { ..sketch.scan([:shout(600ms)]), spikes: sketch.sounds(spikes) }
+  peaks = sketch.scan(spikes + [:quiet(600ms)]).peaks
+  scan = Scan { ..sketch.scan([:shout(600ms)]), spikes: sketch.sounds(spikes), peaks }
   classify(scan, sketch.swell_level, sketch.click_level, sketch.rate)[0]
 }
 
@@ -54,6 +55,10 @@ test "two abrupt vowels at the end of louder speech aren't a marker" {
     Sound { start: 7_000, end: 7_600, peak: 15_000, peak_at: 7_002 },
   ]
   sounds = [Sound { ..loudest, start: 0, end: 8_000 }]
-  scan = Scan { sounds, swells: sounds, spikes, sample_count: 8_000 }
+  peaks = List.filled_by(200, at => {
+    spikes.first_where(spike => spike.start <= 40 * at < spike.end)?.peak else 400
+  })
+
+  scan = Scan { sounds, swells: sounds, spikes, peaks, sample_count: 8_000 }
   expect classify(scan, sketch.swell_level, sketch.click_level, sketch.rate) == [:suspect_voice]
 }

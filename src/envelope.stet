@@ -93,3 +93,39 @@ pub fn Envelope.has_lasting_speech(self, start: Int, end: Int) -> Bool {
 
   false
 }
+
+// Returns the frames of the sound that reach `level`, and have doubled in loudness within `attack`.
+pub fn Envelope.jumps(self, sound: Sound, level: Level, attack: Duration) -> List<Sound> {
+  size = frame_size(@rate)
+  back = samples_in(attack, @rate) / size + 1
+  var found = List<Sound>()
+  for at in max(sound.start / size, back)..sound.end.ceil_div(size) {
+    if @peaks[at] >= level and @peaks[at] / 2 >= @peaks[at - back] { found.push(@frame(at)) }
+  }
+
+  found
+}
+
+// Returns the runs above `level` among the samples `start..end`, to within a frame.
+pub fn Envelope.runs_above(self, level: Level, start: Int, end: Int) -> List<Sound> {
+  size = frame_size(@rate)
+  var runs = List<Sound>()
+  for at in max(start, 0) / size..min(end / size, @peaks.size) {
+    if @peaks[at] <= level { continue }
+    loud = @frame(at)
+    if edit runs.last() is some(last) and loud.start - last.end <= window_frames * size {
+      last.end = loud.end
+      if loud.peak > last.peak { (last.peak, last.peak_at) = (loud.peak, loud.peak_at) }
+    } else {
+      runs.push(loud)
+    }
+  }
+
+  runs
+}
+
+// Each frame counts as an instant, so that a run doesn't seem longer than it is.
+fn Envelope.frame(self, at: Size) -> Sound {
+  start = at * frame_size(@rate)
+  Sound { start, end: start, peak: @peaks[at], peak_at: start }
+}

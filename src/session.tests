@@ -595,3 +595,19 @@ test "in any room, a shouted syllable within speech isn't a click" (
   lines = script.parse(one_line)
   expect split(lines, place.scan_levels(mix.levels(layers)), sketch.settings).roles == [:voice]
 }
+
+test "a click over speech counts just if it reaches the click level, and is twice as loud" {
+  (level, peak, is_click) = each(
+    (4_116, 8_232, true),
+    (4_000, 8_230, false),
+    (15_000, 30_000, true),
+    (15_001, 30_000, false),
+  )
+  (_, found) = after_two_takes([voice(5.4s, 6.7s, level), mix.click(6.5s, peak)])
+  expect found[1].is_empty() and found[2].has(:possible_marker) == is_click
+}
+
+test "a shout earlier in the take doesn't hide a click over its last word" {
+  layers = mix.double_click(6.5s) + [quit_take, voice(5.6s, 5.9s, 31_000)]
+  expect after_two_takes(layers).1 == [[], [], [:possible_marker]]
+}
