@@ -41,7 +41,7 @@ Soft speech that runs into the clicks counts as speech if it lasts 300 ms and ri
 
 A sound that starts abruptly is speech, and no click, if for 100 ms it stays about 10 dB above the quiet level and within 3 dB of its peak. A shorter word, or one that fades sooner, can be taken for a click. If it stands by a pause, it's then left out with no warning.
 
-Two clicks are taken for popped "p"s, and discard nothing, if speech runs between them and on after the second. That speech is kept, and its clip is listed as having a click. So is the clip before, if the speech begins with a pop. It's told from an echo because it holds its level, or swells again after a dip. So two pops can still discard a take if they're under 100 ms apart, if the speech only fades from either one, or if it stops within about a quarter of a second of the second. And a real double click can be taken for pops if its echo throbs, or you start again before the echo ends. The bad take is then kept, and listed.
+Two clicks are taken for popped "p"s, and discard nothing, if speech runs between them and on after the second. That speech is kept, and its clip is listed as having a click. So is the clip before, if the speech begins with a pop. It's told from an echo because it holds its level, or swells again after a dip. So two pops can still discard a take if they're under 100 ms apart, if just one quick syllable comes between them, if the speech only fades from either one, or if it stops within about 250 ms of the second. And a real double click can be taken for pops if its echo throbs, or you start again before the echo ends. The bad take is then kept, and listed.
 
 A click within a clip's speech gets that clip listed, if it reaches the click level and is at least twice as loud as the speech within 200 ms of it. It has to peak within 10 ms and be down to half within 50 ms, so a shouted syllable doesn't count. A click that's softer than that, or close to a shout, can be missed with no warning.
 
@@ -49,7 +49,7 @@ A rustle that stops before the clicks may be discarded in place of the bad take.
 
 The exit code is 0 if every line has a clip, 1 if the folder was written but some lines have none, 2 for bad input, and 3 if the folder couldn't be saved.
 
-On four cores and a fast disk, 800 lines at 48 kHz (400 MB) take about 0.1 seconds and 6 MB of memory, and 2,500 lines (1.2 GB) take about 0.25 seconds and 13 MB. Most of that time is spent waiting for the disk. Matching costs more when the recording strays far from the script, or a line lasts for minutes. With 2,500 lines, the worst cases that were tried took 2 seconds, or 500 MB with a line of an hour.
+On four cores and a fast disk, 800 lines at 48 kHz (400 MB) take about 0.1 seconds and 7 MB of memory, and 2,500 lines (1.2 GB) take about 0.25 seconds and 15 MB. Most of that time is spent waiting for the disk. Matching costs more when the recording strays far from the script, or a line lasts for minutes. With 2,500 lines, the worst cases that were tried took 2 seconds, or 500 MB with a line of an hour.
 
 ## Splitting just one part
 
@@ -131,6 +131,7 @@ That last proof is for up to a million lines and pieces of speech in all. It sup
 
 - The matcher's costs, its close calls and the sound that it lists as unused are those of a separate plain matcher, on generated sittings.
 - Clicks are told from speech, the right pauses are chosen, the whole of a bad take is discarded, and wrong matches are listed. These are estimates. They're tested on synthetic sessions of up to three hours and in simulated rooms that echo, and haven't been tried on a real voice.
+- Words that start abruptly are kept, two pops in speech discard nothing, and a clip is listed for a click over its speech, a marked rustle after it or speech just outside the part. The first three go by the peak of each 5 ms, and finding those peaks is only tested too.
 - Short lines get their takes back, a clip is listed if it was kept by that rule or the one for soft speech, and so is a clip with a whisper after it.
 - takes.txt accounts for every piece in the part, and passing it back gives the same clips.
 - A part with a gap at each end gets the clips, list and takes.txt that it would with silence around it, so its pace and gap are its own. A bad take that `--to` divides is discarded, and speech that's left out at an edge is listed.
@@ -139,7 +140,7 @@ That last proof is for up to a million lines and pieces of speech in all. It sup
 
 ## The code
 
-src/runs.stet has the SIMD scan. src/session.stet takes its result through clicks, phrases, matching (which uses align) and cuts. parts reads `--from` and `--to`, and ranges finds the phrases between them. If there are fixes, fixes and ranges read them, and correcting matches again before the cuts. Then doubts and report write the list, takes writes takes.txt, and saving writes the folder, with draft to let every core add to it. align has three more parts that run: searching, bounding and sweeping.
+src/runs.stet has the SIMD scan, and src/envelope.stet follows the loudness beside it. src/session.stet takes its result through clicks, phrases, matching (which uses align) and cuts. parts reads `--from` and `--to`, and ranges finds the phrases between them. If there are fixes, fixes and ranges read them, and correcting matches again before the cuts. Then doubts and report write the list, takes writes takes.txt, and saving writes the folder, with draft to let every core add to it. align has three more parts that run: searching, bounding and sweeping.
 
 src/plain_scan.stet and src/plain_table.stet are the plain versions that the claims name, and src/proofs/ has the lemmas. `stet doc FILE --code` prints a file without its proofs.
 

@@ -1,5 +1,7 @@
 # Reviews
 
+Bugs 2, 4, 5 and 6 have since been dealt with, within the limits that README.md gives, as have the gaps about a part's edges and a double click over the last word. Bugs 1, 3, 7 and 8 are open.
+
 ## 2027-01-08, at 8a2fe61
 
 I ran the built program on synthetic recordings, and found three bugs.

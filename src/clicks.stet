@@ -1,8 +1,8 @@
 // Tells clicks from speech, and finds the double clicks that mark a take for discarding.
 //
 // Loudness alone won't do, since a shouted syllable is as loud as a click and nearly as short. But
-// a click peaks as it begins, while a voice takes time to swell. A word that does start
-// abruptly keeps its loudness, where a click would die away.
+// a click peaks as it begins, while a voice takes time to swell. A word that does start abruptly
+// keeps its loudness, where a click would die away.
 //
 // A room's echo can join two clicks into one long sound. So the recording is also scanned at a
 // level above the echo, where the loud runs are called *spikes*. Soft speech can join two
@@ -18,9 +18,10 @@ const max_spike_length = 50ms
 const max_click_spacing = 600ms
 const min_stop = 200ms  // The syllables of a phrase come closer than this.
 
-// Speech goes on for at least this long from the start of a pop. Anything that first comes later
-// than the maximum is more likely a retake.
+// Speech goes on for at least this long from the start of a pop.
 const min_run_on = 110ms
+
+// Speech that only shows this long after a second click is more likely a retake.
 const max_run_on = 400ms
 
 // A soft sound that runs into a double click is only a rustle if it's shorter than this.
