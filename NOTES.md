@@ -7,7 +7,7 @@
 1. No cut lands in a sound: cuts fall only in quiet stretches.
 2. Each clip is an exact slice of my recording.
 3. Clips follow the order of my script, and never overlap.
-4. A take that I marked with a double click is never used, even in a room that echoes. Where the rule for soft sounds, for pops or for short lines keeps speech that I may have marked, its clip is listed. A pin may rescue pieces that were only judged to begin a bad take.
+4. A take that I marked with a double click is never used, even in a room that echoes. Where the rule for soft sounds or for short lines keeps speech that I may have marked, its clip is listed. A pin may rescue pieces that were only judged to begin a bad take.
 5. The fast scan finds the same quiet and loud runs as a plain one.
 6. Every line of my script either gets a clip or is listed as having none.
 7. None of my files is overwritten, and I never get half a folder of clips.

@@ -41,7 +41,7 @@ Soft speech that runs into the clicks counts as speech if it lasts 300 ms and ri
 
 A sound that starts abruptly is speech, and no click, if for 100 ms it stays about 10 dB above the quiet level and within 3 dB of its peak. A shorter word, or one that fades sooner, can be taken for a click. If it stands by a pause, it's then left out with no warning.
 
-Two clicks are taken for popped "p"s, and discard nothing, if speech runs between them and on after the second. That speech is kept, and its clip is listed as having a click. So is the clip before, if the speech begins with a pop. It's told from an echo because it holds its level, or swells again after a dip. So two pops can still discard a take if they're under 100 ms apart, if just one quick syllable comes between them, if the speech only fades from either one, or if it stops within about 250 ms of the second. And a real double click can be taken for pops if its echo throbs, or you start again before the echo ends. The bad take is then kept, and listed.
+Two clicks are taken for popped "p"s, and discard nothing, if speech runs between them and on after the second. That speech is kept, and its clip is listed as having a click. So is the clip before, if the speech begins with a pop. It's told from an echo because it holds its level, or swells again after a dip. So two pops can still discard a take if they're under 100 ms apart, if just one quick syllable comes between them, if the speech only fades from either one, or if it stops within about 250 ms of the second. And a real double click can be taken for pops if its echo throbs, or you start again before the echo ends. The bad take is then kept. It's listed, unless a noise after it that's as loud as speech runs into the first click.
 
 A click within a clip's speech gets that clip listed, if it reaches the click level and is at least twice as loud as the speech within 200 ms of it. It has to peak within 10 ms and be down to half within 50 ms, so a shouted syllable doesn't count. A click that's softer than that, or close to a shout, can be missed with no warning.
 

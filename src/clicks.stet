@@ -137,8 +137,8 @@ fn mark_echoing_pairs(scan: Scan, level: Level, loudness: Envelope, edit roles: 
     }
 
     if are_pops(first, second, sounds, loudness) {
-      suspect_click(first, sounds, rate, edit roles)
-      suspect_click(second, sounds, rate, edit roles)
+      suspect_click(first, sounds, loudness, edit roles)
+      suspect_click(second, sounds, loudness, edit roles)
       continue
     }
 
@@ -176,11 +176,12 @@ fn speech_runs_on(click: Sound, limit: Int, sounds: [Sound], loudness: Envelope)
     )
 }
 
-// Notes a click in speech. If it begins its sound, it may have been meant for the take before.
-fn suspect_click(click: Sound, sounds: [Sound], rate: Rate, edit roles: [Role]) {
+// Notes a click in speech. If it begins that speech, it may have been meant for the take before.
+fn suspect_click(click: Sound, sounds: [Sound], loudness: Envelope, edit roles: [Role]) {
   at = sound_around(click, sounds)
   if roles[at] is not :voice { return }
-  is_first = click.start - sounds[at].start <= samples_in(max_attack, rate)
+  rise = click.start - samples_in(max_attack, loudness.rate)
+  is_first = loudness.runs_above(loudness.swell_level, sounds[at].start, rise).is_empty()
   roles[at] = if is_first { :suspect_voice } else { :clicked_voice }
 }
 
@@ -223,7 +224,7 @@ fn suspect_clicks_over_speech(
   for sound in sounds {
     if sound.peak < level { continue }
     for jump in loudness.jumps(sound, level, max_attack) {
-      if stands_out(jump, loudness) { suspect_click(jump, sounds, loudness.rate, edit roles) }
+      if stands_out(jump, loudness) { suspect_click(jump, sounds, loudness, edit roles) }
     }
   }
 }

@@ -611,3 +611,8 @@ test "a shout earlier in the take doesn't hide a click over its last word" {
   layers = mix.double_click(6.5s) + [quit_take, voice(5.6s, 5.9s, 31_000)]
   expect after_two_takes(layers).1 == [[], [], [:possible_marker]]
 }
+
+test "speech still begins with a pop if only a faint sound runs into it" {
+  (_, found) = after_two_takes(popped_sentence(5.4s) + [voice(5.3s, 5.45s, 600, 10ms)])
+  expect found.map(reasons => reasons.has(:possible_marker)) == [false, true, true]
+}
