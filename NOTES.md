@@ -2,6 +2,7 @@
 
 ## Open questions
 - Which speech does a click within a clip have to be twice as loud as? The ticket says "that speech". I took it to be the speech within 200 ms of the click, so that a shout elsewhere in the take doesn't hide it. Would you rather have it go by the whole clip, which lists fewer?
+- Is it enough that a real double click is sometimes taken for pops? By loudness, an echo that throbs looks like syllables, and so can a rough one that a retake starts in. Rule 4 outranks the rule for pops, so speech that only fades counts as an echo. In those two cases the bad take can still be kept, as README.md says.
 
 ## Rules that must always hold
 1. No cut lands in a sound: cuts fall only in quiet stretches.
