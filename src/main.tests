@@ -3,7 +3,8 @@ import server/scenarios {
   CommandResult, check_all_or_nothing, check_concurrent, read_file, read_file_bytes, run_command,
   write_file,
 }
-import ./sketch { Event }
+import ./flat { hush, talk }
+import ./sketch { Event, render }
 import ./wav
 
 const command = "raw script clips --rate 8000"
@@ -25,9 +26,13 @@ const one_retake: List<Event> = [
   :quiet(300ms),
 ]
 
-fn with_session(events: [Event], text: Str, scene: fn()) {
-  raw = sketch.render(events)
+fn with_session(raw: [u8], text: Str, scene: fn()) {
   scenarios.run(main, autostart: false, files: [("raw", raw), ("script", text)], scene)
+}
+
+// Runs the command at the levels that a flat recording needs.
+fn run_flat(options: Str = "", folder: Str = "clips") -> CommandResult {
+  run_command("raw script {folder} --rate 8000 {flat.options} {options}")
 }
 
 fn expect_clip(name: Str, from: Duration, to: Duration) {
@@ -36,8 +41,16 @@ fn expect_clip(name: Str, from: Duration, to: Duration) {
   expect clip[44..] == raw[2 * sketch.samples(from)..2 * sketch.samples(to)]
 }
 
+fn expect_same_files(folder: Str, names: [Str]) {
+  for name in names {
+    expect read_file_bytes("{folder}/{name}") == read_file_bytes("clips/{name}")
+  }
+}
+
 fn expect_list(events: [Event], text: Str, exit_code: u8, rows: [Str]) {
-  with_session(events, text, () => { expect run_command(command) == listing(exit_code, rows) })
+  with_session(render(events), text, () => {
+    expect run_command(command) == listing(exit_code, rows)
+  })
 }
 
 fn listing(exit_code: u8, rows: [Str]) -> CommandResult {
@@ -49,7 +62,7 @@ fn refusal(exit_code: u8, message: Str) -> CommandResult {
 }
 
 test "each line's clip is an exact slice, and the marked take is left out" with scenarios {
-  with_session(one_retake, two_lines, () => {
+  with_session(render(one_retake), two_lines, () => {
     listed = "Wrote 2 clips for 2 lines. Discarded 1 take.\nNothing to check.\n"
     expect run_command(command) == CommandResult { stdout: listed }
     expect read_file("clips/doubts.txt") == listed
@@ -62,7 +75,7 @@ test "each line's clip is an exact slice, and the marked take is left out" with 
 }
 
 test "a clip that spans several reads is exact too" with scenarios {
-  with_session([:quiet(1s), :speech(20s), :quiet(1s)], "story (20s): Once…", () => {
+  with_session(render([:quiet(1s), :speech(20s), :quiet(1s)]), "story (20s): Once…", () => {
     expect run_command(command).exit_code == 0
     expect_clip("story", 900ms, 21.2s)
   })
@@ -70,24 +83,22 @@ test "a clip that spans several reads is exact too" with scenarios {
 
 test "so is a later one, which another writer saves" with scenarios {
   events: List<Event> = [:quiet(1s), :speech(1s), :quiet(1s), :speech(20s), :quiet(1s)]
-  with_session(events, "title (1s): A tale\nstory (20s): Once…", () => {
+  with_session(render(events), "title (1s): A tale\nstory (20s): Once…", () => {
     expect run_command(command).exit_code == 0
     expect_clip("story", 2.9s, 23.2s)
   })
 }
 
 test "a folder whose name is too long to find its draft gets the same clips" with scenarios {
-  with_session(one_retake, two_lines, () => {
+  with_session(render(one_retake), two_lines, () => {
     folder = "x".repeat(250)
     expect run_command("raw script {folder} --rate 8000") == run_command(command)
-    for name in ["start.wav", "locked.wav", "doubts.txt", "takes.txt"] {
-      expect read_file_bytes("{folder}/{name}") == read_file_bytes("clips/{name}")
-    }
+    expect_same_files(folder, ["start.wav", "locked.wav", "doubts.txt", "takes.txt"])
   })
 }
 
 test "a line whose only take is marked gets no clip" with scenarios {
-  with_session(one_retake[..9], two_lines, () => {
+  with_session(render(one_retake[..9]), two_lines, () => {
     expect run_command(command).exit_code == 1
     expect_clip("start", 400ms, 1.4s)
     expect read_file_bytes("clips/locked.wav") is none
@@ -97,7 +108,7 @@ test "a line whose only take is marked gets no clip" with scenarios {
 test "a double click counts even if its echo fills the time between the clicks" with scenarios {
   echo = Event.breath(250ms)
   events: List<Event> = [:quiet(1s), :speech(700ms), :quiet(300ms), :click, echo, :click, echo]
-  with_session(events, "start: New game", () => {
+  with_session(render(events), "start: New game", () => {
     expect run_command(command).stdout.lines()[0] == "Wrote 0 clips for 1 line. Discarded 1 take."
   })
 }
@@ -105,14 +116,14 @@ test "a double click counts even if its echo fills the time between the clicks" 
 test "a double click counts even if it comes in the echo of the bad take" with scenarios {
   echo = Event.breath(250ms)
   events: List<Event> = [:quiet(1s), :speech(1s), echo, :click, echo, :click, echo, :quiet(1s)]
-  with_session(events, "locked: The door is locked.", () => {
+  with_session(render(events), "locked: The door is locked.", () => {
     expect run_command(command).stdout.lines()[0] == "Wrote 0 clips for 1 line. Discarded 1 take."
   })
 }
 
 test "a single click with a long echo casts doubt on the take before it" with scenarios {
   events: List<Event> = [:quiet(1s), :speech(1s), :quiet(300ms), :click, :breath(250ms), :quiet(1s)]
-  with_session(events, "locked: The door is locked.", () => {
+  with_session(render(events), "locked: The door is locked.", () => {
     expect run_command(command).stdout.contains("you may have meant to discard it")
   })
 }
@@ -120,7 +131,7 @@ test "a single click with a long echo casts doubt on the take before it" with sc
 test "a short word between two hard consonants gets its clip" with scenarios {
   kick: List<Event> = [:soft_click, :quiet(20ms), :speech(150ms), :quiet(70ms), :soft_click]
   silence: List<Event> = [:quiet(1s)]
-  with_session(silence + kick + silence, "kick: Kick", () => {
+  with_session(render(silence + kick + silence), "kick: Kick", () => {
     expect run_command(command).exit_code == 0
     expect_clip("kick", 900ms, 1.5s)
   })
@@ -128,7 +139,7 @@ test "a short word between two hard consonants gets its clip" with scenarios {
 
 test "a retake that starts in the echo of the double click is doubtful" with scenarios {
   retake: List<Event> = [:breath(200ms), :speech(300ms), :quiet(50ms), :speech(1.5s), :quiet(1s)]
-  with_session(one_retake[..8] + retake, two_lines, () => {
+  with_session(render(one_retake[..8] + retake), two_lines, () => {
     expect run_command(command).stdout.contains("Check locked")
   })
 }
@@ -252,7 +263,7 @@ test "whatever surrounds a marked take, the files are slices in order, and have 
   bad_take: List<Event> = [:speech(400ms), :quiet(300ms)] + sketch.double_click + [:quiet(700ms)]
   from = 2 * sketch.scan(lead).sample_count
   to = from + 2 * sketch.samples(910ms)
-  with_session(lead + bad_take + after.map(event_of), "c: Go\na: Go\nb: Go", () => {
+  with_session(render(lead + bad_take + after.map(event_of)), "c: Go\na: Go\nb: Go", () => {
     outcome = run_command("{command} --quiet-db {if is_noisy_room { -15 } else { -40 }}")
     raw = read_file_bytes("raw") else panic("there's no recording")
     clips = ["c", "a", "b"].filter_map(name => read_file_bytes("clips/{name}.wav"))
@@ -270,7 +281,7 @@ test "whatever surrounds a marked take, the files are slices in order, and have 
 }
 
 test "bad input is refused" with scenarios {
-  with_session([], two_lines, () => {
+  with_session(render([]), two_lines, () => {
     expect run_command("x script clips --rate 8000") == refusal(2, "\"x\": no such file or folder")
     expect run_command("raw script clips").exit_code == 2
     expect run_command("raw script clips --rate 7999").exit_code == 2
@@ -289,7 +300,7 @@ test "bad input is refused" with scenarios {
 }
 
 test "a folder that has files in it is left alone" with scenarios {
-  with_session(one_retake, two_lines, () => {
+  with_session(render(one_retake), two_lines, () => {
     write_file("clips/start.wav", "edited by hand")
     expect run_command(command) == refusal(3, "couldn't save the clips: clips: it already exists")
     expect read_file("clips/start.wav") == "edited by hand"
@@ -298,7 +309,7 @@ test "a folder that has files in it is left alone" with scenarios {
 }
 
 test "an input that's named as the folder is left alone" with scenarios {
-  with_session(one_retake, two_lines, () => {
+  with_session(render(one_retake), two_lines, () => {
     input = each("raw", "script")
     contents = read_file_bytes(input)
     expect run_command("raw script {input} --rate 8000").exit_code == 3
@@ -308,7 +319,7 @@ test "an input that's named as the folder is left alone" with scenarios {
 
 test "a clip that can't be written is named, and nothing is saved" with scenarios {
   name = "x".repeat(300)
-  with_session(one_retake, two_lines.replace("locked:", "{name}:"), () => {
+  with_session(render(one_retake), two_lines.replace("locked:", "{name}:"), () => {
     expect run_command(command)
       == refusal(3, "couldn't save the clips: {name}.wav: the path or the operation is invalid")
     expect read_file_bytes("clips/start.wav") is none
@@ -316,14 +327,14 @@ test "a clip that can't be written is named, and nothing is saved" with scenario
 }
 
 test "whatever fails, the folder is whole or isn't there" with scenarios {
-  with_session(one_retake, two_lines, () => check_all_or_nothing(command))
+  with_session(render(one_retake), two_lines, () => check_all_or_nothing(command))
 }
 
 // This is enough for several cores to write, while the disk is flushed.
 fn with_many_lines(scene: fn()) {
   take_once: List<Event> = [:speech(100ms), :quiet(300ms)]
   lines = List.filled_by(34, index => "line_{index} (0.1s): Go")
-  with_session(take_once.repeat(lines.size), lines.join("\n"), scene)
+  with_session(render(take_once.repeat(lines.size)), lines.join("\n"), scene)
 }
 
 test "each of many clips is an exact slice" with scenarios {
@@ -362,7 +373,7 @@ test "whatever fails while many clips are written, the folder is whole or isn't 
 }
 
 test "two runs into one folder act as if one came after the other" with scenarios {
-  with_session(one_retake, two_lines, () => {
+  with_session(render(one_retake), two_lines, () => {
     check_concurrent(command, "raw script clips --rate 9000", busy: ["busy"])
   })
 }
@@ -387,7 +398,7 @@ fn run_with_fixes(text: Str) -> CommandResult {
 }
 
 test "a pin chooses a take, and takes.txt gives the same clips again" with scenarios {
-  with_session(door_read_twice, three_lines, () => {
+  with_session(render(door_read_twice), three_lines, () => {
     listed = "Wrote 3 clips for 3 lines. Discarded 0 takes. Applied 1 fix.\n1 item to check.\n"
       + "Item 1. Unused sound at 2 seconds, after open. It lasts 2.0 seconds.\nEnd of list.\n"
     expect run_with_fixes("# The second take was better.\nDoor: 5 to 8\n")
@@ -398,14 +409,12 @@ test "a pin chooses a take, and takes.txt gives the same clips again" with scena
 
     expect run_command("raw script again --rate 8000 --fixes clips/takes.txt")
       == CommandResult { stdout: listed.replace("1 fix.", "3 fixes.") }
-    for name in ["open.wav", "door.wav", "quit.wav", "takes.txt"] {
-      expect read_file_bytes("again/{name}") == read_file_bytes("clips/{name}")
-    }
+    expect_same_files("again", ["open.wav", "door.wav", "quit.wav", "takes.txt"])
   })
 }
 
 test "a dropped take isn't listed, but the clip that changed is" with scenarios {
-  with_session(door_read_twice, three_lines, () => {
+  with_session(render(door_read_twice), three_lines, () => {
     expect run_with_fixes("drop 2.15 to 4.05\n") == listing(0, [
       "Wrote 3 clips for 3 lines. Discarded 0 takes. Applied 1 fix.",
       "1 item to check.",
@@ -427,8 +436,8 @@ test "saying that a line was skipped puts the rest of its menu right" with scena
     :speech(700ms),
     :quiet(300ms),
   ]
-  menu = "north (0.5s): North\nsouth (0.6s): South\neast (0.7s): East\nwest (0.8s): West\n"
-  with_session(events, menu, () => {
+  compass = "north (0.5s): North\nsouth (0.6s): South\neast (0.7s): East\nwest (0.8s): West\n"
+  with_session(render(events), compass, () => {
     expect run_with_fixes("south: none\n") == listing(1, [
       "Wrote 3 clips for 4 lines. Discarded 0 takes. Applied 1 fix.",
       "3 items to check.",
@@ -450,7 +459,7 @@ test "a pin rescues what was only judged to begin a bad take, and not what's mar
     :quiet(400ms),
   ]
   events = scraps + sketch.double_click + [:quiet(990ms), :speech(3s), :quiet(300ms)]
-  with_session(events, "cave (1.5s): The cave is dark.\n{door_line}", () => {
+  with_session(render(events), "cave (1.5s): The cave is dark.\n{door_line}", () => {
     expect run_with_fixes("cave: 0.30 to 2.00\n") == refusal(
       2,
       "fixes line 1: a double click marks the piece from 1.30 to 2.00, so it can't be used",
@@ -464,14 +473,14 @@ test "a pin rescues what was only judged to begin a bad take, and not what's mar
 }
 
 test "an empty file of fixes is counted too" with scenarios {
-  with_session(one_retake, two_lines, () => {
+  with_session(render(one_retake), two_lines, () => {
     expect run_with_fixes("").stdout
       == "Wrote 2 clips for 2 lines. Discarded 1 take. Applied 0 fixes.\nNothing to check.\n"
   })
 }
 
 test "fixes that can't be read or obeyed are refused, and nothing is written" with scenarios {
-  with_session(door_read_twice, three_lines, () => {
+  with_session(render(door_read_twice), three_lines, () => {
     expect run_with_fixes("quit: 2.10 to 4.10\n\ndoor: 5.40 to 7.80\n") == refusal(
       2,
       "fixes line 3: fixes line 1 and this line pin takes that are out of script order",
@@ -488,66 +497,23 @@ test "fixes that can't be read or obeyed are refused, and nothing is written" wi
   })
 }
 
-// Each stretch has a number of samples, which all have the same value. The menu is read first, with
-// a bad take from 2.1 to 2.6 seconds. The story is read from 7 to 10.3, and the end is at 10.8.
-const menu_then_story = [
-  (2_400, 2_336),
-  (2_000, 12_336),
-  (1, 12_593),
-  (1_999, 12_336),
-  (10_400, 2_336),
-  (2_000, 12_336),
-  (1, 12_593),
-  (1_999, 12_336),
-  (3_200, 2_336),
-  (80, 32_382),
-  (1_200, 2_336),
-  (80, 32_382),
-  (10_640, 2_336),
-  (3_600, 12_336),
-  (1, 12_593),
-  (3_599, 12_336),
-  (12_800, 2_336),
-  (6_000, 12_336),
-  (1, 12_593),
-  (5_999, 12_336),
-  (10_400, 2_336),
-  (2_000, 12_336),
-  (1, 12_593),
-  (1_999, 12_336),
-  (4_000, 2_336),
-]
+// The menu is read first, with a bad take from 2.1 to 2.6 seconds. The story is read from 7 to
+// 10.3, and the end is at 10.8.
+const menu_then_story = concat([
+  hush(300ms) + talk(500ms),
+  hush(1.3s) + talk(500ms) + hush(400ms) + flat.double_click,
+  hush(1.33s) + talk(900ms),
+  hush(1.6s) + talk(1.5s),
+  hush(1.3s) + talk(500ms) + hush(500ms),
+])
 
-fn raw_of(stretches: [(Int, Int)]) -> List<u8> {
-  var raw = List<u8>()
-  for (count, value) in stretches {
-    for _ in 0..count { raw.put_le16(u16(value)) }
-  }
-
-  raw
-}
-
-fn with_two_scripts(scene: fn()) {
-  scenarios.run(
-    main,
-    autostart: false,
-    files: [
-      ("raw", raw_of(menu_then_story)),
-      ("menu", "north (0.5s): North\nsouth (0.9s): Go south\n"),
-      ("story", "door (1.5s): The door is locked.\nquit (0.5s): Quit\n"),
-      ("door", "door (1.5s): The door is locked.\n"),
-    ],
-    scene,
-  )
-}
-
-fn run_part(arguments: Str) -> CommandResult {
-  run_command("raw {arguments} --rate 8000 --quiet-db -22 --click-db -1")
-}
+const menu = "north (0.5s): North\nsouth (0.9s): Go south\n"
+const story_opening = "door (1.5s): The door is locked.\n"
+const story = "{story_opening}quit (0.5s): Quit\n"
 
 test "--to leaves out the script that was read later" with scenarios {
-  with_two_scripts(() => {
-    expect run_part("menu clips --to 6")
+  with_session(menu_then_story, menu, () => {
+    expect run_flat("--to 6")
       == listing(0, ["Wrote 2 clips for 2 lines. Discarded 1 take.", "Nothing to check."])
     expect read_file("clips/takes.txt")
       == "north: 0.30 to 0.80\n# Discarded 2.10 to 2.60\nsouth: 4.50 to 5.40\n"
@@ -556,23 +522,21 @@ test "--to leaves out the script that was read later" with scenarios {
 }
 
 test "--from leaves out the earlier one, and takes.txt gives the same clips again" with scenarios {
-  with_two_scripts(() => {
+  with_session(menu_then_story, story, () => {
     totals = "Wrote 2 clips for 2 lines. Discarded 0 takes."
-    expect run_part("story clips --from 6.25") == listing(0, [totals, "Nothing to check."])
+    expect run_flat("--from 6.25") == listing(0, [totals, "Nothing to check."])
     expect read_file("clips/takes.txt") == "door: 7.00 to 8.50\nquit: 9.80 to 10.30\n"
     expect_clip("door", 6.9s, 8.7s)
 
-    expect run_part("story again --from 6.25 --to 999 --fixes clips/takes.txt")
+    expect run_flat("--from 6.25 --to 999 --fixes clips/takes.txt", folder: "again")
       == listing(0, ["{totals} Applied 2 fixes.", "Nothing to check."])
-    for name in ["door.wav", "quit.wav", "takes.txt"] {
-      expect read_file_bytes("again/{name}") == read_file_bytes("clips/{name}")
-    }
+    expect_same_files("again", ["door.wav", "quit.wav", "takes.txt"])
   })
 }
 
 test "the list's times count from the recording's start" with scenarios {
-  with_two_scripts(() => {
-    expect run_part("door clips --from 6") == listing(0, [
+  with_session(menu_then_story, story_opening, () => {
+    expect run_flat("--from 6") == listing(0, [
       "Wrote 1 clip for 1 line. Discarded 0 takes.",
       "2 items to check.",
       "Item 1. Check door, script line 1, at 7 seconds. A different choice of pauses fits nearly as well. The words are: The door is locked.",
@@ -583,7 +547,7 @@ test "the list's times count from the recording's start" with scenarios {
 }
 
 test "a part with no speech gives the answer that a silent recording does" with scenarios {
-  with_two_scripts(() => {
+  with_session(menu_then_story, story_opening, () => {
     silent = listing(1, [
       "Wrote 0 clips for 1 line. Discarded 0 takes.",
       "No speech was found. If the recording is soft, lower the quiet level.",
@@ -591,9 +555,9 @@ test "a part with no speech gives the answer that a silent recording does" with 
       "Item 1. No clip for door, script line 1. The words are: The door is locked.",
       "End of list.",
     ])
-    expect run_part("door clips {each("--from 5.8 --to 6.6", "--from 2.8 --to 4")}") == silent
+    expect run_flat(each("--from 5.8 --to 6.6", "--from 2.8 --to 4")) == silent
     write_file("raw", "")
-    expect run_part("door empty") == silent
+    expect run_flat(folder: "empty") == silent
   })
 }
 
@@ -608,9 +572,9 @@ test "a bad part, or a fix outside the part, is refused and nothing is written" 
       "fixes line 2: the range picks no piece, since none has its middle there",
     ),
   )
-  with_two_scripts(() => {
+  with_session(menu_then_story, story, () => {
     write_file("outside", "quit: 9.80 to 10.30\ndoor: 4.50 to 5.40\n")
-    expect run_part("story clips {options}") == refusal(2, message)
+    expect run_flat(options) == refusal(2, message)
     for name in ["door.wav", "doubts.txt", "takes.txt"] {
       expect read_file_bytes("clips/{name}") is none
     }
@@ -619,9 +583,9 @@ test "a bad part, or a fix outside the part, is refused and nothing is written" 
 
 test "a piece that the part's edge cuts is left out, and listed if it seems to be meant"
     with scenarios {
-  with_two_scripts(() => {
+  with_session(menu_then_story, story_opening, () => {
     part = each("--from 7.3 --to 9", "--from 6 --to 8.3", "--from 7.1 --to 7.4")
-    expect run_part("door clips {part}") == listing(1, [
+    expect run_flat(part) == listing(1, [
       "Wrote 0 clips for 1 line. Discarded 0 takes.",
       "2 items to check.",
       "Item 1. No clip for door, script line 1. The words are: The door is locked.",
@@ -632,36 +596,22 @@ test "a piece that the part's edge cuts is left out, and listed if it seems to b
 }
 
 test "a piece that's mostly outside the part isn't listed" with scenarios {
-  with_two_scripts(() => {
-    expect run_part("door clips --from 5 --to 10")
+  with_session(menu_then_story, story_opening, () => {
+    expect run_flat("--from 5 --to 10")
       == listing(0, ["Wrote 1 clip for 1 line. Discarded 0 takes.", "Nothing to check."])
     expect read_file("clips/takes.txt") == "door: 7.00 to 8.50\n"
   })
 }
 
-// These make stretches for `run_part`, at whose levels 2,336 is quiet and 32,382 is a click.
-fn hush(length: Duration) -> List<(Int, Int)> { [(sketch.samples(length), 2_336)] }
-
-fn talk(length: Duration, level: Int = 12_336) -> List<(Int, Int)> {
-  half = sketch.samples(length) / 2
-  [(half, level), (1, level + 257), (half - 1, level)]
-}
-
-const pop: List<(Int, Int)> = [(80, 32_382)]
-const two_clicks = pop + hush(150ms) + pop
 const key_take = hush(300ms) + talk(1.1s)
 const key_then_quit = "key (1.1s): You found a key.\nquit (1.3s): Do you want to quit?\n"
 const has_click = "There is a click in it or just after it, so you may have meant to discard it."
 
-fn with_stretches(stretches: [(Int, Int)], text: Str, scene: fn()) {
-  raw = raw_of(stretches + hush(300ms))
-  scenarios.run(main, autostart: false, files: [("raw", raw), ("script", text)], scene)
-}
-
 test "a clip is listed if a rustle takes the double click that follows it" with scenarios {
-  bad_take = hush(1.3s) + talk(1.3s) + hush(1.3s) + talk(100ms) + hush(30ms) + two_clicks
-  with_stretches(key_take + bad_take, key_then_quit, () => {
-    expect run_part("script clips") == listing(0, [
+  bad_take = hush(1.3s) + talk(1.3s) + hush(1.3s) + talk(100ms) + hush(30ms) + flat.double_click
+  raw = key_take + bad_take + hush(300ms)
+  with_session(raw, key_then_quit, () => {
+    expect run_flat() == listing(0, [
       "Wrote 2 clips for 2 lines. Discarded 1 take.",
       "1 item to check.",
       "Item 1. Check quit, script line 2, at 2 seconds. {has_click} The words are: Do you want to quit?",
@@ -673,35 +623,33 @@ test "a clip is listed if a rustle takes the double click that follows it" with 
 const near_edge = "Speech outside the part is close to it, so it may not be a whole take."
 
 test "a clip is listed if --to divides its bad take, until it's pinned" with scenarios {
-  bad_take = hush(1s) + talk(1.3s) + hush(700ms) + talk(400ms) + hush(400ms) + two_clicks
-  with_stretches(key_take + bad_take + hush(1s) + talk(1.3s), key_then_quit, () => {
+  bad_take = hush(1s) + talk(1.3s) + hush(700ms) + talk(400ms) + hush(400ms) + flat.double_click
+  raw = key_take + bad_take + hush(1s) + talk(1.3s) + hush(300ms)
+  with_session(raw, key_then_quit, () => {
     totals = "Wrote 2 clips for 2 lines. Discarded 0 takes."
-    expect run_part("script clips --to 4") == listing(0, [
+    expect run_flat("--to 4") == listing(0, [
       totals,
       "1 item to check.",
       "Item 1. Check quit, script line 2, at 2 seconds. {near_edge} The words are: Do you want to quit?",
       "End of list.",
     ])
-    expect run_part("script again --to 4 --fixes clips/takes.txt")
+    expect run_flat("--to 4 --fixes clips/takes.txt", folder: "again")
       == listing(0, ["{totals} Applied 2 fixes.", "Nothing to check."])
   })
 }
 
 // There are pieces from 0.3 to 1.8 seconds, 2.2 to 3.3, 4.6 to 5.1, 5.4 to 5.9 and 7 to 7.5.
-const among_others = hush(300ms)
-  + talk(1.5s)
-  + hush(400ms)
-  + talk(1.1s)
-  + hush(1.3s)
-  + talk(500ms)
-  + hush(300ms)
-  + talk(500ms)
-  + hush(1.1s)
-  + talk(500ms)
+const among_others = concat([
+  hush(300ms) + talk(1.5s),
+  hush(400ms) + talk(1.1s),
+  hush(1.3s) + talk(500ms),
+  hush(300ms) + talk(500ms),
+  hush(1.1s) + talk(500ms) + hush(300ms),
+])
 
 test "a clip is listed if speech before --from is close to it" with scenarios {
-  with_stretches(among_others, key_then_quit, () => {
-    expect run_part("script clips --from 2 --to 6.5") == listing(0, [
+  with_session(among_others, key_then_quit, () => {
+    expect run_flat("--from 2 --to 6.5") == listing(0, [
       "Wrote 2 clips for 2 lines. Discarded 0 takes.",
       "1 item to check.",
       "Item 1. Check key, script line 1, at 2 seconds. {near_edge} The words are: You found a key.",
@@ -711,26 +659,26 @@ test "a clip is listed if speech before --from is close to it" with scenarios {
 }
 
 test "a pin that reaches outside the part is refused, and a drop isn't" with scenarios {
-  with_stretches(among_others, key_then_quit, () => {
-    arguments = "script clips --from 2 --to 5.25 --fixes fixes"
+  with_session(among_others, key_then_quit, () => {
+    options = "--from 2 --to 5.25 --fixes fixes"
     write_file("fixes", "key: 2.20 to 3.30\nquit: 4.60 to 5.90\n")
-    expect run_part(arguments) == refusal(
+    expect run_flat(options) == refusal(
       2,
       "fixes line 2: the piece from 5.40 to 5.90 isn't in the part, so it can't be used",
     )
     expect read_file_bytes("clips/takes.txt") is none
 
     write_file("fixes", "key: 2.20 to 3.30\ndrop 4.60 to 5.90\n")
-    expect run_part(arguments).exit_code == 1
+    expect run_flat(options).exit_code == 1
     expect read_file("clips/takes.txt") == "key: 2.20 to 3.30\ndrop 4.60 to 5.10\nquit: none\n"
   })
 }
 
 test "a short word that starts abruptly gets its clip" with scenarios {
-  up: List<(Int, Int)> = [(1, 12_593), (1_439, 12_336)]
   text = "up (0.2s): Up\nkey (1.1s): You found a key.\n"
-  with_stretches(hush(300ms) + up + hush(1.3s) + talk(1.1s), text, () => {
-    expect run_part("script clips")
+  raw = hush(300ms) + flat.abrupt_talk(180ms) + hush(1.3s) + talk(1.1s) + hush(300ms)
+  with_session(raw, text, () => {
+    expect run_flat()
       == listing(0, ["Wrote 2 clips for 2 lines. Discarded 0 takes.", "Nothing to check."])
     expect_clip("up", 200ms, 680ms)
   })
@@ -738,10 +686,11 @@ test "a short word that starts abruptly gets its clip" with scenarios {
 
 test "a sentence with two pops gets its clip, and is listed with the clip before it"
     with scenarios {
-  popped = hush(1.3s) + pop + talk(440ms) + pop + talk(840ms)
+  popped = hush(1.3s) + flat.click + talk(440ms) + flat.click + talk(840ms)
   text = "key (1.1s): You found a key.\npick (1.3s): Pick up the potion.\n"
-  with_stretches(key_take + popped, text, () => {
-    expect run_part("script clips") == listing(0, [
+  raw = key_take + popped + hush(300ms)
+  with_session(raw, text, () => {
+    expect run_flat() == listing(0, [
       "Wrote 2 clips for 2 lines. Discarded 0 takes.",
       "2 items to check.",
       "Item 1. Check key, script line 1, at the start. {has_click} The words are: You found a key.",
@@ -752,9 +701,10 @@ test "a sentence with two pops gets its clip, and is listed with the clip before
 }
 
 test "a clip is listed if a double click is over its last word" with scenarios {
-  last_word = pop + talk(140ms, 15_420) + pop + talk(140ms, 15_420)
-  with_stretches(key_take + hush(1.3s) + talk(1s, 15_420) + last_word, key_then_quit, () => {
-    expect run_part("script clips") == listing(0, [
+  last_word = flat.click + talk(140ms, 15_420) + flat.click + talk(140ms, 15_420)
+  raw = key_take + hush(1.3s) + talk(1s, 15_420) + last_word + hush(300ms)
+  with_session(raw, key_then_quit, () => {
+    expect run_flat() == listing(0, [
       "Wrote 2 clips for 2 lines. Discarded 0 takes.",
       "1 item to check.",
       "Item 1. Check quit, script line 2, at 2 seconds. {has_click} The words are: Do you want to quit?",
