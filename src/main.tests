@@ -26,6 +26,11 @@ const one_retake: List<Event> = [
   :quiet(300ms),
 ]
 
+const key_take = hush(300ms) + talk(1.1s)
+const key_then_quit = "key (1.1s): You found a key.\nquit (1.3s): Do you want to quit?\n"
+const door_line = "door (3s): The door is locked. Find the key."
+const has_click = "There is a click in it or just after it, so you may have meant to discard it."
+
 fn with_session(raw: [u8], text: Str, scene: fn()) {
   scenarios.run(main, autostart: false, files: [("raw", raw), ("script", text)], scene)
 }
@@ -60,6 +65,8 @@ fn listing(exit_code: u8, rows: [Str]) -> CommandResult {
 fn refusal(exit_code: u8, message: Str) -> CommandResult {
   CommandResult { exit_code, stderr: "voice-split: {message}\n" }
 }
+
+// Clips
 
 test "each line's clip is an exact slice, and the marked take is left out" with scenarios {
   with_session(render(one_retake), two_lines, () => {
@@ -97,6 +104,28 @@ test "a folder whose name is too long to find its draft gets the same clips" wit
   })
 }
 
+// This is enough for several cores to write, while the disk is flushed.
+fn with_many_lines(scene: fn()) {
+  take_once: List<Event> = [:speech(100ms), :quiet(300ms)]
+  lines = List.filled_by(34, index => "line_{index} (0.1s): Go")
+  with_session(render(take_once.repeat(lines.size)), lines.join("\n"), scene)
+}
+
+test "each of many clips is an exact slice" with scenarios {
+  with_many_lines(() => {
+    expect run_command(command).exit_code == 0
+    for index in 1..34 {
+      expect_clip(
+        "line_{index}",
+        400ms * index - 100ms,
+        400ms * index + if index < 33 { 250ms } else { 300ms },
+      )
+    }
+  })
+}
+
+// Double clicks
+
 test "a line whose only take is marked gets no clip" with scenarios {
   with_session(render(one_retake[..9]), two_lines, () => {
     expect run_command(command).exit_code == 1
@@ -121,26 +150,43 @@ test "a double click counts even if it comes in the echo of the bad take" with s
   })
 }
 
-test "a single click with a long echo casts doubt on the take before it" with scenarios {
-  events: List<Event> = [:quiet(1s), :speech(1s), :quiet(300ms), :click, :breath(250ms), :quiet(1s)]
-  with_session(render(events), "locked: The door is locked.", () => {
-    expect run_command(command).stdout.contains("you may have meant to discard it")
-  })
+type Noise = word | shout | breath | click | soft_click | dip | pause
+type Noises = List<Noise> where it.size <= 16
+
+table event_of(noise: Noise) -> Event {
+  :word       => :speech(400ms)
+  :shout      => :shout(90ms)
+  :breath     => :breath(150ms)
+  :click      => :click
+  :soft_click => :soft_click
+  :dip        => :quiet(20ms)
+  :pause      => :quiet(700ms)
 }
 
-test "a short word between two hard consonants gets its clip" with scenarios {
-  kick: List<Event> = [:soft_click, :quiet(20ms), :speech(150ms), :quiet(70ms), :soft_click]
-  silence: List<Event> = [:quiet(1s)]
-  with_session(render(silence + kick + silence), "kick: Kick", () => {
-    expect run_command(command).exit_code == 0
-    expect_clip("kick", 900ms, 1.5s)
-  })
-}
+test "whatever surrounds a marked take, the files are slices in order, and have none of it" (
+  before: Noises,
+  after: Noises,
+  is_noisy_room: Bool,
+) with scenarios {
+  set_time_limit(120s)
+  lead = before.map(event_of) + [:quiet(700ms)]
+  bad_take: List<Event> = [:speech(400ms), :quiet(300ms)] + sketch.double_click + [:quiet(700ms)]
+  from = 2 * sketch.scan(lead).sample_count
+  to = from + 2 * sketch.samples(910ms)
+  with_session(render(lead + bad_take + after.map(event_of)), "c: Go\na: Go\nb: Go", () => {
+    outcome = run_command("{command} --quiet-db {if is_noisy_room { -15 } else { -40 }}")
+    raw = read_file_bytes("raw") else panic("there's no recording")
+    clips = ["c", "a", "b"].filter_map(name => read_file_bytes("clips/{name}.wav"))
+    expect outcome.exit_code == if clips.size == 3 { 0 } else { 1 }
+    expect outcome.stdout.contains("No clip") == (clips.size < 3)
 
-test "a retake that starts in the echo of the double click is doubtful" with scenarios {
-  retake: List<Event> = [:breath(200ms), :speech(300ms), :quiet(50ms), :speech(1.5s), :quiet(1s)]
-  with_session(render(one_retake[..8] + retake), two_lines, () => {
-    expect run_command(command).stdout.contains("Check locked")
+    var end = 0
+    for clip in clips {
+      start = raw.find_bytes(clip[44..]) else panic("the clip isn't a slice")
+      expect end <= start
+      end = start + clip.size - 44
+      expect end <= from or to <= start
+    }
   })
 }
 
@@ -155,7 +201,7 @@ test "soft speech that runs into a double click spares the line before it" with 
   expect_after_stumble([:murmur(300ms)], 0, [
     "Wrote 2 clips for 2 lines. Discarded 1 take.",
     "1 item to check.",
-    "Item 1. Check yes, script line 1, at the start. There is a click in it or just after it, so you may have meant to discard it. The words are: Yes",
+    "Item 1. Check yes, script line 1, at the start. {has_click} The words are: Yes",
     "End of list.",
   ])
 }
@@ -176,6 +222,85 @@ test "a bad take that ends in soft speech may begin before a pause" with scenari
   ])
 }
 
+test "a clip is listed if a rustle takes the double click that follows it" with scenarios {
+  bad_take = hush(1.3s) + talk(1.3s) + hush(1.3s) + talk(100ms) + hush(30ms) + flat.double_click
+  raw = key_take + bad_take + hush(300ms)
+  with_session(raw, key_then_quit, () => {
+    expect run_flat() == listing(0, [
+      "Wrote 2 clips for 2 lines. Discarded 1 take.",
+      "1 item to check.",
+      "Item 1. Check quit, script line 2, at 2 seconds. {has_click} The words are: Do you want to quit?",
+      "End of list.",
+    ])
+  })
+}
+
+test "a retake that starts in the echo of the double click is doubtful" with scenarios {
+  retake: List<Event> = [:breath(200ms), :speech(300ms), :quiet(50ms), :speech(1.5s), :quiet(1s)]
+  with_session(render(one_retake[..8] + retake), two_lines, () => {
+    expect run_command(command).stdout.contains("Check locked")
+  })
+}
+
+// Telling clicks from speech
+
+test "a short word between two hard consonants gets its clip" with scenarios {
+  kick: List<Event> = [:soft_click, :quiet(20ms), :speech(150ms), :quiet(70ms), :soft_click]
+  silence: List<Event> = [:quiet(1s)]
+  with_session(render(silence + kick + silence), "kick: Kick", () => {
+    expect run_command(command).exit_code == 0
+    expect_clip("kick", 900ms, 1.5s)
+  })
+}
+
+test "a short word that starts abruptly gets its clip" with scenarios {
+  text = "up (0.2s): Up\nkey (1.1s): You found a key.\n"
+  raw = hush(300ms) + flat.abrupt_talk(180ms) + hush(1.3s) + talk(1.1s) + hush(300ms)
+  with_session(raw, text, () => {
+    expect run_flat()
+      == listing(0, ["Wrote 2 clips for 2 lines. Discarded 0 takes.", "Nothing to check."])
+    expect_clip("up", 200ms, 680ms)
+  })
+}
+
+test "a sentence with two pops gets its clip, and is listed with the clip before it"
+    with scenarios {
+  popped = hush(1.3s) + flat.click + talk(440ms) + flat.click + talk(840ms)
+  text = "key (1.1s): You found a key.\npick (1.3s): Pick up the potion.\n"
+  raw = key_take + popped + hush(300ms)
+  with_session(raw, text, () => {
+    expect run_flat() == listing(0, [
+      "Wrote 2 clips for 2 lines. Discarded 0 takes.",
+      "2 items to check.",
+      "Item 1. Check key, script line 1, at the start. {has_click} The words are: You found a key.",
+      "Item 2. Check pick, script line 2, at 2 seconds. {has_click} The words are: Pick up the potion.",
+      "End of list.",
+    ])
+  })
+}
+
+test "a single click with a long echo casts doubt on the take before it" with scenarios {
+  events: List<Event> = [:quiet(1s), :speech(1s), :quiet(300ms), :click, :breath(250ms), :quiet(1s)]
+  with_session(render(events), "locked: The door is locked.", () => {
+    expect run_command(command).stdout.contains("you may have meant to discard it")
+  })
+}
+
+test "a clip is listed if a double click is over its last word" with scenarios {
+  last_word = flat.click + talk(140ms, 15_420) + flat.click + talk(140ms, 15_420)
+  raw = key_take + hush(1.3s) + talk(1s, 15_420) + last_word + hush(300ms)
+  with_session(raw, key_then_quit, () => {
+    expect run_flat() == listing(0, [
+      "Wrote 2 clips for 2 lines. Discarded 0 takes.",
+      "1 item to check.",
+      "Item 1. Check quit, script line 2, at 2 seconds. {has_click} The words are: Do you want to quit?",
+      "End of list.",
+    ])
+  })
+}
+
+// Short lines and whispers
+
 const scrap_then_retake: List<Event> = [
   :quiet(100ms),
   :speech(120ms),
@@ -189,8 +314,6 @@ const scrap_then_retake: List<Event> = [
   :speech(3s),
   :quiet(100ms),
 ]
-
-const door_line = "door (3s): The door is locked. Find the key."
 
 test "a quick one-word line isn't discarded with the next line's bad take" with scenarios {
   expect_list(scrap_then_retake, "cave ({each("0.9", "1")}s): Cave.\n{door_line}", 0, [
@@ -240,143 +363,7 @@ test "a soft sound that's shorter, later or before the clip isn't listed" with s
   ])
 }
 
-type Noise = word | shout | breath | click | soft_click | dip | pause
-type Noises = List<Noise> where it.size <= 16
-
-table event_of(noise: Noise) -> Event {
-  :word       => :speech(400ms)
-  :shout      => :shout(90ms)
-  :breath     => :breath(150ms)
-  :click      => :click
-  :soft_click => :soft_click
-  :dip        => :quiet(20ms)
-  :pause      => :quiet(700ms)
-}
-
-test "whatever surrounds a marked take, the files are slices in order, and have none of it" (
-  before: Noises,
-  after: Noises,
-  is_noisy_room: Bool,
-) with scenarios {
-  set_time_limit(120s)
-  lead = before.map(event_of) + [:quiet(700ms)]
-  bad_take: List<Event> = [:speech(400ms), :quiet(300ms)] + sketch.double_click + [:quiet(700ms)]
-  from = 2 * sketch.scan(lead).sample_count
-  to = from + 2 * sketch.samples(910ms)
-  with_session(render(lead + bad_take + after.map(event_of)), "c: Go\na: Go\nb: Go", () => {
-    outcome = run_command("{command} --quiet-db {if is_noisy_room { -15 } else { -40 }}")
-    raw = read_file_bytes("raw") else panic("there's no recording")
-    clips = ["c", "a", "b"].filter_map(name => read_file_bytes("clips/{name}.wav"))
-    expect outcome.exit_code == if clips.size == 3 { 0 } else { 1 }
-    expect outcome.stdout.contains("No clip") == (clips.size < 3)
-
-    var end = 0
-    for clip in clips {
-      start = raw.find_bytes(clip[44..]) else panic("the clip isn't a slice")
-      expect end <= start
-      end = start + clip.size - 44
-      expect end <= from or to <= start
-    }
-  })
-}
-
-test "bad input is refused" with scenarios {
-  with_session(render([]), two_lines, () => {
-    expect run_command("x script clips --rate 8000") == refusal(2, "\"x\": no such file or folder")
-    expect run_command("raw script clips").exit_code == 2
-    expect run_command("raw script clips --rate 7999").exit_code == 2
-    expect run_command("{command} --quiet-db -12").stderr.contains("has to be above")
-
-    write_file("raw", "odd")
-    expect run_command(command) == refusal(2, recording.Problem.half_sample.message)
-    write_file("raw", wav.header(0, 8_000) else panic("an empty file fits"))
-    expect run_command(command) == refusal(2, recording.Problem.is_wav.message)
-    write_file("script", "a: One\nTwo")
-    expect run_command(command)
-      == refusal(2, "script line 2: expected a name, a colon and the words")
-    write_file("script", "# Nothing yet")
-    expect run_command(command) == refusal(2, "the script has no lines")
-  })
-}
-
-test "a folder that has files in it is left alone" with scenarios {
-  with_session(render(one_retake), two_lines, () => {
-    write_file("clips/start.wav", "edited by hand")
-    expect run_command(command) == refusal(3, "couldn't save the clips: clips: it already exists")
-    expect read_file("clips/start.wav") == "edited by hand"
-    expect read_file_bytes("clips/locked.wav") is none
-  })
-}
-
-test "an input that's named as the folder is left alone" with scenarios {
-  with_session(render(one_retake), two_lines, () => {
-    input = each("raw", "script")
-    contents = read_file_bytes(input)
-    expect run_command("raw script {input} --rate 8000").exit_code == 3
-    expect read_file_bytes(input) == contents
-  })
-}
-
-test "a clip that can't be written is named, and nothing is saved" with scenarios {
-  name = "x".repeat(300)
-  with_session(render(one_retake), two_lines.replace("locked:", "{name}:"), () => {
-    expect run_command(command)
-      == refusal(3, "couldn't save the clips: {name}.wav: the path or the operation is invalid")
-    expect read_file_bytes("clips/start.wav") is none
-  })
-}
-
-test "whatever fails, the folder is whole or isn't there" with scenarios {
-  with_session(render(one_retake), two_lines, () => check_all_or_nothing(command))
-}
-
-// This is enough for several cores to write, while the disk is flushed.
-fn with_many_lines(scene: fn()) {
-  take_once: List<Event> = [:speech(100ms), :quiet(300ms)]
-  lines = List.filled_by(34, index => "line_{index} (0.1s): Go")
-  with_session(render(take_once.repeat(lines.size)), lines.join("\n"), scene)
-}
-
-test "each of many clips is an exact slice" with scenarios {
-  with_many_lines(() => {
-    expect run_command(command).exit_code == 0
-    for index in 1..34 {
-      expect_clip(
-        "line_{index}",
-        400ms * index - 100ms,
-        400ms * index + if index < 33 { 250ms } else { 300ms },
-      )
-    }
-  })
-}
-
-test "a disk that fills up among many clips gets none, until there's room" with scenarios {
-  with_many_lines(() => {
-    room = each(0, 5_000, 40_000, 100_000, 180_000)
-    scenarios.main_host().edit_disk((edit disk) => { disk.free_bytes = room })
-    refused = run_command(command)
-    expect refused.exit_code == 3 and refused.stderr.ends_with(": the disk is full\n")
-    expect read_file_bytes("clips/line_0.wav") is none
-
-    scenarios.main_host().edit_disk((edit disk) => { disk.free_bytes = 1 << 30 })
-    expect run_command(command).exit_code == 0
-    expect_clip("line_20", 7.9s, 8.25s)
-  })
-}
-
-// A full disk is left to the test above. Here the simulation may cut the power at a flush and run
-// the command again while the disk is still full, and then expect it to succeed.
-test "whatever fails while many clips are written, the folder is whole or isn't there"
-    with scenarios {
-  set_time_limit(300s)
-  with_many_lines(() => check_all_or_nothing(command, except: [:disk_full]))
-}
-
-test "two runs into one folder act as if one came after the other" with scenarios {
-  with_session(render(one_retake), two_lines, () => {
-    check_concurrent(command, "raw script clips --rate 9000", busy: ["busy"])
-  })
-}
+// Fixes
 
 const three_lines = "open (0.5s): Open\ndoor (2s): The door is locked.\nquit (0.5s): Quit\n"
 
@@ -497,6 +484,8 @@ test "fixes that can't be read or obeyed are refused, and nothing is written" wi
   })
 }
 
+// Parts
+
 // The menu is read first, with a bad take from 2.1 to 2.6 seconds. The story is read from 7 to
 // 10.3, and the end is at 10.8.
 const menu_then_story = concat([
@@ -603,23 +592,6 @@ test "a piece that's mostly outside the part isn't listed" with scenarios {
   })
 }
 
-const key_take = hush(300ms) + talk(1.1s)
-const key_then_quit = "key (1.1s): You found a key.\nquit (1.3s): Do you want to quit?\n"
-const has_click = "There is a click in it or just after it, so you may have meant to discard it."
-
-test "a clip is listed if a rustle takes the double click that follows it" with scenarios {
-  bad_take = hush(1.3s) + talk(1.3s) + hush(1.3s) + talk(100ms) + hush(30ms) + flat.double_click
-  raw = key_take + bad_take + hush(300ms)
-  with_session(raw, key_then_quit, () => {
-    expect run_flat() == listing(0, [
-      "Wrote 2 clips for 2 lines. Discarded 1 take.",
-      "1 item to check.",
-      "Item 1. Check quit, script line 2, at 2 seconds. {has_click} The words are: Do you want to quit?",
-      "End of list.",
-    ])
-  })
-}
-
 const near_edge = "Speech outside the part is close to it, so it may not be a whole take."
 
 test "a clip is listed if --to divides its bad take, until it's pinned" with scenarios {
@@ -674,41 +646,84 @@ test "a pin that reaches outside the part is refused, and a drop isn't" with sce
   })
 }
 
-test "a short word that starts abruptly gets its clip" with scenarios {
-  text = "up (0.2s): Up\nkey (1.1s): You found a key.\n"
-  raw = hush(300ms) + flat.abrupt_talk(180ms) + hush(1.3s) + talk(1.1s) + hush(300ms)
-  with_session(raw, text, () => {
-    expect run_flat()
-      == listing(0, ["Wrote 2 clips for 2 lines. Discarded 0 takes.", "Nothing to check."])
-    expect_clip("up", 200ms, 680ms)
+// Bad input
+
+test "bad input is refused" with scenarios {
+  with_session(render([]), two_lines, () => {
+    expect run_command("x script clips --rate 8000") == refusal(2, "\"x\": no such file or folder")
+    expect run_command("raw script clips").exit_code == 2
+    expect run_command("raw script clips --rate 7999").exit_code == 2
+    expect run_command("{command} --quiet-db -12").stderr.contains("has to be above")
+
+    write_file("raw", "odd")
+    expect run_command(command) == refusal(2, recording.Problem.half_sample.message)
+    write_file("raw", wav.header(0, 8_000) else panic("an empty file fits"))
+    expect run_command(command) == refusal(2, recording.Problem.is_wav.message)
+    write_file("script", "a: One\nTwo")
+    expect run_command(command)
+      == refusal(2, "script line 2: expected a name, a colon and the words")
+    write_file("script", "# Nothing yet")
+    expect run_command(command) == refusal(2, "the script has no lines")
   })
 }
 
-test "a sentence with two pops gets its clip, and is listed with the clip before it"
+// Saving the folder
+
+test "a folder that has files in it is left alone" with scenarios {
+  with_session(render(one_retake), two_lines, () => {
+    write_file("clips/start.wav", "edited by hand")
+    expect run_command(command) == refusal(3, "couldn't save the clips: clips: it already exists")
+    expect read_file("clips/start.wav") == "edited by hand"
+    expect read_file_bytes("clips/locked.wav") is none
+  })
+}
+
+test "an input that's named as the folder is left alone" with scenarios {
+  with_session(render(one_retake), two_lines, () => {
+    input = each("raw", "script")
+    contents = read_file_bytes(input)
+    expect run_command("raw script {input} --rate 8000").exit_code == 3
+    expect read_file_bytes(input) == contents
+  })
+}
+
+test "a clip that can't be written is named, and nothing is saved" with scenarios {
+  name = "x".repeat(300)
+  with_session(render(one_retake), two_lines.replace("locked:", "{name}:"), () => {
+    expect run_command(command)
+      == refusal(3, "couldn't save the clips: {name}.wav: the path or the operation is invalid")
+    expect read_file_bytes("clips/start.wav") is none
+  })
+}
+
+test "whatever fails, the folder is whole or isn't there" with scenarios {
+  with_session(render(one_retake), two_lines, () => check_all_or_nothing(command))
+}
+
+test "a disk that fills up among many clips gets none, until there's room" with scenarios {
+  with_many_lines(() => {
+    room = each(0, 5_000, 40_000, 100_000, 180_000)
+    scenarios.main_host().edit_disk((edit disk) => { disk.free_bytes = room })
+    refused = run_command(command)
+    expect refused.exit_code == 3 and refused.stderr.ends_with(": the disk is full\n")
+    expect read_file_bytes("clips/line_0.wav") is none
+
+    scenarios.main_host().edit_disk((edit disk) => { disk.free_bytes = 1 << 30 })
+    expect run_command(command).exit_code == 0
+    expect_clip("line_20", 7.9s, 8.25s)
+  })
+}
+
+// A full disk is left to the test above. Here the simulation may cut the power at a flush and run
+// the command again while the disk is still full, and then expect it to succeed.
+test "whatever fails while many clips are written, the folder is whole or isn't there"
     with scenarios {
-  popped = hush(1.3s) + flat.click + talk(440ms) + flat.click + talk(840ms)
-  text = "key (1.1s): You found a key.\npick (1.3s): Pick up the potion.\n"
-  raw = key_take + popped + hush(300ms)
-  with_session(raw, text, () => {
-    expect run_flat() == listing(0, [
-      "Wrote 2 clips for 2 lines. Discarded 0 takes.",
-      "2 items to check.",
-      "Item 1. Check key, script line 1, at the start. {has_click} The words are: You found a key.",
-      "Item 2. Check pick, script line 2, at 2 seconds. {has_click} The words are: Pick up the potion.",
-      "End of list.",
-    ])
-  })
+  set_time_limit(300s)
+  with_many_lines(() => check_all_or_nothing(command, except: [:disk_full]))
 }
 
-test "a clip is listed if a double click is over its last word" with scenarios {
-  last_word = flat.click + talk(140ms, 15_420) + flat.click + talk(140ms, 15_420)
-  raw = key_take + hush(1.3s) + talk(1s, 15_420) + last_word + hush(300ms)
-  with_session(raw, key_then_quit, () => {
-    expect run_flat() == listing(0, [
-      "Wrote 2 clips for 2 lines. Discarded 0 takes.",
-      "1 item to check.",
-      "Item 1. Check quit, script line 2, at 2 seconds. {has_click} The words are: Do you want to quit?",
-      "End of list.",
-    ])
+test "two runs into one folder act as if one came after the other" with scenarios {
+  with_session(render(one_retake), two_lines, () => {
+    check_concurrent(command, "raw script clips --rate 9000", busy: ["busy"])
   })
 }
