@@ -27,7 +27,9 @@ const one_retake: List<Event> = [
 ]
 
 const key_take = hush(300ms) + talk(1.1s)
-const key_then_quit = "key (1.1s): You found a key.\nquit (1.3s): Do you want to quit?\n"
+const key_and_quit_takes = key_take + hush(1.3s) + talk(1.3s)
+const key_line = "key (1.1s): You found a key.\n"
+const key_then_quit = "{key_line}quit (1.3s): Do you want to quit?\n"
 const door_line = "door (3s): The door is locked. Find the key."
 const has_click = "There is a click in it or just after it, so you may have meant to discard it."
 
@@ -49,6 +51,12 @@ fn expect_clip(name: Str, from: Duration, to: Duration) {
 fn expect_same_files(folder: Str, names: [Str]) {
   for name in names {
     expect read_file_bytes("{folder}/{name}") == read_file_bytes("clips/{name}")
+  }
+}
+
+fn expect_nothing_saved(first_clip: Str) {
+  for name in [first_clip, "doubts.txt", "takes.txt"] {
+    expect read_file_bytes("clips/{name}") is none
   }
 }
 
@@ -124,6 +132,31 @@ test "each of many clips is an exact slice" with scenarios {
   })
 }
 
+test "a clip is listed if the recording starts in its speech" with scenarios {
+  with_session(talk(1.1s) + hush(1.3s) + talk(1.3s) + hush(300ms), key_then_quit, () => {
+    expect run_flat() == listing(0, [
+      "Wrote 2 clips for 2 lines. Discarded 0 takes.",
+      "1 item to check.",
+      "Item 1. Check key, script line 1, at the start. The recording starts or stops in the middle of it. The words are: You found a key.",
+      "End of list.",
+    ])
+    expect_clip("key", 0s, 1.3s)
+  })
+}
+
+test "lines that weren't read get no clips, and share one item" with scenarios {
+  text = "{key_line}tale (9s): Once upon a time.\nend (9s): The end.\n"
+  with_session(key_take + hush(300ms), text, () => {
+    expect run_flat() == listing(1, [
+      "Wrote 1 clip for 3 lines. Discarded 0 takes.",
+      "Few pauses were found. If you read the whole script, raise the quiet level.",
+      "1 item to check.",
+      "Item 1. No clips for 2 lines, from tale, script line 2, to end, script line 3.",
+      "End of list.",
+    ])
+  })
+}
+
 // Double clicks
 
 test "a line whose only take is marked gets no clip" with scenarios {
@@ -131,6 +164,16 @@ test "a line whose only take is marked gets no clip" with scenarios {
     expect run_command(command).exit_code == 1
     expect_clip("start", 400ms, 1.4s)
     expect read_file_bytes("clips/locked.wav") is none
+  })
+}
+
+test "a double click discards back to the last pause of --min-gap" with scenarios {
+  bad_take = hush(3s) + talk(500ms) + hush(1.2s) + talk(400ms) + hush(400ms) + flat.double_click
+  with_session(key_take + bad_take + hush(2s) + talk(1.3s) + hush(300ms), key_then_quit, () => {
+    expect run_flat("--min-gap 1.5s")
+      == listing(0, ["Wrote 2 clips for 2 lines. Discarded 1 take.", "Nothing to check."])
+    expect read_file("clips/takes.txt")
+      == "key: 0.30 to 1.40\n# Discarded 4.40 to 6.50\nquit: 9.07 to 10.37\n"
   })
 }
 
@@ -254,7 +297,7 @@ test "a short word between two hard consonants gets its clip" with scenarios {
 }
 
 test "a short word that starts abruptly gets its clip" with scenarios {
-  text = "up (0.2s): Up\nkey (1.1s): You found a key.\n"
+  text = "up (0.2s): Up\n{key_line}"
   raw = hush(300ms) + flat.abrupt_talk(180ms) + hush(1.3s) + talk(1.1s) + hush(300ms)
   with_session(raw, text, () => {
     expect run_flat()
@@ -266,7 +309,7 @@ test "a short word that starts abruptly gets its clip" with scenarios {
 test "a sentence with two pops gets its clip, and is listed with the clip before it"
     with scenarios {
   popped = hush(1.3s) + flat.click + talk(440ms) + flat.click + talk(840ms)
-  text = "key (1.1s): You found a key.\npick (1.3s): Pick up the potion.\n"
+  text = "{key_line}pick (1.3s): Pick up the potion.\n"
   raw = key_take + popped + hush(300ms)
   with_session(raw, text, () => {
     expect run_flat() == listing(0, [
@@ -274,6 +317,17 @@ test "a sentence with two pops gets its clip, and is listed with the clip before
       "2 items to check.",
       "Item 1. Check key, script line 1, at the start. {has_click} The words are: You found a key.",
       "Item 2. Check pick, script line 2, at 2 seconds. {has_click} The words are: Pick up the potion.",
+      "End of list.",
+    ])
+  })
+}
+
+test "a single click discards nothing, and the clip before it is listed" with scenarios {
+  with_session(key_and_quit_takes + hush(400ms) + flat.click + hush(300ms), key_then_quit, () => {
+    expect run_flat() == listing(0, [
+      "Wrote 2 clips for 2 lines. Discarded 0 takes.",
+      "1 item to check.",
+      "Item 1. Check quit, script line 2, at 2 seconds. {has_click} The words are: Do you want to quit?",
       "End of list.",
     ])
   })
@@ -478,9 +532,7 @@ test "fixes that can't be read or obeyed are refused, and nothing is written" wi
     )
     expect run_command("{command} --fixes x") == refusal(2, "\"x\": no such file or folder")
     expect run_command("{command} --fixes raw").exit_code == 2
-    for name in ["open.wav", "doubts.txt", "takes.txt"] {
-      expect read_file_bytes("clips/{name}") is none
-    }
+    expect_nothing_saved("open.wav")
   })
 }
 
@@ -564,9 +616,7 @@ test "a bad part, or a fix outside the part, is refused and nothing is written" 
   with_session(menu_then_story, story, () => {
     write_file("outside", "quit: 9.80 to 10.30\ndoor: 4.50 to 5.40\n")
     expect run_flat(options) == refusal(2, message)
-    for name in ["door.wav", "doubts.txt", "takes.txt"] {
-      expect read_file_bytes("clips/{name}") is none
-    }
+    expect_nothing_saved("door.wav")
   })
 }
 
@@ -579,6 +629,17 @@ test "a piece that the part's edge cuts is left out, and listed if it seems to b
       "2 items to check.",
       "Item 1. No clip for door, script line 1. The words are: The door is locked.",
       "Item 2. Speech at 7 seconds was left out, since it runs outside the part. It lasts 1.5 seconds.",
+      "End of list.",
+    ])
+  })
+}
+
+test "speech that's left out at the part's edge doesn't change the exit code" with scenarios {
+  with_session(key_and_quit_takes + hush(300ms), key_line, () => {
+    expect run_flat("--to 3.7") == listing(0, [
+      "Wrote 1 clip for 1 line. Discarded 0 takes.",
+      "1 item to check.",
+      "Item 1. Speech at 2 seconds was left out, since it runs outside the part. It lasts 1.3 seconds.",
       "End of list.",
     ])
   })
@@ -667,6 +728,21 @@ test "bad input is refused" with scenarios {
   })
 }
 
+test "nothing is written for a repeated name, or for half a sample" with scenarios {
+  (raw, text, message) = each(
+    (
+      hush(100ms),
+      "{key_line}\nKey: Another key.\n",
+      "script line 3: an earlier line has the same name, ignoring case",
+    ),
+    (hush(100ms) + [' '], "{key_line}", recording.Problem.half_sample.message),
+  )
+  with_session(raw, text, () => {
+    expect run_flat() == refusal(2, message)
+    expect_nothing_saved("key.wav")
+  })
+}
+
 // Saving the folder
 
 test "a folder that has files in it is left alone" with scenarios {
@@ -675,6 +751,14 @@ test "a folder that has files in it is left alone" with scenarios {
     expect run_command(command) == refusal(3, "couldn't save the clips: clips: it already exists")
     expect read_file("clips/start.wav") == "edited by hand"
     expect read_file_bytes("clips/locked.wav") is none
+  })
+}
+
+test "a second run leaves the first one's folder as it was" with scenarios {
+  with_session(key_and_quit_takes + hush(400ms) + flat.click + hush(300ms), key_then_quit, () => {
+    expect run_flat().exit_code == 0 and run_flat(folder: "untouched").exit_code == 0
+    expect run_flat() == refusal(3, "couldn't save the clips: clips: it already exists")
+    expect_same_files("untouched", ["key.wav", "quit.wav", "doubts.txt", "takes.txt"])
   })
 }
 
