@@ -1,10 +1,8 @@
-import ./script
 import ./sketch { Event, double_click }
+import ./trial
 
 fn doubts_in(events: [Event], text: Str, fixes: Str? = none) -> List<List<Doubt>> {
-  lines = script.parse(text)
-  scan = sketch.scan(events)
-  find(session.split(lines, scan, sketch.settings, fixes))
+  find(trial.split(sketch.scan(events), text, fixes: fixes))
 }
 
 // Records one line that's expected to take a second, with quiet around it.
@@ -85,8 +83,7 @@ test "a whisper counts even if each of its pieces peaks at once, as a tick does"
     :breath(100ms),
   ])
   for edit piece in scan.sounds[1..] { piece.peak_at = piece.start }
-  lines = script.parse("a (1s): A")
-  expect find(session.split(lines, scan, sketch.settings)) == [[:lost_whisper]]
+  expect find(trial.split(scan, "a (1s): A")) == [[:lost_whisper]]
 }
 
 test "a lip smack doesn't hide the whisper after it" {
@@ -116,8 +113,7 @@ test "a pause that would divide a word divides a whisper" {
     :quiet(dip),
     :breath(150ms),
   ]
-  lines = script.parse("a (1s): A")
-  split = session.split(lines, sketch.scan(events), session.Settings { ..sketch.settings, min_gap })
+  split = trial.split(sketch.scan(events), "a (1s): A", min_gap: min_gap)
   expect find(split)[0].has(:lost_whisper) == (dip < pause)
 }
 
@@ -136,8 +132,7 @@ test "a whisper is in its clip, or is doubted just if it's soon and long enough"
   whisper_end = sketch.scan(events).sample_count
   events += [:quiet(300ms), :speech(4s), :quiet(1s)]
 
-  lines = script.parse("a (1s): A\nb (4s): B")
-  split = session.split(lines, sketch.scan(events), sketch.settings)
+  split = trial.split(sketch.scan(events), "a (1s): A\nb (4s): B")
   is_left_out = split.clips[0].end < whisper_end
   expect is_left_out == (wait >= 200)
 
@@ -156,8 +151,7 @@ test "a pinned clip keeps just its doubts about a click, an echo, the ends and a
   bad_take: List<Event> = [:quiet(300ms), :speech(1s), :quiet(300ms)] + double_click
   var scan = sketch.scan(double_click + [:quiet(100ms), :speech(5s)] + bad_take)
   scan.sounds[1].end += sketch.samples(60ms)
-  lines = script.parse("a (1s): A")
-  expect find(session.split(lines, scan, sketch.settings, "a: 0 to 5.5")) == [[:in_echo]]
+  expect find(trial.split(scan, "a (1s): A", fixes: "a: 0 to 5.5")) == [[:in_echo]]
 }
 
 test "that a fix changed a clip is its first doubt" {

@@ -104,7 +104,7 @@ fn run(options: Options) -> u8 {
   proof split.counts_its_clips()
   listed = saving.save(options.folder.path(), source, split)
   Console.print(listed.trim_end())
-  if split.clips.size < lines.size { some_lines_missing } else { 0 }
+  if split.clips.size < split.lines.size { some_lines_missing } else { 0 }
 }
 
 fn complain(exit_code: u8, message: Str) -> u8 {

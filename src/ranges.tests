@@ -1,3 +1,5 @@
+import ./trial
+
 fn piece_in_ms(start: Int, end: Int) -> Piece {
   Piece { start: start * 8, end: end * 8, is_marked: false }
 }
@@ -5,8 +7,7 @@ fn piece_in_ms(start: Int, end: Int) -> Piece {
 const three = [piece_in_ms(300, 460), piece_in_ms(2_100, 4_100), piece_in_ms(5_400, 7_800)]
 
 fn picked(text: Str, pieces: [Piece] = three) -> (Int, Int) {
-  range = parse(text, 8_000) else panic("expected a range")
-  span = range.pick(pieces, 8_000)
+  span = trial.range(text).pick(pieces, 8_000)
   (span.first, span.end)
 }
 
@@ -66,8 +67,7 @@ test "a piece's own times pick just it, even among the shortest and closest piec
 }
 
 fn held_by(text: Str) -> List<Piece> {
-  range = parse(text, 8_000) else panic("expected a range")
-  span = range.held(three, 8_000)
+  span = trial.range(text).held(three, 8_000)
   three[span.first..span.end]
 }
 

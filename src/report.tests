@@ -1,9 +1,8 @@
 import ./sketch { Event }
+import ./trial
 
 fn report_on(events: [Event], script_text: Str, fixes: Str? = none) -> List<Text> {
-  lines = script.parse(script_text)
-  scan = sketch.scan(events)
-  listed = text(session.split(lines, scan, sketch.settings, fixes))
+  listed = text(trial.split(sketch.scan(events), script_text, fixes: fixes))
   listed.lines().map(row => "{row}")
 }
 
@@ -77,8 +76,7 @@ test "of takes that are evenly spaced, each is marked, in a clip or listed as un
     }
   }
 
-  lines = script.parse("a (1s): Ay\nb (3s): Bee\nc (2s): Sea\nd (4s): Dee")
-  split = session.split(lines, sketch.scan(events), sketch.settings)
+  split = trial.split(sketch.scan(events), "a (1s): Ay\nb (3s): Bee\nc (2s): Sea\nd (4s): Dee")
   listed = text(split)
   var told = split.matched.reading.takes.map(kept => kept.span)
   for first in 0..takes.size {

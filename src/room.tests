@@ -1,5 +1,6 @@
 // Plays a sketch in a room that echoes, so that its sounds may run together, and scans the result.
 import ./envelope
+import ./mix { Layer }
 import ./recording
 import ./runs { Scan }
 import ./sketch { Event }
@@ -15,6 +16,8 @@ pub data Room {
 pub const dry = Room { echo: 0, echo_ms: 1 }
 
 pub fn Room.scan(self, events: [Event]) -> Scan { @scan_levels(events.flat_map(levels_of)) }
+
+pub fn Room.scan_mix(self, layers: [Layer]) -> Scan { @scan_levels(mix.levels(layers)) }
 
 pub fn Room.scan_levels(self, levels: [F64]) -> Scan {
   decay = F64(0.001).pow(1.0 / F64(sketch.samples(1ms * @echo_ms)))

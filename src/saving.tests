@@ -1,17 +1,16 @@
 import system { FakeDisk }
 import tasks
 import unix { FakeProcess, Process }
-import ./script
 import ./sketch
+import ./trial
 
 with Fs, Disk, FileInfo, FileControl = FakeDisk.new(), Process = FakeProcess.new()
 
 test "nothing is saved if the recording is edited after its scan, even in place" {
   io.save("raw", sketch.render([:quiet(300ms), :speech(700ms), :quiet(300ms)]))
-  lines = script.parse("start: New game")
   source = recording.open("raw")
   scan = source.scan(sketch.quiet_level, sketch.click_level, sketch.rate)
-  split = session.split(lines, scan, sketch.settings)
+  split = trial.split(scan, "start: New game")
   _ = save("before", source, split)
 
   _ = tasks.sleep(1s)

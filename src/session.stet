@@ -22,7 +22,7 @@ pub data Settings {
 
 // Only `split` makes one, so the report and the save can rely on its claims.
 pub type Session {
-  pub readonly lines: [Line],
+  pub readonly lines: List<Line>,
   pub readonly sounds: List<Sound>,
   pub readonly sample_count: Size,
   pub readonly rate: Rate,
@@ -101,7 +101,7 @@ spec fn is_in_part(phrase: Phrase, sounds: [Sound], settings: Settings) -> Bool 
 }
 
 pub fn split(
-  lines: [Line],
+  take lines: List<Line>,
   take scan: Scan,
   settings: Settings,
   fixes_text: Str? = none,

@@ -7,15 +7,12 @@ import ./report
 import ./room { Room }
 import ./sketch { Event }
 import ./takes as takes_file
+import ./trial { after_two_takes, good, good_then_bad, one_line, quit_take, two_lines }
 
 type WaitMs = Int where 0 <= it <= 800
 type RustleMs = Int where 0 <= it <= 60
 type SpacingMs = Int where 170 <= it <= 500  // Even the loudest echo dips between these clicks.
 type ClickCount = Int where 2 <= it <= 4
-
-const two_lines = "a (1s): Ay\nb (2s): Bee"
-const good: List<Event> = [:quiet(500ms), :speech(1s), :quiet(1.5s)]
-const good_then_bad: List<Event> = good + [:speech(2s)]
 
 test "in any room, and however soon it comes, a double click discards just the take before it" (
   place: Room,
@@ -26,8 +23,7 @@ test "in any room, and however soon it comes, a double click discards just the t
 ) {
   click: List<Event> = [:breath(1ms * rustle), :click, :quiet(1ms * spacing)]
   events = good_then_bad + [:quiet(1ms * wait)] + click.repeat(count) + [:quiet(1s)]
-  lines = script.parse(two_lines)
-  found = split(lines, place.scan(events), sketch.settings)
+  found = trial.split(place.scan(events), two_lines)
   expect found.clips.map(clip => (clip.line, clip.start)) == [(0, sketch.samples(400ms))]
   expect found.matched.reading.discards.size == 1 and found.matched.reading.extras.is_empty()
 }
@@ -42,10 +38,9 @@ test "in any room and any voice, a double click after a stumble spares the good 
   count: ClickCount,
 ) {
   click: List<Event> = [:click, :quiet(1ms * spacing)]
-  lines = script.parse(two_lines)
   for stumble in [Event.murmur(1ms * ms), Event.speech(1ms * ms)] {
     events = good + [stumble, :quiet(1ms * wait)] + click.repeat(count) + [:quiet(1s)]
-    found = split(lines, place.scan(events), sketch.settings)
+    found = trial.split(place.scan(events), two_lines)
     expect found.clips is [clip] and clip.line == 0 and clip.end < sketch.scan(good).sample_count
   }
 }
@@ -61,8 +56,7 @@ test "a take is doubted if soft speech then runs into a double click, and discar
   smack: List<Event> = if has_smack { [:tick, :quiet(150ms)] } else { [] }
   lead_in: List<Event> = [:murmur(1ms * voiced_ms), :breath(1ms * faint_ms)]
   events = good + smack + lead_in + [:click, :quiet(170ms), :click, :quiet(1s)]
-  lines = script.parse(two_lines)
-  found = doubts.find(split(lines, place.scan(events), sketch.settings))
+  found = doubts.find(trial.split(place.scan(events), two_lines))
   if voiced_ms > 0 and voiced_ms + faint_ms >= 300 {
     expect found is [kept] and kept.has(:possible_marker)
   } else {
@@ -85,8 +79,7 @@ test "in any room, a take that's followed by loud clicks is discarded or doubted
   attempt: Attempt,
 ) {
   events = good_then_bad + [:quiet(1ms * wait)] + clicks_of(attempt) + [:quiet(1s)]
-  lines = script.parse(two_lines)
-  found = doubts.find(split(lines, place.scan(events), sketch.settings))
+  found = doubts.find(trial.split(place.scan(events), two_lines))
   expect found.size == 1 or found[1].has(:possible_marker)
 }
 
@@ -99,8 +92,7 @@ test "in any room, speech alone is never taken for a click" (place: Room, said: 
     events += [if is_loud { :shout(1ms * ms) } else { :speech(1ms * ms) }, :quiet(1ms * dip)]
   }
 
-  lines = script.parse(two_lines)
-  expect split(lines, place.scan(events), sketch.settings).roles.all(role => role is :voice)
+  expect trial.split(place.scan(events), two_lines).roles.all(role => role is :voice)
 }
 
 type GapMs = Int where 20 <= it <= 300
@@ -115,8 +107,7 @@ test "however soft clicks fall among syllables, each syllable is still heard" (s
     events += [:speech(1ms * ms), :quiet(1ms * gap), :soft_click, :quiet(1ms * gap)]
   }
 
-  lines = script.parse(two_lines)
-  heard = split(lines, sketch.scan(events), sketch.settings).timings
+  heard = trial.split(sketch.scan(events), two_lines).timings
   expect starts.all(start => heard.any(phrase => phrase.start <= start < phrase.end))
 }
 
@@ -128,28 +119,18 @@ test "in any room, and however soon it starts, a retake's clip is whole or doubt
 ) {
   lead = good_then_bad + [:quiet(1s)] + sketch.double_click + [:quiet(1ms * wait)]
   events = lead + [:speech(1ms * first_word), :quiet(1ms * gap), :speech(1.8s), :quiet(1s)]
-  lines = script.parse(two_lines)
-  found = split(lines, place.scan(events), sketch.settings)
+  found = trial.split(place.scan(events), two_lines)
   if found.clips is [_, retake] {
     expect retake.start <= sketch.scan(lead).sample_count or not doubts.find(found)[1].is_empty()
   }
 }
 
-fn settings_for(part: Str) -> Settings {
-  Settings {
-    ..sketch.settings,
-    part: ranges.parse(part, sketch.rate) else panic("expected a range"),
-  }
-}
-
 // Returns the list and takes.txt.
 fn split_part(events: [Event], text: Str, part: Str, fixes_text: Str? = none) -> (Text, Text) {
-  lines = script.parse(text)
-  found = split(lines, sketch.scan(events), settings_for(part), fixes_text)
+  found = trial.split(sketch.scan(events), text, part, fixes_text)
   (report.text(found), takes_file.text(found))
 }
 
-const one_line = "a (1s): Ay"
 const one_good_clip = "Wrote 1 clip for 1 line. Discarded 0 takes.\nNothing to check.\n"
 
 test "a better take outside the part isn't used, and a bad one there isn't counted" {
@@ -171,9 +152,8 @@ test "a single click after the part casts doubt on its last clip, unless speech 
 
 test "a clip's quiet stops short of the speech outside the part" {
   events: List<Event> = [:speech(1s), :quiet(300ms), :speech(1s), :quiet(300ms), :speech(1s)]
-  lines = script.parse(one_line)
   part = each("1.4 to 2.2", "1.3 to 2.3", "0.7 to 2.9")
-  expect split(lines, sketch.scan(events), settings_for(part)).clips
+  expect trial.split(sketch.scan(events), one_line, part).clips
     == [Clip { line: 0, start: sketch.samples(1.2s), end: sketch.samples(2.45s) }]
 }
 
@@ -235,6 +215,10 @@ fn events_of(remarks: [Remark]) -> List<Event> {
 
 const six_lines = "a: Go\nb: The door is locked.\nc: Find the key.\nd: No\ne: Turn left.\nf: Quit"
 
+fn part_between(from: Int, to: Int) -> Text {
+  "{seconds_in(from, sketch.rate)} to {seconds_in(to, sketch.rate)}"
+}
+
 test "other scripts, at any pace, leave a part's answer as it would be with silence around it" (
   earlier: Remarks,
   wanted: Remarks,
@@ -244,12 +228,11 @@ test "other scripts, at any pace, leave a part's answer as it would be with sile
   middle = [Event.quiet(2s)] + events_of(wanted) + [:quiet(2s)]
   from = sketch.scan(before).sample_count
   to = from + sketch.scan(middle).sample_count
-  part = "{seconds_in(from, sketch.rate)} to {seconds_in(to, sketch.rate)}"
+  part = part_between(from, to)
 
-  lines = script.parse(six_lines)
-  found = split(lines, sketch.scan(before + middle + after), settings_for(part))
+  found = trial.split(sketch.scan(before + middle + after), six_lines, part)
   silence = before.map(event => Event.quiet(event.shape().0))
-  alone = split(lines, sketch.scan(silence + middle), sketch.settings)
+  alone = trial.split(sketch.scan(silence + middle), six_lines)
   expect found.clips == alone.clips and found.matched == alone.matched
   expect report.text(found) == report.text(alone)
   expect takes_file.text(found) == takes_file.text(alone)
@@ -257,16 +240,19 @@ test "other scripts, at any pace, leave a part's answer as it would be with sile
 
 type Thousandths = Int where 0 <= it <= 1_000
 
+// Returns the samples that lie these shares of the way through a recording, in order.
+fn samples_at(edges: (Thousandths, Thousandths), sample_count: Size) -> (Int, Int) {
+  (sample_count * min(edges.0, edges.1) / 1_000, sample_count * max(edges.0, edges.1) / 1_000 + 1)
+}
+
 test "wherever a part's edges fall, its clips are whole, good and in it, and can be made again" (
   said: Remarks,
   edges: (Thousandths, Thousandths),
 ) {
   scan = sketch.scan(events_of(said))
-  from = scan.sample_count * min(edges.0, edges.1) / 1_000
-  to = scan.sample_count * max(edges.0, edges.1) / 1_000 + 1
-  settings = settings_for("{seconds_in(from, sketch.rate)} to {seconds_in(to, sketch.rate)}")
-  lines = script.parse(six_lines)
-  found = split(lines, scan, settings)
+  (from, to) = samples_at(edges, scan.sample_count)
+  part = part_between(from, to)
+  found = trial.split(scan, six_lines, part)
 
   leeway = sketch.samples(100ms)
   for at, speech in scan.sounds.filter(sound => sound.peak < sketch.click_level) {
@@ -276,25 +262,8 @@ test "wherever a part's edges fall, its clips are whole, good and in it, and can
     expect from - leeway <= speech.start and speech.end <= to + leeway
   }
 
-  expect split(lines, scan, settings, takes_file.text(found)).clips == found.clips
-  expect split(lines, scan, settings, "").clips == found.clips
-}
-
-const three_lines = "door: The door is locked.\nkey: You found a key.\nquit: Do you want to quit?"
-const two_takes: List<Layer> = [voice(1s, 2.3s), voice(3.3s, 4.4s)]
-const quit_take = voice(5.4s, 6.7s)
-
-// Returns the last rows of takes.txt, and each clip's doubts, when `layers` follow two good takes.
-fn after_two_takes(
-  layers: [Layer],
-  place: Room = room.dry,
-  part: Str = "0 to 99",
-  fixes_text: Str? = none,
-) -> (Text, List<List<doubts.Doubt>>) {
-  lines = script.parse(three_lines)
-  scan = place.scan_levels(mix.levels(two_takes + layers))
-  found = split(lines, scan, settings_for(part), fixes_text)
-  (takes_file.text(found).lines()[2..].join("\n"), doubts.find(found))
+  expect trial.split(scan, six_lines, part, takes_file.text(found)).clips == found.clips
+  expect trial.split(scan, six_lines, part, "").clips == found.clips
 }
 
 test "a take is doubted if a rustle is discarded in its place" {
@@ -331,7 +300,7 @@ test "a rustle counts from outside the part, and for a pinned clip, but only if 
   layers: List<Layer> = [quit_take, voice(7.8s, 7.9s, 1_200)]
   marked = layers + mix.double_click(8s)
   expect after_two_takes(marked, part: "0 to 7").1[2] == [:possible_marker]
-  expect after_two_takes(marked, fixes_text: "quit: 5.4 to 6.7").1[2] == [:possible_marker]
+  expect after_two_takes(marked, fixes: "quit: 5.4 to 6.7").1[2] == [:possible_marker]
 
   longer = layers + [voice(8.2s, 8.6s)] + mix.double_click(9s)
   expect not after_two_takes(longer, part: each("0 to 8", "0 to 99")).1[2].has(:possible_marker)
@@ -342,11 +311,9 @@ test "wherever a part's edges fall, just the clips within a second of speech out
   edges: (Thousandths, Thousandths),
 ) {
   scan = sketch.scan(events_of(said))
-  from = scan.sample_count * min(edges.0, edges.1) / 1_000
-  to = scan.sample_count * max(edges.0, edges.1) / 1_000 + 1
-  settings = settings_for("{seconds_in(from, sketch.rate)} to {seconds_in(to, sketch.rate)}")
-  lines = script.parse(six_lines)
-  found = split(lines, scan, settings)
+  (from, to) = samples_at(edges, scan.sample_count)
+  part = part_between(from, to)
+  found = trial.split(scan, six_lines, part)
 
   (leeway, second) = (sketch.samples(100ms), sketch.samples(1s))
   speech = scan.sounds.filter(sound => sound.peak < sketch.click_level)
@@ -360,7 +327,7 @@ test "wherever a part's edges fall, just the clips within a second of speech out
     expect (reasons.last()?.sentence.starts_with("Speech outside the part") else false) == is_close
   }
 
-  expect not report.text(split(lines, scan, settings, takes_file.text(found)))
+  expect not report.text(trial.split(scan, six_lines, part, takes_file.text(found)))
     .contains("close to it")
 }
 
@@ -390,7 +357,7 @@ test "a pin is refused just if its range has the middle of a piece outside the p
 
 test "a first word that starts abruptly is in its clip, pinned or not" {
   layers = [voice(5.4s, 5.58s, fade: each(5ms, 0ms)), voice(5.85s, 6.9s)]
-  (rows, found) = after_two_takes(layers, fixes_text: each("", "quit: 5.4 to 6.9"))
+  (rows, found) = after_two_takes(layers, fixes: each("", "quit: 5.4 to 6.9"))
   expect rows.starts_with("quit: 5.40 to 6.90") and found == [[], [], []]
 }
 
@@ -411,8 +378,7 @@ test "in any room, however loud and abrupt steady words are, each is speech and 
     from = to + 1ms * pause
   }
 
-  lines = script.parse(one_line)
-  found = split(lines, place.scan_levels(mix.levels(words)), sketch.settings)
+  found = trial.split(place.scan_mix(words), one_line)
   expect found.roles.all(role => role is :voice)
   for word in words {
     middle = sketch.samples((word.from + word.to) / 2)
@@ -426,8 +392,7 @@ type ClickMs = Int where 2 <= it <= 200
 test "a short sound that dies away from its start is never speech" (peak: ClickLevel, ms: ClickMs) {
   count = sketch.samples(1ms * ms)
   fading = List.filled_by(count, at => F64(peak) * F64(count - at) / F64(count))
-  lines = script.parse(one_line)
-  expect split(lines, room.dry.scan_levels(fading + mix.levels([])), sketch.settings).pieces == []
+  expect trial.split(room.dry.scan_levels(fading + mix.levels([])), one_line).pieces == []
 }
 
 test "a sound that starts abruptly is speech if it's loud enough, and stays within 3 dB for 100 ms" {
@@ -439,8 +404,7 @@ test "a sound that starts abruptly is speech if it's loud enough, and stays with
     (100ms, 6_000, 4_230, false),
   )
   layers = [mix.hum(1s, 1.06s, first), mix.hum(1s, 1s + length, rest)]
-  lines = script.parse(one_line)
-  expect split(lines, room.dry.scan_levels(mix.levels(layers)), sketch.settings).roles
+  expect trial.split(room.dry.scan_mix(layers), one_line).roles
     == [if is_speech { :voice } else { :tick }]
 }
 
@@ -449,15 +413,14 @@ fn popped_sentence(from: Duration) -> List<Layer> {
 }
 
 test "two pops in a sentence discard nothing, and it can be pinned" {
-  expect after_two_takes(popped_sentence(5.4s), fixes_text: each("", "quit: 5.4 to 6.7"))
+  expect after_two_takes(popped_sentence(5.4s), fixes: each("", "quit: 5.4 to 6.7"))
     == ("quit: 5.40 to 6.69", [[], [:possible_marker], [:possible_marker]])
 }
 
 test "a retake keeps a first sentence that has two pops" {
   bad_take = mix.double_click(2.7s) + [voice(1s, 2.3s)]
   layers = bad_take + popped_sentence(3.9s) + [voice(5.9s, 9.9s)]
-  lines = script.parse("pick (6s): Pick up the potion. You will need it.")
-  found = split(lines, room.dry.scan_levels(mix.levels(layers)), sketch.settings)
+  found = trial.split(room.dry.scan_mix(layers), "pick (6s): Pick up the potion. You will need it.")
   expect takes_file.text(found).lines()[..2] == ["# Discarded 1.00 to 2.30", "pick: 3.90 to 9.90"]
   expect doubts.find(found) is [reasons] and reasons.has(:possible_marker)
 }
@@ -538,8 +501,7 @@ test "a double click discards its take though its echo is slow, rough or late" (
     }
   }
 
-  lines = script.parse(one_line)
-  expect takes_file.text(split(lines, room.dry.scan_levels(levels), sketch.settings))
+  expect takes_file.text(trial.split(room.dry.scan_levels(levels), one_line))
     == "# Discarded 5.40 to 6.70\na: none\n"
 }
 
@@ -559,7 +521,7 @@ test "a short word that begins with a pop is speech, alone or with another" {
 
 test "a take is doubted if a double click is over its last word, even if it's pinned" {
   layers = mix.double_click(6.5s) + [quit_take]
-  expect after_two_takes(layers, fixes_text: each("", "quit: 5.4 to 6.7"))
+  expect after_two_takes(layers, fixes: each("", "quit: 5.4 to 6.7"))
     == ("quit: 5.40 to 6.70", [[], [], [:possible_marker]])
 }
 
@@ -576,9 +538,8 @@ test "in any room, no take is used unheard with a click in it that's twice as lo
   at = 5.4s + 1ms * first.0
   var struck: List<Layer> = [mix.click(at, max(first.1, 2 * level))]
   if second is some((apart, peak)) { struck.push(mix.click(at + 1ms * apart, peak)) }
-  scan = place.scan_levels(mix.levels(struck + [voice(5.4s, 6.7s, level)]))
-  lines = script.parse(one_line)
-  expect doubts.find(split(lines, scan, sketch.settings)).all(found => found.has(:possible_marker))
+  scan = place.scan_mix(struck + [voice(5.4s, 6.7s, level)])
+  expect doubts.find(trial.split(scan, one_line)).all(found => found.has(:possible_marker))
 }
 
 type ShoutMs = Int where 80 <= it <= 400
@@ -592,8 +553,7 @@ test "in any room, a shouted syllable within speech isn't a click" (
 ) {
   fade = if is_abrupt and ms >= 120 { 5ms } else { 1ms * ms / 2 }
   layers = [voice(5.4s, 6.7s, level), voice(6s, 6s + 1ms * ms, peak, fade)]
-  lines = script.parse(one_line)
-  expect split(lines, place.scan_levels(mix.levels(layers)), sketch.settings).roles == [:voice]
+  expect trial.split(place.scan_mix(layers), one_line).roles == [:voice]
 }
 
 test "a click over speech counts just if it reaches the click level, and is twice as loud" {

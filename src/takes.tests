@@ -1,11 +1,10 @@
 import ./fixes
 import ./report
-import ./script
 import ./sketch { Event, double_click }
+import ./trial
 
 fn takes_of(events: [Event], script_text: Str) -> Text {
-  lines = script.parse(script_text)
-  text(session.split(lines, sketch.scan(events), sketch.settings))
+  text(trial.split(sketch.scan(events), script_text))
 }
 
 test "lists clips, their pieces and all other speech in order of time" {
@@ -64,7 +63,7 @@ test "any fixes are obeyed or rightly refused, and takes.txt then gives the same
   }
 
   // Each wish is added to the file, unless it has to be refused.
-  (lines, scan) = (script.parse(five_lines), sketch.scan(events))
+  scan = sketch.scan(events)
   var file = "", fixed = Map<Int, List<Int>>(), dropped = List<Int>()
   for wish in wishes {
     first = Int(wish.first) % pieces.size
@@ -86,7 +85,7 @@ test "any fixes are obeyed or rightly refused, and takes.txt then gives the same
     }
 
     if not is_allowed {
-      expect session.split(lines, scan, sketch.settings, file + row) fails fixes.Error { .. }
+      expect trial.split(scan, five_lines, fixes: file + row) fails fixes.Error { .. }
       continue
     }
 
@@ -98,8 +97,8 @@ test "any fixes are obeyed or rightly refused, and takes.txt then gives the same
     }
   }
 
-  split = session.split(lines, scan, sketch.settings, file)
-  var held = List.filled(lines.size, List<Int>())
+  split = trial.split(scan, five_lines, fixes: file)
+  var held = List.filled(split.lines.size, List<Int>())
   for at, (start, end) in pieces {
     clip = split.clips.first_where(each => each.start < end and start < each.end) else continue
     expect clip.start <= start and end <= clip.end
@@ -109,11 +108,11 @@ test "any fixes are obeyed or rightly refused, and takes.txt then gives the same
 
   for line, wanted in fixed { expect held[line] == wanted }
 
-  unfixed = session.split(lines, scan, sketch.settings).clips
+  unfixed = trial.split(scan, five_lines).clips
   expect report.text(split).count("A fix changed it.")
     == split.clips.count(clip => not fixed.has(clip.line) and not unfixed.has(clip))
 
   saved = text(split)
   expect saved.count("drop ") == Set.of(dropped).count(at => said[at].2 is not :clicks)
-  expect session.split(lines, scan, sketch.settings, saved).clips == split.clips
+  expect trial.split(scan, five_lines, fixes: saved).clips == split.clips
 }
