@@ -8,6 +8,8 @@ import ./sketch { Event }
 import ./takes as takes_file
 import ./trial { after_two_takes, good, good_then_bad, one_line, quit_take, two_lines }
 
+// What a double click discards
+
 type WaitMs = Int where 0 <= it <= 800
 type RustleMs = Int where 0 <= it <= 60
 type SpacingMs = Int where 170 <= it <= 500  // Even the loudest echo dips between these clicks.
@@ -44,24 +46,39 @@ test "in any room and any voice, a double click after a stumble spares the good 
   }
 }
 
-type LeadInMs = Int where 0 <= it <= 700
+type EchoLevel = Int where 300 <= it <= 4_000
+type DelayMs = Int where 0 <= it <= 25  // A later echo is a sound of its own.
+type LongEchoMs = Int where 100 <= it <= 2_000
+type PopSpacingMs = Int where 100 <= it <= 600
 
-test "a take is doubted if soft speech then runs into a double click, and discarded if a rustle does" (
-  place: Room,
-  has_smack: Bool,
-  faint_ms: LeadInMs,
-  voiced_ms: LeadInMs,
+test "a double click discards its take though its echo is slow, rough or late" (
+  level: EchoLevel,
+  echo_ms: LongEchoMs,
+  delay: DelayMs,
+  spacing: PopSpacingMs,
+  seed: u32,
 ) {
-  smack: List<Event> = if has_smack { [:tick, :quiet(150ms)] } else { [] }
-  lead_in: List<Event> = [:murmur(1ms * voiced_ms), :breath(1ms * faint_ms)]
-  events = good + smack + lead_in + [:click, :quiet(170ms), :click, :quiet(1s)]
-  found = doubts.find(trial.split(place.scan(events), two_lines))
-  if voiced_ms > 0 and voiced_ms + faint_ms >= 300 {
-    expect found is [kept] and kept.has(:possible_marker)
-  } else {
-    expect found.is_empty()
+  starts = [7.2s, 7.2s + 1ms * spacing]
+  var levels = mix.levels([quit_take] + starts.map(at => mix.click(at))), rng = random.new(seed)
+  for start in starts {
+    from = sketch.samples(start + 1ms * delay)
+    for at in from..levels.size {
+      fading = F64(0.001).pow(F64(at - from) / F64(sketch.samples(1ms * echo_ms)))
+      levels[at] = max(levels[at], F64(level) * fading * rng.float() * rng.float())
+    }
   }
+
+  expect takes_file.text(trial.split(room.dry.scan_levels(levels), one_line))
+    == "# Discarded 5.40 to 6.70\na: none\n"
 }
+
+test "two clicks still discard a take if speech is only between them, or only after them" {
+  speech = each(voice(7.21s, 7.39s, 4_000), voice(7.41s, 8.5s, 4_000))
+  (rows, _) = after_two_takes([quit_take, mix.click(7.2s), mix.click(7.4s), speech])
+  expect rows.starts_with("# Discarded 5.40 to 6.70")
+}
+
+// Double clicks that go wrong
 
 type Attempt = one_click | soft_pair | uneven_pair | blurred_pair
 
@@ -83,32 +100,7 @@ test "in any room, a take that's followed by loud clicks is discarded or doubted
 }
 
 type SyllableMs = Int where 80 <= it <= 400
-type Syllables = List<(SyllableMs, Bool, RustleMs)> where 1 <= it.size <= 8
-
-test "in any room, speech alone is never taken for a click" (place: Room, said: Syllables) {
-  var events = List<Event>()
-  for (ms, is_loud, dip) in said {
-    events += [if is_loud { :shout(1ms * ms) } else { :speech(1ms * ms) }, :quiet(1ms * dip)]
-  }
-
-  expect trial.split(place.scan(events), two_lines).roles.all(role => role is :voice)
-}
-
 type GapMs = Int where 20 <= it <= 300
-type Consonants = List<(Bool, GapMs, SyllableMs)> where it.size <= 8
-
-test "however soft clicks fall among syllables, each syllable is still heard" (said: Consonants) {
-  var events = List<Event>(), starts = List<F64>()
-  for (has_consonant, gap, ms) in said {
-    if has_consonant { events.push(:soft_click) }
-    events.push(:quiet(1ms * gap))
-    starts.push(seconds_in(sketch.scan(events).sample_count, sketch.rate))
-    events += [:speech(1ms * ms), :quiet(1ms * gap), :soft_click, :quiet(1ms * gap)]
-  }
-
-  heard = trial.split(sketch.scan(events), two_lines).timings
-  expect starts.all(start => heard.any(phrase => phrase.start <= start < phrase.end))
-}
 
 test "in any room, and however soon it starts, a retake's clip is whole or doubted" (
   place: Room,
@@ -121,6 +113,27 @@ test "in any room, and however soon it starts, a retake's clip is whole or doubt
   found = trial.split(place.scan(events), two_lines)
   if found.clips is [_, retake] {
     expect retake.start <= sketch.scan(lead).sample_count or not doubts.find(found)[1].is_empty()
+  }
+}
+
+// Rustles before a double click
+
+type LeadInMs = Int where 0 <= it <= 700
+
+test "a take is doubted if soft speech then runs into a double click, and discarded if a rustle does" (
+  place: Room,
+  has_smack: Bool,
+  faint_ms: LeadInMs,
+  voiced_ms: LeadInMs,
+) {
+  smack: List<Event> = if has_smack { [:tick, :quiet(150ms)] } else { [] }
+  lead_in: List<Event> = [:murmur(1ms * voiced_ms), :breath(1ms * faint_ms)]
+  events = good + smack + lead_in + [:click, :quiet(170ms), :click, :quiet(1s)]
+  found = doubts.find(trial.split(place.scan(events), two_lines))
+  if voiced_ms > 0 and voiced_ms + faint_ms >= 300 {
+    expect found is [kept] and kept.has(:possible_marker)
+  } else {
+    expect found.is_empty()
   }
 }
 
@@ -162,6 +175,34 @@ test "a rustle counts from outside the part, and for a pinned clip, but only if 
 
   longer = layers + [voice(8.2s, 8.6s)] + mix.double_click(9s)
   expect not after_two_takes(longer, part: each("0 to 8", "0 to 99")).1[2].has(:possible_marker)
+}
+
+// Telling speech from clicks
+
+type Syllables = List<(SyllableMs, Bool, RustleMs)> where 1 <= it.size <= 8
+
+test "in any room, speech alone is never taken for a click" (place: Room, said: Syllables) {
+  var events = List<Event>()
+  for (ms, is_loud, dip) in said {
+    events += [if is_loud { :shout(1ms * ms) } else { :speech(1ms * ms) }, :quiet(1ms * dip)]
+  }
+
+  expect trial.split(place.scan(events), two_lines).roles.all(role => role is :voice)
+}
+
+type Consonants = List<(Bool, GapMs, SyllableMs)> where it.size <= 8
+
+test "however soft clicks fall among syllables, each syllable is still heard" (said: Consonants) {
+  var events = List<Event>(), starts = List<F64>()
+  for (has_consonant, gap, ms) in said {
+    if has_consonant { events.push(:soft_click) }
+    events.push(:quiet(1ms * gap))
+    starts.push(seconds_in(sketch.scan(events).sample_count, sketch.rate))
+    events += [:speech(1ms * ms), :quiet(1ms * gap), :soft_click, :quiet(1ms * gap)]
+  }
+
+  heard = trial.split(sketch.scan(events), two_lines).timings
+  expect starts.all(start => heard.any(phrase => phrase.start <= start < phrase.end))
 }
 
 test "a first word that starts abruptly is in its clip, pinned or not" {
@@ -217,6 +258,8 @@ test "a sound that starts abruptly is speech if it's loud enough, and stays with
     == [if is_speech { :voice } else { :tick }]
 }
 
+// Pops
+
 fn popped_sentence(from: Duration) -> List<Layer> {
   [voice(from, from + 1.3s, 4_000), mix.click(from, 10_000), mix.click(from + 450ms, 10_000)]
 }
@@ -236,7 +279,6 @@ test "a retake keeps a first sentence that has two pops" {
 
 type SoftLevel = Int where 1_100 <= it <= 4_000
 type PopLevel = Int where 8_231 <= it <= 32_000
-type PopSpacingMs = Int where 100 <= it <= 600
 type RunOnMs = Int where 200 <= it <= 600
 
 test "in any room, two pops in steady speech cost no take, and are listed" (
@@ -289,37 +331,6 @@ test "two pops among syllables of any loudness cost no take" (
   expect found.map(reasons => reasons.has(:possible_marker)) == [false, true, true]
 }
 
-type EchoLevel = Int where 300 <= it <= 4_000
-type DelayMs = Int where 0 <= it <= 25  // A later echo is a sound of its own.
-type LongEchoMs = Int where 100 <= it <= 2_000
-
-test "a double click discards its take though its echo is slow, rough or late" (
-  level: EchoLevel,
-  echo_ms: LongEchoMs,
-  delay: DelayMs,
-  spacing: PopSpacingMs,
-  seed: u32,
-) {
-  starts = [7.2s, 7.2s + 1ms * spacing]
-  var levels = mix.levels([quit_take] + starts.map(at => mix.click(at))), rng = random.new(seed)
-  for start in starts {
-    from = sketch.samples(start + 1ms * delay)
-    for at in from..levels.size {
-      fading = F64(0.001).pow(F64(at - from) / F64(sketch.samples(1ms * echo_ms)))
-      levels[at] = max(levels[at], F64(level) * fading * rng.float() * rng.float())
-    }
-  }
-
-  expect takes_file.text(trial.split(room.dry.scan_levels(levels), one_line))
-    == "# Discarded 5.40 to 6.70\na: none\n"
-}
-
-test "two clicks still discard a take if speech is only between them, or only after them" {
-  speech = each(voice(7.21s, 7.39s, 4_000), voice(7.41s, 8.5s, 4_000))
-  (rows, _) = after_two_takes([quit_take, mix.click(7.2s), mix.click(7.4s), speech])
-  expect rows.starts_with("# Discarded 5.40 to 6.70")
-}
-
 test "a short word that begins with a pop is speech, alone or with another" {
   word: List<Layer> = [mix.click(5.4s, 10_000), voice(5.4s, 5.58s, 4_000, 5ms)]
   other: List<Layer> = [mix.click(5.85s, 10_000), voice(5.85s, 6.03s, 4_000, 5ms)]
@@ -327,6 +338,13 @@ test "a short word that begins with a pop is speech, alone or with another" {
   expect rows.starts_with("quit: 5.40 to 6.90")
   expect found.map(reasons => reasons.has(:possible_marker)) == [false, true, true]
 }
+
+test "speech still begins with a pop if only a faint sound runs into it" {
+  (_, found) = after_two_takes(popped_sentence(5.4s) + [voice(5.3s, 5.45s, 600, 10ms)])
+  expect found.map(reasons => reasons.has(:possible_marker)) == [false, true, true]
+}
+
+// Clicks over speech
 
 test "a take is doubted if a double click is over its last word, even if it's pinned" {
   layers = mix.double_click(6.5s) + [quit_take]
@@ -379,9 +397,4 @@ test "a click over speech counts just if it reaches the click level, and is twic
 test "a shout earlier in the take doesn't hide a click over its last word" {
   layers = mix.double_click(6.5s) + [quit_take, voice(5.6s, 5.9s, 31_000)]
   expect after_two_takes(layers).1 == [[], [], [:possible_marker]]
-}
-
-test "speech still begins with a pop if only a faint sound runs into it" {
-  (_, found) = after_two_takes(popped_sentence(5.4s) + [voice(5.3s, 5.45s, 600, 10ms)])
-  expect found.map(reasons => reasons.has(:possible_marker)) == [false, true, true]
 }
