@@ -1,5 +1,6 @@
 import random
 import ./plain_align
+import ./spoken { Tenths }
 
 // Reads a session such as "2 _0.5 1x _1 3". A number is a phrase's length in seconds, a number
 // after an underscore is a pause, an x marks a phrase, and a slash is dropped speech that begins
@@ -108,26 +109,13 @@ test "a line that's read twice with no click is a close call" {
   expect close_calls_in("1 _2 3 _2 3 _2 1", [1.0, 3.0, 1.0]) == [1]
 }
 
-type Tenths = Int where 1 <= it <= 50
-
 fn in_seconds(tenths: Int) -> F64 { F64(tenths) / 10.0 }
 
-// Each phrase has a length, whether it's marked, and the pause after it.
-fn timings_of(heard: [(Tenths, Bool, Tenths)]) -> List<Timing> {
-  var phrases = List<Timing>(), at = 0.0
-  for (length, is_marked, pause) in heard {
-    phrases.push(Timing { start: at, end: at + in_seconds(length), is_marked })
-    at += in_seconds(length + pause)
-  }
-
-  phrases
-}
-
 test "any session's phrases are each accounted for once, and no marked one is kept" (
-  heard: List<(Tenths, Bool, Tenths)>,
+  heard: List<(Tenths, Tenths, Bool)>,
   lengths: List<Tenths>,
 ) {
-  phrases = timings_of(heard)
+  phrases = spoken.in_tenths(heard)
   reading = best_reading(phrases, lengths.map(in_seconds), 0.6)
   spans = reading.takes.map(kept => kept.span) + reading.discards + reading.extras
   for index, phrase in phrases {
@@ -182,19 +170,19 @@ fn expect_plain_answers(phrases: [Timing], expected: [F64], boundary: F64) {
 }
 
 test "the answers are the plain matcher's, on any phrases" (
-  heard: List<(Tenths, Bool, Tenths)>,
+  heard: List<(Tenths, Tenths, Bool)>,
   lengths: List<Tenths>,
   boundary: Tenths,
 ) {
-  expect_plain_answers(timings_of(heard), lengths.map(in_seconds), in_seconds(boundary))
+  expect_plain_answers(spoken.in_tenths(heard), lengths.map(in_seconds), in_seconds(boundary))
 }
 
 test "the answers are the plain matcher's, wherever speech was dropped" (
-  heard: List<((Tenths, Bool, Tenths), Tenths?)>,
+  heard: List<((Tenths, Tenths, Bool), Tenths?)>,
   lengths: List<Tenths>,
   boundary: Tenths,
 ) {
-  var phrases = timings_of(heard.map(each => each.0))
+  var phrases = spoken.in_tenths(heard.map(each => each.0))
   for at, (_, pause) in heard { phrases[at].pause_at_drop = pause.map(in_seconds) }
   expect_plain_answers(phrases, lengths.map(in_seconds), in_seconds(boundary))
 }
@@ -282,8 +270,8 @@ test "no bound is above the real cost of reaching its state" (count: LineCount, 
   with_whole_table(any_sitting(count, seed), expect_low_bounds)
 }
 
-test "nor is one on any phrases" (heard: List<(Tenths, Bool, Tenths)>, lengths: List<Tenths>) {
-  sitting = Sitting { phrases: timings_of(heard), expected: lengths.map(in_seconds) }
+test "nor is one on any phrases" (heard: List<(Tenths, Tenths, Bool)>, lengths: List<Tenths>) {
+  sitting = Sitting { phrases: spoken.in_tenths(heard), expected: lengths.map(in_seconds) }
   with_whole_table(sitting, expect_low_bounds)
 }
 

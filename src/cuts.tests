@@ -1,11 +1,9 @@
-import ./align { Span }
 import ./sketch { Event, samples }
+import ./spoken { take_of }
 
 fn phrase(at: Size, is_marked: Bool = false) -> Phrase {
   Phrase { first: at, end: at + 1, is_marked }
 }
-
-fn take_of(line: Size, first: Size, end: Size) -> Take { Take { line, span: Span { first, end } } }
 
 // Makes a clip of each sound, and returns their bounds in milliseconds.
 fn bounds(events: [Event], length: Duration) -> List<(Int, Int)> {

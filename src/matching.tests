@@ -1,6 +1,7 @@
 // These tests make up sessions in which the right answer is known, and count the matcher's
 // mistakes.
 import random
+import ./spoken
 
 data Habits {
   pace: F64 = 1.0,
@@ -126,18 +127,6 @@ fn lines_of(lengths: [Duration]) -> List<Line> {
   lengths.map(length => Line { number: 1, name: "", words: "", length: :given(length) })
 }
 
-// Each phrase has the pause before it, its length, and whether it's marked.
-fn phrases_of(said: [(Duration, Duration, Bool)]) -> List<Timing> {
-  var phrases = List<Timing>(), now = 0.0
-  for (pause, length, is_marked) in said {
-    start = now + pause.float_seconds()
-    now = start + length.float_seconds()
-    phrases.push(Timing { start, end: now, is_marked })
-  }
-
-  phrases
-}
-
 // Returns each take's line, its first phrase and its end.
 fn Match.outline(self) -> List<(Int, Int, Int)> {
   @reading.takes.map(kept => (Int(kept.line), Int(kept.span.first), Int(kept.span.end)))
@@ -146,7 +135,7 @@ fn Match.outline(self) -> List<(Int, Int, Int)> {
 // Matches these takes, and then a marked one and its retake, with a gap before each.
 fn match_before_retake(said: [Duration], short_lines: List<Duration>) -> Match {
   takes = said.map(length => (2s, length, false)) + [(2s, 300ms, true), (2s, 5s, false)]
-  match_lines(phrases_of(takes), lines_of(short_lines + [5s]))
+  match_lines(spoken.phrases(takes), lines_of(short_lines + [5s]))
 }
 
 test "two quick lines in a row each keep their own take" {
@@ -173,7 +162,7 @@ test "a short line that's drawn out keeps its take too" {
 test "a quick line's take stops at a drop, and a drop isn't a gap" {
   pause = each(2s, 300ms)
   var phrases =
-    phrases_of([(2s, 60ms, false), (2s, 60ms, false), (pause, 300ms, true), (2s, 5s, false)])
+    spoken.phrases([(2s, 60ms, false), (2s, 60ms, false), (pause, 300ms, true), (2s, 5s, false)])
   phrases[1].pause_at_drop = 0.3
   reading = Reading { cost: 0.0, discards: [Span { first: 0, end: 3 }] }
   var found = Match { reading, expected: [1.0], boundary: 1.0 }
@@ -189,7 +178,7 @@ test "however quick a short line is, a full gap saves it from the bad take after
   said_ms: ShortMs,
   gap_ms: FullGapMs,
 ) {
-  phrases = phrases_of([
+  phrases = spoken.phrases([
     (1.2s, 4s, false),
     (1.2s, 1ms * said_ms, false),
     (1ms * gap_ms, 500ms, true),
@@ -221,7 +210,7 @@ test "no short line goes without while speech in its place is discarded from acr
   said: Utterances,
   wanted: Script,
 ) {
-  phrases = phrases_of(
+  phrases = spoken.phrases(
     said.map(((is_gap, what, is_marked)) => (if is_gap { 2s } else { 300ms }, what.said, is_marked))
   )
 

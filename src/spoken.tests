@@ -1,0 +1,25 @@
+// Lets a test give the matcher its phrases directly, with no recording.
+import ./align { Span, Take, Timing }
+
+pub type Tenths = Int where 1 <= it <= 50
+
+// Each phrase has the pause before it, its length, and whether it's marked.
+pub fn phrases(said: [(Duration, Duration, Bool)]) -> List<Timing> {
+  var found = List<Timing>(), now = 0.0
+  for (pause, length, is_marked) in said {
+    start = now + pause.float_seconds()
+    now = start + length.float_seconds()
+    found.push(Timing { start, end: now, is_marked })
+  }
+
+  found
+}
+
+// The same, with the times in tenths of a second, which a test can draw.
+pub fn in_tenths(said: [(Tenths, Tenths, Bool)]) -> List<Timing> {
+  phrases(said.map(((pause, length, is_marked)) => (100ms * pause, 100ms * length, is_marked)))
+}
+
+pub fn take_of(line: Size, first: Size, end: Size) -> Take {
+  Take { line, span: Span { first, end } }
+}
