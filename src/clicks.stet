@@ -10,6 +10,7 @@
 import ./audio { Rate, samples_in }
 import ./envelope { Envelope }
 import ./runs { Level, Scan, Sound }
+import ./tuning { Settings }
 
 const max_attack = 10ms
 const instant = 2ms             // This is less than a cycle of a speaking voice.
@@ -27,9 +28,6 @@ const max_run_on = 400ms
 // A soft sound that runs into a double click is only a rustle if it's shorter than this.
 const min_murmur_length = 300ms
 
-// A pair of clicks that's within 12 dB of the click level may have been meant as a marker.
-const soft_click_ratio = 4
-
 pub type Role =
   | voice          // anything that isn't shaped like a click
   | tick           // a soft click, such as a lip smack or a "t"
@@ -46,16 +44,15 @@ pub fn Role.has_voice(self) -> Bool {
 
 pub fn Role.has_marker(self) -> Bool { self is :marker | :marked_voice | :marked_murmur }
 
-pub fn spike_level(click_level: Level) -> Level { click_level / 2 }
-
 // Returns the role of each sound.
-pub fn classify(scan: Scan, swell_level: Level, click_level: Level, rate: Rate) -> List<Role> {
+pub fn classify(scan: Scan, settings: Settings) -> List<Role> {
   claim result.size == scan.sounds.size
 
   Scan { sounds, spikes, peaks, .. } = scan
-  loudness = Envelope { peaks, swell_level, rate }
+  loudness = Envelope { peaks, settings }
+  click_level = settings.click_level
   var roles = sounds.map(sound => role_alone(sound, click_level, loudness))
-  mark_pairs(sounds, click_level / soft_click_ratio, loudness, :suspect, edit roles)
+  mark_pairs(sounds, settings.soft_click_level(), loudness, :suspect, edit roles)
   mark_pairs(sounds, click_level, loudness, :marker, edit roles)
   mark_echoing_pairs(scan, click_level, loudness, edit roles)
   suspect_hidden_clicks(sounds, spikes, click_level, loudness, edit roles)
@@ -69,23 +66,26 @@ fn role_alone(sound: Sound, click_level: Level, loudness: Envelope) -> Role {
   }
 
   may_be_echo =
-    is_struck(sound, max_attack, loudness) and sound.peak >= click_level / soft_click_ratio
+    is_struck(sound, max_attack, loudness) and sound.peak >= loudness.settings.soft_click_level()
   if may_be_echo { :suspect_voice } else { :voice }
 }
 
 fn is_click(sound: Sound, loudness: Envelope) -> Bool {
-  sound.length() <= samples_in(max_click_length, loudness.rate)
+  sound.length() <= samples_in(max_click_length, loudness.settings.rate)
     and is_struck(sound, max_attack, loudness)
 }
 
 fn is_popped_word(sound: Sound, loudness: Envelope) -> Bool {
-  sound.length() >= samples_in(min_run_on, loudness.rate)
-    and loudness.has_lasting_speech(sound.start + samples_in(max_attack, loudness.rate), sound.end)
+  sound.length() >= samples_in(min_run_on, loudness.settings.rate)
+    and loudness.has_lasting_speech(
+      sound.start + samples_in(max_attack, loudness.settings.rate),
+      sound.end,
+    )
 }
 
 // It peaks within `attack`, and then fades.
 fn is_struck(sound: Sound, attack: Duration, loudness: Envelope) -> Bool {
-  sound.peak_at - sound.start <= samples_in(attack, loudness.rate)
+  sound.peak_at - sound.start <= samples_in(attack, loudness.settings.rate)
     and not loudness.keeps_loudness(sound)
 }
 
@@ -94,7 +94,7 @@ fn is_struck(sound: Sound, attack: Duration, loudness: Envelope) -> Bool {
 fn mark_pairs(sounds: [Sound], level: Level, loudness: Envelope, role: Role, edit roles: [Role]) {
   require roles.size == sounds.size
 
-  rate = loudness.rate
+  rate = loudness.settings.rate
   var last_click: Size? = none
   for at, sound in sounds {
     if sound.length() > samples_in(max_click_length, rate) { last_click = none }
@@ -116,7 +116,7 @@ fn mark_pairs(sounds: [Sound], level: Level, loudness: Envelope, role: Role, edi
 // have stopped, and a first spike that's as long as a vowel has to be louder than the speech.
 fn mark_echoing_pairs(scan: Scan, level: Level, loudness: Envelope, edit roles: [Role]) {
   Scan { sounds, spikes, .. } = scan
-  rate = loudness.rate
+  rate = loudness.settings.rate
   var last_loud: Size? = none
   for at, second in spikes {
     if second.peak < level { continue }
@@ -153,7 +153,7 @@ fn are_pops(first: Sound, second: Sound, sounds: [Sound], loudness: Envelope) ->
   speech_runs_on(first, second.start, sounds, loudness)
     and speech_runs_on(
       second,
-      second.start + samples_in(max_run_on, loudness.rate),
+      second.start + samples_in(max_run_on, loudness.settings.rate),
       sounds,
       loudness,
     )
@@ -162,7 +162,7 @@ fn are_pops(first: Sound, second: Sound, sounds: [Sound], loudness: Envelope) ->
 // Looks from the click to the sample `limit`, or until the speaker stops. It skips the click's
 // first moments, in which an echo may still be building.
 fn speech_runs_on(click: Sound, limit: Int, sounds: [Sound], loudness: Envelope) -> Bool {
-  rate = loudness.rate
+  rate = loudness.settings.rate
   var end = click.start
   for sound in sounds[sound_around(click, sounds)..] {
     if sound.start >= min(limit, end + samples_in(min_stop, rate)) { break }
@@ -180,14 +180,14 @@ fn speech_runs_on(click: Sound, limit: Int, sounds: [Sound], loudness: Envelope)
 fn suspect_click(click: Sound, sounds: [Sound], loudness: Envelope, edit roles: [Role]) {
   at = sound_around(click, sounds)
   if roles[at] is not :voice { return }
-  rise = click.start - samples_in(max_attack, loudness.rate)
-  is_first = loudness.runs_above(loudness.swell_level, sounds[at].start, rise).is_empty()
+  rise = click.start - samples_in(max_attack, loudness.settings.rate)
+  is_first = loudness.runs_above(loudness.settings.swell_level(), sounds[at].start, rise).is_empty()
   roles[at] = if is_first { :suspect_voice } else { :clicked_voice }
 }
 
 // Judges a sound by what it has before `click`, which begins a double click.
 fn role_with_marker(sound: Sound, click: Sound, scan: Scan, loudness: Envelope) -> Role {
-  rate = loudness.rate
+  rate = loudness.settings.rate
   if has_syllable(scan.spikes, sound.start, click.start, loudness) { return :marked_voice }
   if click.start - sound.start < samples_in(min_murmur_length, rate) { return :marker }
 
@@ -231,15 +231,15 @@ fn suspect_clicks_over_speech(
 
 // Nothing near it is over half as loud, but for other clicks.
 fn stands_out(jump: Sound, loudness: Envelope) -> Bool {
-  reach = samples_in(min_stop, loudness.rate)
+  reach = samples_in(min_stop, loudness.settings.rate)
   loudness.runs_above(jump.peak / 2, jump.start - reach, jump.end + reach)
-    .all(run => is_brief(run, loudness.rate) and is_click(run, loudness))
+    .all(run => is_brief(run, loudness.settings.rate) and is_click(run, loudness))
 }
 
 // A loud echo makes a click's spike longer, but doesn't make it peak any later.
 fn is_sharp(spike: Sound, loudness: Envelope) -> Bool {
   is_click(spike, loudness)
-    and (is_brief(spike, loudness.rate) or is_struck(spike, instant, loudness))
+    and (is_brief(spike, loudness.settings.rate) or is_struck(spike, instant, loudness))
 }
 
 fn is_brief(spike: Sound, rate: Rate) -> Bool {
@@ -248,13 +248,13 @@ fn is_brief(spike: Sound, rate: Rate) -> Bool {
 
 // Whether a syllable comes between these spikes, or soon after the last.
 fn speech_goes_on(spikes: [Sound], first: Sound, last: Sound, loudness: Envelope) -> Bool {
-  has_syllable(spikes, first.end, last.end + samples_in(min_stop, loudness.rate), loudness)
+  has_syllable(spikes, first.end, last.end + samples_in(min_stop, loudness.settings.rate), loudness)
 }
 
 // Whether the loud part of a syllable starts among the samples `start..end`.
 fn has_syllable(spikes: [Sound], start: Int, end: Int, loudness: Envelope) -> Bool {
   starting_in(spikes, start, end)
-    .any(spike => not is_brief(spike, loudness.rate) and not is_sharp(spike, loudness))
+    .any(spike => not is_brief(spike, loudness.settings.rate) and not is_sharp(spike, loudness))
 }
 
 pub fn starting_in(runs: [Sound], start: Int, end: Int) -> [Sound] {

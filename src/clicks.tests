@@ -1,8 +1,6 @@
 import ./sketch { Event }
 
-fn roles_of(events: [Event]) -> List<Role> {
-  classify(sketch.scan(events), sketch.swell_level, sketch.click_level, sketch.rate)
-}
+fn roles_of(events: [Event]) -> List<Role> { classify(sketch.scan(events), sketch.settings) }
 
 test "two loud clicks are a marker, up to 600 ms apart" {
   expect roles_of([:click, :quiet(each(20ms, 570ms)), :click]) == [:marker, :marker]
@@ -33,7 +31,7 @@ test "a pair that's a little too soft is suspect, but one soft click isn't" {
 fn role_with_spikes(spikes: [Event]) -> Role {
   peaks = sketch.scan(spikes + [:quiet(600ms)]).peaks
   scan = Scan { ..sketch.scan([:shout(600ms)]), spikes: sketch.sounds(spikes), peaks }
-  classify(scan, sketch.swell_level, sketch.click_level, sketch.rate)[0]
+  classify(scan, sketch.settings)[0]
 }
 
 test "two spikes make a long sound a marker only if they're sharp, and begin it or end the speech" {
@@ -60,5 +58,5 @@ test "two abrupt vowels at the end of louder speech aren't a marker" {
   })
 
   scan = Scan { sounds, swells: sounds, spikes, peaks, sample_count: 8_000 }
-  expect classify(scan, sketch.swell_level, sketch.click_level, sketch.rate) == [:suspect_voice]
+  expect classify(scan, sketch.settings) == [:suspect_voice]
 }

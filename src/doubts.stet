@@ -110,9 +110,9 @@ fn has_suspect_click(split: Session, index: Size) -> Bool {
 fn is_before_marked_rustle(split: Session, span: Span) -> Bool {
   next = split.piece_after(span) else return false
   next.is_marked
-    and next.end - next.start < samples_in(max_rustle_length, split.rate)
+    and next.end - next.start < split.settings.samples_in(max_rustle_length)
     and clicks.starting_in(split.sounds, next.start, next.end)
-      .all(sound => sound.peak <= clicks.spike_level(split.click_level))
+      .all(sound => sound.peak <= split.settings.spike_level())
 }
 
 fn rest_after(clip: Clip, split: Session) -> Rest {
@@ -121,9 +121,7 @@ fn rest_after(clip: Clip, split: Session) -> Rest {
     start: split.sounds[next - 1].end,
     sounds: split.sounds[next..],
     roles: split.roles[next..],
-    quiet_level: split.quiet_level,
-    min_gap: split.min_gap,
-    rate: split.rate,
+    settings: split.settings,
   }
 }
 
@@ -132,8 +130,8 @@ fn follows_echo(split: Session, index: Size) -> Bool {
   start = split.timings[split.matched.reading.takes[index].span.first].start
   first = split.sounds.partition_point(sound => sound.start < split.clips[index].start)
   for at, sound in reverse split.sounds[..first] {
-    if start - seconds_in(sound.end, split.rate) >= split.matched.boundary { break }
-    if split.roles[at].has_marker() and sound.length() > samples_in(max_bare_click, split.rate) {
+    if start - seconds_in(sound.end, split.settings.rate) >= split.matched.boundary { break }
+    if split.roles[at].has_marker() and sound.length() > split.settings.samples_in(max_bare_click) {
       return true
     }
   }
@@ -144,7 +142,7 @@ fn follows_echo(split: Session, index: Size) -> Bool {
 // Speech may pass through zero just as the recording ends, so it needn't touch the end exactly.
 fn is_cut_off(split: Session, span: Span) -> Bool {
   before = split.timings[span.first].start
-  after = seconds_in(split.sample_count, split.rate) - split.timings[span.end - 1].end
+  after = seconds_in(split.sample_count, split.settings.rate) - split.timings[span.end - 1].end
   min(before, after) < min_quiet.float_seconds()
 }
 
@@ -152,7 +150,7 @@ fn is_cut_off(split: Session, span: Span) -> Bool {
 fn is_near_outside(split: Session, span: Span) -> Bool {
   Span { first, end } = split.in_part
   own = split.pieces[first + span.first..first + span.end]
-  pause = samples_in(max_pause_in_take, split.rate)
+  pause = split.settings.samples_in(max_pause_in_take)
   (split.pieces[..first].last() is some(before) and own[0].start - before.end < pause)
     or (split.pieces.get(end) is some(after) and after.start - own[own.size - 1].end < pause)
 }

@@ -2,6 +2,7 @@
 // The recording is divided into *frames*, and its *envelope* is the peak of each.
 import ./audio { Rate, samples_in }
 import ./runs { Level, Sound, level_of, sample_bytes }
+import ./tuning { Settings }
 
 const frame_length = 5ms
 const window_frames = 4  // Together they last longer than a cycle of the deepest voice.
@@ -53,15 +54,11 @@ inline fn peak_of(bytes: [u8]) -> Level {
   peak
 }
 
-pub data Envelope {
-  peaks: [Level],
-  swell_level: Level,  // Speech rises above this.
-  rate: Rate,
-}
+pub data Envelope { peaks: [Level], settings: Settings }
 
 // Returns the loudness of each whole *window* of 20 ms in the samples `start..end`.
 fn Envelope.windows(self, start: Int, end: Int) -> List<Level> {
-  size = frame_size(@rate)
+  size = frame_size(@settings.rate)
   frames = @peaks[min(start / size, @peaks.size)..].first_items(max(end - start, 0) / size)
   List.filled_by(
     frames.size / window_frames,
@@ -72,10 +69,11 @@ fn Envelope.windows(self, start: Int, end: Int) -> List<Level> {
 // Whether a run that peaks at once stays loud enough for speech, and within 3 dB of that peak, for
 // as long as a click would take to die away.
 pub fn Envelope.keeps_loudness(self, run: Sound) -> Bool {
-  (start, length) = (run.start + samples_in(settling, @rate), samples_in(min_steady, @rate))
+  (start, length) = (run.start + @settings.samples_in(settling), @settings.samples_in(min_steady))
   run.length() >= length
-    and @windows(start, start + length)
-      .all(level => level > @swell_level and 2 * Int(level).pow(2) >= Int(run.peak).pow(2))
+    and @windows(start, start + length).all(
+      level => level > @settings.swell_level() and 2 * Int(level).pow(2) >= Int(run.peak).pow(2)
+    )
 }
 
 // Whether the samples `start..end` have speech that doesn't die away as an echo does. So it has to
@@ -88,7 +86,7 @@ pub fn Envelope.has_lasting_speech(self, start: Int, end: Int) -> Bool {
     held: Int = levels[at..at + hold].min() else panic("it has windows")
     is_steady = at >= wait and 100 * held >= (100 - wait) * levels[at - wait]
     has_swelled = levels[..at].any(dip => held >= 2 * Int(dip))
-    if held > @swell_level and (is_steady or has_swelled) { return true }
+    if held > @settings.swell_level() and (is_steady or has_swelled) { return true }
   }
 
   false
@@ -96,8 +94,8 @@ pub fn Envelope.has_lasting_speech(self, start: Int, end: Int) -> Bool {
 
 // Returns the frames of the sound that reach `level`, and have doubled in loudness within `attack`.
 pub fn Envelope.jumps(self, sound: Sound, level: Level, attack: Duration) -> List<Sound> {
-  size = frame_size(@rate)
-  back = samples_in(attack, @rate) / size + 1
+  size = frame_size(@settings.rate)
+  back = @settings.samples_in(attack) / size + 1
   var found = List<Sound>()
   for at in max(sound.start / size, back)..sound.end.ceil_div(size) {
     if @peaks[at] >= level and @peaks[at] / 2 >= @peaks[at - back] { found.push(@frame(at)) }
@@ -108,7 +106,7 @@ pub fn Envelope.jumps(self, sound: Sound, level: Level, attack: Duration) -> Lis
 
 // Returns the runs above `level` among the samples `start..end`, to within a frame.
 pub fn Envelope.runs_above(self, level: Level, start: Int, end: Int) -> List<Sound> {
-  size = frame_size(@rate)
+  size = frame_size(@settings.rate)
   var runs = List<Sound>()
   for at in max(start, 0) / size..min(end / size, @peaks.size) {
     if @peaks[at] <= level { continue }
@@ -126,6 +124,6 @@ pub fn Envelope.runs_above(self, level: Level, start: Int, end: Int) -> List<Sou
 
 // Each frame counts as an instant, so that a run doesn't seem longer than it is.
 fn Envelope.frame(self, at: Size) -> Sound {
-  start = at * frame_size(@rate)
+  start = at * frame_size(@settings.rate)
   Sound { start, end: start, peak: @peaks[at], peak_at: start }
 }

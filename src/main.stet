@@ -9,7 +9,8 @@ import ./parts
 import ./recording
 import ./saving
 import ./script
-import ./session { Settings }
+import ./session
+import ./tuning { Settings }
 
 const some_lines_missing: u8 = 1
 const bad_input: u8 = 2
@@ -40,13 +41,12 @@ Options is cli.Cli {
   to as "--to SECONDS"
 }
 
-fn Options.settings(self, sample_count: Size) -> Settings {
+fn Options.settings(self) -> Settings {
   Settings {
     rate: @rate,
     quiet_level: level_at(@quiet_db),
     click_level: level_at(@click_db),
     min_gap: @min_gap,
-    part: parts.parse(@from, @to, sample_count, @rate),
   }
 }
 
@@ -54,7 +54,7 @@ fn run(options: Options) -> u8 {
   // Whatever samples the recording holds, the clips that are saved are cut only where they're
   // quiet.
   claim before saving.save(_, source, split) {
-    split.rate == options.rate and every raw: List<u8> {
+    split.settings.rate == options.rate and every raw: List<u8> {
       if source.holds(raw) { split.cuts_in_quiet(raw, level_at(options.quiet_db)) }
     }
   }
@@ -95,11 +95,12 @@ fn run(options: Options) -> u8 {
   lines = script.parse(io.read_text(options.script.path()))
   fixes_text: Text? = if options.fixes is some(file) { io.read_text(file.path()) } else { none }
   source = recording.open(options.recording.path())
-  settings = options.settings(source.sample_count())
-  scanned = source.scan(settings.quiet_level, settings.click_level, settings.rate)
-  spec scanner = recording.scanner_for(settings.quiet_level, settings.click_level, settings.rate)
+  settings = options.settings()
+  part = parts.parse(options.from, options.to, source.sample_count(), options.rate)
+  scanned = source.scan(settings)
+  spec scanner = recording.scanner_for(settings)
   spec found = scanned
-  split = session.split(lines, scanned, settings, fixes_text)
+  split = session.split(lines, scanned, settings, part, fixes_text)
   proof split.cuts_between_sounds(scanner, found)
   proof split.counts_its_clips()
   listed = saving.save(options.folder.path(), source, split)

@@ -4,22 +4,16 @@
 import ./audio { Rate, samples_in, seconds_in }
 import ./clicks { Role }
 import ./runs { Level, Sound }
+import ./tuning { Settings }
 
 // A sound this close to speech is part of it, however slight it is, as a final "t" may be.
 const max_pause_in_word = 200ms
 
-// Speech lasts at least this long, and rises about 10 dB above the quiet level.
 const min_speech_length = 60ms
-const min_speech_ratio = 3
 
 // A softer sound may be a whispered word if it comes this soon after speech, and lasts this long.
 const max_whisper_wait = 500ms
 const min_whisper_length = 250ms
-
-// A sound has to rise above this to be speech. None can, if that's beyond full scale.
-pub fn swell_level(quiet_level: Level) -> Level {
-  Level(min(Int(quiet_level) * min_speech_ratio - 1, 32_768))
-}
 
 // The sounds `first..end`.
 pub data Phrase {
@@ -56,10 +50,10 @@ pub spec fn has_marker(roles: [Role], first: Int, end: Int) -> Bool {
 }
 
 // This sound is long and loud enough to be speech all by itself.
-pub spec fn is_word(sound: Sound, role: Role, quiet_level: Level, rate: Rate) -> Bool {
+pub spec fn is_word(sound: Sound, role: Role, settings: Settings) -> Bool {
   role is :voice | :suspect_voice | :clicked_voice | :marked_voice | :marked_murmur
-    and sound.end - sound.start >= rate * 60 / 1_000
-    and sound.peak >= 3 * quiet_level
+    and sound.end - sound.start >= settings.rate * 60 / 1_000
+    and sound.peak >= 3 * settings.quiet_level
 }
 
 // Every word among the first `count` sounds is in a phrase.
@@ -68,11 +62,10 @@ pub spec fn have_every_word(
   sounds: [Sound],
   roles: [Role],
   count: Int,
-  quiet_level: Level,
-  rate: Rate,
+  settings: Settings,
 ) -> Bool {
   every at, sound in sounds {
-    if at < count and roles.get(at) is some(role) and is_word(sound, role, quiet_level, rate) {
+    if at < count and roles.get(at) is some(role) and is_word(sound, role, settings) {
       any phrase in phrases { phrase.first <= at < phrase.end }
     }
   }
@@ -93,47 +86,40 @@ pub spec fn is_last_before_marker(at: Int, roles: [Role]) -> Bool {
 }
 
 // Only a double click, or a pause of at least `min_gap`, comes between two phrases.
-spec fn are_separated(phrases: [Phrase], sounds: [Sound], min_gap: Duration, rate: Rate) -> Bool {
+spec fn are_separated(phrases: [Phrase], sounds: [Sound], settings: Settings) -> Bool {
   every index in 1..phrases.size {
     (earlier, later) = (phrases[index - 1], phrases[index])
     earlier.is_marked
       or sounds.get(earlier.end - 1) is some(last)
         and sounds.get(later.first) is some(next)
-        and not (F64(next.start - last.end) / F64(rate) < min_gap.float_seconds())
+        and not (F64(next.start - last.end) / F64(settings.rate) < settings.min_gap.float_seconds())
   }
 }
 
-// `min_gap` is the shortest pause that may separate two lines.
-pub fn group(
-  sounds: [Sound],
-  roles: [Role],
-  quiet_level: Level,
-  min_gap: Duration,
-  rate: Rate,
-) -> List<Phrase> {
+pub fn group(sounds: [Sound], roles: [Role], settings: Settings) -> List<Phrase> {
   require roles.size == sounds.size
   proved require every sound in sounds { sound.start < sound.end }
   claim are_clear_of_markers(result, roles, sounds.size)
   claim are_marked_rightly(result, roles, sounds.size)
-  claim have_every_word(result, sounds, roles, sounds.size, quiet_level, rate)
+  claim have_every_word(result, sounds, roles, sounds.size, settings)
   claim every phrase in result { has_voice(roles, phrase.first, phrase.end) }
-  claim are_separated(result, sounds, min_gap, rate)
+  claim are_separated(result, sounds, settings)
 
-  word_pause = pause_after_word(min_gap, rate)
-  gap = min_gap.float_seconds()
+  word_pause = pause_after_word(settings)
+  gap = settings.min_gap.float_seconds()
   var phrases = List<Phrase>(), at: Size = 0
   while at < sounds.size {
     // The claims hold of the sounds before `at`.
     invariant are_clear_of_markers(phrases, roles, at)
     invariant are_marked_rightly(phrases, roles, at)
-    invariant have_every_word(phrases, sounds, roles, at, quiet_level, rate)
-    invariant are_separated(phrases, sounds, min_gap, rate)
+    invariant have_every_word(phrases, sounds, roles, at, settings)
+    invariant are_separated(phrases, sounds, settings)
 
     end = end_of_burst(sounds, roles, at, word_pause)
-    if is_speech(sounds[at..end], roles[at..end], quiet_level, rate) {
+    if is_speech(sounds[at..end], roles[at..end], settings) {
       if edit phrases.last() is some(last)
           and not last.is_marked
-          and seconds_in(sounds[at].start - sounds[last.end - 1].end, rate) < gap {
+          and seconds_in(sounds[at].start - sounds[last.end - 1].end, settings.rate) < gap {
         last.end = end
       } else {
         phrases.push(Phrase { first: at, end, is_marked: false })
@@ -148,14 +134,7 @@ pub fn group(
 }
 
 // The rest of the recording after some phrase, which ends at the sample `start`.
-pub data Rest {
-  start: Size,
-  sounds: [Sound],
-  roles: [Role],
-  quiet_level: Level,
-  min_gap: Duration,
-  rate: Rate,
-}
+pub data Rest { start: Size, sounds: [Sound], roles: [Role], settings: Settings }
 
 // Whether the next speech is a murmur that runs into a double click. If that was only a rustle, the
 // clicks were meant for the phrase.
@@ -164,10 +143,10 @@ pub fn Rest.opens_with_murmur(self) -> Bool {
 
   var at: Size = 0
   while at < @sounds.size {
-    end = end_of_burst(@sounds, @roles, at, pause_after_word(@min_gap, @rate))
-    if is_speech(@sounds[at..end], @roles[at..end], @quiet_level, @rate) {
+    end = end_of_burst(@sounds, @roles, at, pause_after_word(@settings))
+    if is_speech(@sounds[at..end], @roles[at..end], @settings) {
       return @roles[end - 1] is :marked_murmur
-        and not is_speech(@sounds[at..end - 1], @roles[at..end - 1], @quiet_level, @rate)
+        and not is_speech(@sounds[at..end - 1], @roles[at..end - 1], @settings)
     }
 
     at = end
@@ -181,10 +160,10 @@ pub fn Rest.opens_with_whisper(self) -> Bool {
   proved require every sound in @sounds { sound.start < sound.end }
 
   var at: Size = 0
-  while at < @sounds.size and @sounds[at].start - @start <= samples_in(max_whisper_wait, @rate) {
-    end = end_of_burst(@sounds, @roles, at, pause_after_word(@min_gap, @rate))
-    if @sounds[end - 1].end - @sounds[at].start >= samples_in(min_whisper_length, @rate)
-        and not is_speech(@sounds[at..end], @roles[at..end], @quiet_level, @rate)
+  while at < @sounds.size and @sounds[at].start - @start <= @settings.samples_in(max_whisper_wait) {
+    end = end_of_burst(@sounds, @roles, at, pause_after_word(@settings))
+    if @sounds[end - 1].end - @sounds[at].start >= @settings.samples_in(min_whisper_length)
+        and not is_speech(@sounds[at..end], @roles[at..end], @settings)
         and any piece in at..end { @may_be_whispered(piece) } {
       return true
     }
@@ -198,13 +177,13 @@ pub fn Rest.opens_with_whisper(self) -> Bool {
 // A whisper may peak as early as a tick does, but a lip smack is brief too.
 fn Rest.may_be_whispered(self, at: Size) -> Bool {
   is_smack =
-    not @roles[at].has_voice() and @sounds[at].length() < samples_in(min_speech_length, @rate)
-  @sounds[at].peak <= swell_level(@quiet_level) and not is_smack
+    not @roles[at].has_voice() and @sounds[at].length() < @settings.samples_in(min_speech_length)
+  @sounds[at].peak <= @settings.swell_level() and not is_smack
 }
 
 // Sounds that are closer than this many samples make one *burst*, as the pieces of a word do.
-fn pause_after_word(min_gap: Duration, rate: Rate) -> Int {
-  samples_in(min(max_pause_in_word, min_gap), rate)
+fn pause_after_word(settings: Settings) -> Int {
+  settings.samples_in(min(max_pause_in_word, settings.min_gap))
 }
 
 // Returns the first sound after `first` that is a marker, or follows one or a pause.
@@ -223,12 +202,12 @@ fn end_of_burst(sounds: [Sound], roles: [Role], first: Size, pause: Int) -> Size
   end
 }
 
-fn is_speech(sounds: [Sound], roles: [Role], quiet_level: Level, rate: Rate) -> Bool {
+fn is_speech(sounds: [Sound], roles: [Role], settings: Settings) -> Bool {
   require roles.size == sounds.size
   proved require every sound in sounds { sound.start < sound.end }
   claim if result { has_voice(roles, 0, roles.size) }
   claim every at, sound in sounds {
-    if is_word(sound, roles[at], quiet_level, rate) { result }
+    if is_word(sound, roles[at], settings) { result }
   }
 
   var length = 0, peak: Level = 0
@@ -238,7 +217,7 @@ fn is_speech(sounds: [Sound], roles: [Role], quiet_level: Level, rate: Rate) -> 
     peak = max(peak, sound.peak)
   }
 
-  length >= samples_in(min_speech_length, rate) and peak >= Int(quiet_level) * min_speech_ratio
+  length >= settings.samples_in(min_speech_length) and peak >= settings.min_speech_peak()
 }
 
 // Carries the order of neighbors to every pair.

@@ -3,8 +3,8 @@ import ./sketch { Event, double_click }
 // Returns each phrase's first sound, its end and whether it's marked.
 fn phrases_of(events: [Event], min_gap: Duration = 250ms) -> List<(Int, Int, Bool)> {
   scan = sketch.scan(events)
-  roles = clicks.classify(scan, sketch.swell_level, sketch.click_level, sketch.rate)
-  group(scan.sounds, roles, sketch.quiet_level, min_gap, sketch.rate)
+  roles = clicks.classify(scan, sketch.settings)
+  group(scan.sounds, roles, Settings { ..sketch.settings, min_gap })
     .map(phrase => (Int(phrase.first), Int(phrase.end), phrase.is_marked))
 }
 

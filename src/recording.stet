@@ -7,6 +7,7 @@ import ./clicks
 import ./envelope
 import ./phrases
 import ./runs { Level, Scan, Scanner, sample_bytes }
+import ./tuning { Settings }
 import ./wav
 
 const piece_bytes = 128 * 1024           // This fits in a core's cache.
@@ -50,27 +51,23 @@ pub fn Recording.fail_if_changed(self) {
 }
 
 // Finds the plain scan's runs in all of the file, and its envelope.
-pub fn Recording.scan(self, quiet_level: Level, click_level: Level, rate: Rate) -> Scan {
+pub fn Recording.scan(self, settings: Settings) -> Scan {
   claim never uses files except [files.read]
-  claim if succeeds {
-    scanner_for(quiet_level, click_level, rate).is_spaced(result)
-  }
+  claim if succeeds { scanner_for(settings).is_spaced(result) }
 
   claim every raw: List<u8> {
-    if succeeds and @holds(raw) {
-      scanner_for(quiet_level, click_level, rate).matches_plain(result, raw)
-    }
+    if succeeds and @holds(raw) { scanner_for(settings).matches_plain(result, raw) }
   }
 
-  @scan_stretches(scanner_for(quiet_level, click_level, rate), stretch_samples, rate)
+  @scan_stretches(scanner_for(settings), stretch_samples, settings.rate)
 }
 
-pub fn scanner_for(quiet_level: Level, click_level: Level, rate: Rate) -> Scanner {
+pub fn scanner_for(settings: Settings) -> Scanner {
   Scanner {
-    quiet_level,
-    swell_level: phrases.swell_level(quiet_level),
-    spike_level: clicks.spike_level(click_level),
-    min_quiet: samples_in(min_quiet, rate),
+    quiet_level: settings.quiet_level,
+    swell_level: settings.swell_level(),
+    spike_level: settings.spike_level(),
+    min_quiet: settings.samples_in(min_quiet),
   }
 }
 

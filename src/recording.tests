@@ -26,7 +26,7 @@ test "a recording that has shrunk gives no short scan" {
   io.save("raw", [1, 0, 2, 0])
   source = open("raw")
   io.open_to_write("raw").resize(2)
-  expect source.scan(328, 8_231, 8_000) fails io.Error { reason: :changed, .. }
+  expect source.scan(sketch.settings) fails io.Error { reason: :changed, .. }
 }
 
 test "a scan is the same wherever it's divided among the cores" {

@@ -28,7 +28,7 @@ pub fn Room.scan_levels(self, levels: [F64]) -> Scan {
   }
 
   var scan = Scan {}
-  recording.scanner_for(sketch.quiet_level, sketch.click_level, sketch.rate).add(edit scan, bytes)
+  recording.scanner_for(sketch.settings).add(edit scan, bytes)
   envelope.add(edit scan.peaks, bytes, 0, sketch.rate)
   scan
 }

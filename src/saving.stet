@@ -109,7 +109,7 @@ fn add_to_draft(
   // Each byte that's written is the header's or the slice's, and goes in its own place.
   claim before io.File.write_at(_, at, data) {
     clip.start <= clip.end
-      and wav.header(clip.end - clip.start, split.rate) is some(header)
+      and wav.header(clip.end - clip.start, split.settings.rate) is some(header)
       and every raw: List<u8> {
         if source.holds(raw) {
           appears_at(header + raw[2 * clip.start..2 * clip.end], data, at)
@@ -130,14 +130,16 @@ fn copy_clip(
   add: fn(Size, [u8]) fails error.Error,
 ) {
   claim before Recording.read_samples(_, start, end, header, _, _) {
-    start == clip.start and end == clip.end and wav.describes(header, end - start, split.rate)
+    start == clip.start
+      and end == clip.end
+      and wav.describes(header, end - start, split.settings.rate)
   }
 
   claim if succeeds {
     Recording.read_samples.calls.size == 1 and Recording.read_samples never failed
   }
 
-  header = wav.header(clip.end - clip.start, split.rate)
+  header = wav.header(clip.end - clip.start, split.settings.rate)
     else fail error.other("{file_name(clip, split)} is too long for a WAV file")
   source.read_samples(clip.start, clip.end, header, edit buffer, add)
 }

@@ -9,7 +9,7 @@ with Fs, Disk, FileInfo, FileControl = FakeDisk.new(), Process = FakeProcess.new
 test "nothing is saved if the recording is edited after its scan, even in place" {
   io.save("raw", sketch.render([:quiet(300ms), :speech(700ms), :quiet(300ms)]))
   source = recording.open("raw")
-  scan = source.scan(sketch.quiet_level, sketch.click_level, sketch.rate)
+  scan = source.scan(sketch.settings)
   split = trial.split(scan, "start: New game")
   _ = save("before", source, split)
 

@@ -11,24 +11,14 @@ import ./plain_scan
 import ./ranges { Piece, Range }
 import ./runs { Level, Scan, Scanner, Sound }
 import ./script { Line }
-
-pub data Settings {
-  rate: Rate,
-  quiet_level: Level,
-  click_level: Level,
-  min_gap: Duration,
-  part: Range = ranges.everything,  // where the script was read
-}
+import ./tuning { Settings }
 
 // Only `split` makes one, so the report and the save can rely on its claims.
 pub type Session {
   pub readonly lines: List<Line>,
   pub readonly sounds: List<Sound>,
   pub readonly sample_count: Size,
-  pub readonly rate: Rate,
-  pub readonly quiet_level: Level,
-  pub readonly click_level: Level,
-  pub readonly min_gap: Duration,
+  pub readonly settings: Settings,
   pub readonly roles: List<Role>,               // for each sound
   pub readonly heard: ProofOnly<List<Phrase>>,  // in the whole recording
   pub readonly held: ProofOnly<List<Phrase>>,   // those in the part, which spans and fixes refer to
@@ -56,8 +46,8 @@ pub type Session {
 
   // Cuts fall only in quiet stretches.
   claim every clip in @clips {
-    is_in_quiet(clip.start, @sounds, @sample_count, @rate)
-      and is_in_quiet(clip.end, @sounds, @sample_count, @rate)
+    is_in_quiet(clip.start, @sounds, @sample_count, @settings.rate)
+      and is_in_quiet(clip.end, @sounds, @sample_count, @settings.rate)
   }
 
 pub fn Session.is_pinned(self, line: Size) -> Bool {
@@ -82,8 +72,8 @@ pub spec fn Session.leaves_out(self, sound: Sound) -> Bool {
 // Every sample within 10 ms of a cut is quiet. The recording's own ends aren't cuts.
 pub spec fn Session.cuts_in_quiet(self, raw: [u8], quiet_level: Level) -> Bool {
   @sample_count == raw.size / 2 and every clip in @clips {
-    is_quiet_around(clip.start, raw, quiet_level, @rate)
-      and is_quiet_around(clip.end, raw, quiet_level, @rate)
+    is_quiet_around(clip.start, raw, quiet_level, @settings.rate)
+      and is_quiet_around(clip.end, raw, quiet_level, @settings.rate)
   }
 }
 
@@ -93,48 +83,45 @@ spec fn is_quiet_around(cut: Int, raw: [u8], quiet_level: Level, rate: Rate) -> 
   }
 }
 
-spec fn is_in_part(phrase: Phrase, sounds: [Sound], settings: Settings) -> Bool {
+spec fn is_in_part(phrase: Phrase, sounds: [Sound], part: Range, rate: Rate) -> Bool {
   sounds.get(phrase.first) is some(first)
     and sounds.get(phrase.end - 1) is some(last)
-    and settings.part.has_middle_of(first.start, last.end)
-    and not settings.part.misses_much_of(first.start, last.end, settings.rate)
+    and part.has_middle_of(first.start, last.end)
+    and not part.misses_much_of(first.start, last.end, rate)
 }
 
 pub fn split(
   take lines: List<Line>,
   take scan: Scan,
   settings: Settings,
-  fixes_text: Str? = none,
+  part: Range,
+  fixes_text: Str?,
 ) -> Session {
   proved require runs.are_apart(scan.sounds, scan.sample_count, settings.rate / 50)  // 20 ms
   claim if fixes_text is none { succeeds }
-  claim if succeeds { result.lines == lines and result.rate == settings.rate }
+  claim if succeeds { result.lines == lines and result.settings == settings }
   claim if succeeds {
     result.sounds == scan.sounds and result.sample_count == scan.sample_count
   }
 
-  claim if succeeds {
-    swell_level = phrases.swell_level(settings.quiet_level)
-    result.roles == clicks.classify(scan, swell_level, settings.click_level, settings.rate)
-  }
+  claim if succeeds { result.roles == clicks.classify(scan, settings) }
 
   claim if succeeds {
-    result.heard == phrases.group(
-      scan.sounds, result.roles, settings.quiet_level, settings.min_gap, settings.rate,
-    )
+    result.heard == phrases.group(scan.sounds, result.roles, settings)
   }
 
   // The speech that's matched is just that in the part, which by default is all of it.
   claim fails or every phrase in result.heard {
-    result.held.has(phrase) == is_in_part(phrase, result.sounds, settings)
+    result.held.has(phrase) == is_in_part(phrase, result.sounds, part, settings.rate)
   }
 
-  claim if succeeds and settings.part == ranges.everything { result.held == result.heard }
+  claim if succeeds and part == ranges.everything { result.held == result.heard }
 
   // No clip has any other phrase.
   claim fails or every phrase in result.heard {
     every at, sound in result.sounds {
-      if not is_in_part(phrase, result.sounds, settings) and phrase.first <= at < phrase.end {
+      if not is_in_part(phrase, result.sounds, part, settings.rate)
+          and phrase.first <= at < phrase.end {
         result.leaves_out(sound)
       }
     }
@@ -142,15 +129,13 @@ pub fn split(
 
   // Whatever the phrases are, nobody hears a sound that reaches over 0.1 seconds outside the part.
   claim fails or every sound in result.sounds {
-    if settings.part.misses_much_of(sound.start, sound.end, settings.rate) {
-      result.leaves_out(sound)
-    }
+    if part.misses_much_of(sound.start, sound.end, settings.rate) { result.leaves_out(sound) }
   }
 
   // The fixes that are obeyed are those of the file.
   claim if succeeds and fixes_text is some(text) {
     inside = pieces_of(result.held, result.sounds)
-    outside = settings.part.left_out(pieces_of(result.heard, result.sounds), settings.rate)
+    outside = part.left_out(pieces_of(result.heard, result.sounds), settings.rate)
     result.correction is some(made)
       and made.applied == fixes.parse(text, lines, inside, outside, settings.rate)
   }
@@ -168,7 +153,7 @@ pub fn split(
   }
 
   claim fails or every at, sound in result.sounds {
-    if phrases.is_word(sound, result.roles[at], settings.quiet_level, settings.rate)
+    if phrases.is_word(sound, result.roles[at], settings)
         and phrases.is_last_before_marker(at, result.roles) {
       result.leaves_out(sound)
     }
@@ -176,11 +161,11 @@ pub fn split(
 
   // Clicks and cuts go by the whole recording, since the part may stop just short of a double
   // click, or in a sound.
-  Settings { rate, quiet_level, click_level, min_gap, part } = settings
-  roles = clicks.classify(scan, phrases.swell_level(quiet_level), click_level, rate)
+  rate = settings.rate
+  roles = clicks.classify(scan, settings)
   Scan { sounds, swells, spikes, peaks, sample_count } = take scan
   _ = (take swells, take spikes, take peaks)  // The matcher can use their memory.
-  heard = phrases.group(sounds, roles, quiet_level, min_gap, rate)
+  heard = phrases.group(sounds, roles, settings)
   pieces = pieces_of(heard, sounds)
   proof cuts.sounds_are_sorted(sounds, sample_count, rate / 50)
   proof phrases.are_sorted(heard, sounds.size)
@@ -203,16 +188,13 @@ pub fn split(
 
   clips = cuts.place(matched.reading.takes, held, sounds, sample_count, rate)
   proof takes_are_clean(matched.reading.takes, first, heard, roles)
-  proof clips_are_in_part(clips, matched.reading.takes, held, sounds, sample_count, settings)
+  proof clips_are_in_part(clips, matched.reading.takes, held, sounds, sample_count, part, rate)
   proof phrases.last_words_are_marked(heard, roles)
   Session {
     lines,
     sounds,
     sample_count,
-    rate,
-    quiet_level,
-    click_level,
-    min_gap,
+    settings,
     roles,
     heard: proof_only(heard),
     held: proof_only(held),
@@ -263,19 +245,20 @@ proof fn clips_are_in_part(
   held: [Phrase],
   sounds: [Sound],
   sample_count: Size,
-  settings: Settings,
+  part: Range,
+  rate: Rate,
 ) {
-  require runs.are_apart(sounds, sample_count, settings.rate / 50)
-  require every phrase in held { is_in_part(phrase, sounds, settings) }
+  require runs.are_apart(sounds, sample_count, rate / 50)
+  require every phrase in held { is_in_part(phrase, sounds, part, rate) }
   require clips.size == takes.size
   require every index, clip in clips { clip.is_of(takes[index], held, sounds) }
   claim every clip in clips {
     every sound in sounds {
-      if settings.part.misses_much_of(sound.start, sound.end, settings.rate) { clip.avoids(sound) }
+      if part.misses_much_of(sound.start, sound.end, rate) { clip.avoids(sound) }
     }
   }
 
-  cuts.sounds_are_sorted(sounds, sample_count, settings.rate / 50)
+  cuts.sounds_are_sorted(sounds, sample_count, rate / 50)
 }
 
 pub proof fn Session.cuts_between_sounds(self, scanner: Scanner, scan: Scan) {

@@ -2,11 +2,10 @@
 import random
 import ./envelope
 import ./runs { Level, Scan, Sound }
-import ./session { Settings }
+import ./tuning { Settings }
 
 pub const rate = 8_000
 pub const quiet_level = 328
-pub const swell_level = 983
 pub const click_level = 8_231
 pub const settings = Settings { rate, quiet_level, click_level, min_gap: 250ms }
 

@@ -6,9 +6,10 @@ import ./ranges
 import ./room { Room }
 import ./runs { Scan }
 import ./script
-import ./session { Session, Settings }
+import ./session { Session }
 import ./sketch
 import ./takes
+import ./tuning { Settings }
 
 pub const one_line = "a (1s): Ay"
 pub const two_lines = "a (1s): Ay\nb (2s): Bee"
@@ -25,9 +26,14 @@ pub fn split(
   fixes: Str? = none,
   min_gap: Duration = sketch.settings.min_gap,
 ) -> Session {
-  var settings = Settings { ..sketch.settings, min_gap }
-  if part is some(text) { settings.part = range(text) }
-  session.split(script.parse(script_text), scan, settings, fixes)
+  settings = Settings { ..sketch.settings, min_gap }
+  session.split(
+    script.parse(script_text),
+    scan,
+    settings,
+    part.map(range) else ranges.everything,
+    fixes,
+  )
 }
 
 pub fn range(text: Str) -> ranges.Range {
