@@ -4,7 +4,7 @@ import ./audio { samples_in, seconds_in }
 import ./clicks
 import ./cuts { Clip }
 import ./phrases { Rest }
-import ./recording { min_quiet }
+import ./runs { min_quiet_length }
 import ./session { Session }
 
 const max_bare_click = 80ms  // This leaves no room for a word.
@@ -143,7 +143,7 @@ fn follows_echo(split: Session, index: Size) -> Bool {
 fn is_cut_off(split: Session, span: Span) -> Bool {
   before = split.timings[span.first].start
   after = seconds_in(split.sample_count, split.settings.rate) - split.timings[span.end - 1].end
-  min(before, after) < min_quiet.float_seconds()
+  min(before, after) < min_quiet_length.float_seconds()
 }
 
 // The part's edge may have divided the take at a pause.

@@ -1,10 +1,8 @@
 // Follows how the recording's loudness rises and falls, which its runs at a few levels can't show.
-// The recording is divided into *frames*, and its *envelope* is the peak of each.
-import ./audio { Rate, samples_in }
-import ./runs { Level, Sound, level_of, sample_bytes }
+// Its *envelope* is the peak of each frame, as the scan found them.
+import ./runs { Level, Sound, frame_length }
 import ./tuning { Settings }
 
-const frame_length = 5ms
 const window_frames = 4  // Together they last longer than a cycle of the deepest voice.
 
 // A click dies away within this time, and a word doesn't.
@@ -18,47 +16,13 @@ const hold_windows = 3
 // through its roughness.
 const fade_windows = 10
 
-pub fn frame_size(rate: Rate) -> Size { samples_in(frame_length, rate) }
-
-// Adds the next samples, of which the first is at `offset` in the whole recording.
-pub simd fn add(edit peaks: List<Level>, bytes: [u8], offset: Size, rate: Rate) {
-  frame_bytes = frame_size(rate) * sample_bytes
-  first_end = min(frame_bytes - offset * sample_bytes % frame_bytes, bytes.size)
-  if first_end > 0 {
-    append(edit peaks, [peak_of(bytes[..first_end])], offset, rate)
-  }
-
-  for at in first_end..bytes.size by frame_bytes {
-    peaks.push(peak_of(bytes[at..min(at + frame_bytes, bytes.size)]))
-  }
-}
-
-// Adds the peaks of the stretch that starts at `offset`, which may be in the middle of a frame.
-pub fn append(edit peaks: List<Level>, later: [Level], offset: Size, rate: Rate) {
-  if offset % frame_size(rate) != 0
-      and later.first() is some(first)
-      and edit peaks.last() is some(last) {
-    last = max(last, first)
-    peaks.extend(later[1..])
-  } else {
-    peaks.extend(later)
-  }
-}
-
-inline fn peak_of(bytes: [u8]) -> Level {
-  var peak: Level = 0
-  for at in 0..bytes.size / sample_bytes {
-    peak = max(peak, level_of(bytes.load_le16(at * sample_bytes)))
-  }
-
-  peak
-}
-
 pub data Envelope { peaks: [Level], settings: Settings }
+
+fn Envelope.frame_size(self) -> Size { @settings.samples_in(frame_length) }
 
 // Returns the loudness of each whole *window* of 20 ms in the samples `start..end`.
 fn Envelope.windows(self, start: Int, end: Int) -> List<Level> {
-  size = frame_size(@settings.rate)
+  size = @frame_size()
   frames = @peaks[min(start / size, @peaks.size)..].first_items(max(end - start, 0) / size)
   List.filled_by(
     frames.size / window_frames,
@@ -94,7 +58,7 @@ pub fn Envelope.has_lasting_speech(self, start: Int, end: Int) -> Bool {
 
 // Returns the frames of the sound that reach `level`, and have doubled in loudness within `attack`.
 pub fn Envelope.jumps(self, sound: Sound, level: Level, attack: Duration) -> List<Sound> {
-  size = frame_size(@settings.rate)
+  size = @frame_size()
   back = @settings.samples_in(attack) / size + 1
   var found = List<Sound>()
   for at in max(sound.start / size, back)..sound.end.ceil_div(size) {
@@ -106,7 +70,7 @@ pub fn Envelope.jumps(self, sound: Sound, level: Level, attack: Duration) -> Lis
 
 // Returns the runs above `level` among the samples `start..end`, to within a frame.
 pub fn Envelope.runs_above(self, level: Level, start: Int, end: Int) -> List<Sound> {
-  size = frame_size(@settings.rate)
+  size = @frame_size()
   var runs = List<Sound>()
   for at in max(start, 0) / size..min(end / size, @peaks.size) {
     if @peaks[at] <= level { continue }
@@ -124,6 +88,6 @@ pub fn Envelope.runs_above(self, level: Level, start: Int, end: Int) -> List<Sou
 
 // Each frame counts as an instant, so that a run doesn't seem longer than it is.
 fn Envelope.frame(self, at: Size) -> Sound {
-  start = at * frame_size(@settings.rate)
+  start = at * @frame_size()
   Sound { start, end: start, peak: @peaks[at], peak_at: start }
 }

@@ -7,6 +7,7 @@ import ./audio { Decibels, Rate, level_at }
 import ./fixes
 import ./parts
 import ./recording
+import ./runs { Scanner }
 import ./saving
 import ./script
 import ./session
@@ -98,7 +99,7 @@ fn run(options: Options) -> u8 {
   settings = options.settings()
   part = parts.parse(options.from, options.to, source.sample_count(), options.rate)
   scanned = source.scan(settings)
-  spec scanner = recording.scanner_for(settings)
+  spec scanner = Scanner(settings)
   spec found = scanned
   split = session.split(lines, scanned, settings, part, fixes_text)
   proof split.cuts_between_sounds(scanner, found)

@@ -2,7 +2,6 @@
 import cores
 import io
 import system
-import ./audio { Rate, samples_in }
 import ./clicks
 import ./envelope
 import ./phrases
@@ -13,9 +12,6 @@ import ./wav
 const piece_bytes = 128 * 1024           // This fits in a core's cache.
 const stretch_samples = 2 * 1024 * 1024  // A core scans this many at a time.
 const long_list_size = 64 * 1024
-
-// This is longer than a cycle of the deepest voice, and shorter than the quiet in a double click.
-pub const min_quiet = 20ms
 
 pub table Problem | message: Str {
   is_wav          | "the recording is a WAV file. Export it as raw 16-bit mono samples, with no header"
@@ -53,22 +49,13 @@ pub fn Recording.fail_if_changed(self) {
 // Finds the plain scan's runs in all of the file, and its envelope.
 pub fn Recording.scan(self, settings: Settings) -> Scan {
   claim never uses files except [files.read]
-  claim if succeeds { scanner_for(settings).is_spaced(result) }
+  claim if succeeds { Scanner(settings).is_spaced(result) }
 
   claim every raw: List<u8> {
-    if succeeds and @holds(raw) { scanner_for(settings).matches_plain(result, raw) }
+    if succeeds and @holds(raw) { Scanner(settings).matches_plain(result, raw) }
   }
 
-  @scan_stretches(scanner_for(settings), stretch_samples, settings.rate)
-}
-
-pub fn scanner_for(settings: Settings) -> Scanner {
-  Scanner {
-    quiet_level: settings.quiet_level,
-    swell_level: settings.swell_level(),
-    spike_level: settings.spike_level(),
-    min_quiet: settings.samples_in(min_quiet),
-  }
+  @scan_stretches(Scanner(settings), stretch_samples)
 }
 
 // The samples `start..end`.
@@ -78,7 +65,7 @@ spec fn end_of(stretches: [Stretch]) -> Int {
   if stretches.last() is some(last) { last.end } else { 0 }
 }
 
-fn Recording.scan_stretches(self, scanner: Scanner, length: Size, rate: Rate) -> Scan {
+fn Recording.scan_stretches(self, scanner: Scanner, length: Size) -> Scan {
   require length > 0
   claim if succeeds { scanner.is_spaced(result) }
   claim every raw: List<u8> {
@@ -91,11 +78,11 @@ fn Recording.scan_stretches(self, scanner: Scanner, length: Size, rate: Rate) ->
     end: min((index + 1) * length, sample_count),
   })
 
-  @scan_each(scanner, stretches, rate)
+  @scan_each(scanner, stretches)
 }
 
 // The stretches follow one another from the start of the recording.
-fn Recording.scan_each(self, scanner: Scanner, stretches: [Stretch], rate: Rate) -> Scan {
+fn Recording.scan_each(self, scanner: Scanner, stretches: [Stretch]) -> Scan {
   proved require every at, stretch in stretches {
     stretch.start == end_of(stretches[..at])
       and stretch.start <= stretch.end <= @size / sample_bytes
@@ -117,20 +104,17 @@ fn Recording.scan_each(self, scanner: Scanner, stretches: [Stretch], rate: Rate)
   whole.sounds.reserve_exact(room)
   whole.swells.reserve_exact(room)
   whole.spikes.reserve_exact(room)
-  whole.peaks.reserve_exact(@sample_count().ceil_div(envelope.frame_size(rate)))
+  whole.peaks.reserve_exact(@sample_count().ceil_div(scanner.frame_size))
   cores.fold(
     stretches,
     :in_order,
     whole,
-    stretch => @scan_stretch(scanner, stretch.start, stretch.end, rate),
-    (edit scan, take later) => {
-      envelope.append(edit scan.peaks, later.peaks, scan.sample_count, rate)
-      scanner.append(edit scan, later)
-    },
+    stretch => @scan_stretch(scanner, stretch.start, stretch.end),
+    (edit scan, take later) => scanner.append(edit scan, later),
   )
 }
 
-fn Recording.scan_stretch(self, scanner: Scanner, start: Size, end: Size, rate: Rate) -> Scan {
+fn Recording.scan_stretch(self, scanner: Scanner, start: Size, end: Size) -> Scan {
   require start <= end <= @size / sample_bytes
   claim if succeeds {
     result.sample_count == end - start and scanner.is_spaced(result)
@@ -142,7 +126,8 @@ fn Recording.scan_stretch(self, scanner: Scanner, start: Size, end: Size, rate: 
     }
   }
 
-  var scan = Scan {}, buffer = List.filled(min(piece_bytes, (end - start) * sample_bytes), u8(0))
+  var scan = Scan { start }
+  var buffer = List.filled(min(piece_bytes, (end - start) * sample_bytes), u8(0))
   while start + scan.sample_count < end {
     // The scan is right for the part of the stretch that has been read.
     invariant every raw: List<u8> {
@@ -157,7 +142,6 @@ fn Recording.scan_stretch(self, scanner: Scanner, start: Size, end: Size, rate: 
     at = (start + scan.sample_count) * sample_bytes
     size = min(buffer.size, end * sample_bytes - at)
     @read_into(at, edit buffer[..size])
-    envelope.add(edit scan.peaks, buffer[..size], start + scan.sample_count, rate)
     scanner.add(edit scan, buffer[..size])
   }
 

@@ -31,10 +31,9 @@ test "a recording that has shrunk gives no short scan" {
 
 test "a scan is the same wherever it's divided among the cores" {
   io.save("raw", sketch.render([:quiet(30ms), :speech(90ms), :quiet(20ms), :click, :tick]))
-  scanner = Scanner { quiet_level: 328, swell_level: 983, spike_level: 4_115, min_quiet: 160 }
+  scanner = Scanner(sketch.settings)
   var whole = Scan {}
   scanner.add(edit whole, io.read("raw"))
-  envelope.add(edit whole.peaks, io.read("raw"), 0, 8_000)
   expect whole.sounds.size == 2
-  expect open("raw").scan_stretches(scanner, each(7, 64, 500, 9_000), 8_000) == whole
+  expect open("raw").scan_stretches(scanner, each(7, 64, 500, 9_000)) == whole
 }

@@ -1,8 +1,6 @@
 // Plays a sketch in a room that echoes, so that its sounds may run together, and scans the result.
-import ./envelope
 import ./mix { Layer }
-import ./recording
-import ./runs { Scan }
+import ./runs { Scan, Scanner }
 import ./sketch { Event }
 
 pub type Percent = Int where 0 <= it <= 50
@@ -28,8 +26,7 @@ pub fn Room.scan_levels(self, levels: [F64]) -> Scan {
   }
 
   var scan = Scan {}
-  recording.scanner_for(sketch.settings).add(edit scan, bytes)
-  envelope.add(edit scan.peaks, bytes, 0, sketch.rate)
+  Scanner(sketch.settings).add(edit scan, bytes)
   scan
 }
 

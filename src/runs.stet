@@ -3,6 +3,8 @@
 // A sample is loud if it's further from zero than the quiet level. Even a shout passes through zero
 // in every cycle, so a loud run only ends at `min_quiet` quiet samples in a row. Such a run is a
 // *sound*, and what lies between two sounds is a quiet run.
+//
+// The recording is also divided into *frames* of one length, and the scan keeps the peak of each.
 part proofs/runs
 
 import masks
@@ -10,17 +12,23 @@ import ./plain_scan {
   Rule, Run, all_joined, is_first_above, is_last_above, joined, levels_add_up, levels_in,
   levels_of_part,
 }
+import ./tuning { Settings }
 
 pub const sample_bytes = 2
 const mask_samples = 64  // One mask has a bit for each of these.
 const mask_bytes = mask_samples * sample_bytes
+
+// This is longer than a cycle of the deepest voice, and shorter than the quiet in a double click.
+pub const min_quiet_length = 20ms
+
+pub const frame_length = 5ms
 
 // A sample's distance from zero. Full scale is 32,768.
 pub type Level = u16
 
 pub type MinQuiet = Int where it >= mask_samples
 
-// Positions count samples from the start of the recording.
+// Positions count samples from the start of the scan.
 pub data Sound {
   start: Size,  // the first loud sample
   end: Size,    // just after the last loud sample
@@ -30,16 +38,36 @@ pub data Sound {
 
 pub fn Sound.length(self) -> Int { @end - @start }
 
-// The runs at three levels, and the envelope, which a Scanner leaves to envelope.stet.
+// What a Scanner has found in the recording, or in the stretch of it that begins at `start`.
 pub data Scan {
   sounds: List<Sound> = [],
   swells: List<Sound> = [],  // the parts of sounds that are loud enough for speech
   spikes: List<Sound> = [],  // the parts that are nearly as loud as a click
-  peaks: List<Level> = [],
+  peaks: List<Level> = [],   // for each of the recording's frames that it has samples of
+  start: Size = 0,
   sample_count: Size = 0,
 }
 
-pub data Scanner { quiet_level: Level, swell_level: Level, spike_level: Level, min_quiet: MinQuiet }
+// Returns the recording's next sample.
+pub fn Scan.end(self) -> Size { @start + @sample_count }
+
+pub data Scanner {
+  quiet_level: Level,
+  swell_level: Level,
+  spike_level: Level,
+  min_quiet: MinQuiet,
+  frame_size: Size,
+}
+
+pub fn Scanner.new(settings: Settings) -> Scanner {
+  Scanner {
+    quiet_level: settings.quiet_level,
+    swell_level: settings.swell_level(),
+    spike_level: settings.spike_level(),
+    min_quiet: settings.samples_in(min_quiet_length),
+    frame_size: settings.samples_in(frame_length),
+  }
+}
 
 pub spec fn as_runs(sounds: [Sound]) -> [Run] { sounds.map(sound => sound.as_run()) }
 
@@ -97,6 +125,7 @@ pub fn Scanner.add(self, edit scan: Scan, bytes: [u8]) {
     if @matches_plain(old scan, earlier) { @matches_plain(scan, earlier + bytes) }
   }
 
+  @add_frames(edit scan.peaks, bytes, scan.end())
   rest = bytes.size % mask_bytes
   @add_masks(edit scan, bytes[..bytes.size - rest])
   scan.sample_count += (bytes.size - rest) / sample_bytes
@@ -115,6 +144,7 @@ pub fn Scanner.add(self, edit scan: Scan, bytes: [u8]) {
 
 // Adds the next stretch of the recording, which was scanned by itself.
 pub fn Scanner.append(self, edit scan: Scan, later: Scan) {
+  require later.start == scan.end()
   claim scan.sample_count == old scan.sample_count + later.sample_count
   claim if @is_spaced(old scan) and @is_spaced(later) { @is_spaced(scan) }
   claim every earlier: List<u8> {
@@ -125,6 +155,7 @@ pub fn Scanner.append(self, edit scan: Scan, later: Scan) {
     }
   }
 
+  @add_peaks(edit scan.peaks, later.peaks, later.start)
   @add_runs(edit scan.sounds, later.sounds, scan.sample_count)
   @add_runs(edit scan.swells, later.swells, scan.sample_count)
   @add_runs(edit scan.spikes, later.spikes, scan.sample_count)
@@ -280,4 +311,39 @@ pub inline fn level_of(bits: u16) -> Level {
   claim result == if bits < 32_768 { Int(bits) } else { 65_536 - Int(bits) }
 
   min(bits, 0 -% bits)
+}
+
+// Adds the peaks of the next samples, of which the first is at `offset` in the whole recording.
+simd fn Scanner.add_frames(self, edit peaks: List<Level>, bytes: [u8], offset: Size) {
+  frame_bytes = @frame_size * sample_bytes
+  first_end = min(frame_bytes - offset * sample_bytes % frame_bytes, bytes.size)
+  if first_end > 0 {
+    @add_peaks(edit peaks, [peak_of_frame(bytes[..first_end])], offset)
+  }
+
+  for at in first_end..bytes.size by frame_bytes {
+    peaks.push(peak_of_frame(bytes[at..min(at + frame_bytes, bytes.size)]))
+  }
+}
+
+// Adds the peaks of the stretch that starts at `offset`, which may be in the middle of a frame.
+fn Scanner.add_peaks(self, edit peaks: List<Level>, later: [Level], offset: Size) {
+  if offset % @frame_size != 0
+      and later.first() is some(first)
+      and edit peaks.last() is some(last) {
+    last = max(last, first)
+    peaks.extend(later[1..])
+  } else {
+    peaks.extend(later)
+  }
+}
+
+// Unlike a block, a frame needn't be a whole number of masks.
+inline fn peak_of_frame(bytes: [u8]) -> Level {
+  var peak: Level = 0
+  for at in 0..bytes.size / sample_bytes {
+    peak = max(peak, level_of(bytes.load_le16(at * sample_bytes)))
+  }
+
+  peak
 }

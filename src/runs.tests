@@ -1,4 +1,5 @@
 import random
+import ./sketch
 
 // The plain scan looks at one sample at a time, and counts the quiet ones in a row.
 fn plain_scan(samples: [i16], quiet_level: Int, min_quiet: Int) -> List<Sound> {
@@ -23,35 +24,39 @@ fn plain_scan(samples: [i16], quiet_level: Int, min_quiet: Int) -> List<Sound> {
   sounds
 }
 
-// Gives the scanner pieces of these sizes, and then the rest. Those of an odd size are scanned by
-// themselves, and appended. Returns the sounds, and checks the other runs.
+// Gives the scanner chunks of these sizes, and then the rest. Those of an odd size are scanned by
+// themselves, and appended.
+fn scan_in_chunks(scanner: Scanner, samples: [i16], chunk_sizes: [u8]) -> Scan {
+  var bytes = List<u8>()
+  for sample in samples { bytes.put_le16(u16.wrap(sample)) }
+
+  var scan = Scan {}
+  for size in chunk_sizes {
+    chunk = bytes[2 * scan.end()..].first_items(2 * Int(size))
+    if size % 2 == 0 {
+      scanner.add(edit scan, chunk)
+    } else {
+      var alone = Scan { start: scan.end() }
+      scanner.add(edit alone, chunk)
+      scanner.append(edit scan, alone)
+    }
+  }
+
+  scanner.add(edit scan, bytes[2 * scan.end()..])
+  scan
+}
+
+// Returns the sounds, and checks the other runs.
 fn fast_scan(
   samples: [i16],
   quiet_level: Level,
   min_quiet: MinQuiet,
-  pieces: [u8] = [],
+  chunk_sizes: [u8] = [],
   swell_level: Level = 299,
   spike_level: Level = 390,
 ) -> List<Sound> {
-  var bytes = List<u8>()
-  for sample in samples { bytes.put_le16(u16.wrap(sample)) }
-
-  scanner = Scanner { quiet_level, swell_level, spike_level, min_quiet }
-  var scan = Scan {}, at = 0
-  for piece in pieces {
-    end = min(at + 2 * Int(piece), bytes.size)
-    if piece % 2 == 0 {
-      scanner.add(edit scan, bytes[at..end])
-    } else {
-      var alone = Scan {}
-      scanner.add(edit alone, bytes[at..end])
-      scanner.append(edit scan, alone)
-    }
-
-    at = end
-  }
-
-  scanner.add(edit scan, bytes[at..])
+  scanner = Scanner { quiet_level, swell_level, spike_level, min_quiet, frame_size: 40 }
+  scan = scan_in_chunks(scanner, samples, chunk_sizes)
   expect scan.sample_count == samples.size
   expect scan.swells == plain_scan(samples, swell_level, min_quiet)
   expect scan.spikes == plain_scan(samples, spike_level, min_quiet)
@@ -63,13 +68,13 @@ test "the runs match a plain scan, on any samples" (
   level: Level,
   swell_level: Level,
   spike_level: Level,
-  pieces: List<u8>,
+  chunk_sizes: List<u8>,
 ) {
-  expect fast_scan(samples, level, 64, pieces, swell_level, spike_level)
+  expect fast_scan(samples, level, 64, chunk_sizes, swell_level, spike_level)
     == plain_scan(samples, level, 64)
 }
 
-test "the runs match a plain scan, near both limits" (seed: u32, extra: u8, pieces: List<u8>) {
+test "the runs match a plain scan, near both limits" (seed: u32, extra: u8, chunk_sizes: List<u8>) {
   min_quiet = 64 + Int(extra)
   var rng = random.new(seed), samples = List<i16>()
   for _ in 0..8 {
@@ -77,7 +82,7 @@ test "the runs match a plain scan, near both limits" (seed: u32, extra: u8, piec
     for _ in 0..min_quiet - 2 + rng.below(4) { samples.push(i16(rng.below(201) - 100)) }
   }
 
-  expect fast_scan(samples, 100, min_quiet, pieces) == plain_scan(samples, 100, min_quiet)
+  expect fast_scan(samples, 100, min_quiet, chunk_sizes) == plain_scan(samples, 100, min_quiet)
 }
 
 test "a quiet run of just the minimum ends a sound, wherever it falls in a block" {
@@ -105,3 +110,16 @@ test "the most negative sample is the loudest" {
 
 expect fast_scan([], 100, 64).is_empty()
 expect fast_scan([100, -100], 100, 64).is_empty()
+
+type LowRate = Int where 8_000 <= it <= 12_000
+
+test "the peaks are each frame's, however the samples are divided" (
+  pattern: List<i16>,
+  rate: LowRate,
+  chunk_sizes: List<u8>,
+) {
+  samples = pattern.flat_map(sample => [sample] + List.filled(16, i16(0)))
+  scanner = Scanner(Settings { ..sketch.settings, rate })
+  expect scan_in_chunks(scanner, samples, chunk_sizes).peaks.map(peak => Int(peak))
+    == samples.chunks(rate / 200).map(frame => frame.map(sample => Int(sample).abs()).max() else 0)
+}

@@ -163,7 +163,7 @@ pub fn split(
   // click, or in a sound.
   rate = settings.rate
   roles = clicks.classify(scan, settings)
-  Scan { sounds, swells, spikes, peaks, sample_count } = take scan
+  Scan { sounds, swells, spikes, peaks, start: _, sample_count } = take scan
   _ = (take swells, take spikes, take peaks)  // The matcher can use their memory.
   heard = phrases.group(sounds, roles, settings)
   pieces = pieces_of(heard, sounds)

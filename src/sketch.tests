@@ -1,6 +1,5 @@
 // Lets a test sketch a recording as a list of what's heard in it.
 import random
-import ./envelope
 import ./runs { Level, Scan, Sound }
 import ./tuning { Settings }
 
@@ -61,7 +60,7 @@ fn peaks(events: [Event]) -> List<Level> {
   var found = List<Level>(), start = 0
   for event in events {
     end = start + samples(event.shape().0)
-    for at in found.size * envelope.frame_size(rate)..end by envelope.frame_size(rate) {
+    for at in found.size * samples(runs.frame_length)..end by samples(runs.frame_length) {
       found.push(u16(event.level_at(at - start).to_int_clamped(0, 32_767)))
     }
 
