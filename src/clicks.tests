@@ -4,7 +4,7 @@ fn roles_of(events: [Event]) -> List<Role> { classify(sketch.scan(events), sketc
 
 test "two loud clicks are a marker, up to 600 ms apart" {
   expect roles_of([:click, :quiet(each(20ms, 570ms)), :click]) == [:marker, :marker]
-  expect roles_of([:click, :quiet(571ms), :click]) == [:suspect, :suspect]
+  expect roles_of([:click, :quiet(571ms), :click]) == [:stray_click, :stray_click]
 }
 
 test "a third click, or a rattle between two, is part of the marker" {
@@ -18,12 +18,12 @@ test "two short shouts aren't a marker" {
 
 test "clicks on either side of a word aren't a marker" {
   expect roles_of([:click, :quiet(30ms), :speech(300ms), :quiet(30ms), :click])
-    == [:suspect, :voice, :suspect]
+    == [:stray_click, :voice, :stray_click]
 }
 
 test "a pair that's a little too soft is suspect, but one soft click isn't" {
   expect roles_of([each(Event.click, Event.soft_click), :quiet(150ms), :soft_click])
-    == [:suspect, :suspect]
+    == [:stray_click, :stray_click]
   expect roles_of([:soft_click, :quiet(150ms), :tick]) == [:tick, :tick]
 }
 
@@ -36,13 +36,13 @@ fn role_with_spikes(spikes: [Event]) -> Role {
 
 test "two spikes make a long sound a marker only if they're sharp, and begin it or end the speech" {
   expect role_with_spikes([:click, :quiet(150ms), :click]) == :marker
-  expect role_with_spikes([:click, :quiet(150ms), :shout(40ms)]) == :suspect_voice
+  expect role_with_spikes([:click, :quiet(150ms), :shout(40ms)]) == :voice_or_click
 
   late: List<Event> = [:quiet(40ms), :click, :quiet(150ms), :click, :quiet(40ms)]
   syllable: List<Event> = [:shout(100ms)]
   expect role_with_spikes(late) == :marker
   expect role_with_spikes(syllable + late) == :marked_voice
-  expect role_with_spikes(late + syllable) == :suspect_voice
+  expect role_with_spikes(late + syllable) == :voice_or_click
 }
 
 test "two abrupt vowels at the end of louder speech aren't a marker" {
@@ -58,5 +58,5 @@ test "two abrupt vowels at the end of louder speech aren't a marker" {
   })
 
   scan = Scan { sounds, swells: sounds, spikes, peaks, sample_count: 8_000 }
-  expect classify(scan, sketch.settings) == [:suspect_voice]
+  expect classify(scan, sketch.settings) == [:voice_or_click]
 }

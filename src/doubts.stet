@@ -99,8 +99,10 @@ fn has_suspect_click(split: Session, index: Size) -> Bool {
   next_piece = split.piece_after(split.matched.reading.takes[index].span)
   for at in split.sounds.partition_point(sound => sound.start < clip.start)..split.sounds.size {
     if next_piece is some(next) and split.sounds[at].start > next.start { break }
-    if split.roles[at] is :suspect | :suspect_voice { return true }
-    if split.roles[at] is :clicked_voice and split.sounds[at].start < clip.end { return true }
+    if split.roles[at] is :stray_click | :voice_or_click { return true }
+    if split.roles[at] is :voice_with_late_click and split.sounds[at].start < clip.end {
+      return true
+    }
   }
 
   false

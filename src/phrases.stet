@@ -51,7 +51,7 @@ pub spec fn has_marker(roles: [Role], first: Int, end: Int) -> Bool {
 
 // This sound is long and loud enough to be speech all by itself.
 pub spec fn is_word(sound: Sound, role: Role, settings: Settings) -> Bool {
-  role is :voice | :suspect_voice | :clicked_voice | :marked_voice | :marked_murmur
+  role is :voice | :voice_or_click | :voice_with_late_click | :marked_voice | :marked_murmur
     and sound.end - sound.start >= settings.rate * 60 / 1_000
     and sound.peak >= 3 * settings.quiet_level
 }
@@ -74,7 +74,7 @@ pub spec fn have_every_word(
 pub spec fn has_voice(roles: [Role], first: Int, end: Int) -> Bool {
   any at, role in roles {
     first <= at < end
-      and role is :voice | :suspect_voice | :clicked_voice | :marked_voice | :marked_murmur
+      and role is :voice | :voice_or_click | :voice_with_late_click | :marked_voice | :marked_murmur
   }
 }
 
