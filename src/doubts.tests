@@ -73,7 +73,7 @@ test "a whisper's consonants count toward its length" {
     == [:lost_whisper]
 }
 
-test "a whisper counts even if each of its pieces peaks at once, as a tick does" {
+test "a whisper counts even if each of its sounds peaks at once, as a tick does" {
   var scan = sketch.scan([
     :quiet(1s),
     :speech(1s),
@@ -82,7 +82,7 @@ test "a whisper counts even if each of its pieces peaks at once, as a tick does"
     :quiet(50ms),
     :breath(100ms),
   ])
-  for edit piece in scan.sounds[1..] { piece.peak_at = piece.start }
+  for edit sound in scan.sounds[1..] { sound.peak_at = sound.start }
   expect find(trial.split(scan, "a (1s): A")) == [[:lost_whisper]]
 }
 
@@ -118,14 +118,14 @@ test "a pause that would divide a word divides a whisper" {
 }
 
 type WaitMs = Int where 20 <= it <= 700
-type PieceMs = Int where 30 <= it <= 300
+type SoundMs = Int where 30 <= it <= 300
 type DipMs = Int where 20 <= it < 200
-type Pieces = List<(DipMs, PieceMs)> where it.size <= 3
+type LaterSounds = List<(DipMs, SoundMs)> where it.size <= 3
 
 test "a whisper is in its clip, or is doubted just if it's soon and long enough" (
   wait: WaitMs,
-  first: PieceMs,
-  rest: Pieces,
+  first: SoundMs,
+  rest: LaterSounds,
 ) {
   var events: List<Event> = [:quiet(1s), :speech(1s), :quiet(1ms * wait), :breath(1ms * first)]
   for (dip, ms) in rest { events += [:quiet(1ms * dip), :breath(1ms * ms)] }

@@ -46,7 +46,7 @@ fn open_folder(parent: OpenFile, name: [u8]) -> OpenFile? {
   folder
 }
 
-// Like `TreeWriter.add_file`, but any core may call it, and each piece comes with its offset.
+// Like `TreeWriter.add_file`, but any core may call it, and each chunk comes with its offset.
 pub fn Draft.add_file<E>(
   self,
   name: Str,

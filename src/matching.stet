@@ -132,7 +132,7 @@ fn Match.spare_short_lines(edit self, phrases: [Timing], line_count: Size) {
   proved require @is_usable(phrases, line_count)
   claim @is_usable(phrases, line_count)
 
-  swept = @swept_pieces(phrases)
+  swept = @swept_spans(phrases)
   var index: Size = 0  // of the first take that isn't of an earlier line
   for line in 0..line_count {
     invariant @is_usable(phrases, line_count) and index <= @reading.takes.size
@@ -146,8 +146,8 @@ fn Match.spare_short_lines(edit self, phrases: [Timing], line_count: Size) {
     } else if expected <= max_short_line {
       from = if index == 0 { 0 } else { @reading.takes[index - 1].span.end }
       to = next?.span.first else phrases.size
-      pieces = swept.filter(piece => from <= piece.first and piece.end <= to)
-      span = likeliest_take(pieces, expected, phrases) else continue
+      in_place = swept.filter(each => from <= each.first and each.end <= to)
+      span = likeliest_take(in_place, expected, phrases) else continue
       @reading.takes.insert(index, Take { line, span })
       @stop_discarding(span)
       index += 1
@@ -162,13 +162,13 @@ spec fn can_be_kept(span: Span, phrases: [Timing]) -> Bool {
 }
 
 // Divides each discard at the pauses that look like gaps between lines, and leaves out its last
-// piece, which is marked. The rest are divided at drops too.
-fn Match.swept_pieces(self, phrases: [Timing]) -> List<Span> {
-  claim every piece in result { can_be_kept(piece, phrases) }
+// span, which is marked. The rest are divided at drops too.
+fn Match.swept_spans(self, phrases: [Timing]) -> List<Span> {
+  claim every span in result { can_be_kept(span, phrases) }
 
-  var pieces = List<Span>()
+  var spans = List<Span>()
   for discard in @reading.discards {
-    var first = discard.first, end = discard.first, before_last_gap = pieces.size
+    var first = discard.first, end = discard.first, before_last_gap = spans.size
     while not phrases[end].is_marked {
       invariant first <= end and every at in first..end { not phrases[at].is_marked }
       invariant every at, phrase in phrases {
@@ -178,24 +178,24 @@ fn Match.swept_pieces(self, phrases: [Timing]) -> List<Span> {
       end += 1
       is_gap = align.pause_before(phrases, end) >= @boundary
       if is_gap or phrases[end].follows_drop() {
-        pieces.push(Span { first, end })
+        spans.push(Span { first, end })
         first = end
       }
 
-      if is_gap { before_last_gap = pieces.size }
+      if is_gap { before_last_gap = spans.size }
     }
 
-    pieces.truncate(before_last_gap)
+    spans.truncate(before_last_gap)
   }
 
-  pieces
+  spans
 }
 
-// The earliest piece is the least likely to be part of the bad take. But one that's much too long
+// The earliest span is the least likely to be part of the bad take. But one that's much too long
 // is more likely a remark, or another take of the line before.
-fn likeliest_take(pieces: [Span], expected: F64, phrases: [Timing]) -> Span? {
-  pieces.first_where(piece => not align.is_too_long(piece.seconds(phrases), expected))
-    else pieces.first()
+fn likeliest_take(spans: [Span], expected: F64, phrases: [Timing]) -> Span? {
+  spans.first_where(span => not align.is_too_long(span.seconds(phrases), expected))
+    else spans.first()
 }
 
 // What its discard has before `span` is cut off from the double click, and so is merely unused.

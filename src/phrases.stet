@@ -164,7 +164,7 @@ pub fn Rest.opens_with_whisper(self) -> Bool {
     end = end_of_burst(@sounds, @roles, at, pause_after_word(@settings))
     if @sounds[end - 1].end - @sounds[at].start >= @settings.samples_in(min_whisper_length)
         and not is_speech(@sounds[at..end], @roles[at..end], @settings)
-        and any piece in at..end { @may_be_whispered(piece) } {
+        and any index in at..end { @may_be_whispered(index) } {
       return true
     }
 
@@ -181,7 +181,7 @@ fn Rest.may_be_whispered(self, at: Size) -> Bool {
   @sounds[at].peak <= @settings.swell_level() and not is_smack
 }
 
-// Sounds that are closer than this many samples make one *burst*, as the pieces of a word do.
+// Sounds that are closer than this many samples make one *burst*, as those of a word do.
 fn pause_after_word(settings: Settings) -> Int {
   settings.samples_in(min(max_pause_in_word, settings.min_gap))
 }

@@ -1,4 +1,4 @@
-// Reads the recording a piece at a time, so that its length doesn't matter.
+// Reads the recording a chunk at a time, so that its length doesn't matter.
 import cores
 import io
 import system
@@ -9,7 +9,7 @@ import ./runs { Level, Scan, Scanner, sample_bytes }
 import ./tuning { Settings }
 import ./wav
 
-const piece_bytes = 128 * 1024           // This fits in a core's cache.
+const chunk_bytes = 128 * 1024           // This fits in a core's cache.
 const stretch_samples = 2 * 1024 * 1024  // A core scans this many at a time.
 const long_list_size = 64 * 1024
 
@@ -127,7 +127,7 @@ fn Recording.scan_stretch(self, scanner: Scanner, start: Size, end: Size) -> Sca
   }
 
   var scan = Scan { start }
-  var buffer = List.filled(min(piece_bytes, (end - start) * sample_bytes), u8(0))
+  var buffer = List.filled(min(chunk_bytes, (end - start) * sample_bytes), u8(0))
   while start + scan.sample_count < end {
     // The scan is right for the part of the stretch that has been read.
     invariant every raw: List<u8> {
@@ -157,8 +157,8 @@ fn Recording.read_into(self, at: Int, edit bytes: [u8]) {
 }
 
 // Passes `header` and then the bytes of the samples `start..end` to `add`, in order, with each
-// piece's offset. The header is part of the first piece, so that a file that's written from the
-// pieces gets whole pages.
+// chunk's offset. The header is part of the first chunk, so that a file that's written from the
+// chunks gets whole pages.
 pub fn Recording.read_samples<E>(
   self,
   start: Size,
@@ -167,12 +167,12 @@ pub fn Recording.read_samples<E>(
   edit buffer: List<u8>,
   add: fn(Size, [u8]) fails E,
 ) {
-  require start <= end <= @size / sample_bytes, header.size < piece_bytes
+  require start <= end <= @size / sample_bytes, header.size < chunk_bytes
 
-  // Each piece has just the bytes that belong at its offset.
-  claim before pass_on(at, piece, _) {
+  // Each chunk has just the bytes that belong at its offset.
+  claim before pass_on(at, chunk, _) {
     every raw: List<u8> {
-      if @holds(raw) { appears_at(header + raw[2 * start..2 * end], piece, at) }
+      if @holds(raw) { appears_at(header + raw[2 * start..2 * end], chunk, at) }
     }
   }
 
@@ -181,14 +181,14 @@ pub fn Recording.read_samples<E>(
   claim if succeeds { has_passed_on(header.size + 2 * (end - start)) }
 
   total = header.size + (end - start) * sample_bytes
-  buffer.grow_to(min(piece_bytes, total), 0)
+  buffer.grow_to(min(chunk_bytes, total), 0)
   buffer[..header.size].copy_from(header)
   var done: Size = 0
   while done < total {
-    invariant done <= total and has_passed_on(done) and buffer.size >= min(piece_bytes, total)
+    invariant done <= total and has_passed_on(done) and buffer.size >= min(chunk_bytes, total)
     invariant if done == 0 { buffer[..header.size] == header } else { done >= header.size }
 
-    (from, size) = (if done == 0 { header.size } else { 0 }, min(piece_bytes, total - done))
+    (from, size) = (if done == 0 { header.size } else { 0 }, min(chunk_bytes, total - done))
     @read_into(start * sample_bytes + done + from - header.size, edit buffer[from..size])
     pass_on(done, buffer[..size], add)
     done += size
@@ -196,9 +196,9 @@ pub fn Recording.read_samples<E>(
 }
 
 // A claim can't name the calls of a parameter, so they all go through here.
-fn pass_on<E>(at: Size, piece: [u8], add: fn(Size, [u8]) fails E) { add(at, piece) }
+fn pass_on<E>(at: Size, chunk: [u8], add: fn(Size, [u8]) fails E) { add(at, chunk) }
 
 spec fn has_passed_on(count: Int) -> Bool {
   (count == 0 and not pass_on called)
-    or (last pass_on(at, piece, _) returned _ and at + piece.size == count)
+    or (last pass_on(at, chunk, _) returned _ and at + chunk.size == count)
 }

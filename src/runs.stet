@@ -116,7 +116,7 @@ pub proof fn Scanner.rest_is_quiet(self, scan: Scan, raw: [u8], at: Int) {
   @rule(@quiet_level).rest_is_quiet(levels_in(raw), at)
 }
 
-// Adds the next piece of the recording, which may have any number of whole samples.
+// Adds the next chunk of the recording, which may have any number of whole samples.
 pub fn Scanner.add(self, edit scan: Scan, bytes: [u8]) {
   require bytes.size % sample_bytes == 0
   claim scan.sample_count == old scan.sample_count + bytes.size / sample_bytes
@@ -138,7 +138,7 @@ pub fn Scanner.add(self, edit scan: Scan, bytes: [u8]) {
   scan.sample_count += rest / sample_bytes
   spec tail = bytes[bytes.size - rest..]
   proof @padding_adds_nothing(middle, tail, padded[rest..])
-  proof @pieces_add_up(old scan, bytes[..bytes.size - rest], tail)
+  proof @chunks_add_up(old scan, bytes[..bytes.size - rest], tail)
   proof @still_matches(old scan, bytes, scan)
 }
 
@@ -187,7 +187,7 @@ simd fn Scanner.add_masks(self, edit scan: Scan, bytes: [u8]) {
     block = bytes[at..min(at + block_bytes, bytes.size)]
     peak = peak_of(block)
     offset = scan.sample_count + at / sample_bytes
-    proof @pieces_add_up(old scan, bytes[..at], block)
+    proof @chunks_add_up(old scan, bytes[..at], block)
     prove bytes[..at] + block == bytes[..min(at + block_bytes, bytes.size)]
     if peak > @quiet_level {
       @add_block(edit scan.sounds, block, offset, @quiet_level, peak)

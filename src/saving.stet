@@ -56,12 +56,12 @@ fn add_clips(edit tree: TreeWriter, folder: Path, source: Recording, split: Sess
     edit tree,
     folder,
     file_name(first, split),
-    add => copy_clip(first, split, source, edit buffer, (_, piece) => add(piece)),
+    add => copy_clip(first, split, source, edit buffer, (_, chunk) => add(chunk)),
   ) else {
     for clip in rest {
       tree.add_file(
         file_name(clip, split),
-        add => copy_clip(clip, split, source, edit buffer, (_, piece) => add(piece)),
+        add => copy_clip(clip, split, source, edit buffer, (_, chunk) => add(chunk)),
       )
     }
 

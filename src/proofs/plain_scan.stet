@@ -1,4 +1,4 @@
-// Why samples can be scanned in pieces, in blocks and in stretches.
+// Why samples can be scanned in chunks, in blocks and in stretches.
 part of plain_scan
 
 pub proof fn levels_add_up(first: [u8], second: [u8]) {
@@ -11,12 +11,12 @@ pub proof fn levels_of_part(raw: [u8], from: Int, to: Int) {
   claim if to <= raw.size { levels_in(raw[from..to]) == levels_in(raw)[from / 2..to / 2] }
 }
 
-pub proof fn Rule.pieces_add_up(self, runs: [Run], first: [Int], second: [Int], offset: Int) {
+pub proof fn Rule.chunks_add_up(self, runs: [Run], first: [Int], second: [Int], offset: Int) {
   claim @continued(runs, first + second, offset)
     == @continued(@continued(runs, first, offset), second, offset + first.size)
 
   if second.size > 0 {
-    @pieces_add_up(runs, first, second[..second.size - 1], offset)
+    @chunks_add_up(runs, first, second[..second.size - 1], offset)
   }
 }
 

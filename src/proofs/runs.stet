@@ -1,7 +1,7 @@
 // The plain scan's lemmas, for all three levels at once.
 part of runs
 
-proof fn Scanner.pieces_add_up(self, scan: Scan, first: [u8], second: [u8]) {
+proof fn Scanner.chunks_add_up(self, scan: Scan, first: [u8], second: [u8]) {
   require first.size % sample_bytes == 0
   claim @adds_up(@quiet_level, scan.sounds, first, second, scan.sample_count)
   claim @adds_up(@swell_level, scan.swells, first, second, scan.sample_count)
@@ -9,9 +9,9 @@ proof fn Scanner.pieces_add_up(self, scan: Scan, first: [u8], second: [u8]) {
 
   levels_add_up(first, second)
   (a, b) = (levels_in(first), levels_in(second))
-  @rule(@quiet_level).pieces_add_up(as_runs(scan.sounds), a, b, scan.sample_count)
-  @rule(@swell_level).pieces_add_up(as_runs(scan.swells), a, b, scan.sample_count)
-  @rule(@spike_level).pieces_add_up(as_runs(scan.spikes), a, b, scan.sample_count)
+  @rule(@quiet_level).chunks_add_up(as_runs(scan.sounds), a, b, scan.sample_count)
+  @rule(@swell_level).chunks_add_up(as_runs(scan.swells), a, b, scan.sample_count)
+  @rule(@spike_level).chunks_add_up(as_runs(scan.spikes), a, b, scan.sample_count)
 }
 
 spec fn Scanner.adds_up(
@@ -33,7 +33,7 @@ proof fn Scanner.padding_adds_nothing(self, scan: Scan, raw: [u8], zeros: [u8]) 
     @continues(scan, raw + zeros, after) == @continues(scan, raw, after)
   }
 
-  @pieces_add_up(scan, raw, zeros)
+  @chunks_add_up(scan, raw, zeros)
 }
 
 proof fn Scanner.still_matches(self, before: Scan, raw: [u8], after: Scan) {
@@ -47,7 +47,7 @@ proof fn Scanner.still_matches(self, before: Scan, raw: [u8], after: Scan) {
   prove every earlier: List<u8> {
     if @matches_plain(before, earlier) { @matches_plain(after, earlier + raw) }
   } by {
-    @pieces_add_up(Scan {}, earlier, raw)
+    @chunks_add_up(Scan {}, earlier, raw)
   }
 
   @rule(@quiet_level).stay_apart(as_runs(before.sounds), levels_in(raw), before.sample_count)
