@@ -1,7 +1,7 @@
 // Turns takes into stretches of samples.
 import ./align { Span, Take }
 import ./audio { Rate, samples_in }
-import ./phrases { Phrase }
+import ./pieces { Piece }
 import ./runs { Sound }
 
 // The quiet that a clip keeps around its speech, so that soft starts and fading ends survive.
@@ -21,10 +21,10 @@ pub spec fn is_in_quiet(at: Int, sounds: [Sound], sample_count: Int, rate: Rate)
 pub spec fn Clip.avoids(self, sound: Sound) -> Bool { sound.end <= @start or @end <= sound.start }
 
 // The clip has all of the sounds from the take's first to its last, and no part of any other.
-pub spec fn Clip.is_of(self, kept: Take, heard: [Phrase], sounds: [Sound]) -> Bool {
+pub spec fn Clip.is_of(self, kept: Take, heard: [Piece], sounds: [Sound]) -> Bool {
   Span { first, end } = kept.span
   @line == kept.line and first < end <= heard.size and every at, sound in sounds {
-    if heard[first].first <= at < heard[end - 1].end {
+    if heard[first].first_sound <= at < heard[end - 1].end_sound {
       @start <= sound.start and sound.end <= @end
     } else {
       @avoids(sound)
@@ -43,13 +43,13 @@ pub spec fn are_in_order(clips: [Clip], line_count: Int, sample_count: Int) -> B
 
 pub fn place(
   takes: [Take],
-  heard: [Phrase],
+  heard: [Piece],
   sounds: [Sound],
   sample_count: Size,
   rate: Rate,
 ) -> List<Clip> {
   proved require runs.are_apart(sounds, sample_count, rate / 50)
-  proved require phrases.are_in_order(heard, sounds.size)
+  proved require pieces.are_in_order(heard, sounds.size)
   proved require are_usable(takes, heard)
 
   claim result.size == takes.size
@@ -63,11 +63,11 @@ pub fn place(
   claim every at in 1..result.size { result[at - 1].end <= result[at].start }
 
   proof sounds_are_sorted(sounds, sample_count, rate / 50)
-  proof phrases.are_sorted(heard, sounds.size)
+  proof pieces.share_no_sound(heard, sounds.size)
   takes.map(kept => Clip {
     line: kept.line,
-    start: cut_before(heard[kept.span.first].first, sounds, rate),
-    end: cut_after(heard[kept.span.end - 1].end - 1, sounds, sample_count, rate),
+    start: cut_before(heard[kept.span.first].first_sound, sounds, rate),
+    end: cut_after(heard[kept.span.end - 1].end_sound - 1, sounds, sample_count, rate),
   })
 }
 
@@ -84,7 +84,7 @@ fn cut_after(at: Size, sounds: [Sound], sample_count: Size, rate: Rate) -> Size 
   end + min(samples_in(tail, rate), room)
 }
 
-fn are_usable(takes: [Take], heard: [Phrase]) -> Bool {
+fn are_usable(takes: [Take], heard: [Piece]) -> Bool {
   every index, kept in takes {
     kept.span.first < kept.span.end <= heard.size
       and (every at in kept.span.first..kept.span.end { not heard[at].is_marked })

@@ -1,16 +1,16 @@
 import ./sketch { Event, samples }
 import ./spoken { take_of }
 
-fn phrase(at: Size, is_marked: Bool = false) -> Phrase {
-  Phrase { first: at, end: at + 1, is_marked }
+// Makes a piece of each sound.
+fn pieces_of(sounds: [Sound]) -> List<Piece> {
+  List.filled_by(sounds.size, at => spoken.piece(at, sounds[at].start, sounds[at].end))
 }
 
 // Makes a clip of each sound, and returns their bounds in milliseconds.
 fn bounds(events: [Event], length: Duration) -> List<(Int, Int)> {
   sounds = sketch.sounds(events)
-  heard = List.filled_by(sounds.size, at => phrase(at))
   takes = List.filled_by(sounds.size, at => take_of(at, at, at + 1))
-  place(takes, heard, sounds, samples(length), sketch.rate)
+  place(takes, pieces_of(sounds), sounds, samples(length), sketch.rate)
     .map(clip => (clip.start / samples(1ms), clip.end / samples(1ms)))
 }
 
@@ -24,7 +24,7 @@ test "close neighbors share the quiet between them, and clips stop at the record
 }
 
 test "the requirement rules out takes that are marked, empty, overlapping or out of order" {
-  heard = [phrase(0), phrase(1), phrase(2, is_marked: true), phrase(3)]
+  heard = List.filled_by(4, at => spoken.piece(at, at, at + 1, is_marked: at == 2))
   expect are_usable([take_of(0, 0, 2), take_of(2, 3, 4)], heard)
   expect not are_usable([take_of(0, 1, 4)], heard)
   expect not are_usable([take_of(0, 1, 1)], heard)

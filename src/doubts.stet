@@ -3,7 +3,7 @@ import ./align { Span }
 import ./audio { samples_in, seconds_in }
 import ./clicks
 import ./cuts { Clip }
-import ./phrases { Rest }
+import ./pieces { Rest }
 import ./runs { min_quiet_length }
 import ./session { Session }
 

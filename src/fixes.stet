@@ -6,7 +6,8 @@
 import unicode
 import ./align { Span, Take }
 import ./audio { Rate }
-import ./ranges { Piece, Range }
+import ./pieces { Piece, are_sorted }
+import ./ranges { Range }
 import ./script { Line }
 
 pub type Fix = pin(Take) | no_clip(line: Size) | drop(Span)
@@ -92,7 +93,7 @@ pub fn Error.message(self, rate: Rate) -> Text {
 // Returns a fix for each row of the text, or fails at the first row that's at fault. The fixes
 // refer to `pieces`, which are those in the part, and `outside` has the recording's others.
 pub fn parse(text: Str, lines: [Line], pieces: [Piece], outside: [Piece], rate: Rate) -> List<Fix> {
-  proved require ranges.are_sorted(pieces)
+  proved require are_sorted(pieces)
   claim if succeeds { result.size == script.rows(text).size }
   claim if succeeds {
     agree(result) and every fix in result { fix.is_possible(lines.size, pieces) }
@@ -133,7 +134,7 @@ fn parse_fix(
   outside: [Piece],
   rate: Rate,
 ) -> Fix {
-  proved require ranges.are_sorted(pieces)
+  proved require are_sorted(pieces)
   claim if succeeds {
     every line_count: Int {
       if every _, line in names { line < line_count } { result.is_possible(line_count, pieces) }
@@ -154,7 +155,7 @@ fn parse_fix(
 fn range_in(text: Str, rate: Rate) -> Range { ranges.parse(text, rate) else fail Problem.no_form }
 
 fn pinned(range: Range, pieces: [Piece], outside: [Piece], rate: Rate) -> Span {
-  proved require ranges.are_sorted(pieces)
+  proved require are_sorted(pieces)
 
   // The pin gets every piece of the recording whose middle is in its range, and no other.
   claim fails or every at, piece in pieces {
@@ -173,7 +174,7 @@ fn pinned(range: Range, pieces: [Piece], outside: [Piece], rate: Rate) -> Span {
 }
 
 fn picked(range: Range, pieces: [Piece], rate: Rate) -> Span {
-  proved require ranges.are_sorted(pieces)
+  proved require are_sorted(pieces)
 
   range.pick(pieces, rate) catch problem { fail Problem.bad_range(problem) }
 }

@@ -1,7 +1,9 @@
+import ./spoken
+
 // There are pieces from 1 to 2 seconds, 3 to 4 and so on. The fourth of the five is marked.
 fn fixes_in(text: Str) -> List<Fix> {
   pieces = List.filled_by(5, at => {
-    Piece { start: (2 * at + 1) * 8_000, end: (2 * at + 2) * 8_000, is_marked: at == 3 }
+    spoken.piece(at, (2 * at + 1) * 8_000, (2 * at + 2) * 8_000, is_marked: at == 3)
   })
 
   parse(text, script.parse("open: Open\nTür: Door\ndrop: Drop it"), pieces, [], 8_000)

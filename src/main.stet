@@ -62,7 +62,7 @@ fn run(options: Options) -> u8 {
 
   // With neither --from nor --to, all of the recording's speech is matched.
   claim before saving.save(_, _, split) {
-    if options.from is none and options.to is none { split.held == split.heard }
+    if options.from is none and options.to is none { split.held == split.pieces }
   }
 
   // No clip that's saved has a sound that reaches over 0.1 seconds outside the part they give.

@@ -1,37 +1,21 @@
 // Reads a range of times, such as "2.10 to 4.4", and finds the pieces of speech that it picks.
 import unicode
-import ./align { Span, Timing }
-import ./audio { Rate, seconds_in, time_range }
+import ./align { Span }
+import ./audio { Rate }
+import ./pieces { Piece, are_sorted }
 
 // Times are counted in *ticks*, since floats would misjudge one that's exactly on a limit. Every
 // limit falls on an even tick, and an odd tick stands for all the times between its neighbors.
 const ticks_in_sample = 20
 
-// A phrase's samples, `start..end`.
-pub data Piece { start: Size, end: Size, is_marked: Bool }
-
-pub fn Piece.times(self, rate: Rate) -> Text {
-  time_range(seconds_in(@start, rate), seconds_in(@end, rate))
-}
-
-pub fn Piece.timing(self, rate: Rate) -> Timing {
-  Timing { start: seconds_in(@start, rate), end: seconds_in(@end, rate), is_marked: @is_marked }
-}
-
-fn Piece.middle(self) -> i128 { (@start + @end) * (ticks_in_sample / 2) }
+fn middle_of(piece: Piece) -> i128 { (piece.start + piece.end) * (ticks_in_sample / 2) }
 
 // A time may be 0.1 seconds inside a piece.
 fn leeway(rate: Rate) -> Int { rate * (ticks_in_sample / 10) }
 
-// Whether the time is inside, and further than the leeway from both ends.
-fn Piece.is_cut_by(self, time: i128, rate: Rate) -> Bool {
-  @start * ticks_in_sample + leeway(rate) < time < @end * ticks_in_sample - leeway(rate)
-}
-
-pub spec fn are_sorted(pieces: [Piece]) -> Bool {
-  every j, piece in pieces {
-    piece.start < piece.end and every i in 0..j { pieces[i].end <= piece.start }
-  }
+// Whether the time is inside the piece, and further than the leeway from both its ends.
+fn cuts_into(time: i128, piece: Piece, rate: Rate) -> Bool {
+  piece.start * ticks_in_sample + leeway(rate) < time < piece.end * ticks_in_sample - leeway(rate)
 }
 
 pub data Range { start: i128, end: i128 }
@@ -61,32 +45,32 @@ pub fn parse_time(text: Str, rate: Rate) -> i128? {
   2 * (i128(seconds) * even_ticks_in_second + carry) + Int(is_between)
 }
 
-pub fn Range.picks(self, piece: Piece) -> Bool { @start <= piece.middle() <= @end }
+pub fn Range.picks(self, piece: Piece) -> Bool { @start <= middle_of(piece) <= @end }
 
 // Returns the pieces whose middles lie in the range, ends included.
 pub fn Range.pick(self, pieces: [Piece], rate: Rate) -> Span {
   proved require are_sorted(pieces)
   claim if succeeds {
     result.first < result.end <= pieces.size and every at, piece in pieces {
-      (result.first <= at < result.end) == (@start <= piece.middle() <= @end)
+      (result.first <= at < result.end) == (@start <= middle_of(piece) <= @end)
     }
   }
 
   claim succeeds
     == (@start < @end
-      and (any piece in pieces { @start <= piece.middle() <= @end })
+      and (any piece in pieces { @start <= middle_of(piece) <= @end })
       and every piece in pieces {
-        not piece.is_cut_by(@start, rate) and not piece.is_cut_by(@end, rate)
+        not cuts_into(@start, piece, rate) and not cuts_into(@end, piece, rate)
       })
 
   if @start >= @end { fail Problem.backward }
   for time in [@start, @end] {
     next = pieces.partition_point(piece => piece.end * ticks_in_sample <= time)
-    if pieces.get(next) is some(piece) and piece.is_cut_by(time, rate) { fail Problem.cuts(piece) }
+    if pieces.get(next) is some(piece) and cuts_into(time, piece, rate) { fail Problem.cuts(piece) }
   }
 
-  first = pieces.partition_point(piece => piece.middle() < @start)
-  end = pieces.partition_point(piece => piece.middle() <= @end)
+  first = pieces.partition_point(piece => middle_of(piece) < @start)
+  end = pieces.partition_point(piece => middle_of(piece) <= @end)
   if first >= end { fail Problem.picks_nothing }
   Span { first, end }
 }
@@ -117,11 +101,11 @@ pub fn Range.holds(self, piece: Piece, rate: Rate) -> Bool {
 }
 
 fn Range.starts_too_late(self, piece: Piece, rate: Rate) -> Bool {
-  piece.middle() < @start or piece.start * ticks_in_sample + leeway(rate) < @start
+  middle_of(piece) < @start or piece.start * ticks_in_sample + leeway(rate) < @start
 }
 
 fn Range.ends_too_soon(self, piece: Piece, rate: Rate) -> Bool {
-  @end < piece.middle() or @end < piece.end * ticks_in_sample - leeway(rate)
+  @end < middle_of(piece) or @end < piece.end * ticks_in_sample - leeway(rate)
 }
 
 // Returns the pieces that the range holds. Unlike `pick`, it just leaves out one that it cuts.

@@ -1,10 +1,9 @@
+import ./spoken
 import ./trial
 
-fn piece_in_ms(start: Int, end: Int) -> Piece {
-  Piece { start: start * 8, end: end * 8, is_marked: false }
-}
+fn piece_in_ms(at: Size, start: Int, end: Int) -> Piece { spoken.piece(at, start * 8, end * 8) }
 
-const three = [piece_in_ms(300, 460), piece_in_ms(2_100, 4_100), piece_in_ms(5_400, 7_800)]
+const three = [piece_in_ms(0, 300, 460), piece_in_ms(1, 2_100, 4_100), piece_in_ms(2, 5_400, 7_800)]
 
 fn picked(text: Str, pieces: [Piece] = three) -> (Int, Int) {
   span = trial.range(text).pick(pieces, 8_000)
@@ -59,7 +58,7 @@ test "a piece's own times pick just it, even among the shortest and closest piec
   (length, pause) = (audio.samples_in(60ms, rate), audio.samples_in(20ms, rate))
   pieces = List.filled_by(3, at => {
     start = from + at * (length + pause)
-    Piece { start, end: start + length, is_marked: false }
+    spoken.piece(at, start, start + length)
   })
 
   range = parse(pieces[1].times(rate), rate) else panic("expected a range")

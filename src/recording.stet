@@ -4,7 +4,7 @@ import io
 import system
 import ./clicks
 import ./envelope
-import ./phrases
+import ./pieces
 import ./runs { Level, Scan, Scanner, sample_bytes }
 import ./tuning { Settings }
 import ./wav

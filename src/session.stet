@@ -6,9 +6,9 @@ import ./correcting { Correction }
 import ./cuts { Clip, is_in_quiet }
 import ./fixes
 import ./matching { Match }
-import ./phrases { Phrase }
+import ./pieces as pieces { Piece }
 import ./plain_scan
-import ./ranges { Piece, Range }
+import ./ranges { Range }
 import ./runs { Level, Scan, Scanner, Sound }
 import ./script { Line }
 import ./tuning { Settings }
@@ -19,13 +19,12 @@ pub type Session {
   pub readonly sounds: List<Sound>,
   pub readonly sample_count: Size,
   pub readonly settings: Settings,
-  pub readonly roles: List<Role>,               // for each sound
-  pub readonly heard: ProofOnly<List<Phrase>>,  // in the whole recording
-  pub readonly held: ProofOnly<List<Phrase>>,   // those in the part, which spans and fixes refer to
-  pub readonly pieces: List<Piece>,             // for each phrase in the whole recording
-  pub readonly in_part: Span,                   // of those pieces
-  pub readonly timings: List<Timing>,           // for each phrase in the part
-  pub readonly sticking_out: List<Timing>,      // phrases that were likely meant to be in the part
+  pub readonly roles: List<Role>,             // for each sound
+  pub readonly held: ProofOnly<List<Piece>>,  // those in the part, which spans and fixes refer to
+  pub readonly pieces: List<Piece>,           // in the whole recording
+  pub readonly in_part: Span,                 // of those pieces
+  pub readonly timings: List<Timing>,         // for each piece in the part
+  pub readonly sticking_out: List<Timing>,    // pieces that were likely meant to be in the part
   pub readonly matched: Match,
   pub readonly correction: Correction?,  // if there's a file of fixes
   pub readonly clips: List<Clip>,        // for each take
@@ -54,11 +53,11 @@ pub fn Session.is_pinned(self, line: Size) -> Bool {
   @correction is some(made) and made.choices[line] is :pinned(_)
 }
 
-pub fn Session.is_dropped(self, phrase: Size) -> Bool {
-  @correction is some(made) and made.is_dropped[phrase]
+pub fn Session.is_dropped(self, piece: Size) -> Bool {
+  @correction is some(made) and made.is_dropped[piece]
 }
 
-// Returns the piece that follows these phrases of the part, even if it's outside the part.
+// Returns the piece that follows these pieces of the part, even if it's outside the part.
 pub fn Session.piece_after(self, span: Span) -> Piece? { @pieces.get(@in_part.first + span.end) }
 
 pub spec fn Session.has_clip(self, line: Int) -> Bool {
@@ -83,9 +82,9 @@ spec fn is_quiet_around(cut: Int, raw: [u8], quiet_level: Level, rate: Rate) -> 
   }
 }
 
-spec fn is_in_part(phrase: Phrase, sounds: [Sound], part: Range, rate: Rate) -> Bool {
-  sounds.get(phrase.first) is some(first)
-    and sounds.get(phrase.end - 1) is some(last)
+spec fn is_in_part(piece: Piece, sounds: [Sound], part: Range, rate: Rate) -> Bool {
+  sounds.get(piece.first_sound) is some(first)
+    and sounds.get(piece.end_sound - 1) is some(last)
     and part.has_middle_of(first.start, last.end)
     and not part.misses_much_of(first.start, last.end, rate)
 }
@@ -107,54 +106,54 @@ pub fn split(
   claim if succeeds { result.roles == clicks.classify(scan, settings) }
 
   claim if succeeds {
-    result.heard == phrases.group(scan.sounds, result.roles, settings)
+    result.pieces == pieces.group(scan.sounds, result.roles, settings)
   }
 
   // The speech that's matched is just that in the part, which by default is all of it.
-  claim fails or every phrase in result.heard {
-    result.held.has(phrase) == is_in_part(phrase, result.sounds, part, settings.rate)
+  claim fails or every piece in result.pieces {
+    result.held.has(piece) == is_in_part(piece, result.sounds, part, settings.rate)
   }
 
-  claim if succeeds and part == ranges.everything { result.held == result.heard }
+  claim if succeeds and part == ranges.everything { result.held == result.pieces }
 
-  // No clip has any other phrase.
-  claim fails or every phrase in result.heard {
+  // No clip has any other piece.
+  claim fails or every piece in result.pieces {
     every at, sound in result.sounds {
-      if not is_in_part(phrase, result.sounds, part, settings.rate)
-          and phrase.first <= at < phrase.end {
+      if not is_in_part(piece, result.sounds, part, settings.rate)
+          and piece.first_sound <= at < piece.end_sound {
         result.leaves_out(sound)
       }
     }
   }
 
-  // Whatever the phrases are, nobody hears a sound that reaches over 0.1 seconds outside the part.
+  // Whatever the pieces are, nobody hears a sound that reaches over 0.1 seconds outside the part.
   claim fails or every sound in result.sounds {
     if part.misses_much_of(sound.start, sound.end, settings.rate) { result.leaves_out(sound) }
   }
 
   // The fixes that are obeyed are those of the file.
   claim if succeeds and fixes_text is some(text) {
-    inside = pieces_of(result.held, result.sounds)
-    outside = part.left_out(pieces_of(result.heard, result.sounds), settings.rate)
+    inside = result.held
+    outside = part.left_out(result.pieces, settings.rate)
     result.correction is some(made)
       and made.applied == fixes.parse(text, lines, inside, outside, settings.rate)
   }
 
-  // No clip has any part of a marked phrase.
-  claim fails or every phrase in result.heard {
+  // No clip has any part of a marked piece.
+  claim fails or every piece in result.pieces {
     every at, sound in result.sounds {
-      if phrase.is_marked and phrase.first <= at < phrase.end { result.leaves_out(sound) }
+      if piece.is_marked and piece.first_sound <= at < piece.end_sound { result.leaves_out(sound) }
     }
   }
 
-  // Whatever the phrases are, nobody hears a double click in a clip, or the last word before one.
+  // Whatever the pieces are, nobody hears a double click in a clip, or the last word before one.
   claim fails or every at, sound in result.sounds {
     if result.roles[at] is :marker | :marked_voice | :marked_murmur { result.leaves_out(sound) }
   }
 
   claim fails or every at, sound in result.sounds {
-    if phrases.is_word(sound, result.roles[at], settings)
-        and phrases.is_last_before_marker(at, result.roles) {
+    if pieces.is_word(sound, result.roles[at], settings)
+        and pieces.is_last_before_marker(at, result.roles) {
       result.leaves_out(sound)
     }
   }
@@ -165,20 +164,19 @@ pub fn split(
   roles = clicks.classify(scan, settings)
   Scan { sounds, swells, spikes, peaks, start: _, sample_count } = take scan
   _ = (take swells, take spikes, take peaks)  // The matcher can use their memory.
-  heard = phrases.group(sounds, roles, settings)
-  pieces = pieces_of(heard, sounds)
+  heard = pieces.group(sounds, roles, settings)
   proof cuts.sounds_are_sorted(sounds, sample_count, rate / 50)
-  proof phrases.are_sorted(heard, sounds.size)
-  Span { first, end } = part.held(pieces, rate)
+  proof pieces.share_no_sound(heard, sounds.size)
+  Span { first, end } = part.held(heard, rate)
   held = heard[first..end]
-  sitting = pieces.map(piece => piece.timing(rate))
+  sitting = heard.map(piece => piece.timing(rate))
 
   var (timings, matched) = matching.match_part(sitting, Span { first, end }, lines)
   var correction: Correction? = none
   if fixes_text is some(text) {
-    applied = fixes.parse(text, lines, pieces_of(held, sounds), part.left_out(pieces, rate), rate)
+    applied = fixes.parse(text, lines, held, part.left_out(heard, rate), rate)
 
-    // If the last phrase is pinned, it was at most judged to be in a bad take, and so is rescued.
+    // If the last piece is pinned, it was at most judged to be in a bad take, and so is rescued.
     if applied.any(fix => fix is :pin(kept) and kept.span.end == timings.size) {
       timings[timings.size - 1].is_marked = false
     }
@@ -189,19 +187,18 @@ pub fn split(
   clips = cuts.place(matched.reading.takes, held, sounds, sample_count, rate)
   proof takes_are_clean(matched.reading.takes, first, heard, roles)
   proof clips_are_in_part(clips, matched.reading.takes, held, sounds, sample_count, part, rate)
-  proof phrases.last_words_are_marked(heard, roles)
+  proof pieces.last_words_are_marked(heard, roles)
   Session {
     lines,
     sounds,
     sample_count,
     settings,
     roles,
-    heard: proof_only(heard),
     held: proof_only(held),
-    sticking_out: pieces
+    sticking_out: heard
       .filter(piece => part.nearly_holds(piece, rate))
       .map(piece => piece.timing(rate)),
-    pieces,
+    pieces: heard,
     in_part: Span { first, end },
     timings,
     matched,
@@ -210,46 +207,39 @@ pub fn split(
   }
 }
 
-fn pieces_of(heard: [Phrase], sounds: [Sound]) -> List<Piece> {
-  heard.map(phrase => Piece {
-    start: sounds[phrase.first].start,
-    end: sounds[phrase.end - 1].end,
-    is_marked: phrase.is_marked,
-  })
-}
-
-// A run of unmarked phrases has no double click in it, and no sound of a marked phrase. The takes
-// count phrases from the one at `offset`.
-proof fn takes_are_clean(takes: [Take], offset: Size, heard: [Phrase], roles: [Role]) {
-  require phrases.are_clear_of_markers(heard, roles, roles.size)
-  require phrases.are_marked_rightly(heard, roles, roles.size)
+// A run of unmarked pieces has no double click in it, and no sound of a marked piece. The takes
+// count pieces from the one at `offset`.
+proof fn takes_are_clean(takes: [Take], offset: Size, heard: [Piece], roles: [Role]) {
+  require pieces.are_clear_of_markers(heard, roles, roles.size)
+  require pieces.are_marked_rightly(heard, roles, roles.size)
   require every kept in takes {
     kept.span.first < kept.span.end <= heard.size - offset
       and every at in offset + kept.span.first..offset + kept.span.end { not heard[at].is_marked }
   }
 
   claim every kept in takes {
-    (first, end) = (heard[offset + kept.span.first].first, heard[offset + kept.span.end - 1].end)
-    not phrases.has_marker(roles, first, end) and every phrase in heard {
-      if phrase.is_marked { phrase.end <= first or end <= phrase.first }
+    (first, end) =
+      (heard[offset + kept.span.first].first_sound, heard[offset + kept.span.end - 1].end_sound)
+    not pieces.has_marker(roles, first, end) and every piece in heard {
+      if piece.is_marked { piece.end_sound <= first or end <= piece.first_sound }
     }
   }
 
-  phrases.are_sorted(heard, roles.size)
+  pieces.share_no_sound(heard, roles.size)
 }
 
-// A clip's sounds lie between the start of one phrase in the part and the end of another.
+// A clip's sounds lie between the start of one piece in the part and the end of another.
 proof fn clips_are_in_part(
   clips: [Clip],
   takes: [Take],
-  held: [Phrase],
+  held: [Piece],
   sounds: [Sound],
   sample_count: Size,
   part: Range,
   rate: Rate,
 ) {
   require runs.are_apart(sounds, sample_count, rate / 50)
-  require every phrase in held { is_in_part(phrase, sounds, part, rate) }
+  require every piece in held { is_in_part(piece, sounds, part, rate) }
   require clips.size == takes.size
   require every index, clip in clips { clip.is_of(takes[index], held, sounds) }
   claim every clip in clips {

@@ -1,5 +1,6 @@
 // Lets a test give the matcher its phrases directly, with no recording.
 import ./align { Span, Take, Timing }
+import ./pieces { Piece }
 
 pub type Tenths = Int where 1 <= it <= 50
 
@@ -18,6 +19,11 @@ pub fn phrases(said: [(Duration, Duration, Bool)]) -> List<Timing> {
 // The same, with the times in tenths of a second, which a test can draw.
 pub fn in_tenths(said: [(Tenths, Tenths, Bool)]) -> List<Timing> {
   phrases(said.map(((pause, length, is_marked)) => (100ms * pause, 100ms * length, is_marked)))
+}
+
+// A piece that's just the sound at this index, and has the samples `start..end`.
+pub fn piece(sound: Size, start: Size, end: Size, is_marked: Bool = false) -> Piece {
+  Piece { first_sound: sound, end_sound: sound + 1, start, end, is_marked }
 }
 
 pub fn take_of(line: Size, first: Size, end: Size) -> Take {

@@ -1,7 +1,8 @@
-// Groups sounds into phrases. A *phrase* is speech with no pause long enough to separate two lines,
-// so it's used or left out as a whole. Breaths and ticks that stand alone belong to no phrase, so
+// Groups sounds into pieces of speech. A *piece* has no pause long enough to separate two lines,
+// so it's used or left out as a whole. Breaths and ticks that stand alone belong to no piece, so
 // that they don't make one long gap look like two short pauses.
-import ./audio { Rate, samples_in, seconds_in }
+import ./align { Timing }
+import ./audio { Rate, seconds_in, time_range }
 import ./clicks { Role }
 import ./runs { Level, Sound }
 import ./tuning { Settings }
@@ -15,31 +16,57 @@ const min_speech_length = 60ms
 const max_whisper_wait = 500ms
 const min_whisper_length = 250ms
 
-// The sounds `first..end`.
-pub data Phrase {
-  first: Size,
+// It has the sounds `first_sound..end_sound`, which reach over the samples `start..end`.
+pub data Piece {
+  first_sound: Size,
+  end_sound: Size,
+  start: Size,
   end: Size,
-  is_marked: Bool,  // A double click ends it, or comes before the next phrase does.
+  is_marked: Bool,  // A double click ends it, or comes before the next piece does.
 }
 
-// The phrases are in order among the first `count` sounds.
-pub spec fn are_in_order(phrases: [Phrase], count: Int) -> Bool {
-  every index, phrase in phrases {
-    phrase.first < phrase.end <= count and (index == 0 or phrases[index - 1].end <= phrase.first)
+pub fn Piece.times(self, rate: Rate) -> Text {
+  time_range(seconds_in(@start, rate), seconds_in(@end, rate))
+}
+
+pub fn Piece.timing(self, rate: Rate) -> Timing {
+  Timing { start: seconds_in(@start, rate), end: seconds_in(@end, rate), is_marked: @is_marked }
+}
+
+// It starts with its first sound, and ends with its last.
+pub spec fn Piece.fits(self, sounds: [Sound]) -> Bool {
+  @first_sound < @end_sound <= sounds.size
+    and @start == sounds[@first_sound].start
+    and @end == sounds[@end_sound - 1].end
+}
+
+// Each piece ends before any later one starts.
+pub spec fn are_sorted(pieces: [Piece]) -> Bool {
+  every j, piece in pieces {
+    piece.start < piece.end and every i in 0..j { pieces[i].end <= piece.start }
+  }
+}
+
+// The pieces are in order among the first `count` sounds.
+pub spec fn are_in_order(pieces: [Piece], count: Int) -> Bool {
+  every index, piece in pieces {
+    piece.first_sound < piece.end_sound <= count
+      and (index == 0 or pieces[index - 1].end_sound <= piece.first_sound)
   }
 }
 
 // They're in order, and none goes on after a double click.
-pub spec fn are_clear_of_markers(phrases: [Phrase], roles: [Role], count: Int) -> Bool {
-  are_in_order(phrases, count)
-    and every phrase in phrases { not has_marker(roles, phrase.first, phrase.end - 1) }
+pub spec fn are_clear_of_markers(pieces: [Piece], roles: [Role], count: Int) -> Bool {
+  are_in_order(pieces, count) and every piece in pieces {
+    not has_marker(roles, piece.first_sound, piece.end_sound - 1)
+  }
 }
 
-// A phrase is marked just when a double click ends it, or comes between it and the next.
-pub spec fn are_marked_rightly(phrases: [Phrase], roles: [Role], count: Int) -> Bool {
-  every index, phrase in phrases {
-    next = if index + 1 < phrases.size { phrases[index + 1].first } else { count }
-    phrase.is_marked == has_marker(roles, phrase.end - 1, next)
+// A piece is marked just when a double click ends it, or comes between it and the next.
+pub spec fn are_marked_rightly(pieces: [Piece], roles: [Role], count: Int) -> Bool {
+  every index, piece in pieces {
+    next = if index + 1 < pieces.size { pieces[index + 1].first_sound } else { count }
+    piece.is_marked == has_marker(roles, piece.end_sound - 1, next)
   }
 }
 
@@ -56,9 +83,9 @@ pub spec fn is_word(sound: Sound, role: Role, settings: Settings) -> Bool {
     and sound.peak >= 3 * settings.quiet_level
 }
 
-// Every word among the first `count` sounds is in a phrase.
+// Every word among the first `count` sounds is in a piece.
 pub spec fn have_every_word(
-  phrases: [Phrase],
+  pieces: [Piece],
   sounds: [Sound],
   roles: [Role],
   count: Int,
@@ -66,7 +93,7 @@ pub spec fn have_every_word(
 ) -> Bool {
   every at, sound in sounds {
     if at < count and roles.get(at) is some(role) and is_word(sound, role, settings) {
-      any phrase in phrases { phrase.first <= at < phrase.end }
+      any piece in pieces { piece.first_sound <= at < piece.end_sound }
     }
   }
 }
@@ -85,59 +112,69 @@ pub spec fn is_last_before_marker(at: Int, roles: [Role]) -> Bool {
   }
 }
 
-// Only a double click, or a pause of at least `min_gap`, comes between two phrases.
-spec fn are_separated(phrases: [Phrase], sounds: [Sound], settings: Settings) -> Bool {
-  every index in 1..phrases.size {
-    (earlier, later) = (phrases[index - 1], phrases[index])
+// Only a double click, or a pause of at least `min_gap`, comes between two pieces.
+spec fn are_separated(pieces: [Piece], sounds: [Sound], settings: Settings) -> Bool {
+  every index in 1..pieces.size {
+    (earlier, later) = (pieces[index - 1], pieces[index])
     earlier.is_marked
-      or sounds.get(earlier.end - 1) is some(last)
-        and sounds.get(later.first) is some(next)
+      or sounds.get(earlier.end_sound - 1) is some(last)
+        and sounds.get(later.first_sound) is some(next)
         and not (F64(next.start - last.end) / F64(settings.rate) < settings.min_gap.float_seconds())
   }
 }
 
-pub fn group(sounds: [Sound], roles: [Role], settings: Settings) -> List<Phrase> {
+pub fn group(sounds: [Sound], roles: [Role], settings: Settings) -> List<Piece> {
   require roles.size == sounds.size
   proved require every sound in sounds { sound.start < sound.end }
+  claim every piece in result { piece.fits(sounds) }
   claim are_clear_of_markers(result, roles, sounds.size)
   claim are_marked_rightly(result, roles, sounds.size)
   claim have_every_word(result, sounds, roles, sounds.size, settings)
-  claim every phrase in result { has_voice(roles, phrase.first, phrase.end) }
+  claim every piece in result { has_voice(roles, piece.first_sound, piece.end_sound) }
   claim are_separated(result, sounds, settings)
 
   word_pause = pause_after_word(settings)
   gap = settings.min_gap.float_seconds()
-  var phrases = List<Phrase>(), at: Size = 0
+  var pieces = List<Piece>(), at: Size = 0
   while at < sounds.size {
     // The claims hold of the sounds before `at`.
-    invariant are_clear_of_markers(phrases, roles, at)
-    invariant are_marked_rightly(phrases, roles, at)
-    invariant have_every_word(phrases, sounds, roles, at, settings)
-    invariant are_separated(phrases, sounds, settings)
+    invariant every piece in pieces { piece.fits(sounds) }
+    invariant are_clear_of_markers(pieces, roles, at)
+    invariant are_marked_rightly(pieces, roles, at)
+    invariant have_every_word(pieces, sounds, roles, at, settings)
+    invariant are_separated(pieces, sounds, settings)
 
     end = end_of_burst(sounds, roles, at, word_pause)
     if is_speech(sounds[at..end], roles[at..end], settings) {
-      if edit phrases.last() is some(last)
+      burst = Piece {
+        first_sound: at,
+        end_sound: end,
+        start: sounds[at].start,
+        end: sounds[end - 1].end,
+        is_marked: false,
+      }
+
+      if edit pieces.last() is some(last)
           and not last.is_marked
-          and seconds_in(sounds[at].start - sounds[last.end - 1].end, settings.rate) < gap {
-        last.end = end
+          and seconds_in(burst.start - last.end, settings.rate) < gap {
+        (last.end_sound, last.end) = (burst.end_sound, burst.end)
       } else {
-        phrases.push(Phrase { first: at, end, is_marked: false })
+        pieces.push(burst)
       }
     }
 
-    if roles[end - 1].has_marker() and edit phrases.last() is some(last) { last.is_marked = true }
+    if roles[end - 1].has_marker() and edit pieces.last() is some(last) { last.is_marked = true }
     at = end
   }
 
-  phrases
+  pieces
 }
 
-// The rest of the recording after some phrase, which ends at the sample `start`.
+// The rest of the recording after some piece, which ends at the sample `start`.
 pub data Rest { start: Size, sounds: [Sound], roles: [Role], settings: Settings }
 
 // Whether the next speech is a murmur that runs into a double click. If that was only a rustle, the
-// clicks were meant for the phrase.
+// clicks were meant for the piece.
 pub fn Rest.opens_with_murmur(self) -> Bool {
   proved require every sound in @sounds { sound.start < sound.end }
 
@@ -221,22 +258,22 @@ fn is_speech(sounds: [Sound], roles: [Role], settings: Settings) -> Bool {
 }
 
 // Carries the order of neighbors to every pair.
-pub proof fn are_sorted(phrases: [Phrase], count: Size) {
-  require are_in_order(phrases, count)
-  claim every j in 0..phrases.size {
-    every i in 0..j { phrases[i].end <= phrases[j].first }
+pub proof fn share_no_sound(pieces: [Piece], count: Size) {
+  require are_in_order(pieces, count)
+  claim every j in 0..pieces.size {
+    every i in 0..j { pieces[i].end_sound <= pieces[j].first_sound }
   }
 
-  if phrases.size > 0 { are_sorted(phrases[..phrases.size - 1], count) }
+  if pieces.size > 0 { share_no_sound(pieces[..pieces.size - 1], count) }
 }
 
-pub proof fn last_words_are_marked(phrases: [Phrase], roles: [Role]) {
-  require are_clear_of_markers(phrases, roles, roles.size)
-  require are_marked_rightly(phrases, roles, roles.size)
-  require every phrase in phrases { has_voice(roles, phrase.first, phrase.end) }
-  claim every phrase in phrases {
-    every at in phrase.first..phrase.end {
-      if is_last_before_marker(at, roles) { phrase.is_marked }
+pub proof fn last_words_are_marked(pieces: [Piece], roles: [Role]) {
+  require are_clear_of_markers(pieces, roles, roles.size)
+  require are_marked_rightly(pieces, roles, roles.size)
+  require every piece in pieces { has_voice(roles, piece.first_sound, piece.end_sound) }
+  claim every piece in pieces {
+    every at in piece.first_sound..piece.end_sound {
+      if is_last_before_marker(at, roles) { piece.is_marked }
     }
   }
 }
