@@ -1,6 +1,6 @@
 // Chooses which pauses separate the script's lines.
 //
-// A *reading* goes through the phrases and the lines in order, and accounts for each of them. Every
+// A *reading* goes through the pieces and the lines in order, and accounts for each of them. Every
 // move in it has a cost, which is roughly the negative logarithm of how likely that move is.
 // Dynamic programming finds the cheapest reading of the whole session, so one odd line doesn't put
 // all the later ones out of step.
@@ -23,7 +23,7 @@ part proofs/skipping
 // instead of being scattered over the lines that fit worst.
 const leave_script_cost = 4.5
 const stop_early_cost = 2.5
-const extra_phrase_cost = 2.5
+const extra_piece_cost = 2.5
 const missing_line_cost = 1.0
 const no_retake_cost = 3.0
 
@@ -38,46 +38,44 @@ const pause_weight = 4.0
 const length_spread = 0.17
 const length_padding = 0.6
 
-// Phrases are never joined into a take that's more than this many times its line's length.
+// Pieces are never joined into a take that's more than this many times its line's length.
 const max_stretch = 3.0
 const log_max_stretch = max_stretch.ln()
 
 // A reading that costs at most this much more than the best is about a twentieth as likely.
 const close_call_cost = 3.0
 
-// When a phrase is heard, in seconds.
+// When a piece is heard, in seconds.
 pub data Timing {
   start: F64,
   end: F64,
   is_marked: Bool,
 
-  // If dropped speech was left out just before this phrase, the longest pause in or beside that.
+  // If dropped speech was left out just before this piece, the longest pause in or beside that.
   pause_at_drop: F64? = none,
 }
 
 // A discard may run across dropped speech, but a take can't.
 pub fn Timing.follows_drop(self) -> Bool { @pause_at_drop is not none }
 
-pub fn pause_before(phrases: [Timing], at: Int) -> F64 {
-  phrases[at].pause_at_drop else (phrases[at].start - phrases[at - 1].end)
+pub fn pause_before(pieces: [Timing], at: Int) -> F64 {
+  pieces[at].pause_at_drop else (pieces[at].start - pieces[at - 1].end)
 }
 
-// The phrases `first..end`.
+// The pieces `first..end`.
 pub data Span { first: Size, end: Size }
 
-pub fn Span.seconds(self, phrases: [Timing]) -> F64 {
-  phrases[@end - 1].end - phrases[@first].start
-}
+pub fn Span.seconds(self, pieces: [Timing]) -> F64 { pieces[@end - 1].end - pieces[@first].start }
 
 pub fn Span.overlaps(self, other: Span) -> Bool { @first < other.end and other.first < @end }
 
 pub data Take { line: Size, span: Span }
 
-// The takes follow the script and don't overlap, and each is one or more of the phrases.
-pub spec fn are_in_order(takes: [Take], phrase_count: Int, line_count: Int) -> Bool {
+// The takes follow the script and don't overlap, and each is one or more of the pieces.
+pub spec fn are_in_order(takes: [Take], piece_count: Int, line_count: Int) -> Bool {
   every index, kept in takes {
     kept.line < line_count
-      and kept.span.first < kept.span.end <= phrase_count
+      and kept.span.first < kept.span.end <= piece_count
       and (index == 0 or kept.follows(takes[index - 1]))
   }
 }
@@ -86,18 +84,18 @@ pub spec fn Take.follows(self, earlier: Take) -> Bool {
   earlier.line < @line and earlier.span.end <= @span.first
 }
 
-pub spec fn are_unmarked(takes: [Take], phrases: [Timing]) -> Bool {
+pub spec fn are_unmarked(takes: [Take], pieces: [Timing]) -> Bool {
   every kept in takes {
-    every at, phrase in phrases {
-      if kept.span.first <= at < kept.span.end { not phrase.is_marked }
+    every at, piece in pieces {
+      if kept.span.first <= at < kept.span.end { not piece.is_marked }
     }
   }
 }
 
-pub spec fn are_unbroken(takes: [Take], phrases: [Timing]) -> Bool {
+pub spec fn are_unbroken(takes: [Take], pieces: [Timing]) -> Bool {
   every kept in takes {
-    every at, phrase in phrases {
-      if kept.span.first < at < kept.span.end { not phrase.follows_drop() }
+    every at, piece in pieces {
+      if kept.span.first < at < kept.span.end { not piece.follows_drop() }
     }
   }
 }
@@ -109,102 +107,102 @@ pub data Reading {
   extras: List<Span> = [],  // speech that's neither a line nor marked
 }
 
-// The next phrase and line to account for.
-data State { phrase: Size, line: Size, is_off_script: Bool = false }
+// The next piece and line to account for.
+data State { piece: Size, line: Size, is_off_script: Bool = false }
 
-const start = State { phrase: 0, line: 0 }
+const start = State { piece: 0, line: 0 }
 
 // A state as claims name it. It may lie outside the table.
-spec data Place { phrase: Int, line: Int, is_off_script: Bool }
+spec data Place { piece: Int, line: Int, is_off_script: Bool }
 
-spec fn on_script(phrase: Int, line: Int) -> Place { Place { phrase, line, is_off_script: false } }
-spec fn off_script(phrase: Int, line: Int) -> Place { Place { phrase, line, is_off_script: true } }
+spec fn on_script(piece: Int, line: Int) -> Place { Place { piece, line, is_off_script: false } }
+spec fn off_script(piece: Int, line: Int) -> Place { Place { piece, line, is_off_script: true } }
 
 spec fn State.place(self) -> Place {
-  Place { phrase: @phrase, line: @line, is_off_script: @is_off_script }
+  Place { piece: @piece, line: @line, is_off_script: @is_off_script }
 }
 
 // Every move leads to a higher rank.
 spec fn Place.rank(self) -> Int {
-  2 * (@phrase + @line) + if @is_off_script { 1 } else { 0 }
+  2 * (@piece + @line) + if @is_off_script { 1 } else { 0 }
 }
 
-type Action = keep | discard | skip_phrase | skip_line | leave_script
+type Action = keep | discard | skip_piece | skip_line | leave_script
 data Move { action: Action, to: State, cost: F64 }
 
-// A way to end a take that starts at some phrase.
+// A way to end a take that starts at some piece.
 data Ending { log_length: F64, pause_cost: F64 }
 data Discard { end: Size, cost: F64 }
 
 // The costs that don't depend on which line is being read.
 type Speech {
-  cuts: List<F64>,           // for the pause before each phrase, and the one after the last
-  endings: List<Ending>,     // for each phrase in turn, shortest first. A marked one has none.
-  first_ending: List<Size>,  // for each phrase, and the end of the last
-  discards: List<Discard?>,  // for each phrase, from there through the next marked one
+  cuts: List<F64>,           // for the pause before each piece, and the one after the last
+  endings: List<Ending>,     // for each piece in turn, shortest first. A marked one has none.
+  first_ending: List<Size>,  // for each piece, and the end of the last
+  discards: List<Discard?>,  // for each piece, from there through the next marked one
 }
-  // A take or a discard only goes forward, and not past the last phrase.
+  // A take or a discard only goes forward, and not past the last piece.
   claim @first_ending.size == @discards.size + 1
-  claim every phrase in 0..@discards.size {
-    phrase + @first_ending[phrase + 1] - @first_ending[phrase] <= @discards.size
+  claim every piece in 0..@discards.size {
+    piece + @first_ending[piece + 1] - @first_ending[piece] <= @discards.size
   }
   claim lead_forward(@discards)
-  // A discard ends with the next phrase that has no takes.
-  claim every phrase in 0..@discards.size {
-    end_of_discard(@discards, phrase)
-      == if @first_ending[phrase + 1] == @first_ending[phrase] {
-        phrase + 1
+  // A discard ends with the next piece that has no takes.
+  claim every piece in 0..@discards.size {
+    end_of_discard(@discards, piece)
+      == if @first_ending[piece + 1] == @first_ending[piece] {
+        piece + 1
       } else {
-        end_of_discard(@discards, phrase + 1)
+        end_of_discard(@discards, piece + 1)
       }
   }
   claim @cuts.size == @discards.size + 1
-  claim every phrase in 0..@discards.size {
-    @first_ending[phrase] <= @first_ending[phrase + 1] <= @endings.size
+  claim every piece in 0..@discards.size {
+    @first_ending[piece] <= @first_ending[piece + 1] <= @endings.size
   }
 
 spec fn lead_forward(discards: [Discard?]) -> Bool {
-  every phrase, discard in discards {
-    if discard is some(Discard { end, .. }) { phrase < end <= discards.size }
+  every piece, discard in discards {
+    if discard is some(Discard { end, .. }) { piece < end <= discards.size }
   }
 }
 
-// This is -1 if no marked phrase follows.
-spec fn end_of_discard(discards: [Discard?], phrase: Int) -> Int {
-  if discards.get(phrase) is some(some(discard)) { discard.end } else { -1 }
+// This is -1 if no marked piece follows.
+spec fn end_of_discard(discards: [Discard?], piece: Int) -> Int {
+  if discards.get(piece) is some(some(discard)) { discard.end } else { -1 }
 }
 
-spec fn Speech.discard_end(self, phrase: Int) -> Int { end_of_discard(@discards, phrase) }
+spec fn Speech.discard_end(self, piece: Int) -> Int { end_of_discard(@discards, piece) }
 
 type Costs {
   speech: read Speech,
-  bounds: [Bound],     // for each phrase, and the end of the last
+  bounds: [Bound],     // for each piece, and the end of the last
   targets: List<F64>,  // each line's log length
 }
   claim if @speech.has_ordinary_costs() { @speech.is_bounded_by(@bounds) }
 
 spec fn Costs.has(self, at: Place) -> Bool {
-  0 <= at.phrase <= @speech.phrase_count() < @bounds.size and 0 <= at.line <= @targets.size
+  0 <= at.piece <= @speech.piece_count() < @bounds.size and 0 <= at.line <= @targets.size
 }
 
 // Returns the first of the guesses that has the cheapest reading of all, and that reading. A guess
 // has each line's length in seconds. A pause of `boundary` seconds is as likely to be within a line
 // as between two.
-pub fn best_of(phrases: [Timing], guesses: [List<F64>], boundary: F64) -> (Size, Reading) {
+pub fn best_of(pieces: [Timing], guesses: [List<F64>], boundary: F64) -> (Size, Reading) {
   require guesses.size > 0
   claim result.0 < guesses.size
-    and are_in_order(result.1.takes, phrases.size, guesses[result.0].size)
-  claim are_unmarked(result.1.takes, phrases) and are_unbroken(result.1.takes, phrases)
+    and are_in_order(result.1.takes, pieces.size, guesses[result.0].size)
+  claim are_unmarked(result.1.takes, pieces) and are_unbroken(result.1.takes, pieces)
 
   // Leaving out most of the table doesn't change the answer.
-  claim if Speech(phrases, longest_in(guesses), boundary) returns heard
+  claim if Speech(pieces, longest_in(guesses), boundary) returns heard
       and heard.bounds() returns lows
       and heard.rivals(lows, guesses) returns rivals
       and are_ordinary(rivals) {
     is_plain_choice(rivals, result.0, result.1)
   }
 
-  speech = Speech(phrases, longest_in(guesses), boundary)
+  speech = Speech(pieces, longest_in(guesses), boundary)
   bounds = speech.bounds()
   cheapest_of(speech.rivals(bounds, guesses), scout_margin)
 }
@@ -221,8 +219,8 @@ fn longest_in(guesses: [List<F64>]) -> F64 {
 
 // Returns the lines that get another take, or none, in some reading that's nearly as good as
 // `best`.
-pub fn close_calls(phrases: [Timing], expected: [F64], boundary: F64, best: Reading) -> Set<Size> {
-  speech = Speech(phrases, expected.max() else 0.0, boundary)
+pub fn close_calls(pieces: [Timing], expected: [F64], boundary: F64, best: Reading) -> Set<Size> {
+  speech = Speech(pieces, expected.max() else 0.0, boundary)
   bounds = speech.bounds()
   Costs { speech, bounds, targets: expected.map(log_length) }.close_calls(best, scout_margin)
 }
@@ -232,7 +230,7 @@ fn Costs.close_calls(self, best: Reading, margin: F64) -> Set<Size> {
   var lines = Set<Size>()
   @each_move_within(best.cost + close_call_cost, margin, (from, move) => {
     rival: Span? = if move.action is :keep {
-      Span { first: from.phrase, end: move.to.phrase }
+      Span { first: from.piece, end: move.to.piece }
     } else {
       none
     }
@@ -256,53 +254,53 @@ fn is_odd_length(length: F64, expected: F64) -> Bool {
   misfit(log_length(length) - log_length(expected)) > close_call_cost
 }
 
-fn Speech.new(phrases: [Timing], longest_line: F64, boundary: F64) -> Speech {
-  claim result.phrase_count() == phrases.size
+fn Speech.new(pieces: [Timing], longest_line: F64, boundary: F64) -> Speech {
+  claim result.piece_count() == pieces.size
 
-  // No take can reach a marked phrase.
-  claim every first in 0..phrases.size {
-    every at, phrase in phrases {
-      if first <= at < first + result.ending_count(first) { not phrase.is_marked }
+  // No take can reach a marked piece.
+  claim every first in 0..pieces.size {
+    every at, piece in pieces {
+      if first <= at < first + result.ending_count(first) { not piece.is_marked }
     }
   }
 
   // Nor can it run across dropped speech.
-  claim every first in 0..phrases.size {
-    every at, phrase in phrases {
-      if first < at < first + result.ending_count(first) { not phrase.follows_drop() }
+  claim every first in 0..pieces.size {
+    every at, piece in pieces {
+      if first < at < first + result.ending_count(first) { not piece.follows_drop() }
     }
   }
 
-  var cuts = List.filled(phrases.size + 1, 0.0), joins = List.filled(phrases.size + 1, 0.0)
-  var discard_cuts = List.filled(phrases.size, 0.0)
-  for at in 1..phrases.size {
-    if phrases[at - 1].is_marked { continue }
-    gap_odds = (pause_before(phrases, at) / boundary).pow(pause_weight)
+  var cuts = List.filled(pieces.size + 1, 0.0), joins = List.filled(pieces.size + 1, 0.0)
+  var discard_cuts = List.filled(pieces.size, 0.0)
+  for at in 1..pieces.size {
+    if pieces[at - 1].is_marked { continue }
+    gap_odds = (pause_before(pieces, at) / boundary).pow(pause_weight)
     cut = (1.0 + 1.0 / gap_odds).ln()
     joins[at] = (1.0 + gap_odds).ln()
 
     // A take has to end at a drop, so that's free. A discard that starts there pays the take's
     // share too, or dropping the middle of a bad take would make its start likelier to be used.
-    cuts[at] = if phrases[at].follows_drop() { 0.0 } else { cut }
-    discard_cuts[at] = if phrases[at].follows_drop() { 2.0 * cut } else { cut }
+    cuts[at] = if pieces[at].follows_drop() { 0.0 } else { cut }
+    discard_cuts[at] = if pieces[at].follows_drop() { 2.0 * cut } else { cut }
   }
 
   longest = (longest_line + length_padding) * max_stretch
   var endings = List<Ending>(), first_ending: List<Size> = [0]
-  for first in 0..phrases.size {
+  for first in 0..pieces.size {
     invariant first_ending.size == first + 1 and first_ending[first] == endings.size
     invariant every earlier in 0..first {
       end = earlier + first_ending[earlier + 1] - first_ending[earlier]
-      end <= phrases.size and every at in earlier..end {
-        not phrases[at].is_marked and (at == earlier or not phrases[at].follows_drop())
+      end <= pieces.size and every at in earlier..end {
+        not pieces[at].is_marked and (at == earlier or not pieces[at].follows_drop())
       }
     }
 
     var join_cost = 0.0
-    for last in first..phrases.size {
-      length = phrases[last].end - phrases[first].start
-      if phrases[last].is_marked { break }
-      if last > first and (length > longest or phrases[last].follows_drop()) { break }
+    for last in first..pieces.size {
+      length = pieces[last].end - pieces[first].start
+      if pieces[last].is_marked { break }
+      if last > first and (length > longest or pieces[last].follows_drop()) { break }
       endings.push(Ending {
         log_length: log_length(length),
         pause_cost: join_cost + cuts[last + 1],
@@ -314,41 +312,41 @@ fn Speech.new(phrases: [Timing], longest_line: F64, boundary: F64) -> Speech {
     first_ending.push(endings.size)
   }
 
-  discards = find_discards(phrases, discard_cuts, joins)
+  discards = find_discards(pieces, discard_cuts, joins)
   Speech { cuts, endings, first_ending, discards }
 }
 
-fn Speech.phrase_count(self) -> Size { @discards.size }
+fn Speech.piece_count(self) -> Size { @discards.size }
 
-// The first of these ends the take after one phrase, the second after two, and so on.
-inline fn Speech.endings_from(self, phrase: Size) -> [Ending] {
-  @endings[@first_ending[phrase]..@first_ending[phrase + 1]]
+// The first of these ends the take after one piece, the second after two, and so on.
+inline fn Speech.endings_from(self, piece: Size) -> [Ending] {
+  @endings[@first_ending[piece]..@first_ending[piece + 1]]
 }
 
-spec fn Speech.ending_count(self, phrase: Int) -> Int {
-  if 0 <= phrase < @discards.size { @first_ending[phrase + 1] - @first_ending[phrase] } else { 0 }
+spec fn Speech.ending_count(self, piece: Int) -> Int {
+  if 0 <= piece < @discards.size { @first_ending[piece + 1] - @first_ending[piece] } else { 0 }
 }
 
-spec fn Speech.ending(self, phrase: Int, index: Int) -> Ending {
-  if 0 <= index < @ending_count(phrase) { return @endings[@first_ending[phrase] + index] }
+spec fn Speech.ending(self, piece: Int, index: Int) -> Ending {
+  if 0 <= index < @ending_count(piece) { return @endings[@first_ending[piece] + index] }
   Ending { log_length: 0.0, pause_cost: 0.0 }
 }
 
-fn Speech.is_marked(self, phrase: Size) -> Bool { @endings_from(phrase).is_empty() }
+fn Speech.is_marked(self, piece: Size) -> Bool { @endings_from(piece).is_empty() }
 
-fn find_discards(phrases: [Timing], cuts: [F64], joins: [F64]) -> List<Discard?> {
-  claim result.size == phrases.size and lead_forward(result)
-  claim every at, phrase in phrases {
+fn find_discards(pieces: [Timing], cuts: [F64], joins: [F64]) -> List<Discard?> {
+  claim result.size == pieces.size and lead_forward(result)
+  claim every at, piece in pieces {
     end_of_discard(result, at)
-      == if phrase.is_marked { at + 1 } else { end_of_discard(result, at + 1) }
+      == if piece.is_marked { at + 1 } else { end_of_discard(result, at + 1) }
   }
 
-  var discards: List<Discard?> = List.filled(phrases.size, none)
+  var discards: List<Discard?> = List.filled(pieces.size, none)
   var next_end: Size? = none, join_cost = 0.0
-  for at, phrase in reverse phrases {
+  for at, piece in reverse pieces {
     invariant end_of_discard(discards, at) == if next_end is some(end) { end } else { -1 }
 
-    if phrase.is_marked {
+    if piece.is_marked {
       next_end = at + 1
       join_cost = 0.0
     }
@@ -372,30 +370,30 @@ inline fn misfit(log_ratio: F64) -> F64 {
 
 // `Sweep.fill` makes the same moves, from many states at once.
 inline fn Costs.each_move(self, from: State, visit: fn(Move)) {
-  State { phrase, line, is_off_script } = from
-  has_phrase = phrase < @speech.phrase_count()
+  State { piece, line, is_off_script } = from
+  has_piece = piece < @speech.piece_count()
   has_line = line < @targets.size
 
-  if has_phrase and @speech.discards[phrase] is some(Discard { end, cost }) {
-    visit(Move { action: :discard, to: State { ..from, phrase: end }, cost })
+  if has_piece and @speech.discards[piece] is some(Discard { end, cost }) {
+    visit(Move { action: :discard, to: State { ..from, piece: end }, cost })
     if has_line {
       visit(Move {
         action: :discard,
-        to: State { phrase: end, line: line + 1 },
+        to: State { piece: end, line: line + 1 },
         cost: cost + no_retake_cost,
       })
     }
   }
 
   if is_off_script {
-    if has_phrase and not @speech.is_marked(phrase) {
-      to = State { phrase: phrase + 1, line }
-      visit(Move { action: :skip_phrase, to, cost: extra_phrase_cost + @speech.cuts[phrase + 1] })
-      visit(Move { action: :skip_phrase, to: to.off_script(), cost: extra_phrase_cost })
+    if has_piece and not @speech.is_marked(piece) {
+      to = State { piece: piece + 1, line }
+      visit(Move { action: :skip_piece, to, cost: extra_piece_cost + @speech.cuts[piece + 1] })
+      visit(Move { action: :skip_piece, to: to.off_script(), cost: extra_piece_cost })
     }
 
     if has_line {
-      to = State { phrase, line: line + 1 }
+      to = State { piece, line: line + 1 }
       visit(Move { action: :skip_line, to, cost: missing_line_cost })
       visit(Move { action: :skip_line, to: to.off_script(), cost: missing_line_cost })
     }
@@ -403,36 +401,34 @@ inline fn Costs.each_move(self, from: State, visit: fn(Move)) {
     return
   }
 
-  cost_to_leave = if has_phrase { leave_script_cost } else { stop_early_cost }
+  cost_to_leave = if has_piece { leave_script_cost } else { stop_early_cost }
   visit(Move { action: :leave_script, to: from.off_script(), cost: cost_to_leave })
-  if not (has_phrase and has_line) { return }
+  if not (has_piece and has_line) { return }
 
-  for index, ending in @speech.endings_from(phrase) {
+  for index, ending in @speech.endings_from(piece) {
     log_ratio = ending.log_length - @targets[line]
     if index > 0 and log_ratio > log_max_stretch { break }
     cost = ending.pause_cost + misfit(log_ratio)
-    visit(Move { action: :keep, to: State { phrase: phrase + index + 1, line: line + 1 }, cost })
+    visit(Move { action: :keep, to: State { piece: piece + index + 1, line: line + 1 }, cost })
   }
 }
 
 fn State.off_script(self) -> State { State { ..self, is_off_script: true } }
 
-fn Costs.finish(self) -> State {
-  State { phrase: @speech.phrase_count(), line: @targets.size }
-}
+fn Costs.finish(self) -> State { State { piece: @speech.piece_count(), line: @targets.size } }
 
-// The takes are in order, and each has an ending that its first phrase allows.
+// The takes are in order, and each has an ending that its first piece allows.
 spec fn Costs.allows(self, takes: [Take]) -> Bool {
-  are_in_order(takes, @speech.phrase_count(), @targets.size) and every kept in takes {
+  are_in_order(takes, @speech.piece_count(), @targets.size) and every kept in takes {
     kept.span.end <= kept.span.first + @speech.ending_count(kept.span.first)
   }
 }
 
 spec fn Costs.can_make(self, from: State, move: Move) -> Bool {
-  from.phrase <= move.to.phrase
+  from.piece <= move.to.piece
     and from.line <= move.to.line
     and if move.action is :keep {
-      from.phrase < move.to.phrase <= from.phrase + @speech.ending_count(from.phrase)
+      from.piece < move.to.piece <= from.piece + @speech.ending_count(from.piece)
         and from.line < move.to.line <= @targets.size
     }
 }
@@ -451,7 +447,7 @@ fn Costs.cheapest_reading(self, to_finish: Table) -> Reading? {
   while state != @finish() {
     invariant @allows(reading.takes)
     invariant if reading.takes.last() is some(last) {
-      last.line < state.line and last.span.end <= state.phrase
+      last.line < state.line and last.span.end <= state.piece
     }
 
     invariant if is_exact {
@@ -468,11 +464,11 @@ fn Costs.cheapest_reading(self, to_finish: Table) -> Reading? {
     if not to_finish.has(best.to) { return none }
     proof if is_exact { goal.choice_is_plain(to_finish, state, moves, chosen) }
 
-    span = Span { first: state.phrase, end: best.to.phrase }
+    span = Span { first: state.piece, end: best.to.piece }
     match best.action {
       :keep => reading.takes.push(Take { line: state.line, span })
       :discard => reading.discards.push(span)
-      :skip_phrase => reading.add_extra(span)
+      :skip_piece => reading.add_extra(span)
       :skip_line | :leave_script => {}
     }
 

@@ -2,20 +2,20 @@ import random
 import ./plain_align
 import ./spoken { Tenths }
 
-// Reads a session such as "2 _0.5 1x _1 3". A number is a phrase's length in seconds, a number
-// after an underscore is a pause, an x marks a phrase, and a slash is dropped speech that begins
+// Reads a session such as "2 _0.5 1x _1 3". A number is a piece's length in seconds, a number
+// after an underscore is a pause, an x marks a piece, and a slash is dropped speech that begins
 // and ends with the pause before it.
 fn timings(session: Str) -> List<Timing> {
-  var phrases = List<Timing>(), at = 0.0, pause_at_drop: F64? = none
+  var pieces = List<Timing>(), at = 0.0, pause_at_drop: F64? = none
   for word in session.words() {
     if word == "/" {
-      pause_at_drop = at - phrases[phrases.size - 1].end
+      pause_at_drop = at - pieces[pieces.size - 1].end
       continue
     }
 
     length = word.trim_prefix("_").trim_suffix("x").to_float() else panic("expected a number")
     if not word.starts_with("_") {
-      phrases.push(Timing {
+      pieces.push(Timing {
         start: at,
         end: at + length,
         is_marked: word.ends_with("x"),
@@ -26,18 +26,18 @@ fn timings(session: Str) -> List<Timing> {
     at += length
   }
 
-  phrases
+  pieces
 }
 
-fn best_reading(phrases: [Timing], expected: [F64], boundary: F64) -> Reading {
-  best_of(phrases, [copy expected], boundary).1
+fn best_reading(pieces: [Timing], expected: [F64], boundary: F64) -> Reading {
+  best_of(pieces, [copy expected], boundary).1
 }
 
-// Returns a character for each phrase: its line's letter, x if it's discarded, or ? if it's extra.
+// Returns a character for each piece: its line's letter, x if it's discarded, or ? if it's extra.
 fn labels(session: Str, expected: [F64]) -> Text {
-  phrases = timings(session)
-  reading = best_reading(phrases, expected, 0.6)
-  var found = List.filled(phrases.size, u8('.'))
+  pieces = timings(session)
+  reading = best_reading(pieces, expected, 0.6)
+  var found = List.filled(pieces.size, u8('.'))
   for kept in reading.takes {
     found[kept.span.first..kept.span.end].fill('a' + u8(kept.line))
   }
@@ -61,7 +61,7 @@ test "a marked take isn't used, even if it fits better or there's no other" {
   expect labels("1 _1 2x _1 4", [1.0, 2.0, 4.0]) == "axc"
 }
 
-test "a discarded take includes its earlier phrases" {
+test "a discarded take includes its earlier pieces" {
   expect labels("1 _1 2 _0.4 1x _1 2 _0.4 1", [1.0, 3.4]) == "axxbb"
   expect labels("1 _1 3 _0.4 0.5x _1 1", [1.0, 3.5, 1.0]) == "axxc"
 }
@@ -96,11 +96,11 @@ test "a bad take runs across dropped speech, even if its start fits a line with 
 expect labels("", [1.0]) == ""
 
 fn close_calls_in(session: Str, expected: [F64]) -> List<Size> {
-  phrases = timings(session)
-  close_calls(phrases, expected, 0.6, best_reading(phrases, expected, 0.6)).keys().sorted()
+  pieces = timings(session)
+  close_calls(pieces, expected, 0.6, best_reading(pieces, expected, 0.6)).keys().sorted()
 }
 
-test "a phrase that suits two lines makes a close call of just those two" {
+test "a piece that suits two lines makes a close call of just those two" {
   expect close_calls_in("2 _0.6 0.5 _0.6 2 _2 1", [2.5, 2.5, 1.0]) == [0, 1]
   expect close_calls_in("2 _0.3 0.5 _1.5 2 _2 1", [2.5, 2.5, 1.0]).is_empty()
 }
@@ -111,16 +111,16 @@ test "a line that's read twice with no click is a close call" {
 
 fn in_seconds(tenths: Int) -> F64 { F64(tenths) / 10.0 }
 
-test "any session's phrases are each accounted for once, and no marked one is kept" (
+test "any session's pieces are each accounted for once, and no marked one is kept" (
   heard: List<(Tenths, Tenths, Bool)>,
   lengths: List<Tenths>,
 ) {
-  phrases = spoken.in_tenths(heard)
-  reading = best_reading(phrases, lengths.map(in_seconds), 0.6)
+  pieces = spoken.in_tenths(heard)
+  reading = best_reading(pieces, lengths.map(in_seconds), 0.6)
   spans = reading.takes.map(kept => kept.span) + reading.discards + reading.extras
-  for index, phrase in phrases {
+  for index, piece in pieces {
     expect spans.count(span => span.first <= index < span.end) == 1
-    expect phrase.is_marked == reading.discards.any(span => span.end == index + 1)
+    expect piece.is_marked == reading.discards.any(span => span.end == index + 1)
   }
 
   for index in 1..reading.takes.size {
@@ -129,12 +129,12 @@ test "any session's phrases are each accounted for once, and no marked one is ke
   }
 }
 
-data Sitting { phrases: List<Timing>, expected: List<F64> }
+data Sitting { pieces: List<Timing>, expected: List<F64> }
 
 // Makes up a sitting that may go badly wrong, with pages skipped and long remarks. In some, lengths
 // come in so few sizes that many readings tie.
 fn any_sitting(line_count: Int, seed: Int) -> Sitting {
-  var rng = random.new(seed), phrases = List<Timing>(), expected = List<F64>(), now = 0.0
+  var rng = random.new(seed), pieces = List<Timing>(), expected = List<F64>(), now = 0.0
   spread = [0.0, 0.1, 0.2, 0.6][rng.below(4)]
   pace = [0.6, 1.0, 1.0, 1.3][rng.below(4)]
   stumbles = [0.0, 0.02, 0.125, 0.5][rng.below(4)]
@@ -152,24 +152,24 @@ fn any_sitting(line_count: Int, seed: Int) -> Sitting {
       for index, part in parts {
         start = now + (if index == 0 { 1.25 } else { 0.375 }) * (spread * rng.normal()).exp()
         now = start + part * pace * (spread * rng.normal()).exp()
-        phrases.push(Timing { start, end: now, is_marked: is_marked and index == parts.size - 1 })
+        pieces.push(Timing { start, end: now, is_marked: is_marked and index == parts.size - 1 })
       }
 
       if not is_marked and not rng.chance(lapses * 4.0) { break }
     }
   }
 
-  Sitting { phrases, expected }
+  Sitting { pieces, expected }
 }
 
-fn expect_plain_answers(phrases: [Timing], expected: [F64], boundary: F64) {
-  best = plain_align.best_reading(phrases, expected, boundary)
-  expect best_reading(phrases, expected, boundary) == best
-  expect close_calls(phrases, expected, boundary, best)
-    == plain_align.close_calls(phrases, expected, boundary, best)
+fn expect_plain_answers(pieces: [Timing], expected: [F64], boundary: F64) {
+  best = plain_align.best_reading(pieces, expected, boundary)
+  expect best_reading(pieces, expected, boundary) == best
+  expect close_calls(pieces, expected, boundary, best)
+    == plain_align.close_calls(pieces, expected, boundary, best)
 }
 
-test "the answers are the plain matcher's, on any phrases" (
+test "the answers are the plain matcher's, on any pieces" (
   heard: List<(Tenths, Tenths, Bool)>,
   lengths: List<Tenths>,
   boundary: Tenths,
@@ -182,9 +182,9 @@ test "the answers are the plain matcher's, wherever speech was dropped" (
   lengths: List<Tenths>,
   boundary: Tenths,
 ) {
-  var phrases = spoken.in_tenths(heard.map(each => each.0))
-  for at, (_, pause) in heard { phrases[at].pause_at_drop = pause.map(in_seconds) }
-  expect_plain_answers(phrases, lengths.map(in_seconds), in_seconds(boundary))
+  var pieces = spoken.in_tenths(heard.map(each => each.0))
+  for at, (_, pause) in heard { pieces[at].pause_at_drop = pause.map(in_seconds) }
+  expect_plain_answers(pieces, lengths.map(in_seconds), in_seconds(boundary))
 }
 
 type LineCount = Int where 0 <= it <= 80
@@ -192,19 +192,19 @@ type LineCount = Int where 0 <= it <= 80
 test "the answers are the plain matcher's, on made-up sittings" (count: LineCount, seed: u32) {
   set_time_limit(120s)
   sitting = any_sitting(count, seed)
-  expect_plain_answers(sitting.phrases, sitting.expected, 0.7)
+  expect_plain_answers(sitting.pieces, sitting.expected, 0.7)
 }
 
 test "a timid scout changes no answer" (count: LineCount, seed: u32, margin: Tenths) {
   set_time_limit(120s)
-  Sitting { phrases, expected } = any_sitting(count, seed)
-  speech = Speech(phrases, expected.max() else 0.0, 0.7)
+  Sitting { pieces, expected } = any_sitting(count, seed)
+  speech = Speech(pieces, expected.max() else 0.0, 0.7)
   bounds = speech.bounds()
   costs = Costs { speech, bounds, targets: expected.map(log_length) }
-  best = plain_align.best_reading(phrases, expected, 0.7)
+  best = plain_align.best_reading(pieces, expected, 0.7)
   expect cheapest_of([costs], in_seconds(margin)).1 == best
   expect costs.close_calls(best, in_seconds(margin))
-    == plain_align.close_calls(phrases, expected, 0.7, best)
+    == plain_align.close_calls(pieces, expected, 0.7, best)
 }
 
 test "the first of the cheapest guesses wins, as if each were matched alone" (
@@ -212,21 +212,21 @@ test "the first of the cheapest guesses wins, as if each were matched alone" (
   seed: u32,
 ) {
   set_time_limit(120s)
-  Sitting { phrases, expected } = any_sitting(count, seed)
+  Sitting { pieces, expected } = any_sitting(count, seed)
   guesses = [0.65, 1.1, 1.1, 1.45].map(pace => expected.map(length => length * pace))
-  readings = guesses.map(guess => plain_align.best_reading(phrases, guess, 0.7))
+  readings = guesses.map(guess => plain_align.best_reading(pieces, guess, 0.7))
   best = readings.find_min_by(reading => reading.cost) else panic("there are guesses")
-  expect best_of(phrases, guesses, 0.7) == (best, readings[best])
+  expect best_of(pieces, guesses, 0.7) == (best, readings[best])
 }
 
 test "the cheapest guess wins even if a timid scout favors another" {
   set_time_limit(120s)
-  Sitting { phrases, expected } = any_sitting(each(14, 50), each(0..30))
+  Sitting { pieces, expected } = any_sitting(each(14, 50), each(0..30))
   guesses = [0.98, 1.0, 1.02].map(pace => expected.map(length => length * pace))
-  speech = Speech(phrases, guesses[2].max() else 0.0, 0.7)
+  speech = Speech(pieces, guesses[2].max() else 0.0, 0.7)
   bounds = speech.bounds()
   rivals = speech.rivals(bounds, guesses)
-  readings = guesses.map(guess => plain_align.best_reading(phrases, guess, 0.7))
+  readings = guesses.map(guess => plain_align.best_reading(pieces, guess, 0.7))
   best = readings.find_min_by(reading => reading.cost) else panic("there are guesses")
   expect cheapest_of(rivals, 0.5) == (best, readings[best])
 }
@@ -239,26 +239,26 @@ test "the sweep's shortcut gives exactly the misfit" (seed: u32) {
   }
 }
 
-test "the answers are the plain matcher's when every phrase and line is alike" {
-  (phrase_count, line_count) = each((40, 40), (60, 20), (20, 60))
-  expect_plain_answers(timings("1 _1 ".repeat(phrase_count)), List.filled(line_count, 1.0), 0.6)
+test "the answers are the plain matcher's when every piece and line is alike" {
+  (piece_count, line_count) = each((40, 40), (60, 20), (20, 60))
+  expect_plain_answers(timings("1 _1 ".repeat(piece_count)), List.filled(line_count, 1.0), 0.6)
 }
 
 // A wrong bound or cost seldom changes an answer, so these tests look at every state.
 fn with_whole_table(sitting: Sitting, check: fn(Costs, [plain_align.Cell])) {
-  Sitting { phrases, expected } = sitting
-  speech = Speech(phrases, expected.max() else 0.0, 0.7)
+  Sitting { pieces, expected } = sitting
+  speech = Speech(pieces, expected.max() else 0.0, 0.7)
   bounds = speech.bounds()
   check(
     Costs { speech, bounds, targets: expected.map(log_length) },
-    plain_align.whole_table(phrases, expected, 0.7),
+    plain_align.whole_table(pieces, expected, 0.7),
   )
 }
 
 fn expect_low_bounds(costs: Costs, cells: [plain_align.Cell]) {
   for cell in cells {
     lane = cell.line % block_lines
-    bound = least_to_reach(costs.bounds[cell.phrase], cell.line - lane)[lane]
+    bound = least_to_reach(costs.bounds[cell.piece], cell.line - lane)[lane]
 
     // This is a thousandth of what the search allows for rounding.
     expect bound <= cell.to_reach + 1.0e-9 * (cell.to_reach + F64(cell.line))
@@ -270,8 +270,8 @@ test "no bound is above the real cost of reaching its state" (count: LineCount, 
   with_whole_table(any_sitting(count, seed), expect_low_bounds)
 }
 
-test "nor is one on any phrases" (heard: List<(Tenths, Tenths, Bool)>, lengths: List<Tenths>) {
-  sitting = Sitting { phrases: spoken.in_tenths(heard), expected: lengths.map(in_seconds) }
+test "nor is one on any pieces" (heard: List<(Tenths, Tenths, Bool)>, lengths: List<Tenths>) {
+  sitting = Sitting { pieces: spoken.in_tenths(heard), expected: lengths.map(in_seconds) }
   with_whole_table(sitting, expect_low_bounds)
 }
 
@@ -279,13 +279,13 @@ test "nor is one on any phrases" (heard: List<(Tenths, Tenths, Bool)>, lengths: 
 test "costs are ordinary numbers, even for the shortest and longest pauses and lines" {
   (short, long) = (1.0 / 768_000.0, 1.0e9)
   (length, pause) = (each(short, 1.0, long), each(0.02, 1.0, long))
-  phrases = List.filled_by(5, at => {
+  pieces = List.filled_by(5, at => {
     from = F64(at) * (length + pause)
     Timing { start: from, end: from + length, is_marked: at == 3 }
   })
 
   line_length = each(0.001, 1.0e16)
-  speech = Speech(phrases, line_length, each(0.012, long))
+  speech = Speech(pieces, line_length, each(0.012, long))
   costs = speech.cuts
     + speech.endings.map(ending => ending.pause_cost)
     + speech.discards.filter_map(discard => discard?.cost)
@@ -296,8 +296,8 @@ test "costs are ordinary numbers, even for the shortest and longest pauses and l
 
 // If no real costs were ordinary, those claims would say nothing.
 test "made-up sittings are all that the claims suppose" {
-  Sitting { phrases, expected } = any_sitting(each(1, 12), each(0..10))
-  speech = Speech(phrases, expected.max() else 0.0, 0.7)
+  Sitting { pieces, expected } = any_sitting(each(1, 12), each(0..10))
+  speech = Speech(pieces, expected.max() else 0.0, 0.7)
   bounds = speech.bounds()
   costs = Costs { speech, bounds, targets: expected.map(log_length) }
   claim costs.is_ordinary()
@@ -305,11 +305,11 @@ test "made-up sittings are all that the claims suppose" {
 
 fn Costs.whole_rows(self) -> List<Band> {
   high = (@targets.size + 1).round_up(block_lines)
-  List.filled(@speech.phrase_count() + 1, Band { low: 0, high })
+  List.filled(@speech.piece_count() + 1, Band { low: 0, high })
 }
 
 fn state_of(cell: plain_align.Cell) -> State {
-  State { phrase: cell.phrase, line: cell.line, is_off_script: cell.is_off_script }
+  State { piece: cell.piece, line: cell.line, is_off_script: cell.is_off_script }
 }
 
 test "with no limit, a sweep fills in exactly the plain table" (count: LineCount, seed: u32) {
@@ -348,5 +348,5 @@ test "with a limit, a sweep is exact for each state of a cheap reading, and neve
 test "the answers are the plain matcher's for hundreds of lines, where most of the table is dropped" {
   set_time_limit(120s)
   sitting = any_sitting(300, each(0..6))
-  expect_plain_answers(sitting.phrases, sitting.expected, 0.7)
+  expect_plain_answers(sitting.pieces, sitting.expected, 0.7)
 }

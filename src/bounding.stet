@@ -2,7 +2,7 @@
 // leave out the states that no cheap reading passes through.
 //
 // Pretend that every take fits its line perfectly, and that there are as many lines as we like, at
-// some *price* each. The cheapest way to reach each phrase is then found in one pass. A real
+// some *price* each. The cheapest way to reach each piece is then found in one pass. A real
 // reading that gets there with n lines would cost no less if it paid the price too, so it costs at
 // least that amount less n times the price. That holds for any price, and the highest bound is
 // used.
@@ -14,7 +14,7 @@ const price_count = 8
 // line by joining two takes across a long gap.
 const prices: [F64; price_count] = [-missing_line_cost, -0.5, 0.0, 0.75, 1.5, 2.25, 3.0, 4.5]
 
-// The cost of reaching a phrase, at each price.
+// The cost of reaching a piece, at each price.
 type Bound = [F64; price_count]
 
 // The prover can't follow logarithms, so it's told that they come out as ordinary numbers.
@@ -41,7 +41,7 @@ spec fn Speech.is_bounded_by(self, bounds: [Bound]) -> Bool {
   bounds.size == @discards.size + 1
     and (every k in 0..price_count { bounds[0][k] == 0.0 })
     and are_numbers(bounds)
-    and every phrase in 0..@discards.size { @has_followed(bounds, phrase) }
+    and every piece in 0..@discards.size { @has_followed(bounds, piece) }
 }
 
 spec fn are_numbers(bounds: [Bound]) -> Bool {
@@ -50,65 +50,61 @@ spec fn are_numbers(bounds: [Bound]) -> Bool {
   }
 }
 
-spec fn Speech.has_followed(self, bounds: [Bound], phrase: Int) -> Bool {
-  require bounds.size == @discards.size + 1, 0 <= phrase < @discards.size
+spec fn Speech.has_followed(self, bounds: [Bound], piece: Int) -> Bool {
+  require bounds.size == @discards.size + 1, 0 <= piece < @discards.size
 
-  so_far = bounds[phrase]
-  (if @discards[phrase] is some(Discard { end, cost }) {
-    is_within(bounds[end], so_far, cost, 0.0)
-  })
-    and (if @ending_count(phrase) > 0 {
-      is_within(bounds[phrase + 1], so_far, extra_phrase_cost, 0.0)
+  so_far = bounds[piece]
+  (if @discards[piece] is some(Discard { end, cost }) { is_within(bounds[end], so_far, cost, 0.0) })
+    and (if @ending_count(piece) > 0 {
+      is_within(bounds[piece + 1], so_far, extra_piece_cost, 0.0)
     })
-    and @has_followed_takes(bounds, phrase, @ending_count(phrase))
+    and @has_followed_takes(bounds, piece, @ending_count(piece))
 }
 
-spec fn Speech.has_followed_takes(self, bounds: [Bound], phrase: Int, count: Int) -> Bool {
+spec fn Speech.has_followed_takes(self, bounds: [Bound], piece: Int, count: Int) -> Bool {
   require bounds.size == @discards.size + 1,
-    0 <= phrase < @discards.size,
-    count <= @ending_count(phrase)
+    0 <= piece < @discards.size,
+    count <= @ending_count(piece)
 
   every index in 0..count {
-    @endings.get(@first_ending[phrase] + index) is some(ending)
-      and is_within(bounds[phrase + index + 1], bounds[phrase], ending.pause_cost, 1.0)
+    @endings.get(@first_ending[piece] + index) is some(ending)
+      and is_within(bounds[piece + index + 1], bounds[piece], ending.pause_cost, 1.0)
   }
 }
 
 simd fn Speech.bounds(self) -> List<Bound> {
   claim if @has_ordinary_costs() { @is_bounded_by(result) }
 
-  var bounds = List.filled(@phrase_count() + 1, [impossible; price_count])
+  var bounds = List.filled(@piece_count() + 1, [impossible; price_count])
   bounds[0] = [0.0; price_count]
-  for phrase in 0..@phrase_count() {
+  for piece in 0..@piece_count() {
     invariant if @has_ordinary_costs() {
-      are_numbers(bounds) and every earlier in 0..phrase { @has_followed(bounds, earlier) }
+      are_numbers(bounds) and every earlier in 0..piece { @has_followed(bounds, earlier) }
     }
 
     spec before = bounds
-    so_far = copy bounds[phrase]
-    if @discards[phrase] is some(Discard { end, cost }) {
+    so_far = copy bounds[piece]
+    if @discards[piece] is some(Discard { end, cost }) {
       lower(edit bounds[end], so_far, cost, 0.0)
     }
 
-    if not @is_marked(phrase) {
-      lower(edit bounds[phrase + 1], so_far, extra_phrase_cost, 0.0)
-    }
+    if not @is_marked(piece) { lower(edit bounds[piece + 1], so_far, extra_piece_cost, 0.0) }
 
     spec halfway = bounds
-    for index, ending in @endings_from(phrase) {
+    for index, ending in @endings_from(piece) {
       invariant bounds.size == halfway.size
-        and every at in 0..phrase + 1 { identical(bounds[at], before[at]) }
+        and every at in 0..piece + 1 { identical(bounds[at], before[at]) }
       invariant if @has_ordinary_costs() {
         are_numbers(bounds)
           and are_no_higher(bounds, halfway)
-          and @has_followed_takes(bounds, phrase, index)
+          and @has_followed_takes(bounds, piece, index)
       }
 
-      lower(edit bounds[phrase + index + 1], so_far, ending.pause_cost, 1.0)
+      lower(edit bounds[piece + index + 1], so_far, ending.pause_cost, 1.0)
     }
 
     prove if @has_ordinary_costs() {
-      are_no_higher(bounds, before) and @has_followed(bounds, phrase)
+      are_no_higher(bounds, before) and @has_followed(bounds, piece)
     }
   }
 
@@ -155,7 +151,7 @@ spec fn is_reach(reach: F64, bound: Bound, line: Int) -> Bool {
       or any k in 0..price_count { identical(reach, bound[k] - prices[k] * F64(line)) })
 }
 
-// Returns the least cost of reaching the bound's phrase at each line of a block.
+// Returns the least cost of reaching the bound's piece at each line of a block.
 inline fn least_to_reach(bound: Bound, first_line: Size) -> Block {
   spec is_modest = are_numbers([bound]) and first_line <= 2_000_000
   claim if is_modest {
@@ -209,10 +205,10 @@ spec fn Costs.is_ordinary(self) -> Bool {
   opaque
 
   @has_ordinary_costs()
-    and 1 <= @speech.phrase_count() + @targets.size <= 1_000_000
-    and every phrase in 0..@speech.phrase_count() {
+    and 1 <= @speech.piece_count() + @targets.size <= 1_000_000
+    and every piece in 0..@speech.piece_count() {
       every line in 0..@targets.size {
-        every index in 0..@speech.ending_count(phrase) { @has_regular_take(phrase, line, index) }
+        every index in 0..@speech.ending_count(piece) { @has_regular_take(piece, line, index) }
       }
     }
 }
@@ -228,7 +224,7 @@ spec fn Costs.is_step(self, from: Place, cost: F64, to: Place) -> Bool {
     and from.rank() < to.rank()
     and from.line <= to.line <= from.line + 1
     and 0.0 <= cost <= 1.0e13
-    and is_within(@bounds[to.phrase], @bounds[from.phrase], cost, lines)
+    and is_within(@bounds[to.piece], @bounds[from.piece], cost, lines)
 }
 
 pub proof fn Costs.moves_are_steps(self, from: State) {
@@ -237,10 +233,10 @@ pub proof fn Costs.moves_are_steps(self, from: State) {
 
   @others_are_steps(from.place())
   if not from.is_off_script {
-    prove every index in 0..@take_count(from.phrase, from.line, 0) {
+    prove every index in 0..@take_count(from.piece, from.line, 0) {
       @is_step(from.place(), @take_from(from, index).cost, @take_from(from, index).to.place())
     } by {
-      @take_is_a_step(from.phrase, from.line, index)
+      @take_is_a_step(from.piece, from.line, index)
     }
   }
 }
@@ -251,7 +247,7 @@ const highest_limit = 1.0e30
 // At no price does the bound rule out a place, if it costs `rest` to finish from there.
 spec fn Costs.is_kept(self, limit: F64, at: Place, rest: F64) -> Bool {
   @has(at) and every k in 0..price_count {
-    @bounds[at.phrase][k] - prices[k] * F64(at.line) + rest <= @with_rounding(limit)
+    @bounds[at.piece][k] - prices[k] * F64(at.line) + rest <= @with_rounding(limit)
   }
 }
 

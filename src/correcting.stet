@@ -1,5 +1,5 @@
 // Obeys the fixes. The pins divide the sitting into *stretches*, and each is matched afresh,
-// without its dropped phrases and the lines that are to have no clip.
+// without its dropped pieces and the lines that are to have no clip.
 //
 // The matcher leans toward leaving out a stretch's last lines, as if the speaker had stopped early.
 // That suits a pin on the first wrong clip of a shifted run, since it spares the clips before.
@@ -12,7 +12,7 @@ pub type Choice = open | no_clip | pinned(Span)
 pub data Correction {
   applied: List<Fix>,
   choices: List<Choice>,   // for each line
-  is_dropped: List<Bool>,  // for each phrase. A marked one never is.
+  is_dropped: List<Bool>,  // for each piece. A marked one never is.
   close_calls: Set<Size>,  // the open lines that some other reading of their stretch suits
   changed: Set<Size>,      // the lines that have a take which they wouldn't get with no fixes
 }
@@ -21,26 +21,26 @@ pub data Correction {
 pub fn apply(
   applied: [Fix],
   edit matched: Match,
-  phrases: [Timing],
+  pieces: [Timing],
   line_count: Size,
 ) -> Correction {
   proved require fixes.agree(applied)
   proved require every fix in applied {
-    fix.fits(line_count, phrases.size)
-      and every at, phrase in phrases { not (phrase.is_marked and fix.pins(at)) }
+    fix.fits(line_count, pieces.size)
+      and every at, piece in pieces { not (piece.is_marked and fix.pins(at)) }
   }
 
-  claim align.are_in_order(matched.reading.takes, phrases.size, line_count)
-  claim align.are_unmarked(matched.reading.takes, phrases)
+  claim align.are_in_order(matched.reading.takes, pieces.size, line_count)
+  claim align.are_unmarked(matched.reading.takes, pieces)
   claim result.applied == applied
   claim every fix in applied { fix.is_obeyed_by(matched.reading.takes) }
 
   choices = choices_of(applied, line_count)
-  is_dropped = find_dropped(applied, phrases)
+  is_dropped = find_dropped(applied, pieces)
   var reading = Reading { cost: matched.reading.cost }, close_calls = Set<Size>()
   var open = List<Size>(), from: Size = 0
   for line, choice in choices {
-    invariant from <= phrases.size
+    invariant from <= pieces.size
       and align.are_in_order(reading.takes, from, open.first() else line)
     invariant are_rising(open) and every each in open { each < line and choices[each] is :open }
     invariant every at, later in choices {
@@ -54,14 +54,14 @@ pub fn apply(
     }
 
     invariant every kept in reading.takes {
-      choices[kept.line] is not :no_clip and is_clean(kept.span, phrases, is_dropped)
+      choices[kept.line] is not :no_clip and is_clean(kept.span, pieces, is_dropped)
     }
 
     match choice {
       :open => open.push(line)
       :no_clip => {}
       :pinned(span) => {
-        stretch = Stretch(replace(edit open, []), from, span.first, phrases, is_dropped)
+        stretch = Stretch(replace(edit open, []), from, span.first, pieces, is_dropped)
         stretch.add_match(matched, edit reading, edit close_calls)
         reading.takes.push(Take { line, span })
         from = span.end
@@ -69,13 +69,13 @@ pub fn apply(
     }
   }
 
-  last = Stretch(open, from, phrases.size, phrases, is_dropped)
+  last = Stretch(open, from, pieces.size, pieces, is_dropped)
   last.add_match(matched, edit reading, edit close_calls)
   prove every kept in reading.takes {
-    kept.span.first < kept.span.end and is_clean(kept.span, phrases, is_dropped)
+    kept.span.first < kept.span.end and is_clean(kept.span, pieces, is_dropped)
   }
 
-  proof drops_are_obeyed(applied, reading.takes, phrases, is_dropped, line_count)
+  proof drops_are_obeyed(applied, reading.takes, pieces, is_dropped, line_count)
   unfixed = Map.of(matched.reading.takes, kept => (kept.line, kept.span))
   moved = reading.takes.filter(kept => unfixed.get(kept.line) != kept.span)
   changed = Set.of(moved.map(kept => kept.line))
@@ -97,10 +97,10 @@ spec fn are_rising(numbers: [Size]) -> Bool {
   }
 }
 
-// None of its phrases is marked or dropped.
-spec fn is_clean(span: Span, phrases: [Timing], is_dropped: [Bool]) -> Bool {
-  every at, phrase in phrases {
-    if span.first <= at < span.end { not phrase.is_marked and is_dropped.get(at) == false }
+// None of its pieces is marked or dropped.
+spec fn is_clean(span: Span, pieces: [Timing], is_dropped: [Bool]) -> Bool {
+  every at, piece in pieces {
+    if span.first <= at < span.end { not piece.is_marked and is_dropped.get(at) == false }
   }
 }
 
@@ -128,20 +128,20 @@ fn choices_of(applied: [Fix], line_count: Size) -> List<Choice> {
   choices
 }
 
-spec fn has_drops(is_dropped: [Bool], applied: [Fix], phrases: [Timing]) -> Bool {
-  is_dropped.size == phrases.size and every at, phrase in phrases {
+spec fn has_drops(is_dropped: [Bool], applied: [Fix], pieces: [Timing]) -> Bool {
+  is_dropped.size == pieces.size and every at, piece in pieces {
     is_picked = any fix in applied { fix is :drop(span) and span.first <= at < span.end }
-    is_dropped[at] == (is_picked and not phrase.is_marked)
+    is_dropped[at] == (is_picked and not piece.is_marked)
   }
 }
 
-fn find_dropped(applied: [Fix], phrases: [Timing]) -> List<Bool> {
-  claim has_drops(result, applied, phrases)
+fn find_dropped(applied: [Fix], pieces: [Timing]) -> List<Bool> {
+  claim has_drops(result, applied, pieces)
 
-  var is_dropped = List.filled(phrases.size, false)
+  var is_dropped = List.filled(pieces.size, false)
   for fix in applied {
     :drop(span) = fix else continue
-    for at in span.first..span.end { is_dropped[at] = not phrases[at].is_marked }
+    for at in span.first..span.end { is_dropped[at] = not pieces[at].is_marked }
   }
 
   is_dropped
@@ -150,16 +150,16 @@ fn find_dropped(applied: [Fix], phrases: [Timing]) -> List<Bool> {
 proof fn drops_are_obeyed(
   applied: [Fix],
   takes: [Take],
-  phrases: [Timing],
+  pieces: [Timing],
   is_dropped: [Bool],
   line_count: Size,
 ) {
-  require every fix in applied { fix.fits(line_count, phrases.size) }
+  require every fix in applied { fix.fits(line_count, pieces.size) }
   require every kept in takes {
-    kept.span.first < kept.span.end and is_clean(kept.span, phrases, is_dropped)
+    kept.span.first < kept.span.end and is_clean(kept.span, pieces, is_dropped)
   }
 
-  require has_drops(is_dropped, applied, phrases)
+  require has_drops(is_dropped, applied, pieces)
   claim every fix in applied {
     if fix is :drop(_) { fix.is_obeyed_by(takes) }
   }
@@ -168,7 +168,7 @@ proof fn drops_are_obeyed(
     every kept in takes {
       if fix is :drop(span) and kept.span.overlaps(span) {
         at = max(span.first, kept.span.first)
-        phrases[at].is_marked and is_dropped[at]
+        pieces[at].is_marked and is_dropped[at]
       }
     }
   }
@@ -176,20 +176,20 @@ proof fn drops_are_obeyed(
 
 type Stretch {
   lines: List<Size>,
-  phrases: List<Timing>,
-  places: List<Size>,  // where each of those phrases is in the whole sitting
+  pieces: List<Timing>,
+  places: List<Size>,  // where each of those pieces is in the whole sitting
 }
-  claim are_rising(@lines) and are_rising(@places) and @phrases.size == @places.size
+  claim are_rising(@lines) and are_rising(@places) and @pieces.size == @places.size
   claim every at in 1..@places.size {
-    @phrases[at].follows_drop() or @places[at - 1] + 1 == @places[at]
+    @pieces[at].follows_drop() or @places[at - 1] + 1 == @places[at]
   }
 
-// The sitting's phrase at this place is in the stretch, and isn't marked.
+// The sitting's piece at this place is in the stretch, and isn't marked.
 spec fn Stretch.can_use(self, place: Int) -> Bool {
-  any at in 0..@places.size { @places[at] == place and not @phrases[at].is_marked }
+  any at in 0..@places.size { @places[at] == place and not @pieces[at].is_marked }
 }
 
-// Has what's left of the sitting's phrases `from..to`.
+// Has what's left of the sitting's pieces `from..to`.
 fn Stretch.new(
   take lines: List<Size>,
   from: Size,
@@ -202,10 +202,10 @@ fn Stretch.new(
   claim every index, place in result.places {
     from <= place < to
       and not is_dropped[place]
-      and result.phrases[index].is_marked == sitting[place].is_marked
+      and result.pieces[index].is_marked == sitting[place].is_marked
   }
 
-  var phrases = List<Timing>(), places = List<Size>()
+  var pieces = List<Timing>(), places = List<Size>()
   for at in from..to {
     if is_dropped[at] { continue }
     pause_at_drop: F64? = if places.last() is some(last) and last + 1 < at {
@@ -214,34 +214,34 @@ fn Stretch.new(
       none
     }
 
-    phrases.push(Timing { ..sitting[at], pause_at_drop })
+    pieces.push(Timing { ..sitting[at], pause_at_drop })
     places.push(at)
   }
 
-  Stretch { lines, phrases, places }
+  Stretch { lines, pieces, places }
 }
 
-fn longest_pause(phrases: [Timing]) -> F64 {
+fn longest_pause(pieces: [Timing]) -> F64 {
   var longest = 0.0
-  for at in 1..phrases.size { longest = max(longest, align.pause_before(phrases, at)) }
+  for at in 1..pieces.size { longest = max(longest, align.pause_before(pieces, at)) }
   longest
 }
 
 fn Stretch.add_match(self, unfixed: Match, edit reading: Reading, edit close_calls: Set<Size>) {
-  if @phrases.is_empty() { return }
+  if @pieces.is_empty() { return }
 
   expected = @lines.map(line => unfixed.expected[line])
-  found = matching.match_stretch(@phrases, expected, unfixed.boundary)
+  found = matching.match_stretch(@pieces, expected, unfixed.boundary)
   Reading { takes, discards, extras, .. } = found.reading
   reading.takes += @takes_in_sitting(takes)
   reading.discards += discards.map(span => @in_sitting(span))
   reading.extras += extras.map(span => @in_sitting(span))
-  for line in found.close_calls(@phrases) { close_calls.add(@lines[line]) }
+  for line in found.close_calls(@pieces) { close_calls.add(@lines[line]) }
 }
 
 fn Stretch.takes_in_sitting(self, takes: [Take]) -> List<Take> {
-  proved require align.are_in_order(takes, @phrases.size, @lines.size)
-  proved require align.are_unmarked(takes, @phrases) and align.are_unbroken(takes, @phrases)
+  proved require align.are_in_order(takes, @pieces.size, @lines.size)
+  proved require align.are_unmarked(takes, @pieces) and align.are_unbroken(takes, @pieces)
   claim every index in 1..result.size { result[index].follows(result[index - 1]) }
   claim every kept in result {
     @lines.has(kept.line)
@@ -249,7 +249,7 @@ fn Stretch.takes_in_sitting(self, takes: [Take]) -> List<Take> {
       and every place in kept.span.first..kept.span.end { @can_use(place) }
   }
 
-  // Phrases with no drop between them are neighbors in the sitting too.
+  // Pieces with no drop between them are neighbors in the sitting too.
   prove every kept in takes {
     every place in @places[kept.span.first]..@places[kept.span.end - 1] + 1 { @can_use(place) }
   }
@@ -257,7 +257,7 @@ fn Stretch.takes_in_sitting(self, takes: [Take]) -> List<Take> {
   takes.map(kept => Take { line: @lines[kept.line], span: @in_sitting(kept.span) })
 }
 
-// A discard or an extra then includes any dropped phrases between its ends.
+// A discard or an extra then includes any dropped pieces between its ends.
 fn Stretch.in_sitting(self, span: Span) -> Span {
   Span { first: @places[span.first], end: @places[span.end - 1] + 1 }
 }

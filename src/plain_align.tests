@@ -1,10 +1,10 @@
-// The plain matcher, which fills in the whole table of phrases and lines. align.stet explains its
+// The plain matcher, which fills in the whole table of pieces and lines. align.stet explains its
 // terms, and has to give exactly the same answers, down to how a tie is broken.
 import ./align { Reading, Span, Take, Timing, pause_before }
 
 const leave_script_cost = 4.5
 const stop_early_cost = 2.5
-const extra_phrase_cost = 2.5
+const extra_piece_cost = 2.5
 const missing_line_cost = 1.0
 const no_retake_cost = 3.0
 const max_cost_of_pause_in_discard = 3.0
@@ -15,39 +15,39 @@ const max_stretch = 3.0
 const log_max_stretch = max_stretch.ln()
 const close_call_cost = 3.0
 
-// The next phrase and line to account for.
-data State { phrase: Size, line: Size, is_off_script: Bool = false }
+// The next piece and line to account for.
+data State { piece: Size, line: Size, is_off_script: Bool = false }
 
-type Action = keep | discard | skip_phrase | skip_line | leave_script
+type Action = keep | discard | skip_piece | skip_line | leave_script
 data Move { action: Action, to: State, cost: F64 }
 
-// A way to end a take that starts at some phrase.
+// A way to end a take that starts at some piece.
 data Ending { end: Size, log_length: F64, pause_cost: F64 }
 data Discard { end: Size, cost: F64 }
 
 type Costs {
   targets: List<F64>,           // each line's log length
-  cuts: List<F64>,              // for the pause before each phrase, and the one after the last
-  endings: List<List<Ending>>,  // for each phrase, shortest first. A marked one has none.
-  discards: List<Discard?>,     // for each phrase, from there through the next marked one
+  cuts: List<F64>,              // for the pause before each piece, and the one after the last
+  endings: List<List<Ending>>,  // for each piece, shortest first. A marked one has none.
+  discards: List<Discard?>,     // for each piece, from there through the next marked one
 }
 
 // `expected` has each line's length in seconds. A pause of `boundary` seconds is as likely to be
 // within a line as between two.
-pub fn best_reading(phrases: [Timing], expected: [F64], boundary: F64) -> Reading {
-  costs = Costs(phrases, expected, boundary)
+pub fn best_reading(pieces: [Timing], expected: [F64], boundary: F64) -> Reading {
+  costs = Costs(pieces, expected, boundary)
   costs.cheapest_reading(costs.to_finish())
 }
 
 // Returns the lines that get another take, or none, in some reading that's nearly as good as
 // `best`.
-pub fn close_calls(phrases: [Timing], expected: [F64], boundary: F64, best: Reading) -> Set<Size> {
-  costs = Costs(phrases, expected, boundary)
+pub fn close_calls(pieces: [Timing], expected: [F64], boundary: F64, best: Reading) -> Set<Size> {
+  costs = Costs(pieces, expected, boundary)
   chosen = Map.of(best.takes, kept => (kept.line, kept.span))
   var lines = Set<Size>()
   costs.each_move_within(best.cost + close_call_cost, (from, move) => {
     rival: Span? = if move.action is :keep {
-      Span { first: from.phrase, end: move.to.phrase }
+      Span { first: from.piece, end: move.to.piece }
     } else {
       none
     }
@@ -59,20 +59,20 @@ pub fn close_calls(phrases: [Timing], expected: [F64], boundary: F64, best: Read
 }
 
 // The least that it costs to get to a state from the start, and to finish from it.
-pub data Cell { phrase: Size, line: Size, is_off_script: Bool, to_reach: F64, to_finish: F64 }
+pub data Cell { piece: Size, line: Size, is_off_script: Bool, to_reach: F64, to_finish: F64 }
 
-pub fn whole_table(phrases: [Timing], expected: [F64], boundary: F64) -> List<Cell> {
-  costs = Costs(phrases, expected, boundary)
+pub fn whole_table(pieces: [Timing], expected: [F64], boundary: F64) -> List<Cell> {
+  costs = Costs(pieces, expected, boundary)
   to_finish = costs.to_finish()
   var cells = List<Cell>(), to_reach = List.filled(costs.state_count(), F64.infinity())
   to_reach[0] = 0.0
-  for phrase in 0..=phrases.size {
+  for piece in 0..=pieces.size {
     for line in 0..=expected.size {
       for is_off_script in [false, true] {
-        from = State { phrase, line, is_off_script }
+        from = State { piece, line, is_off_script }
         so_far = to_reach[costs.index(from)]
         cells.push(Cell {
-          phrase,
+          piece,
           line,
           is_off_script,
           to_reach: so_far,
@@ -90,11 +90,11 @@ pub fn whole_table(phrases: [Timing], expected: [F64], boundary: F64) -> List<Ce
   cells
 }
 
-fn Costs.new(phrases: [Timing], expected: [F64], boundary: F64) -> Costs {
-  var cuts = List.filled(phrases.size + 1, 0.0), joins = List.filled(phrases.size + 1, 0.0)
-  for at in 1..phrases.size {
-    if phrases[at - 1].is_marked { continue }
-    gap_odds = (pause_before(phrases, at) / boundary).pow(pause_weight)
+fn Costs.new(pieces: [Timing], expected: [F64], boundary: F64) -> Costs {
+  var cuts = List.filled(pieces.size + 1, 0.0), joins = List.filled(pieces.size + 1, 0.0)
+  for at in 1..pieces.size {
+    if pieces[at - 1].is_marked { continue }
+    gap_odds = (pause_before(pieces, at) / boundary).pow(pause_weight)
     cuts[at] = (1.0 + 1.0 / gap_odds).ln()
     joins[at] = (1.0 + gap_odds).ln()
   }
@@ -104,28 +104,27 @@ fn Costs.new(phrases: [Timing], expected: [F64], boundary: F64) -> Costs {
     longest = max(longest, (length + length_padding) * max_stretch)
   }
 
-  discards = find_discards(phrases, cuts, joins)
-  for at, phrase in phrases {
-    if phrase.follows_drop() { cuts[at] = 0.0 }
+  discards = find_discards(pieces, cuts, joins)
+  for at, piece in pieces {
+    if piece.follows_drop() { cuts[at] = 0.0 }
   }
 
-  endings =
-    List.filled_by(phrases.size, first => endings_from(first, phrases, cuts, joins, longest))
+  endings = List.filled_by(pieces.size, first => endings_from(first, pieces, cuts, joins, longest))
   Costs { targets: expected.map(log_length), cuts, endings, discards }
 }
 
 fn endings_from(
   first: Size,
-  phrases: [Timing],
+  pieces: [Timing],
   cuts: [F64],
   joins: [F64],
   longest: F64,
 ) -> List<Ending> {
   var endings = List<Ending>(), join_cost = 0.0
-  for last in first..phrases.size {
-    length = phrases[last].end - phrases[first].start
-    if phrases[last].is_marked or (last > first and length > longest) { break }
-    if last > first and phrases[last].follows_drop() { break }
+  for last in first..pieces.size {
+    length = pieces[last].end - pieces[first].start
+    if pieces[last].is_marked or (last > first and length > longest) { break }
+    if last > first and pieces[last].follows_drop() { break }
     end = last + 1
     endings.push(Ending { end, log_length: log_length(length), pause_cost: join_cost + cuts[end] })
     join_cost += joins[end]
@@ -134,18 +133,18 @@ fn endings_from(
   endings
 }
 
-fn find_discards(phrases: [Timing], cuts: [F64], joins: [F64]) -> List<Discard?> {
-  var discards: List<Discard?> = List.filled(phrases.size, none)
+fn find_discards(pieces: [Timing], cuts: [F64], joins: [F64]) -> List<Discard?> {
+  var discards: List<Discard?> = List.filled(pieces.size, none)
   var next_end: Size? = none, join_cost = 0.0
-  for at, phrase in reverse phrases {
-    if phrase.is_marked {
+  for at, piece in reverse pieces {
+    if piece.is_marked {
       next_end = at + 1
       join_cost = 0.0
     }
 
     // The take before has already paid for this cut. Paying twice leans toward discarding more,
     // since half of a bad take is the worst thing that a clip can hold.
-    cut = if phrase.follows_drop() { cuts[at] + cuts[at] } else { cuts[at] }
+    cut = if piece.follows_drop() { cuts[at] + cuts[at] } else { cuts[at] }
     discards[at] = next_end.map(end => Discard { end, cost: join_cost + cut })
     join_cost += min(joins[at], max_cost_of_pause_in_discard)
   }
@@ -162,30 +161,30 @@ fn misfit(log_ratio: F64) -> F64 {
 }
 
 inline fn Costs.each_move(self, from: State, visit: fn(Move)) {
-  State { phrase, line, is_off_script } = from
-  has_phrase = phrase < @endings.size
+  State { piece, line, is_off_script } = from
+  has_piece = piece < @endings.size
   has_line = line < @targets.size
 
-  if has_phrase and @discards[phrase] is some(Discard { end, cost }) {
-    visit(Move { action: :discard, to: State { ..from, phrase: end }, cost })
+  if has_piece and @discards[piece] is some(Discard { end, cost }) {
+    visit(Move { action: :discard, to: State { ..from, piece: end }, cost })
     if has_line {
       visit(Move {
         action: :discard,
-        to: State { phrase: end, line: line + 1 },
+        to: State { piece: end, line: line + 1 },
         cost: cost + no_retake_cost,
       })
     }
   }
 
   if is_off_script {
-    if has_phrase and not @is_marked(phrase) {
-      to = State { phrase: phrase + 1, line }
-      visit(Move { action: :skip_phrase, to, cost: extra_phrase_cost + @cuts[phrase + 1] })
-      visit(Move { action: :skip_phrase, to: to.off_script(), cost: extra_phrase_cost })
+    if has_piece and not @is_marked(piece) {
+      to = State { piece: piece + 1, line }
+      visit(Move { action: :skip_piece, to, cost: extra_piece_cost + @cuts[piece + 1] })
+      visit(Move { action: :skip_piece, to: to.off_script(), cost: extra_piece_cost })
     }
 
     if has_line {
-      to = State { phrase, line: line + 1 }
+      to = State { piece, line: line + 1 }
       visit(Move { action: :skip_line, to, cost: missing_line_cost })
       visit(Move { action: :skip_line, to: to.off_script(), cost: missing_line_cost })
     }
@@ -193,38 +192,38 @@ inline fn Costs.each_move(self, from: State, visit: fn(Move)) {
     return
   }
 
-  cost_to_leave = if has_phrase { leave_script_cost } else { stop_early_cost }
+  cost_to_leave = if has_piece { leave_script_cost } else { stop_early_cost }
   visit(Move { action: :leave_script, to: from.off_script(), cost: cost_to_leave })
-  if not (has_phrase and has_line) { return }
+  if not (has_piece and has_line) { return }
 
-  for index, ending in @endings[phrase] {
+  for index, ending in @endings[piece] {
     log_ratio = ending.log_length - @targets[line]
     if index > 0 and log_ratio > log_max_stretch { break }
     cost = ending.pause_cost + misfit(log_ratio)
-    visit(Move { action: :keep, to: State { phrase: ending.end, line: line + 1 }, cost })
+    visit(Move { action: :keep, to: State { piece: ending.end, line: line + 1 }, cost })
   }
 }
 
 fn State.off_script(self) -> State { State { ..self, is_off_script: true } }
 
-fn Costs.is_marked(self, phrase: Size) -> Bool { @endings[phrase].is_empty() }
+fn Costs.is_marked(self, piece: Size) -> Bool { @endings[piece].is_empty() }
 
-fn Costs.finish(self) -> State { State { phrase: @endings.size, line: @targets.size } }
+fn Costs.finish(self) -> State { State { piece: @endings.size, line: @targets.size } }
 
 fn Costs.state_count(self) -> Int { (@endings.size + 1) * (@targets.size + 1) * 2 }
 
 // Every move leads to a state with a higher index.
 fn Costs.index(self, state: State) -> Int {
-  (state.phrase * (@targets.size + 1) + state.line) * 2 + Int(state.is_off_script)
+  (state.piece * (@targets.size + 1) + state.line) * 2 + Int(state.is_off_script)
 }
 
 // Returns the cost of the cheapest way to finish from each state.
 fn Costs.to_finish(self) -> List<F64> {
   var to_finish = List.filled(@state_count(), 0.0)
-  for phrase in reverse 0..@endings.size + 1 {
+  for piece in reverse 0..@endings.size + 1 {
     for line in reverse 0..@targets.size + 1 {
       for is_off_script in [true, false] {
-        state = State { phrase, line, is_off_script }
+        state = State { piece, line, is_off_script }
         var cheapest = if state == @finish() { 0.0 } else { F64.infinity() }
         @each_move(state, move => {
           cheapest = min(cheapest, move.cost + to_finish[@index(move.to)])
@@ -239,18 +238,18 @@ fn Costs.to_finish(self) -> List<F64> {
 }
 
 fn Costs.cheapest_reading(self, to_finish: [F64]) -> Reading {
-  var reading = Reading { cost: to_finish[0] }, state = State { phrase: 0, line: 0 }
+  var reading = Reading { cost: to_finish[0] }, state = State { piece: 0, line: 0 }
   while state != @finish() {
     var moves = List<Move>()
     @each_move(state, move => moves.push(move))
     best = moves.min_by(move => move.cost + to_finish[@index(move.to)])
       else panic("whatever is left can always be skipped or discarded")
 
-    span = Span { first: state.phrase, end: best.to.phrase }
+    span = Span { first: state.piece, end: best.to.piece }
     match best.action {
       :keep => reading.takes.push(Take { line: state.line, span })
       :discard => reading.discards.push(span)
-      :skip_phrase => add_extra(edit reading.extras, span)
+      :skip_piece => add_extra(edit reading.extras, span)
       :skip_line | :leave_script => {}
     }
 
@@ -265,10 +264,10 @@ fn Costs.each_move_within(self, limit: F64, visit: fn(State, Move)) {
   to_finish = @to_finish()
   var to_reach = List.filled(@state_count(), F64.infinity())
   to_reach[0] = 0.0
-  for phrase in 0..=@endings.size {
+  for piece in 0..=@endings.size {
     for line in 0..=@targets.size {
       for is_off_script in [false, true] {
-        from = State { phrase, line, is_off_script }
+        from = State { piece, line, is_off_script }
         so_far = to_reach[@index(from)]
         if so_far > limit { continue }
 

@@ -10,7 +10,7 @@ spec fn Costs.is_plain(self, reading: Reading) -> Bool {
 
 spec fn Costs.total(self) -> F64 { @least(on_script(0, 0)) }
 
-// The phrases that the plain reading from a state passes by this action, and the line that it's at.
+// The pieces that the plain reading from a state passes by this action, and the line that it's at.
 spec fn Costs.passed(self, from: State, action: Action) -> [Take] {
   opaque
 
@@ -21,7 +21,7 @@ spec fn Costs.passed(self, from: State, action: Action) -> [Take] {
 
   later = @passed(move.to, action)
   if move.action != action { return later }
-  [Take { line: from.line, span: Span { first: from.phrase, end: move.to.phrase } }] + later
+  [Take { line: from.line, span: Span { first: from.piece, end: move.to.piece } }] + later
 }
 
 // The first of the cheapest moves.
@@ -46,8 +46,8 @@ pub proof fn Costs.table_is_plain(self, from: State) {
   if from.is_off_script {
     @least_of_skips(from)
   } else if from != @finish() {
-    leave = Move { action: :leave_script, to: from.off_script(), cost: @cost_to_leave(from.phrase) }
-    @least_of_takes(from, leave, @speech.ending_count(from.phrase))
+    leave = Move { action: :leave_script, to: from.off_script(), cost: @cost_to_leave(from.piece) }
+    @least_of_takes(from, leave, @speech.ending_count(from.piece))
   }
 }
 
@@ -67,38 +67,38 @@ spec fn Costs.moves_from(self, from: State) -> [Move] {
     + if from.is_off_script {
       @skips_from(from)
     } else {
-      [Move { action: :leave_script, to: from.off_script(), cost: @cost_to_leave(from.phrase) }]
-        + @takes_from(from, @take_count(from.phrase, from.line, 0))
+      [Move { action: :leave_script, to: from.off_script(), cost: @cost_to_leave(from.piece) }]
+        + @takes_from(from, @take_count(from.piece, from.line, 0))
     }
 }
 
 spec fn Costs.discards_from(self, from: State) -> [Move] {
-  some(some(Discard { end, cost })) = @speech.discards.get(from.phrase) else return []
-  retaken = Move { action: :discard, to: State { ..from, phrase: end }, cost }
+  some(some(Discard { end, cost })) = @speech.discards.get(from.piece) else return []
+  retaken = Move { action: :discard, to: State { ..from, piece: end }, cost }
   if from.line >= @targets.size { return [retaken] }
 
-  to = State { phrase: end, line: from.line + 1 }
+  to = State { piece: end, line: from.line + 1 }
   [retaken, Move { action: :discard, to, cost: cost + no_retake_cost }]
 }
 
 spec fn Costs.skips_from(self, from: State) -> [Move] {
-  @phrase_skips_from(from) + @line_skips_from(from)
+  @piece_skips_from(from) + @line_skips_from(from)
 }
 
-spec fn Costs.phrase_skips_from(self, from: State) -> [Move] {
-  if @speech.ending_count(from.phrase) <= 0 { return [] }
+spec fn Costs.piece_skips_from(self, from: State) -> [Move] {
+  if @speech.ending_count(from.piece) <= 0 { return [] }
 
-  to = State { phrase: from.phrase + 1, line: from.line }
+  to = State { piece: from.piece + 1, line: from.line }
   [
-    Move { action: :skip_phrase, to, cost: @cost_to_return(from.phrase) },
-    Move { action: :skip_phrase, to: to.off_script(), cost: extra_phrase_cost },
+    Move { action: :skip_piece, to, cost: @cost_to_return(from.piece) },
+    Move { action: :skip_piece, to: to.off_script(), cost: extra_piece_cost },
   ]
 }
 
 spec fn Costs.line_skips_from(self, from: State) -> [Move] {
   if from.line >= @targets.size { return [] }
 
-  to = State { phrase: from.phrase, line: from.line + 1 }
+  to = State { piece: from.piece, line: from.line + 1 }
   [
     Move { action: :skip_line, to, cost: missing_line_cost },
     Move { action: :skip_line, to: to.off_script(), cost: missing_line_cost },
@@ -108,7 +108,7 @@ spec fn Costs.line_skips_from(self, from: State) -> [Move] {
 spec fn Costs.takes_from(self, from: State, count: Int) -> [Move] {
   opaque
 
-  require 0 <= count <= @speech.ending_count(from.phrase), count == 0 or from.line < @targets.size
+  require 0 <= count <= @speech.ending_count(from.piece), count == 0 or from.line < @targets.size
   claim result.size == count
   claim every index in 0..count { identical(result[index], @take_from(from, index)) }
 
@@ -116,55 +116,55 @@ spec fn Costs.takes_from(self, from: State, count: Int) -> [Move] {
 }
 
 spec fn Costs.take_from(self, from: State, index: Int) -> Move {
-  require 0 <= index < @speech.ending_count(from.phrase), from.line < @targets.size
+  require 0 <= index < @speech.ending_count(from.piece), from.line < @targets.size
 
-  to = State { phrase: from.phrase + index + 1, line: from.line + 1 }
-  Move { action: :keep, to, cost: @take_cost(from.phrase, from.line, index) }
+  to = State { piece: from.piece + index + 1, line: from.line + 1 }
+  Move { action: :keep, to, cost: @take_cost(from.piece, from.line, index) }
 }
 
 // Counts on from `index` to the first take that's too long.
-spec fn Costs.take_count(self, phrase: Int, line: Int, index: Int) -> Int {
-  require 0 <= index <= @speech.ending_count(phrase)
-  decreases @speech.ending_count(phrase) - index
-  claim index <= result <= @speech.ending_count(phrase) and not @can_take(phrase, line, result)
+spec fn Costs.take_count(self, piece: Int, line: Int, index: Int) -> Int {
+  require 0 <= index <= @speech.ending_count(piece)
+  decreases @speech.ending_count(piece) - index
+  claim index <= result <= @speech.ending_count(piece) and not @can_take(piece, line, result)
   claim result == index or line < @targets.size
-  claim every earlier in index..result { @can_take(phrase, line, earlier) }
+  claim every earlier in index..result { @can_take(piece, line, earlier) }
 
-  if @can_take(phrase, line, index) { @take_count(phrase, line, index + 1) } else { index }
+  if @can_take(piece, line, index) { @take_count(piece, line, index + 1) } else { index }
 }
 
-spec fn Costs.can_take(self, phrase: Int, line: Int, index: Int) -> Bool {
-  0 <= index < @speech.ending_count(phrase)
+spec fn Costs.can_take(self, piece: Int, line: Int, index: Int) -> Bool {
+  0 <= index < @speech.ending_count(piece)
     and 0 <= line < @targets.size
-    and not (index > 0 and @log_ratio(phrase, line, index) > log_max_stretch)
+    and not (index > 0 and @log_ratio(piece, line, index) > log_max_stretch)
 }
 
-spec fn Costs.log_ratio(self, phrase: Int, line: Int, index: Int) -> F64 {
-  @speech.ending(phrase, index).log_length - (@targets.get(line) else 0.0)
+spec fn Costs.log_ratio(self, piece: Int, line: Int, index: Int) -> F64 {
+  @speech.ending(piece, index).log_length - (@targets.get(line) else 0.0)
 }
 
-spec fn Costs.take_cost(self, phrase: Int, line: Int, index: Int) -> F64 {
+spec fn Costs.take_cost(self, piece: Int, line: Int, index: Int) -> F64 {
   opaque
 
-  @speech.ending(phrase, index).pause_cost + misfit(@log_ratio(phrase, line, index))
+  @speech.ending(piece, index).pause_cost + misfit(@log_ratio(piece, line, index))
 }
 
-spec fn Costs.cost_to_leave(self, phrase: Int) -> F64 {
-  if phrase < @speech.phrase_count() { leave_script_cost } else { stop_early_cost }
+spec fn Costs.cost_to_leave(self, piece: Int) -> F64 {
+  if piece < @speech.piece_count() { leave_script_cost } else { stop_early_cost }
 }
 
-spec fn Costs.cost_to_return(self, phrase: Int) -> F64 {
-  extra_phrase_cost + (@speech.cuts.get(phrase + 1) else 0.0)
+spec fn Costs.cost_to_return(self, piece: Int) -> F64 {
+  extra_piece_cost + (@speech.cuts.get(piece + 1) else 0.0)
 }
 
 // The prover can't tell that a logarithm grows, or that doubling doesn't round.
-spec fn Costs.has_regular_take(self, phrase: Int, line: Int, index: Int) -> Bool {
+spec fn Costs.has_regular_take(self, piece: Int, line: Int, index: Int) -> Bool {
   opaque
 
-  Ending { log_length: length, pause_cost } = @speech.ending(phrase, index)
-  (index == 0 or @speech.ending(phrase, index - 1).log_length <= length)
+  Ending { log_length: length, pause_cost } = @speech.ending(piece, index)
+  (index == 0 or @speech.ending(piece, index - 1).log_length <= length)
     and identical(
-      plus_misfit(pause_cost, @log_ratio(phrase, line, index)),
-      @take_cost(phrase, line, index),
+      plus_misfit(pause_cost, @log_ratio(piece, line, index)),
+      @take_cost(piece, line, index),
     )
 }

@@ -61,7 +61,7 @@ fn other_items(split: Session) -> List<Text> {
   items + split.sticking_out.map(sticking_out_item)
 }
 
-// Returns the parts of each span that are left between its dropped phrases.
+// Returns the parts of each span that are left between its dropped pieces.
 fn without_drops(spans: [Span], split: Session) -> List<Span> {
   var parts = List<Span>()
   for span in spans {
@@ -78,12 +78,12 @@ fn without_drops(spans: [Span], split: Session) -> List<Span> {
 
 // The usual cause of a session that matches badly is a quiet level that doesn't suit the room.
 fn level_advice(split: Session) -> Str? {
-  phrase_count = split.timings.size + split.sticking_out.size
-  if phrase_count == 0 {
+  piece_count = split.timings.size + split.sticking_out.size
+  if piece_count == 0 {
     return "No speech was found. If the recording is soft, lower the quiet level."
   }
 
-  if phrase_count * 2 < split.lines.size {
+  if piece_count * 2 < split.lines.size {
     return "Few pauses were found. If you read the whole script, raise the quiet level."
   }
 
@@ -152,9 +152,9 @@ fn extra_item(split: Session, span: Span) -> Text {
   "Unused sound at {start}, {place}. It lasts {span.seconds(split.timings).to_fixed(1)} seconds."
 }
 
-fn sticking_out_item(phrase: Timing) -> Text {
-  "Speech at {spoken_time(phrase.start)} was left out, since it runs outside the part."
-    + " It lasts {(phrase.end - phrase.start).to_fixed(1)} seconds."
+fn sticking_out_item(piece: Timing) -> Text {
+  "Speech at {spoken_time(piece.start)} was left out, since it runs outside the part."
+    + " It lasts {(piece.end - piece.start).to_fixed(1)} seconds."
 }
 
 fn label(line: Line) -> Text { "{line.name}, script line {line.number}" }

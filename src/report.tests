@@ -6,7 +6,7 @@ fn report_on(events: [Event], script_text: Str, fixes: Str? = none) -> List<Text
   listed.lines().map(row => "{row}")
 }
 
-// Says phrases of these lengths, with two seconds around each.
+// Says pieces of these lengths, with two seconds around each.
 fn spaced(lengths: [Duration]) -> List<Event> {
   var events: List<Event> = [:quiet(2s)]
   for length in lengths { events += [:speech(length), :quiet(2s)] }

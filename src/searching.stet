@@ -19,7 +19,7 @@ const margin_growth = 4.0
 // can put between them.
 const rounding_share = 1.0e-6
 
-fn Costs.size(self) -> F64 { F64(@speech.phrase_count() + @targets.size) }
+fn Costs.size(self) -> F64 { F64(@speech.piece_count() + @targets.size) }
 
 fn Costs.with_rounding(self, limit: F64) -> F64 { limit + rounding_share * (limit + @size()) }
 
@@ -88,21 +88,21 @@ fn Costs.follow_moves(self, limit: F64, to_finish: Table, visit: fn(State, Move)
   // left.
   var to_reach = List.filled(to_finish.rows.size, List<F64>()), is_whole = true
   to_finish.rows[0].reach(edit to_reach[0], start, 0.0)
-  for phrase, row in to_finish.rows {
-    if to_reach[phrase].is_empty() { continue }
+  for piece, row in to_finish.rows {
+    if to_reach[piece].is_empty() { continue }
 
     // Every move leads to a state that comes later in these loops.
     for line in row.stored.low..row.stored.high {
       for is_off_script in [false, true] {
-        from = State { phrase, line, is_off_script }
-        so_far = to_reach[phrase][row.place_of(from)]
+        from = State { piece, line, is_off_script }
+        so_far = to_reach[piece][row.place_of(from)]
         if so_far > limit { continue }
 
         @each_move(from, move => {
           Move { to, cost, .. } = move
           if so_far + cost + to_finish.least_from(to) > limit { return }
           if to_finish.has(to) {
-            to_finish.rows[to.phrase].reach(edit to_reach[to.phrase], to, so_far + cost)
+            to_finish.rows[to.piece].reach(edit to_reach[to.piece], to, so_far + cost)
             visit(from, move)
           } else {
             is_whole = false
@@ -112,7 +112,7 @@ fn Costs.follow_moves(self, limit: F64, to_finish: Table, visit: fn(State, Move)
     }
 
     if not is_whole { return false }
-    to_reach[phrase] = []
+    to_reach[piece] = []
   }
 
   true
@@ -129,8 +129,8 @@ fn Costs.scout(self, margin: F64) -> Scouting {
   claim if @is_ordinary() { @least(on_script(0, 0)) <= result.total }
 
   goal = Goal { costs: self, cutoff: :above_best(margin) }
-  var bands = List.filled(@speech.phrase_count() + 1, Band {})
-  total = goal.sweep((phrase, band, _, _) => { bands[phrase] = band })
+  var bands = List.filled(@speech.piece_count() + 1, Band {})
+  total = goal.sweep((piece, band, _, _) => { bands[piece] = band })
   Scouting { total, bands }
 }
 
@@ -142,13 +142,13 @@ fn Costs.to_finish(self, limit: F64, wanted: [Band]) -> Table {
 
   goal = Goal { costs: self, cutoff: :above(limit) }
   var rows = List.filled(wanted.size, Row {})
-  prove every phrase in 0..rows.size { goal.has_stored(Row {}, phrase) }
-  total = goal.sweep((phrase, band, on, off) => {
+  prove every piece in 0..rows.size { goal.has_stored(Row {}, piece) }
+  total = goal.sweep((piece, band, on, off) => {
     invariant every at, row in rows { goal.has_stored(row, at) }
 
-    stored = band.overlap(wanted.get(phrase) else return)
-    rows[phrase] = Row(on, off, band, stored)
-    proof goal.row_is_stored(rows[phrase], on, off, band, phrase)
+    stored = band.overlap(wanted.get(piece) else return)
+    rows[piece] = Row(on, off, band, stored)
+    proof goal.row_is_stored(rows[piece], on, off, band, piece)
   })
 
   Table { limit: proof_only(limit), total, rows }
@@ -199,7 +199,7 @@ simd fn least_in(on: [F64], off: [F64], band: Band) -> F64 {
 type Table {
   limit: ProofOnly<F64>,
   total: F64,       // from the start
-  rows: List<Row>,  // for each phrase, or empty if nothing is stored
+  rows: List<Row>,  // for each piece, or empty if nothing is stored
 }
 
 data Row {
@@ -214,7 +214,7 @@ inline fn Row.place_of(self, state: State) -> Size {
 }
 
 inline fn Table.has(self, state: State) -> Bool {
-  Band { low, high } = @rows[state.phrase].stored
+  Band { low, high } = @rows[state.piece].stored
   low <= state.line < high
 }
 
@@ -222,6 +222,6 @@ inline fn Table.has(self, state: State) -> Bool {
 inline fn Table.least_from(self, state: State) -> F64 {
   claim identical(result, @cost_at(state.place()))
 
-  row = @rows[state.phrase]
+  row = @rows[state.piece]
   if @has(state) { row.costs[row.place_of(state)] } else { row.floor }
 }

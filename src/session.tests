@@ -202,7 +202,7 @@ test "however soft clicks fall among syllables, each syllable is still heard" (s
   }
 
   heard = trial.split(sketch.scan(events), two_lines).timings
-  expect starts.all(start => heard.any(phrase => phrase.start <= start < phrase.end))
+  expect starts.all(start => heard.any(piece => piece.start <= start < piece.end))
 }
 
 test "a first word that starts abruptly is in its clip, pinned or not" {

@@ -1,11 +1,11 @@
-// Lets a test give the matcher its phrases directly, with no recording.
+// Lets a test give the matcher its pieces directly, with no recording.
 import ./align { Span, Take, Timing }
 import ./pieces { Piece }
 
 pub type Tenths = Int where 1 <= it <= 50
 
-// Each phrase has the pause before it, its length, and whether it's marked.
-pub fn phrases(said: [(Duration, Duration, Bool)]) -> List<Timing> {
+// Each piece has the pause before it, its length, and whether it's marked.
+pub fn pieces(said: [(Duration, Duration, Bool)]) -> List<Timing> {
   var found = List<Timing>(), now = 0.0
   for (pause, length, is_marked) in said {
     start = now + pause.float_seconds()
@@ -18,7 +18,7 @@ pub fn phrases(said: [(Duration, Duration, Bool)]) -> List<Timing> {
 
 // The same, with the times in tenths of a second, which a test can draw.
 pub fn in_tenths(said: [(Tenths, Tenths, Bool)]) -> List<Timing> {
-  phrases(said.map(((pause, length, is_marked)) => (100ms * pause, 100ms * length, is_marked)))
+  pieces(said.map(((pause, length, is_marked)) => (100ms * pause, 100ms * length, is_marked)))
 }
 
 // A piece that's just the sound at this index, and has the samples `start..end`.

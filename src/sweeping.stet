@@ -1,4 +1,4 @@
-// Finds the cost of finishing from each state that matters. The table has a row for each phrase and
+// Finds the cost of finishing from each state that matters. The table has a row for each piece and
 // a column for each line. A *sweep* goes from the last row to the first, and drops all but a *band*
 // of each. Costs are summed in the same order as in a full table, so where a state's cheapest way
 // to finish wasn't dropped, its cost is exactly the same, and so is how a tie is broken.
@@ -61,12 +61,12 @@ inline fn Goal.sweep(self, visit: fn(Size, Band, [F64], [F64])) -> F64 {
   claim @is_right(on_script(0, 0), result)
 
   var sweep = Sweep(self)
-  for phrase in reverse 0..@costs.speech.phrase_count() + 1 {
+  for piece in reverse 0..@costs.speech.piece_count() + 1 {
     // Each row that a move can still lead to is right.
-    invariant sweep.has_added(self, phrase)
+    invariant sweep.has_added(self, piece)
 
-    sweep.add_row(self, phrase)
-    visit(phrase, sweep.bands[sweep.slot], sweep.on[sweep.slot], sweep.off)
+    sweep.add_row(self, piece)
+    visit(piece, sweep.bands[sweep.slot], sweep.on[sweep.slot], sweep.off)
   }
 
   sweep.on[sweep.slot][0]
@@ -87,7 +87,7 @@ type Sweep {
   // Off the script, only the newest row.
   off: List<F64>,
 
-  // The row after the next marked phrase, where a discard leads.
+  // The row after the next marked piece, where a discard leads.
   mark_on: List<F64>,
   mark_off: List<F64>,
   mark_band: Band = Band {},
@@ -101,15 +101,15 @@ type Sweep {
   claim @mark_band.fits(@targets.size) and every band in @bands { band.fits(@targets.size) }
 
 fn Sweep.new(goal: Goal) -> Sweep {
-  claim result.has_added(goal, goal.costs.speech.phrase_count() + 1)
+  claim result.has_added(goal, goal.costs.speech.piece_count() + 1)
 
   costs = goal.costs
   var depth = 2
-  for phrase in 0..costs.speech.phrase_count() {
+  for piece in 0..costs.speech.piece_count() {
     invariant depth >= 2
-      and every earlier in 0..phrase { costs.speech.ending_count(earlier) < depth }
+      and every earlier in 0..piece { costs.speech.ending_count(earlier) < depth }
 
-    depth = max(depth, costs.speech.endings_from(phrase).size + 1)
+    depth = max(depth, costs.speech.endings_from(piece).size + 1)
   }
 
   width = (costs.targets.size + 1).round_up(block_lines) + block_lines
@@ -127,46 +127,44 @@ fn Sweep.new(goal: Goal) -> Sweep {
   }
 }
 
-// Returns the slot of the row that's this many phrases after the newest.
+// Returns the slot of the row that's this many pieces after the newest.
 inline fn Sweep.slot_after(self, count: Size) -> Size {
   if @slot + count < @on.size { @slot + count } else { @slot + count - @on.size }
 }
 
-simd fn Sweep.add_row(edit self, goal: Goal, phrase: Size) {
-  proved require phrase <= goal.costs.speech.phrase_count(), @has_added(goal, phrase + 1)
-  claim @has_added(goal, phrase)
+simd fn Sweep.add_row(edit self, goal: Goal, piece: Size) {
+  proved require piece <= goal.costs.speech.piece_count(), @has_added(goal, piece + 1)
+  claim @has_added(goal, piece)
 
-  @begin_row(goal, phrase)
-  is_last = phrase == goal.costs.speech.phrase_count()
-  var band = if is_last { @fill_last(goal) } else { @fill(goal, phrase) }
-  by_skipping = @skip_within(goal, phrase, band)
+  @begin_row(goal, piece)
+  is_last = piece == goal.costs.speech.piece_count()
+  var band = if is_last { @fill_last(goal) } else { @fill(goal, piece) }
+  by_skipping = @skip_within(goal, piece, band)
   limit = match goal.cutoff {
-    :above_best(margin) => @best_outlook(band, goal.costs.bounds[phrase]) + margin
+    :above_best(margin) => @best_outlook(band, goal.costs.bounds[piece]) + margin
     :above(limit) => goal.costs.with_rounding(limit)
   }
 
-  @widen(goal, phrase, edit band, by_skipping, limit)
-  @trim(goal, phrase, edit band, limit)
+  @widen(goal, piece, edit band, by_skipping, limit)
+  @trim(goal, piece, edit band, limit)
   @bands[@slot] = band
 }
 
-inline fn Sweep.begin_row(edit self, goal: Goal, phrase: Size) {
-  proved require phrase <= goal.costs.speech.phrase_count(), @has_added(goal, phrase + 1)
-  claim @has_begun(goal, phrase)
+inline fn Sweep.begin_row(edit self, goal: Goal, piece: Size) {
+  proved require piece <= goal.costs.speech.piece_count(), @has_added(goal, piece + 1)
+  claim @has_begun(goal, piece)
 
   speech = goal.costs.speech
-  if phrase < speech.phrase_count() and speech.is_marked(phrase) {
-    @remember_mark(goal, phrase + 1)
-  }
+  if piece < speech.piece_count() and speech.is_marked(piece) { @remember_mark(goal, piece + 1) }
 
   @slot = @slot_after(@on.size - 1)
   stale = @bands[@slot]
   @on[@slot][stale.low..stale.high].fill(impossible)
 }
 
-fn Sweep.remember_mark(edit self, goal: Goal, phrase: Size) {
-  proved require @has_added(goal, phrase)
-  claim goal.has_mark(@mark_on, @mark_off, @mark_band, phrase) and @mark_band == @bands[@slot]
+fn Sweep.remember_mark(edit self, goal: Goal, piece: Size) {
+  proved require @has_added(goal, piece)
+  claim goal.has_mark(@mark_on, @mark_off, @mark_band, piece) and @mark_band == @bands[@slot]
 
   Band { low, high } = @mark_band.join(@bands[@slot])
   @mark_on[low..high].copy_from(@on[@slot][low..high])
@@ -175,9 +173,9 @@ fn Sweep.remember_mark(edit self, goal: Goal, phrase: Size) {
 }
 
 fn Sweep.fill_last(edit self, goal: Goal) -> Band {
-  spec phrase = goal.costs.speech.phrase_count()
-  proved require @has_begun(goal, phrase)
-  claim @has_newest(goal, phrase, result, @targets.size) and @keeps_later_rows(old self)
+  spec piece = goal.costs.speech.piece_count()
+  proved require @has_begun(goal, piece)
+  claim @has_newest(goal, piece, result, @targets.size) and @keeps_later_rows(old self)
 
   proof goal.only_the_finish_is_free(@off, @bands[@slot_after(1)])
   @on[@slot][@line_count] = 0.0
@@ -187,78 +185,78 @@ fn Sweep.fill_last(edit self, goal: Goal) -> Band {
 
 // Fills the newest row with the costs of the moves that lead to a later one, and returns the band
 // that has any.
-inline fn Sweep.fill(edit self, goal: Goal, phrase: Size) -> Band {
-  proved require phrase < goal.costs.speech.phrase_count(), @has_begun(goal, phrase)
-  claim @has_newest(goal, phrase, result, @targets.size) and @keeps_later_rows(old self)
+inline fn Sweep.fill(edit self, goal: Goal, piece: Size) -> Band {
+  proved require piece < goal.costs.speech.piece_count(), @has_begun(goal, piece)
+  claim @has_newest(goal, piece, result, @targets.size) and @keeps_later_rows(old self)
 
   speech = goal.costs.speech
-  count = @longest_take(goal.costs, phrase)
-  var band = if speech.discards[phrase] is none { Band {} } else { @mark_band }
+  count = @longest_take(goal.costs, piece)
+  var band = if speech.discards[piece] is none { Band {} } else { @mark_band }
   for index in 0..count { band = band.join(@bands[@slot_after(index + 1)]) }
 
-  proof @outside_leads_nowhere(goal, phrase, count, band)
+  proof @outside_leads_nowhere(goal, piece, count, band)
   if band.is_empty() { return band }
   if band.low > 0 { band.low -= block_lines }
 
-  @fill_band(goal, phrase, count, band)
+  @fill_band(goal, piece, count, band)
   band
 }
 
-// Returns the most phrases that any line's take can have.
-inline fn Sweep.longest_take(self, costs: Costs, phrase: Size) -> Size {
-  proved require phrase < costs.speech.phrase_count(), @suits(costs)
-  claim costs.takes_at_most(phrase, result)
+// Returns the most pieces that any line's take can have.
+inline fn Sweep.longest_take(self, costs: Costs, piece: Size) -> Size {
+  proved require piece < costs.speech.piece_count(), @suits(costs)
+  claim costs.takes_at_most(piece, result)
 
-  endings = costs.speech.endings_from(phrase)
+  endings = costs.speech.endings_from(piece)
   var count = endings.size
   while count > 1 and endings[count - 1].log_length - @longest_target > log_max_stretch {
     count -= 1
-    proof @too_long_for_any(costs, phrase, count)
+    proof @too_long_for_any(costs, piece, count)
   }
 
   count
 }
 
-inline fn Sweep.fill_band(edit self, goal: Goal, phrase: Size, count: Size, band: Band) {
-  proved require phrase < goal.costs.speech.phrase_count(), @has_begun(goal, phrase)
-  proved require goal.costs.takes_at_most(phrase, count), count < @on.size
+inline fn Sweep.fill_band(edit self, goal: Goal, piece: Size, count: Size, band: Band) {
+  proved require piece < goal.costs.speech.piece_count(), @has_begun(goal, piece)
+  proved require goal.costs.takes_at_most(piece, count), count < @on.size
   proved require band.fits(@targets.size), goal.encloses(band, @off)
   proved require every line in 0..@targets.size {
-    band.has(line) or goal.leads_nowhere(phrase, line)
+    band.has(line) or goal.leads_nowhere(piece, line)
   }
 
-  claim @has_newest(goal, phrase, band, @targets.size) and @keeps_later_rows(old self)
+  claim @has_newest(goal, piece, band, @targets.size) and @keeps_later_rows(old self)
 
   for line in band.low..band.high by block_lines {
     invariant line % block_lines == 0 and @keeps_later_rows(old self)
     invariant every at in 0..@targets.size {
       if band.low <= at < line {
-        goal.is_filled(on_script(phrase, at), @on[@slot][at])
-          and goal.is_filled(off_script(phrase, at), @off[at])
+        goal.is_filled(on_script(piece, at), @on[@slot][at])
+          and goal.is_filled(off_script(piece, at), @off[at])
       } else {
         identical(@on[@slot][at], (old @on)[@slot][at]) and identical(@off[at], (old @off)[at])
       }
     }
 
-    var (on, off) = @by_discarding(goal, phrase, line)
-    if count > 0 { @add_extras(goal, phrase, line, edit off) }
-    @add_takes(goal, phrase, line, count, edit on)
+    var (on, off) = @by_discarding(goal, piece, line)
+    if count > 0 { @add_extras(goal, piece, line, edit off) }
+    @add_takes(goal, piece, line, count, edit on)
     @store_block(line, on, off)
   }
 }
 
 // Returns a block's costs on and off the script.
-inline fn Sweep.by_discarding(self, goal: Goal, phrase: Size, line: Size) -> (Block, Block) {
-  proved require phrase < goal.costs.speech.phrase_count(), @has_mark(goal, phrase)
+inline fn Sweep.by_discarding(self, goal: Goal, piece: Size, line: Size) -> (Block, Block) {
+  proved require piece < goal.costs.speech.piece_count(), @has_mark(goal, piece)
   claim every k in 0..block_lines {
-    goal.is_onward(on_script(phrase, line + k), result.0[k], 0)
-      and goal.is_onward(off_script(phrase, line + k), result.1[k], 0)
+    goal.is_onward(on_script(piece, line + k), result.0[k], 0)
+      and goal.is_onward(off_script(piece, line + k), result.1[k], 0)
   } by {
-    @discards_are_right(goal, phrase, line + k)
+    @discards_are_right(goal, piece, line + k)
   }
 
   var on = copy no_moves, off = copy no_moves
-  if goal.costs.speech.discards[phrase] is some(Discard { cost, .. }) {
+  if goal.costs.speech.discards[piece] is some(Discard { cost, .. }) {
     improve(edit on, cost + no_retake_cost, @mark_on, line + 1)
     off = copy on
     improve(edit on, cost, @mark_on, line)
@@ -268,17 +266,17 @@ inline fn Sweep.by_discarding(self, goal: Goal, phrase: Size, line: Size) -> (Bl
   (on, off)
 }
 
-inline fn Sweep.add_extras(self, goal: Goal, phrase: Size, line: Size, edit off: Block) {
-  proved require goal.costs.speech.ending_count(phrase) > 0, @has_ring(goal, phrase)
+inline fn Sweep.add_extras(self, goal: Goal, piece: Size, line: Size, edit off: Block) {
+  proved require goal.costs.speech.ending_count(piece) > 0, @has_ring(goal, piece)
   proved require line + block_lines <= @off.size,
     every k in 0..block_lines {
-      goal.is_onward(off_script(phrase, line + k), off[k], 0)
-        and goal.is_right(off_script(phrase + 1, line + k), @off[line + k])
+      goal.is_onward(off_script(piece, line + k), off[k], 0)
+        and goal.is_right(off_script(piece + 1, line + k), @off[line + k])
     }
 
-  claim every k in 0..block_lines { goal.is_filled(off_script(phrase, line + k), off[k]) } by {
+  claim every k in 0..block_lines { goal.is_filled(off_script(piece, line + k), off[k]) } by {
     goal.extras_are_near(
-      phrase,
+      piece,
       line + k,
       (old off)[k],
       @on[@slot_after(1)][line + k],
@@ -286,40 +284,36 @@ inline fn Sweep.add_extras(self, goal: Goal, phrase: Size, line: Size, edit off:
     )
   }
 
-  cost_to_return = extra_phrase_cost + goal.costs.speech.cuts[phrase + 1]
+  cost_to_return = extra_piece_cost + goal.costs.speech.cuts[piece + 1]
   improve(edit off, cost_to_return, @on[@slot_after(1)], line)
-  improve(edit off, extra_phrase_cost, @off, line)
+  improve(edit off, extra_piece_cost, @off, line)
 }
 
-inline fn Sweep.add_takes(self, goal: Goal, phrase: Size, line: Size, count: Size, edit on: Block) {
-  proved require goal.costs.takes_at_most(phrase, count), count < @on.size
-  proved require phrase < goal.costs.speech.phrase_count(),
-    @suits(goal.costs),
-    @has_ring(goal, phrase)
-  proved require every k in 0..block_lines { goal.is_onward(on_script(phrase, line + k), on[k], 0) }
-  claim every k in 0..block_lines { goal.is_filled(on_script(phrase, line + k), on[k]) }
+inline fn Sweep.add_takes(self, goal: Goal, piece: Size, line: Size, count: Size, edit on: Block) {
+  proved require goal.costs.takes_at_most(piece, count), count < @on.size
+  proved require piece < goal.costs.speech.piece_count(), @suits(goal.costs), @has_ring(goal, piece)
+  proved require every k in 0..block_lines { goal.is_onward(on_script(piece, line + k), on[k], 0) }
+  claim every k in 0..block_lines { goal.is_filled(on_script(piece, line + k), on[k]) }
 
   targets = load(@targets, line)
-  endings = goal.costs.speech.endings_from(phrase)[..count]
+  endings = goal.costs.speech.endings_from(piece)[..count]
   fitting = count_that_fit(endings, targets)
   for index, ending in endings[..fitting] {
-    invariant every k in 0..block_lines {
-      goal.is_onward(on_script(phrase, line + k), on[k], index)
-    }
+    invariant every k in 0..block_lines { goal.is_onward(on_script(piece, line + k), on[k], index) }
 
     slot = @slot_after(index + 1)
     after = load(@on[slot], line + 1)
     spec shorter = on
     add_take(edit on, ending, index, targets, after)
     prove every k in 0..block_lines {
-      goal.is_onward(on_script(phrase, line + k), on[k], index + 1)
+      goal.is_onward(on_script(piece, line + k), on[k], index + 1)
     } by {
-      goal.take_is_near(phrase, line + k, index, shorter[k], after[k])
+      goal.take_is_near(piece, line + k, index, shorter[k], after[k])
     }
   }
 
-  prove every k in 0..block_lines { goal.is_filled(on_script(phrase, line + k), on[k]) } by {
-    goal.no_longer_takes(on_script(phrase, line + k), on[k], fitting)
+  prove every k in 0..block_lines { goal.is_filled(on_script(piece, line + k), on[k]) } by {
+    goal.no_longer_takes(on_script(piece, line + k), on[k], fitting)
   }
 }
 
@@ -361,21 +355,21 @@ inline fn plus_misfit(cost: F64, log_ratio: F64) -> F64 {
 
 // Adds to a band the moves that stay in the newest row, which leave the script and skip lines.
 // Returns the cost of finishing by a skip from the line before the band.
-inline fn Sweep.skip_within(edit self, goal: Goal, phrase: Size, band: Band) -> F64 {
-  proved require @suits(goal.costs), @has_newest(goal, phrase, band, @targets.size)
-  claim @has_newest(goal, phrase, band, band.low) and @skips_at(goal, band.low, result)
+inline fn Sweep.skip_within(edit self, goal: Goal, piece: Size, band: Band) -> F64 {
+  proved require @suits(goal.costs), @has_newest(goal, piece, band, @targets.size)
+  claim @has_newest(goal, piece, band, band.low) and @skips_at(goal, band.low, result)
   claim @keeps_later_rows(old self)
 
-  proof goal.impossible_is_near(on_script(phrase, @targets.size))
-  proof goal.impossible_is_near(off_script(phrase, @targets.size))
-  proof @outside_is_right(goal, phrase, band, band.high, @targets.size)
+  proof goal.impossible_is_near(on_script(piece, @targets.size))
+  proof goal.impossible_is_near(off_script(piece, @targets.size))
+  proof @outside_is_right(goal, piece, band, band.high, @targets.size)
   prove goal.encloses(band, @on[@slot]) and goal.encloses(band, @off)
   var by_skipping = impossible
   for block in reverse band.low / block_lines..band.high / block_lines {
-    invariant @has_newest(goal, phrase, band, block * block_lines)
+    invariant @has_newest(goal, piece, band, block * block_lines)
     invariant @skips_at(goal, block * block_lines, by_skipping) and @keeps_later_rows(old self)
 
-    by_skipping = @skip_lines(goal, phrase, band, block * block_lines, by_skipping)
+    by_skipping = @skip_lines(goal, piece, band, block * block_lines, by_skipping)
   }
 
   by_skipping
@@ -385,40 +379,39 @@ inline fn Sweep.skip_within(edit self, goal: Goal, phrase: Size, band: Band) -> 
 inline fn Sweep.widen(
   edit self,
   goal: Goal,
-  phrase: Size,
+  piece: Size,
   edit band: Band,
   first_skip: F64,
   limit: F64,
 ) {
   proved require goal.allows(limit), @suits(goal.costs)
-  proved require @has_newest(goal, phrase, band, band.low), @skips_at(goal, band.low, first_skip)
-  claim @has_newest(goal, phrase, band, 0) and @keeps_later_rows(old self)
+  proved require @has_newest(goal, piece, band, band.low), @skips_at(goal, band.low, first_skip)
+  claim @has_newest(goal, piece, band, 0) and @keeps_later_rows(old self)
 
   var by_skipping = first_skip
-  while band.low > 0 and @is_worth_keeping(goal, phrase, band.low, limit) {
+  while band.low > 0 and @is_worth_keeping(goal, piece, band.low, limit) {
     band.low -= block_lines
-    by_skipping = @skip_lines(goal, phrase, band, band.low, by_skipping)
+    by_skipping = @skip_lines(goal, piece, band, band.low, by_skipping)
   }
 
-  proof if band.low > 0 { @outside_is_right(goal, phrase, band, 0, band.low) }
+  proof if band.low > 0 { @outside_is_right(goal, piece, band, 0, band.low) }
 }
 
-inline fn Sweep.trim(edit self, goal: Goal, phrase: Size, edit band: Band, limit: F64) {
-  proved require goal.allows(limit), @suits(goal.costs), @has_newest(goal, phrase, band, 0)
-  claim @has_newest(goal, phrase, band, 0) and @keeps_later_rows(old self)
+inline fn Sweep.trim(edit self, goal: Goal, piece: Size, edit band: Band, limit: F64) {
+  proved require goal.allows(limit), @suits(goal.costs), @has_newest(goal, piece, band, 0)
+  claim @has_newest(goal, piece, band, 0) and @keeps_later_rows(old self)
 
-  while not band.is_empty() and not @is_worth_keeping(goal, phrase, band.low, limit) {
-    prove @has_block(goal, phrase, band.low)
+  while not band.is_empty() and not @is_worth_keeping(goal, piece, band.low, limit) {
+    prove @has_block(goal, piece, band.low)
     @store_block(band.low, no_moves, no_moves)
     band.low += block_lines
   }
 
-  while not band.is_empty()
-      and not @is_worth_keeping(goal, phrase, band.high - block_lines, limit) {
-    invariant @has_newest(goal, phrase, band, 0) and @keeps_later_rows(old self)
+  while not band.is_empty() and not @is_worth_keeping(goal, piece, band.high - block_lines, limit) {
+    invariant @has_newest(goal, piece, band, 0) and @keeps_later_rows(old self)
 
     band.high -= block_lines
-    prove @has_block(goal, phrase, band.high)
+    prove @has_block(goal, piece, band.high)
     @store_block(band.high, no_moves, no_moves)
   }
 }
@@ -428,18 +421,18 @@ inline fn Sweep.trim(edit self, goal: Goal, phrase: Size, edit band: Band, limit
 inline fn Sweep.skip_lines(
   edit self,
   goal: Goal,
-  phrase: Size,
+  piece: Size,
   band: Band,
   line: Size,
   by_skipping: F64,
 ) -> F64 {
   proved require band.low <= line <= band.high - block_lines
-  proved require @has_newest(goal, phrase, band, line + block_lines),
+  proved require @has_newest(goal, piece, band, line + block_lines),
     @skips_at(goal, line + block_lines, by_skipping)
-  claim @has_newest(goal, phrase, band, line) and @skips_at(goal, line, result)
+  claim @has_newest(goal, piece, band, line) and @skips_at(goal, line, result)
   claim @keeps_later_rows(old self)
 
-  cost_to_leave = if phrase < goal.costs.speech.phrase_count() {
+  cost_to_leave = if piece < goal.costs.speech.piece_count() {
     leave_script_cost
   } else {
     stop_early_cost
@@ -449,17 +442,17 @@ inline fn Sweep.skip_lines(
   (best_on, best_off, before) = skip_in_block(on, off, by_skipping, cost_to_leave)
   proof if goal.costs.is_ordinary() {
     next = (@on[@slot][line + block_lines], @off[line + block_lines])
-    prove goal.has_filled(phrase, line, on, off)
-    prove goal.is_right(on_script(phrase, line + block_lines), next.0)
-    prove goal.is_right(off_script(phrase, line + block_lines), next.1)
+    prove goal.has_filled(piece, line, on, off)
+    prove goal.is_right(on_script(piece, line + block_lines), next.0)
+    prove goal.is_right(off_script(piece, line + block_lines), next.1)
     prove next.0 >= 0.0 and next.1 >= 0.0
     prove by_skipping > 0.0
-    goal.block_is_right(phrase, line, on, off, next, by_skipping, (best_on, best_off), 0)
+    goal.block_is_right(piece, line, on, off, next, by_skipping, (best_on, best_off), 0)
   }
 
   prove every at in line..line + block_lines {
-    goal.is_right(on_script(phrase, at), best_on[at - line])
-      and goal.is_right(off_script(phrase, at), best_off[at - line])
+    goal.is_right(on_script(piece, at), best_on[at - line])
+      and goal.is_right(off_script(piece, at), best_off[at - line])
   }
 
   @store_block(line, best_on, best_off)
@@ -577,33 +570,33 @@ inline fn Sweep.best_outlook(self, band: Band, bound: Bound) -> F64 {
   least_of(best)
 }
 
-inline fn Sweep.is_worth_keeping(self, goal: Goal, phrase: Size, line: Size, limit: F64) -> Bool {
+inline fn Sweep.is_worth_keeping(self, goal: Goal, piece: Size, line: Size, limit: F64) -> Bool {
   proved require goal.allows(limit), @suits(goal.costs)
-  claim if not result and @has_block(goal, phrase, line) {
-    every at in line..line + block_lines { goal.can_spare(phrase, at) }
+  claim if not result and @has_block(goal, piece, line) {
+    every at in line..line + block_lines { goal.can_spare(piece, at) }
   }
 
-  reaches = least_to_reach(goal.costs.bounds[phrase], line)
+  reaches = least_to_reach(goal.costs.bounds[piece], line)
   outlooks = @outlooks(line, reaches)
   best = least_of(outlooks)
-  proof if goal.costs.is_ordinary() and @has_block(goal, phrase, line) and not (best <= limit) {
-    prove are_numbers([goal.costs.bounds[phrase]]) and line <= 2_000_000
+  proof if goal.costs.is_ordinary() and @has_block(goal, piece, line) and not (best <= limit) {
+    prove are_numbers([goal.costs.bounds[piece]]) and line <= 2_000_000
     prove every k in 0..block_lines {
       reaches[k] >= 0.0 and @on[@slot][line + k] >= 0.0 and @off[line + k] >= 0.0
     }
 
     prove are_costs(outlooks)
-    prove every at in line..line + block_lines { goal.can_spare(phrase, at) } by {
+    prove every at in line..line + block_lines { goal.can_spare(piece, at) } by {
       (on, off) = (@on[@slot][at], @off[at])
       goal.poor_outlook_is_spare(
-        on_script(phrase, at),
+        on_script(piece, at),
         on,
         lesser(on, off),
         reaches[at - line],
         limit,
       )
       goal.poor_outlook_is_spare(
-        off_script(phrase, at),
+        off_script(piece, at),
         off,
         lesser(on, off),
         reaches[at - line],

@@ -1,5 +1,5 @@
-// Words takes.txt, which says what became of each phrase in a form that can be passed back as
-// fixes. Users know a phrase as a *piece*.
+// Words takes.txt, which says what became of each piece in a form that can be passed back as
+// fixes.
 import ./align { Span, Timing }
 import ./audio { time_range }
 import ./session { Session }

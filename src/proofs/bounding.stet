@@ -40,54 +40,54 @@ proof fn staying_is_within(bound: Bound) {
   }
 }
 
-proof fn Costs.take_is_a_step(self, phrase: Int, line: Int, index: Int) {
-  require @has_ordinary_costs(), @can_take(phrase, line, index)
-  claim @take_cost(phrase, line, index) >= 0.0
+proof fn Costs.take_is_a_step(self, piece: Int, line: Int, index: Int) {
+  require @has_ordinary_costs(), @can_take(piece, line, index)
+  claim @take_cost(piece, line, index) >= 0.0
   claim @is_step(
-    on_script(phrase, line),
-    @take_cost(phrase, line, index),
-    on_script(phrase + index + 1, line + 1),
+    on_script(piece, line),
+    @take_cost(piece, line, index),
+    on_script(piece + index + 1, line + 1),
   )
 
-  ending = @speech.ending(phrase, index)
+  ending = @speech.ending(piece, index)
   prove is_cost(ending.pause_cost)
     and is_logarithm(ending.log_length)
     and is_logarithm(@targets[line])
-  prove @speech.has_followed(@bounds, phrase)
-  cost = @take_cost(phrase, line, index)
-  dearer_is_within(@bounds[phrase + index + 1], @bounds[phrase], ending.pause_cost, 1.0, cost)
+  prove @speech.has_followed(@bounds, piece)
+  cost = @take_cost(piece, line, index)
+  dearer_is_within(@bounds[piece + index + 1], @bounds[piece], ending.pause_cost, 1.0, cost)
 }
 
 proof fn Costs.others_are_steps(self, at: Place) {
   require @has_ordinary_costs(), @has(at)
-  claim if @speech.discards.get(at.phrase) is some(some(Discard { end, cost })) {
-    @is_step(at, cost, Place { ..at, phrase: end })
+  claim if @speech.discards.get(at.piece) is some(some(Discard { end, cost })) {
+    @is_step(at, cost, Place { ..at, piece: end })
       and if at.line < @targets.size {
         @is_step(at, cost + no_retake_cost, on_script(end, at.line + 1))
       }
   }
 
-  claim if at.is_off_script and @speech.ending_count(at.phrase) > 0 {
-    @is_step(at, @cost_to_return(at.phrase), on_script(at.phrase + 1, at.line))
-      and @is_step(at, extra_phrase_cost, off_script(at.phrase + 1, at.line))
+  claim if at.is_off_script and @speech.ending_count(at.piece) > 0 {
+    @is_step(at, @cost_to_return(at.piece), on_script(at.piece + 1, at.line))
+      and @is_step(at, extra_piece_cost, off_script(at.piece + 1, at.line))
   }
 
   claim if at.is_off_script and at.line < @targets.size {
-    @is_step(at, missing_line_cost, on_script(at.phrase, at.line + 1))
-      and @is_step(at, missing_line_cost, off_script(at.phrase, at.line + 1))
+    @is_step(at, missing_line_cost, on_script(at.piece, at.line + 1))
+      and @is_step(at, missing_line_cost, off_script(at.piece, at.line + 1))
   }
 
-  claim at.is_off_script or @is_step(at, @cost_to_leave(at.phrase), off_script(at.phrase, at.line))
+  claim at.is_off_script or @is_step(at, @cost_to_leave(at.piece), off_script(at.piece, at.line))
 
-  (phrase, here) = (at.phrase, @bounds[at.phrase])
+  (piece, here) = (at.piece, @bounds[at.piece])
   staying_is_within(here)
-  if phrase < @speech.phrase_count() {
-    if @speech.discards[phrase] is some(Discard { end, cost }) {
+  if piece < @speech.piece_count() {
+    if @speech.discards[piece] is some(Discard { end, cost }) {
       skipping_is_within(@bounds[end], here, cost)
     }
 
-    if @speech.ending_count(phrase) > 0 {
-      dearer_is_within(@bounds[phrase + 1], here, extra_phrase_cost, 0.0, @cost_to_return(phrase))
+    if @speech.ending_count(piece) > 0 {
+      dearer_is_within(@bounds[piece + 1], here, extra_piece_cost, 0.0, @cost_to_return(piece))
     }
   }
 }

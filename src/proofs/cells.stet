@@ -7,7 +7,7 @@ spec fn Goal.is_onward(self, at: Place, found: F64, longest: Int) -> Bool {
 }
 
 spec fn Goal.is_filled(self, at: Place, found: F64) -> Bool {
-  @is_onward(at, found, @costs.speech.ending_count(at.phrase))
+  @is_onward(at, found, @costs.speech.ending_count(at.piece))
 }
 
 proof fn Goal.impossible_is_near(self, at: Place) {
@@ -39,45 +39,45 @@ proof fn sums_keep_order(cost: F64, low: F64, high: F64) {
 }
 
 proof fn Goal.discards_are_near(self, at: Place, end: Size, cost: F64, skipped: F64, retaken: F64) {
-  require at.line >= 0, 0 <= at.phrase < @costs.speech.phrase_count()
-  require @costs.speech.discards[at.phrase] is some(discard)
+  require at.line >= 0, 0 <= at.piece < @costs.speech.piece_count()
+  require @costs.speech.discards[at.piece] is some(discard)
     and identical(discard, Discard { end, cost })
   require @is_right(on_script(end, at.line + 1), skipped),
-    @is_right(Place { ..at, phrase: end }, retaken)
+    @is_right(Place { ..at, piece: end }, retaken)
   claim @is_onward(at, lesser(cost + no_retake_cost + skipped, cost + retaken), 0)
   claim if @costs.is_ordinary() { is_cost(cost) }
 
   if @costs.is_ordinary() {
-    (next, same) = (on_script(end, at.line + 1), Place { ..at, phrase: end })
+    (next, same) = (on_script(end, at.line + 1), Place { ..at, piece: end })
     if @costs.has(at) { @costs.others_are_steps(at) }
     @move_is_near(at, cost + no_retake_cost, next, skipped)
     @move_is_near(at, cost, same, retaken)
   }
 }
 
-proof fn Goal.extras_are_near(self, phrase: Int, line: Int, so_far: F64, on: F64, off: F64) {
-  require line >= 0, @costs.speech.ending_count(phrase) > 0
-  require @is_onward(off_script(phrase, line), so_far, 0)
-  require @is_right(on_script(phrase + 1, line), on), @is_right(off_script(phrase + 1, line), off)
+proof fn Goal.extras_are_near(self, piece: Int, line: Int, so_far: F64, on: F64, off: F64) {
+  require line >= 0, @costs.speech.ending_count(piece) > 0
+  require @is_onward(off_script(piece, line), so_far, 0)
+  require @is_right(on_script(piece + 1, line), on), @is_right(off_script(piece + 1, line), off)
   claim @is_filled(
-    off_script(phrase, line),
-    lesser(lesser(so_far, @costs.cost_to_return(phrase) + on), extra_phrase_cost + off),
+    off_script(piece, line),
+    lesser(lesser(so_far, @costs.cost_to_return(piece) + on), extra_piece_cost + off),
   )
-  claim if @costs.is_ordinary() { @costs.cost_to_return(phrase) >= 0.0 }
+  claim if @costs.is_ordinary() { @costs.cost_to_return(piece) >= 0.0 }
 
   if @costs.is_ordinary() {
-    (at, cost) = (off_script(phrase, line), @costs.cost_to_return(phrase))
+    (at, cost) = (off_script(piece, line), @costs.cost_to_return(piece))
     if @costs.has(at) { @costs.others_are_steps(at) }
-    @move_is_near(at, cost, on_script(phrase + 1, line), on)
-    @move_is_near(at, extra_phrase_cost, off_script(phrase + 1, line), off)
-    returning = cost + @costs.least(on_script(phrase + 1, line))
+    @move_is_near(at, cost, on_script(piece + 1, line), on)
+    @move_is_near(at, extra_piece_cost, off_script(piece + 1, line), off)
+    returning = cost + @costs.least(on_script(piece + 1, line))
     @lesser_is_near(at, so_far, @costs.onward(at, 0), cost + on, returning)
   }
 }
 
 // What a sweep does with one take. The lines past the last have a target of 0.
-spec fn Costs.with_take(self, phrase: Int, line: Int, index: Int, so_far: F64, after: F64) -> F64 {
-  with_take(so_far, @speech.ending(phrase, index), index, @targets.get(line) else 0.0, after)
+spec fn Costs.with_take(self, piece: Int, line: Int, index: Int, so_far: F64, after: F64) -> F64 {
+  with_take(so_far, @speech.ending(piece, index), index, @targets.get(line) else 0.0, after)
 }
 
 spec fn with_take(so_far: F64, ending: Ending, index: Int, target: F64, after: F64) -> F64 {
@@ -88,35 +88,34 @@ spec fn with_take(so_far: F64, ending: Ending, index: Int, target: F64, after: F
   lesser(so_far, plus_misfit(ending.pause_cost, log_ratio) + after)
 }
 
-proof fn Goal.take_is_near(self, phrase: Int, line: Int, index: Int, so_far: F64, after: F64) {
-  require line >= 0, 0 <= index < @costs.speech.ending_count(phrase)
-  require @is_onward(on_script(phrase, line), so_far, index)
-  require @is_right(on_script(phrase + index + 1, line + 1), after)
+proof fn Goal.take_is_near(self, piece: Int, line: Int, index: Int, so_far: F64, after: F64) {
+  require line >= 0, 0 <= index < @costs.speech.ending_count(piece)
+  require @is_onward(on_script(piece, line), so_far, index)
+  require @is_right(on_script(piece + index + 1, line + 1), after)
   claim @is_onward(
-    on_script(phrase, line),
-    @costs.with_take(phrase, line, index, so_far, after),
+    on_script(piece, line),
+    @costs.with_take(piece, line, index, so_far, after),
     index + 1,
   )
 
-  (at, to) = (on_script(phrase, line), on_script(phrase + index + 1, line + 1))
-  (shorter, found) =
-    (@costs.onward(at, index), @costs.with_take(phrase, line, index, so_far, after))
-  if @costs.is_ordinary() and @costs.can_take(phrase, line, index) {
-    cost = @costs.take_cost(phrase, line, index)
-    @costs.take_is_a_step(phrase, line, index)
+  (at, to) = (on_script(piece, line), on_script(piece + index + 1, line + 1))
+  (shorter, found) = (@costs.onward(at, index), @costs.with_take(piece, line, index, so_far, after))
+  if @costs.is_ordinary() and @costs.can_take(piece, line, index) {
+    cost = @costs.take_cost(piece, line, index)
+    @costs.take_is_a_step(piece, line, index)
     @move_is_near(at, cost, to, after)
     @lesser_is_near(at, so_far, shorter, cost + after, cost + @costs.least(to))
     prove identical(found, lesser(so_far, cost + after))
   } else if @costs.is_ordinary() {
-    if line >= @costs.targets.size { @costs.dead_end_adds_nothing(phrase, line, index, so_far) }
+    if line >= @costs.targets.size { @costs.dead_end_adds_nothing(piece, line, index, so_far) }
   }
 }
 
-proof fn Costs.dead_end_adds_nothing(self, phrase: Int, line: Int, index: Int, so_far: F64) {
+proof fn Costs.dead_end_adds_nothing(self, piece: Int, line: Int, index: Int, so_far: F64) {
   require @is_ordinary(), so_far >= 0.0
-  claim @with_take(phrase, line, index, so_far, impossible) == so_far
+  claim @with_take(piece, line, index, so_far, impossible) == so_far
 
-  (ending, target) = (@speech.ending(phrase, index), @targets.get(line) else 0.0)
+  (ending, target) = (@speech.ending(piece, index), @targets.get(line) else 0.0)
   shortcut_is_modest(ending, target)
 }
 
@@ -130,7 +129,7 @@ proof fn shortcut_is_modest(ending: Ending, target: F64) {
 // `best` has the costs on and off the script, and `next` has those at the next line.
 proof fn Goal.skips_are_right(
   self,
-  phrase: Int,
+  piece: Int,
   line: Int,
   on: F64,
   off: F64,
@@ -138,35 +137,35 @@ proof fn Goal.skips_are_right(
   best: (F64, F64),
 ) {
   require @costs.is_ordinary(), line >= 0
-  require @is_filled(on_script(phrase, line), on), @is_filled(off_script(phrase, line), off)
-  require @is_right(on_script(phrase, line + 1), next.0),
-    @is_right(off_script(phrase, line + 1), next.1)
+  require @is_filled(on_script(piece, line), on), @is_filled(off_script(piece, line), off)
+  require @is_right(on_script(piece, line + 1), next.0),
+    @is_right(off_script(piece, line + 1), next.1)
   require best.1 == lesser(off, skip_to(next.0, next.1))
-  require identical(best.0, lesser(on, @costs.cost_to_leave(phrase) + best.1))
-  claim @is_right(on_script(phrase, line), best.0) and @is_right(off_script(phrase, line), best.1)
+  require identical(best.0, lesser(on, @costs.cost_to_leave(piece) + best.1))
+  claim @is_right(on_script(piece, line), best.0) and @is_right(off_script(piece, line), best.1)
 
-  (here, aside) = (on_script(phrase, line), off_script(phrase, line))
-  (count, leave) = (@costs.speech.ending_count(phrase), @costs.cost_to_leave(phrase))
-  @skip_is_near(phrase, line, next.0, next.1)
+  (here, aside) = (on_script(piece, line), off_script(piece, line))
+  (count, leave) = (@costs.speech.ending_count(piece), @costs.cost_to_leave(piece))
+  @skip_is_near(piece, line, next.0, next.1)
   if @costs.has(here) { @costs.others_are_steps(here) }
   @move_is_near(here, leave, aside, best.1)
   prove identical(@costs.within_row(here), leave + @costs.least(aside))
 }
 
-proof fn Goal.skip_is_near(self, phrase: Int, line: Int, on: F64, off: F64) {
+proof fn Goal.skip_is_near(self, piece: Int, line: Int, on: F64, off: F64) {
   require @costs.is_ordinary(), line >= 0
-  require @is_right(on_script(phrase, line + 1), on), @is_right(off_script(phrase, line + 1), off)
+  require @is_right(on_script(piece, line + 1), on), @is_right(off_script(piece, line + 1), off)
   claim @is_near(
-    off_script(phrase, line),
+    off_script(piece, line),
     skip_to(on, off),
-    @costs.within_row(off_script(phrase, line)),
+    @costs.within_row(off_script(piece, line)),
   )
 
-  (at, cost) = (off_script(phrase, line), missing_line_cost)
-  (a, b) = (@costs.least(on_script(phrase, line + 1)), @costs.least(off_script(phrase, line + 1)))
+  (at, cost) = (off_script(piece, line), missing_line_cost)
+  (a, b) = (@costs.least(on_script(piece, line + 1)), @costs.least(off_script(piece, line + 1)))
   if @costs.has(at) { @costs.others_are_steps(at) }
-  @move_is_near(at, cost, on_script(phrase, line + 1), on)
-  @move_is_near(at, cost, off_script(phrase, line + 1), off)
+  @move_is_near(at, cost, on_script(piece, line + 1), on)
+  @move_is_near(at, cost, off_script(piece, line + 1), off)
   skips_to_either(a, b)
   prove identical(@costs.within_row(at), skip_to(a, b))
 }

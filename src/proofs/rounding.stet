@@ -7,7 +7,7 @@ spec fn Costs.can_afford(self, limit: F64, at: Place, rest: F64) -> Bool {
   opaque
 
   @has(at) and 0.0 <= rest <= limit <= highest_limit and every k in 0..price_count {
-    @bounds[at.phrase][k] <= ceiling(limit, rest, prices[k], F64(at.line), @slack(limit, at))
+    @bounds[at.piece][k] <= ceiling(limit, rest, prices[k], F64(at.line), @slack(limit, at))
   }
 }
 
@@ -66,11 +66,11 @@ proof fn Costs.step_is_affordable(
   counting_is_exact(from.line, 1)
   slack_grows(limit + @size(), from.rank(), to.rank())
   prove every k in 0..price_count {
-    @bounds[to.phrase][k] <= ceiling(limit, later, prices[k], F64(to.line), more)
+    @bounds[to.piece][k] <= ceiling(limit, later, prices[k], F64(to.line), more)
   } by {
     ceiling_keeps_up(limit, rest, later, cost, prices[k], line, lines, @size(), slack, more)
     sum_keeps_order(
-      @bounds[from.phrase][k],
+      @bounds[from.piece][k],
       ceiling(limit, rest, prices[k], line, slack),
       cost + lines * prices[k],
     )
@@ -123,17 +123,9 @@ proof fn Costs.affordable_is_kept(self, limit: F64, at: Place, rest: F64) {
   prove @has(at) and 0.0 <= rest <= limit <= highest_limit
 
   prove every k in 0..price_count {
-    @bounds[at.phrase][k] - prices[k] * F64(at.line) + rest <= @with_rounding(limit)
+    @bounds[at.piece][k] - prices[k] * F64(at.line) + rest <= @with_rounding(limit)
   } by {
-    slack_is_covered(
-      @bounds[at.phrase][k],
-      limit,
-      rest,
-      prices[k],
-      F64(at.line),
-      @size(),
-      at.rank(),
-    )
+    slack_is_covered(@bounds[at.piece][k], limit, rest, prices[k], F64(at.line), @size(), at.rank())
   }
 }
 

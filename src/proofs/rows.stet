@@ -28,18 +28,17 @@ spec fn Goal.has_row(self, row: [F64], band: Band, from: Place) -> Bool {
   }
 }
 
-spec fn Goal.has_rows(self, on: [F64], off: [F64], band: Band, phrase: Int, from: Int) -> Bool {
-  @has_row(on, band, on_script(phrase, from)) and @has_row(off, band, off_script(phrase, from))
+spec fn Goal.has_rows(self, on: [F64], off: [F64], band: Band, piece: Int, from: Int) -> Bool {
+  @has_row(on, band, on_script(piece, from)) and @has_row(off, band, off_script(piece, from))
 }
 
 // A sweep may drop both of these states.
-spec fn Goal.can_spare(self, phrase: Int, line: Int) -> Bool {
-  @is_right(on_script(phrase, line), impossible) and @is_right(off_script(phrase, line), impossible)
+spec fn Goal.can_spare(self, piece: Int, line: Int) -> Bool {
+  @is_right(on_script(piece, line), impossible) and @is_right(off_script(piece, line), impossible)
 }
 
-spec fn Goal.leads_nowhere(self, phrase: Int, line: Int) -> Bool {
-  @is_filled(on_script(phrase, line), impossible)
-    and @is_filled(off_script(phrase, line), impossible)
+spec fn Goal.leads_nowhere(self, piece: Int, line: Int) -> Bool {
+  @is_filled(on_script(piece, line), impossible) and @is_filled(off_script(piece, line), impossible)
 }
 
 spec fn Sweep.suits(self, costs: Costs) -> Bool {
@@ -53,57 +52,54 @@ spec fn Costs.is_laid_out(self, padded: [F64], longest_target: F64, depth: Int) 
     and (every target in @targets {
       if @is_ordinary() { target <= longest_target <= 1.0e3 }
     })
-    and every phrase in 0..@speech.phrase_count() { @speech.ending_count(phrase) < depth }
+    and every piece in 0..@speech.piece_count() { @speech.ending_count(piece) < depth }
 }
 
 // The rows that a take or a discard leads to are right.
-spec fn Sweep.has_later_rows(self, goal: Goal, phrase: Int) -> Bool {
-  @suits(goal.costs) and @has_ring(goal, phrase) and @has_mark(goal, phrase)
+spec fn Sweep.has_later_rows(self, goal: Goal, piece: Int) -> Bool {
+  @suits(goal.costs) and @has_ring(goal, piece) and @has_mark(goal, piece)
 }
 
-spec fn Sweep.has_ring(self, goal: Goal, phrase: Int) -> Bool {
+spec fn Sweep.has_ring(self, goal: Goal, piece: Int) -> Bool {
   every slot in 0..@on.size {
     ahead = if slot > @slot { slot - @slot } else { slot + @on.size - @slot }
-    slot == @slot or goal.has_row(@on[slot], @bands[slot], on_script(phrase + ahead, 0))
+    slot == @slot or goal.has_row(@on[slot], @bands[slot], on_script(piece + ahead, 0))
   }
 }
 
-spec fn Sweep.has_mark(self, goal: Goal, phrase: Int) -> Bool {
-  goal.has_mark(@mark_on, @mark_off, @mark_band, goal.costs.speech.discard_end(phrase))
+spec fn Sweep.has_mark(self, goal: Goal, piece: Int) -> Bool {
+  goal.has_mark(@mark_on, @mark_off, @mark_band, goal.costs.speech.discard_end(piece))
 }
 
-spec fn Goal.has_mark(self, on: [F64], off: [F64], band: Band, phrase: Int) -> Bool {
+spec fn Goal.has_mark(self, on: [F64], off: [F64], band: Band, piece: Int) -> Bool {
   opaque
 
-  @encloses(band, on)
-    and @encloses(band, off)
-    and (phrase < 0 or @has_rows(on, off, band, phrase, 0))
+  @encloses(band, on) and @encloses(band, off) and (piece < 0 or @has_rows(on, off, band, piece, 0))
 }
 
-spec fn Sweep.has_newest(self, goal: Goal, phrase: Int, band: Band, from: Int) -> Bool {
-  band.fits(@targets.size) and goal.has_rows(@on[@slot], @off, band, phrase, from)
+spec fn Sweep.has_newest(self, goal: Goal, piece: Int, band: Band, from: Int) -> Bool {
+  band.fits(@targets.size) and goal.has_rows(@on[@slot], @off, band, piece, from)
 }
 
-spec fn Sweep.has_block(self, goal: Goal, phrase: Int, line: Int) -> Bool {
+spec fn Sweep.has_block(self, goal: Goal, piece: Int, line: Int) -> Bool {
   0 <= line <= @targets.size - block_lines and every at in line..line + block_lines {
-    goal.is_right(on_script(phrase, at), @on[@slot][at])
-      and goal.is_right(off_script(phrase, at), @off[at])
+    goal.is_right(on_script(piece, at), @on[@slot][at])
+      and goal.is_right(off_script(piece, at), @off[at])
   }
 }
 
-spec fn Sweep.has_added(self, goal: Goal, phrase: Int) -> Bool {
-  @has_later_rows(goal, phrase) and @has_newest(goal, phrase, @bands[@slot], 0)
+spec fn Sweep.has_added(self, goal: Goal, piece: Int) -> Bool {
+  @has_later_rows(goal, piece) and @has_newest(goal, piece, @bands[@slot], 0)
 }
 
-// The newest row on the script is blank, and the one off it is still that of the next phrase.
-spec fn Sweep.has_begun(self, goal: Goal, phrase: Int) -> Bool {
-  @has_later_rows(goal, phrase)
+// The newest row on the script is blank, and the one off it is still that of the next piece.
+spec fn Sweep.has_begun(self, goal: Goal, piece: Int) -> Bool {
+  @has_later_rows(goal, piece)
     and goal.encloses(Band {}, @on[@slot])
-    and goal.has_row(@off, @bands[@slot_after(1)], off_script(phrase + 1, 0))
-    and if phrase < goal.costs.speech.phrase_count()
-        and goal.costs.speech.ending_count(phrase) == 0 {
-          @mark_band == @bands[@slot_after(1)]
-        }
+    and goal.has_row(@off, @bands[@slot_after(1)], off_script(piece + 1, 0))
+    and if piece < goal.costs.speech.piece_count() and goal.costs.speech.ending_count(piece) == 0 {
+      @mark_band == @bands[@slot_after(1)]
+    }
 }
 
 spec fn Sweep.keeps_later_rows(self, before: Sweep) -> Bool {
@@ -127,148 +123,148 @@ spec fn is_loaded(block: Block, row: [F64], line: Int) -> Bool {
     and every k in 0..block_lines { identical(block[k], row[line + k]) }
 }
 
-// No line has a take of more than `count` phrases.
-spec fn Costs.takes_at_most(self, phrase: Int, count: Int) -> Bool {
-  0 <= count <= @speech.ending_count(phrase)
-    and (count == 0) == (@speech.ending_count(phrase) == 0)
+// No line has a take of more than `count` pieces.
+spec fn Costs.takes_at_most(self, piece: Int, count: Int) -> Bool {
+  0 <= count <= @speech.ending_count(piece)
+    and (count == 0) == (@speech.ending_count(piece) == 0)
     and every line in 0..@targets.size {
-      if @is_ordinary() { not @can_take(phrase, line, count) }
+      if @is_ordinary() { not @can_take(piece, line, count) }
     }
 }
 
-proof fn Sweep.too_long_for_any(self, costs: Costs, phrase: Int, index: Int) {
-  require @suits(costs), 0 < index < costs.speech.ending_count(phrase)
-  require costs.speech.ending(phrase, index).log_length - @longest_target > log_max_stretch
-  claim costs.takes_at_most(phrase, index)
+proof fn Sweep.too_long_for_any(self, costs: Costs, piece: Int, index: Int) {
+  require @suits(costs), 0 < index < costs.speech.ending_count(piece)
+  require costs.speech.ending(piece, index).log_length - @longest_target > log_max_stretch
+  claim costs.takes_at_most(piece, index)
 
   prove every line in 0..costs.targets.size {
-    if costs.is_ordinary() { not costs.can_take(phrase, line, index) }
+    if costs.is_ordinary() { not costs.can_take(piece, line, index) }
   }
 }
 
 proof fn Goal.no_longer_takes(self, at: Place, found: F64, count: Int) {
-  require not at.is_off_script, 0 <= count <= @costs.speech.ending_count(at.phrase)
+  require not at.is_off_script, 0 <= count <= @costs.speech.ending_count(at.piece)
   require @is_onward(at, found, count)
-  require if @costs.is_ordinary() { not @costs.can_take(at.phrase, at.line, count) }
+  require if @costs.is_ordinary() { not @costs.can_take(at.piece, at.line, count) }
   claim @is_filled(at, found)
 
   if @costs.is_ordinary() {
-    @costs.onward_stays(at, count, @costs.speech.ending_count(at.phrase))
+    @costs.onward_stays(at, count, @costs.speech.ending_count(at.piece))
   }
 }
 
 proof fn Costs.onward_stays(self, at: Place, count: Int, longest: Int) {
   require @is_ordinary(), not at.is_off_script
-  require 0 <= count <= longest, not @can_take(at.phrase, at.line, count)
+  require 0 <= count <= longest, not @can_take(at.piece, at.line, count)
   claim identical(@onward(at, longest), @onward(at, count))
 
   if longest > count {
     @onward_stays(at, count, longest - 1)
-    if @can_take(at.phrase, at.line, longest - 1) {
-      @shorter_takes_fit(at.phrase, at.line, longest - 1)
+    if @can_take(at.piece, at.line, longest - 1) {
+      @shorter_takes_fit(at.piece, at.line, longest - 1)
     }
   }
 }
 
 // The band has every line that's possible in the rows that these moves lead to.
-spec fn Sweep.is_covered(self, costs: Costs, phrase: Int, count: Int, band: Band) -> Bool {
+spec fn Sweep.is_covered(self, costs: Costs, piece: Int, count: Int, band: Band) -> Bool {
   band.fits(@targets.size)
     and count < @on.size
-    and (costs.speech.discard_end(phrase) < 0 or band.covers(@mark_band))
+    and (costs.speech.discard_end(piece) < 0 or band.covers(@mark_band))
     and every index in 0..count { band.covers(@bands[@slot_after(index + 1)]) }
 }
 
-proof fn Sweep.outside_leads_nowhere(self, goal: Goal, phrase: Int, count: Int, band: Band) {
-  require @has_begun(goal, phrase), 0 <= phrase < goal.costs.speech.phrase_count()
-  require goal.costs.takes_at_most(phrase, count), @is_covered(goal.costs, phrase, count, band)
+proof fn Sweep.outside_leads_nowhere(self, goal: Goal, piece: Int, count: Int, band: Band) {
+  require @has_begun(goal, piece), 0 <= piece < goal.costs.speech.piece_count()
+  require goal.costs.takes_at_most(piece, count), @is_covered(goal.costs, piece, count, band)
   claim goal.encloses(band, @off)
   claim every line in 0..@targets.size {
-    if not band.has(line) and not band.has(line + 1) { goal.leads_nowhere(phrase, line) }
+    if not band.has(line) and not band.has(line + 1) { goal.leads_nowhere(piece, line) }
   } by {
-    @no_move_from(goal, phrase, count, band, line)
+    @no_move_from(goal, piece, count, band, line)
   }
 }
 
-proof fn Sweep.no_move_from(self, goal: Goal, phrase: Int, count: Int, band: Band, line: Int) {
-  require @has_begun(goal, phrase), 0 <= phrase < goal.costs.speech.phrase_count()
-  require goal.costs.takes_at_most(phrase, count), @is_covered(goal.costs, phrase, count, band)
+proof fn Sweep.no_move_from(self, goal: Goal, piece: Int, count: Int, band: Band, line: Int) {
+  require @has_begun(goal, piece), 0 <= piece < goal.costs.speech.piece_count()
+  require goal.costs.takes_at_most(piece, count), @is_covered(goal.costs, piece, count, band)
   require line >= 0, not band.has(line), not band.has(line + 1)
-  claim goal.leads_nowhere(phrase, line)
+  claim goal.leads_nowhere(piece, line)
 
-  @no_discard_from(goal, on_script(phrase, line), band)
-  @no_discard_from(goal, off_script(phrase, line), band)
-  @no_take_from(goal, phrase, count, band, line)
-  goal.no_longer_takes(on_script(phrase, line), impossible, count)
+  @no_discard_from(goal, on_script(piece, line), band)
+  @no_discard_from(goal, off_script(piece, line), band)
+  @no_take_from(goal, piece, count, band, line)
+  goal.no_longer_takes(on_script(piece, line), impossible, count)
   if count > 0 {
-    goal.extras_are_near(phrase, line, impossible, impossible, impossible)
+    goal.extras_are_near(piece, line, impossible, impossible, impossible)
   }
 }
 
 proof fn Sweep.no_discard_from(self, goal: Goal, at: Place, band: Band) {
-  require @has_mark(goal, at.phrase),
+  require @has_mark(goal, at.piece),
     @suits(goal.costs),
-    0 <= at.phrase < goal.costs.speech.phrase_count()
-  require goal.costs.speech.discard_end(at.phrase) < 0 or band.covers(@mark_band)
+    0 <= at.piece < goal.costs.speech.piece_count()
+  require goal.costs.speech.discard_end(at.piece) < 0 or band.covers(@mark_band)
   require at.line >= 0, not band.has(at.line), not band.has(at.line + 1)
   claim goal.is_onward(at, impossible, 0)
 
-  if goal.costs.speech.discards[at.phrase] is some(Discard { end, cost }) {
+  if goal.costs.speech.discards[at.piece] is some(Discard { end, cost }) {
     goal.discards_are_near(at, end, cost, impossible, impossible)
   }
 }
 
-proof fn Sweep.no_take_from(self, goal: Goal, phrase: Int, count: Int, band: Band, line: Int) {
-  require @has_ring(goal, phrase),
+proof fn Sweep.no_take_from(self, goal: Goal, piece: Int, count: Int, band: Band, line: Int) {
+  require @has_ring(goal, piece),
     @suits(goal.costs),
-    0 <= count <= goal.costs.speech.ending_count(phrase)
-  require @is_covered(goal.costs, phrase, count, band),
-    goal.is_onward(on_script(phrase, line), impossible, 0)
+    0 <= count <= goal.costs.speech.ending_count(piece)
+  require @is_covered(goal.costs, piece, count, band),
+    goal.is_onward(on_script(piece, line), impossible, 0)
   require line >= 0, not band.has(line + 1)
-  claim goal.is_onward(on_script(phrase, line), impossible, count)
+  claim goal.is_onward(on_script(piece, line), impossible, count)
 
   if count > 0 {
-    @no_take_from(goal, phrase, count - 1, band, line)
+    @no_take_from(goal, piece, count - 1, band, line)
     prove band.covers(@bands[@slot_after(count - 1 + 1)])
-    goal.take_is_near(phrase, line, count - 1, impossible, impossible)
+    goal.take_is_near(piece, line, count - 1, impossible, impossible)
     if goal.costs.is_ordinary() {
-      goal.costs.dead_end_adds_nothing(phrase, line, count - 1, impossible)
+      goal.costs.dead_end_adds_nothing(piece, line, count - 1, impossible)
     }
   }
 }
 
 // A state that only leads to spare ones is spare too.
-proof fn Goal.dead_ends_are_spare(self, phrase: Int, low: Int, high: Int) {
-  require 0 <= low <= high, @can_spare(phrase, high)
-  require every line in low..high { @leads_nowhere(phrase, line) }
+proof fn Goal.dead_ends_are_spare(self, piece: Int, low: Int, high: Int) {
+  require 0 <= low <= high, @can_spare(piece, high)
+  require every line in low..high { @leads_nowhere(piece, line) }
   decreases high - low
-  claim every line in low..high + 1 { @can_spare(phrase, line) }
+  claim every line in low..high + 1 { @can_spare(piece, line) }
 
   if low < high and @costs.is_ordinary() {
     neither = (impossible, impossible)
-    @dead_ends_are_spare(phrase, low + 1, high)
-    @skips_are_right(phrase, low, impossible, impossible, neither, neither)
+    @dead_ends_are_spare(piece, low + 1, high)
+    @skips_are_right(piece, low, impossible, impossible, neither, neither)
   }
 }
 
-proof fn Sweep.outside_is_right(self, goal: Goal, phrase: Int, band: Band, low: Int, high: Int) {
-  require @has_newest(goal, phrase, band, high), goal.can_spare(phrase, high)
+proof fn Sweep.outside_is_right(self, goal: Goal, piece: Int, band: Band, low: Int, high: Int) {
+  require @has_newest(goal, piece, band, high), goal.can_spare(piece, high)
   require 0 <= low <= high <= @targets.size, high <= band.low or band.high <= low
-  claim @has_newest(goal, phrase, band, low)
+  claim @has_newest(goal, piece, band, low)
 
   if goal.costs.is_ordinary() {
     prove every line in low..high {
       identical(@on[@slot][line], impossible)
         and identical(@off[line], impossible)
-        and goal.leads_nowhere(phrase, line)
+        and goal.leads_nowhere(piece, line)
     }
 
-    goal.dead_ends_are_spare(phrase, low, high)
+    goal.dead_ends_are_spare(piece, low, high)
   }
 }
 
 proof fn Goal.block_is_right(
   self,
-  phrase: Int,
+  piece: Int,
   line: Int,
   on: Block,
   off: Block,
@@ -281,23 +277,23 @@ proof fn Goal.block_is_right(
     line >= 0,
     0 <= lane < block_lines,
     by_skipping == skip_to(next.0, next.1)
-  require @has_filled(phrase, line, on, off)
-  require @is_right(on_script(phrase, line + block_lines), next.0),
-    @is_right(off_script(phrase, line + block_lines), next.1)
-  require has_skipped(on, off, by_skipping, @costs.cost_to_leave(phrase), best.0, best.1)
+  require @has_filled(piece, line, on, off)
+  require @is_right(on_script(piece, line + block_lines), next.0),
+    @is_right(off_script(piece, line + block_lines), next.1)
+  require has_skipped(on, off, by_skipping, @costs.cost_to_leave(piece), best.0, best.1)
   decreases block_lines - lane
   claim every k in lane..block_lines {
-    @is_right(on_script(phrase, line + k), best.0[k])
-      and @is_right(off_script(phrase, line + k), best.1[k])
+    @is_right(on_script(piece, line + k), best.0[k])
+      and @is_right(off_script(piece, line + k), best.1[k])
   }
 
   here = (best.0[lane], best.1[lane])
   if lane == block_lines - 1 {
-    @skips_are_right(phrase, line + lane, on[lane], off[lane], next, here)
+    @skips_are_right(piece, line + lane, on[lane], off[lane], next, here)
   } else {
-    @block_is_right(phrase, line, on, off, next, by_skipping, best, lane + 1)
+    @block_is_right(piece, line, on, off, next, by_skipping, best, lane + 1)
     @skips_are_right(
-      phrase,
+      piece,
       line + lane,
       on[lane],
       off[lane],
@@ -307,10 +303,10 @@ proof fn Goal.block_is_right(
   }
 }
 
-spec fn Goal.has_filled(self, phrase: Int, line: Int, on: Block, off: Block) -> Bool {
+spec fn Goal.has_filled(self, piece: Int, line: Int, on: Block, off: Block) -> Bool {
   every k in 0..block_lines {
-    @is_filled(on_script(phrase, line + k), on[k])
-      and @is_filled(off_script(phrase, line + k), off[k])
+    @is_filled(on_script(piece, line + k), on[k])
+      and @is_filled(off_script(piece, line + k), off[k])
   }
 }
 
@@ -328,8 +324,8 @@ proof fn Goal.poor_outlook_is_spare(
   limit: F64,
 ) {
   require @costs.is_ordinary(), @allows(limit), @is_right(at, found), 0.0 <= best <= found
-  require 0 <= at.phrase < @costs.bounds.size,
-    is_reach(reach, @costs.bounds[at.phrase], at.line),
+  require 0 <= at.piece < @costs.bounds.size,
+    is_reach(reach, @costs.bounds[at.piece], at.line),
     not (reach + best <= limit)
   claim @is_right(at, impossible)
 
@@ -360,41 +356,41 @@ proof fn Goal.budget_is_allowed(self, limit: F64) {
 proof fn Goal.blank_rows_are_right(self, row: [F64], depth: Int) {
   require depth > 0, every cost in row { identical(cost, impossible) }
 
-  spec end = @costs.speech.phrase_count() + 1
+  spec end = @costs.speech.piece_count() + 1
   claim @has_mark(row, row, Band {}, -1)
-  claim every phrase in end..end + depth { @has_rows(row, row, Band {}, phrase, 0) }
+  claim every piece in end..end + depth { @has_rows(row, row, Band {}, piece, 0) }
 }
 
 proof fn Goal.only_the_finish_is_free(self, off: [F64], band: Band) {
-  spec phrase = @costs.speech.phrase_count()
+  spec piece = @costs.speech.piece_count()
 
-  require @has_row(off, band, off_script(phrase + 1, 0))
+  require @has_row(off, band, off_script(piece + 1, 0))
 
   claim @encloses(Band {}, off)
   claim every line in 0..off.size {
-    @is_filled(on_script(phrase, line), if line == @costs.targets.size { 0.0 } else { impossible })
-      and @is_filled(off_script(phrase, line), impossible)
+    @is_filled(on_script(piece, line), if line == @costs.targets.size { 0.0 } else { impossible })
+      and @is_filled(off_script(piece, line), impossible)
   }
 }
 
-proof fn Sweep.discards_are_right(self, goal: Goal, phrase: Int, line: Int) {
-  require 0 <= phrase < goal.costs.speech.phrase_count(), @has_mark(goal, phrase), line >= 0
-  claim if goal.costs.speech.discards[phrase] is some(Discard { cost, .. }) {
+proof fn Sweep.discards_are_right(self, goal: Goal, piece: Int, line: Int) {
+  require 0 <= piece < goal.costs.speech.piece_count(), @has_mark(goal, piece), line >= 0
+  claim if goal.costs.speech.discards[piece] is some(Discard { cost, .. }) {
     if line + 1 < @mark_on.size {
       skipped = cost + no_retake_cost + @mark_on[line + 1]
-      goal.is_onward(on_script(phrase, line), lesser(skipped, cost + @mark_on[line]), 0)
-        and goal.is_onward(off_script(phrase, line), lesser(skipped, cost + @mark_off[line]), 0)
+      goal.is_onward(on_script(piece, line), lesser(skipped, cost + @mark_on[line]), 0)
+        and goal.is_onward(off_script(piece, line), lesser(skipped, cost + @mark_off[line]), 0)
     }
   } else {
-    goal.is_onward(on_script(phrase, line), impossible, 0)
-      and goal.is_onward(off_script(phrase, line), impossible, 0)
+    goal.is_onward(on_script(piece, line), impossible, 0)
+      and goal.is_onward(off_script(piece, line), impossible, 0)
   }
 
-  if goal.costs.speech.discards[phrase] is some(Discard { end, cost }) {
+  if goal.costs.speech.discards[piece] is some(Discard { end, cost }) {
     if line + 1 < @mark_on.size {
-      goal.discards_are_near(on_script(phrase, line), end, cost, @mark_on[line + 1], @mark_on[line])
+      goal.discards_are_near(on_script(piece, line), end, cost, @mark_on[line + 1], @mark_on[line])
       goal.discards_are_near(
-        off_script(phrase, line),
+        off_script(piece, line),
         end,
         cost,
         @mark_on[line + 1],

@@ -3,14 +3,14 @@ part of align
 
 spec fn Goal.has_table(self, table: Table) -> Bool {
   @is_right(on_script(0, 0), table.total)
-    and every phrase, row in table.rows { @has_stored(row, phrase) }
+    and every piece, row in table.rows { @has_stored(row, piece) }
 }
 
-spec fn Goal.has_stored(self, row: Row, phrase: Int) -> Bool {
+spec fn Goal.has_stored(self, row: Row, piece: Int) -> Bool {
   opaque
 
   every line in 0..@costs.targets.size + 1 {
-    @has_cell(row, on_script(phrase, line)) and @has_cell(row, off_script(phrase, line))
+    @has_cell(row, on_script(piece, line)) and @has_cell(row, off_script(piece, line))
   }
 }
 
@@ -46,10 +46,10 @@ spec fn Row.is_part_of(self, on: [F64], off: [F64], band: Band) -> Bool {
     }
 }
 
-proof fn Goal.row_is_stored(self, row: Row, on: [F64], off: [F64], band: Band, phrase: Int) {
-  require @has_rows(on, off, band, phrase, 0), row.is_part_of(on, off, band)
+proof fn Goal.row_is_stored(self, row: Row, on: [F64], off: [F64], band: Band, piece: Int) {
+  require @has_rows(on, off, band, piece, 0), row.is_part_of(on, off, band)
   require on.size == off.size, @costs.targets.size < on.size
-  claim @has_stored(row, phrase)
+  claim @has_stored(row, piece)
 }
 
 // Some reading always gets to the finish, by skipping and discarding all that's left.
@@ -59,7 +59,7 @@ proof fn Costs.least_is_modest(self, from: State) {
   claim @least(from.place()) <= most_for(@ranks_after(from.place()))
 
   if from != @finish() {
-    is_marked = from.phrase < @speech.phrase_count() and @speech.ending_count(from.phrase) == 0
+    is_marked = from.piece < @speech.piece_count() and @speech.ending_count(from.piece) == 0
     aside = if is_marked { from } else { from.off_script() }
     index = if is_marked { 0 } else { @discards_from(aside).size }
     move = @moves_from(aside)[index]
@@ -111,7 +111,7 @@ spec fn Table.through(self, move: Move) -> F64 { move.cost + @cost_at(move.to.pl
 spec fn Table.cost_at(self, at: Place) -> F64 {
   opaque
 
-  row = @rows.get(at.phrase) else return 0.0
+  row = @rows.get(at.piece) else return 0.0
   Band { low, high } = row.stored
   if not row.stored.has(at.line) { return row.floor }
   row.costs.get(at.line - low + if at.is_off_script { high - low } else { 0 }) else 0.0
@@ -125,7 +125,7 @@ spec fn Table.favors(self, moves: [Move], chosen: Int) -> Bool {
 }
 
 spec fn Table.stores(self, state: State) -> Bool {
-  @rows.get(state.phrase) is some(row) and row.stored.has(state.line)
+  @rows.get(state.piece) is some(row) and row.stored.has(state.line)
 }
 
 proof fn Goal.move_is_judged(self, table: Table, from: State, move: Move) {
@@ -151,8 +151,8 @@ proof fn Goal.move_is_judged(self, table: Table, from: State, move: Move) {
     )
   }
 
-  prove if table.rows.get(to.phrase) is some(row) {
-    @has_stored(row, to.phrase) and @has_cell(row, to)
+  prove if table.rows.get(to.piece) is some(row) {
+    @has_stored(row, to.piece) and @has_cell(row, to)
   }
 
   found = table.cost_at(to)
