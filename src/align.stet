@@ -19,7 +19,9 @@ part proofs/rows
 part proofs/searching
 part proofs/skipping
 
-// Leaving the script costs more than staying off it, so a skipped page is found in one piece
+import ./passages { Passage, Span }
+
+// Leaving the script costs more than staying off it, so a skipped page is found as a whole
 // instead of being scattered over the lines that fit worst.
 const leave_script_cost = 4.5
 const stop_early_cost = 2.5
@@ -45,30 +47,6 @@ const log_max_stretch = max_stretch.ln()
 // A reading that costs at most this much more than the best is about a twentieth as likely.
 const close_call_cost = 3.0
 
-// When a piece is heard, in seconds.
-pub data Timing {
-  start: F64,
-  end: F64,
-  is_marked: Bool,
-
-  // If dropped speech was left out just before this piece, the longest pause in or beside that.
-  pause_at_drop: F64? = none,
-}
-
-// A discard may run across dropped speech, but a take can't.
-pub fn Timing.follows_drop(self) -> Bool { @pause_at_drop is not none }
-
-pub fn pause_before(pieces: [Timing], at: Int) -> F64 {
-  pieces[at].pause_at_drop else (pieces[at].start - pieces[at - 1].end)
-}
-
-// The pieces `first..end`.
-pub data Span { first: Size, end: Size }
-
-pub fn Span.seconds(self, pieces: [Timing]) -> F64 { pieces[@end - 1].end - pieces[@first].start }
-
-pub fn Span.overlaps(self, other: Span) -> Bool { @first < other.end and other.first < @end }
-
 pub data Take { line: Size, span: Span }
 
 // The takes follow the script and don't overlap, and each is one or more of the pieces.
@@ -84,18 +62,18 @@ pub spec fn Take.follows(self, earlier: Take) -> Bool {
   earlier.line < @line and earlier.span.end <= @span.first
 }
 
-pub spec fn are_unmarked(takes: [Take], pieces: [Timing]) -> Bool {
+pub spec fn avoid_bad_ends(takes: [Take], passage: Passage) -> Bool {
   every kept in takes {
-    every at, piece in pieces {
-      if kept.span.first <= at < kept.span.end { not piece.is_marked }
+    every at in 0..passage.size() {
+      if kept.span.first <= at < kept.span.end { not passage.ends_bad_take(at) }
     }
   }
 }
 
-pub spec fn are_unbroken(takes: [Take], pieces: [Timing]) -> Bool {
+pub spec fn are_unbroken(takes: [Take], passage: Passage) -> Bool {
   every kept in takes {
-    every at, piece in pieces {
-      if kept.span.first < at < kept.span.end { not piece.follows_drop() }
+    every at in 0..passage.size() {
+      if kept.span.first < at < kept.span.end { not passage.follows_drop(at) }
     }
   }
 }
@@ -188,21 +166,21 @@ spec fn Costs.has(self, at: Place) -> Bool {
 // Returns the first of the guesses that has the cheapest reading of all, and that reading. A guess
 // has each line's length in seconds. A pause of `boundary` seconds is as likely to be within a line
 // as between two.
-pub fn best_of(pieces: [Timing], guesses: [List<F64>], boundary: F64) -> (Size, Reading) {
+pub fn best_of(passage: Passage, guesses: [List<F64>], boundary: F64) -> (Size, Reading) {
   require guesses.size > 0
   claim result.0 < guesses.size
-    and are_in_order(result.1.takes, pieces.size, guesses[result.0].size)
-  claim are_unmarked(result.1.takes, pieces) and are_unbroken(result.1.takes, pieces)
+    and are_in_order(result.1.takes, passage.size(), guesses[result.0].size)
+  claim avoid_bad_ends(result.1.takes, passage) and are_unbroken(result.1.takes, passage)
 
   // Leaving out most of the table doesn't change the answer.
-  claim if Speech(pieces, longest_in(guesses), boundary) returns heard
+  claim if Speech(passage, longest_in(guesses), boundary) returns heard
       and heard.bounds() returns lows
       and heard.rivals(lows, guesses) returns rivals
       and are_ordinary(rivals) {
     is_plain_choice(rivals, result.0, result.1)
   }
 
-  speech = Speech(pieces, longest_in(guesses), boundary)
+  speech = Speech(passage, longest_in(guesses), boundary)
   bounds = speech.bounds()
   cheapest_of(speech.rivals(bounds, guesses), scout_margin)
 }
@@ -219,8 +197,8 @@ fn longest_in(guesses: [List<F64>]) -> F64 {
 
 // Returns the lines that get another take, or none, in some reading that's nearly as good as
 // `best`.
-pub fn close_calls(pieces: [Timing], expected: [F64], boundary: F64, best: Reading) -> Set<Size> {
-  speech = Speech(pieces, expected.max() else 0.0, boundary)
+pub fn close_calls(passage: Passage, expected: [F64], boundary: F64, best: Reading) -> Set<Size> {
+  speech = Speech(passage, expected.max() else 0.0, boundary)
   bounds = speech.bounds()
   Costs { speech, bounds, targets: expected.map(log_length) }.close_calls(best, scout_margin)
 }
@@ -254,53 +232,53 @@ fn is_odd_length(length: F64, expected: F64) -> Bool {
   misfit(log_length(length) - log_length(expected)) > close_call_cost
 }
 
-fn Speech.new(pieces: [Timing], longest_line: F64, boundary: F64) -> Speech {
-  claim result.piece_count() == pieces.size
+fn Speech.new(passage: Passage, longest_line: F64, boundary: F64) -> Speech {
+  claim result.piece_count() == passage.size()
 
-  // No take can reach a marked piece.
-  claim every first in 0..pieces.size {
-    every at, piece in pieces {
-      if first <= at < first + result.ending_count(first) { not piece.is_marked }
+  // No take can reach the end of a bad one.
+  claim every first in 0..passage.size() {
+    every at in 0..passage.size() {
+      if first <= at < first + result.ending_count(first) { not passage.ends_bad_take(at) }
     }
   }
 
   // Nor can it run across dropped speech.
-  claim every first in 0..pieces.size {
-    every at, piece in pieces {
-      if first < at < first + result.ending_count(first) { not piece.follows_drop() }
+  claim every first in 0..passage.size() {
+    every at in 0..passage.size() {
+      if first < at < first + result.ending_count(first) { not passage.follows_drop(at) }
     }
   }
 
-  var cuts = List.filled(pieces.size + 1, 0.0), joins = List.filled(pieces.size + 1, 0.0)
-  var discard_cuts = List.filled(pieces.size, 0.0)
-  for at in 1..pieces.size {
-    if pieces[at - 1].is_marked { continue }
-    gap_odds = (pause_before(pieces, at) / boundary).pow(pause_weight)
+  var cuts = List.filled(passage.size() + 1, 0.0), joins = List.filled(passage.size() + 1, 0.0)
+  var discard_cuts = List.filled(passage.size(), 0.0)
+  for at in 1..passage.size() {
+    if passage.ends_bad_take(at - 1) { continue }
+    gap_odds = (passage.pause_before(at) / boundary).pow(pause_weight)
     cut = (1.0 + 1.0 / gap_odds).ln()
     joins[at] = (1.0 + gap_odds).ln()
 
     // A take has to end at a drop, so that's free. A discard that starts there pays the take's
     // share too, or dropping the middle of a bad take would make its start likelier to be used.
-    cuts[at] = if pieces[at].follows_drop() { 0.0 } else { cut }
-    discard_cuts[at] = if pieces[at].follows_drop() { 2.0 * cut } else { cut }
+    cuts[at] = if passage.follows_drop(at) { 0.0 } else { cut }
+    discard_cuts[at] = if passage.follows_drop(at) { 2.0 * cut } else { cut }
   }
 
   longest = (longest_line + length_padding) * max_stretch
   var endings = List<Ending>(), first_ending: List<Size> = [0]
-  for first in 0..pieces.size {
+  for first in 0..passage.size() {
     invariant first_ending.size == first + 1 and first_ending[first] == endings.size
     invariant every earlier in 0..first {
       end = earlier + first_ending[earlier + 1] - first_ending[earlier]
-      end <= pieces.size and every at in earlier..end {
-        not pieces[at].is_marked and (at == earlier or not pieces[at].follows_drop())
+      end <= passage.size() and every at in earlier..end {
+        not passage.ends_bad_take(at) and (at == earlier or not passage.follows_drop(at))
       }
     }
 
     var join_cost = 0.0
-    for last in first..pieces.size {
-      length = pieces[last].end - pieces[first].start
-      if pieces[last].is_marked { break }
-      if last > first and (length > longest or pieces[last].follows_drop()) { break }
+    for last in first..passage.size() {
+      length = passage.end_of(last) - passage.start_of(first)
+      if passage.ends_bad_take(last) { break }
+      if last > first and (length > longest or passage.follows_drop(last)) { break }
       endings.push(Ending {
         log_length: log_length(length),
         pause_cost: join_cost + cuts[last + 1],
@@ -312,7 +290,7 @@ fn Speech.new(pieces: [Timing], longest_line: F64, boundary: F64) -> Speech {
     first_ending.push(endings.size)
   }
 
-  discards = find_discards(pieces, discard_cuts, joins)
+  discards = find_discards(passage, discard_cuts, joins)
   Speech { cuts, endings, first_ending, discards }
 }
 
@@ -334,19 +312,19 @@ spec fn Speech.ending(self, piece: Int, index: Int) -> Ending {
 
 fn Speech.is_marked(self, piece: Size) -> Bool { @endings_from(piece).is_empty() }
 
-fn find_discards(pieces: [Timing], cuts: [F64], joins: [F64]) -> List<Discard?> {
-  claim result.size == pieces.size and lead_forward(result)
-  claim every at, piece in pieces {
+fn find_discards(passage: Passage, cuts: [F64], joins: [F64]) -> List<Discard?> {
+  claim result.size == passage.size() and lead_forward(result)
+  claim every at in 0..passage.size() {
     end_of_discard(result, at)
-      == if piece.is_marked { at + 1 } else { end_of_discard(result, at + 1) }
+      == if passage.ends_bad_take(at) { at + 1 } else { end_of_discard(result, at + 1) }
   }
 
-  var discards: List<Discard?> = List.filled(pieces.size, none)
+  var discards: List<Discard?> = List.filled(passage.size(), none)
   var next_end: Size? = none, join_cost = 0.0
-  for at, piece in reverse pieces {
+  for at in reverse 0..passage.size() {
     invariant end_of_discard(discards, at) == if next_end is some(end) { end } else { -1 }
 
-    if piece.is_marked {
+    if passage.ends_bad_take(at) {
       next_end = at + 1
       join_cost = 0.0
     }

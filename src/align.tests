@@ -5,39 +5,35 @@ import ./spoken { Tenths }
 // Reads a session such as "2 _0.5 1x _1 3". A number is a piece's length in seconds, a number
 // after an underscore is a pause, an x marks a piece, and a slash is dropped speech that begins
 // and ends with the pause before it.
-fn timings(session: Str) -> List<Timing> {
-  var pieces = List<Timing>(), at = 0.0, pause_at_drop: F64? = none
+fn passage_of(session: Str) -> Passage {
+  var passage = spoken.passage(), pause = 0.0, pause_at_drop: F64? = none
   for word in session.words() {
     if word == "/" {
-      pause_at_drop = at - pieces[pieces.size - 1].end
+      pause_at_drop = pause
       continue
     }
 
     length = word.trim_prefix("_").trim_suffix("x").to_float() else panic("expected a number")
-    if not word.starts_with("_") {
-      pieces.push(Timing {
-        start: at,
-        end: at + length,
-        is_marked: word.ends_with("x"),
-        pause_at_drop: pause_at_drop.take(),
-      })
+    if word.starts_with("_") {
+      pause = length
+    } else {
+      spoken.add(edit passage, pause, length, word.ends_with("x"))
+      passage.pauses_at_drops[passage.size() - 1] = pause_at_drop.take()
     }
-
-    at += length
   }
 
-  pieces
+  passage
 }
 
-fn best_reading(pieces: [Timing], expected: [F64], boundary: F64) -> Reading {
-  best_of(pieces, [copy expected], boundary).1
+fn best_reading(passage: Passage, expected: [F64], boundary: F64) -> Reading {
+  best_of(passage, [copy expected], boundary).1
 }
 
 // Returns a character for each piece: its line's letter, x if it's discarded, or ? if it's extra.
 fn labels(session: Str, expected: [F64]) -> Text {
-  pieces = timings(session)
-  reading = best_reading(pieces, expected, 0.6)
-  var found = List.filled(pieces.size, u8('.'))
+  passage = passage_of(session)
+  reading = best_reading(passage, expected, 0.6)
+  var found = List.filled(passage.size(), u8('.'))
   for kept in reading.takes {
     found[kept.span.first..kept.span.end].fill('a' + u8(kept.line))
   }
@@ -96,8 +92,8 @@ test "a bad take runs across dropped speech, even if its start fits a line with 
 expect labels("", [1.0]) == ""
 
 fn close_calls_in(session: Str, expected: [F64]) -> List<Size> {
-  pieces = timings(session)
-  close_calls(pieces, expected, 0.6, best_reading(pieces, expected, 0.6)).keys().sorted()
+  passage = passage_of(session)
+  close_calls(passage, expected, 0.6, best_reading(passage, expected, 0.6)).keys().sorted()
 }
 
 test "a piece that suits two lines makes a close call of just those two" {
@@ -115,12 +111,12 @@ test "any session's pieces are each accounted for once, and no marked one is kep
   heard: List<(Tenths, Tenths, Bool)>,
   lengths: List<Tenths>,
 ) {
-  pieces = spoken.in_tenths(heard)
-  reading = best_reading(pieces, lengths.map(in_seconds), 0.6)
+  passage = spoken.in_tenths(heard)
+  reading = best_reading(passage, lengths.map(in_seconds), 0.6)
   spans = reading.takes.map(kept => kept.span) + reading.discards + reading.extras
-  for index, piece in pieces {
-    expect spans.count(span => span.first <= index < span.end) == 1
-    expect piece.is_marked == reading.discards.any(span => span.end == index + 1)
+  for at in 0..passage.size() {
+    expect spans.count(span => span.first <= at < span.end) == 1
+    expect passage.ends_bad_take(at) == reading.discards.any(span => span.end == at + 1)
   }
 
   for index in 1..reading.takes.size {
@@ -129,12 +125,12 @@ test "any session's pieces are each accounted for once, and no marked one is kep
   }
 }
 
-data Sitting { pieces: List<Timing>, expected: List<F64> }
+data Sitting { passage: Passage, expected: List<F64> }
 
 // Makes up a sitting that may go badly wrong, with pages skipped and long remarks. In some, lengths
 // come in so few sizes that many readings tie.
 fn any_sitting(line_count: Int, seed: Int) -> Sitting {
-  var rng = random.new(seed), pieces = List<Timing>(), expected = List<F64>(), now = 0.0
+  var rng = random.new(seed), passage = spoken.passage(), expected = List<F64>()
   spread = [0.0, 0.1, 0.2, 0.6][rng.below(4)]
   pace = [0.6, 1.0, 1.0, 1.3][rng.below(4)]
   stumbles = [0.0, 0.02, 0.125, 0.5][rng.below(4)]
@@ -150,23 +146,23 @@ fn any_sitting(line_count: Int, seed: Int) -> Sitting {
     loop {
       is_marked = rng.chance(stumbles)
       for index, part in parts {
-        start = now + (if index == 0 { 1.25 } else { 0.375 }) * (spread * rng.normal()).exp()
-        now = start + part * pace * (spread * rng.normal()).exp()
-        pieces.push(Timing { start, end: now, is_marked: is_marked and index == parts.size - 1 })
+        pause = (if index == 0 { 1.25 } else { 0.375 }) * (spread * rng.normal()).exp()
+        length = part * pace * (spread * rng.normal()).exp()
+        spoken.add(edit passage, pause, length, is_marked and index == parts.size - 1)
       }
 
       if not is_marked and not rng.chance(lapses * 4.0) { break }
     }
   }
 
-  Sitting { pieces, expected }
+  Sitting { passage, expected }
 }
 
-fn expect_plain_answers(pieces: [Timing], expected: [F64], boundary: F64) {
-  best = plain_align.best_reading(pieces, expected, boundary)
-  expect best_reading(pieces, expected, boundary) == best
-  expect close_calls(pieces, expected, boundary, best)
-    == plain_align.close_calls(pieces, expected, boundary, best)
+fn expect_plain_answers(passage: Passage, expected: [F64], boundary: F64) {
+  best = plain_align.best_reading(passage, expected, boundary)
+  expect best_reading(passage, expected, boundary) == best
+  expect close_calls(passage, expected, boundary, best)
+    == plain_align.close_calls(passage, expected, boundary, best)
 }
 
 test "the answers are the plain matcher's, on any pieces" (
@@ -182,9 +178,9 @@ test "the answers are the plain matcher's, wherever speech was dropped" (
   lengths: List<Tenths>,
   boundary: Tenths,
 ) {
-  var pieces = spoken.in_tenths(heard.map(each => each.0))
-  for at, (_, pause) in heard { pieces[at].pause_at_drop = pause.map(in_seconds) }
-  expect_plain_answers(pieces, lengths.map(in_seconds), in_seconds(boundary))
+  var passage = spoken.in_tenths(heard.map(each => each.0))
+  for at, (_, pause) in heard { passage.pauses_at_drops[at] = pause.map(in_seconds) }
+  expect_plain_answers(passage, lengths.map(in_seconds), in_seconds(boundary))
 }
 
 type LineCount = Int where 0 <= it <= 80
@@ -192,19 +188,19 @@ type LineCount = Int where 0 <= it <= 80
 test "the answers are the plain matcher's, on made-up sittings" (count: LineCount, seed: u32) {
   set_time_limit(120s)
   sitting = any_sitting(count, seed)
-  expect_plain_answers(sitting.pieces, sitting.expected, 0.7)
+  expect_plain_answers(sitting.passage, sitting.expected, 0.7)
 }
 
 test "a timid scout changes no answer" (count: LineCount, seed: u32, margin: Tenths) {
   set_time_limit(120s)
-  Sitting { pieces, expected } = any_sitting(count, seed)
-  speech = Speech(pieces, expected.max() else 0.0, 0.7)
+  Sitting { passage, expected } = any_sitting(count, seed)
+  speech = Speech(passage, expected.max() else 0.0, 0.7)
   bounds = speech.bounds()
   costs = Costs { speech, bounds, targets: expected.map(log_length) }
-  best = plain_align.best_reading(pieces, expected, 0.7)
+  best = plain_align.best_reading(passage, expected, 0.7)
   expect cheapest_of([costs], in_seconds(margin)).1 == best
   expect costs.close_calls(best, in_seconds(margin))
-    == plain_align.close_calls(pieces, expected, 0.7, best)
+    == plain_align.close_calls(passage, expected, 0.7, best)
 }
 
 test "the first of the cheapest guesses wins, as if each were matched alone" (
@@ -212,21 +208,21 @@ test "the first of the cheapest guesses wins, as if each were matched alone" (
   seed: u32,
 ) {
   set_time_limit(120s)
-  Sitting { pieces, expected } = any_sitting(count, seed)
+  Sitting { passage, expected } = any_sitting(count, seed)
   guesses = [0.65, 1.1, 1.1, 1.45].map(pace => expected.map(length => length * pace))
-  readings = guesses.map(guess => plain_align.best_reading(pieces, guess, 0.7))
+  readings = guesses.map(guess => plain_align.best_reading(passage, guess, 0.7))
   best = readings.find_min_by(reading => reading.cost) else panic("there are guesses")
-  expect best_of(pieces, guesses, 0.7) == (best, readings[best])
+  expect best_of(passage, guesses, 0.7) == (best, readings[best])
 }
 
 test "the cheapest guess wins even if a timid scout favors another" {
   set_time_limit(120s)
-  Sitting { pieces, expected } = any_sitting(each(14, 50), each(0..30))
+  Sitting { passage, expected } = any_sitting(each(14, 50), each(0..30))
   guesses = [0.98, 1.0, 1.02].map(pace => expected.map(length => length * pace))
-  speech = Speech(pieces, guesses[2].max() else 0.0, 0.7)
+  speech = Speech(passage, guesses[2].max() else 0.0, 0.7)
   bounds = speech.bounds()
   rivals = speech.rivals(bounds, guesses)
-  readings = guesses.map(guess => plain_align.best_reading(pieces, guess, 0.7))
+  readings = guesses.map(guess => plain_align.best_reading(passage, guess, 0.7))
   best = readings.find_min_by(reading => reading.cost) else panic("there are guesses")
   expect cheapest_of(rivals, 0.5) == (best, readings[best])
 }
@@ -241,17 +237,17 @@ test "the sweep's shortcut gives exactly the misfit" (seed: u32) {
 
 test "the answers are the plain matcher's when every piece and line is alike" {
   (piece_count, line_count) = each((40, 40), (60, 20), (20, 60))
-  expect_plain_answers(timings("1 _1 ".repeat(piece_count)), List.filled(line_count, 1.0), 0.6)
+  expect_plain_answers(passage_of("1 _1 ".repeat(piece_count)), List.filled(line_count, 1.0), 0.6)
 }
 
 // A wrong bound or cost seldom changes an answer, so these tests look at every state.
 fn with_whole_table(sitting: Sitting, check: fn(Costs, [plain_align.Cell])) {
-  Sitting { pieces, expected } = sitting
-  speech = Speech(pieces, expected.max() else 0.0, 0.7)
+  Sitting { passage, expected } = sitting
+  speech = Speech(passage, expected.max() else 0.0, 0.7)
   bounds = speech.bounds()
   check(
     Costs { speech, bounds, targets: expected.map(log_length) },
-    plain_align.whole_table(pieces, expected, 0.7),
+    plain_align.whole_table(passage, expected, 0.7),
   )
 }
 
@@ -271,7 +267,7 @@ test "no bound is above the real cost of reaching its state" (count: LineCount, 
 }
 
 test "nor is one on any pieces" (heard: List<(Tenths, Tenths, Bool)>, lengths: List<Tenths>) {
-  sitting = Sitting { pieces: spoken.in_tenths(heard), expected: lengths.map(in_seconds) }
+  sitting = Sitting { passage: spoken.in_tenths(heard), expected: lengths.map(in_seconds) }
   with_whole_table(sitting, expect_low_bounds)
 }
 
@@ -279,13 +275,13 @@ test "nor is one on any pieces" (heard: List<(Tenths, Tenths, Bool)>, lengths: L
 test "costs are ordinary numbers, even for the shortest and longest pauses and lines" {
   (short, long) = (1.0 / 768_000.0, 1.0e9)
   (length, pause) = (each(short, 1.0, long), each(0.02, 1.0, long))
-  pieces = List.filled_by(5, at => {
-    from = F64(at) * (length + pause)
-    Timing { start: from, end: from + length, is_marked: at == 3 }
-  })
+  var passage = spoken.passage()
+  for at in 0..5 {
+    spoken.add(edit passage, if at == 0 { 0.0 } else { pause }, length, at == 3)
+  }
 
   line_length = each(0.001, 1.0e16)
-  speech = Speech(pieces, line_length, each(0.012, long))
+  speech = Speech(passage, line_length, each(0.012, long))
   costs = speech.cuts
     + speech.endings.map(ending => ending.pause_cost)
     + speech.discards.filter_map(discard => discard?.cost)
@@ -296,8 +292,8 @@ test "costs are ordinary numbers, even for the shortest and longest pauses and l
 
 // If no real costs were ordinary, those claims would say nothing.
 test "made-up sittings are all that the claims suppose" {
-  Sitting { pieces, expected } = any_sitting(each(1, 12), each(0..10))
-  speech = Speech(pieces, expected.max() else 0.0, 0.7)
+  Sitting { passage, expected } = any_sitting(each(1, 12), each(0..10))
+  speech = Speech(passage, expected.max() else 0.0, 0.7)
   bounds = speech.bounds()
   costs = Costs { speech, bounds, targets: expected.map(log_length) }
   claim costs.is_ordinary()
@@ -348,5 +344,5 @@ test "with a limit, a sweep is exact for each state of a cheap reading, and neve
 test "the answers are the plain matcher's for hundreds of lines, where most of the table is dropped" {
   set_time_limit(120s)
   sitting = any_sitting(300, each(0..6))
-  expect_plain_answers(sitting.pieces, sitting.expected, 0.7)
+  expect_plain_answers(sitting.passage, sitting.expected, 0.7)
 }

@@ -3,9 +3,11 @@
 //
 // The matcher leans toward leaving out a stretch's last lines, as if the speaker had stopped early.
 // That suits a pin on the first wrong clip of a shifted run, since it spares the clips before.
-import ./align { Reading, Span, Take, Timing }
+import ./align { Reading, Take }
 import ./fixes { Fix }
 import ./matching { Match }
+import ./passages { Passage, Span }
+import ./pieces { Piece }
 
 pub type Choice = open | no_clip | pinned(Span)
 
@@ -21,26 +23,26 @@ pub data Correction {
 pub fn apply(
   applied: [Fix],
   edit matched: Match,
-  pieces: [Timing],
+  passage: Passage,
   line_count: Size,
 ) -> Correction {
   proved require fixes.agree(applied)
   proved require every fix in applied {
-    fix.fits(line_count, pieces.size)
-      and every at, piece in pieces { not (piece.is_marked and fix.pins(at)) }
+    fix.fits(line_count, passage.size())
+      and every at in 0..passage.size() { not (passage.ends_bad_take(at) and fix.pins(at)) }
   }
 
-  claim align.are_in_order(matched.reading.takes, pieces.size, line_count)
-  claim align.are_unmarked(matched.reading.takes, pieces)
+  claim align.are_in_order(matched.reading.takes, passage.size(), line_count)
+  claim align.avoid_bad_ends(matched.reading.takes, passage)
   claim result.applied == applied
   claim every fix in applied { fix.is_obeyed_by(matched.reading.takes) }
 
   choices = choices_of(applied, line_count)
-  is_dropped = find_dropped(applied, pieces)
+  is_dropped = find_dropped(applied, passage)
   var reading = Reading { cost: matched.reading.cost }, close_calls = Set<Size>()
   var open = List<Size>(), from: Size = 0
   for line, choice in choices {
-    invariant from <= pieces.size
+    invariant from <= passage.size()
       and align.are_in_order(reading.takes, from, open.first() else line)
     invariant are_rising(open) and every each in open { each < line and choices[each] is :open }
     invariant every at, later in choices {
@@ -54,14 +56,14 @@ pub fn apply(
     }
 
     invariant every kept in reading.takes {
-      choices[kept.line] is not :no_clip and is_clean(kept.span, pieces, is_dropped)
+      choices[kept.line] is not :no_clip and is_clean(kept.span, passage, is_dropped)
     }
 
     match choice {
       :open => open.push(line)
       :no_clip => {}
       :pinned(span) => {
-        stretch = Stretch(replace(edit open, []), from, span.first, pieces, is_dropped)
+        stretch = Stretch(replace(edit open, []), from, span.first, passage, is_dropped)
         stretch.add_match(matched, edit reading, edit close_calls)
         reading.takes.push(Take { line, span })
         from = span.end
@@ -69,13 +71,13 @@ pub fn apply(
     }
   }
 
-  last = Stretch(open, from, pieces.size, pieces, is_dropped)
+  last = Stretch(open, from, passage.size(), passage, is_dropped)
   last.add_match(matched, edit reading, edit close_calls)
   prove every kept in reading.takes {
-    kept.span.first < kept.span.end and is_clean(kept.span, pieces, is_dropped)
+    kept.span.first < kept.span.end and is_clean(kept.span, passage, is_dropped)
   }
 
-  proof drops_are_obeyed(applied, reading.takes, pieces, is_dropped, line_count)
+  proof drops_are_obeyed(applied, reading.takes, passage, is_dropped, line_count)
   unfixed = Map.of(matched.reading.takes, kept => (kept.line, kept.span))
   moved = reading.takes.filter(kept => unfixed.get(kept.line) != kept.span)
   changed = Set.of(moved.map(kept => kept.line))
@@ -98,9 +100,11 @@ spec fn are_rising(numbers: [Size]) -> Bool {
 }
 
 // None of its pieces is marked or dropped.
-spec fn is_clean(span: Span, pieces: [Timing], is_dropped: [Bool]) -> Bool {
-  every at, piece in pieces {
-    if span.first <= at < span.end { not piece.is_marked and is_dropped.get(at) == false }
+spec fn is_clean(span: Span, passage: Passage, is_dropped: [Bool]) -> Bool {
+  every at in 0..passage.size() {
+    if span.first <= at < span.end {
+      not passage.ends_bad_take(at) and is_dropped.get(at) == false
+    }
   }
 }
 
@@ -128,20 +132,20 @@ fn choices_of(applied: [Fix], line_count: Size) -> List<Choice> {
   choices
 }
 
-spec fn has_drops(is_dropped: [Bool], applied: [Fix], pieces: [Timing]) -> Bool {
-  is_dropped.size == pieces.size and every at, piece in pieces {
+spec fn has_drops(is_dropped: [Bool], applied: [Fix], passage: Passage) -> Bool {
+  is_dropped.size == passage.size() and every at in 0..passage.size() {
     is_picked = any fix in applied { fix is :drop(span) and span.first <= at < span.end }
-    is_dropped[at] == (is_picked and not piece.is_marked)
+    is_dropped[at] == (is_picked and not passage.ends_bad_take(at))
   }
 }
 
-fn find_dropped(applied: [Fix], pieces: [Timing]) -> List<Bool> {
-  claim has_drops(result, applied, pieces)
+fn find_dropped(applied: [Fix], passage: Passage) -> List<Bool> {
+  claim has_drops(result, applied, passage)
 
-  var is_dropped = List.filled(pieces.size, false)
+  var is_dropped = List.filled(passage.size(), false)
   for fix in applied {
     :drop(span) = fix else continue
-    for at in span.first..span.end { is_dropped[at] = not pieces[at].is_marked }
+    for at in span.first..span.end { is_dropped[at] = not passage.ends_bad_take(at) }
   }
 
   is_dropped
@@ -150,16 +154,16 @@ fn find_dropped(applied: [Fix], pieces: [Timing]) -> List<Bool> {
 proof fn drops_are_obeyed(
   applied: [Fix],
   takes: [Take],
-  pieces: [Timing],
+  passage: Passage,
   is_dropped: [Bool],
   line_count: Size,
 ) {
-  require every fix in applied { fix.fits(line_count, pieces.size) }
+  require every fix in applied { fix.fits(line_count, passage.size()) }
   require every kept in takes {
-    kept.span.first < kept.span.end and is_clean(kept.span, pieces, is_dropped)
+    kept.span.first < kept.span.end and is_clean(kept.span, passage, is_dropped)
   }
 
-  require has_drops(is_dropped, applied, pieces)
+  require has_drops(is_dropped, applied, passage)
   claim every fix in applied {
     if fix is :drop(_) { fix.is_obeyed_by(takes) }
   }
@@ -168,7 +172,7 @@ proof fn drops_are_obeyed(
     every kept in takes {
       if fix is :drop(span) and kept.span.overlaps(span) {
         at = max(span.first, kept.span.first)
-        pieces[at].is_marked and is_dropped[at]
+        passage.ends_bad_take(at) and is_dropped[at]
       }
     }
   }
@@ -176,17 +180,17 @@ proof fn drops_are_obeyed(
 
 type Stretch {
   lines: List<Size>,
-  pieces: List<Timing>,
+  passage: Passage,
   places: List<Size>,  // where each of those pieces is in the whole sitting
 }
-  claim are_rising(@lines) and are_rising(@places) and @pieces.size == @places.size
+  claim are_rising(@lines) and are_rising(@places) and @passage.size() == @places.size
   claim every at in 1..@places.size {
-    @pieces[at].follows_drop() or @places[at - 1] + 1 == @places[at]
+    @passage.follows_drop(at) or @places[at - 1] + 1 == @places[at]
   }
 
 // The sitting's piece at this place is in the stretch, and isn't marked.
 spec fn Stretch.can_use(self, place: Int) -> Bool {
-  any at in 0..@places.size { @places[at] == place and not @pieces[at].is_marked }
+  any at in 0..@places.size { @places[at] == place and not @passage.ends_bad_take(at) }
 }
 
 // Has what's left of the sitting's pieces `from..to`.
@@ -194,54 +198,58 @@ fn Stretch.new(
   take lines: List<Size>,
   from: Size,
   to: Size,
-  sitting: [Timing],
+  sitting: Passage,
   is_dropped: [Bool],
 ) -> Stretch {
-  proved require are_rising(lines)
+  proved require are_rising(lines), to <= sitting.size()
   claim result.lines == lines
   claim every index, place in result.places {
     from <= place < to
       and not is_dropped[place]
-      and result.pieces[index].is_marked == sitting[place].is_marked
+      and result.passage.ends_bad_take(index) == sitting.ends_bad_take(place)
   }
 
-  var pieces = List<Timing>(), places = List<Size>()
+  var kept = List<Piece>(), pauses_at_drops = List<F64?>(), places = List<Size>()
   for at in from..to {
     if is_dropped[at] { continue }
-    pause_at_drop: F64? = if places.last() is some(last) and last + 1 < at {
-      longest_pause(sitting[last..at + 1])
+    pause: F64? = if places.last() is some(last) and last + 1 < at {
+      longest_pause(sitting, Span { first: last, end: at + 1 })
     } else {
       none
     }
 
-    pieces.push(Timing { ..sitting[at], pause_at_drop })
+    kept.push(sitting.pieces[at])
+    pauses_at_drops.push(pause)
     places.push(at)
   }
 
-  Stretch { lines, pieces, places }
+  stops_in_bad_take =
+    sitting.stops_in_bad_take and places.last() is some(last) and last + 1 == sitting.size()
+  passage = Passage { pieces: kept, rate: sitting.rate, pauses_at_drops, stops_in_bad_take }
+  Stretch { lines, passage, places }
 }
 
-fn longest_pause(pieces: [Timing]) -> F64 {
+fn longest_pause(passage: Passage, span: Span) -> F64 {
   var longest = 0.0
-  for at in 1..pieces.size { longest = max(longest, align.pause_before(pieces, at)) }
+  for at in span.first + 1..span.end { longest = max(longest, passage.pause_before(at)) }
   longest
 }
 
 fn Stretch.add_match(self, unfixed: Match, edit reading: Reading, edit close_calls: Set<Size>) {
-  if @pieces.is_empty() { return }
+  if @places.is_empty() { return }
 
   expected = @lines.map(line => unfixed.expected[line])
-  found = matching.match_stretch(@pieces, expected, unfixed.boundary)
+  found = matching.match_stretch(@passage, expected, unfixed.boundary)
   Reading { takes, discards, extras, .. } = found.reading
   reading.takes += @takes_in_sitting(takes)
   reading.discards += discards.map(span => @in_sitting(span))
   reading.extras += extras.map(span => @in_sitting(span))
-  for line in found.close_calls(@pieces) { close_calls.add(@lines[line]) }
+  for line in found.close_calls(@passage) { close_calls.add(@lines[line]) }
 }
 
 fn Stretch.takes_in_sitting(self, takes: [Take]) -> List<Take> {
-  proved require align.are_in_order(takes, @pieces.size, @lines.size)
-  proved require align.are_unmarked(takes, @pieces) and align.are_unbroken(takes, @pieces)
+  proved require align.are_in_order(takes, @passage.size(), @lines.size)
+  proved require align.avoid_bad_ends(takes, @passage) and align.are_unbroken(takes, @passage)
   claim every index in 1..result.size { result[index].follows(result[index - 1]) }
   claim every kept in result {
     @lines.has(kept.line)

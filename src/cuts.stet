@@ -1,6 +1,7 @@
 // Turns takes into stretches of samples.
-import ./align { Span, Take }
+import ./align { Take }
 import ./audio { Rate, samples_in }
+import ./passages { Span }
 import ./pieces { Piece }
 import ./runs { Sound }
 

@@ -1,8 +1,9 @@
 // Finds the reasons that someone should listen to a clip.
-import ./align { Span }
+import ./align
 import ./audio { samples_in, seconds_in }
 import ./clicks
 import ./cuts { Clip }
+import ./passages { Span }
 import ./pieces { Rest }
 import ./runs { min_quiet_length }
 import ./session { Session }
@@ -36,7 +37,7 @@ table outlasts_pin(doubt: Doubt) -> Bool {
 
 // Returns the doubts about each clip, the most serious first.
 pub fn find(split: Session) -> List<List<Doubt>> {
-  close_calls = split.correction?.close_calls else split.matched.close_calls(split.timings)
+  close_calls = split.correction?.close_calls else split.matched.close_calls(split.passage)
   List.filled_by(
     split.clips.size,
     index => Doubt.all.filter(doubt => applies(doubt, split, index, close_calls)),
@@ -49,7 +50,7 @@ pub fn swept_up(split: Session) -> List<Span> {
   var spans = List<Span>()
   for Span { first, end } in split.matched.reading.discards {
     for at in reverse first + 1..end {
-      if align.pause_before(split.timings, at) >= split.matched.boundary {
+      if split.passage.pause_before(at) >= split.matched.boundary {
         spans.push(Span { first, end: at })
         break
       }
@@ -64,7 +65,7 @@ fn applies(doubt: Doubt, split: Session, index: Size, close_calls: Set<Size>) ->
   if split.is_pinned(clip.line) and not outlasts_pin(doubt) { return false }
 
   span = split.matched.reading.takes[index].span
-  length = span.seconds(split.timings)
+  length = split.passage.length_of(span)
   expected = split.matched.expected[clip.line]
   match doubt {
     :changed => split.correction is some(made) and made.changed.has(clip.line)
@@ -84,8 +85,8 @@ fn applies(doubt: Doubt, split: Session, index: Size, close_calls: Set<Size>) ->
 
 // The bad take may have run across dropped speech.
 fn is_near_discard(split: Session, span: Span) -> Bool {
-  for next in span.end..split.timings.size {
-    if align.pause_before(split.timings, next) >= split.matched.boundary { break }
+  for next in span.end..split.passage.size() {
+    if split.passage.pause_before(next) >= split.matched.boundary { break }
     if not split.is_dropped(next) {
       return split.matched.reading.discards.any(discard => discard.first == next)
     }
@@ -129,7 +130,7 @@ fn rest_after(clip: Clip, split: Session) -> Rest {
 
 // A word that starts in the echo of a double click is part of its sound, and is left out with it.
 fn follows_echo(split: Session, index: Size) -> Bool {
-  start = split.timings[split.matched.reading.takes[index].span.first].start
+  start = split.passage.start_of(split.matched.reading.takes[index].span.first)
   first = split.sounds.partition_point(sound => sound.start < split.clips[index].start)
   for at, sound in reverse split.sounds[..first] {
     if start - seconds_in(sound.end, split.settings.rate) >= split.matched.boundary { break }
@@ -143,8 +144,8 @@ fn follows_echo(split: Session, index: Size) -> Bool {
 
 // Speech may pass through zero just as the recording ends, so it needn't touch the end exactly.
 fn is_cut_off(split: Session, span: Span) -> Bool {
-  before = split.timings[span.first].start
-  after = seconds_in(split.sample_count, split.settings.rate) - split.timings[span.end - 1].end
+  before = split.passage.start_of(span.first)
+  after = seconds_in(split.sample_count, split.settings.rate) - split.passage.end_of(span.end - 1)
   min(before, after) < min_quiet_length.float_seconds()
 }
 

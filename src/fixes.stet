@@ -4,8 +4,9 @@
 //   south: none
 //   drop 5 to 6
 import unicode
-import ./align { Span, Take }
+import ./align { Take }
 import ./audio { Rate }
+import ./passages { Span }
 import ./pieces { Piece, are_sorted }
 import ./ranges { Range }
 import ./script { Line }

@@ -1,7 +1,8 @@
 // Matches pieces to lines for a speaker whose habits aren't known. It guesses how fast they talk
 // and how long they wait between lines, finds the best reading, and then improves the guess from
 // that reading.
-import ./align { Reading, Span, Take, Timing }
+import ./align { Reading, Take }
+import ./passages { Passage, Span }
 import ./script { Line }
 
 // These stand in where a session gives nothing to measure.
@@ -31,89 +32,86 @@ pub data Match {
   boundary: F64,        // the pause that's as likely within a line as between two, in seconds
 }
 
-// The takes follow the script, don't overlap, have no marked piece and run across no drop.
-pub spec fn Match.is_usable(self, pieces: [Timing], line_count: Int) -> Bool {
-  align.are_in_order(@reading.takes, pieces.size, line_count)
-    and align.are_unmarked(@reading.takes, pieces)
-    and align.are_unbroken(@reading.takes, pieces)
+// The takes follow the script, don't overlap, have no end of a bad take and run across no drop.
+pub spec fn Match.is_usable(self, passage: Passage, line_count: Int) -> Bool {
+  align.are_in_order(@reading.takes, passage.size(), line_count)
+    and align.avoid_bad_ends(@reading.takes, passage)
+    and align.are_unbroken(@reading.takes, passage)
 }
 
-pub fn Match.close_calls(self, pieces: [Timing]) -> Set<Size> {
-  align.close_calls(pieces, @expected, @boundary, @reading)
+pub fn Match.close_calls(self, passage: Passage) -> Set<Size> {
+  align.close_calls(passage, @expected, @boundary, @reading)
 }
 
-pub fn match_lines(pieces: [Timing], lines: [Line]) -> Match {
-  claim result.is_usable(pieces, lines.size)
+pub fn match_lines(passage: Passage, lines: [Line]) -> Match {
+  claim result.is_usable(passage, lines.size)
 
-  var found = match_speaker(pieces, lines)
-  found.spare_short_lines(pieces, lines.size)
+  var found = match_speaker(passage, lines)
+  found.spare_short_lines(passage, lines.size)
   found
 }
 
-// Returns the pieces of the part that the user chose, and their match. If the part stops in the
-// middle of a bad take, its last piece is marked, to stand for the rest of that take.
-pub fn match_part(sitting: [Timing], part: Span, lines: [Line]) -> (List<Timing>, Match) {
-  require part.first <= part.end <= sitting.size
-  claim result.0.size == part.end - part.first and result.1.is_usable(result.0, lines.size)
-  claim every at, piece in result.0 {
-    if sitting[part.first + at].is_marked { piece.is_marked }
-  }
+// Returns the pieces of the part that the user chose, and their match.
+pub fn match_part(sitting: Passage, part: Span, lines: [Line]) -> (Passage, Match) {
+  require part.first <= part.end <= sitting.size()
+  claim result.0.pieces == sitting.pieces[part.first..part.end]
+    and result.1.is_usable(result.0, lines.size)
 
-  var pieces = copy sitting[part.first..part.end]
-  var found = match_lines(pieces, lines)
-  if edit pieces.last() is some(last)
+  var passage = Passage(sitting.pieces[part.first..part.end], sitting.rate)
+  var found = match_lines(passage, lines)
+  if passage.pieces.last() is some(last)
       and not last.is_marked
       and runs_on_to_marker(sitting, part.end, found.boundary) {
-    last.is_marked = true
-    found = match_lines(pieces, lines)
+    passage.stops_in_bad_take = true
+    found = match_lines(passage, lines)
   }
 
-  (pieces, found)
+  (passage, found)
 }
 
 // Whether the speech before `next` goes on to a double click, with no gap between lines on the way.
-fn runs_on_to_marker(pieces: [Timing], next: Size, boundary: F64) -> Bool {
-  for at in next..pieces.size {
-    if align.pause_before(pieces, at) >= boundary { break }
-    if pieces[at].is_marked { return true }
+fn runs_on_to_marker(passage: Passage, next: Size, boundary: F64) -> Bool {
+  for at in next..passage.size() {
+    if passage.pause_before(at) >= boundary { break }
+    if passage.ends_bad_take(at) { return true }
   }
 
   false
 }
 
 // Matches a stretch of the part, where the speaker's habits are already known from the whole.
-pub fn match_stretch(pieces: [Timing], expected: List<F64>, boundary: F64) -> Match {
-  claim result.is_usable(pieces, expected.size)
+pub fn match_stretch(passage: Passage, expected: List<F64>, boundary: F64) -> Match {
+  claim result.is_usable(passage, expected.size)
 
-  (_, reading) = align.best_of(pieces, [expected], boundary)
+  (_, reading) = align.best_of(passage, [expected], boundary)
   var found = Match { reading, expected, boundary }
-  found.spare_short_lines(pieces, expected.size)
+  found.spare_short_lines(passage, expected.size)
   found
 }
 
-fn match_speaker(pieces: [Timing], lines: [Line]) -> Match {
-  claim result.is_usable(pieces, lines.size)
+fn match_speaker(passage: Passage, lines: [Line]) -> Match {
+  claim result.is_usable(passage, lines.size)
 
-  gap = first_gap(pieces, lines.size)
-  if min(pieces.size, lines.size) < min_takes_to_measure {
-    return best_match([usual_pace], gap, pieces, lines)
+  gap = first_gap(passage, lines.size)
+  if min(passage.size(), lines.size) < min_takes_to_measure {
+    return best_match([usual_pace], gap, passage, lines)
   }
 
-  var best = best_match(first_paces, gap, pieces, lines)
+  var best = best_match(first_paces, gap, passage, lines)
   var tried: Speaker? = none
   for _ in 0..refinements {
-    speaker = measure(best.reading.takes, pieces, lines) else break
+    speaker = measure(best.reading.takes, passage, lines) else break
     if speaker == tried { break }  // The match would be the same.
     tried = speaker
-    best = best_match([speaker.pace], speaker.gap, pieces, lines)
+    best = best_match([speaker.pace], speaker.gap, passage, lines)
   }
 
   best
 }
 
 // Returns the match at whichever of these paces fits best.
-fn best_match(paces: [F64], gap: F64, pieces: [Timing], lines: [Line]) -> Match {
-  claim result.is_usable(pieces, lines.size)
+fn best_match(paces: [F64], gap: F64, passage: Passage, lines: [Line]) -> Match {
+  claim result.is_usable(passage, lines.size)
 
   guesses = paces.map(pace => lines.map(line => match line.length {
     :given(length) => length.float_seconds()
@@ -121,21 +119,21 @@ fn best_match(paces: [F64], gap: F64, pieces: [Timing], lines: [Line]) -> Match 
   }))
 
   boundary = gap * boundary_share
-  (best, reading) = align.best_of(pieces, guesses, boundary)
+  (best, reading) = align.best_of(passage, guesses, boundary)
   Match { reading, expected: guesses[best], boundary }
 }
 
 // A quick word may fit its line so badly that it's cheaper to discard it with the bad take after
 // it. This gives it back. The reading keeps the cheapest one's cost, so each such line is a close
 // call.
-fn Match.spare_short_lines(edit self, pieces: [Timing], line_count: Size) {
-  proved require @is_usable(pieces, line_count)
-  claim @is_usable(pieces, line_count)
+fn Match.spare_short_lines(edit self, passage: Passage, line_count: Size) {
+  proved require @is_usable(passage, line_count)
+  claim @is_usable(passage, line_count)
 
-  swept = @swept_spans(pieces)
+  swept = @swept_spans(passage)
   var index: Size = 0  // of the first take that isn't of an earlier line
   for line in 0..line_count {
-    invariant @is_usable(pieces, line_count) and index <= @reading.takes.size
+    invariant @is_usable(passage, line_count) and index <= @reading.takes.size
     invariant if index > 0 { @reading.takes[index - 1].line < line }
     invariant if index < @reading.takes.size { line <= @reading.takes[index].line }
 
@@ -145,9 +143,9 @@ fn Match.spare_short_lines(edit self, pieces: [Timing], line_count: Size) {
       index += 1
     } else if expected <= max_short_line {
       from = if index == 0 { 0 } else { @reading.takes[index - 1].span.end }
-      to = next?.span.first else pieces.size
+      to = next?.span.first else passage.size()
       in_place = swept.filter(each => from <= each.first and each.end <= to)
-      span = likeliest_take(in_place, expected, pieces) else continue
+      span = likeliest_take(in_place, expected, passage) else continue
       @reading.takes.insert(index, Take { line, span })
       @stop_discarding(span)
       index += 1
@@ -155,29 +153,29 @@ fn Match.spare_short_lines(edit self, pieces: [Timing], line_count: Size) {
   }
 }
 
-spec fn can_be_kept(span: Span, pieces: [Timing]) -> Bool {
-  span.first < span.end <= pieces.size and every at in span.first..span.end {
-    not pieces[at].is_marked and (at == span.first or not pieces[at].follows_drop())
+spec fn can_be_kept(span: Span, passage: Passage) -> Bool {
+  span.first < span.end <= passage.size() and every at in span.first..span.end {
+    not passage.ends_bad_take(at) and (at == span.first or not passage.follows_drop(at))
   }
 }
 
 // Divides each discard at the pauses that look like gaps between lines, and leaves out its last
 // span, which is marked. The rest are divided at drops too.
-fn Match.swept_spans(self, pieces: [Timing]) -> List<Span> {
-  claim every span in result { can_be_kept(span, pieces) }
+fn Match.swept_spans(self, passage: Passage) -> List<Span> {
+  claim every span in result { can_be_kept(span, passage) }
 
   var spans = List<Span>()
   for discard in @reading.discards {
     var first = discard.first, end = discard.first, before_last_gap = spans.size
-    while not pieces[end].is_marked {
-      invariant first <= end and every at in first..end { not pieces[at].is_marked }
-      invariant every at, piece in pieces {
-        if first < at <= end { not piece.follows_drop() }
+    while not passage.ends_bad_take(end) {
+      invariant first <= end and every at in first..end { not passage.ends_bad_take(at) }
+      invariant every at in 0..passage.size() {
+        if first < at <= end { not passage.follows_drop(at) }
       }
 
       end += 1
-      is_gap = align.pause_before(pieces, end) >= @boundary
-      if is_gap or pieces[end].follows_drop() {
+      is_gap = passage.pause_before(end) >= @boundary
+      if is_gap or passage.follows_drop(end) {
         spans.push(Span { first, end })
         first = end
       }
@@ -193,8 +191,8 @@ fn Match.swept_spans(self, pieces: [Timing]) -> List<Span> {
 
 // The earliest span is the least likely to be part of the bad take. But one that's much too long
 // is more likely a remark, or another take of the line before.
-fn likeliest_take(spans: [Span], expected: F64, pieces: [Timing]) -> Span? {
-  spans.first_where(span => not align.is_too_long(span.seconds(pieces), expected))
+fn likeliest_take(spans: [Span], expected: F64, passage: Passage) -> Span? {
+  spans.first_where(span => not align.is_too_long(passage.length_of(span), expected))
     else spans.first()
 }
 
@@ -210,10 +208,10 @@ fn Match.stop_discarding(edit self, span: Span) {
 }
 
 // Supposes that the longest pauses are the gaps between lines.
-fn first_gap(pieces: [Timing], line_count: Size) -> F64 {
+fn first_gap(passage: Passage, line_count: Size) -> F64 {
   var pauses = List<F64>()
-  for at in 1..pieces.size {
-    if not pieces[at - 1].is_marked { pauses.push(align.pause_before(pieces, at)) }
+  for at in 1..passage.size() {
+    if not passage.ends_bad_take(at - 1) { pauses.push(passage.pause_before(at)) }
   }
 
   pauses.sort_by(pause => -pause)
@@ -221,16 +219,16 @@ fn first_gap(pieces: [Timing], line_count: Size) -> F64 {
 }
 
 // Returns none if there are too few takes.
-fn measure(takes: [Take], pieces: [Timing], lines: [Line]) -> Speaker? {
+fn measure(takes: [Take], passage: Passage, lines: [Line]) -> Speaker? {
   if takes.size < min_takes_to_measure { return none }
 
   var paces = List<F64>(), gaps = List<F64>()
   for Take { line, span } in takes {
     if lines[line].length is :estimated(length) {
-      paces.push(span.seconds(pieces) / length.float_seconds())
+      paces.push(passage.length_of(span) / length.float_seconds())
     }
 
-    if span.end < pieces.size { gaps.push(align.pause_before(pieces, span.end)) }
+    if span.end < passage.size() { gaps.push(passage.pause_before(span.end)) }
   }
 
   // A take whose length is given says nothing about the pace.

@@ -13,9 +13,9 @@ data Habits {
 data Session {
   habits: Habits,
   rng: random.Rng,
-  now: F64 = 0.0,
+  wait: F64 = 0.0,  // in seconds, on top of the next pause
   lines: List<Line> = [],
-  pieces: List<Timing> = [],
+  passage: Passage = spoken.passage(),
   takes: List<Take> = [],
   discards: List<Span> = [],
 }
@@ -48,8 +48,8 @@ fn Session.add_line(edit self) {
     count = 1 + @rng.below(parts.size)
     bad = @say(parts[..count])
     @discards.push(bad)
-    @pieces[bad.end - 1].is_marked = true
-    @now += 1.0
+    @passage.pieces[bad.end - 1].is_marked = true
+    @wait = 1.0
   }
 
   span = @say(parts)
@@ -57,15 +57,13 @@ fn Session.add_line(edit self) {
 }
 
 fn Session.say(edit self, parts: [F64]) -> Span {
-  first = @pieces.size
+  first = @passage.size()
   for index, part in parts {
     pause = if index == 0 { @around(@habits.gap, 0.25) } else { @around(0.4 * @habits.pace, 0.3) }
-    start = @now + pause
-    @now = start + part * @habits.pace
-    @pieces.push(Timing { start, end: @now, is_marked: false })
+    spoken.add(edit @passage, replace(edit @wait, 0.0) + pause, part * @habits.pace)
   }
 
-  Span { first, end: @pieces.size }
+  Span { first, end: @passage.size() }
 }
 
 fn Session.around(edit self, typical: F64, spread: F64) -> F64 {
@@ -89,11 +87,11 @@ const speakers = [
 test "at least 95 in 100 lines get exactly the right take, and each wrong one is a close call" {
   set_time_limit(120s)
   session = record(100, each(speakers), each(0..3))
-  found = match_lines(session.pieces, session.lines)
+  found = match_lines(session.passage, session.lines)
   right = found.reading.takes.size - session.wrong_takes(found).size
   expect right * 100 >= session.takes.size * 95
 
-  close_calls = found.close_calls(session.pieces)
+  close_calls = found.close_calls(session.passage)
   expect session.wrong_takes(found).all(kept => close_calls.has(kept.line))
 }
 
@@ -101,7 +99,7 @@ test "a length that the script gives isn't scaled by the speaker's pace" {
   var session = record(20, Habits { pace: 1.5 }, 1)
   session.lines[3].length = :given(2s)
   session.lines[4].length = :estimated(2s)
-  found = match_lines(session.pieces, session.lines)
+  found = match_lines(session.passage, session.lines)
   expect found.expected[3] == 2.0
   expect 2.7 < found.expected[4] < 3.3
 }
@@ -114,11 +112,12 @@ test "fewer than five takes with estimated lengths never set the pace" (
 ) {
   var session = record(8, Habits { pace: 1.4 }, seed)
   for Take { line, span } in session.takes[count..] {
-    ms = (span.seconds(session.pieces) * 1000.0).to_int() else panic("a line takes a few seconds")
+    ms = (session.passage.length_of(span) * 1000.0).to_int()
+      else panic("a line takes a few seconds")
     session.lines[line].length = :given(Duration.from_ms(ms))
   }
 
-  found = match_lines(session.pieces, session.lines)
+  found = match_lines(session.passage, session.lines)
   expect session.lines[0].length is :estimated(length)
     and found.expected[0] == length.float_seconds()
 }
@@ -135,7 +134,7 @@ fn Match.outline(self) -> List<(Int, Int, Int)> {
 // Matches these takes, and then a marked one and its retake, with a gap before each.
 fn match_before_retake(said: [Duration], short_lines: List<Duration>) -> Match {
   takes = said.map(length => (2s, length, false)) + [(2s, 300ms, true), (2s, 5s, false)]
-  match_lines(spoken.pieces(takes), lines_of(short_lines + [5s]))
+  match_lines(spoken.passage(takes), lines_of(short_lines + [5s]))
 }
 
 test "two quick lines in a row each keep their own take" {
@@ -161,39 +160,50 @@ test "a short line that's drawn out keeps its take too" {
 
 test "a quick line's take stops at a drop, and a drop isn't a gap" {
   pause = each(2s, 300ms)
-  var pieces =
-    spoken.pieces([(2s, 60ms, false), (2s, 60ms, false), (pause, 300ms, true), (2s, 5s, false)])
-  pieces[1].pause_at_drop = 0.3
+  var passage =
+    spoken.passage([(2s, 60ms, false), (2s, 60ms, false), (pause, 300ms, true), (2s, 5s, false)])
+  passage.pauses_at_drops[1] = 0.3
   reading = Reading { cost: 0.0, discards: [Span { first: 0, end: 3 }] }
   var found = Match { reading, expected: [1.0], boundary: 1.0 }
-  found.spare_short_lines(pieces, 1)
+  found.spare_short_lines(passage, 1)
   expect found.outline() == if pause == 2s { [(0, 0, 1)] } else { [] }
 }
 
 type ShortMs = Int where 60 <= it <= 1_000
 type FullGapMs = Int where 900 <= it <= 3_000
 
+// Returns whether the word got a take of its own.
+fn expect_word_not_discarded(expected: Duration, said: Duration, gap: Duration) -> Bool {
+  passage = spoken.passage([
+    (1.2s, 4s, false),
+    (1.2s, said, false),
+    (gap, 500ms, true),
+    (1.2s, 3s, false),
+    (1.2s, 2s, false),
+  ])
+
+  found = match_lines(passage, lines_of([4s, expected, 3s, 2s]))
+  (_, cheapest) = align.best_of(passage, [found.expected], found.boundary)
+  if cheapest.takes[0].span.end == 2 {
+    // The word was taken for the end of the line before, so it wasn't discarded.
+    expect found.reading == cheapest
+    return false
+  }
+
+  expect found.outline() == [(0, 0, 1), (1, 1, 2), (2, 3, 4), (3, 4, 5)]
+  true
+}
+
 test "however quick a short line is, a full gap saves it from the bad take after it" (
   expected_ms: ShortMs,
   said_ms: ShortMs,
   gap_ms: FullGapMs,
 ) {
-  pieces = spoken.pieces([
-    (1.2s, 4s, false),
-    (1.2s, 1ms * said_ms, false),
-    (1ms * gap_ms, 500ms, true),
-    (1.2s, 3s, false),
-    (1.2s, 2s, false),
-  ])
+  _ = expect_word_not_discarded(1ms * expected_ms, 1ms * said_ms, 1ms * gap_ms)
+}
 
-  found = match_lines(pieces, lines_of([4s, 1ms * expected_ms, 3s, 2s]))
-  (_, cheapest) = align.best_of(pieces, [found.expected], found.boundary)
-  if cheapest.takes[0].span.end == 2 {
-    // The word was taken for the end of the line before, so it wasn't discarded.
-    expect found.reading == cheapest
-  } else {
-    expect found.outline() == [(0, 0, 1), (1, 1, 2), (2, 3, 4), (3, 4, 5)]
-  }
+test "a very quick word before a long gap can be taken for the end of the line before" {
+  expect not expect_word_not_discarded(1s, 60ms, 3s)
 }
 
 table Utterance | said: Duration | expected: Duration {
@@ -210,34 +220,34 @@ test "no short line goes without while speech in its place is discarded from acr
   said: Utterances,
   wanted: Script,
 ) {
-  pieces = spoken.pieces(
+  passage = spoken.passage(
     said.map(((is_gap, what, is_marked)) => (if is_gap { 2s } else { 300ms }, what.said, is_marked))
   )
 
-  found = match_lines(pieces, lines_of(wanted.map(what => what.expected)))
+  found = match_lines(passage, lines_of(wanted.map(what => what.expected)))
   Reading { takes, discards, extras, .. } = found.reading
   for line, what in wanted {
     if what.expected > 1s or takes.any(kept => kept.line == line) { continue }
     from = takes.last_where(kept => kept.line < line)?.span.end else 0
-    to = takes.first_where(kept => kept.line > line)?.span.first else pieces.size
+    to = takes.first_where(kept => kept.line > line)?.span.first else passage.size()
     for at in from + 1..to {
       is_in_discard = discards.any(span => span.first < at < span.end)
-      expect not is_in_discard or align.pause_before(pieces, at) < found.boundary
+      expect not is_in_discard or passage.pause_before(at) < found.boundary
     }
   }
 
   // No other line pays for that, and a take that may have been marked is a close call.
-  (_, cheapest) = align.best_of(pieces, [found.expected], found.boundary)
-  close_calls = found.close_calls(pieces)
+  (_, cheapest) = align.best_of(passage, [found.expected], found.boundary)
+  close_calls = found.close_calls(passage)
   expect cheapest.takes.all(kept => takes.has(kept))
   for kept in takes.filter(kept => not cheapest.takes.has(kept)) {
     expect wanted[kept.line].expected <= 1s and close_calls.has(kept.line)
-    expect align.pause_before(pieces, kept.span.end) >= found.boundary
+    expect passage.pause_before(kept.span.end) >= found.boundary
   }
 
   spans = takes.map(kept => kept.span) + discards + extras
-  for at, piece in pieces {
+  for at in 0..passage.size() {
     expect spans.count(span => span.first <= at < span.end) == 1
-    expect piece.is_marked == discards.any(span => span.end == at + 1)
+    expect passage.ends_bad_take(at) == discards.any(span => span.end == at + 1)
   }
 }

@@ -1,7 +1,7 @@
 // Groups sounds into pieces of speech. A *piece* has no pause long enough to separate two lines,
 // so it's used or left out as a whole. Breaths and ticks that stand alone belong to no piece, so
 // that they don't make one long gap look like two short pauses.
-import ./align { Timing }
+import ./align
 import ./audio { Rate, seconds_in, time_range }
 import ./clicks { Role }
 import ./runs { Level, Sound }
@@ -27,10 +27,6 @@ pub data Piece {
 
 pub fn Piece.times(self, rate: Rate) -> Text {
   time_range(seconds_in(@start, rate), seconds_in(@end, rate))
-}
-
-pub fn Piece.timing(self, rate: Rate) -> Timing {
-  Timing { start: seconds_in(@start, rate), end: seconds_in(@end, rate), is_marked: @is_marked }
 }
 
 // It starts with its first sound, and ends with its last.

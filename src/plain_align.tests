@@ -1,6 +1,7 @@
 // The plain matcher, which fills in the whole table of pieces and lines. align.stet explains its
 // terms, and has to give exactly the same answers, down to how a tie is broken.
-import ./align { Reading, Span, Take, Timing, pause_before }
+import ./align { Reading, Take }
+import ./passages { Passage, Span }
 
 const leave_script_cost = 4.5
 const stop_early_cost = 2.5
@@ -34,15 +35,15 @@ type Costs {
 
 // `expected` has each line's length in seconds. A pause of `boundary` seconds is as likely to be
 // within a line as between two.
-pub fn best_reading(pieces: [Timing], expected: [F64], boundary: F64) -> Reading {
-  costs = Costs(pieces, expected, boundary)
+pub fn best_reading(passage: Passage, expected: [F64], boundary: F64) -> Reading {
+  costs = Costs(passage, expected, boundary)
   costs.cheapest_reading(costs.to_finish())
 }
 
 // Returns the lines that get another take, or none, in some reading that's nearly as good as
 // `best`.
-pub fn close_calls(pieces: [Timing], expected: [F64], boundary: F64, best: Reading) -> Set<Size> {
-  costs = Costs(pieces, expected, boundary)
+pub fn close_calls(passage: Passage, expected: [F64], boundary: F64, best: Reading) -> Set<Size> {
+  costs = Costs(passage, expected, boundary)
   chosen = Map.of(best.takes, kept => (kept.line, kept.span))
   var lines = Set<Size>()
   costs.each_move_within(best.cost + close_call_cost, (from, move) => {
@@ -61,12 +62,12 @@ pub fn close_calls(pieces: [Timing], expected: [F64], boundary: F64, best: Readi
 // The least that it costs to get to a state from the start, and to finish from it.
 pub data Cell { piece: Size, line: Size, is_off_script: Bool, to_reach: F64, to_finish: F64 }
 
-pub fn whole_table(pieces: [Timing], expected: [F64], boundary: F64) -> List<Cell> {
-  costs = Costs(pieces, expected, boundary)
+pub fn whole_table(passage: Passage, expected: [F64], boundary: F64) -> List<Cell> {
+  costs = Costs(passage, expected, boundary)
   to_finish = costs.to_finish()
   var cells = List<Cell>(), to_reach = List.filled(costs.state_count(), F64.infinity())
   to_reach[0] = 0.0
-  for piece in 0..=pieces.size {
+  for piece in 0..=passage.size() {
     for line in 0..=expected.size {
       for is_off_script in [false, true] {
         from = State { piece, line, is_off_script }
@@ -90,11 +91,11 @@ pub fn whole_table(pieces: [Timing], expected: [F64], boundary: F64) -> List<Cel
   cells
 }
 
-fn Costs.new(pieces: [Timing], expected: [F64], boundary: F64) -> Costs {
-  var cuts = List.filled(pieces.size + 1, 0.0), joins = List.filled(pieces.size + 1, 0.0)
-  for at in 1..pieces.size {
-    if pieces[at - 1].is_marked { continue }
-    gap_odds = (pause_before(pieces, at) / boundary).pow(pause_weight)
+fn Costs.new(passage: Passage, expected: [F64], boundary: F64) -> Costs {
+  var cuts = List.filled(passage.size() + 1, 0.0), joins = List.filled(passage.size() + 1, 0.0)
+  for at in 1..passage.size() {
+    if passage.ends_bad_take(at - 1) { continue }
+    gap_odds = (passage.pause_before(at) / boundary).pow(pause_weight)
     cuts[at] = (1.0 + 1.0 / gap_odds).ln()
     joins[at] = (1.0 + gap_odds).ln()
   }
@@ -104,27 +105,28 @@ fn Costs.new(pieces: [Timing], expected: [F64], boundary: F64) -> Costs {
     longest = max(longest, (length + length_padding) * max_stretch)
   }
 
-  discards = find_discards(pieces, cuts, joins)
-  for at, piece in pieces {
-    if piece.follows_drop() { cuts[at] = 0.0 }
+  discards = find_discards(passage, cuts, joins)
+  for at in 0..passage.size() {
+    if passage.follows_drop(at) { cuts[at] = 0.0 }
   }
 
-  endings = List.filled_by(pieces.size, first => endings_from(first, pieces, cuts, joins, longest))
+  endings =
+    List.filled_by(passage.size(), first => endings_from(first, passage, cuts, joins, longest))
   Costs { targets: expected.map(log_length), cuts, endings, discards }
 }
 
 fn endings_from(
   first: Size,
-  pieces: [Timing],
+  passage: Passage,
   cuts: [F64],
   joins: [F64],
   longest: F64,
 ) -> List<Ending> {
   var endings = List<Ending>(), join_cost = 0.0
-  for last in first..pieces.size {
-    length = pieces[last].end - pieces[first].start
-    if pieces[last].is_marked or (last > first and length > longest) { break }
-    if last > first and pieces[last].follows_drop() { break }
+  for last in first..passage.size() {
+    length = passage.end_of(last) - passage.start_of(first)
+    if passage.ends_bad_take(last) or (last > first and length > longest) { break }
+    if last > first and passage.follows_drop(last) { break }
     end = last + 1
     endings.push(Ending { end, log_length: log_length(length), pause_cost: join_cost + cuts[end] })
     join_cost += joins[end]
@@ -133,18 +135,18 @@ fn endings_from(
   endings
 }
 
-fn find_discards(pieces: [Timing], cuts: [F64], joins: [F64]) -> List<Discard?> {
-  var discards: List<Discard?> = List.filled(pieces.size, none)
+fn find_discards(passage: Passage, cuts: [F64], joins: [F64]) -> List<Discard?> {
+  var discards: List<Discard?> = List.filled(passage.size(), none)
   var next_end: Size? = none, join_cost = 0.0
-  for at, piece in reverse pieces {
-    if piece.is_marked {
+  for at in reverse 0..passage.size() {
+    if passage.ends_bad_take(at) {
       next_end = at + 1
       join_cost = 0.0
     }
 
     // The take before has already paid for this cut. Paying twice leans toward discarding more,
     // since half of a bad take is the worst thing that a clip can hold.
-    cut = if piece.follows_drop() { cuts[at] + cuts[at] } else { cuts[at] }
+    cut = if passage.follows_drop(at) { cuts[at] + cuts[at] } else { cuts[at] }
     discards[at] = next_end.map(end => Discard { end, cost: join_cost + cut })
     join_cost += min(joins[at], max_cost_of_pause_in_discard)
   }

@@ -1,7 +1,8 @@
 // Reads a range of times, such as "2.10 to 4.4", and finds the pieces of speech that it picks.
 import unicode
-import ./align { Span }
+import ./align
 import ./audio { Rate }
+import ./passages { Span }
 import ./pieces { Piece, are_sorted }
 
 // Times are counted in *ticks*, since floats would misjudge one that's exactly on a limit. Every

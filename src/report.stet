@@ -1,8 +1,9 @@
 // Words the list of doubtful matches for a screen reader. The totals come first, each item is one
 // line that begins with what it's about, and there are no columns, symbols or abbreviations.
 import printf
-import ./align { Span, Timing }
+import ./align
 import ./doubts { Doubt }
+import ./passages { Passage, Span }
 import ./script { Line }
 import ./session { Session }
 
@@ -58,7 +59,8 @@ fn other_items(split: Session) -> List<Text> {
     items.push("{extra_item(split, span)} It was discarded with the take after it.")
   }
 
-  items + split.sticking_out.map(sticking_out_item)
+  left_out = Passage(split.sticking_out, split.settings.rate)
+  items + List.filled_by(left_out.size(), at => left_out_item(left_out, at))
 }
 
 // Returns the parts of each span that are left between its dropped pieces.
@@ -78,7 +80,7 @@ fn without_drops(spans: [Span], split: Session) -> List<Span> {
 
 // The usual cause of a session that matches badly is a quiet level that doesn't suit the room.
 fn level_advice(split: Session) -> Str? {
-  piece_count = split.timings.size + split.sticking_out.size
+  piece_count = split.passage.size() + split.sticking_out.size
   if piece_count == 0 {
     return "No speech was found. If the recording is soft, lower the quiet level."
   }
@@ -136,12 +138,12 @@ fn missing_item(lines: [Line]) -> Text {
 fn doubtful_item(split: Session, index: Size, found: [Doubt]) -> Text {
   kept = split.matched.reading.takes[index]
   line = split.lines[kept.line]
-  start = spoken_time(split.timings[kept.span.first].start)
+  start = spoken_time(split.passage.start_of(kept.span.first))
   "Check {label(line)}, at {start}. {found.map(doubt => doubt.sentence).join(" ")} {quote(line)}"
 }
 
 fn extra_item(split: Session, span: Span) -> Text {
-  start = spoken_time(split.timings[span.first].start)
+  start = spoken_time(split.passage.start_of(span.first))
   previous = split.matched.reading.takes.last_where(kept => kept.span.end <= span.first)
   place = if previous is some(kept) {
     "after {split.lines[kept.line].name}"
@@ -149,12 +151,13 @@ fn extra_item(split: Session, span: Span) -> Text {
     "before any clip"
   }
 
-  "Unused sound at {start}, {place}. It lasts {span.seconds(split.timings).to_fixed(1)} seconds."
+  "Unused sound at {start}, {place}. It lasts {split.passage.length_of(span).to_fixed(1)} seconds."
 }
 
-fn sticking_out_item(piece: Timing) -> Text {
-  "Speech at {spoken_time(piece.start)} was left out, since it runs outside the part."
-    + " It lasts {(piece.end - piece.start).to_fixed(1)} seconds."
+fn left_out_item(left_out: Passage, at: Size) -> Text {
+  length = left_out.length_of(Span { first: at, end: at + 1 })
+  "Speech at {spoken_time(left_out.start_of(at))} was left out, since it runs outside the part."
+    + " It lasts {length.to_fixed(1)} seconds."
 }
 
 fn label(line: Line) -> Text { "{line.name}, script line {line.number}" }

@@ -1,11 +1,12 @@
 // Takes a scanned recording and its script through each stage, from sounds to clips.
-import ./align { Span, Take, Timing }
+import ./align { Take }
 import ./audio { Rate }
 import ./clicks { Role }
 import ./correcting { Correction }
 import ./cuts { Clip, is_in_quiet }
 import ./fixes
 import ./matching { Match }
+import ./passages { Passage, Span }
 import ./pieces as pieces { Piece }
 import ./plain_scan
 import ./ranges { Range }
@@ -23,8 +24,8 @@ pub type Session {
   pub readonly held: ProofOnly<List<Piece>>,  // those in the part, which spans and fixes refer to
   pub readonly pieces: List<Piece>,           // in the whole recording
   pub readonly in_part: Span,                 // of those pieces
-  pub readonly timings: List<Timing>,         // for each piece in the part
-  pub readonly sticking_out: List<Timing>,    // pieces that were likely meant to be in the part
+  pub readonly passage: Passage,              // the pieces in the part
+  pub readonly sticking_out: List<Piece>,     // pieces that were likely meant to be in the part
   pub readonly matched: Match,
   pub readonly correction: Correction?,  // if there's a file of fixes
   pub readonly clips: List<Clip>,        // for each take
@@ -169,19 +170,19 @@ pub fn split(
   proof pieces.share_no_sound(heard, sounds.size)
   Span { first, end } = part.held(heard, rate)
   held = heard[first..end]
-  sitting = heard.map(piece => piece.timing(rate))
+  sitting = Passage(heard, rate)
 
-  var (timings, matched) = matching.match_part(sitting, Span { first, end }, lines)
+  var (passage, matched) = matching.match_part(sitting, Span { first, end }, lines)
   var correction: Correction? = none
   if fixes_text is some(text) {
     applied = fixes.parse(text, lines, held, part.left_out(heard, rate), rate)
 
     // If the last piece is pinned, it was at most judged to be in a bad take, and so is rescued.
-    if applied.any(fix => fix is :pin(kept) and kept.span.end == timings.size) {
-      timings[timings.size - 1].is_marked = false
+    if applied.any(fix => fix is :pin(kept) and kept.span.end == passage.size()) {
+      passage.stops_in_bad_take = false
     }
 
-    correction = correcting.apply(applied, edit matched, timings, lines.size)
+    correction = correcting.apply(applied, edit matched, passage, lines.size)
   }
 
   clips = cuts.place(matched.reading.takes, held, sounds, sample_count, rate)
@@ -195,12 +196,10 @@ pub fn split(
     settings,
     roles,
     held: proof_only(held),
-    sticking_out: heard
-      .filter(piece => part.nearly_holds(piece, rate))
-      .map(piece => piece.timing(rate)),
+    sticking_out: heard.filter(piece => part.nearly_holds(piece, rate)),
     pieces: heard,
     in_part: Span { first, end },
-    timings,
+    passage,
     matched,
     correction,
     clips,

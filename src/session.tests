@@ -1,6 +1,5 @@
 // These tests draw rooms and ways of clicking, and look at what the user would get.
 import random
-import ./audio { seconds_in }
 import ./doubts
 import ./mix { Layer, voice }
 import ./room { Room }
@@ -193,15 +192,15 @@ test "in any room, speech alone is never taken for a click" (place: Room, said: 
 type Consonants = List<(Bool, GapMs, SyllableMs)> where it.size <= 8
 
 test "however soft clicks fall among syllables, each syllable is still heard" (said: Consonants) {
-  var events = List<Event>(), starts = List<F64>()
+  var events = List<Event>(), starts = List<Size>()
   for (has_consonant, gap, ms) in said {
     if has_consonant { events.push(:soft_click) }
     events.push(:quiet(1ms * gap))
-    starts.push(seconds_in(sketch.scan(events).sample_count, sketch.rate))
+    starts.push(sketch.scan(events).sample_count)
     events += [:speech(1ms * ms), :quiet(1ms * gap), :soft_click, :quiet(1ms * gap)]
   }
 
-  heard = trial.split(sketch.scan(events), two_lines).timings
+  heard = trial.split(sketch.scan(events), two_lines).pieces
   expect starts.all(start => heard.any(piece => piece.start <= start < piece.end))
 }
 

@@ -1,18 +1,19 @@
 // Words takes.txt, which says what became of each piece in a form that can be passed back as
 // fixes.
-import ./align { Span, Timing }
+import ./align
 import ./audio { time_range }
+import ./passages { Passage, Span }
 import ./session { Session }
 
 pub fn text(split: Session) -> Text {
   reading = split.matched.reading
-  var is_discarded = List.filled(split.timings.size, false)
+  var is_discarded = List.filled(split.passage.size(), false)
   for span in reading.discards { is_discarded[span.first..span.end].fill(true) }
 
   var out = "", at: Size = 0, next_take = 0
-  while at < split.timings.size {
+  while at < split.passage.size() {
     if reading.takes.get(next_take) is some(kept) and kept.span.first == at {
-      out.add(clip_rows(split.lines[kept.line].name, split.timings[at..kept.span.end]))
+      out.add(clip_rows(split.lines[kept.line].name, kept.span, split.passage))
       at = kept.span.end
       next_take += 1
     } else {
@@ -24,7 +25,7 @@ pub fn text(split: Session) -> Text {
         "# Unused"
       }
 
-      out.add(piece_row(label, split.timings[at]))
+      out.add(piece_row(label, at, split.passage))
       at += 1
     }
   }
@@ -37,10 +38,19 @@ pub fn text(split: Session) -> Text {
   out
 }
 
-fn clip_rows(name: Str, pieces: [Timing]) -> Text {
-  row = "{name}: {time_range(pieces[0].start, pieces[pieces.size - 1].end)}\n"
-  if pieces.size == 1 { return row }
-  row + pieces.map(piece => piece_row("# Piece", piece)).join("")
+fn clip_rows(name: Str, span: Span, passage: Passage) -> Text {
+  var rows = row("{name}:", span, passage)
+  if span.end - span.first > 1 {
+    for at in span.first..span.end { rows.add(piece_row("# Piece", at, passage)) }
+  }
+
+  rows
 }
 
-fn piece_row(label: Str, piece: Timing) -> Text { "{label} {time_range(piece.start, piece.end)}\n" }
+fn piece_row(label: Str, at: Size, passage: Passage) -> Text {
+  row(label, Span { first: at, end: at + 1 }, passage)
+}
+
+fn row(label: Str, span: Span, passage: Passage) -> Text {
+  "{label} {time_range(passage.start_of(span.first), passage.end_of(span.end - 1))}\n"
+}
