@@ -14,7 +14,7 @@ pub type Choice = open | no_clip | pinned(Span)
 pub data Correction {
   applied: List<Fix>,
   choices: List<Choice>,   // for each line
-  is_dropped: List<Bool>,  // for each piece. A marked one never is.
+  is_dropped: List<Bool>,  // for each piece. The end of a bad take never is.
   close_calls: Set<Size>,  // the open lines that some other reading of their stretch suits
   changed: Set<Size>,      // the lines that have a take which they wouldn't get with no fixes
 }
@@ -29,13 +29,20 @@ pub fn apply(
   proved require fixes.agree(applied)
   proved require every fix in applied {
     fix.fits(line_count, passage.size())
-      and every at in 0..passage.size() { not (passage.ends_bad_take(at) and fix.pins(at)) }
+      and every at, piece in passage.pieces { not (piece.is_marked and fix.pins(at)) }
   }
 
   claim align.are_in_order(matched.reading.takes, passage.size(), line_count)
-  claim align.avoid_bad_ends(matched.reading.takes, passage)
   claim result.applied == applied
   claim every fix in applied { fix.is_obeyed_by(matched.reading.takes) }
+
+  // No take has a marked piece, and only a pin rescues one that's judged to be in a bad take.
+  claim every kept in matched.reading.takes {
+    every at in kept.span.first..kept.span.end {
+      not passage.pieces[at].is_marked
+        and (not passage.ends_bad_take(at) or applied.has(:pin(kept)))
+    }
+  }
 
   choices = choices_of(applied, line_count)
   is_dropped = find_dropped(applied, passage)
@@ -56,7 +63,8 @@ pub fn apply(
     }
 
     invariant every kept in reading.takes {
-      choices[kept.line] is not :no_clip and is_clean(kept.span, passage, is_dropped)
+      choices[kept.line] is not :no_clip
+        and (applied.has(:pin(kept)) or is_clean(kept.span, passage, is_dropped))
     }
 
     match choice {
@@ -74,7 +82,8 @@ pub fn apply(
   last = Stretch(open, from, passage.size(), passage, is_dropped)
   last.add_match(matched, edit reading, edit close_calls)
   prove every kept in reading.takes {
-    kept.span.first < kept.span.end and is_clean(kept.span, passage, is_dropped)
+    kept.span.first < kept.span.end
+      and (applied.has(:pin(kept)) or is_clean(kept.span, passage, is_dropped))
   }
 
   proof drops_are_obeyed(applied, reading.takes, passage, is_dropped, line_count)
@@ -99,7 +108,7 @@ spec fn are_rising(numbers: [Size]) -> Bool {
   }
 }
 
-// None of its pieces is marked or dropped.
+// None of its pieces ends a bad take, or is dropped.
 spec fn is_clean(span: Span, passage: Passage, is_dropped: [Bool]) -> Bool {
   every at in 0..passage.size() {
     if span.first <= at < span.end {
@@ -158,9 +167,11 @@ proof fn drops_are_obeyed(
   is_dropped: [Bool],
   line_count: Size,
 ) {
+  require fixes.agree(applied)
   require every fix in applied { fix.fits(line_count, passage.size()) }
   require every kept in takes {
-    kept.span.first < kept.span.end and is_clean(kept.span, passage, is_dropped)
+    kept.span.first < kept.span.end
+      and (applied.has(:pin(kept)) or is_clean(kept.span, passage, is_dropped))
   }
 
   require has_drops(is_dropped, applied, passage)

@@ -13,9 +13,6 @@ const max_bare_click = 80ms  // This leaves no room for a word.
 // A soft piece that's shorter than this may be a rustle, and no take.
 const max_rustle_length = 300ms
 
-// Speech that's closer than this to a take may be part of it.
-const max_pause_in_take = 1s
-
 pub table Doubt   | sentence: Str {
   changed         | "A fix changed it."
   possible_marker | "There is a click in it or just after it, so you may have meant to discard it."
@@ -37,7 +34,7 @@ table outlasts_pin(doubt: Doubt) -> Bool {
 
 // Returns the doubts about each clip, the most serious first.
 pub fn find(split: Session) -> List<List<Doubt>> {
-  close_calls = split.correction?.close_calls else split.matched.close_calls(split.passage)
+  close_calls = split.correction?.close_calls else split.matched.close_calls(split.part.passage)
   List.filled_by(
     split.clips.size,
     index => Doubt.all.filter(doubt => applies(doubt, split, index, close_calls)),
@@ -50,7 +47,7 @@ pub fn swept_up(split: Session) -> List<Span> {
   var spans = List<Span>()
   for Span { first, end } in split.matched.reading.discards {
     for at in reverse first + 1..end {
-      if split.passage.pause_before(at) >= split.matched.boundary {
+      if split.part.passage.pause_before(at) >= split.matched.boundary {
         spans.push(Span { first, end: at })
         break
       }
@@ -65,7 +62,7 @@ fn applies(doubt: Doubt, split: Session, index: Size, close_calls: Set<Size>) ->
   if split.is_pinned(clip.line) and not outlasts_pin(doubt) { return false }
 
   span = split.matched.reading.takes[index].span
-  length = split.passage.length_of(span)
+  length = split.part.passage.length_of(span)
   expected = split.matched.expected[clip.line]
   match doubt {
     :changed => split.correction is some(made) and made.changed.has(clip.line)
@@ -79,14 +76,14 @@ fn applies(doubt: Doubt, split: Session, index: Size, close_calls: Set<Size>) ->
     :close_call => close_calls.has(clip.line)
     :cut_off => is_cut_off(split, span)
     :lost_whisper => rest_after(clip, split).opens_with_whisper()
-    :near_outside => is_near_outside(split, span)
+    :near_outside => split.part.is_near_outside(span)
   }
 }
 
 // The bad take may have run across dropped speech.
 fn is_near_discard(split: Session, span: Span) -> Bool {
-  for next in span.end..split.passage.size() {
-    if split.passage.pause_before(next) >= split.matched.boundary { break }
+  for next in span.end..split.part.passage.size() {
+    if split.part.passage.pause_before(next) >= split.matched.boundary { break }
     if not split.is_dropped(next) {
       return split.matched.reading.discards.any(discard => discard.first == next)
     }
@@ -97,7 +94,7 @@ fn is_near_discard(split: Session, span: Span) -> Bool {
 
 fn has_suspect_click(split: Session, index: Size) -> Bool {
   clip = split.clips[index]
-  next_piece = split.piece_after(split.matched.reading.takes[index].span)
+  next_piece = split.part.piece_after(split.matched.reading.takes[index].span)
   for at in split.sounds.partition_point(sound => sound.start < clip.start)..split.sounds.size {
     if next_piece is some(next) and split.sounds[at].start > next.start { break }
     if split.roles[at] is :stray_click | :voice_or_click { return true }
@@ -111,7 +108,7 @@ fn has_suspect_click(split: Session, index: Size) -> Bool {
 
 // If the next piece is only a rustle, its double click was meant for this take.
 fn is_before_marked_rustle(split: Session, span: Span) -> Bool {
-  next = split.piece_after(span) else return false
+  next = split.part.piece_after(span) else return false
   next.is_marked
     and next.end - next.start < split.settings.samples_in(max_rustle_length)
     and clicks.starting_in(split.sounds, next.start, next.end)
@@ -130,7 +127,7 @@ fn rest_after(clip: Clip, split: Session) -> Rest {
 
 // A word that starts in the echo of a double click is part of its sound, and is left out with it.
 fn follows_echo(split: Session, index: Size) -> Bool {
-  start = split.passage.start_of(split.matched.reading.takes[index].span.first)
+  start = split.part.passage.start_of(split.matched.reading.takes[index].span.first)
   first = split.sounds.partition_point(sound => sound.start < split.clips[index].start)
   for at, sound in reverse split.sounds[..first] {
     if start - seconds_in(sound.end, split.settings.rate) >= split.matched.boundary { break }
@@ -144,16 +141,8 @@ fn follows_echo(split: Session, index: Size) -> Bool {
 
 // Speech may pass through zero just as the recording ends, so it needn't touch the end exactly.
 fn is_cut_off(split: Session, span: Span) -> Bool {
-  before = split.passage.start_of(span.first)
-  after = seconds_in(split.sample_count, split.settings.rate) - split.passage.end_of(span.end - 1)
+  before = split.part.passage.start_of(span.first)
+  after =
+    seconds_in(split.sample_count, split.settings.rate) - split.part.passage.end_of(span.end - 1)
   min(before, after) < min_quiet_length.float_seconds()
-}
-
-// The part's edge may have divided the take at a pause.
-fn is_near_outside(split: Session, span: Span) -> Bool {
-  Span { first, end } = split.in_part
-  own = split.pieces[first + span.first..first + span.end]
-  pause = split.settings.samples_in(max_pause_in_take)
-  (split.pieces[..first].last() is some(before) and own[0].start - before.end < pause)
-    or (split.pieces.get(end) is some(after) and after.start - own[own.size - 1].end < pause)
 }

@@ -6,6 +6,7 @@
 import unicode
 import ./align { Take }
 import ./audio { Rate }
+import ./parts { Part }
 import ./passages { Span }
 import ./pieces { Piece, are_sorted }
 import ./ranges { Range }
@@ -92,12 +93,12 @@ pub fn Error.message(self, rate: Rate) -> Text {
 }
 
 // Returns a fix for each row of the text, or fails at the first row that's at fault. The fixes
-// refer to `pieces`, which are those in the part, and `outside` has the recording's others.
-pub fn parse(text: Str, lines: [Line], pieces: [Piece], outside: [Piece], rate: Rate) -> List<Fix> {
-  proved require are_sorted(pieces)
+// can only pick the part's pieces.
+pub fn parse(text: Str, lines: [Line], part: Part) -> List<Fix> {
+  proved require are_sorted(part.pieces())
   claim if succeeds { result.size == script.rows(text).size }
   claim if succeeds {
-    agree(result) and every fix in result { fix.is_possible(lines.size, pieces) }
+    agree(result) and every fix in result { fix.is_possible(lines.size, part.pieces()) }
   }
 
   var names = Map<Text, Size>()
@@ -111,9 +112,10 @@ pub fn parse(text: Str, lines: [Line], pieces: [Piece], outside: [Piece], rate: 
   var found = List<Fix>()
   for row in rows {
     // The fixes so far can all be obeyed together.
-    invariant agree(found) and every earlier in found { earlier.is_possible(lines.size, pieces) }
+    invariant agree(found)
+      and every earlier in found { earlier.is_possible(lines.size, part.pieces()) }
 
-    fix = parse_fix(row.text, names, pieces, outside, rate) catch problem {
+    fix = parse_fix(row.text, names, part) catch problem {
       fail Error { number: row.number, problem }
     }
 
@@ -121,63 +123,62 @@ pub fn parse(text: Str, lines: [Line], pieces: [Piece], outside: [Piece], rate: 
       fail Error { number: row.number, problem: :clash(clash, rows[at].number) }
     }
 
-    proof still_agree(found, fix, lines.size, pieces.size)
+    proof still_agree(found, fix, lines.size, part.pieces().size)
     found.push(fix)
   }
 
   found
 }
 
-fn parse_fix(
-  row: Str,
-  names: Map<Text, Size>,
-  pieces: [Piece],
-  outside: [Piece],
-  rate: Rate,
-) -> Fix {
-  proved require are_sorted(pieces)
+fn parse_fix(row: Str, names: Map<Text, Size>, part: Part) -> Fix {
+  proved require are_sorted(part.pieces())
   claim if succeeds {
     every line_count: Int {
-      if every _, line in names { line < line_count } { result.is_possible(line_count, pieces) }
+      if every _, line in names { line < line_count } {
+        result.is_possible(line_count, part.pieces())
+      }
     }
   }
 
   (name, some(rest)) = row.cut(':') else {
     if unicode.words(row) is not ["drop", ..] { fail Problem.no_form }
-    return :drop(picked(range_in(row.trim_prefix("drop"), rate), pieces, rate))
+    return :drop(picked(range_in(row.trim_prefix("drop"), part), part))
   }
 
   line = names.get(unicode.name_key(name)) else fail Problem.unknown_name(unicode.trim(name))
   if unicode.trim(rest) == "none" { return :no_clip(line) }
 
-  :pin(Take { line, span: pinned(range_in(rest, rate), pieces, outside, rate) })
+  :pin(Take { line, span: pinned(range_in(rest, part), part) })
 }
 
-fn range_in(text: Str, rate: Rate) -> Range { ranges.parse(text, rate) else fail Problem.no_form }
+fn range_in(text: Str, part: Part) -> Range {
+  ranges.parse(text, part.passage.rate) else fail Problem.no_form
+}
 
-fn pinned(range: Range, pieces: [Piece], outside: [Piece], rate: Rate) -> Span {
-  proved require are_sorted(pieces)
+fn pinned(range: Range, part: Part) -> Span {
+  proved require are_sorted(part.pieces())
 
   // The pin gets every piece of the recording whose middle is in its range, and no other.
-  claim fails or every at, piece in pieces {
+  claim fails or every at, piece in part.pieces() {
     (result.first <= at < result.end) == range.has_middle_of(piece.start, piece.end)
   }
 
-  claim fails or every piece in outside { not range.has_middle_of(piece.start, piece.end) }
+  claim fails
+    or every piece in part.earlier + part.later { not range.has_middle_of(piece.start, piece.end) }
 
-  span = picked(range, pieces, rate)
-  if pieces[span.first..span.end].first_where(piece => piece.is_marked) is some(piece) {
+  span = picked(range, part)
+  if part.pieces()[span.first..span.end].first_where(piece => piece.is_marked) is some(piece) {
     fail Problem.marked(piece)
   }
 
-  if outside.first_where(piece => range.picks(piece)) is some(piece) { fail Problem.outside(piece) }
+  if part.first_outside(range) is some(piece) { fail Problem.outside(piece) }
   span
 }
 
-fn picked(range: Range, pieces: [Piece], rate: Rate) -> Span {
-  proved require are_sorted(pieces)
+fn picked(range: Range, part: Part) -> Span {
+  proved require are_sorted(part.pieces())
 
-  range.pick(pieces, rate) catch problem { fail Problem.bad_range(problem) }
+  range.pick(part.pieces(), part.passage.rate) catch problem { fail Problem.bad_range(problem) }
 }
 
 // Returns the plainest reason that `fix` can't join the earlier ones, and which of them it's about.

@@ -6,7 +6,11 @@ fn fixes_in(text: Str) -> List<Fix> {
     spoken.piece(at, (2 * at + 1) * 8_000, (2 * at + 2) * 8_000, is_marked: at == 3)
   })
 
-  parse(text, script.parse("open: Open\nTür: Door\ndrop: Drop it"), pieces, [], 8_000)
+  parse(
+    text,
+    script.parse("open: Open\nTür: Door\ndrop: Drop it"),
+    Part(parts.everything, pieces, 8_000),
+  )
 }
 
 fn refusal(text: Str) -> Text? {

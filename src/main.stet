@@ -62,14 +62,16 @@ fn run(options: Options) -> u8 {
 
   // With neither --from nor --to, all of the recording's speech is matched.
   claim before saving.save(_, _, split) {
-    if options.from is none and options.to is none { split.held == split.pieces }
+    if options.from is none and options.to is none {
+      split.part.pieces() == split.part.all_pieces()
+    }
   }
 
   // No clip that's saved has a sound that reaches over 0.1 seconds outside the part they give.
   claim before saving.save(_, _, split) {
-    last parts.parse(options.from, options.to, _, options.rate) returned part
+    last parts.parse(options.from, options.to, _, options.rate) returned range
       and every sound in split.sounds {
-        if part.misses_much_of(sound.start, sound.end, options.rate) { split.leaves_out(sound) }
+        if parts.sticks_out(sound.start, sound.end, range, options.rate) { split.leaves_out(sound) }
       }
   }
 
@@ -97,11 +99,11 @@ fn run(options: Options) -> u8 {
   fixes_text: Text? = if options.fixes is some(file) { io.read_text(file.path()) } else { none }
   source = recording.open(options.recording.path())
   settings = options.settings()
-  part = parts.parse(options.from, options.to, source.sample_count(), options.rate)
+  range = parts.parse(options.from, options.to, source.sample_count(), options.rate)
   scanned = source.scan(settings)
   spec scanner = Scanner(settings)
   spec found = scanned
-  split = session.split(lines, scanned, settings, part, fixes_text)
+  split = session.split(lines, scanned, settings, range, fixes_text)
   proof split.cuts_between_sounds(scanner, found)
   proof split.counts_its_clips()
   listed = saving.save(options.folder.path(), source, split)

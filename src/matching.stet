@@ -51,34 +51,6 @@ pub fn match_lines(passage: Passage, lines: [Line]) -> Match {
   found
 }
 
-// Returns the pieces of the part that the user chose, and their match.
-pub fn match_part(sitting: Passage, part: Span, lines: [Line]) -> (Passage, Match) {
-  require part.first <= part.end <= sitting.size()
-  claim result.0.pieces == sitting.pieces[part.first..part.end]
-    and result.1.is_usable(result.0, lines.size)
-
-  var passage = Passage(sitting.pieces[part.first..part.end], sitting.rate)
-  var found = match_lines(passage, lines)
-  if passage.pieces.last() is some(last)
-      and not last.is_marked
-      and runs_on_to_marker(sitting, part.end, found.boundary) {
-    passage.stops_in_bad_take = true
-    found = match_lines(passage, lines)
-  }
-
-  (passage, found)
-}
-
-// Whether the speech before `next` goes on to a double click, with no gap between lines on the way.
-fn runs_on_to_marker(passage: Passage, next: Size, boundary: F64) -> Bool {
-  for at in next..passage.size() {
-    if passage.pause_before(at) >= boundary { break }
-    if passage.ends_bad_take(at) { return true }
-  }
-
-  false
-}
-
 // Matches a stretch of the part, where the speaker's habits are already known from the whole.
 pub fn match_stretch(passage: Passage, expected: List<F64>, boundary: F64) -> Match {
   claim result.is_usable(passage, expected.size)

@@ -4,6 +4,7 @@ import ./doubts
 import ./fixes
 import ./report
 import ./sketch { Event }
+import ./spoken { three_pieces }
 import ./takes
 import ./trial { good, good_then_bad, one_line, two_lines }
 
@@ -12,10 +13,10 @@ import ./trial { good, good_then_bad, one_line, two_lines }
 fn of_ten_seconds(from: Str?, to: Str?) -> Range { parse(from, to, 80_000, 8_000) }
 
 test "the times are written as in the fixes, and default to the recording's ends" {
-  expect of_ten_seconds(none, none) == ranges.everything
+  expect of_ten_seconds(none, none) == everything
   expect of_ten_seconds("02.50", "95") == ranges.parse("2.5 to 95", 8_000)
   expect of_ten_seconds(none, "6") == ranges.parse("0 to 6", 8_000)
-  expect of_ten_seconds("6", none).end == ranges.everything.end
+  expect of_ten_seconds("6", none).end == everything.end
 }
 
 test "a time that's badly written is blamed on its option" {
@@ -35,11 +36,33 @@ test "only a start that's given has to be before the recording's end" {
   expect of_ten_seconds(each("10", "10.000000001", "99999999999999999999999"), none) fails :past_end
   _ = of_ten_seconds("9.999999999", "99999999999999999999999")
   expect parse("0", none, 0, 8_000) fails :past_end
-  expect parse(none, none, 0, 8_000) == ranges.everything
+  expect parse(none, none, 0, 8_000) == everything
   _ = parse(none, "1", 0, 8_000)
 }
 
 // The speech that a part uses
+
+fn pieces_in(part: Str) -> List<Piece> {
+  Part(trial.range(part), three_pieces, 8_000).passage.pieces
+}
+
+expect Part(everything, three_pieces, 8_000).pieces() == three_pieces
+expect Part(everything, [], 8_000).pieces().is_empty()
+
+test "a part holds a piece that sticks out by 0.1 seconds, and no more" {
+  expect pieces_in("2.2 to 7.7") == three_pieces[1..]
+  expect pieces_in("2.2000000001 to 7.7") == three_pieces[2..]
+  expect pieces_in("2.2 to 7.6999999999") == three_pieces[1..2]
+}
+
+test "a part only holds a short piece if it has its middle" {
+  expect pieces_in(each("0.38 to 1", "0 to 0.38")) == three_pieces[..1]
+  expect pieces_in(each("0.381 to 1", "0 to 0.379")).is_empty()
+}
+
+test "a part in a pause, within a piece or after the last holds nothing" {
+  expect pieces_in(each("1 to 2", "2.5 to 3.5", "3 to 7", "8 to 9")).is_empty()
+}
 
 // Returns the list and takes.txt.
 fn split_part(events: [Event], text: Str, part: Str, fixes_text: Str? = none) -> (Text, Text) {

@@ -1,11 +1,7 @@
 import ./spoken
 import ./trial
 
-fn piece_in_ms(at: Size, start: Int, end: Int) -> Piece { spoken.piece(at, start * 8, end * 8) }
-
-const three = [piece_in_ms(0, 300, 460), piece_in_ms(1, 2_100, 4_100), piece_in_ms(2, 5_400, 7_800)]
-
-fn picked(text: Str, pieces: [Piece] = three) -> (Int, Int) {
+fn picked(text: Str, pieces: [Piece] = spoken.three_pieces) -> (Int, Int) {
   span = trial.range(text).pick(pieces, 8_000)
   (span.first, span.end)
 }
@@ -63,27 +59,4 @@ test "a piece's own times pick just it, even among the shortest and closest piec
 
   range = parse(pieces[1].times(rate), rate) else panic("expected a range")
   expect range.pick(pieces, rate) == Span { first: 1, end: 2 }
-}
-
-fn held_by(text: Str) -> List<Piece> {
-  span = trial.range(text).held(three, 8_000)
-  three[span.first..span.end]
-}
-
-expect everything.held(three, 8_000) == Span { first: 0, end: 3 }
-expect everything.held([], 8_000) == Span { first: 0, end: 0 }
-
-test "a range holds a piece that sticks out by 0.1 seconds, and no more" {
-  expect held_by("2.2 to 7.7") == three[1..]
-  expect held_by("2.2000000001 to 7.7") == three[2..]
-  expect held_by("2.2 to 7.6999999999") == three[1..2]
-}
-
-test "a range only holds a short piece if it has its middle" {
-  expect held_by(each("0.38 to 1", "0 to 0.38")) == three[..1]
-  expect held_by(each("0.381 to 1", "0 to 0.379")).is_empty()
-}
-
-test "a range in a pause, within a piece or after the last holds nothing" {
-  expect held_by(each("1 to 2", "2.5 to 3.5", "3 to 7", "8 to 9")).is_empty()
 }

@@ -59,28 +59,28 @@ fn other_items(split: Session) -> List<Text> {
     items.push("{extra_item(split, span)} It was discarded with the take after it.")
   }
 
-  left_out = Passage(split.sticking_out, split.settings.rate)
+  left_out = split.part.left_out()
   items + List.filled_by(left_out.size(), at => left_out_item(left_out, at))
 }
 
-// Returns the parts of each span that are left between its dropped pieces.
+// Returns what's left of each span between its dropped pieces.
 fn without_drops(spans: [Span], split: Session) -> List<Span> {
-  var parts = List<Span>()
+  var rest = List<Span>()
   for span in spans {
     var first = span.first
     for end in span.first..=span.end {
       if end < span.end and not split.is_dropped(end) { continue }
-      if first < end { parts.push(Span { first, end }) }
+      if first < end { rest.push(Span { first, end }) }
       first = end + 1
     }
   }
 
-  parts
+  rest
 }
 
 // The usual cause of a session that matches badly is a quiet level that doesn't suit the room.
 fn level_advice(split: Session) -> Str? {
-  piece_count = split.passage.size() + split.sticking_out.size
+  piece_count = split.part.passage.size() + split.part.left_out().size()
   if piece_count == 0 {
     return "No speech was found. If the recording is soft, lower the quiet level."
   }
@@ -138,12 +138,12 @@ fn missing_item(lines: [Line]) -> Text {
 fn doubtful_item(split: Session, index: Size, found: [Doubt]) -> Text {
   kept = split.matched.reading.takes[index]
   line = split.lines[kept.line]
-  start = spoken_time(split.passage.start_of(kept.span.first))
+  start = spoken_time(split.part.passage.start_of(kept.span.first))
   "Check {label(line)}, at {start}. {found.map(doubt => doubt.sentence).join(" ")} {quote(line)}"
 }
 
 fn extra_item(split: Session, span: Span) -> Text {
-  start = spoken_time(split.passage.start_of(span.first))
+  start = spoken_time(split.part.passage.start_of(span.first))
   previous = split.matched.reading.takes.last_where(kept => kept.span.end <= span.first)
   place = if previous is some(kept) {
     "after {split.lines[kept.line].name}"
@@ -151,7 +151,7 @@ fn extra_item(split: Session, span: Span) -> Text {
     "before any clip"
   }
 
-  "Unused sound at {start}, {place}. It lasts {split.passage.length_of(span).to_fixed(1)} seconds."
+  "Unused sound at {start}, {place}. It lasts {split.part.passage.length_of(span).to_fixed(1)} seconds."
 }
 
 fn left_out_item(left_out: Passage, at: Size) -> Text {

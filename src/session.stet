@@ -6,6 +6,7 @@ import ./correcting { Correction }
 import ./cuts { Clip, is_in_quiet }
 import ./fixes
 import ./matching { Match }
+import ./parts { Part }
 import ./passages { Passage, Span }
 import ./pieces as pieces { Piece }
 import ./plain_scan
@@ -20,12 +21,8 @@ pub type Session {
   pub readonly sounds: List<Sound>,
   pub readonly sample_count: Size,
   pub readonly settings: Settings,
-  pub readonly roles: List<Role>,             // for each sound
-  pub readonly held: ProofOnly<List<Piece>>,  // those in the part, which spans and fixes refer to
-  pub readonly pieces: List<Piece>,           // in the whole recording
-  pub readonly in_part: Span,                 // of those pieces
-  pub readonly passage: Passage,              // the pieces in the part
-  pub readonly sticking_out: List<Piece>,     // pieces that were likely meant to be in the part
+  pub readonly roles: List<Role>,  // for each sound
+  pub readonly part: Part,
   pub readonly matched: Match,
   pub readonly correction: Correction?,  // if there's a file of fixes
   pub readonly clips: List<Clip>,        // for each take
@@ -37,7 +34,9 @@ pub type Session {
 
   // Each take gets a clip that holds all of its speech, and no other.
   claim @clips.size == @matched.reading.takes.size
-  claim every index, clip in @clips { clip.is_of(@matched.reading.takes[index], @held, @sounds) }
+  claim every index, clip in @clips {
+    clip.is_of(@matched.reading.takes[index], @part.pieces(), @sounds)
+  }
 
   // Every fix is obeyed.
   claim if @correction is some(made) {
@@ -57,9 +56,6 @@ pub fn Session.is_pinned(self, line: Size) -> Bool {
 pub fn Session.is_dropped(self, piece: Size) -> Bool {
   @correction is some(made) and made.is_dropped[piece]
 }
-
-// Returns the piece that follows these pieces of the part, even if it's outside the part.
-pub fn Session.piece_after(self, span: Span) -> Piece? { @pieces.get(@in_part.first + span.end) }
 
 pub spec fn Session.has_clip(self, line: Int) -> Bool {
   any clip in @clips { clip.line == line }
@@ -83,18 +79,11 @@ spec fn is_quiet_around(cut: Int, raw: [u8], quiet_level: Level, rate: Rate) -> 
   }
 }
 
-spec fn is_in_part(piece: Piece, sounds: [Sound], part: Range, rate: Rate) -> Bool {
-  sounds.get(piece.first_sound) is some(first)
-    and sounds.get(piece.end_sound - 1) is some(last)
-    and part.has_middle_of(first.start, last.end)
-    and not part.misses_much_of(first.start, last.end, rate)
-}
-
 pub fn split(
   take lines: List<Line>,
   take scan: Scan,
   settings: Settings,
-  part: Range,
+  range: Range,
   fixes_text: Str?,
 ) -> Session {
   proved require runs.are_apart(scan.sounds, scan.sample_count, settings.rate / 50)  // 20 ms
@@ -107,20 +96,22 @@ pub fn split(
   claim if succeeds { result.roles == clicks.classify(scan, settings) }
 
   claim if succeeds {
-    result.pieces == pieces.group(scan.sounds, result.roles, settings)
+    result.part.all_pieces() == pieces.group(scan.sounds, result.roles, settings)
   }
 
   // The speech that's matched is just that in the part, which by default is all of it.
-  claim fails or every piece in result.pieces {
-    result.held.has(piece) == is_in_part(piece, result.sounds, part, settings.rate)
+  claim fails or every piece in result.part.all_pieces() {
+    result.part.pieces().has(piece) == parts.is_inside(piece, range, settings.rate)
   }
 
-  claim if succeeds and part == ranges.everything { result.held == result.pieces }
+  claim if succeeds and range == parts.everything {
+    result.part.pieces() == result.part.all_pieces()
+  }
 
   // No clip has any other piece.
-  claim fails or every piece in result.pieces {
+  claim fails or every piece in result.part.all_pieces() {
     every at, sound in result.sounds {
-      if not is_in_part(piece, result.sounds, part, settings.rate)
+      if not parts.is_inside(piece, range, settings.rate)
           and piece.first_sound <= at < piece.end_sound {
         result.leaves_out(sound)
       }
@@ -129,19 +120,18 @@ pub fn split(
 
   // Whatever the pieces are, nobody hears a sound that reaches over 0.1 seconds outside the part.
   claim fails or every sound in result.sounds {
-    if part.misses_much_of(sound.start, sound.end, settings.rate) { result.leaves_out(sound) }
+    if parts.sticks_out(sound.start, sound.end, range, settings.rate) { result.leaves_out(sound) }
   }
 
   // The fixes that are obeyed are those of the file.
   claim if succeeds and fixes_text is some(text) {
-    inside = result.held
-    outside = part.left_out(result.pieces, settings.rate)
-    result.correction is some(made)
-      and made.applied == fixes.parse(text, lines, inside, outside, settings.rate)
+    result.part.passage.rate == settings.rate
+      and result.correction is some(made)
+      and made.applied == fixes.parse(text, lines, result.part)
   }
 
   // No clip has any part of a marked piece.
-  claim fails or every piece in result.pieces {
+  claim fails or every piece in result.part.all_pieces() {
     every at, sound in result.sounds {
       if piece.is_marked and piece.first_sound <= at < piece.end_sound { result.leaves_out(sound) }
     }
@@ -168,42 +158,27 @@ pub fn split(
   heard = pieces.group(sounds, roles, settings)
   proof cuts.sounds_are_sorted(sounds, sample_count, rate / 50)
   proof pieces.share_no_sound(heard, sounds.size)
-  Span { first, end } = part.held(heard, rate)
-  held = heard[first..end]
-  sitting = Passage(heard, rate)
 
-  var (passage, matched) = matching.match_part(sitting, Span { first, end }, lines)
-  var correction: Correction? = none
+  var part = Part(range, heard, rate)
+  var matched = part.match_lines(lines), correction: Correction? = none
   if fixes_text is some(text) {
-    applied = fixes.parse(text, lines, held, part.left_out(heard, rate), rate)
-
-    // If the last piece is pinned, it was at most judged to be in a bad take, and so is rescued.
-    if applied.any(fix => fix is :pin(kept) and kept.span.end == passage.size()) {
-      passage.stops_in_bad_take = false
-    }
-
-    correction = correcting.apply(applied, edit matched, passage, lines.size)
+    applied = fixes.parse(text, lines, part)
+    correction = correcting.apply(applied, edit matched, part.passage, lines.size)
   }
 
-  clips = cuts.place(matched.reading.takes, held, sounds, sample_count, rate)
-  proof takes_are_clean(matched.reading.takes, first, heard, roles)
-  proof clips_are_in_part(clips, matched.reading.takes, held, sounds, sample_count, part, rate)
-  proof pieces.last_words_are_marked(heard, roles)
-  Session {
-    lines,
+  clips = cuts.place(matched.reading.takes, part.pieces(), sounds, sample_count, rate)
+  proof takes_are_clean(matched.reading.takes, part.earlier.size, heard, roles)
+  proof clips_are_in_part(
+    clips,
+    matched.reading.takes,
+    part.pieces(),
     sounds,
     sample_count,
-    settings,
-    roles,
-    held: proof_only(held),
-    sticking_out: heard.filter(piece => part.nearly_holds(piece, rate)),
-    pieces: heard,
-    in_part: Span { first, end },
-    passage,
-    matched,
-    correction,
-    clips,
-  }
+    range,
+    rate,
+  )
+  proof pieces.last_words_are_marked(heard, roles)
+  Session { lines, sounds, sample_count, settings, roles, part, matched, correction, clips }
 }
 
 // A run of unmarked pieces has no double click in it, and no sound of a marked piece. The takes
@@ -234,16 +209,16 @@ proof fn clips_are_in_part(
   held: [Piece],
   sounds: [Sound],
   sample_count: Size,
-  part: Range,
+  range: Range,
   rate: Rate,
 ) {
   require runs.are_apart(sounds, sample_count, rate / 50)
-  require every piece in held { is_in_part(piece, sounds, part, rate) }
+  require every piece in held { piece.fits(sounds) and parts.is_inside(piece, range, rate) }
   require clips.size == takes.size
   require every index, clip in clips { clip.is_of(takes[index], held, sounds) }
   claim every clip in clips {
     every sound in sounds {
-      if part.misses_much_of(sound.start, sound.end, rate) { clip.avoids(sound) }
+      if parts.sticks_out(sound.start, sound.end, range, rate) { clip.avoids(sound) }
     }
   }
 

@@ -200,7 +200,7 @@ test "however soft clicks fall among syllables, each syllable is still heard" (s
     events += [:speech(1ms * ms), :quiet(1ms * gap), :soft_click, :quiet(1ms * gap)]
   }
 
-  heard = trial.split(sketch.scan(events), two_lines).pieces
+  heard = trial.split(sketch.scan(events), two_lines).part.pieces()
   expect starts.all(start => heard.any(piece => piece.start <= start < piece.end))
 }
 
@@ -231,7 +231,7 @@ test "in any room, however loud and abrupt steady words are, each is speech and 
   expect found.roles.all(role => role is :voice)
   for word in words {
     middle = sketch.samples((word.from + word.to) / 2)
-    expect found.pieces.any(piece => piece.start <= middle < piece.end)
+    expect found.part.pieces().any(piece => piece.start <= middle < piece.end)
   }
 }
 
@@ -241,7 +241,7 @@ type ClickMs = Int where 2 <= it <= 200
 test "a short sound that dies away from its start is never speech" (peak: ClickLevel, ms: ClickMs) {
   count = sketch.samples(1ms * ms)
   fading = List.filled_by(count, at => F64(peak) * F64(count - at) / F64(count))
-  expect trial.split(room.dry.scan_levels(fading + mix.levels([])), one_line).pieces == []
+  expect trial.split(room.dry.scan_levels(fading + mix.levels([])), one_line).part.pieces() == []
 }
 
 test "a sound that starts abruptly is speech if it's loud enough, and stays within 3 dB for 100 ms" {

@@ -42,6 +42,13 @@ pub fn piece(sound: Size, start: Size, end: Size, is_marked: Bool = false) -> Pi
   Piece { first_sound: sound, end_sound: sound + 1, start, end, is_marked }
 }
 
+// At 8 kHz, these are from 0.3 to 0.46 seconds, 2.1 to 4.1 and 5.4 to 7.8.
+pub const three_pieces = [
+  piece(0, 2_400, 3_680),
+  piece(1, 16_800, 32_800),
+  piece(2, 43_200, 62_400),
+]
+
 pub fn take_of(line: Size, first: Size, end: Size) -> Take {
   Take { line, span: Span { first, end } }
 }

@@ -7,13 +7,13 @@ import ./session { Session }
 
 pub fn text(split: Session) -> Text {
   reading = split.matched.reading
-  var is_discarded = List.filled(split.passage.size(), false)
+  var is_discarded = List.filled(split.part.passage.size(), false)
   for span in reading.discards { is_discarded[span.first..span.end].fill(true) }
 
   var out = "", at: Size = 0, next_take = 0
-  while at < split.passage.size() {
+  while at < split.part.passage.size() {
     if reading.takes.get(next_take) is some(kept) and kept.span.first == at {
-      out.add(clip_rows(split.lines[kept.line].name, kept.span, split.passage))
+      out.add(clip_rows(split.lines[kept.line].name, kept.span, split.part.passage))
       at = kept.span.end
       next_take += 1
     } else {
@@ -25,7 +25,7 @@ pub fn text(split: Session) -> Text {
         "# Unused"
       }
 
-      out.add(piece_row(label, at, split.passage))
+      out.add(piece_row(label, at, split.part.passage))
       at += 1
     }
   }

@@ -2,6 +2,7 @@
 // them.
 import ./doubts { Doubt }
 import ./mix { Layer, voice }
+import ./parts
 import ./ranges
 import ./room { Room }
 import ./runs { Scan }
@@ -31,7 +32,7 @@ pub fn split(
     script.parse(script_text),
     scan,
     settings,
-    part.map(range) else ranges.everything,
+    part.map(range) else parts.everything,
     fixes,
   )
 }
