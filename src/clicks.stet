@@ -12,6 +12,8 @@ import ./tuning { Settings }
 // A soft sound that runs into a double click is only a rustle if it's shorter than this.
 const min_murmur_length = 300ms
 
+const max_dry_click = 80ms  // This leaves no room for a word.
+
 pub type Role =
   | voice                  // anything that isn't shaped like a click
   | tick                   // a soft click, such as a lip smack or a "t"
@@ -27,6 +29,11 @@ pub fn Role.has_voice(self) -> Bool {
 }
 
 pub fn Role.has_marker(self) -> Bool { self is :marker | :marked_voice | :marked_murmur }
+
+// A word that starts in the echo of a double click is part of its sound, and is left out with it.
+pub fn may_hide_word(sound: Sound, role: Role, settings: Settings) -> Bool {
+  role.has_marker() and sound.length() > settings.samples_in(max_dry_click)
+}
 
 // All that a sound is judged by.
 data Listener { scan: read Scan, loudness: Envelope, settings: Settings }
@@ -107,7 +114,7 @@ fn Listener.sound_around(self, run: Sound) -> Size {
   @scan.sounds.partition_point(sound => sound.end <= run.peak_at)
 }
 
-pub fn starting_in(runs: [Sound], start: Int, end: Int) -> [Sound] {
+fn starting_in(runs: [Sound], start: Int, end: Int) -> [Sound] {
   later = runs[runs.partition_point(run => run.start < start)..]
   later[..later.partition_point(run => run.start < end)]
 }

@@ -1,17 +1,11 @@
 // Finds the reasons that someone should listen to a clip.
-import ./align
+import ./align { Take }
 import ./audio { samples_in, seconds_in }
 import ./clicks
 import ./cuts { Clip }
 import ./passages { Span }
-import ./pieces { Rest }
 import ./runs { min_quiet_length }
 import ./session { Session }
-
-const max_bare_click = 80ms  // This leaves no room for a word.
-
-// A soft piece that's shorter than this may be a rustle, and no take.
-const max_rustle_length = 300ms
 
 pub table Doubt   | sentence: Str {
   changed         | "A fix changed it."
@@ -35,9 +29,8 @@ table outlasts_pin(doubt: Doubt) -> Bool {
 // Returns the doubts about each clip, the most serious first.
 pub fn find(split: Session) -> List<List<Doubt>> {
   close_calls = split.correction?.close_calls else split.matched.close_calls(split.part.passage)
-  List.filled_by(
-    split.clips.size,
-    index => Doubt.all.filter(doubt => applies(doubt, split, index, close_calls)),
+  split.matched.reading.takes.map(
+    kept => Doubt.all.filter(doubt => applies(doubt, split, kept, close_calls))
   )
 }
 
@@ -57,25 +50,25 @@ pub fn swept_up(split: Session) -> List<Span> {
   spans
 }
 
-fn applies(doubt: Doubt, split: Session, index: Size, close_calls: Set<Size>) -> Bool {
-  clip = split.clips[index]
-  if split.is_pinned(clip.line) and not outlasts_pin(doubt) { return false }
+fn applies(doubt: Doubt, split: Session, kept: Take, close_calls: Set<Size>) -> Bool {
+  Take { line, span } = kept
+  if split.is_pinned(line) and not outlasts_pin(doubt) { return false }
 
-  span = split.matched.reading.takes[index].span
+  last = split.part.pieces()[span.end - 1]
   length = split.part.passage.length_of(span)
-  expected = split.matched.expected[clip.line]
+  expected = split.matched.expected[line]
   match doubt {
-    :changed => split.correction is some(made) and made.changed.has(clip.line)
-    :possible_marker => has_suspect_click(split, index)
-      or rest_after(clip, split).opens_with_murmur()
+    :changed => split.correction is some(made) and made.changed.has(line)
+    :possible_marker => has_doubtful_click(split, span)
+      or last.is_before_murmur(split.sounds, split.roles, split.settings)
       or is_before_marked_rustle(split, span)
     :near_discard => is_near_discard(split, span)
-    :in_echo => follows_echo(split, index)
+    :in_echo => follows_echo(split, span)
     :too_short => align.is_too_short(length, expected)
     :too_long => align.is_too_long(length, expected)
-    :close_call => close_calls.has(clip.line)
+    :close_call => close_calls.has(line)
     :cut_off => is_cut_off(split, span)
-    :lost_whisper => rest_after(clip, split).opens_with_whisper()
+    :lost_whisper => last.is_before_whisper(split.sounds, split.roles, split.settings)
     :near_outside => split.part.is_near_outside(span)
   }
 }
@@ -92,48 +85,28 @@ fn is_near_discard(split: Session, span: Span) -> Bool {
   false
 }
 
-fn has_suspect_click(split: Session, index: Size) -> Bool {
-  clip = split.clips[index]
-  next_piece = split.part.piece_after(split.matched.reading.takes[index].span)
-  for at in split.sounds.partition_point(sound => sound.start < clip.start)..split.sounds.size {
-    if next_piece is some(next) and split.sounds[at].start > next.start { break }
-    if split.roles[at] is :stray_click | :voice_or_click { return true }
-    if split.roles[at] is :voice_with_late_click and split.sounds[at].start < clip.end {
-      return true
-    }
-  }
-
-  false
+// A click counts from the take's first sound up to the next piece's, but a late one only in the
+// take.
+fn has_doubtful_click(split: Session, span: Span) -> Bool {
+  first = split.part.pieces()[span.first].first_sound
+  end = split.part.pieces()[span.end - 1].end_sound
+  reach = split.part.piece_after(span).map(next => next.first_sound + 1) else split.roles.size
+  split.roles[first..reach].any(role => role is :stray_click | :voice_or_click)
+    or split.roles[first..end].has(:voice_with_late_click)
 }
 
 // If the next piece is only a rustle, its double click was meant for this take.
 fn is_before_marked_rustle(split: Session, span: Span) -> Bool {
   next = split.part.piece_after(span) else return false
-  next.is_marked
-    and next.end - next.start < split.settings.samples_in(max_rustle_length)
-    and clicks.starting_in(split.sounds, next.start, next.end)
-      .all(sound => sound.peak <= split.settings.spike_level())
+  next.is_marked and next.may_be_rustle(split.sounds, split.settings)
 }
 
-fn rest_after(clip: Clip, split: Session) -> Rest {
-  next = split.sounds.partition_point(sound => sound.start < clip.end)
-  Rest {
-    start: split.sounds[next - 1].end,
-    sounds: split.sounds[next..],
-    roles: split.roles[next..],
-    settings: split.settings,
-  }
-}
-
-// A word that starts in the echo of a double click is part of its sound, and is left out with it.
-fn follows_echo(split: Session, index: Size) -> Bool {
-  start = split.part.passage.start_of(split.matched.reading.takes[index].span.first)
-  first = split.sounds.partition_point(sound => sound.start < split.clips[index].start)
-  for at, sound in reverse split.sounds[..first] {
+// Whether the echo of a double click ends less than a gap before the take.
+fn follows_echo(split: Session, span: Span) -> Bool {
+  start = split.part.passage.start_of(span.first)
+  for at, sound in reverse split.sounds[..split.part.pieces()[span.first].first_sound] {
     if start - seconds_in(sound.end, split.settings.rate) >= split.matched.boundary { break }
-    if split.roles[at].has_marker() and sound.length() > split.settings.samples_in(max_bare_click) {
-      return true
-    }
+    if clicks.may_hide_word(sound, split.roles[at], split.settings) { return true }
   }
 
   false

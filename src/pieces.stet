@@ -16,6 +16,9 @@ const min_speech_length = 60ms
 const max_whisper_wait = 500ms
 const min_whisper_length = 250ms
 
+// A soft piece that's shorter than this may be a rustle, and no take.
+const max_rustle_length = 300ms
+
 // It has the sounds `first_sound..end_sound`, which reach over the samples `start..end`.
 pub data Piece {
   first_sound: Size,
@@ -166,20 +169,22 @@ pub fn group(sounds: [Sound], roles: [Role], settings: Settings) -> List<Piece> 
   pieces
 }
 
-// The rest of the recording after some piece, which ends at the sample `start`.
-pub data Rest { start: Size, sounds: [Sound], roles: [Role], settings: Settings }
+pub fn Piece.may_be_rustle(self, sounds: [Sound], settings: Settings) -> Bool {
+  @end - @start < settings.samples_in(max_rustle_length)
+    and sounds[@first_sound..@end_sound].all(sound => sound.peak <= settings.spike_level())
+}
 
 // Whether the next speech is a murmur that runs into a double click. If that was only a rustle, the
-// clicks were meant for the piece.
-pub fn Rest.opens_with_murmur(self) -> Bool {
-  proved require every sound in @sounds { sound.start < sound.end }
+// clicks were meant for this piece.
+pub fn Piece.is_before_murmur(self, sounds: [Sound], roles: [Role], settings: Settings) -> Bool {
+  proved require every sound in sounds { sound.start < sound.end }
 
-  var at: Size = 0
-  while at < @sounds.size {
-    end = end_of_burst(@sounds, @roles, at, pause_after_word(@settings))
-    if is_speech(@sounds[at..end], @roles[at..end], @settings) {
-      return @roles[end - 1] is :marked_murmur
-        and not is_speech(@sounds[at..end - 1], @roles[at..end - 1], @settings)
+  var at = @end_sound
+  while at < sounds.size {
+    end = end_of_burst(sounds, roles, at, pause_after_word(settings))
+    if is_speech(sounds[at..end], roles[at..end], settings) {
+      return roles[end - 1] is :marked_murmur
+        and not is_speech(sounds[at..end - 1], roles[at..end - 1], settings)
     }
 
     at = end
@@ -188,16 +193,16 @@ pub fn Rest.opens_with_murmur(self) -> Bool {
   false
 }
 
-// Whether a burst soon begins that's as long as a word, but too soft to be speech.
-pub fn Rest.opens_with_whisper(self) -> Bool {
-  proved require every sound in @sounds { sound.start < sound.end }
+// Whether a burst soon follows that's as long as a word, but too soft to be speech.
+pub fn Piece.is_before_whisper(self, sounds: [Sound], roles: [Role], settings: Settings) -> Bool {
+  proved require every sound in sounds { sound.start < sound.end }
 
-  var at: Size = 0
-  while at < @sounds.size and @sounds[at].start - @start <= @settings.samples_in(max_whisper_wait) {
-    end = end_of_burst(@sounds, @roles, at, pause_after_word(@settings))
-    if @sounds[end - 1].end - @sounds[at].start >= @settings.samples_in(min_whisper_length)
-        and not is_speech(@sounds[at..end], @roles[at..end], @settings)
-        and any index in at..end { @may_be_whispered(index) } {
+  var at = @end_sound
+  while at < sounds.size and sounds[at].start - @end <= settings.samples_in(max_whisper_wait) {
+    end = end_of_burst(sounds, roles, at, pause_after_word(settings))
+    if sounds[end - 1].end - sounds[at].start >= settings.samples_in(min_whisper_length)
+        and not is_speech(sounds[at..end], roles[at..end], settings)
+        and any index in at..end { may_be_whispered(sounds[index], roles[index], settings) } {
       return true
     }
 
@@ -208,10 +213,9 @@ pub fn Rest.opens_with_whisper(self) -> Bool {
 }
 
 // A whisper may peak as early as a tick does, but a lip smack is brief too.
-fn Rest.may_be_whispered(self, at: Size) -> Bool {
-  is_smack =
-    not @roles[at].has_voice() and @sounds[at].length() < @settings.samples_in(min_speech_length)
-  @sounds[at].peak <= @settings.swell_level() and not is_smack
+fn may_be_whispered(sound: Sound, role: Role, settings: Settings) -> Bool {
+  is_smack = not role.has_voice() and sound.length() < settings.samples_in(min_speech_length)
+  sound.peak <= settings.swell_level() and not is_smack
 }
 
 // Sounds that are closer than this many samples make one *burst*, as those of a word do.
