@@ -1,8 +1,7 @@
 // Finds the reasons that someone should listen to a clip.
 import ./align { Take }
-import ./audio { samples_in, seconds_in }
+import ./audio { seconds_in }
 import ./clicks
-import ./cuts { Clip }
 import ./passages { Span }
 import ./runs { min_quiet_length }
 import ./session { Session }

@@ -1,6 +1,6 @@
 // What the matcher is told about the speech. A *passage* is some of the recording's pieces, in
 // order. It gives their times in seconds from the recording's start.
-import ./audio { Rate, seconds_in, time_range }
+import ./audio { Rate, seconds_in }
 import ./pieces { Piece }
 
 // A passage's pieces `first..end`.

@@ -1,7 +1,6 @@
 // Groups sounds into pieces of speech. A *piece* has no pause long enough to separate two lines,
 // so it's used or left out as a whole. Breaths and ticks that stand alone belong to no piece, so
 // that they don't make one long gap look like two short pauses.
-import ./align
 import ./audio { Rate, seconds_in, time_range }
 import ./clicks { Role }
 import ./runs { Level, Sound }

@@ -1,6 +1,5 @@
 // Reads a range of times, such as "2.10 to 4.4", and finds the pieces of speech that it picks.
 import unicode
-import ./align
 import ./audio { Rate }
 import ./passages { Span }
 import ./pieces { Piece, are_sorted }

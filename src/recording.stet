@@ -2,10 +2,7 @@
 import cores
 import io
 import system
-import ./clicks
-import ./envelope
-import ./pieces
-import ./runs { Level, Scan, Scanner, sample_bytes }
+import ./runs { Scan, Scanner, sample_bytes }
 import ./tuning { Settings }
 import ./wav
 

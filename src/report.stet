@@ -1,7 +1,6 @@
 // Words the list of doubtful matches for a screen reader. The totals come first, each item is one
 // line that begins with what it's about, and there are no columns, symbols or abbreviations.
 import printf
-import ./align
 import ./doubts { Doubt }
 import ./passages { Passage, Span }
 import ./script { Line }

@@ -1,6 +1,5 @@
 // Words takes.txt, which says what became of each piece in a form that can be passed back as
 // fixes.
-import ./align
 import ./audio { time_range }
 import ./passages { Passage, Span }
 import ./session { Session }
