@@ -31,7 +31,7 @@ These are the ones that neither SPEC.md nor README.md gives.
 
 ### Clicks
 - A click peaks within 10 ms, and lasts at most 200 ms unless the rest is a softer echo. A sound that keeps its loudness casts no doubt, however long or loud it is.
-- Clicks that start within 600 ms of each other make one double click, however many there are.
+- Clicks that start within 600 ms of each other make one double click, however many there are, unless a separate sound of over 200 ms comes between them.
 - Sounds of up to 200 ms between two loud clicks are taken for a rattle, unless speech runs on after the second. So a short word with a loud pop at each end acts as a double click.
 - A double click may come in the echo of the bad take, or after a rustle. It then counts if no loud speech follows within 200 ms.
 - `--click-db` is the only cure for a loud echo. If the echo stays within 6 dB of that level, two clicks blur into one sound, and the marked take can be used with no warning.
@@ -43,7 +43,7 @@ These are the ones that neither SPEC.md nor README.md gives.
 - The speaker's pace is only measured if at least five lines with no given length have takes. If a longer script has fewer than five takes in all, the best of four set paces is used.
 - If a line is read twice with no click, the take that fits better is normally used, and the other is listed as unused sound.
 - A good take just before a bad one may be discarded with it, if the gap between them is unusually short, or if it's far from the length of a line that's expected to take over a second. Its line is then listed as having no clip.
-- A *short line* is expected to take at most a second, at the speaker's pace. If it would have no clip, it keeps speech in its place that would be discarded from across a gap, and is listed with "A different choice of pauses fits nearly as well." If gaps divide that speech, each short line in turn gets the first share that isn't much too long, or else the first.
+- A *short line* is expected to take at most a second, at the speaker's pace. If it would have no clip, it keeps speech in its place that would be discarded from across a gap, and is listed with "A different choice of pauses fits nearly as well." If gaps divide that speech, each short line in turn gets the first stretch that isn't much too long, or else the first.
 - No take is too long for a short line to keep. So if one is skipped, and the next line's bad take has a full gap before its end, the short line gets the start of that take. The clip is listed, and the exit code is 0.
 - Only a take that would be discarded is given back. A very quick word can be taken for the end of the line before it, even across a full gap, and its own line is then listed as having no clip.
 
