@@ -21,7 +21,7 @@ test "clicks on either side of a word aren't a marker" {
     == [:stray_click, :voice, :stray_click]
 }
 
-test "a pair that's a little too soft is suspect, but one soft click isn't" {
+test "a pair that's a little too soft is two stray clicks, but one soft click is a tick" {
   expect roles_of([each(Event.click, Event.soft_click), :quiet(150ms), :soft_click])
     == [:stray_click, :stray_click]
   expect roles_of([:soft_click, :quiet(150ms), :tick]) == [:tick, :tick]
